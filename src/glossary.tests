@@ -1,0 +1,54 @@
+fn entry(term: Str) -> Entry { Entry { term, wordings: ["甲"] } }
+
+// Returns the text with brackets around each term that's found.
+fn marked(text: Str, names: List<Text> = []) -> Text {
+  glossary = Glossary.new([entry("文件"), entry("文件夹"), entry("软件"), entry("件数")], names)
+  var out = copy text
+  for found in reverse glossary.find_terms(text) {
+    out.insert(found.span.end, "]")
+    out.insert(found.span.start, "[")
+  }
+
+  out
+}
+
+test "the first term wins, and then the longest" {
+  expect marked("") == ""
+  expect marked("软件文件夹的文件数") == "[软件][文件夹]的[文件]数"
+}
+
+test "a term that touches a protected name is left out" {
+  expect marked("金山软件的软件", ["金山软件"]) == "金山软件的[软件]"
+  expect marked("微软件", ["微软"]) == "微软件"
+  expect marked("微软软件微软", ["微软"]) == "微软[软件]微软"
+}
+
+test "a name protects its text even if it overlaps another name" {
+  expect marked("金山软件", ["金山", "山软"]) == "金山软件"
+}
+
+test "a term that's left out doesn't hide another" {
+  expect marked("文件夹子公司", ["夹子公司"]) == "[文件]夹子公司"
+  expect marked("微软件数", ["微软"]) == "微软[件数]"
+}
+
+test "a term isn't found in part of a character" {
+  expect marked("软件\u{e0100}，软件\u{301}，软件𠮷") == "软件\u{e0100}，软件\u{301}，[软件]𠮷"
+}
+
+test "a glossary may be empty" { expect Glossary.new([], []).find_terms("软件").is_empty() }
+
+test "a wording that's listed twice counts once" {
+  glossary = Glossary.new([Entry { term: "软件", wordings: ["軟體", "軟體"] }], [])
+  expect glossary.entries[0].wordings == ["軟體"]
+}
+
+test "a glossary that can't be used is refused" {
+  expect Glossary.new([entry("软件"), entry("软件")], []) fails :repeated_term("软件")
+  expect Glossary.new([Entry { term: "软件", wordings: [] }], []) fails :no_wordings("软件")
+
+  bad = each("", "软\n件", "\u{301}件", "件\u{600}")
+  expect Glossary.new([entry(bad)], []) fails :not_a_phrase(_)
+  expect Glossary.new([Entry { term: "软件", wordings: [bad] }], []) fails :not_a_phrase(_)
+  expect Glossary.new([], [bad]) fails :not_a_phrase(_)
+}

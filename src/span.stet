@@ -1,0 +1,7 @@
+// A stretch of a text, in UTF-8 bytes. It stops just before `end`.
+pub data Span { start: Size, end: Size } where start <= end
+
+// An empty span overlaps only a span that it's strictly inside.
+pub fn Span.overlaps(self, other: Span) -> Bool { @start < other.end and other.start < @end }
+
+pub fn Span.moved(self, by: Int) -> Span { Span { start: @start + by, end: @end + by } }
