@@ -1,0 +1,39 @@
+// A stand-in for the host, which keeps its own copy of each document.
+
+import /src/document { Replacement }
+import /src/glossary { Entry }
+import /src/ids { DocumentId, PassageId }
+import /wording { Review }
+
+pub const entries: List<Entry> = [
+  Entry { term: "质量", wordings: ["品質", "質量"] },
+  Entry { term: "文件", wordings: ["檔案", "文件"] },
+  Entry { term: "文件夹", wordings: ["資料夾"] },
+  Entry { term: "软件", wordings: ["軟體"] },
+  Entry { term: "内存", wordings: ["記憶體"] },
+]
+
+pub const names: List<Text> = ["金山软件", "微软", "趨勢軟體", "體质"]
+
+pub data Desk { review: Review, texts: List<Text> }
+
+pub fn Desk.new(texts: [Text]) -> Desk {
+  var review = Review.new(entries, names)
+  for text in texts { _ = review.add_document(text) }
+  Desk { review, texts }
+}
+
+pub fn Desk.apply(edit self, replacements: [Replacement]) {
+  for replacement in replacements {
+    edit text = @texts[Int(replacement.document)]
+    end = replacement.start + replacement.old_text.size
+    expect text[replacement.start..end] == replacement.old_text
+    text.replace_range(replacement.start, end, replacement.new_text)
+  }
+
+  for at, text in @texts { expect @review.text(DocumentId(at)) == text }
+}
+
+pub fn Desk.answer(edit self, passage: Int, wording: Str) {
+  @apply(@review.answer(PassageId(passage), wording))
+}
