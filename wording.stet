@@ -5,11 +5,14 @@
 
 import ./src/document { Document, Replacement, Slot }
 import ./src/glossary { Entry, Glossary, GlossaryError }
-import ./src/ids { DocumentId, PassageId }
+import ./src/history { Choice, History }
+import ./src/ids { DecisionId, DocumentId, PassageId }
 
 pub type ReviewError =
   | unknown_document
   | unknown_passage
+  | unknown_decision
+  | already_undone
   // The wording is neither the term itself nor one that the glossary gives for it.
   | not_a_choice
 
@@ -18,6 +21,8 @@ ReviewError is Shown {
     match self {
       :unknown_document => "there's no such document"
       :unknown_passage => "there's no such passage"
+      :unknown_decision => "there's no such decision"
+      :already_undone => "that decision has been undone already"
       :not_a_choice => "the glossary doesn't give that wording for this term"
     }
   }
@@ -34,10 +39,21 @@ pub data Passage {
   wording: Text,
 }
 
-type Tracked { document: DocumentId, term: Size }
+// What came of a decision. Keep `decision` to undo it.
+pub data Outcome { decision: DecisionId, replacements: List<Replacement> }
+
+type Tracked { document: DocumentId, term: Size, history: History = History.new() }
+
+// A decision that stands has the passages on which it recorded a choice.
+type Decision = standing(List<PassageId>) | undone
 
 // The review of a set of documents against one glossary.
-pub type Review { glossary: Glossary, documents: List<Document> = [], tracked: List<Tracked> = [] }
+pub type Review {
+  glossary: Glossary,
+  documents: List<Document> = [],
+  tracked: List<Tracked> = [],
+  decisions: List<Decision> = [],
+}
 
 export fn Review.new(glossary: [Entry], protected_names: [Text]) -> Review fails GlossaryError {
   Review { glossary: Glossary.new(glossary, protected_names) }
@@ -67,14 +83,43 @@ export fn Review.passages(self, document: DocumentId) -> List<Passage> fails Rev
 }
 
 // Reports the editor's choice for a passage. To keep the term, give the term as the wording.
-export fn Review.answer(edit self, passage: PassageId, wording: Str) -> List<Replacement>
-    fails ReviewError {
+export fn Review.answer(edit self, passage: PassageId, wording: Str) -> Outcome fails ReviewError {
   tracked = @tracked.get(Int(passage)) else fail :unknown_passage
   if not @glossary.entries[tracked.term].choices().any(choice => choice == wording) {
     fail :not_a_choice
   }
 
-  @documents[Int(tracked.document)].reword(Map.of_pairs([(passage, copy wording)]))
+  decision = DecisionId(@decisions.size)
+  @tracked[Int(passage)].history.record(Choice { wording, decision })
+  @decisions.push(:standing([passage]))
+  Outcome { decision, replacements: @reword([passage]) }
+}
+
+// Takes back any decision, and not only the latest. A passage that a later decision has set stays
+// as it is.
+export fn Review.undo(edit self, decision: DecisionId) -> List<Replacement> fails ReviewError {
+  record = @decisions.get(Int(decision)) else fail :unknown_decision
+  :standing(passages) = record else fail :already_undone
+  for passage in passages { @tracked[Int(passage)].history.withdraw(decision) }
+  @decisions[Int(decision)] = :undone
+  @reword(passages)
+}
+
+// Brings the text of these passages into line with their histories.
+fn Review.reword(edit self, passages: [PassageId]) -> List<Replacement> {
+  var wordings = Map<DocumentId, Map<PassageId, Text>>()
+  for passage in passages {
+    tracked = @tracked[Int(passage)]
+    wording = tracked.history.current()?.wording else @glossary.entries[tracked.term].term
+    wordings.get_or_insert(tracked.document, Map()).put(passage, wording)
+  }
+
+  var replacements = List<Replacement>()
+  for document, in_document in wordings {
+    replacements.append(@documents[Int(document)].reword(in_document))
+  }
+
+  replacements
 }
 
 fn Review.document(self, id: DocumentId) -> read Document fails ReviewError {

@@ -5,3 +5,5 @@ pub type DocumentId = distinct Int
 
 // A passage is one occurrence of a term. It keeps its id as the text around it changes.
 pub type PassageId = distinct Int
+
+pub type DecisionId = distinct Int

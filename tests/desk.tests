@@ -2,7 +2,7 @@
 
 import /src/document { Replacement }
 import /src/glossary { Entry }
-import /src/ids { DocumentId, PassageId }
+import /src/ids { DecisionId, DocumentId, PassageId }
 import /wording { Review }
 
 pub const entries: List<Entry> = [
@@ -34,6 +34,10 @@ pub fn Desk.apply(edit self, replacements: [Replacement]) {
   for at, text in @texts { expect @review.text(DocumentId(at)) == text }
 }
 
-pub fn Desk.answer(edit self, passage: Int, wording: Str) {
-  @apply(@review.answer(PassageId(passage), wording))
+pub fn Desk.answer(edit self, passage: Int, wording: Str) -> ignorable DecisionId {
+  outcome = @review.answer(PassageId(passage), wording)
+  @apply(outcome.replacements)
+  outcome.decision
 }
+
+pub fn Desk.undo(edit self, decision: DecisionId) { @apply(@review.undo(decision)) }
