@@ -3,10 +3,11 @@
 // The host keeps the documents and the screen. It applies each list of replacements that it's
 // given, in order, before its next call. A call that fails changes nothing.
 
+import ./src/context { Context }
 import ./src/document { Document, Replacement, Slot }
 import ./src/glossary { Entry, Glossary, GlossaryError }
-import ./src/history { Choice, History }
 import ./src/ids { DecisionId, DocumentId, PassageId }
+import ./src/term_review { Status, TermReview, Tracked }
 
 pub type ReviewError =
   | unknown_document
@@ -37,12 +38,11 @@ pub data Passage {
   end: Size,
   term: Text,
   wording: Text,
+  status: Status,
 }
 
 // What came of a decision. Keep `decision` to undo it.
 pub data Outcome { decision: DecisionId, replacements: List<Replacement> }
-
-type Tracked { document: DocumentId, term: Size, history: History = History.new() }
 
 // A decision that stands has the passages on which it recorded a choice.
 type Decision = standing(List<PassageId>) | undone
@@ -50,25 +50,34 @@ type Decision = standing(List<PassageId>) | undone
 // The review of a set of documents against one glossary.
 pub type Review {
   glossary: Glossary,
+  terms: List<TermReview>,
   documents: List<Document> = [],
-  tracked: List<Tracked> = [],
+  // For each passage, the position of its term in `terms`.
+  passage_terms: List<Size> = [],
   decisions: List<Decision> = [],
 }
 
-export fn Review.new(glossary: [Entry], protected_names: [Text]) -> Review fails GlossaryError {
-  Review { glossary: Glossary.new(glossary, protected_names) }
+export fn Review.new(entries: [Entry], protected_names: [Text]) -> Review fails GlossaryError {
+  glossary = Glossary.new(entries, protected_names)
+  Review { terms: glossary.entries.map(TermReview.new), glossary }
 }
 
 // Finds the passages of a document. It doesn't change the text.
 export fn Review.add_document(edit self, text: Str) -> DocumentId {
-  id = DocumentId(@documents.size)
   var slots = List<Slot>()
   for found in @glossary.find_terms(text) {
-    slots.push(Slot { passage: PassageId(@tracked.size), span: found.span })
-    @tracked.push(Tracked { document: id, term: found.term })
+    slots.push(Slot { passage: PassageId(@passage_terms.size), span: found.span })
+    @passage_terms.push(found.term)
   }
 
-  @documents.push(Document.new(id, text, slots))
+  id = DocumentId(@documents.size)
+  document = Document.new(id, text, slots)
+  for at, slot in document.slots {
+    tracked = Tracked { document: id, context: @context(document, at) }
+    @terms[@term_of(slot.passage)].add(slot.passage, tracked)
+  }
+
+  @documents.push(document)
   id
 }
 
@@ -82,17 +91,15 @@ export fn Review.passages(self, document: DocumentId) -> List<Passage> fails Rev
   @document(document).slots.map(slot => @describe(slot))
 }
 
-// Reports the editor's choice for a passage. To keep the term, give the term as the wording.
+// Reports the editor's choice for a passage, and extends it to similar passages. To keep the term,
+// give the term as the wording.
 export fn Review.answer(edit self, passage: PassageId, wording: Str) -> Outcome fails ReviewError {
-  tracked = @tracked.get(Int(passage)) else fail :unknown_passage
-  if not @glossary.entries[tracked.term].choices().any(choice => choice == wording) {
-    fail :not_a_choice
-  }
-
+  edit term = @terms[@passage_terms.get(Int(passage)) else fail :unknown_passage]
+  choice = term.choices.find_where(each => each == wording) else fail :not_a_choice
   decision = DecisionId(@decisions.size)
-  @tracked[Int(passage)].history.record(Choice { wording, decision })
-  @decisions.push(:standing([passage]))
-  Outcome { decision, replacements: @reword([passage]) }
+  chosen = term.answer(passage, choice, decision)
+  @decisions.push(:standing(chosen))
+  Outcome { decision, replacements: @reword(chosen) }
 }
 
 // Takes back any decision, and not only the latest. A passage that a later decision has set stays
@@ -100,7 +107,10 @@ export fn Review.answer(edit self, passage: PassageId, wording: Str) -> Outcome 
 export fn Review.undo(edit self, decision: DecisionId) -> List<Replacement> fails ReviewError {
   record = @decisions.get(Int(decision)) else fail :unknown_decision
   :standing(passages) = record else fail :already_undone
-  for passage in passages { @tracked[Int(passage)].history.withdraw(decision) }
+  for term, of_term in passages.group_by(passage => @term_of(passage)) {
+    @terms[term].withdraw(of_term, decision)
+  }
+
   @decisions[Int(decision)] = :undone
   @reword(passages)
 }
@@ -109,9 +119,9 @@ export fn Review.undo(edit self, decision: DecisionId) -> List<Replacement> fail
 fn Review.reword(edit self, passages: [PassageId]) -> List<Replacement> {
   var wordings = Map<DocumentId, Map<PassageId, Text>>()
   for passage in passages {
-    tracked = @tracked[Int(passage)]
-    wording = tracked.history.current()?.wording else @glossary.entries[tracked.term].term
-    wordings.get_or_insert(tracked.document, Map()).put(passage, wording)
+    term = @terms[@term_of(passage)]
+    tracked = term.passage(passage)
+    wordings.get_or_insert(tracked.document, Map()).put(passage, term.wording(tracked))
   }
 
   var replacements = List<Replacement>()
@@ -122,18 +132,39 @@ fn Review.reword(edit self, passages: [PassageId]) -> List<Replacement> {
   replacements
 }
 
+// A passage that's next to this one is read as its term, so that no replacement regroups anything.
+fn Review.context(self, document: Document, at: Size) -> Context {
+  span = document.slots[at].span
+  var left = document.text[..span.start], right = document.text[span.end..]
+  if document.slots.get(at - 1) is some(previous)
+      and left.trim_end_chars(" ").size == previous.span.end {
+    left = @terms[@term_of(previous.passage)].entry.term
+  }
+
+  if document.slots.get(at + 1) is some(next)
+      and right.trim_start_chars(" ").size == document.text.size - next.span.start {
+    right = @terms[@term_of(next.passage)].entry.term
+  }
+
+  Context.between(left, right)
+}
+
 fn Review.document(self, id: DocumentId) -> read Document fails ReviewError {
   @documents.get(Int(id)) else fail :unknown_document
 }
 
+fn Review.term_of(self, passage: PassageId) -> Size { @passage_terms[Int(passage)] }
+
 fn Review.describe(self, slot: Slot) -> Passage {
-  tracked = @tracked[Int(slot.passage)]
+  term = @terms[@term_of(slot.passage)]
+  tracked = term.passage(slot.passage)
   Passage {
     id: slot.passage,
     document: tracked.document,
     start: slot.span.start,
     end: slot.span.end,
-    term: @glossary.entries[tracked.term].term,
-    wording: @documents[Int(tracked.document)].text[slot.span.start..slot.span.end],
+    term: term.entry.term,
+    wording: term.wording(tracked),
+    status: term.status(tracked),
   }
 }

@@ -9,11 +9,7 @@ import ./span { Span }
 // term with just one wording is taken to have just one meaning.
 pub data Entry { term: Text, wordings: List<Text> }
 
-pub fn Entry.choices(self) -> List<Text> {
-  var choices = @wordings
-  choices.push_unique(@term)
-  choices
-}
+pub fn Entry.has_one_meaning(self) -> Bool { @wordings.size == 1 }
 
 pub type GlossaryError =
   // This term, wording or name is empty, has a line break, or would merge with the character beside

@@ -3,7 +3,8 @@
 import /src/document { Replacement }
 import /src/glossary { Entry }
 import /src/ids { DecisionId, DocumentId, PassageId }
-import /wording { Review }
+import /src/term_review { Status }
+import /wording { Passage, Review }
 
 pub const entries: List<Entry> = [
   Entry { term: "质量", wordings: ["品質", "質量"] },
@@ -41,3 +42,11 @@ pub fn Desk.answer(edit self, passage: Int, wording: Str) -> ignorable DecisionI
 }
 
 pub fn Desk.undo(edit self, decision: DecisionId) { @apply(@review.undo(decision)) }
+
+pub fn Desk.passages(self) -> List<Passage> {
+  var passages = List<Passage>()
+  for at in 0..@texts.size { passages.append(@review.passages(DocumentId(at))) }
+  passages
+}
+
+pub fn Desk.statuses(self) -> List<Status> { @passages().map(passage => passage.status) }

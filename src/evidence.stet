@@ -1,0 +1,73 @@
+// What the editor's answers on one term say about each context that it appears in.
+
+import ./context { Context }
+
+// The passages of a term that have something in common. A passage is in up to four groups.
+pub type Group = between(Context) | following(Char) | preceding(Char) | whole_term
+
+// How alike the passages of a group are, closest first.
+pub type Closeness = both_neighbors | one_neighbor | same_term
+
+// A wording is a position in the term's choices.
+pub type Opinion = agreed(Size) | disputed
+
+// What the closest answers to a passage say. Those that are further off don't count.
+pub data Verdict { closeness: Closeness, opinion: Opinion }
+
+pub type Evidence { has_one_meaning: Bool, opinions: Map<Group, Opinion> = Map() }
+
+pub fn Evidence.new(has_one_meaning: Bool) -> Evidence { Evidence { has_one_meaning } }
+
+// Returns a context's groups at one closeness. Sharing just the term is only enough if the term has
+// one meaning.
+pub fn Evidence.groups(self, context: Context, closeness: Closeness) -> List<Group> {
+  var groups = List<Group>()
+  match closeness {
+    :both_neighbors => groups.push(:between(context))
+    :one_neighbor => {
+      if context.before is some(before) { groups.push(:following(before)) }
+      if context.after is some(after) { groups.push(:preceding(after)) }
+    }
+    :same_term => if @has_one_meaning { groups.push(:whole_term) }
+  }
+
+  groups
+}
+
+pub fn Evidence.add_answer(edit self, context: Context, wording: Size) {
+  for closeness in Closeness.all {
+    for group in @groups(context, closeness) {
+      @opinions[group] = combined(@opinions.get(group), :agreed(wording))
+    }
+  }
+}
+
+// Returns none if no answer bears on this context.
+pub fn Evidence.verdict(self, context: Context) -> Verdict? {
+  for closeness in Closeness.all {
+    var found: Opinion? = none
+    for group in @groups(context, closeness) {
+      if @opinions.get(group) is some(opinion) { found = combined(found, opinion) }
+    }
+
+    if found is some(opinion) { return Verdict { closeness, opinion } }
+  }
+
+  none
+}
+
+// Returns the wording that a context's closest answers agree on.
+pub fn Evidence.suggestion(self, context: Context) -> Size? {
+  if @verdict(context)?.opinion is some(:agreed(wording)) { wording } else { none }
+}
+
+// Whether an answer in one context is among the closest answers to another.
+pub fn Evidence.is_closest(self, answered: Context, other: Context) -> Bool {
+  verdict = @verdict(other) else return false
+  answered_groups = @groups(answered, verdict.closeness)
+  @groups(other, verdict.closeness).any(group => answered_groups.has(group))
+}
+
+fn combined(earlier: Opinion?, opinion: Opinion) -> Opinion {
+  if earlier is none or earlier == opinion { opinion } else { :disputed }
+}

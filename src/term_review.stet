@@ -1,0 +1,92 @@
+// The review of one term. Answers never carry from one term to another.
+
+import ./context { Context }
+import ./evidence { Evidence }
+import ./glossary { Entry }
+import ./history { History }
+import ./ids { DecisionId, DocumentId, PassageId }
+
+pub type Status =
+  // Nothing has been chosen.
+  | open
+  // It has the wording that the closest answers agree on.
+  | inferred
+  // It has an inferred wording that the answers no longer support.
+  | reopened
+  | by_hand
+
+pub data Tracked { document: DocumentId, context: Context, history: History = History.new() }
+
+// A status isn't stored, but follows from a passage's history and the evidence. So undoing the
+// answer that reopened a group settles it again.
+pub type TermReview {
+  pub readonly entry: Entry,
+  pub readonly choices: List<Text>,
+  pub readonly passages: Map<PassageId, Tracked> = Map(),
+  pub readonly evidence: Evidence,
+}
+
+pub fn TermReview.new(entry: Entry) -> TermReview {
+  var choices = entry.wordings
+  choices.push_unique(entry.term)
+  TermReview { entry, choices, evidence: Evidence.new(entry.has_one_meaning()) }
+}
+
+pub fn TermReview.passage(self, id: PassageId) -> read Tracked {
+  @passages.get(id) else panic("the passage is under review")
+}
+
+pub fn TermReview.wording(self, passage: Tracked) -> Str {
+  if passage.history.current() is some(choice) { @choices[choice.wording] } else { @entry.term }
+}
+
+pub fn TermReview.status(self, passage: Tracked) -> Status {
+  choice = passage.history.current() else return :open
+  if choice.basis is not :inferred { return :by_hand }
+  if @evidence.suggestion(passage.context) == choice.wording { :inferred } else { :reopened }
+}
+
+pub fn TermReview.add(edit self, id: PassageId, take passage: Tracked) { @passages[id] = passage }
+
+// Records an answer, and extends it to each passage whose closest answers include it and all agree.
+// Returns the passages that got a choice.
+pub fn TermReview.answer(
+  edit self,
+  id: PassageId,
+  wording: Size,
+  decision: DecisionId,
+) -> List<PassageId> {
+  edit answered = @passages.get(id) else panic("the passage is under review")
+  answered.history.answer(wording, decision)
+  context = answered.context
+  @weigh_answers()
+
+  var chosen: List<PassageId> = [id]
+  for other_id, edit other in @passages {
+    if @evidence.is_closest(context, other.context)
+        and @evidence.suggestion(other.context) == wording
+        and other.history.infer(wording, decision) {
+      chosen.push(other_id)
+    }
+  }
+
+  chosen
+}
+
+pub fn TermReview.withdraw(edit self, ids: [PassageId], decision: DecisionId) {
+  for id in ids {
+    if edit @passages.get(id) is some(passage) { passage.history.withdraw(decision) }
+  }
+
+  @weigh_answers()
+}
+
+// Only a passage's latest answer counts, so the editor's change of mind isn't a contradiction.
+fn TermReview.weigh_answers(edit self) {
+  @evidence = Evidence.new(@entry.has_one_meaning())
+  for _, passage in @passages {
+    if passage.history.current() is some(choice) and choice.basis is :answered {
+      @evidence.add_answer(passage.context, choice.wording)
+    }
+  }
+}
