@@ -7,6 +7,7 @@ import ./src/context { Context }
 import ./src/document { Document, Replacement, Slot }
 import ./src/glossary { Entry, Glossary, GlossaryError }
 import ./src/ids { DecisionId, DocumentId, PassageId }
+import ./src/ranking { Candidate, Reason }
 import ./src/term_review { Status, TermReview, Tracked }
 
 pub type ReviewError =
@@ -39,6 +40,17 @@ pub data Passage {
   term: Text,
   wording: Text,
   status: Status,
+}
+
+pub data Question {
+  passage: Passage,
+  reason: Reason,
+  // The glossary's wordings, and the term itself.
+  choices: List<Text>,
+  // What the closest answers agree on, if they do.
+  suggestion: Text?,
+  // The most passages that an answer could settle, counting this one.
+  settles: Size,
 }
 
 // What came of a decision. Keep `decision` to undo it.
@@ -89,6 +101,14 @@ export fn Review.text(self, document: DocumentId) -> Text fails ReviewError {
 // Returns a document's passages, in the order of its text.
 export fn Review.passages(self, document: DocumentId) -> List<Passage> fails ReviewError {
   @document(document).slots.map(slot => @describe(slot))
+}
+
+// Returns up to `limit` questions, beginning with the one that could settle the most. Each answer
+// changes the rest, so ask again after it. The review is finished when there are none.
+export fn Review.questions(self, limit: Size) -> List<Question> {
+  var candidates = @terms.flat_map(ranking.candidates)
+  candidates.sort_by(candidate => candidate.rank())
+  candidates.first_items(limit).map(candidate => @question(candidate))
 }
 
 // Reports the editor's choice for a passage, and extends it to similar passages. To keep the term,
@@ -154,6 +174,22 @@ fn Review.document(self, id: DocumentId) -> read Document fails ReviewError {
 }
 
 fn Review.term_of(self, passage: PassageId) -> Size { @passage_terms[Int(passage)] }
+
+fn Review.question(self, candidate: Candidate) -> Question {
+  term = @terms[@term_of(candidate.passage)]
+  tracked = term.passage(candidate.passage)
+  slots = @documents[Int(tracked.document)].slots
+  slot = slots.first_where(each => each.passage == candidate.passage)
+    else panic("a passage under review is in its document")
+
+  Question {
+    passage: @describe(slot),
+    reason: candidate.reason,
+    choices: term.choices,
+    suggestion: term.evidence.suggestion(tracked.context).map(wording => term.choices[wording]),
+    settles: candidate.settles,
+  }
+}
 
 fn Review.describe(self, slot: Slot) -> Passage {
   term = @terms[@term_of(slot.passage)]

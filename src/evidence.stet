@@ -71,3 +71,18 @@ pub fn Evidence.is_closest(self, answered: Context, other: Context) -> Bool {
 fn combined(earlier: Opinion?, opinion: Opinion) -> Opinion {
   if earlier is none or earlier == opinion { opinion } else { :disputed }
 }
+
+// Returns how far off one more answer could be, and still settle this context with its wording.
+// Returns none if an answer with the same neighbors has said otherwise.
+pub fn Evidence.furthest_to_settle(self, context: Context, wording: Size) -> Closeness? {
+  verdict = @verdict(context)
+  var furthest: Closeness? = none
+  for closeness in Closeness.all {
+    is_last = verdict?.closeness == closeness
+    if is_last and verdict?.opinion != :agreed(wording) { break }
+    if not @groups(context, closeness).is_empty() { furthest = closeness }
+    if is_last { break }
+  }
+
+  furthest
+}

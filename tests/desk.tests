@@ -3,6 +3,7 @@
 import /src/document { Replacement }
 import /src/glossary { Entry }
 import /src/ids { DecisionId, DocumentId, PassageId }
+import /src/ranking { Reason }
 import /src/term_review { Status }
 import /wording { Passage, Review }
 
@@ -50,3 +51,8 @@ pub fn Desk.passages(self) -> List<Passage> {
 }
 
 pub fn Desk.statuses(self) -> List<Status> { @passages().map(passage => passage.status) }
+
+// Returns each question's passage, its reason, and how many it could settle.
+pub fn Desk.agenda(self) -> List<(Int, Reason, Int)> {
+  @review.questions(100).map(asked => (Int(asked.passage.id), asked.reason, Int(asked.settles)))
+}
