@@ -49,7 +49,8 @@ pub data Question {
   choices: List<Text>,
   // What the closest answers agree on, if they do.
   suggestion: Text?,
-  // The most passages that an answer could settle, counting this one.
+  // The most passages that an answer could settle, counting this one. For a spot check, it's the
+  // number of inferred passages that the check stands for.
   settles: Size,
 }
 

@@ -14,7 +14,9 @@ pub type Opinion = agreed(Size) | disputed
 // What the closest answers to a passage say. Those that are further off don't count.
 pub data Verdict { closeness: Closeness, opinion: Opinion }
 
-pub type Evidence { has_one_meaning: Bool, opinions: Map<Group, Opinion> = Map() }
+data Tally { answers: Size, opinion: Opinion }
+
+pub type Evidence { has_one_meaning: Bool, tallies: Map<Group, Tally> = Map() }
 
 pub fn Evidence.new(has_one_meaning: Bool) -> Evidence { Evidence { has_one_meaning } }
 
@@ -37,17 +39,21 @@ pub fn Evidence.groups(self, context: Context, closeness: Closeness) -> List<Gro
 pub fn Evidence.add_answer(edit self, context: Context, wording: Size) {
   for closeness in Closeness.all {
     for group in @groups(context, closeness) {
-      @opinions[group] = combined(@opinions.get(group), :agreed(wording))
+      edit tally = @tallies.get_or_insert(group, Tally { answers: 0, opinion: :agreed(wording) })
+      tally.answers += 1
+      tally.opinion = combined(tally.opinion, :agreed(wording))
     }
   }
 }
+
+pub fn Evidence.answers_in(self, group: Group) -> Size { @tallies.get(group)?.answers else 0 }
 
 // Returns none if no answer bears on this context.
 pub fn Evidence.verdict(self, context: Context) -> Verdict? {
   for closeness in Closeness.all {
     var found: Opinion? = none
     for group in @groups(context, closeness) {
-      if @opinions.get(group) is some(opinion) { found = combined(found, opinion) }
+      if @tallies.get(group) is some(tally) { found = combined(found, tally.opinion) }
     }
 
     if found is some(opinion) { return Verdict { closeness, opinion } }
@@ -59,6 +65,12 @@ pub fn Evidence.verdict(self, context: Context) -> Verdict? {
 // Returns the wording that a context's closest answers agree on.
 pub fn Evidence.suggestion(self, context: Context) -> Size? {
   if @verdict(context)?.opinion is some(:agreed(wording)) { wording } else { none }
+}
+
+// Returns the groups that hold a context's closest answers.
+pub fn Evidence.deciding_groups(self, context: Context) -> List<Group> {
+  verdict = @verdict(context) else return []
+  @groups(context, verdict.closeness).filter(group => @tallies.has(group))
 }
 
 // Whether an answer in one context is among the closest answers to another.

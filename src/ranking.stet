@@ -5,15 +5,21 @@ import ./evidence { Closeness, Evidence, Group }
 import ./ids { PassageId }
 import ./term_review { TermReview }
 
-pub type Reason = open | reopened
+pub type Reason =
+  | open
+  | reopened
+  // The passage has an inferred wording, and stands for others that rest on the same few answers.
+  | spot_check
 
 pub data Candidate { passage: PassageId, reason: Reason, settles: Size }
 
 // The passages with one context that are waiting for an answer, and the first of them.
 data Waiting { count: Size, first: PassageId, reason: Reason }
 
+pub fn candidates(term: TermReview) -> List<Candidate> { unsettled(term) + spot_checks(term) }
+
 // Returns one candidate for each context that has a passage waiting.
-pub fn candidates(term: TermReview) -> List<Candidate> {
+fn unsettled(term: TermReview) -> List<Candidate> {
   waiting = waiting_by_context(term)
   var found =
     waiting.map((_, here) => Candidate { passage: here.first, reason: here.reason, settles: 1 })
@@ -68,4 +74,42 @@ fn count_settled(waiting: Map<Context, Waiting>, evidence: Evidence, wording: Si
   waiting.map((context, _) => Closeness.all.sum(closeness => {
     evidence.groups(context, closeness).sum(group => totals.get(group) else 0)
   }))
+}
+
+// The inferred passages that rest on one group's answers, and the last of them. That's the one to
+// check, since it's likely to be the furthest from what the editor has seen.
+data Resting { count: Size, last: PassageId }
+
+fn spot_checks(term: TermReview) -> List<Candidate> {
+  var resting = Map<Group, Resting>()
+  for id, passage in term.passages {
+    if term.status(passage) is not :inferred { continue }
+    for group in term.evidence.deciding_groups(passage.context) {
+      edit here = resting.get_or_insert(group, Resting { count: 0, last: id })
+      here = Resting { count: here.count + 1, last: id }
+    }
+  }
+
+  // One passage can be the last of two groups.
+  var counts = Map<PassageId, Size>()
+  for group, here in resting {
+    if needs_spot_check(here.count, term.evidence.answers_in(group)) {
+      counts[here.last] = max(counts.get(here.last) else 0, here.count)
+    }
+  }
+
+  counts.map((passage, settles) => Candidate { passage, reason: :spot_check, settles })
+}
+
+// One answer is trusted for up to 3 inferred passages, two for 15, three for 63, and so on.
+fn needs_spot_check(inferred: Size, answers: Size) -> Bool {
+  Int(4).checked_pow(answers) is some(too_many) and inferred >= too_many
+}
+
+test needs_spot_check {
+  3, 1           => false
+  4, 1           => true
+  15, 2          => false
+  16, 2          => true
+  1_000_000, 500 => false
 }

@@ -1,0 +1,33 @@
+import ./desk { Desk }
+
+test "a small group needs no spot check" {
+  var desk = Desk.new(["软件，".repeat(4)])
+  desk.answer(0, "軟體")
+  expect desk.agenda().is_empty()
+}
+
+test "a larger group needs more spot checks" {
+  var desk = Desk.new(["软件，".repeat(20)])
+  desk.answer(0, "軟體")
+  expect desk.agenda() == [(19, :spot_check, 19)]
+  expect desk.review.questions(1)[0].suggestion == "軟體"
+  desk.answer(19, "軟體")
+  expect desk.agenda() == [(18, :spot_check, 18)]
+  desk.answer(18, "軟體")
+  expect desk.agenda().is_empty()
+}
+
+test "a spot check is of a context that nobody has answered, and failing it reopens the group" {
+  var desk = Desk.new(["的质量好，的质量差，的质量高，的质量低，的质量为，的质量好"])
+  desk.answer(0, "品質")
+  expect desk.agenda() == [(4, :spot_check, 4)]
+  desk.answer(4, "質量")
+  expect desk.agenda() == [(1, :reopened, 1), (2, :reopened, 1), (3, :reopened, 1)]
+}
+
+test "undoing a spot check's answer asks for the check again" {
+  var desk = Desk.new(["软件，".repeat(5)])
+  desk.answer(0, "軟體")
+  desk.undo(desk.answer(4, "軟體"))
+  expect desk.agenda() == [(4, :spot_check, 4)]
+}
