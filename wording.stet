@@ -6,6 +6,7 @@
 import ./src/context { Context }
 import ./src/document { Document, Replacement, Slot }
 import ./src/glossary { Entry, Glossary, GlossaryError }
+import ./src/history { Scope }
 import ./src/ids { DecisionId, DocumentId, PassageId }
 import ./src/ranking { Candidate, Reason }
 import ./src/term_review { Status, TermReview, Tracked }
@@ -112,15 +113,22 @@ export fn Review.questions(self, limit: Size) -> List<Question> {
   candidates.first_items(limit).map(candidate => @question(candidate))
 }
 
-// Reports the editor's choice for a passage, and extends it to similar passages. To keep the term,
-// give the term as the wording.
-export fn Review.answer(edit self, passage: PassageId, wording: Str) -> Outcome fails ReviewError {
+// Reports the editor's choice for any passage, asked about or not. To keep the term, give the term
+// as the wording.
+export fn Review.answer(edit self, passage: PassageId, wording: Str, scope: Scope) -> Outcome
+    fails ReviewError {
   edit term = @terms[@passage_terms.get(Int(passage)) else fail :unknown_passage]
   choice = term.choices.find_where(each => each == wording) else fail :not_a_choice
-  decision = DecisionId(@decisions.size)
-  chosen = term.answer(passage, choice, decision)
-  @decisions.push(:standing(chosen))
-  Outcome { decision, replacements: @reword(chosen) }
+  chosen = term.answer(passage, choice, scope, DecisionId(@decisions.size))
+  @conclude(chosen)
+}
+
+// Extends the answers so far to every passage that they would settle, such as those of a document
+// that has just been added. This is a decision of its own, which can be undone.
+export fn Review.extend_answers(edit self) -> Outcome {
+  var chosen = List<PassageId>()
+  for edit term in @terms { chosen.append(term.extend(DecisionId(@decisions.size))) }
+  @conclude(chosen)
 }
 
 // Takes back any decision, and not only the latest. A passage that a later decision has set stays
@@ -134,6 +142,13 @@ export fn Review.undo(edit self, decision: DecisionId) -> List<Replacement> fail
 
   @decisions[Int(decision)] = :undone
   @reword(passages)
+}
+
+// Records the next decision, whose choices are already in these passages' histories.
+fn Review.conclude(edit self, chosen: [PassageId]) -> Outcome {
+  decision = DecisionId(@decisions.size)
+  @decisions.push(:standing(chosen))
+  Outcome { decision, replacements: @reword(chosen) }
 }
 
 // Brings the text of these passages into line with their histories.

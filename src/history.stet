@@ -2,7 +2,13 @@
 
 import ./ids { DecisionId }
 
-pub type Basis = inferred | answered
+// How far the editor means an answer to go.
+pub type Scope =
+  | similar_passages
+  // An exception, such as a quotation, which neither supports nor contradicts other answers.
+  | only_here
+
+pub type Basis = inferred | by_hand(Scope)
 
 // `wording` is a position in the term's choices.
 pub data Choice { wording: Size, basis: Basis, decision: DecisionId }
@@ -18,8 +24,8 @@ pub fn History.accepts_inference(self) -> Bool {
   @current() is not some(choice) or choice.basis is :inferred
 }
 
-pub fn History.answer(edit self, wording: Size, decision: DecisionId) {
-  @choices.push(Choice { wording, basis: :answered, decision })
+pub fn History.answer(edit self, wording: Size, scope: Scope, decision: DecisionId) {
+  @choices.push(Choice { wording, basis: :by_hand(scope), decision })
 }
 
 // Returns false, and does nothing, if the editor has chosen by hand or that's the choice already.

@@ -3,7 +3,7 @@
 import ./context { Context }
 import ./evidence { Evidence }
 import ./glossary { Entry }
-import ./history { History }
+import ./history { History, Scope }
 import ./ids { DecisionId, DocumentId, PassageId }
 
 pub type Status =
@@ -54,20 +54,30 @@ pub fn TermReview.answer(
   edit self,
   id: PassageId,
   wording: Size,
+  scope: Scope,
   decision: DecisionId,
 ) -> List<PassageId> {
   edit answered = @passages.get(id) else panic("the passage is under review")
-  answered.history.answer(wording, decision)
+  answered.history.answer(wording, scope, decision)
   context = answered.context
   @weigh_answers()
 
-  var chosen: List<PassageId> = [id]
-  for other_id, edit other in @passages {
-    if @evidence.is_closest(context, other.context)
-        and @evidence.suggestion(other.context) == wording
-        and other.history.infer(wording, decision) {
-      chosen.push(other_id)
-    }
+  chosen: List<PassageId> = [id]
+  if scope is :only_here { chosen } else { chosen + @extend(decision, from: context) }
+}
+
+// Gives passages the wording that their closest answers agree on, and returns those that got a
+// choice. With `from`, an answer in that context has to be among them.
+pub fn TermReview.extend(
+  edit self,
+  decision: DecisionId,
+  from: Context? = none,
+) -> List<PassageId> {
+  var chosen = List<PassageId>()
+  for id, edit passage in @passages {
+    if from is some(answered) and not @evidence.is_closest(answered, passage.context) { continue }
+    wording = @evidence.suggestion(passage.context) else continue
+    if passage.history.infer(wording, decision) { chosen.push(id) }
   }
 
   chosen
@@ -85,7 +95,7 @@ pub fn TermReview.withdraw(edit self, ids: [PassageId], decision: DecisionId) {
 fn TermReview.weigh_answers(edit self) {
   @evidence = Evidence.new(@entry.has_one_meaning())
   for _, passage in @passages {
-    if passage.history.current() is some(choice) and choice.basis is :answered {
+    if passage.history.current() is some(choice) and choice.basis is :by_hand(:similar_passages) {
       @evidence.add_answer(passage.context, choice.wording)
     }
   }

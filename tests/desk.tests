@@ -2,6 +2,7 @@
 
 import /src/document { Replacement }
 import /src/glossary { Entry }
+import /src/history { Scope }
 import /src/ids { DecisionId, DocumentId, PassageId }
 import /src/ranking { Reason }
 import /src/term_review { Status }
@@ -36,8 +37,24 @@ pub fn Desk.apply(edit self, replacements: [Replacement]) {
   for at, text in @texts { expect @review.text(DocumentId(at)) == text }
 }
 
-pub fn Desk.answer(edit self, passage: Int, wording: Str) -> ignorable DecisionId {
-  outcome = @review.answer(PassageId(passage), wording)
+pub fn Desk.answer(
+  edit self,
+  passage: Int,
+  wording: Str,
+  scope: Scope = :similar_passages,
+) -> ignorable DecisionId {
+  outcome = @review.answer(PassageId(passage), wording, scope)
+  @apply(outcome.replacements)
+  outcome.decision
+}
+
+pub fn Desk.add(edit self, text: Str) {
+  expect @review.add_document(text) == DocumentId(@texts.size)
+  @texts.push(text)
+}
+
+pub fn Desk.extend_answers(edit self) -> ignorable DecisionId {
+  outcome = @review.extend_answers()
   @apply(outcome.replacements)
   outcome.decision
 }

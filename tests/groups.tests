@@ -61,3 +61,23 @@ test "undo restores what an answer inferred, but not what the editor has confirm
   desk.undo(first)
   expect desk.texts == ["质量，品質，质量"]
 }
+
+test "an exception neither extends nor reopens, and later answers leave it alone" {
+  var desk = Desk.new(["软件，软件，软件"])
+  desk.answer(0, "软件", :only_here)
+  expect desk.statuses() == [:by_hand, :open, :open]
+  desk.answer(1, "軟體")
+  expect desk.texts == ["软件，軟體，軟體"]
+  expect desk.agenda().is_empty()
+}
+
+test "earlier answers can be extended to a new document, and that can be undone" {
+  var desk = Desk.new(["品质量，软件"])
+  desk.answer(0, "品質")
+  desk.answer(1, "軟體")
+  desk.add("软件产品质量，体质量")
+  extension = desk.extend_answers()
+  expect desk.texts == ["品品質，軟體", "軟體产品品質，体质量"]
+  desk.undo(extension)
+  expect desk.texts == ["品品質，軟體", "软件产品质量，体质量"]
+}

@@ -40,6 +40,6 @@ test "where the same neighbors got different answers, each passage is asked abou
 test "earlier answers are suggested in a new document" {
   var desk = Desk.new(["品质量"])
   desk.answer(0, "品質")
-  _ = desk.review.add_document("品质量好")
+  desk.add("品质量好")
   expect desk.review.questions(5).map(question => question.suggestion else "") == ["品質"]
 }
