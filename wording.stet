@@ -3,12 +3,15 @@
 // The host keeps the documents and the screen. It applies each list of replacements that it's
 // given, in order, before its next call. A call that fails changes nothing.
 
+part manual_edits
+
 import ./src/context { Context }
-import ./src/document { Document, Replacement, Slot }
+import ./src/document { Document, Lines, Replacement, Slot }
 import ./src/glossary { Entry, Glossary, GlossaryError }
-import ./src/history { Scope }
+import ./src/history { History, Scope }
 import ./src/ids { DecisionId, DocumentId, PassageId }
 import ./src/ranking { Candidate, Reason }
+import ./src/span { Span }
 import ./src/term_review { Status, TermReview, Tracked }
 
 pub type ReviewError =
@@ -16,6 +19,11 @@ pub type ReviewError =
   | unknown_passage
   | unknown_decision
   | already_undone
+  // The editor has rewritten the passage, so it's no longer under review.
+  | rewritten
+  // An edit's old text isn't at that place. The host has missed a replacement, or not reported an
+  // edit.
+  | out_of_step
   // The wording is neither the term itself nor one that the glossary gives for it.
   | not_a_choice
 
@@ -26,6 +34,8 @@ ReviewError is Shown {
       :unknown_passage => "there's no such passage"
       :unknown_decision => "there's no such decision"
       :already_undone => "that decision has been undone already"
+      :rewritten => "that passage has been rewritten by hand"
+      :out_of_step => "the edit doesn't match the library's copy of the document"
       :not_a_choice => "the glossary doesn't give that wording for this term"
     }
   }
@@ -78,20 +88,15 @@ export fn Review.new(entries: [Entry], protected_names: [Text]) -> Review fails 
 
 // Finds the passages of a document. It doesn't change the text.
 export fn Review.add_document(edit self, text: Str) -> DocumentId {
+  id = DocumentId(@documents.size)
   var slots = List<Slot>()
   for found in @glossary.find_terms(text) {
-    slots.push(Slot { passage: PassageId(@passage_terms.size), span: found.span })
-    @passage_terms.push(found.term)
+    passage = @track(found.term, id, History.new(is_typed: false))
+    slots.push(Slot { passage, span: found.span })
   }
 
-  id = DocumentId(@documents.size)
-  document = Document.new(id, text, slots)
-  for at, slot in document.slots {
-    tracked = Tracked { document: id, context: @context(document, at) }
-    @terms[@term_of(slot.passage)].add(slot.passage, tracked)
-  }
-
-  @documents.push(document)
+  @documents.push(Document.new(id, text, slots))
+  @regroup(id, Span { start: 0, end: text.size })
   id
 }
 
@@ -118,6 +123,7 @@ export fn Review.questions(self, limit: Size) -> List<Question> {
 export fn Review.answer(edit self, passage: PassageId, wording: Str, scope: Scope) -> Outcome
     fails ReviewError {
   edit term = @terms[@passage_terms.get(Int(passage)) else fail :unknown_passage]
+  if not term.passages.has(passage) { fail :rewritten }
   choice = term.choices.find_where(each => each == wording) else fail :not_a_choice
   chosen = term.answer(passage, choice, scope, DecisionId(@decisions.size))
   @conclude(chosen)
@@ -131,8 +137,8 @@ export fn Review.extend_answers(edit self) -> Outcome {
   @conclude(chosen)
 }
 
-// Takes back any decision, and not only the latest. A passage that a later decision has set stays
-// as it is.
+// Takes back any decision, and not only the latest. A passage stays as it is if the editor has
+// since rewritten it, or a later decision has set it.
 export fn Review.undo(edit self, decision: DecisionId) -> List<Replacement> fails ReviewError {
   record = @decisions.get(Int(decision)) else fail :unknown_decision
   :standing(passages) = record else fail :already_undone
@@ -156,7 +162,7 @@ fn Review.reword(edit self, passages: [PassageId]) -> List<Replacement> {
   var wordings = Map<DocumentId, Map<PassageId, Text>>()
   for passage in passages {
     term = @terms[@term_of(passage)]
-    tracked = term.passage(passage)
+    tracked = term.passages.get(passage) else continue  // It has been rewritten by hand.
     wordings.get_or_insert(tracked.document, Map()).put(passage, term.wording(tracked))
   }
 
@@ -166,6 +172,29 @@ fn Review.reword(edit self, passages: [PassageId]) -> List<Replacement> {
   }
 
   replacements
+}
+
+// Starts to review a passage. `regroup` gives it its context, once its neighbors are in place.
+fn Review.track(edit self, term: Size, document: DocumentId, take history: History) -> PassageId {
+  id = PassageId(@passage_terms.size)
+  @passage_terms.push(term)
+  @terms[term].add(id, Tracked {
+    document,
+    context: Context { before: none, after: none },
+    history,
+  })
+
+  id
+}
+
+// Reads the neighbors of each passage on the lines around a span.
+fn Review.regroup(edit self, id: DocumentId, span: Span) {
+  lines = @documents[Int(id)].lines_around(span)
+  for at in lines.first_slot..lines.end_slot {
+    passage = @documents[Int(id)].slots[at].passage
+    context = @context(@documents[Int(id)], at)
+    @terms[@term_of(passage)].regroup(passage, context)
+  }
 }
 
 // A passage that's next to this one is read as its term, so that no replacement regroups anything.
@@ -190,6 +219,8 @@ fn Review.document(self, id: DocumentId) -> read Document fails ReviewError {
 }
 
 fn Review.term_of(self, passage: PassageId) -> Size { @passage_terms[Int(passage)] }
+
+fn Review.tracked(self, id: PassageId) -> read Tracked { @terms[@term_of(id)].passage(id) }
 
 fn Review.question(self, candidate: Candidate) -> Question {
   term = @terms[@term_of(candidate.passage)]

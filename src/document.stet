@@ -37,3 +37,37 @@ pub fn Document.reword(edit self, wordings: Map<PassageId, Text>) -> List<Replac
   replacements.reverse()
   replacements
 }
+
+// Makes the editor's own change. The slots that it overlaps are taken out, and returned.
+pub fn Document.splice(edit self, span: Span, new_text: Str) -> List<Slot> {
+  first = @slots.partition_point(slot => slot.span.end <= span.start)
+  after = @slots.partition_point(slot => slot.span.start < span.end)
+  overlapped = copy @slots[first..after]
+  @slots.remove_range(first, after)
+
+  growth = new_text.size - (span.end - span.start)
+  for edit slot in @slots[first..] { slot.span = slot.span.moved(growth) }
+  @text.replace_range(span.start, span.end, new_text)
+  overlapped
+}
+
+// Some whole lines of a document, and the positions of the slots that are on them.
+pub data Lines { span: Span, first_slot: Size, end_slot: Size }
+
+pub fn Document.lines_around(self, span: Span) -> Lines {
+  start = if @text.bytes[..span.start].find_last('\n') is some(at) { at + 1 } else { 0 }
+  end = span.end + @text.bytes[span.end..].find_or_end('\n')
+  Lines {
+    span: Span { start, end },
+    first_slot: @slots.partition_point(slot => slot.span.start < start),
+    end_slot: @slots.partition_point(slot => slot.span.start < end),
+  }
+}
+
+pub fn Document.slots_on(self, lines: Lines) -> [Slot] { @slots[lines.first_slot..lines.end_slot] }
+
+pub fn Document.set_slots_on(edit self, lines: Lines, take slots: List<Slot>) {
+  @slots.replace_range(lines.first_slot, lines.end_slot, slots)
+}
+
+pub fn Document.text_at(self, span: Span) -> Str { @text[span.start..span.end] }

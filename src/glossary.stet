@@ -78,16 +78,18 @@ pub fn Glossary.find_names(self, text: Str) -> List<Span> {
 }
 
 // Says which parts of some whole lines of text may be replaced.
-pub type Protection { text: Str, is_in_name: List<Bool> }
+pub type Protection { text: Str, is_covered: List<Bool> }
 
 pub fn Glossary.protection(self, text: Str) -> Protection {
-  var is_in_name = List.filled(text.size, false)
-  for name in @find_names(text) { is_in_name[name.start..name.end].fill(true) }
-  Protection { text, is_in_name }
+  var protection = Protection { text, is_covered: List.filled(text.size, false) }
+  for name in @find_names(text) { protection.cover(name) }
+  protection
 }
 
+fn Protection.cover(edit self, span: Span) { @is_covered[span.start..span.end].fill(true) }
+
 pub fn Protection.allows(self, span: Span) -> Bool {
-  not @is_in_name[span.start..span.end].has(true) and is_whole_characters(@text, span)
+  not @is_covered[span.start..span.end].has(true) and is_whole_characters(@text, span)
 }
 
 // A character is what a reader sees as one, such as an ideograph with its variation selector.
@@ -97,9 +99,11 @@ pub fn is_whole_characters(text: Str, span: Span) -> Bool {
 }
 
 // Returns the terms that may be replaced, in order. Of two that overlap, the one that starts first
-// wins, or else the longer.
-pub fn Glossary.find_terms(self, text: Str) -> List<Occurrence> {
-  protection = @protection(text)
+// wins, or else the longer. Nothing is found in the spans that are `taken`.
+pub fn Glossary.find_terms(self, text: Str, taken: [Span] = []) -> List<Occurrence> {
+  var protection = @protection(text)
+  for span in taken { protection.cover(span) }
+
   var candidates = List<Occurrence>()
   @terms.each_end(text.bytes, (end, term) => {
     span = Span { start: end - @entries[term].term.size, end }

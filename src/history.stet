@@ -13,15 +13,16 @@ pub type Basis = inferred | by_hand(Scope)
 // `wording` is a position in the term's choices.
 pub data Choice { wording: Size, basis: Basis, decision: DecisionId }
 
-pub type History { choices: List<Choice> = [] }
+// `is_typed` says that the editor's typing made the passage, which is itself a choice by hand.
+pub type History { is_typed: Bool, choices: List<Choice> = [] }
 
-pub fn History.new() -> History { History {} }
+pub fn History.new(is_typed: Bool) -> History { History { is_typed } }
 
 // Returns none if the passage is still as it was found.
 pub fn History.current(self) -> Choice? { @choices.last() }
 
 pub fn History.accepts_inference(self) -> Bool {
-  @current() is not some(choice) or choice.basis is :inferred
+  not @is_typed and (@current() is not some(choice) or choice.basis is :inferred)
 }
 
 pub fn History.answer(edit self, wording: Size, scope: Scope, decision: DecisionId) {

@@ -13,16 +13,17 @@ pub type Reason =
 
 pub data Candidate { passage: PassageId, reason: Reason, settles: Size }
 
-// The passages with one context that are waiting for an answer, and the first of them.
-data Waiting { count: Size, first: PassageId, reason: Reason }
-
 pub fn candidates(term: TermReview) -> List<Candidate> { unsettled(term) + spot_checks(term) }
+
+// The passages with one context that are waiting for an answer. `inferable` counts those that
+// another's answer could settle, which leaves out what the editor typed.
+data Waiting { inferable: Size, asked: PassageId, reason: Reason, is_asked_typed: Bool }
 
 // Returns one candidate for each context that has a passage waiting.
 fn unsettled(term: TermReview) -> List<Candidate> {
   waiting = waiting_by_context(term)
   var found =
-    waiting.map((_, here) => Candidate { passage: here.first, reason: here.reason, settles: 1 })
+    waiting.map((_, here) => Candidate { passage: here.asked, reason: here.reason, settles: 1 })
 
   // What's settled can depend on the answer, so each question counts its best one.
   for wording in 0..term.choices.size {
@@ -46,7 +47,12 @@ fn waiting_by_context(term: TermReview) -> Map<Context, Waiting> {
       :inferred | :by_hand => continue
     }
 
-    waiting.get_or_insert(passage.context, Waiting { count: 0, first: id, reason }).count += 1
+    // The first is asked about, unless one was typed. Its answer would settle that one as well.
+    is_typed = not passage.history.accepts_inference()
+    this = Waiting { inferable: 0, asked: id, reason, is_asked_typed: is_typed }
+    edit here = waiting.get_or_insert(passage.context, this)
+    if is_typed and not here.is_asked_typed { here = Waiting { ..this, inferable: here.inferable } }
+    if not is_typed { here.inferable += 1 }
   }
 
   waiting
@@ -65,10 +71,11 @@ fn count_settled(waiting: Map<Context, Waiting>, evidence: Evidence, wording: Si
     }
 
     groups = evidence.groups(context, closeness)
-    for group in groups { totals.get_or_insert(group, 0) += here.count }
+    for group in groups { totals.get_or_insert(group, 0) += here.inferable }
 
     // An answer with both of these neighbors is in both groups, and mustn't count them twice.
-    if groups.size == 2 { totals[:between(context)] = -here.count }
+    if groups.size == 2 { totals[:between(context)] = -here.inferable }
+    if here.is_asked_typed { totals.get_or_insert(:between(context), 0) += 1 }
   }
 
   waiting.map((context, _) => Closeness.all.sum(closeness => {

@@ -4,4 +4,6 @@ pub data Span { start: Size, end: Size } where start <= end
 // An empty span overlaps only a span that it's strictly inside.
 pub fn Span.overlaps(self, other: Span) -> Bool { @start < other.end and other.start < @end }
 
+pub fn Span.contains(self, other: Span) -> Bool { @start <= other.start and other.end <= @end }
+
 pub fn Span.moved(self, by: Int) -> Span { Span { start: @start + by, end: @end + by } }

@@ -15,7 +15,7 @@ pub type Status =
   | reopened
   | by_hand
 
-pub data Tracked { document: DocumentId, context: Context, history: History = History.new() }
+pub data Tracked { document: DocumentId, context: Context, history: History }
 
 // A status isn't stored, but follows from a passage's history and the evidence. So undoing the
 // answer that reopened a group settles it again.
@@ -47,6 +47,19 @@ pub fn TermReview.status(self, passage: Tracked) -> Status {
 }
 
 pub fn TermReview.add(edit self, id: PassageId, take passage: Tracked) { @passages[id] = passage }
+
+// A passage's answer goes with it, so whatever rested on that alone is reopened.
+pub fn TermReview.remove(edit self, ids: Set<PassageId>) {
+  @passages.retain((id, _) => not ids.has(id))
+  @weigh_answers()
+}
+
+pub fn TermReview.regroup(edit self, id: PassageId, context: Context) {
+  edit passage = @passages.get(id) else panic("the passage is under review")
+  if passage.context == context { return }
+  passage.context = context
+  if passage.history.current()?.basis is some(:by_hand(_)) { @weigh_answers() }
+}
 
 // Records an answer, and extends it to each passage whose closest answers include it and all agree.
 // Returns the passages that got a choice.

@@ -59,6 +59,22 @@ pub fn Desk.extend_answers(edit self) -> ignorable DecisionId {
   outcome.decision
 }
 
+// Edits the first document by hand. `before` is the text that comes just before the change.
+pub fn Desk.type_after(edit self, before: Str, old_text: Str, new_text: Str) {
+  at = @texts[0].find_bytes("{before}{old_text}") else panic("the text is there")
+  @edit_by_hand(Replacement {
+    document: DocumentId(0),
+    start: at + before.size,
+    old_text,
+    new_text,
+  })
+}
+
+pub fn Desk.edit_by_hand(edit self, change: Replacement) {
+  @review.report_edit(change)
+  @apply([change])
+}
+
 pub fn Desk.undo(edit self, decision: DecisionId) { @apply(@review.undo(decision)) }
 
 pub fn Desk.passages(self) -> List<Passage> {
