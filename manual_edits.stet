@@ -14,9 +14,25 @@ export fn Review.report_edit(edit self, change: Replacement) fails ReviewError {
 
   replaced = Span { start: change.start, end: change.start + change.old_text.size }
   typed = Span { start: change.start, end: change.start + change.new_text.size }
-  @release(@documents[Int(change.document)].splice(replaced, change.new_text))
+  overlapped = @documents[Int(change.document)].splice(replaced, change.new_text)
+  is_correction = overlapped is [slot]
+    and slot.span.contains(replaced)
+    and @accept_correction(change.document, slot, growth: typed.end - replaced.end)
+  if not is_correction { @release(overlapped) }
+
   @release_absorbed(change.document, typed)
   @search_again(change.document, typed)
+}
+
+// If an edit inside a passage has left it as one of its choices, that counts as the editor's
+// answer, and so can reopen a group. Returns whether it has.
+fn Review.accept_correction(edit self, id: DocumentId, slot: Slot, growth: Int) -> Bool {
+  span = Span { ..slot.span, end: slot.span.end + growth }
+  edit term = @terms[@term_of(slot.passage)]
+  wording = term.find_choice(@documents[Int(id)].text_at(span)) else return false
+  term.retype(slot.passage, wording)
+  @documents[Int(id)].insert_slot(Slot { ..slot, span })
+  true
 }
 
 // Takes passages out of the review. Their text is the editor's from now on.

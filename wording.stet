@@ -124,7 +124,7 @@ export fn Review.answer(edit self, passage: PassageId, wording: Str, scope: Scop
     fails ReviewError {
   edit term = @terms[@passage_terms.get(Int(passage)) else fail :unknown_passage]
   if not term.passages.has(passage) { fail :rewritten }
-  choice = term.choices.find_where(each => each == wording) else fail :not_a_choice
+  choice = term.find_choice(wording) else fail :not_a_choice
   chosen = term.answer(passage, choice, scope, DecisionId(@decisions.size))
   @conclude(chosen)
 }

@@ -51,6 +51,10 @@ pub fn Document.splice(edit self, span: Span, new_text: Str) -> List<Slot> {
   overlapped
 }
 
+pub fn Document.insert_slot(edit self, slot: Slot) {
+  @slots.insert(@slots.partition_point(other => other.span.start < slot.span.start), slot)
+}
+
 // Some whole lines of a document, and the positions of the slots that are on them.
 pub data Lines { span: Span, first_slot: Size, end_slot: Size }
 

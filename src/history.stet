@@ -10,13 +10,20 @@ pub type Scope =
 
 pub type Basis = inferred | by_hand(Scope)
 
-// `wording` is a position in the term's choices.
-pub data Choice { wording: Size, basis: Basis, decision: DecisionId }
+// `wording` is a position in the term's choices. One that was typed has no decision, so no undo
+// takes it back.
+pub data Choice { wording: Size, basis: Basis, decision: DecisionId? }
 
 // `is_typed` says that the editor's typing made the passage, which is itself a choice by hand.
 pub type History { is_typed: Bool, choices: List<Choice> = [] }
 
 pub fn History.new(is_typed: Bool) -> History { History { is_typed } }
+
+// The history of a passage that the editor has typed one of its choices over.
+pub fn History.retyped(wording: Size) -> History {
+  choice = Choice { wording, basis: :by_hand(:similar_passages), decision: none }
+  History { is_typed: true, choices: [choice] }
+}
 
 // Returns none if the passage is still as it was found.
 pub fn History.current(self) -> Choice? { @choices.last() }

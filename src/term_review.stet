@@ -40,6 +40,10 @@ pub fn TermReview.wording(self, passage: Tracked) -> Str {
   if passage.history.current() is some(choice) { @choices[choice.wording] } else { @entry.term }
 }
 
+pub fn TermReview.find_choice(self, wording: Str) -> Size? {
+  @choices.find_where(choice => choice == wording)
+}
+
 pub fn TermReview.status(self, passage: Tracked) -> Status {
   choice = passage.history.current() else return :open
   if choice.basis is not :inferred { return :by_hand }
@@ -51,6 +55,12 @@ pub fn TermReview.add(edit self, id: PassageId, take passage: Tracked) { @passag
 // A passage's answer goes with it, so whatever rested on that alone is reopened.
 pub fn TermReview.remove(edit self, ids: Set<PassageId>) {
   @passages.retain((id, _) => not ids.has(id))
+  @weigh_answers()
+}
+
+pub fn TermReview.retype(edit self, id: PassageId, wording: Size) {
+  edit passage = @passages.get(id) else panic("the passage is under review")
+  passage.history = History.retyped(wording)
   @weigh_answers()
 }
 

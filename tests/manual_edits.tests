@@ -77,3 +77,23 @@ test "an edit that doesn't match the text is refused" {
 
   expect desk.review.text(DocumentId(0)) == "软件"
 }
+
+test "typing another choice over an inferred one reopens its group, and outlasts undo" {
+  var desk = Desk.new(["的质量好，的质量大，的质量为"])
+  decision = desk.answer(0, "品質")
+  desk.type_after("好，的", "品質", "質量")
+  expect desk.statuses() == [:by_hand, :by_hand, :reopened]
+
+  desk.undo(decision)
+  desk.undo(desk.answer(1, "品質", :only_here))
+  expect desk.texts == ["的质量好，的質量大，的质量为"]
+}
+
+test "typing the term back is a choice to keep it" {
+  var desk = Desk.new(["质量，质量"])
+  desk.answer(0, "品質")
+  desk.type_after("，", "品質", "质量")
+  desk.answer(0, "質量")
+  expect desk.texts == ["質量，质量"]
+  expect desk.agenda().is_empty()
+}
