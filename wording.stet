@@ -21,6 +21,8 @@ pub type ReviewError =
   | already_undone
   // The editor has rewritten the passage, so it's no longer under review.
   | rewritten
+  // The passage's status is `protected`.
+  | protected
   // An edit's old text isn't at that place. The host has missed a replacement, or not reported an
   // edit.
   | out_of_step
@@ -35,6 +37,7 @@ ReviewError is Shown {
       :unknown_decision => "there's no such decision"
       :already_undone => "that decision has been undone already"
       :rewritten => "that passage has been rewritten by hand"
+      :protected => "that passage is now part of a protected name, or of a larger character"
       :out_of_step => "the edit doesn't match the library's copy of the document"
       :not_a_choice => "the glossary doesn't give that wording for this term"
     }
@@ -96,7 +99,7 @@ export fn Review.add_document(edit self, text: Str) -> DocumentId {
   }
 
   @documents.push(Document.new(id, text, slots))
-  @regroup(id, Span { start: 0, end: text.size })
+  @read_surroundings(id, @documents[Int(id)].lines_around(Span { start: 0, end: text.size }))
   id
 }
 
@@ -123,7 +126,8 @@ export fn Review.questions(self, limit: Size) -> List<Question> {
 export fn Review.answer(edit self, passage: PassageId, wording: Str, scope: Scope) -> Outcome
     fails ReviewError {
   edit term = @terms[@passage_terms.get(Int(passage)) else fail :unknown_passage]
-  if not term.passages.has(passage) { fail :rewritten }
+  tracked = term.passages.get(passage) else fail :rewritten
+  if tracked.is_protected { fail :protected }
   choice = term.find_choice(wording) else fail :not_a_choice
   chosen = term.answer(passage, choice, scope, DecisionId(@decisions.size))
   @conclude(chosen)
@@ -169,12 +173,29 @@ fn Review.reword(edit self, passages: [PassageId]) -> List<Replacement> {
   var replacements = List<Replacement>()
   for document, in_document in wordings {
     replacements.append(@documents[Int(document)].reword(in_document))
+    @read_surroundings_of(document, in_document)
   }
 
   replacements
 }
 
-// Starts to review a passage. `regroup` gives it its context, once its neighbors are in place.
+// A new wording can spell a protected name together with the text beside it, or stop doing so.
+fn Review.read_surroundings_of(edit self, id: DocumentId, reworded: Map<PassageId, Text>) {
+  var at = 0
+  while @documents[Int(id)].slots.get(at) is some(slot) {
+    if not reworded.has(slot.passage) {
+      at += 1
+      continue
+    }
+
+    lines = @documents[Int(id)].lines_around(slot.span)
+    @read_surroundings(id, lines)
+    at = lines.end_slot
+  }
+}
+
+// Starts to review a passage. `read_surroundings` gives it its context, once its neighbors are in
+// place.
 fn Review.track(edit self, term: Size, document: DocumentId, take history: History) -> PassageId {
   id = PassageId(@passage_terms.size)
   @passage_terms.push(term)
@@ -187,13 +208,15 @@ fn Review.track(edit self, term: Size, document: DocumentId, take history: Histo
   id
 }
 
-// Reads the neighbors of each passage on the lines around a span.
-fn Review.regroup(edit self, id: DocumentId, span: Span) {
-  lines = @documents[Int(id)].lines_around(span)
+// Notes the neighbors of each passage on these lines, and whether it may be replaced.
+fn Review.read_surroundings(edit self, id: DocumentId, lines: Lines) {
+  document = @documents[Int(id)]
+  protection = @glossary.protection(document.text_at(lines.span))
   for at in lines.first_slot..lines.end_slot {
-    passage = @documents[Int(id)].slots[at].passage
-    context = @context(@documents[Int(id)], at)
-    @terms[@term_of(passage)].regroup(passage, context)
+    slot = document.slots[at]
+    context = @context(document, at)
+    is_protected = not protection.allows(slot.span.moved(-lines.span.start))
+    @terms[@term_of(slot.passage)].set_surroundings(slot.passage, context, is_protected)
   }
 }
 

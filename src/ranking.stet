@@ -44,7 +44,7 @@ fn waiting_by_context(term: TermReview) -> Map<Context, Waiting> {
     reason: Reason = match term.status(passage) {
       :open => :open
       :reopened => :reopened
-      :inferred | :by_hand => continue
+      :inferred | :by_hand | :protected => continue
     }
 
     // The first is asked about, unless one was typed. Its answer would settle that one as well.

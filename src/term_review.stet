@@ -14,8 +14,16 @@ pub type Status =
   // It has an inferred wording that the answers no longer support.
   | reopened
   | by_hand
+  // Replacements have made it part of a protected name, or of a larger character. It can't be
+  // changed until one of them is undone.
+  | protected
 
-pub data Tracked { document: DocumentId, context: Context, history: History }
+pub data Tracked {
+  document: DocumentId,
+  context: Context,
+  history: History,
+  is_protected: Bool = false,
+}
 
 // A status isn't stored, but follows from a passage's history and the evidence. So undoing the
 // answer that reopened a group settles it again.
@@ -45,6 +53,7 @@ pub fn TermReview.find_choice(self, wording: Str) -> Size? {
 }
 
 pub fn TermReview.status(self, passage: Tracked) -> Status {
+  if passage.is_protected { return :protected }
   choice = passage.history.current() else return :open
   if choice.basis is not :inferred { return :by_hand }
   if @evidence.suggestion(passage.context) == choice.wording { :inferred } else { :reopened }
@@ -64,8 +73,9 @@ pub fn TermReview.retype(edit self, id: PassageId, wording: Size) {
   @weigh_answers()
 }
 
-pub fn TermReview.regroup(edit self, id: PassageId, context: Context) {
+pub fn TermReview.set_surroundings(edit self, id: PassageId, context: Context, is_protected: Bool) {
   edit passage = @passages.get(id) else panic("the passage is under review")
+  passage.is_protected = is_protected
   if passage.context == context { return }
   passage.context = context
   if passage.history.current()?.basis is some(:by_hand(_)) { @weigh_answers() }
@@ -98,6 +108,7 @@ pub fn TermReview.extend(
 ) -> List<PassageId> {
   var chosen = List<PassageId>()
   for id, edit passage in @passages {
+    if passage.is_protected { continue }
     if from is some(answered) and not @evidence.is_closest(answered, passage.context) { continue }
     wording = @evidence.suggestion(passage.context) else continue
     if passage.history.infer(wording, decision) { chosen.push(id) }

@@ -1,0 +1,32 @@
+import ./desk { Desk }
+
+test "no answer reaches into a protected name" {
+  var desk = Desk.new(["金山软件的软件，微软件"])
+  desk.answer(0, "軟體")
+  expect desk.texts == ["金山软件的軟體，微软件"]
+}
+
+test "a name that a replacement spells is protected until that's undone" {
+  var desk = Desk.new(["软件质量好，质量好"])
+  decision = desk.answer(0, "軟體")
+  expect desk.statuses() == [:protected, :protected, :open]
+  expect desk.agenda() == [(2, :open, 1)]
+  expect desk.answer(1, "品質") fails :protected
+
+  desk.answer(2, "品質")
+  desk.type_after("好", "，", "。")
+  expect desk.texts == ["軟體质量好。品質好"]
+
+  desk.undo(decision)
+  desk.extend_answers()
+  expect desk.texts == ["软件品質好。品質好"]
+}
+
+test "a name that an undo spells is protected" {
+  var desk = Desk.new(["软件"])
+  decision = desk.answer(0, "軟體")
+  desk.type_after("", "", "微")
+  desk.undo(decision)
+  expect desk.texts == ["微软件"]
+  expect desk.answer(0, "軟體") fails :protected
+}
