@@ -61,14 +61,13 @@ fn Review.release_absorbed(edit self, id: DocumentId, typed: Span) {
   @release(absorbed)
 }
 
-// Searches the edited lines for terms. A passage stays where it is if it has a choice, or is
-// protected for now. Any other can give way to a new term, as 文件 does when 夹 is typed after it.
+// Searches the edited lines for terms. A passage that has a choice stays where it is. One that has
+// none can give way to a new term, as 文件 does when 夹 is typed after it.
 fn Review.search_again(edit self, id: DocumentId, typed: Span) {
   lines = @documents[Int(id)].lines_around(typed)
   var slots = List<Slot>(), undecided = Map<Span, Slot>()
   for slot in @documents[Int(id)].slots_on(lines) {
-    tracked = @tracked(slot.passage)
-    if tracked.history.current() is none and not tracked.is_protected {
+    if @tracked(slot.passage).history.current() is none {
       undecided[slot.span] = slot
     } else {
       slots.push(slot)

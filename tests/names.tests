@@ -30,3 +30,11 @@ test "a name that an undo spells is protected" {
   expect desk.texts == ["微软件"]
   expect desk.answer(0, "軟體") fails :protected
 }
+
+test "a term that's typed under a name that a replacement spells is found once that's undone" {
+  var desk = Desk.new(["软件质地"])
+  decision = desk.answer(0, "軟體")
+  desk.type_after("质", "地", "量")
+  desk.undo(decision)
+  expect desk.passages().map(passage => passage.term) == ["软件", "质量"]
+}

@@ -1,0 +1,125 @@
+// A slow, plain model of which choice stands on each passage. It's told where the passages are, and
+// compares every pair of them. It calls none of the library's logic.
+
+import /wording { Passage }
+import /src/term_review { Status }
+
+pub type Source = guess | answer | exception
+pub data Mark { decision: Int?, wording: Text, source: Source }
+
+// A passage, with its neighbors as they'd read without any replacements.
+pub data Seen { id: Int, term: Text, before: Char?, after: Char?, is_in_name: Bool }
+
+pub data Model {
+  // The terms that have just one wording.
+  plain_terms: List<Text>,
+  seen: List<Seen> = [],
+  marks: Map<Int, List<Mark>> = Map(),
+  typed: Set<Int> = Set(),
+}
+
+pub fn Model.top(self, id: Int) -> Mark? { copy try (try @marks.get(id)).last() }
+
+pub fn Model.mark(edit self, id: Int, take mark: Mark) { @marks.get_or_insert(id, []).push(mark) }
+
+pub fn Model.undo(edit self, decision: Int) {
+  for _, edit marks in @marks { marks.retain(mark => mark.decision != decision) }
+}
+
+pub fn Model.is_by_hand(self, id: Int) -> Bool {
+  @typed.has(id) or (@marks.get(id) is some(marks) and marks.any(mark => mark.source != :guess))
+}
+
+// 3 is the most alike, and 0 is unrelated.
+fn Model.likeness(self, a: Seen, b: Seen) -> Int {
+  if a.term != b.term { return 0 }
+  if a.before == b.before and a.after == b.after { return 3 }
+  if a.before is not none and a.before == b.before { return 2 }
+  if a.after is not none and a.after == b.after { return 2 }
+  if @plain_terms.has(a.term) { 1 } else { 0 }
+}
+
+fn Model.closest_answers(self, passage: Seen) -> List<Int> {
+  answered = @seen.filter(other => @top(other.id)?.source == :answer)
+  best = answered.map(other => @likeness(passage, other)).max() else 0
+  answered.filter(other => best > 0 and @likeness(passage, other) == best).map(other => other.id)
+}
+
+pub fn Model.agreed(self, passage: Seen) -> Text? {
+  wordings = Set.of(@closest_answers(passage).filter_map(id => @top(id)?.wording)).keys()
+  if wordings is [only] { only } else { none }
+}
+
+// Extends one passage's answer, or else all of them.
+pub fn Model.extend(edit self, decision: Int, from: Int?) {
+  for passage in copy @seen {
+    if passage.is_in_name or @is_by_hand(passage.id) { continue }
+    if from is some(id) and not @closest_answers(passage).has(id) { continue }
+    if @agreed(passage) is some(wording) and @top(passage.id)?.wording != wording {
+      @mark(passage.id, Mark { decision, wording, source: :guess })
+    }
+  }
+}
+
+pub fn Model.status(self, passage: Seen) -> Status {
+  if passage.is_in_name { return :protected }
+  mark = @top(passage.id) else return :open
+  if mark.source != :guess { return :by_hand }
+  if @agreed(passage) == mark.wording { :inferred } else { :reopened }
+}
+
+// Takes the passages of one document.
+pub fn look_at(text: Str, passages: [Passage], names: [Text]) -> List<Seen> {
+  var original = "", starts = List<Int>(), copied = 0
+  for passage in passages {
+    original.add(text[copied..passage.start])
+    starts.push(original.size)
+    original.add(passage.term)
+    copied = passage.end
+  }
+
+  original.add(text[copied..])
+  List.filled_by(passages.size, at => {
+    passage = passages[at]
+    Seen {
+      id: Int(passage.id),
+      term: passage.term,
+      before: neighbor_before(original[..starts[at]].char_list()),
+      after: neighbor(original[starts[at] + passage.term.size..].char_list()),
+      is_in_name: touches_name(text, passage.start, passage.end, names),
+    }
+  })
+}
+
+pub const variation_selector: Char = '\u{e0100}'
+
+fn neighbor_before(take chars: List<Char>) -> Char? {
+  while chars.last() == ' ' { chars.pop() }
+  while chars.last() == variation_selector { chars.pop() }
+  if chars.last() == ' ' { none } else { neighbor(chars.last_items(1)) }
+}
+
+fn neighbor(chars: [Char]) -> Char? {
+  first = try chars.first_where(char => char != ' ')
+  if first is '，' | '\n' or first == variation_selector { none } else { first }
+}
+
+// Returns where each copy of each phrase starts and ends.
+pub fn places_of(text: Str, phrases: [Text]) -> List<(Int, Int)> {
+  var places = List<(Int, Int)>()
+  for phrase in phrases {
+    for at in 0..text.size {
+      if text.bytes[at..].starts_with(phrase) { places.push((at, at + phrase.size)) }
+    }
+  }
+
+  places
+}
+
+pub fn touches_name(text: Str, start: Int, end: Int, names: [Text]) -> Bool {
+  places_of(text, names).any(((from, to)) => from < end and start < to)
+}
+
+pub fn splits_character(text: Str, start: Int, end: Int) -> Bool {
+  [start, end].any(at => not text.is_boundary(at) or text[at..].starts_with("{variation_selector}"))
+}

@@ -1,0 +1,286 @@
+// Plays random sessions on the library and the model, and checks every rule after each step.
+
+import random
+import /src/document { Replacement }
+import /src/ids { DecisionId, DocumentId }
+import /wording { Passage }
+import ./desk { Desk, entries, names }
+import ./model { Mark, Model, look_at, places_of, splits_character, touches_name }
+
+// Few enough that neighbors repeat, and that terms and names form across them.
+const pieces: List<Text> = [
+  "质量",
+  "质量",
+  "质量",
+  "质量",
+  "软件",
+  "软件",
+  "文件",
+  "内存",
+  "品",
+  "品",
+  "的",
+  "好",
+  "𠮷",
+  "，",
+  "，",
+  " ",
+  "\n",
+  "夹",
+  "金山",
+  "微",
+  "趨勢",
+  "软",
+  "件",
+  "軟體",
+  "\u{e0100}",
+]
+
+data Session { desk: Desk, model: Model, rng: random.Rng, standing: List<Int> = [] }
+
+fn Session.new(seed: u64) -> Session {
+  plain_terms = entries.filter(entry => entry.wordings.size == 1).map(entry => entry.term)
+  Session { desk: Desk.new([]), model: Model { plain_terms }, rng: random.new(seed) }
+}
+
+fn Session.some_text(edit self, most_pieces: Int) -> Text {
+  var text = ""
+  for _ in 0..@rng.below(most_pieces + 1) { text.add(pieces[@rng.below(pieces.size)]) }
+  text
+}
+
+fn choices_for(term: Str) -> List<Text> {
+  entry = entries.first_where(each => each.term == term) else panic("it's in the glossary")
+  entry.wordings + [entry.term]
+}
+
+fn Session.some_choice(edit self, passage: Passage) -> Text {
+  choices = choices_for(passage.term)
+  choices[if @rng.below(2) == 0 { 0 } else { @rng.below(choices.size) }]
+}
+
+fn Session.step(edit self) {
+  passages = @desk.passages()
+  if passages.is_empty() { return @add() }
+
+  passage = passages[@rng.below(passages.size)]
+  match @rng.below(12) {
+    0..=4 => @answer(passage, is_exception: @rng.below(8) == 0)
+    5 | 6 => @undo()
+    7 | 8 => @edit_anywhere(passage.document)
+    9 => {
+      new_text = @some_choice(passage)
+      @edit_by_hand(Replacement {
+        document: passage.document,
+        start: passage.start,
+        old_text: passage.wording,
+        new_text,
+      })
+    }
+    10 => @extend_answers()
+    else => if @desk.texts.size < 3 { @add() }
+  }
+}
+
+fn Session.add(edit self) {
+  @desk.add(@some_text(30))
+  @compare()
+}
+
+fn Session.answer(edit self, passage: Passage, is_exception: Bool) {
+  id = Int(passage.id)
+  wording = @some_choice(passage)
+  if passage.status is :protected {
+    expect @desk.answer(id, wording) fails :protected
+    return
+  }
+
+  before = @desk
+  outcome = @desk.review.answer(
+    passage.id,
+    wording,
+    if is_exception { :only_here } else { :similar_passages },
+  )
+  decision = Int(outcome.decision)
+  @model.mark(id, Mark {
+    decision,
+    wording,
+    source: if is_exception { :exception } else { :answer },
+  })
+
+  @model.extend(decision, from: id)
+  @finish_decision(before, decision, outcome.replacements)
+}
+
+fn Session.extend_answers(edit self) {
+  before = @desk
+  outcome = @desk.review.extend_answers()
+  @model.extend(Int(outcome.decision), from: none)
+  @finish_decision(before, Int(outcome.decision), outcome.replacements)
+}
+
+fn Session.finish_decision(edit self, before: Desk, decision: Int, replacements: [Replacement]) {
+  for each in replacements {
+    text = @desk.texts[Int(each.document)]
+    expect not touches_name(text, each.start, each.start + each.old_text.size, names)
+  }
+
+  @apply(replacements)
+  @standing.push(decision)
+
+  var undone = copy @desk
+  undone.undo(DecisionId(decision))
+  expect undone.texts == before.texts and undone.passages() == before.passages()
+}
+
+fn Session.undo(edit self) {
+  if @standing.is_empty() { return }
+  decision = @standing.remove(@rng.below(@standing.size))
+  @model.undo(decision)
+  @apply(@desk.review.undo(DecisionId(decision)))
+}
+
+fn Session.apply(edit self, replacements: [Replacement]) {
+  for at, each in replacements {
+    end = each.start + each.old_text.size
+    expect not splits_character(@desk.texts[Int(each.document)], each.start, end)
+    expect replacements[..at].all(other => other.document != each.document or end <= other.start)
+  }
+
+  @desk.apply(replacements)
+  @compare()
+}
+
+fn Session.edit_anywhere(edit self, document: DocumentId) {
+  chars = @desk.texts[Int(document)].char_list()
+  from = @rng.below(chars.size + 1)
+  old_text = Text.from_chars(chars[from..].first_items(@rng.below(4)))
+  new_text = @some_text(2)
+  if old_text.is_empty() and new_text.is_empty() { return }
+  @edit_by_hand(Replacement {
+    document,
+    start: Text.from_chars(chars[..from]).size,
+    old_text,
+    new_text,
+  })
+}
+
+fn Session.edit_by_hand(edit self, change: Replacement) {
+  before = @desk.review.passages(change.document)
+  @desk.edit_by_hand(change)
+  after = @desk.review.passages(change.document)
+  text = copy @desk.texts[Int(change.document)]
+  end = change.start + change.old_text.size
+  growth = change.new_text.size - change.old_text.size
+
+  for passage in after {
+    if not before.any(earlier => earlier.id == passage.id) { @model.typed.add(Int(passage.id)) }
+  }
+
+  for passage in before {
+    id = Int(passage.id)
+    now = after.first_where(each => each.id == passage.id)
+    if passage.start < end and change.start < passage.end {
+      is_inside = passage.start <= change.start and end <= passage.end
+      typed = if is_inside { text[passage.start..passage.end + growth] } else { "" }
+      if not choices_for(passage.term).any(choice => choice == typed) {
+        expect now is none
+        continue
+      }
+
+      @model.marks[id] = [Mark { decision: none, wording: typed, source: :answer }]
+      expect now is not none or is_absorbed(text, passage.start, passage.end + growth)
+    } else {
+      start = if passage.start >= end { passage.start + growth } else { passage.start }
+      stop = start + passage.wording.size
+      gave_way =
+        @model.top(id) is none and after.any(each => each.start < stop and start < each.end)
+      expect if now is some(kept) {
+        kept.start == start
+      } else {
+        gave_way or is_absorbed(text, start, stop)
+      }
+    }
+  }
+
+  @compare()
+}
+
+fn is_absorbed(text: Str, start: Int, end: Int) -> Bool {
+  touches_name(text, start, end, names) or splits_character(text, start, end)
+}
+
+fn Session.compare(edit self) {
+  @model.seen.clear()
+  for at, text in @desk.texts {
+    passages = @desk.review.passages(DocumentId(at))
+    @model.seen.append(look_at(text, passages, names))
+    for passage in passages { expect text[passage.start..passage.end] == passage.wording }
+
+    // No term is missed.
+    for (start, end) in places_of(text, entries.map(entry => entry.term)) {
+      expect is_absorbed(text, start, end)
+        or passages.any(each => each.start < end and start < each.end)
+    }
+  }
+
+  for at, passage in @desk.passages() {
+    expect passage.wording == (@model.top(Int(passage.id))?.wording else passage.term)
+    expect passage.status == @model.status(@model.seen[at])
+  }
+}
+
+fn is_waiting(passage: Passage) -> Bool { passage.status is :open | :reopened }
+
+fn waiting_ids(desk: Desk, term: Str) -> List<Int> {
+  desk.passages().filter(each => each.term == term and is_waiting(each)).map(each => Int(each.id))
+}
+
+// Tries each answer to a passage, and counts the most that one settles.
+fn most_settled(desk: Desk, asked: Passage) -> Int {
+  counts = choices_for(asked.term).map(wording => {
+    var trial = copy desk
+    trial.answer(Int(asked.id), wording)
+    still_waiting = waiting_ids(trial, asked.term)
+    waiting_ids(desk, asked.term).count(id => not still_waiting.has(id))
+  })
+
+  counts.max() else panic("the term is a choice")
+}
+
+fn Session.check_questions(edit self) {
+  questions = @desk.review.questions(1000)
+  expect questions.map(question => -question.settles).is_sorted()
+
+  var best = 0
+  for question in questions {
+    expect (question.reason is :spot_check) == (question.passage.status is :inferred)
+    if question.reason is :spot_check { continue }
+    expect is_waiting(question.passage)
+    expect question.settles == most_settled(@desk, question.passage)
+    best = max(best, question.settles)
+  }
+
+  for passage in @desk.passages().filter(is_waiting) { expect most_settled(@desk, passage) <= best }
+}
+
+test "random sessions agree with the model, and keep every rule" (seed: u64) {
+  set_time_limit(120s)
+  var session = Session.new(seed)
+  for step in 0..30 {
+    session.step()
+    if step % 10 == 9 { session.check_questions() }
+  }
+
+  // However the editor answers, the questions end, and each passage is asked about at most once.
+  for _ in session.desk.passages() {
+    if session.desk.review.questions(1) is [question] {
+      session.answer(question.passage, is_exception: false)
+    }
+  }
+
+  expect session.desk.agenda().is_empty() and not session.desk.passages().any(is_waiting)
+
+  while not session.standing.is_empty() { session.undo() }
+  expect session.desk.passages().all(passage => passage.status is not :inferred | :reopened)
+}
