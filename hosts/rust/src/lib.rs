@@ -1,0 +1,68 @@
+//! The host's side of a review. It keeps the documents, and applies what the library issues.
+use std::{error::Error, ops::Range};
+use stet_wording::{DecisionId, DocumentId, Entry, Outcome, PassageId, Replacement, Review, Scope};
+
+pub type Result<T> = std::result::Result<T, Box<dyn Error>>;
+
+pub struct Editor {
+    pub review: Review,
+    pub documents: Vec<String>,
+    decisions: Vec<DecisionId>,
+}
+
+impl Editor {
+    /// Each line of the glossary is `term = wording / wording`, or `! protected name`.
+    pub fn new(glossary: &str) -> Result<Editor> {
+        let (mut entries, mut names) = (Vec::new(), Vec::new());
+        for line in glossary.lines().map(str::trim).filter(|line| !line.is_empty()) {
+            if let Some(name) = line.strip_prefix('!') {
+                names.push(name.trim().to_string());
+                continue;
+            }
+            let (term, wordings) = line.split_once('=').ok_or(format!("no = in {line:?}"))?;
+            let wordings = wordings.split('/').map(|wording| wording.trim().into()).collect();
+            entries.push(Entry { term: term.trim().into(), wordings });
+        }
+        let review = Review::new(&entries, &names)?;
+        Ok(Editor { review, documents: Vec::new(), decisions: Vec::new() })
+    }
+
+    pub fn open(&mut self, text: String) -> Result<DocumentId> {
+        let id = self.review.add_document(&text)?;
+        self.documents.push(text);
+        Ok(id)
+    }
+
+    pub fn answer(&mut self, passage: PassageId, wording: &str, scope: Scope) -> Result<()> {
+        let Outcome { decision, replacements } = self.review.answer(passage, wording, scope)?;
+        self.decisions.push(decision);
+        self.apply(&replacements);
+        Ok(())
+    }
+
+    /// Takes back the latest decision, if there is one.
+    pub fn undo(&mut self) -> Result<()> {
+        if let Some(decision) = self.decisions.pop() {
+            let replacements = self.review.undo(decision)?;
+            self.apply(&replacements);
+        }
+        Ok(())
+    }
+
+    pub fn type_over(&mut self, document: DocumentId, range: Range<usize>, text: &str) -> Result<()> {
+        let old_text = self.documents[document.0 as usize][range.clone()].to_string();
+        let change = Replacement { document, start: range.start, old_text, new_text: text.into() };
+        self.review.report_edit(&change)?;
+        self.apply(&[change]);
+        Ok(())
+    }
+
+    fn apply(&mut self, replacements: &[Replacement]) {
+        for change in replacements {
+            let text = &mut self.documents[change.document.0 as usize];
+            let range = change.start..change.start + change.old_text.len();
+            assert_eq!(text[range.clone()], change.old_text);
+            text.replace_range(range, &change.new_text);
+        }
+    }
+}

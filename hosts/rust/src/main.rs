@@ -1,0 +1,84 @@
+//! Reviews documents at a prompt, and then prints them. It doesn't change the files.
+use editor::{Editor, Result};
+use std::{env, fs, io, process::ExitCode};
+use stet_wording::{Question, Reason, Scope};
+
+const HELP: &str = "1, 2… choose; 1! only here; e TEXT rewrite by hand; u undo; q quit";
+
+fn main() -> ExitCode {
+    match run() {
+        Ok(()) => ExitCode::SUCCESS,
+        Err(error) => {
+            eprintln!("{error}");
+            ExitCode::FAILURE
+        }
+    }
+}
+
+fn run() -> Result<()> {
+    let read = |path: &String| fs::read_to_string(path).map_err(|error| format!("{path}: {error}"));
+    let arguments: Vec<String> = env::args().skip(1).collect();
+    let (glossary, paths) = arguments.split_first().ok_or("usage: editor GLOSSARY DOCUMENT…")?;
+    let mut editor = Editor::new(&read(glossary)?)?;
+    for path in paths {
+        editor.open(read(path)?)?;
+    }
+
+    eprintln!("{HELP}");
+    let mut lines = io::stdin().lines();
+    loop {
+        // The prompt stays after the last question, so that its answer can be undone too.
+        let question = editor.review.questions(1)?.pop();
+        match &question {
+            Some(question) => show(&editor, question),
+            None => eprintln!("\nEverything is settled. u undo; q quit"),
+        }
+        let Some(line) = lines.next().transpose()? else { break };
+        match (line.trim(), &question) {
+            ("q", _) => break,
+            ("u", _) => editor.undo()?,
+            (reply, Some(question)) => respond(&mut editor, question, reply)?,
+            (_, None) => {}
+        }
+    }
+
+    print!("{}", editor.documents.concat());
+    Ok(())
+}
+
+fn show(editor: &Editor, question: &Question) {
+    let passage = &question.passage;
+    let text = &editor.documents[passage.document.0 as usize];
+    let before = text[..passage.start].rsplit('\n').next().unwrap_or_default();
+    let after = text[passage.end..].lines().next().unwrap_or_default();
+    let reason = match question.reason {
+        Reason::Open => "Open, settles up to",
+        Reason::Reopened => "Reopened, settles up to",
+        Reason::SpotCheck => "Spot check, stands for",
+    };
+    eprintln!("\n{reason} {}: {before}【{}】{after}", question.settles, passage.wording);
+    for (at, choice) in question.choices.iter().enumerate() {
+        let is_suggested = question.suggestion.as_ref() == Some(choice);
+        eprintln!("  {} {choice}{}", at + 1, if is_suggested { " (suggested)" } else { "" });
+    }
+}
+
+fn respond(editor: &mut Editor, question: &Question, reply: &str) -> Result<()> {
+    let passage = &question.passage;
+    if let Some(text) = reply.strip_prefix("e ") {
+        return editor.type_over(passage.document, passage.start..passage.end, text);
+    }
+
+    let (number, scope) = match reply.strip_suffix('!') {
+        Some(number) => (number, Scope::OnlyHere),
+        None => (reply, Scope::SimilarPassages),
+    };
+    let at = number.parse::<usize>().ok().and_then(|number| number.checked_sub(1));
+    match at.and_then(|at| question.choices.get(at)) {
+        Some(wording) => editor.answer(passage.id, wording, scope),
+        None => {
+            eprintln!("{HELP}");
+            Ok(())
+        }
+    }
+}

@@ -1,0 +1,69 @@
+use editor::{Editor, Result};
+use std::io::Write;
+use std::process::{Command, Stdio};
+use stet_wording::{stet, DocumentId, GlossaryError, PassageId, Review, ReviewError, Scope, Status};
+
+const GLOSSARY: &str = "质量 = 品質 / 質量\n内存 = 記憶體\n! 内存公司";
+
+fn editor_with(text: &str) -> Result<(Editor, DocumentId)> {
+    let mut editor = Editor::new(GLOSSARY)?;
+    let document = editor.open(text.into())?;
+    Ok((editor, document))
+}
+
+#[test]
+fn an_answer_is_extended_and_undone_around_a_manual_edit() -> Result<()> {
+    let (mut editor, document) = editor_with("𠮷内存，内存公司的内存，内存")?;
+    let question = editor.review.questions(1)?.remove(0);
+    assert_eq!(question.settles, 3);
+    editor.answer(question.passage.id, "記憶體", Scope::SimilarPassages)?;
+    assert_eq!(editor.documents, ["𠮷記憶體，内存公司的記憶體，記憶體"]);
+
+    let second = editor.review.passages(document)?.remove(1);
+    editor.type_over(document, second.start..second.end, "RAM")?;
+    editor.undo()?;
+    assert_eq!(editor.documents, ["𠮷内存，内存公司的RAM，内存"]);
+    assert_eq!(editor.review.text(document)?, editor.documents[0]);
+    Ok(())
+}
+
+#[test]
+fn a_contradiction_reopens_a_group() -> Result<()> {
+    let (mut editor, document) = editor_with("的质量好，的质量大，的质量为")?;
+    editor.answer(PassageId(0), "品質", Scope::SimilarPassages)?;
+    editor.answer(PassageId(1), "質量", Scope::SimilarPassages)?;
+    assert_eq!(editor.review.passages(document)?[2].status, Status::Reopened);
+    Ok(())
+}
+
+#[test]
+fn failures_arrive_as_their_own_types_and_leave_the_review_open() -> Result<()> {
+    let refused = Review::new(&[], &[String::new()]);
+    assert!(matches!(refused, Err(stet::Error::Failed(GlossaryError::NotAPhrase(_)))));
+
+    let (mut editor, _) = editor_with("质量")?;
+    let refused = editor.review.answer(PassageId(i64::MIN), "品質", Scope::OnlyHere);
+    assert!(matches!(refused, Err(stet::Error::Failed(ReviewError::UnknownPassage))));
+    assert_eq!(editor.review.questions(10)?.len(), 1);
+    Ok(())
+}
+
+#[test]
+fn the_sample_is_reviewed_at_the_prompt() -> Result<()> {
+    let mut child = Command::new(env!("CARGO_BIN_EXE_editor"))
+        .args(["sample/glossary.txt", "sample/manual.txt"])
+        .stdin(Stdio::piped())
+        .stdout(Stdio::piped())
+        .stderr(Stdio::null())
+        .spawn()?;
+    child.stdin.take().unwrap().write_all("2\nu\n1\n2\n9\n1\n1\n1\n1\n1\ne 流程\n".as_bytes())?;
+    let output = child.wait_with_output()?;
+    assert!(output.status.success());
+    assert_eq!(
+        String::from_utf8(output.stdout)?,
+        "本軟體由金山软件提供。\n请先安装軟體，再启动应用程式。\n应用程式会检查图像的品質。\n\
+         打印的品質取决于纸张。\n扫描的品質越高，档案越大。\n照片的品質可以调整。\n\
+         本机的質量为 3 公斤。\n退货须依法律流程办理。\n"
+    );
+    Ok(())
+}
