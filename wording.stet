@@ -10,7 +10,7 @@ import ./src/document { Document, Lines, Replacement, Slot }
 import ./src/glossary { Entry, Glossary, GlossaryError }
 import ./src/history { History, Scope }
 import ./src/ids { DecisionId, DocumentId, PassageId }
-import ./src/ranking { Candidate, Reason }
+import ./src/ranking { Candidate, Ranking, Reason }
 import ./src/span { Span }
 import ./src/term_review { Status, TermReview, Tracked }
 
@@ -78,6 +78,8 @@ type Decision = standing(List<PassageId>) | undone
 pub type Review {
   glossary: Glossary,
   terms: List<TermReview>,
+  // One for each term.
+  rankings: List<Ranking>,
   documents: List<Document> = [],
   // For each passage, the position of its term in `terms`.
   passage_terms: List<Size> = [],
@@ -86,7 +88,8 @@ pub type Review {
 
 export fn Review.new(entries: [Entry], protected_names: [Text]) -> Review fails GlossaryError {
   glossary = Glossary.new(entries, protected_names)
-  Review { terms: glossary.entries.map(TermReview.new), glossary }
+  terms = glossary.entries.map(TermReview.new)
+  Review { glossary, rankings: terms.map(_ => Ranking.new()), terms }
 }
 
 // Finds the passages of a document. It doesn't change the text.
@@ -115,10 +118,20 @@ export fn Review.passages(self, document: DocumentId) -> List<Passage> fails Rev
 
 // Returns up to `limit` questions, beginning with the one that could settle the most. Each answer
 // changes the rest, so ask again after it. The review is finished when there are none.
-export fn Review.questions(self, limit: Size) -> List<Question> {
-  var candidates = @terms.flat_map(ranking.candidates)
-  candidates.sort_by(candidate => candidate.rank())
-  candidates.first_items(limit).map(candidate => @question(candidate))
+export fn Review.questions(edit self, limit: Size) -> List<Question> {
+  var best = List<Candidate>()
+  for at, edit ranking in @rankings {
+    ranking.update(@terms[at])
+    best.extend(ranking.candidates.first_items(limit))
+  }
+
+  best.sort_by(candidate => candidate.rank())
+  best.truncate(limit)
+  slots = @find_slots(Set.of(best.map(candidate => candidate.passage)))
+  best.map(candidate => {
+    slot = slots.get(candidate.passage) else panic("a passage under review is in its document")
+    @question(candidate, slot)
+  })
 }
 
 // Reports the editor's choice for any passage, asked about or not. To keep the term, give the term
@@ -245,13 +258,20 @@ fn Review.term_of(self, passage: PassageId) -> Size { @passage_terms[Int(passage
 
 fn Review.tracked(self, id: PassageId) -> read Tracked { @terms[@term_of(id)].passage(id) }
 
-fn Review.question(self, candidate: Candidate) -> Question {
+fn Review.find_slots(self, passages: Set<PassageId>) -> Map<PassageId, Slot> {
+  var slots = Map<PassageId, Slot>()
+  for document in Set.of(passages.map(passage => @tracked(passage).document)) {
+    for slot in @documents[Int(document)].slots {
+      if passages.has(slot.passage) { slots[slot.passage] = slot }
+    }
+  }
+
+  slots
+}
+
+fn Review.question(self, candidate: Candidate, slot: Slot) -> Question {
   term = @terms[@term_of(candidate.passage)]
   tracked = term.passage(candidate.passage)
-  slots = @documents[Int(tracked.document)].slots
-  slot = slots.first_where(each => each.passage == candidate.passage)
-    else panic("a passage under review is in its document")
-
   Question {
     passage: @describe(slot),
     reason: candidate.reason,

@@ -13,7 +13,17 @@ pub type Reason =
 
 pub data Candidate { passage: PassageId, reason: Reason, settles: Size }
 
-pub fn candidates(term: TermReview) -> List<Candidate> { unsettled(term) + spot_checks(term) }
+// A term's candidates, best first, as they were at one revision.
+pub type Ranking { revision: Int? = none, pub readonly candidates: List<Candidate> = [] }
+
+pub fn Ranking.new() -> Ranking { Ranking {} }
+
+// An answer changes one term, so only that term has to be ranked again.
+pub fn Ranking.update(edit self, term: TermReview) {
+  if @revision == term.revision { return }
+  @candidates = (unsettled(term) + spot_checks(term)).sorted_by(candidate => candidate.rank())
+  @revision = term.revision
+}
 
 // The passages with one context that are waiting for an answer. `inferable` counts those that
 // another's answer could settle, which leaves out what the editor typed.

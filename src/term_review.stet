@@ -32,6 +32,8 @@ pub type TermReview {
   pub readonly choices: List<Text>,
   pub readonly passages: Map<PassageId, Tracked> = Map(),
   pub readonly evidence: Evidence,
+  // Goes up with each change, so that what was worked out from an earlier state can be told apart.
+  pub readonly revision: Int = 0,
 }
 
 pub fn TermReview.new(entry: Entry) -> TermReview {
@@ -59,7 +61,10 @@ pub fn TermReview.status(self, passage: Tracked) -> Status {
   if @evidence.suggestion(passage.context) == choice.wording { :inferred } else { :reopened }
 }
 
-pub fn TermReview.add(edit self, id: PassageId, take passage: Tracked) { @passages[id] = passage }
+pub fn TermReview.add(edit self, id: PassageId, take passage: Tracked) {
+  @passages[id] = passage
+  @revision += 1
+}
 
 // A passage's answer goes with it, so whatever rested on that alone is reopened.
 pub fn TermReview.remove(edit self, ids: Set<PassageId>) {
@@ -75,10 +80,12 @@ pub fn TermReview.retype(edit self, id: PassageId, wording: Size) {
 
 pub fn TermReview.set_surroundings(edit self, id: PassageId, context: Context, is_protected: Bool) {
   edit passage = @passages.get(id) else panic("the passage is under review")
-  passage.is_protected = is_protected
-  if passage.context == context { return }
-  passage.context = context
-  if passage.history.current()?.basis is some(:by_hand(_)) { @weigh_answers() }
+  has_moved = passage.context != context
+  if not has_moved and passage.is_protected == is_protected { return }
+
+  (passage.context, passage.is_protected) = (context, is_protected)
+  @revision += 1
+  if has_moved and passage.history.current()?.basis is some(:by_hand(_)) { @weigh_answers() }
 }
 
 // Records an answer, and extends it to each passage whose closest answers include it and all agree.
@@ -114,6 +121,7 @@ pub fn TermReview.extend(
     if passage.history.infer(wording, decision) { chosen.push(id) }
   }
 
+  if not chosen.is_empty() { @revision += 1 }
   chosen
 }
 
@@ -127,6 +135,7 @@ pub fn TermReview.withdraw(edit self, ids: [PassageId], decision: DecisionId) {
 
 // Only a passage's latest answer counts, so the editor's change of mind isn't a contradiction.
 fn TermReview.weigh_answers(edit self) {
+  @revision += 1
   @evidence = Evidence.new(@entry.has_one_meaning())
   for _, passage in @passages {
     if passage.history.current() is some(choice) and choice.basis is :by_hand(:similar_passages) {

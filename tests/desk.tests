@@ -86,6 +86,6 @@ pub fn Desk.passages(self) -> List<Passage> {
 pub fn Desk.statuses(self) -> List<Status> { @passages().map(passage => passage.status) }
 
 // Returns each question's passage, its reason, and how many it could settle.
-pub fn Desk.agenda(self) -> List<(Int, Reason, Int)> {
+pub fn Desk.agenda(edit self) -> List<(Int, Reason, Int)> {
   @review.questions(100).map(asked => (Int(asked.passage.id), asked.reason, Int(asked.settles)))
 }

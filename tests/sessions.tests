@@ -267,9 +267,9 @@ fn Session.check_questions(edit self) {
 test "random sessions agree with the model, and keep every rule" (seed: u64) {
   set_time_limit(120s)
   var session = Session.new(seed)
-  for step in 0..30 {
+  for _ in 0..30 {
     session.step()
-    if step % 10 == 9 { session.check_questions() }
+    session.check_questions()
   }
 
   // However the editor answers, the questions end, and each passage is asked about at most once.

@@ -1,0 +1,80 @@
+//! Reviews large made-up manuals. To see the times, run these with `-- --nocapture`.
+use editor::{Editor, Result};
+use std::time::Instant;
+use stet_wording::{DocumentId, Scope};
+
+fn han(at: u32) -> char {
+    char::from_u32(0x4e00 + at).unwrap()
+}
+
+fn term(at: u32) -> String {
+    format!("{}{}", han(5000 + at), han(10_000 + at))
+}
+
+/// Returns a number below `limit`. Small ones are much the commonest, as words are.
+fn skewed(state: &mut u64, limit: u32) -> u32 {
+    *state = state.wrapping_mul(6364136223846793005).wrapping_add(1442695040888963407);
+    f64::from(limit).powf((*state >> 11) as f64 / (1u64 << 53) as f64) as u32 - 1
+}
+
+fn manual(state: &mut u64, bytes: usize, terms: u32, stop: &str) -> String {
+    let mut text = String::new();
+    while text.len() < bytes {
+        for _ in 0..3 {
+            text += &term(skewed(state, terms));
+            text.extend((0..12).map(|_| han(skewed(state, 3000))));
+        }
+        text += stop;
+    }
+    text
+}
+
+fn timed<T>(what: &str, times: u32, mut work: impl FnMut() -> Result<T>) -> Result<()> {
+    let start = Instant::now();
+    for _ in 0..times {
+        work()?;
+    }
+    println!("{what}: {:.1?}", start.elapsed() / times);
+    Ok(())
+}
+
+fn review(manuals: u32, bytes: usize, terms: u32, stop: &str) -> Result<()> {
+    let glossary: String = (0..terms)
+        .map(|at| format!("{} = 甲乙丙 / 丁\n! {}{}\n", term(at), han(7), term(at)))
+        .collect();
+    let mut editor = Editor::new(&glossary)?;
+    let mut state = 1;
+    timed("add a manual", manuals, || editor.open(manual(&mut state, bytes, terms, stop)))?;
+    let originals = editor.documents.clone();
+    timed("list its passages", 1, || Ok(editor.review.passages(DocumentId(0))?))?;
+    timed("list all the questions", 1, || Ok(editor.review.questions(1 << 40)?))?;
+
+    const ANSWERS: u32 = 20;
+    timed("ask and answer", ANSWERS, || {
+        let question = editor.review.questions(1)?.remove(0);
+        let wording = &question.choices[skewed(&mut state, 3) as usize];
+        editor.answer(question.passage.id, wording, Scope::SimilarPassages)
+    })?;
+    assert!(editor.documents != originals);
+
+    timed("type a character and delete it", 10, || {
+        editor.type_over(DocumentId(0), 0..0, "。")?;
+        editor.type_over(DocumentId(0), 0.."。".len(), "")
+    })?;
+    timed("undo", ANSWERS, || editor.undo())?;
+    assert!(editor.documents == originals);
+    assert!(editor.review.text(DocumentId(0))? == originals[0]);
+
+    timed("delete a manual's text", 1, || editor.type_over(DocumentId(0), 0..originals[0].len(), ""))?;
+    timed("paste it back", 1, || editor.type_over(DocumentId(0), 0..0, &originals[0]))
+}
+
+#[test]
+fn twenty_manuals_of_a_megabyte() -> Result<()> {
+    review(20, 1 << 20, 2000, "。\n")
+}
+
+#[test]
+fn one_term_all_over_a_single_line() -> Result<()> {
+    review(1, 2 << 20, 1, "。")
+}
