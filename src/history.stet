@@ -16,6 +16,16 @@ pub data Choice { wording: Size, basis: Basis, decision: DecisionId? }
 
 // `is_typed` says that the editor's typing made the passage, which is itself a choice by hand.
 pub type History { is_typed: Bool, choices: List<Choice> = [] }
+  // No inferred choice ever lies over one made by hand, whatever is undone and in whatever order.
+  claim every later in 0..@choices.size {
+    if @choices[later].basis is :inferred {
+      not @is_typed and every earlier in 0..later { @choices[earlier].basis is :inferred }
+    }
+  }
+
+pub spec fn History.has_hand_choice(self) -> Bool {
+  @is_typed or any choice in @choices { choice.basis is :by_hand(_) }
+}
 
 pub fn History.new(is_typed: Bool) -> History { History { is_typed } }
 
@@ -33,11 +43,16 @@ pub fn History.accepts_inference(self) -> Bool {
 }
 
 pub fn History.answer(edit self, wording: Size, scope: Scope, decision: DecisionId) {
+  claim @current() == Choice { wording, basis: :by_hand(scope), decision }
+
   @choices.push(Choice { wording, basis: :by_hand(scope), decision })
 }
 
 // Returns false, and does nothing, if the editor has chosen by hand or that's the choice already.
 pub fn History.infer(edit self, wording: Size, decision: DecisionId) -> Bool {
+  claim if (old self).has_hand_choice() { not result } else { @current()?.wording == wording }
+  claim result or identical(self, old self)
+
   if not @accepts_inference() or @current()?.wording == wording { return false }
   @choices.push(Choice { wording, basis: :inferred, decision })
   true
@@ -45,5 +60,28 @@ pub fn History.infer(edit self, wording: Size, decision: DecisionId) -> Bool {
 
 // Takes back a decision's choice, even if later ones stand.
 pub fn History.withdraw(edit self, decision: DecisionId) {
+  claim @choices == (old @choices).filter(choice => choice.decision != decision)
+
   @choices.retain(choice => choice.decision != decision)
+}
+
+// Undoing a new decision leaves a passage exactly as it was before.
+pub proof fn undo_restores(before: History, wording: Size, basis: Basis, decision: DecisionId) {
+  require every choice in before.choices { choice.decision != decision }
+  claim identical(decide_and_undo(before, wording, basis, decision), before)
+}
+
+fn decide_and_undo(
+  take history: History,
+  wording: Size,
+  basis: Basis,
+  decision: DecisionId,
+) -> History {
+  match basis {
+    :inferred => _ = history.infer(wording, decision)
+    :by_hand(scope) => history.answer(wording, scope, decision)
+  }
+
+  history.withdraw(decision)
+  history
 }

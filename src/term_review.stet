@@ -36,6 +36,20 @@ pub type TermReview {
   pub readonly revision: Int = 0,
 }
 
+// Whether every passage that had a choice by hand, or was protected, is as it was. `answered` is
+// left out.
+spec fn spares(
+  before: Map<PassageId, Tracked>,
+  after: Map<PassageId, Tracked>,
+  answered: PassageId?,
+) -> Bool {
+  every id, passage in before {
+    if id != answered and (passage.history.has_hand_choice() or passage.is_protected) {
+      identical(after.get(id), some(passage))
+    }
+  }
+}
+
 pub fn TermReview.new(entry: Entry) -> TermReview {
   var choices = entry.wordings
   choices.push_unique(entry.term)
@@ -97,6 +111,9 @@ pub fn TermReview.answer(
   scope: Scope,
   decision: DecisionId,
 ) -> List<PassageId> {
+  claim spares(old @passages, @passages, answered: id)
+  claim @passages.get(id) is some(passage) and passage.history.current()?.wording == wording
+
   edit answered = @passages.get(id) else panic("the passage is under review")
   answered.history.answer(wording, scope, decision)
   context = answered.context
@@ -113,6 +130,8 @@ pub fn TermReview.extend(
   decision: DecisionId,
   from: Context? = none,
 ) -> List<PassageId> {
+  claim spares(old @passages, @passages, answered: none)
+
   var chosen = List<PassageId>()
   for id, edit passage in @passages {
     if passage.is_protected { continue }
