@@ -14,27 +14,90 @@ pub fn Document.new(id: DocumentId, take text: Text, take slots: List<Slot>) -> 
   Document { id, text, slots }
 }
 
+spec fn Replacement.end(self) -> Int { @start + @old_text.size }
+
+// Whether a replacement's old text is at its place, and it starts and ends between code points.
+spec fn Replacement.fits(self, text: Str) -> Bool {
+  text.is_boundary(@start)
+    and text.is_boundary(@end())
+    and text.bytes[@start..@end()] == @old_text.bytes
+}
+
+// What a host gets by making the replacements one at a time, starting with the last in the list.
+spec fn applied_from_last(text: [u8], replacements: [Replacement]) -> [u8] {
+  last = replacements.last() else return text
+  if last.end() > text.size { return [] }
+  changed = text[..last.start] + last.new_text.bytes + text[last.end()..]
+  applied_from_last(changed, replacements[..replacements.size - 1])
+}
+
+spec fn ascend_up_to(replacements: [Replacement], limit: Int) -> Bool {
+  every later in 0..replacements.size {
+    replacements[later].end() <= limit
+      and every earlier in 0..later { replacements[earlier].end() <= replacements[later].start }
+  }
+}
+
+proof fn tail_is_kept(head: [u8], tail: [u8], replacements: [Replacement]) {
+  require ascend_up_to(replacements, head.size)
+  claim applied_from_last(head + tail, replacements) == applied_from_last(head, replacements) + tail
+
+  if replacements.last() is some(last) {
+    earlier = replacements[..replacements.size - 1]
+    between = last.new_text.bytes + head[last.end()..]
+    tail_is_kept(head[..last.start], between, earlier)
+    tail_is_kept(head[..last.start], between + tail, earlier)
+    prove (head + tail)[..last.start] + last.new_text.bytes + (head + tail)[last.end()..]
+      == head[..last.start] + (between + tail)
+    prove head[..last.start] + last.new_text.bytes + head[last.end()..]
+      == head[..last.start] + between
+  }
+}
+
 // Gives some passages new wordings. The replacements come last first, so that applying one doesn't
 // move those that are still to come.
 pub fn Document.reword(edit self, wordings: Map<PassageId, Text>) -> List<Replacement> {
+  claim every later in 0..result.size {
+    every earlier in 0..later { result[later].end() <= result[earlier].start }
+  }
+
+  claim every replacement in result { replacement.fits(old @text) }
+  claim @text.bytes == applied_from_last((old @text).bytes, result.reversed())
+
   var replacements = List<Replacement>(), slots = List<Slot>(), text = "", copied = 0
   for slot in @slots {
+    invariant 0 <= copied <= @text.size and ascend_up_to(replacements, copied)
+    invariant every replacement in replacements { replacement.fits(@text) }
+    invariant text.bytes == applied_from_last(@text.bytes[..copied], replacements)
+
     Span { start, end } = slot.span
+    between = @text[copied..start]
     old_text = @text[start..end]
     new_text = if wordings.get(slot.passage) is some(wording) { wording[..] } else { old_text }
+    proof tail_is_kept(@text.bytes[..copied], between.bytes + new_text.bytes, replacements)
+    prove @text.bytes[..end][..start] + new_text.bytes + @text.bytes[..end][end..]
+      == @text.bytes[..copied] + (between.bytes + new_text.bytes)
     if new_text != old_text {
+      spec earlier = replacements
       replacements.push(Replacement { document: @id, start, old_text, new_text })
+      prove replacements[..replacements.size - 1] == earlier
+    } else {
+      prove @text.bytes[..end] == @text.bytes[..copied] + (between.bytes + new_text.bytes)
     }
 
-    text.add(@text[copied..start])
+    text.add(between)
     slots.push(Slot { ..slot, span: Span { start: text.size, end: text.size + new_text.size } })
     text.add(new_text)
     copied = end
   }
 
+  proof tail_is_kept(@text.bytes[..copied], @text.bytes[copied..], replacements)
+  prove @text.bytes[..copied] + @text.bytes[copied..] == @text.bytes
   text.add(@text[copied..])
   (@text, @slots) = (text, slots)
+  spec ascending = replacements
   replacements.reverse()
+  prove replacements.reversed() == ascending
   replacements
 }
 
