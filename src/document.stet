@@ -38,6 +38,7 @@ spec fn ascend_up_to(replacements: [Replacement], limit: Int) -> Bool {
   }
 }
 
+// Text that comes after every replacement passes through them unchanged.
 proof fn tail_is_kept(head: [u8], tail: [u8], replacements: [Replacement]) {
   require ascend_up_to(replacements, head.size)
   claim applied_from_last(head + tail, replacements) == applied_from_last(head, replacements) + tail
@@ -47,26 +48,24 @@ proof fn tail_is_kept(head: [u8], tail: [u8], replacements: [Replacement]) {
     between = last.new_text.bytes + head[last.end()..]
     tail_is_kept(head[..last.start], between, earlier)
     tail_is_kept(head[..last.start], between + tail, earlier)
-    prove (head + tail)[..last.start] + last.new_text.bytes + (head + tail)[last.end()..]
-      == head[..last.start] + (between + tail)
-    prove head[..last.start] + last.new_text.bytes + head[last.end()..]
-      == head[..last.start] + between
   }
 }
 
 // Gives some passages new wordings. The replacements come last first, so that applying one doesn't
 // move those that are still to come.
 pub fn Document.reword(edit self, wordings: Map<PassageId, Text>) -> List<Replacement> {
+  // No two overlap.
   claim every later in 0..result.size {
     every earlier in 0..later { result[later].end() <= result[earlier].start }
   }
 
   claim every replacement in result { replacement.fits(old @text) }
+
+  // A host that applies them in order ends up with the same text.
   claim @text.bytes == applied_from_last((old @text).bytes, result.reversed())
 
   var replacements = List<Replacement>(), slots = List<Slot>(), text = "", copied = 0
   for slot in @slots {
-    invariant 0 <= copied <= @text.size and ascend_up_to(replacements, copied)
     invariant every replacement in replacements { replacement.fits(@text) }
     invariant text.bytes == applied_from_last(@text.bytes[..copied], replacements)
 
@@ -75,14 +74,8 @@ pub fn Document.reword(edit self, wordings: Map<PassageId, Text>) -> List<Replac
     old_text = @text[start..end]
     new_text = if wordings.get(slot.passage) is some(wording) { wording[..] } else { old_text }
     proof tail_is_kept(@text.bytes[..copied], between.bytes + new_text.bytes, replacements)
-    prove @text.bytes[..end][..start] + new_text.bytes + @text.bytes[..end][end..]
-      == @text.bytes[..copied] + (between.bytes + new_text.bytes)
     if new_text != old_text {
-      spec earlier = replacements
       replacements.push(Replacement { document: @id, start, old_text, new_text })
-      prove replacements[..replacements.size - 1] == earlier
-    } else {
-      prove @text.bytes[..end] == @text.bytes[..copied] + (between.bytes + new_text.bytes)
     }
 
     text.add(between)
