@@ -58,7 +58,9 @@ pub fn Glossary.new(entries: [Entry], protected_names: [Text]) -> Glossary fails
 // Since no phrase has a line break, a change to one line can't affect what's found in another.
 fn check_phrase(text: Str) fails GlossaryError {
   stands_alone = unicode.grapheme_count("中{text}中") == unicode.grapheme_count(text) + 2
-  if text.is_empty() or text.has('\n') or not stands_alone { fail :not_a_phrase(text) }
+  if text.is_empty() or text.has('\n') or text.has('\r') or not stands_alone {
+    fail :not_a_phrase(text)
+  }
 }
 
 fn searcher_for(phrases: [Text], kind: multi_search.MatchKind) -> Searcher fails GlossaryError {

@@ -47,7 +47,7 @@ test "a glossary that can't be used is refused" {
   expect Glossary.new([entry("软件"), entry("软件")], []) fails :repeated_term("软件")
   expect Glossary.new([Entry { term: "软件", wordings: [] }], []) fails :no_wordings("软件")
 
-  bad = each("", "软\n件", "\u{301}件", "件\u{600}")
+  bad = each("", "软\n件", "软件\r", "\u{301}件", "件\u{600}")
   expect Glossary.new([entry(bad)], []) fails :not_a_phrase(_)
   expect Glossary.new([Entry { term: "软件", wordings: [bad] }], []) fails :not_a_phrase(_)
   expect Glossary.new([], [bad]) fails :not_a_phrase(_)
