@@ -1,7 +1,7 @@
 # Notes
 
 ## Open questions about the spec
-- **Undo and protected names can conflict.** If the editor's typing turns a replaced passage into part of a protected name, the name wins: the passage counts as rewritten, and undo leaves it. If a name only came about through the library's replacements, undo wins. No answer touches that name, but those replacements can be taken back.
+- **Undo and protected names can conflict.** If the editor's typing turns a replaced passage into part of a protected name, the name wins: the passage counts as rewritten, and undo leaves it. If a name only came about through the library's replacements, undo wins. No answer touches that name, and its passages aren't asked about, but those replacements can be taken back. The same goes for a larger character that's formed in either way.
 - **Does reopening a group take its replacements back?** Here it doesn't. The passages keep their wording, are marked as reopened, and are asked about again.
 - **Is a term that the editor types a choice made by hand?** Here it is, even if it's pasted. It's asked about, but no other answer is extended to it.
 
@@ -13,3 +13,18 @@
 5. If I apply the replacements that I'm given, my documents and the library's copies stay the same.
 6. A guess that my answers no longer support is put to me again.
 7. I'm asked first about what would settle the most, and the questions end only when every passage is settled.
+
+## Other rules
+- Of two terms that overlap, the one that starts first is the passage, or else the longer.
+- A term, wording or name has to be one or more whole characters on one line. So a name that's wrapped over two lines isn't protected.
+- The term itself is always a choice.
+- A neighbor is the nearest letter or digit on that side, past any ASCII spaces. All digits count as one. Punctuation and line ends aren't neighbors, though passages with none on either side form a group.
+- A neighbor that's in another passage is read as that passage's term, so replacements never regroup anything.
+- Only a passage's latest answer counts. Changing it corrects the passages that followed it.
+- A question is ranked by its best answer, and a spot check by the inferred passages that it stands for. Ties go to the passage that was found first. A list has one open or reopened question for each term and pair of neighbors.
+- Undo leaves a passage that a later decision has set or confirmed by hand. Undoing that one too goes back to the latest choice that still stands, or else to the term.
+- Undo infers nothing. The passages that it restores to the term are asked about again, even if another answer would cover them.
+- An edit that overlaps any of a passage takes all of it out of the review, along with its answer. Typing just before or after it doesn't.
+- But if one edit inside a passage leaves it as one of its choices, that's an answer. It can reopen a group, isn't extended until `extend_answers`, and no undo takes it back.
+- An edit that changes a passage's neighbor moves the passage, and any answer on it, to its new groups.
+- A term that an edit joins, lengthens or uncovers counts as typed.
