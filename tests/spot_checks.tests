@@ -31,3 +31,12 @@ test "undoing a spot check's answer asks for the check again" {
   desk.undo(desk.answer(4, "軟體"))
   expect desk.agenda() == [(4, :spot_check, 4)]
 }
+
+test "a passage that stands for two groups is checked once, for the larger" {
+  var desk = Desk.new([
+    "品质量好，" + "品质量差，".repeat(4) + "的质量高，" + "很质量高，".repeat(3) + "品质量高",
+  ])
+  desk.answer(0, "品質")
+  desk.answer(5, "品質")
+  expect desk.agenda() == [(9, :spot_check, 5)]
+}
