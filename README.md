@@ -45,7 +45,7 @@ fn main() -> Result<(), Box<dyn std::error::Error>> {
 
 Positions count UTF-8 bytes. Apply each list of replacements in order, before your next call. The library saves nothing, but the same calls give the same ids and results, so to resume a review, log your calls and make them again.
 
-With 20 MB of manuals and 2,000 terms, the largest answers and their undos take about 70 ms, and a keystroke under 1 ms. An edit takes longer in a very long line: about 40 ms in one of 2 MB.
+With 20 MB of manuals and 2,000 terms, the first twenty answers, which are the largest, average about 70 ms with their questions, and a keystroke takes under 1 ms. An edit takes longer in a very long line: about 40 ms in one of 2 MB.
 
 ## How it decides
 - A passage follows its closest answers: those with both of its neighbors, or else those with one. If the glossary gives a term just one wording, any answer on that term counts, after those.
@@ -56,8 +56,8 @@ NOTES.md has the finer rules.
 
 ## What's proved
 - In a passage's record of choices, an inferred one never lies over one that was picked or typed by hand, whatever is undone. Extending an answer leaves such passages, and those marked as protected, exactly as they were.
-- Undoing a decision removes its choice from a passage's record and nothing else. Straight after a new decision, that restores the record exactly.
-- The replacements that a call returns for one document don't overlap, start and end between code points, and match the old text. Applied in order, they give exactly the library's new text. This relies on the passages being in order and between code points, which is checked on every call.
+- Taking a decision out of a passage's record removes its choice and nothing else. Straight after a new decision, that restores the record exactly.
+- The replacements that are worked out for a document don't overlap, start and end between code points, and match the old text. Applied in order, they give exactly the library's new text. This relies on the passages being in order and between code points, which is checked on every call.
 
 ## What's only tested
-Finding terms, protected names and whole characters (such as an ideograph with its variation selector); following manual edits; that the text follows the records, so that undo restores it; and the grouping, reopening, spot checks and order of questions. Besides examples, random sessions are compared with a plain model after each step, and the Rust caller's tests run 20 MB through the built library.
+Finding terms, protected names and whole characters (such as an ideograph with its variation selector); following manual edits; that undo visits the right passages, that the text follows their records, and that every document's replacements reach the caller; and the grouping, reopening, spot checks and order of questions. Besides examples, random sessions are compared with a plain model after each step, and the Rust caller's tests run 20 MB through the built library.
