@@ -21,7 +21,8 @@
 - A neighbor is the nearest letter or digit on that side, past any ASCII spaces. All digits count as one. Punctuation and line ends aren't neighbors, though passages with none on either side form a group.
 - A neighbor that's in another passage is read as that passage's term, so replacements never regroup anything.
 - Only a passage's latest answer counts. Changing it corrects the passages that followed it.
-- A question is ranked by its best answer, and a spot check by the inferred passages that it stands for. Ties go to the passage that was found first. A list has one open or reopened question for each term and pair of neighbors.
+- A question is ranked by its best answer, and a spot check by the inferred passages that it stands for. Ties go to the passage that was found first. A list has one open or reopened question for each term and pair of neighbors, which is on the first such passage that was typed, or else on the first.
+- A spot check is on the group's inferred passage that was found last. A passage that's the last of two groups is checked once, for the larger.
 - Undo leaves a passage that a later decision has set or confirmed by hand. Undoing that one too goes back to the latest choice that still stands, or else to the term.
 - Undo infers nothing. The passages that it restores to the term are asked about again, even if another answer would cover them.
 - An edit that overlaps any of a passage takes all of it out of the review, along with its answer. Typing just before or after it doesn't.

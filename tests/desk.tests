@@ -87,5 +87,5 @@ pub fn Desk.statuses(self) -> List<Status> { @passages().map(passage => passage.
 
 // Returns each question's passage, its reason, and how many it could settle.
 pub fn Desk.agenda(edit self) -> List<(Int, Reason, Int)> {
-  @review.questions(100).map(asked => (Int(asked.passage.id), asked.reason, Int(asked.settles)))
+  @review.questions(1000).map(asked => (Int(asked.passage.id), asked.reason, Int(asked.settles)))
 }

@@ -81,3 +81,9 @@ test "earlier answers can be extended to a new document, and that can be undone"
   desk.undo(extension)
   expect desk.texts == ["品品質，軟體", "软件产品质量，体质量"]
 }
+
+test "all digits are the same neighbor, even past a space" {
+  var desk = Desk.new(["质量 3 公斤，质量５０克，质量 B 级"])
+  desk.answer(0, "質量")
+  expect desk.statuses() == [:by_hand, :inferred, :open]
+}

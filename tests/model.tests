@@ -68,6 +68,58 @@ pub fn Model.status(self, passage: Seen) -> Status {
   if @agreed(passage) == mark.wording { :inferred } else { :reopened }
 }
 
+// Returns the passage to ask about for each term and pair of neighbors that has one waiting.
+pub fn Model.asked(self) -> List<Int> {
+  waiting = @seen.filter(passage => @status(passage) is :open | :reopened)
+  ids = waiting.map(passage => {
+    alike = waiting.filter(other => @likeness(passage, other) == 3).map(other => other.id)
+    alike.filter(id => @typed.has(id)).min() else alike.min() else panic("it's like itself")
+  })
+
+  Set.of(ids).keys()
+}
+
+// What a group's passages have in common, besides their term.
+table Shared | likeness: Int {
+  both       | 3
+  before     | 2
+  after      | 2
+  nothing    | 1
+}
+
+fn Model.shares(self, shared: Shared, a: Seen, b: Seen) -> Bool {
+  a.term == b.term and match shared {
+    :both => a.before == b.before and a.after == b.after
+    :before => a.before is not none and a.before == b.before
+    :after => a.after is not none and a.after == b.after
+    :nothing => @plain_terms.has(a.term)
+  }
+}
+
+// Returns each passage that's due a spot check, and how many inferred passages it stands for.
+pub fn Model.spot_checks(self) -> List<(Int, Int)> {
+  answered = @seen.filter(passage => @top(passage.id)?.source == :answer)
+  inferred = @seen.filter(passage => @status(passage) is :inferred)
+  var checks = Map<Int, Int>()
+  for shared in Shared.all {
+    this_far = inferred.filter(passage => {
+      answered.map(other => @likeness(passage, other)).max() == shared.likeness
+    })
+
+    for passage in this_far {
+      answers = answered.count(other => @shares(shared, passage, other))
+      group = this_far.filter(other => @shares(shared, passage, other)).map(other => other.id)
+      var trusted = 0
+      for _ in 0..min(answers, group.size) { trusted = min(trusted * 4 + 3, group.size) }
+      if answers > 0 and group.size > trusted and group.max() == passage.id {
+        checks[passage.id] = max(checks.get(passage.id) else 0, group.size)
+      }
+    }
+  }
+
+  checks.map((id, count) => (id, count))
+}
+
 // Takes the passages of one document.
 pub fn look_at(text: Str, passages: [Passage], names: [Text]) -> List<Seen> {
   var original = "", starts = List<Int>(), copied = 0
@@ -101,6 +153,7 @@ fn neighbor_before(take chars: List<Char>) -> Char? {
 
 fn neighbor(chars: [Char]) -> Char? {
   first = try chars.first_where(char => char != ' ')
+  if first is '7' | '５' { return '0' }
   if first is '，' | '\n' or first == variation_selector { none } else { first }
 }
 

@@ -3,6 +3,7 @@
 import random
 import /src/document { Replacement }
 import /src/ids { DecisionId, DocumentId }
+import /src/ranking { Reason }
 import /wording { Passage }
 import ./desk { Desk, entries, names }
 import ./model { Mark, Model, look_at, places_of, splits_character, touches_name }
@@ -22,6 +23,9 @@ const pieces: List<Text> = [
   "的",
   "好",
   "𠮷",
+  "7",
+  "５",
+  "B",
   "，",
   "，",
   " ",
@@ -83,7 +87,16 @@ fn Session.step(edit self) {
 }
 
 fn Session.add(edit self) {
-  @desk.add(@some_text(30))
+  var text = ""
+  if @rng.below(3) == 0 {
+    // A text that repeats itself has groups that are large enough for spot checks.
+    refrain = @some_text(1) + pieces[@rng.below(8)]
+    for _ in 0..@rng.below(24) { text.add(refrain + @some_text(1)) }
+  } else {
+    text = @some_text(30)
+  }
+
+  @desk.add(text)
   @compare()
 }
 
@@ -248,20 +261,35 @@ fn most_settled(desk: Desk, asked: Passage) -> Int {
   counts.max() else panic("the term is a choice")
 }
 
-fn Session.check_questions(edit self) {
-  questions = @desk.review.questions(1000)
-  expect questions.map(question => -question.settles).is_sorted()
-
-  var best = 0
-  for question in questions {
-    expect (question.reason is :spot_check) == (question.passage.status is :inferred)
-    if question.reason is :spot_check { continue }
-    expect is_waiting(question.passage)
-    expect question.settles == most_settled(@desk, question.passage)
-    best = max(best, question.settles)
+// Returns each question's passage, its reason, and how many it could settle, as `Desk.agenda` does.
+fn Session.expected_agenda(self) -> List<(Int, Reason, Int)> {
+  var agenda = @model.spot_checks().map(((id, count)) => (id, Reason.spot_check, count))
+  asked = @model.asked()
+  for passage in @desk.passages().filter(each => asked.has(Int(each.id))) {
+    reason: Reason = if passage.status is :open { :open } else { :reopened }
+    agenda.push((Int(passage.id), reason, most_settled(@desk, passage)))
   }
 
-  for passage in @desk.passages().filter(is_waiting) { expect most_settled(@desk, passage) <= best }
+  agenda.sorted_by(((id, _, settles)) => (-settles, id))
+}
+
+fn Session.check_questions(edit self) {
+  questions = @desk.review.questions(1000)
+  expect @desk.agenda() == @expected_agenda()
+
+  limit = @rng.below(4)
+  expect @desk.review.questions(limit) == questions.first_items(limit)
+
+  passages = @desk.passages()
+  for question in questions {
+    at = passages.find(question.passage) else panic("a question shows its passage as it stands")
+    expect question.suggestion == @model.agreed(@model.seen[at])
+    expect question.choices == Set.of(choices_for(question.passage.term)).keys()
+  }
+
+  // No passage that's left out of the list could settle more.
+  best = questions.first_where(question => question.reason is not :spot_check)?.settles else 0
+  for passage in passages.filter(is_waiting) { expect most_settled(@desk, passage) <= best }
 }
 
 test "random sessions agree with the model, and keep every rule" (seed: u64) {

@@ -40,3 +40,12 @@ test "a passage that stands for two groups is checked once, for the larger" {
   desk.answer(5, "品質")
   expect desk.agenda() == [(9, :spot_check, 5)]
 }
+
+test "one answer is trusted for 3 passages, two for 15, three for 63 and four for 255" {
+  (answers, trusted) = each((1, 3), (2, 15), (3, 63), (4, 255))
+  extra = each(0, 1)
+  var desk = Desk.new(["软件，".repeat(answers + trusted + extra)])
+  for passage in 0..answers { desk.answer(passage, "軟體") }
+  expect desk.agenda()
+    == if extra == 0 { [] } else { [(answers + trusted, :spot_check, trusted + 1)] }
+}
