@@ -4,7 +4,7 @@ part of wording
 
 // Reports a change that the editor has made by hand. It never leads to a replacement. Every passage
 // that it overlaps counts as rewritten, so report just the text that the editor replaced.
-export fn Review.report_edit(edit self, change: Replacement) fails ReviewError {
+export fn Review.report_edit(edit self, change: Replacement) fails ReviewError uses nothing {
   text = @document(change.document).text
   if not text.is_boundary(change.start) or not text[change.start..].starts_with(change.old_text) {
     fail :out_of_step

@@ -1,7 +1,8 @@
 // Guides an editor through adapting mainland Chinese wording for Taiwan.
 //
 // The host keeps the documents and the screen. It applies each list of replacements that it's
-// given, in order, before its next call. A call that fails changes nothing.
+// given, in order, before its next call. It resumes a review by making the same calls again, so
+// every export says `uses nothing`: no result may depend on a clock, a file or a random number.
 
 part manual_edits
 
@@ -85,15 +86,20 @@ pub type Review {
   passage_terms: List<Size> = [],
   decisions: List<Decision> = [],
 }
+  // A call that fails changes nothing.
+  claim every pub method {
+    if fails { identical(self, old self) }
+  }
 
-export fn Review.new(entries: [Entry], protected_names: [Text]) -> Review fails GlossaryError {
+export fn Review.new(entries: [Entry], protected_names: [Text]) -> Review fails GlossaryError
+    uses nothing {
   glossary = Glossary.new(entries, protected_names)
   terms = glossary.entries.map(TermReview.new)
   Review { glossary, rankings: terms.map(_ => Ranking.new()), terms }
 }
 
 // Finds the passages of a document. It doesn't change the text.
-export fn Review.add_document(edit self, text: Str) -> DocumentId {
+export fn Review.add_document(edit self, text: Str) -> DocumentId uses nothing {
   id = DocumentId(@documents.size)
   var slots = List<Slot>()
   for found in @glossary.find_terms(text) {
@@ -107,18 +113,19 @@ export fn Review.add_document(edit self, text: Str) -> DocumentId {
 }
 
 // Returns the library's copy of a document, which should always be the same as the host's.
-export fn Review.text(self, document: DocumentId) -> Text fails ReviewError {
+export fn Review.text(self, document: DocumentId) -> Text fails ReviewError uses nothing {
   @document(document).text
 }
 
 // Returns a document's passages, in the order of its text.
-export fn Review.passages(self, document: DocumentId) -> List<Passage> fails ReviewError {
+export fn Review.passages(self, document: DocumentId) -> List<Passage> fails ReviewError
+    uses nothing {
   @document(document).slots.map(slot => @describe(slot))
 }
 
 // Returns up to `limit` questions, beginning with the one that could settle the most. Each answer
 // changes the rest, so ask again after it. The review is finished when there are none.
-export fn Review.questions(edit self, limit: Size) -> List<Question> {
+export fn Review.questions(edit self, limit: Size) -> List<Question> uses nothing {
   var best = List<Candidate>()
   for at, edit ranking in @rankings {
     ranking.update(@terms[at])
@@ -137,7 +144,7 @@ export fn Review.questions(edit self, limit: Size) -> List<Question> {
 // Reports the editor's choice for any passage, asked about or not. To keep the term, give the term
 // as the wording.
 export fn Review.answer(edit self, passage: PassageId, wording: Str, scope: Scope) -> Outcome
-    fails ReviewError {
+    fails ReviewError uses nothing {
   edit term = @terms[@passage_terms.get(Int(passage)) else fail :unknown_passage]
   tracked = term.passages.get(passage) else fail :rewritten
   if tracked.is_protected { fail :protected }
@@ -148,7 +155,7 @@ export fn Review.answer(edit self, passage: PassageId, wording: Str, scope: Scop
 
 // Extends the answers so far to every passage that they would settle, such as those of a document
 // that has just been added. This is a decision of its own, which can be undone.
-export fn Review.extend_answers(edit self) -> Outcome {
+export fn Review.extend_answers(edit self) -> Outcome uses nothing {
   var chosen = List<PassageId>()
   for edit term in @terms { chosen.append(term.extend(DecisionId(@decisions.size))) }
   @conclude(chosen)
@@ -156,7 +163,8 @@ export fn Review.extend_answers(edit self) -> Outcome {
 
 // Takes back any decision, and not only the latest. A passage stays as it is if the editor has
 // since rewritten it, or a later decision has set it.
-export fn Review.undo(edit self, decision: DecisionId) -> List<Replacement> fails ReviewError {
+export fn Review.undo(edit self, decision: DecisionId) -> List<Replacement> fails ReviewError
+    uses nothing {
   record = @decisions.get(Int(decision)) else fail :unknown_decision
   :standing(passages) = record else fail :already_undone
   for term, of_term in passages.group_by(passage => @term_of(passage)) {

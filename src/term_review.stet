@@ -35,6 +35,7 @@ pub type TermReview {
   // Goes up with each change, so that what was worked out from an earlier state can be told apart.
   pub readonly revision: Int = 0,
 }
+  claim every pub method { @revision > old @revision or identical(self, old self) }
 
 // Whether every passage that had a choice by hand, or was protected, is as it was. `answered` is
 // left out.
