@@ -22,6 +22,23 @@ test "a name that a replacement spells is protected until that's undone" {
   expect desk.texts == ["软件品質好。品質好"]
 }
 
+test "an undo wins over a name that a replacement spelled, even after typing beside it" {
+  var desk = Desk.new(["趨勢软件"])
+  decision = desk.answer(0, "軟體")
+  desk.type_after("", "", "由")
+  desk.type_after("軟體", "", "提供")
+  desk.undo(decision)
+  expect desk.texts == ["由趨勢软件提供"]
+}
+
+test "a name wins over an undo if a deletion spelled it" {
+  var desk = Desk.new(["趨勢的软件，软件"])
+  decision = desk.answer(0, "軟體")
+  desk.type_after("趨勢", "的", "")
+  desk.undo(decision)
+  expect desk.texts == ["趨勢軟體，软件"]
+}
+
 test "a name that an undo spells is protected" {
   var desk = Desk.new(["软件"])
   decision = desk.answer(0, "軟體")

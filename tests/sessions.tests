@@ -7,6 +7,7 @@ import /src/ranking { Reason }
 import /wording { Passage }
 import ./desk { Desk, entries, names }
 import ./model { Mark, Model, look_at, places_of, splits_character, touches_name }
+import ./places { Place, written_by }
 
 // Few enough that neighbors repeat, and that terms and names form across them.
 const pieces: List<Text> = [
@@ -37,10 +38,19 @@ const pieces: List<Text> = [
   "软",
   "件",
   "軟體",
+  "趨勢软件",
+  "软件质量",
   "\u{e0100}",
 ]
 
-data Session { desk: Desk, model: Model, rng: random.Rng, standing: List<Int> = [] }
+data Session {
+  desk: Desk,
+  model: Model,
+  rng: random.Rng,
+  standing: List<Int> = [],
+  // The names that came with a document or were typed, and not those that replacements spelled.
+  editors_names: List<Place> = [],
+}
 
 fn Session.new(seed: u64) -> Session {
   plain_terms = entries.filter(entry => entry.wordings.size == 1).map(entry => entry.term)
@@ -97,7 +107,12 @@ fn Session.add(edit self) {
   }
 
   @desk.add(text)
+  @editors_names.append(@names_in(DocumentId(@desk.texts.size - 1)))
   @compare()
+}
+
+fn Session.names_in(self, document: DocumentId) -> List<Place> {
+  places_of(@desk.texts[Int(document)], names).map(((start, end)) => Place { document, start, end })
 }
 
 fn Session.answer(edit self, passage: Passage, is_exception: Bool) {
@@ -158,6 +173,9 @@ fn Session.apply(edit self, replacements: [Replacement]) {
     end = each.start + each.old_text.size
     expect not splits_character(@desk.texts[Int(each.document)], each.start, end)
     expect replacements[..at].all(other => other.document != each.document or end <= other.start)
+
+    // Not even an undo may touch one of the editor's names.
+    @editors_names = @editors_names.map(name => name.after(each) else panic("a name was touched"))
   }
 
   @desk.apply(replacements)
@@ -185,6 +203,8 @@ fn Session.edit_by_hand(edit self, change: Replacement) {
   text = copy @desk.texts[Int(change.document)]
   end = change.start + change.old_text.size
   growth = change.new_text.size - change.old_text.size
+  typed_names = @names_in(change.document).filter(name => name.overlaps(written_by(change)))
+  @editors_names = @editors_names.filter_map(name => name.after(change)) + typed_names
 
   for passage in after {
     if not before.any(earlier => earlier.id == passage.id) { @model.typed.add(Int(passage.id)) }
@@ -206,12 +226,15 @@ fn Session.edit_by_hand(edit self, change: Replacement) {
     } else {
       start = if passage.start >= end { passage.start + growth } else { passage.start }
       stop = start + passage.wording.size
-      gave_way =
-        @model.top(id) is none and after.any(each => each.start < stop and start < each.end)
-      expect if now is some(kept) {
-        kept.start == start
+      if now is some(kept) { expect kept.start == start }
+      if @model.top(id) is none {
+        gave_way = after.any(each => each.start < stop and start < each.end)
+        expect now is not none or gave_way or is_absorbed(text, start, stop)
       } else {
-        gave_way or is_absorbed(text, start, stop)
+        // A name that only replacements spelled mustn't cost the passage its undo.
+        place = Place { document: change.document, start, end: stop }
+        is_in_typed_name = typed_names.any(name => name.overlaps(place))
+        expect (now is none) == (is_in_typed_name or splits_character(text, start, stop))
       }
     }
   }
