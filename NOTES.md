@@ -28,4 +28,4 @@
 - An edit that overlaps any of a passage takes all of it out of the review, along with its answer. Typing just before or after it doesn't.
 - But if one edit inside a passage leaves it as one of its choices, that's an answer. It can reopen a group, isn't extended until `extend_answers`, and no undo takes it back.
 - An edit that changes a passage's neighbor moves the passage, and any answer on it, to its new groups.
-- A term that an edit joins, lengthens or uncovers counts as typed.
+- A term that an edit joins, lengthens or uncovers counts as typed. One that only a replacement spells isn't looked for.

@@ -14,13 +14,15 @@ export fn Review.report_edit(edit self, change: Replacement) fails ReviewError u
 
   replaced = Span { start: change.start, end: change.start + change.old_text.size }
   typed = Span { start: change.start, end: change.start + change.new_text.size }
-  overlapped = @documents[Int(change.document)].splice(replaced, change.new_text)
+  edit document = @documents[Int(change.document)]
+  old_lines = copy document.text_at(document.lines_around(replaced).span)
+  overlapped = document.splice(replaced, change.new_text)
   is_correction = overlapped is [slot]
     and slot.span.contains(replaced)
     and @accept_correction(change.document, slot, growth: typed.end - replaced.end)
   if not is_correction { @release(overlapped) }
 
-  @release_absorbed(change.document, typed)
+  @release_absorbed(change.document, typed, old_lines)
   @search_again(change.document, typed)
 }
 
@@ -42,18 +44,26 @@ fn Review.release(edit self, slots: [Slot]) {
   }
 }
 
-// Typing beside a passage can make it part of a protected name, or of a larger character.
-fn Review.release_absorbed(edit self, id: DocumentId, typed: Span) {
+// Typing beside a passage can make it part of a protected name, or of a larger character. One that
+// only replacements have done that to stays under review, so that they can be undone.
+fn Review.release_absorbed(edit self, id: DocumentId, typed: Span, old_lines: Str) {
   edit document = @documents[Int(id)]
   lines = document.lines_around(typed)
-  new_names = @glossary.find_names(document.text_at(lines.span))
-    .map(name => name.moved(lines.span.start))
-    .filter(name => name.overlaps(typed) and not typed.contains(name))
+  typing = Typing {
+    before: old_lines,
+    after: document.text_at(lines.span),
+    typed: typed.moved(-lines.span.start),
+  }
+
+  new_names = @glossary.find_names(typing.after)
+    .filter(name => name.overlaps(typing.typed) and not typing.typed.contains(name))
 
   var kept = List<Slot>(), absorbed = List<Slot>()
   for slot in document.slots_on(lines) {
-    is_absorbed = new_names.any(name => name.overlaps(slot.span))
-      or not glossary.is_whole_characters(document.text, slot.span)
+    span = slot.span.moved(-lines.span.start)
+    is_absorbed = new_names.any(name => name.overlaps(span))
+      or typing.joins_at(span.start)
+      or typing.joins_at(span.end)
     if is_absorbed { absorbed.push(slot) } else { kept.push(slot) }
   }
 
@@ -61,29 +71,62 @@ fn Review.release_absorbed(edit self, id: DocumentId, typed: Span) {
   @release(absorbed)
 }
 
+// The lines that an edit changed, and where its new text is in them.
+data Typing { before: Str, after: Str, typed: Span }
+
+// Whether a position is inside a character that the edit has a part in, or has formed.
+fn Typing.joins_at(self, at: Size) -> Bool {
+  start = unicode.grapheme_start(@after, at)
+  if start == at { return false }
+  if at < @typed.start { return unicode.grapheme_start(@after, @typed.start) == start }
+
+  // An edit can form a character further on, since the halves of flags pair up from the left.
+  old_at = at + @before.size - @after.size
+  start < @typed.end or unicode.grapheme_start(@before, old_at) == old_at
+}
+
 // Searches the edited lines for terms. A passage that has a choice stays where it is. One that has
 // none can give way to a new term, as 文件 does when 夹 is typed after it.
 fn Review.search_again(edit self, id: DocumentId, typed: Span) {
   lines = @documents[Int(id)].lines_around(typed)
-  var slots = List<Slot>(), undecided = Map<Span, Slot>()
+  var decided = List<Slot>(), undecided = Map<Span, Slot>()
   for slot in @documents[Int(id)].slots_on(lines) {
     if @tracked(slot.passage).history.current() is none {
       undecided[slot.span] = slot
     } else {
-      slots.push(slot)
+      decided.push(slot)
     }
   }
 
-  taken = slots.map(slot => slot.span.moved(-lines.span.start))
-  for found in @glossary.find_terms(@documents[Int(id)].text_at(lines.span), taken) {
-    span = found.span.moved(lines.span.start)
+  // Each gap between decided passages is searched alone. A name or a character that reaches into
+  // one of them mustn't hide a term, since an undo could take it away.
+  var slots = List<Slot>(), start = lines.span.start
+  for slot in decided {
+    slots.append(@search_gap(id, Span { start, end: slot.span.start }, edit undecided))
+    slots.push(slot)
+    start = slot.span.end
+  }
+
+  slots.append(@search_gap(id, Span { start, end: lines.span.end }, edit undecided))
+  @documents[Int(id)].set_slots_on(lines, slots)
+  @release(undecided.values())
+  @read_surroundings(id, @documents[Int(id)].lines_around(typed))
+}
+
+// Returns a slot for each term in the gap. One that's found again is taken out of `undecided`.
+fn Review.search_gap(
+  edit self,
+  id: DocumentId,
+  gap: Span,
+  edit undecided: Map<Span, Slot>,
+) -> List<Slot> {
+  var slots = List<Slot>()
+  for found in @glossary.find_terms(@documents[Int(id)].text_at(gap)) {
+    span = found.span.moved(gap.start)
     slot = undecided.swap_remove(span)
       else Slot { passage: @track(found.term, id, History.new(is_typed: true)), span }
     slots.push(slot)
   }
 
-  slots.sort_by(slot => slot.span.start)
-  @documents[Int(id)].set_slots_on(lines, slots)
-  @release(undecided.values())
-  @read_surroundings(id, @documents[Int(id)].lines_around(typed))
+  slots
 }

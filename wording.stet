@@ -6,6 +6,7 @@
 
 part manual_edits
 
+import unicode
 import ./src/context { Context }
 import ./src/document { Document, Lines, Replacement, Slot }
 import ./src/glossary { Entry, Glossary, GlossaryError }

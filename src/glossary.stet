@@ -83,39 +83,25 @@ pub fn Glossary.find_names(self, text: Str) -> List<Span> {
 pub type Protection { text: Str, is_covered: List<Bool> }
 
 pub fn Glossary.protection(self, text: Str) -> Protection {
-  Protection.new(text, @find_names(text))
-}
-
-fn Protection.new(text: Str, covered: [Span]) -> Protection {
   var is_covered = List.filled(text.size, false)
-  for span in covered { is_covered[span.start..span.end].fill(true) }
+  for span in @find_names(text) { is_covered[span.start..span.end].fill(true) }
   Protection { text, is_covered }
 }
 
 pub fn Protection.allows(self, span: Span) -> Bool {
-  not @covers_part_of(span) and is_whole_characters(@text, span)
-}
-
-fn Protection.covers_part_of(self, span: Span) -> Bool {
-  @is_covered[span.start..span.end].has(true)
+  not @is_covered[span.start..span.end].has(true) and is_whole_characters(@text, span)
 }
 
 // A character is what a reader sees as one, such as an ideograph with its variation selector.
-pub fn is_whole_characters(text: Str, span: Span) -> Bool {
+fn is_whole_characters(text: Str, span: Span) -> Bool {
   unicode.grapheme_start(text, span.start) == span.start
     and unicode.grapheme_start(text, span.end) == span.end
 }
 
 // Returns the terms that may be replaced, in order. Of two that overlap, the one that starts first
 // wins, or else the longer.
-//
-// Nothing is found in the spans of the passages that are `taken`. A name that overlaps one of those
-// hides no term, since a replacement has spelled it, and an undo could take it away.
-pub fn Glossary.find_terms(self, text: Str, taken: [Span] = []) -> List<Occurrence> {
-  in_passages = Protection.new(text, taken)
-  lasting_names = @find_names(text).filter(name => not in_passages.covers_part_of(name))
-  protection = Protection.new(text, lasting_names + taken)
-
+pub fn Glossary.find_terms(self, text: Str) -> List<Occurrence> {
+  protection = @protection(text)
   var candidates = List<Occurrence>()
   @terms.each_end(text.bytes, (end, term) => {
     span = Span { start: end - @entries[term].term.size, end }

@@ -1,4 +1,5 @@
-import ./desk { Desk }
+import /wording { Review }
+import ./desk { Desk, entries }
 
 test "no answer reaches into a protected name" {
   var desk = Desk.new(["金山软件的软件，微软件"])
@@ -54,4 +55,12 @@ test "a term that's typed under a name that a replacement spells is found once t
   desk.type_after("质", "地", "量")
   desk.undo(decision)
   expect desk.passages().map(passage => passage.term) == ["软件", "质量"]
+}
+
+test "a name still hides a term when a replacement makes it the start of a longer name" {
+  var desk = Desk { review: Review.new(entries, ["金山软件", "金山软件記憶體"]), texts: [] }
+  desk.add("金山软件内存")
+  desk.answer(0, "記憶體")
+  desk.type_after("記憶體", "", "。")
+  expect desk.passages().map(passage => passage.term) == ["内存"]
 }
