@@ -31,12 +31,36 @@ GlossaryError is Shown {
   }
 }
 
-pub type Glossary { pub readonly entries: List<Entry>, terms: Searcher, names: Searcher }
+pub type Glossary {
+  pub readonly entries: List<Entry>,
+  pub readonly names: List<Text>,
+  term_searcher: Searcher,
+  name_searcher: Searcher,
+}
+  claim identical(searcher_for(@names, :longest), some(@name_searcher))
+
+// Whether the byte at this position belongs to a copy of one of the names.
+pub spec fn is_in_name(names: [Text], text: [u8], at: Int) -> Bool {
+  any name in names {
+    any start in 0..=at {
+      appears_at(text, name.bytes, start) and at < start + name.size
+    }
+  }
+}
+
+// Whether a span may be replaced: it's clear of every name, and is made of whole characters.
+pub spec fn is_safe(names: [Text], text: Str, span: Span) -> Bool {
+  every at in span.start..span.end { not is_in_name(names, text.bytes, at) }
+    and unicode.grapheme_start(text, span.start) == span.start
+    and unicode.grapheme_start(text, span.end) == span.end
+}
 
 // A place where a term was found. `term` is its position in the glossary.
 pub data Occurrence { term: Size, span: Span }
 
 pub fn Glossary.new(entries: [Entry], protected_names: [Text]) -> Glossary fails GlossaryError {
+  claim if succeeds { result.names == protected_names }
+
   var seen = Set<Text>()
   for entry in entries {
     check_phrase(entry.term)
@@ -50,8 +74,10 @@ pub fn Glossary.new(entries: [Entry], protected_names: [Text]) -> Glossary fails
 
   Glossary {
     entries: entries.map(entry => Entry { ..entry, wordings: Set.of(entry.wordings).keys() }),
-    terms: searcher_for(entries.map(entry => entry.term), :overlapping),
-    names: searcher_for(protected_names, :longest),
+    names: protected_names,
+    term_searcher: searcher_for(entries.map(entry => entry.term), :overlapping)
+      else fail :too_large,
+    name_searcher: searcher_for(protected_names, :longest) else fail :too_large,
   }
 }
 
@@ -63,15 +89,52 @@ fn check_phrase(text: Str) fails GlossaryError {
   }
 }
 
-fn searcher_for(phrases: [Text], kind: multi_search.MatchKind) -> Searcher fails GlossaryError {
+fn searcher_for(phrases: [Text], kind: multi_search.MatchKind) -> Searcher? {
   needles = phrases.map(phrase => phrase.bytes)
-  multi_search.compile(needles, kind, ignore_case: false) else fail :too_large
+  multi_search.compile(needles, kind, ignore_case: false)
 }
 
 // Returns the longest protected name that starts at each place in the text. They may overlap.
 pub fn Glossary.find_names(self, text: Str) -> List<Span> {
+  claim every span in result { span.end <= text.size }
+  claim every span in result {
+    every at in span.start..span.end { is_in_name(@names, text.bytes, at) }
+  }
+
+  claim every name in @names {
+    every start in 0..text.size {
+      if appears_at(text.bytes, name.bytes, start) {
+        any span in result { span.start == start and start + name.size <= span.end }
+      }
+    }
+  }
+
   var names = List<Span>(), from = 0
-  while @names.find(text.bytes, from) is some(found) {
+  while @name_searcher.find(text.bytes, from) is some(found) {
+    invariant every span in names { span.end <= text.size }
+    invariant every span in names {
+      every at in span.start..span.end { is_in_name(@names, text.bytes, at) }
+    }
+
+    invariant every name in @names {
+      every start in 0..from {
+        if appears_at(text.bytes, name.bytes, start) {
+          any span in names { span.start == start and start + name.size <= span.end }
+        }
+      }
+    }
+
+    prove 0 <= found.index < @names.size
+    prove found.end == found.start + @names[found.index].size
+    prove appears_at(text.bytes, @names[found.index].bytes, found.start)
+    prove every name in @names {
+      every start in from..found.start { not appears_at(text.bytes, name.bytes, start) }
+    }
+
+    prove every name in @names {
+      if appears_at(text.bytes, name.bytes, found.start) { found.start + name.size <= found.end }
+    }
+
     names.push(Span { start: found.start, end: found.end })
     from = found.start + 1
   }
@@ -80,15 +143,35 @@ pub fn Glossary.find_names(self, text: Str) -> List<Span> {
 }
 
 // Says which parts of some whole lines of text may be replaced.
-pub type Protection { text: Str, is_covered: List<Bool> }
+pub type Protection {
+  pub readonly names: ProofOnly<List<Text>>,
+  pub readonly text: Str,
+  is_covered: List<Bool>,
+}
+  claim @is_covered.size == @text.size
+    and every at in 0..@text.size { @is_covered[at] == is_in_name(@names, @text.bytes, at) }
 
 pub fn Glossary.protection(self, text: Str) -> Protection {
+  claim result.names == @names, result.text == text
+
   var is_covered = List.filled(text.size, false)
-  for span in @find_names(text) { is_covered[span.start..span.end].fill(true) }
-  Protection { text, is_covered }
+  names = @find_names(text)
+  for done, name in names {
+    invariant is_covered.size == text.size
+    invariant every at in 0..text.size {
+      is_covered[at] == any span in names[..done] { span.start <= at < span.end }
+    }
+
+    is_covered[name.start..name.end].fill(true)
+  }
+
+  Protection { names: proof_only(@names), text, is_covered }
 }
 
 pub fn Protection.allows(self, span: Span) -> Bool {
+  claim span.end <= @text.size
+  claim result == is_safe(@names, @text, span)
+
   not @is_covered[span.start..span.end].has(true) and is_whole_characters(@text, span)
 }
 
@@ -101,9 +184,16 @@ fn is_whole_characters(text: Str, span: Span) -> Bool {
 // Returns the terms that may be replaced, in order. Of two that overlap, the one that starts first
 // wins, or else the longer.
 pub fn Glossary.find_terms(self, text: Str) -> List<Occurrence> {
+  claim every found in result { is_safe(@names, text, found.span) }
+  claim every later in 0..result.size {
+    every earlier in 0..later { result[earlier].span.end <= result[later].span.start }
+  }
+
   protection = @protection(text)
   var candidates = List<Occurrence>()
-  @terms.each_end(text.bytes, (end, term) => {
+  @term_searcher.each_end(text.bytes, (end, term) => {
+    invariant every candidate in candidates { is_safe(@names, text, candidate.span) }
+
     span = Span { start: end - @entries[term].term.size, end }
     if protection.allows(span) { candidates.push(Occurrence { term, span }) }
   })
@@ -111,6 +201,14 @@ pub fn Glossary.find_terms(self, text: Str) -> List<Occurrence> {
   candidates.sort_by(candidate => (candidate.span.start, -candidate.span.end))
   var found = List<Occurrence>(), free_from = 0
   for candidate in candidates {
+    invariant every each in found {
+      is_safe(@names, text, each.span) and each.span.end <= free_from
+    }
+
+    invariant every later in 0..found.size {
+      every earlier in 0..later { found[earlier].span.end <= found[later].span.start }
+    }
+
     if candidate.span.start < free_from { continue }
     found.push(candidate)
     free_from = candidate.span.end
