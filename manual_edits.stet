@@ -29,6 +29,15 @@ export fn Review.report_edit(edit self, change: Replacement) fails ReviewError u
 // If an edit inside a passage has left it as one of its choices, that counts as the editor's
 // answer, and so can reopen a group. Returns whether it has.
 fn Review.accept_correction(edit self, id: DocumentId, slot: Slot, growth: Int) -> Bool {
+  proved require @tracks(id, [slot])
+    and @documents.get(Int(id)) is some(document)
+    and every other in document.slots {
+      other.passage != slot.passage
+        and (other.span.end <= slot.span.start or slot.span.end + growth <= other.span.start)
+    }
+
+  claim result or identical(self, old self)
+
   span = Span { ..slot.span, end: slot.span.end + growth }
   edit term = @terms[@term_of(slot.passage)]
   wording = term.find_choice(@documents[Int(id)].text_at(span)) else return false
@@ -39,7 +48,23 @@ fn Review.accept_correction(edit self, id: DocumentId, slot: Slot, growth: Int) 
 
 // Takes passages out of the review. Their text is the editor's from now on.
 fn Review.release(edit self, slots: [Slot]) {
+  proved require every document in @documents {
+    every kept in document.slots {
+      every slot in slots { slot.passage != kept.passage }
+    }
+  }
+
+  claim identical(self, Review { ..old self, terms: @terms })
+  claim every id: PassageId {
+    identical(@record(id), (old self).record(id)) or any slot in slots { slot.passage == id }
+  }
+
   for term, of_term in slots.group_by(slot => @term_of(slot.passage)) {
+    invariant identical(self, Review { ..old self, terms: @terms })
+    invariant every id: PassageId {
+      identical(@record(id), (old self).record(id)) or any slot in slots { slot.passage == id }
+    }
+
     @terms[term].remove(Set.of(of_term.map(slot => slot.passage)))
   }
 }
@@ -59,7 +84,12 @@ fn Review.release_absorbed(edit self, id: DocumentId, typed: Span, old_lines: St
     .filter(name => name.overlaps(typing.typed) and not typing.typed.contains(name))
 
   var kept = List<Slot>(), absorbed = List<Slot>()
-  for slot in document.slots_on(lines) {
+  on_lines = document.slots_on(lines)
+  for at, slot in on_lines {
+    invariant are_in_order(kept, lines.span.start, lines.span.end)
+    invariant every each in kept { on_lines[..at].has(each) }
+    invariant every each in absorbed { on_lines[..at].has(each) and not kept.has(each) }
+
     span = slot.span.moved(-lines.span.start)
     is_absorbed = new_names.any(name => name.overlaps(span))
       or typing.joins_at(span.start)
@@ -90,7 +120,12 @@ fn Typing.joins_at(self, at: Size) -> Bool {
 fn Review.search_again(edit self, id: DocumentId, typed: Span) {
   lines = @documents[Int(id)].lines_around(typed)
   var decided = List<Slot>(), undecided = Map<Span, Slot>()
-  for slot in @documents[Int(id)].slots_on(lines) {
+  on_lines = @documents[Int(id)].slots_on(lines)
+  for at, slot in on_lines {
+    invariant are_in_order(decided, lines.span.start, lines.span.end)
+    invariant every each in decided { on_lines[..at].has(each) and not undecided.has(each.span) }
+    invariant every span, each in undecided { each.span == span and on_lines[..at].has(each) }
+
     if @tracked(slot.passage).history.current() is none {
       undecided[slot.span] = slot
     } else {
@@ -101,15 +136,39 @@ fn Review.search_again(edit self, id: DocumentId, typed: Span) {
   // Each gap between decided passages is searched alone. A name or a character that reaches into
   // one of them mustn't hide a term, since an undo could take it away.
   var slots = List<Slot>(), start = lines.span.start
-  for slot in decided {
+  spec was_undecided = undecided
+  for at, slot in decided {
+    invariant @only_adds_to(old self)
+    invariant start == if at == 0 { lines.span.start } else { decided[at - 1].span.end }
+    invariant are_in_order(slots, lines.span.start, start)
+    invariant every span, each in undecided { was_undecided.get(span) == each }
+    invariant @has_found(old self, id, slots, undecided)
+
     slots.append(@search_gap(id, Span { start, end: slot.span.start }, edit undecided))
     slots.push(slot)
     start = slot.span.end
   }
 
   slots.append(@search_gap(id, Span { start, end: lines.span.end }, edit undecided))
+  lost = undecided.values()
+  prove every slot in lost {
+    undecided.has(slot.span)
+      and lines.span.contains(slot.span)
+      and @documents[Int(id)].slots.has(slot)
+      and Int(slot.passage) < old @passage_terms.size
+  }
+
+  prove every slot in lost {
+    every each in slots { each.passage != slot.passage }
+  }
+
   @documents[Int(id)].set_slots_on(lines, slots)
-  @release(undecided.values())
+  prove every slot in lost {
+    every each in @documents[Int(id)].slots { each.passage != slot.passage }
+  }
+
+  prove @tracks(id, lost)
+  @release(lost)
   @read_surroundings(id, @documents[Int(id)].lines_around(typed))
 }
 
@@ -120,8 +179,23 @@ fn Review.search_gap(
   gap: Span,
   edit undecided: Map<Span, Slot>,
 ) -> List<Slot> {
+  proved require @documents.get(Int(id)) is some(document)
+    and every span, slot in undecided { slot.span == span and document.slots.has(slot) }
+  claim @only_adds_to(old self) and @has_found(old self, id, result, undecided)
+  claim are_in_order(result, gap.start, gap.end)
+  claim every span, slot in undecided { (old undecided).get(span) == slot }
+
   var slots = List<Slot>()
-  for found in @glossary.find_terms(@documents[Int(id)].text_at(gap)) {
+  occurrences = @glossary.find_terms(@documents[Int(id)].text_at(gap))
+  for at, found in occurrences {
+    invariant @only_adds_to(old self) and @has_found(old self, id, slots, undecided)
+    invariant slots.size == at and every done in 0..at {
+      slots[done].span.end == occurrences[done].span.end + gap.start
+    }
+
+    invariant are_in_order(slots, gap.start, gap.end)
+    invariant every span, slot in undecided { (old undecided).get(span) == slot }
+
     span = found.span.moved(gap.start)
     slot = undecided.swap_remove(span)
       else Slot { passage: @track(found.term, id, History.new(is_typed: true)), span }

@@ -4,12 +4,12 @@
 // given, in order, before its next call. It resumes a review by making the same calls again, so
 // every export says `uses nothing`: no result may depend on a clock, a file or a random number.
 
-part manual_edits
+part manual_edits, rules
 
 import unicode
 import ./src/context { Context }
-import ./src/document { Document, Lines, Replacement, Slot }
-import ./src/glossary { Entry, Glossary, GlossaryError }
+import ./src/document { Document, Lines, Replacement, Slot, are_in_order }
+import ./src/glossary { Entry, Glossary, GlossaryError, is_phrase }
 import ./src/history { History, Scope }
 import ./src/ids { DecisionId, DocumentId, PassageId }
 import ./src/ranking { Candidate, Ranking, Reason }
@@ -87,6 +87,12 @@ pub type Review {
   passage_terms: List<Size> = [],
   decisions: List<Decision> = [],
 }
+  claim @terms.size == @glossary.entries.size
+    and every at, term in @terms { term.entry == @glossary.entries[at] }
+  claim every at, document in @documents {
+    Int(document.id) == at and @tracks(document.id, document.slots)
+  }
+
   // A call that fails changes nothing.
   claim every pub method {
     if fails { identical(self, old self) }
@@ -103,7 +109,13 @@ export fn Review.new(entries: [Entry], protected_names: [Text]) -> Review fails 
 export fn Review.add_document(edit self, text: Str) -> DocumentId uses nothing {
   id = DocumentId(@documents.size)
   var slots = List<Slot>()
-  for found in @glossary.find_terms(text) {
+  occurrences = @glossary.find_terms(text)
+  for at, found in occurrences {
+    invariant @only_adds_to(old self) and @tracks(id, slots)
+    invariant slots.size == at
+      and every done in 0..at { slots[done].span == occurrences[done].span }
+    invariant are_in_order(slots, 0, text.size)
+
     passage = @track(found.term, id, History.new(is_typed: false))
     slots.push(Slot { passage, span: found.span })
   }
@@ -187,6 +199,10 @@ fn Review.conclude(edit self, chosen: [PassageId]) -> Outcome {
 fn Review.reword(edit self, passages: [PassageId]) -> List<Replacement> {
   var wordings = Map<DocumentId, Map<PassageId, Text>>()
   for passage in passages {
+    invariant every _, in_document in wordings {
+      every _, wording in in_document { is_phrase(wording.bytes) }
+    }
+
     term = @terms[@term_of(passage)]
     tracked = term.passages.get(passage) else continue  // It has been rewritten by hand.
     wordings.get_or_insert(tracked.document, Map()).put(passage, term.wording(tracked))
@@ -219,6 +235,12 @@ fn Review.read_surroundings_of(edit self, id: DocumentId, reworded: Map<PassageI
 // Starts to review a passage. `read_surroundings` gives it its context, once its neighbors are in
 // place.
 fn Review.track(edit self, term: Size, document: DocumentId, take history: History) -> PassageId {
+  claim @only_adds_to(old self) and Int(result) == old @passage_terms.size
+  claim @record(result) is some(record)
+    and record.document == document
+    and record.term == @glossary.entries[term].term
+    and record.history == old history
+
   id = PassageId(@passage_terms.size)
   @passage_terms.push(term)
   @terms[term].add(id, Tracked {

@@ -1,5 +1,6 @@
 // The library's copy of a document's text, and where the passages are in it.
 
+import ./glossary { is_phrase }
 import ./ids { DocumentId, PassageId }
 import ./span { Span }
 
@@ -8,9 +9,28 @@ pub data Slot { passage: PassageId, span: Span }
 // A change to a document: `old_text`, which begins `start` UTF-8 bytes in, becomes `new_text`.
 pub data Replacement { document: DocumentId, start: Size, old_text: Text, new_text: Text }
 
-pub type Document { id: DocumentId, pub readonly text: Text, pub readonly slots: List<Slot> }
+pub type Document {
+  pub readonly id: DocumentId,
+  pub readonly text: Text,
+  pub readonly slots: List<Slot>,
+}
+  claim are_in_order(@slots, 0, @text.size)
+  claim every slot in @slots { slot.span.is_on_one_line(@text.bytes) }
+
+// Whether the slots lie one after another between two positions, each with a passage of its own.
+pub spec fn are_in_order(slots: [Slot], start: Int, end: Int) -> Bool {
+  every later in 0..slots.size {
+    start <= slots[later].span.start < slots[later].span.end <= end and every earlier in 0..later {
+      slots[earlier].span.end <= slots[later].span.start
+        and slots[earlier].passage != slots[later].passage
+    }
+  }
+}
 
 pub fn Document.new(id: DocumentId, take text: Text, take slots: List<Slot>) -> Document {
+  proved require are_in_order(slots, 0, text.size)
+  proved require every slot in slots { slot.span.is_on_one_line(text.bytes) }
+
   Document { id, text, slots }
 }
 
@@ -54,6 +74,10 @@ proof fn tail_is_kept(head: [u8], tail: [u8], replacements: [Replacement]) {
 // Gives some passages new wordings. The replacements come last first, so that applying one doesn't
 // move those that are still to come.
 pub fn Document.reword(edit self, wordings: Map<PassageId, Text>) -> List<Replacement> {
+  proved require every _, wording in wordings { is_phrase(wording.bytes) }
+  claim @id == old @id and @slots.size == old @slots.size
+  claim every at in 0..@slots.size { @slots[at].passage == (old @slots)[at].passage }
+
   // No two overlap.
   claim every later in 0..result.size {
     every earlier in 0..later { result[later].end() <= result[earlier].start }
@@ -65,7 +89,10 @@ pub fn Document.reword(edit self, wordings: Map<PassageId, Text>) -> List<Replac
   claim @text.bytes == applied_from_last((old @text).bytes, result.reversed())
 
   var replacements = List<Replacement>(), slots = List<Slot>(), text = "", copied = 0
-  for slot in @slots {
+  for at, slot in @slots {
+    invariant slots.size == at and are_in_order(slots, 0, text.size)
+    invariant every done in 0..at { slots[done].passage == @slots[done].passage }
+    invariant every done in slots { done.span.is_on_one_line(text.bytes) }
     invariant every replacement in replacements { replacement.fits(@text) }
     invariant text.bytes == applied_from_last(@text.bytes[..copied], replacements)
 
@@ -94,8 +121,29 @@ pub fn Document.reword(edit self, wordings: Map<PassageId, Text>) -> List<Replac
   replacements
 }
 
+// Whether a slot is clear of a span, and `now` is where it goes when that gets a new size.
+pub spec fn is_spared(was: Slot, now: Slot, span: Span, size: Int) -> Bool {
+  growth = if was.span.end <= span.start { 0 } else { size - (span.end - span.start) }
+  now.passage == was.passage
+    and (was.span.end <= span.start or span.end <= was.span.start)
+    and now.span.start == was.span.start + growth
+    and now.span.end == was.span.end + growth
+}
+
 // Makes the editor's own change. The slots that it overlaps are taken out, and returned.
 pub fn Document.splice(edit self, span: Span, new_text: Str) -> List<Slot> {
+  claim @id == old @id and span.end <= old @text.size
+  claim @text.bytes
+    == (old @text).bytes[..span.start] + new_text.bytes + (old @text).bytes[span.end..]
+  claim every slot in result { (old @slots).has(slot) and slot.span.overlaps(span) }
+  claim every slot in old @slots {
+    if slot.span.overlaps(span) { result.has(slot) }
+  }
+
+  claim every slot in @slots {
+    any was in old @slots { is_spared(was, slot, span, new_text.size) }
+  }
+
   first = @slots.partition_point(slot => slot.span.end <= span.start)
   after = @slots.partition_point(slot => slot.span.start < span.end)
   overlapped = copy @slots[first..after]
@@ -108,13 +156,38 @@ pub fn Document.splice(edit self, span: Span, new_text: Str) -> List<Slot> {
 }
 
 pub fn Document.insert_slot(edit self, slot: Slot) {
+  proved require slot.span.start < slot.span.end and slot.span.is_on_one_line(@text.bytes)
+  proved require every other in @slots {
+    other.passage != slot.passage and not other.span.overlaps(slot.span)
+  }
+
+  claim @id == old @id and @text == old @text
+  claim every each in @slots { each == slot or (old @slots).has(each) }
+
   @slots.insert(@slots.partition_point(other => other.span.start < slot.span.start), slot)
 }
 
 // Some whole lines of a document, and the positions of the slots that are on them.
 pub data Lines { span: Span, first_slot: Size, end_slot: Size }
 
+// Whether the slots that `lines` names are inside its span, and the rest are outside it.
+pub spec fn Document.has_lines(self, lines: Lines) -> Bool {
+  lines.first_slot <= lines.end_slot <= @slots.size
+    and lines.span.end <= @text.size
+    and every at, slot in @slots {
+      if at < lines.first_slot {
+        slot.span.end < lines.span.start
+      } else if at < lines.end_slot {
+        lines.span.contains(slot.span)
+      } else {
+        lines.span.end < slot.span.start
+      }
+    }
+}
+
 pub fn Document.lines_around(self, span: Span) -> Lines {
+  claim @has_lines(result) and result.span.contains(span)
+
   start = if @text.bytes[..span.start].find_last('\n') is some(at) { at + 1 } else { 0 }
   end = span.end + @text.bytes[span.end..].find_or_end('\n')
   Lines {
@@ -127,6 +200,18 @@ pub fn Document.lines_around(self, span: Span) -> Lines {
 pub fn Document.slots_on(self, lines: Lines) -> [Slot] { @slots[lines.first_slot..lines.end_slot] }
 
 pub fn Document.set_slots_on(edit self, lines: Lines, take slots: List<Slot>) {
+  proved require @has_lines(lines) and are_in_order(slots, lines.span.start, lines.span.end)
+  proved require every slot in slots {
+    slot.span.is_on_one_line(@text.bytes) and every other in @slots {
+      other.passage != slot.passage or lines.span.contains(other.span)
+    }
+  }
+
+  claim @id == old @id and @text == old @text
+  claim every slot in @slots {
+    (old slots).has(slot) or ((old @slots).has(slot) and not lines.span.contains(slot.span))
+  }
+
   @slots.replace_range(lines.first_slot, lines.end_slot, slots)
 }
 

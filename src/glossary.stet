@@ -11,6 +11,14 @@ pub data Entry { term: Text, wordings: List<Text> }
 
 pub fn Entry.has_one_meaning(self) -> Bool { @wordings.size == 1 }
 
+pub spec fn is_phrase(text: [u8]) -> Bool {
+  text.size > 0 and every byte in text { byte != '\n' }
+}
+
+pub spec fn Entry.has_only_phrases(self) -> Bool {
+  is_phrase(@term.bytes) and every wording in @wordings { is_phrase(wording.bytes) }
+}
+
 pub type GlossaryError =
   // This term, wording or name is empty, has a line break, or would merge with the character beside
   // it, as a combining mark does.
@@ -37,6 +45,7 @@ pub type Glossary {
   term_searcher: Searcher,
   name_searcher: Searcher,
 }
+  claim every entry in @entries { entry.has_only_phrases() }
   claim identical(searcher_for(@names, :longest), some(@name_searcher))
 
 // Whether the byte at this position belongs to a copy of one of the names.
@@ -58,11 +67,17 @@ pub spec fn is_safe(names: [Text], text: Str, span: Span) -> Bool {
 // A place where a term was found. `term` is its position in the glossary.
 pub data Occurrence { term: Size, span: Span }
 
+pub spec fn Glossary.is_occurrence(self, text: Str, found: Occurrence) -> Bool {
+  @entries.get(found.term) is some(entry) and found.span.holds(text.bytes, entry.term.bytes)
+}
+
 pub fn Glossary.new(entries: [Entry], protected_names: [Text]) -> Glossary fails GlossaryError {
   claim if succeeds { result.names == protected_names }
 
   var seen = Set<Text>()
-  for entry in entries {
+  for at, entry in entries {
+    invariant every done in 0..at { entries[done].has_only_phrases() }
+
     check_phrase(entry.term)
     if seen.has(entry.term) { fail :repeated_term(entry.term) }
     if entry.wordings.is_empty() { fail :no_wordings(entry.term) }
@@ -73,7 +88,7 @@ pub fn Glossary.new(entries: [Entry], protected_names: [Text]) -> Glossary fails
   for name in protected_names { check_phrase(name) }
 
   Glossary {
-    entries: entries.map(entry => Entry { ..entry, wordings: Set.of(entry.wordings).keys() }),
+    entries: entries.map(without_repeats),
     names: protected_names,
     term_searcher: searcher_for(entries.map(entry => entry.term), :overlapping)
       else fail :too_large,
@@ -81,8 +96,16 @@ pub fn Glossary.new(entries: [Entry], protected_names: [Text]) -> Glossary fails
   }
 }
 
+fn without_repeats(entry: Entry) -> Entry {
+  claim if entry.has_only_phrases() { result.has_only_phrases() }
+
+  Entry { ..entry, wordings: Set.of(entry.wordings).keys() }
+}
+
 // Since no phrase has a line break, a change to one line can't affect what's found in another.
 fn check_phrase(text: Str) fails GlossaryError {
+  claim if succeeds { is_phrase(text.bytes) }
+
   stands_alone = unicode.grapheme_count("中{text}中") == unicode.grapheme_count(text) + 2
   if text.is_empty() or text.has('\n') or text.has('\r') or not stands_alone {
     fail :not_a_phrase(text)
@@ -184,7 +207,10 @@ fn is_whole_characters(text: Str, span: Span) -> Bool {
 // Returns the terms that may be replaced, in order. Of two that overlap, the one that starts first
 // wins, or else the longer.
 pub fn Glossary.find_terms(self, text: Str) -> List<Occurrence> {
-  claim every found in result { is_safe(@names, text, found.span) }
+  claim every found in result {
+    @is_occurrence(text, found) and is_safe(@names, text, found.span)
+  }
+
   claim every later in 0..result.size {
     every earlier in 0..later { result[earlier].span.end <= result[later].span.start }
   }
@@ -192,9 +218,14 @@ pub fn Glossary.find_terms(self, text: Str) -> List<Occurrence> {
   protection = @protection(text)
   var candidates = List<Occurrence>()
   @term_searcher.each_end(text.bytes, (end, term) => {
-    invariant every candidate in candidates { is_safe(@names, text, candidate.span) }
+    invariant every candidate in candidates {
+      @is_occurrence(text, candidate) and is_safe(@names, text, candidate.span)
+    }
 
     span = Span { start: end - @entries[term].term.size, end }
+
+    // `each_end` has no claims, so this is what the proofs go by.
+    if text[span.start..end] != @entries[term].term { panic("a match is a copy of its term") }
     if protection.allows(span) { candidates.push(Occurrence { term, span }) }
   })
 
@@ -202,7 +233,7 @@ pub fn Glossary.find_terms(self, text: Str) -> List<Occurrence> {
   var found = List<Occurrence>(), free_from = 0
   for candidate in candidates {
     invariant every each in found {
-      is_safe(@names, text, each.span) and each.span.end <= free_from
+      @is_occurrence(text, each) and is_safe(@names, text, each.span) and each.span.end <= free_from
     }
 
     invariant every later in 0..found.size {

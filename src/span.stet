@@ -7,3 +7,12 @@ pub fn Span.overlaps(self, other: Span) -> Bool { @start < other.end and other.s
 pub fn Span.contains(self, other: Span) -> Bool { @start <= other.start and other.end <= @end }
 
 pub fn Span.moved(self, by: Int) -> Span { Span { start: @start + by, end: @end + by } }
+
+// Whether this is where the text has that phrase.
+pub spec fn Span.holds(self, text: [u8], phrase: [u8]) -> Bool {
+  @end <= text.size and text[@start..@end] == phrase
+}
+
+pub spec fn Span.is_on_one_line(self, text: [u8]) -> Bool {
+  @end <= text.size and every at in @start..@end { text[at] != '\n' }
+}

@@ -2,7 +2,7 @@
 
 import ./context { Context }
 import ./evidence { Evidence }
-import ./glossary { Entry }
+import ./glossary { Entry, is_phrase }
 import ./history { History, Scope }
 import ./ids { DecisionId, DocumentId, PassageId }
 
@@ -35,6 +35,8 @@ pub type TermReview {
   // Goes up with each change, so that what was worked out from an earlier state can be told apart.
   pub readonly revision: Int = 0,
 }
+  claim is_phrase(@entry.term.bytes) and every choice in @choices { is_phrase(choice.bytes) }
+  claim every method { @entry == old @entry and @choices == old @choices }
   claim every pub method { @revision > old @revision or identical(self, old self) }
 
 // Whether every passage that had a choice by hand, or was protected, is as it was. `answered` is
@@ -51,7 +53,18 @@ spec fn spares(
   }
 }
 
+// Whether the same passages are under review, and only their histories differ.
+pub spec fn keeps_places(before: Map<PassageId, Tracked>, after: Map<PassageId, Tracked>) -> Bool {
+  every id: PassageId {
+    after.get(id)?.document == before.get(id)?.document
+      and after.get(id)?.is_protected == before.get(id)?.is_protected
+  }
+}
+
 pub fn TermReview.new(entry: Entry) -> TermReview {
+  proved require entry.has_only_phrases()
+  claim result.entry == entry and result.passages.is_empty()
+
   var choices = entry.wordings
   choices.push_unique(entry.term)
   TermReview { entry, choices, evidence: Evidence.new(entry.has_one_meaning()) }
@@ -83,6 +96,10 @@ pub fn TermReview.add(edit self, id: PassageId, take passage: Tracked) {
 
 // A passage's answer goes with it, so whatever rested on that alone is reopened.
 pub fn TermReview.remove(edit self, ids: Set<PassageId>) {
+  claim every id: PassageId {
+    identical(@passages.get(id), if ids.has(id) { none } else { (old @passages).get(id) })
+  }
+
   @passages.retain((id, _) => not ids.has(id))
   @weigh_answers()
 }
@@ -113,6 +130,7 @@ pub fn TermReview.answer(
   decision: DecisionId,
 ) -> List<PassageId> {
   claim spares(old @passages, @passages, answered: id)
+  claim keeps_places(old @passages, @passages)
   claim @passages.get(id) is some(passage) and passage.history.current()?.wording == wording
 
   edit answered = @passages.get(id) else panic("the passage is under review")
@@ -132,6 +150,7 @@ pub fn TermReview.extend(
   from: Context? = none,
 ) -> List<PassageId> {
   claim spares(old @passages, @passages, answered: none)
+  claim keeps_places(old @passages, @passages)
 
   var chosen = List<PassageId>()
   for id, edit passage in @passages {
@@ -146,7 +165,11 @@ pub fn TermReview.extend(
 }
 
 pub fn TermReview.withdraw(edit self, ids: [PassageId], decision: DecisionId) {
+  claim keeps_places(old @passages, @passages)
+
   for id in ids {
+    invariant keeps_places(old @passages, @passages)
+
     if edit @passages.get(id) is some(passage) { passage.history.withdraw(decision) }
   }
 
