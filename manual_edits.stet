@@ -17,6 +17,7 @@ export fn Review.report_edit(edit self, change: Replacement) fails ReviewError u
   edit document = @documents[Int(change.document)]
   old_lines = copy document.text_at(document.lines_around(replaced).span)
   overlapped = document.splice(replaced, change.new_text)
+  prove if (old self).is_in_step() { @is_in_step() }
   is_correction = overlapped is [slot]
     and slot.span.contains(replaced)
     and @accept_correction(change.document, slot, growth: typed.end - replaced.end)
@@ -37,6 +38,7 @@ fn Review.accept_correction(edit self, id: DocumentId, slot: Slot, growth: Int) 
     }
 
   claim result or identical(self, old self)
+  claim if (old self).is_in_step() { @is_in_step() }
 
   span = Span { ..slot.span, end: slot.span.end + growth }
   edit term = @terms[@term_of(slot.passage)]
@@ -72,6 +74,8 @@ fn Review.release(edit self, slots: [Slot]) {
 // Typing beside a passage can make it part of a protected name, or of a larger character. One that
 // only replacements have done that to stays under review, so that they can be undone.
 fn Review.release_absorbed(edit self, id: DocumentId, typed: Span, old_lines: Str) {
+  claim if (old self).is_in_step() { @is_in_step() }
+
   edit document = @documents[Int(id)]
   lines = document.lines_around(typed)
   typing = Typing {
@@ -118,6 +122,8 @@ fn Typing.joins_at(self, at: Size) -> Bool {
 // Searches the edited lines for terms. A passage that has a choice stays where it is. One that has
 // none can give way to a new term, as 文件 does when 夹 is typed after it.
 fn Review.search_again(edit self, id: DocumentId, typed: Span) {
+  claim if (old self).is_in_step() { @is_in_step() }
+
   lines = @documents[Int(id)].lines_around(typed)
   var decided = List<Slot>(), undecided = Map<Span, Slot>()
   on_lines = @documents[Int(id)].slots_on(lines)

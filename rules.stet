@@ -17,6 +17,43 @@ spec fn Review.record(self, id: PassageId) -> Record? {
   }
 }
 
+// The wording that a passage has when these are the choices that stand on it.
+spec fn Record.wording_after(self, choices: [Choice]) -> [u8] {
+  latest = choices.last() else return @term.bytes
+  if @choices.get(latest.wording) is some(wording) { wording.bytes } else { @term.bytes }
+}
+
+spec fn Record.wording(self) -> [u8] { @wording_after(@history.choices) }
+
+// Whether the text in a slot is what its passage's record says.
+spec fn Review.shows(self, text: Str, slot: Slot) -> Bool {
+  @record(slot.passage) is some(record) and slot.span.holds(text.bytes, record.wording())
+}
+
+// Whether that's so of every passage, apart from those that are about to be reworded.
+spec fn Review.is_in_step_except(self, pending: [PassageId]) -> Bool {
+  every document in @documents {
+    every slot in document.slots { pending.has(slot.passage) or @shows(document.text, slot) }
+  }
+}
+
+spec fn Review.is_in_step(self) -> Bool {
+  every document in @documents {
+    every slot in document.slots { @shows(document.text, slot) }
+  }
+}
+
+// Whether no record or decision differs from those in `before`.
+spec fn Review.has_records_of(self, before: Review) -> Bool {
+  identical(self, Review { ..before, terms: @terms, documents: @documents })
+    and every id: PassageId { identical(@record(id), before.record(id)) }
+}
+
+// Whether at most the passages' neighbors and their protection differ from those in `before`.
+spec fn Review.only_rereads(self, before: Review) -> Bool {
+  @has_records_of(before) and identical(@documents, before.documents)
+}
+
 // Whether each of these slots has a passage under review, which belongs to that document.
 spec fn Review.tracks(self, document: DocumentId, slots: [Slot]) -> Bool {
   every slot in slots {
@@ -46,6 +83,25 @@ spec fn Review.has_found(
   @tracks(id, slots) and every slot in slots {
     slot.span.is_on_one_line(document.text.bytes)
       and not undecided.has(slot.span)
-      and (document.slots.has(slot) or Int(slot.passage) >= before.passage_terms.size)
+      and (document.slots.has(slot)
+        or (Int(slot.passage) >= before.passage_terms.size and @shows(document.text, slot)))
   }
+}
+
+// Whether `wordings` has each of these passages that's under review, and no wrong wording.
+spec fn Review.lists_wordings(
+  self,
+  wordings: Map<DocumentId, Map<PassageId, Text>>,
+  passages: [PassageId],
+) -> Bool {
+  every _, in_document in wordings {
+    every id, wording in in_document {
+      is_phrase(wording.bytes) and @record(id) is some(record) and record.wording() == wording.bytes
+    }
+  }
+    and every id in passages {
+      if @record(id) is some(record) {
+        wordings.get(record.document) is some(in_document) and in_document.has(id)
+      }
+    }
 }

@@ -10,7 +10,7 @@ import unicode
 import ./src/context { Context }
 import ./src/document { Document, Lines, Replacement, Slot, are_in_order }
 import ./src/glossary { Entry, Glossary, GlossaryError, is_phrase }
-import ./src/history { History, Scope }
+import ./src/history { Choice, History, Scope }
 import ./src/ids { DecisionId, DocumentId, PassageId }
 import ./src/ranking { Candidate, Ranking, Reason }
 import ./src/span { Span }
@@ -93,6 +93,11 @@ pub type Review {
     Int(document.id) == at and @tracks(document.id, document.slots)
   }
 
+  // A new review is in step, and every call keeps it so.
+  claim every pub method {
+    if (old self).is_in_step() { @is_in_step() }
+  }
+
   // A call that fails changes nothing.
   claim every pub method {
     if fails { identical(self, old self) }
@@ -100,6 +105,8 @@ pub type Review {
 
 export fn Review.new(entries: [Entry], protected_names: [Text]) -> Review fails GlossaryError
     uses nothing {
+  claim if succeeds { result.is_in_step() }
+
   glossary = Glossary.new(entries, protected_names)
   terms = glossary.entries.map(TermReview.new)
   Review { glossary, rankings: terms.map(_ => Ranking.new()), terms }
@@ -115,6 +122,7 @@ export fn Review.add_document(edit self, text: Str) -> DocumentId uses nothing {
     invariant slots.size == at
       and every done in 0..at { slots[done].span == occurrences[done].span }
     invariant are_in_order(slots, 0, text.size)
+    invariant every slot in slots { @shows(text, slot) }
 
     passage = @track(found.term, id, History.new(is_typed: false))
     slots.push(Slot { passage, span: found.span })
@@ -139,6 +147,8 @@ export fn Review.passages(self, document: DocumentId) -> List<Passage> fails Rev
 // Returns up to `limit` questions, beginning with the one that could settle the most. Each answer
 // changes the rest, so ask again after it. The review is finished when there are none.
 export fn Review.questions(edit self, limit: Size) -> List<Question> uses nothing {
+  claim identical(self, Review { ..old self, rankings: @rankings })
+
   var best = List<Candidate>()
   for at, edit ranking in @rankings {
     ranking.update(@terms[at])
@@ -171,6 +181,11 @@ export fn Review.answer(edit self, passage: PassageId, wording: Str, scope: Scop
 export fn Review.extend_answers(edit self) -> Outcome uses nothing {
   var chosen = List<PassageId>()
   for edit term in @terms { chosen.append(term.extend(DecisionId(@decisions.size))) }
+
+  prove every id: PassageId {
+    chosen.has(id) or identical(@record(id), (old self).record(id))
+  }
+
   @conclude(chosen)
 }
 
@@ -181,6 +196,10 @@ export fn Review.undo(edit self, decision: DecisionId) -> List<Replacement> fail
   record = @decisions.get(Int(decision)) else fail :unknown_decision
   :standing(passages) = record else fail :already_undone
   for term, of_term in passages.group_by(passage => @term_of(passage)) {
+    invariant every id: PassageId {
+      passages.has(id) or identical(@record(id), (old self).record(id))
+    }
+
     @terms[term].withdraw(of_term, decision)
   }
 
@@ -197,30 +216,56 @@ fn Review.conclude(edit self, chosen: [PassageId]) -> Outcome {
 
 // Brings the text of these passages into line with their histories.
 fn Review.reword(edit self, passages: [PassageId]) -> List<Replacement> {
-  var wordings = Map<DocumentId, Map<PassageId, Text>>()
-  for passage in passages {
-    invariant every _, in_document in wordings {
-      every _, wording in in_document { is_phrase(wording.bytes) }
+  claim @has_records_of(old self)
+  claim if (old self).is_in_step_except(passages) { @is_in_step() }
+
+  wordings = @wordings_by_document(passages)
+  var replacements = List<Replacement>()
+  for id, in_document in wordings {
+    invariant @has_records_of(old self) and @documents.size == old @documents.size
+    invariant every document in @documents {
+      if wordings.has(document.id) and not _rest.has(document.id) {
+        if (old self).is_in_step_except(passages) {
+          every slot in document.slots { @shows(document.text, slot) }
+        }
+      } else {
+        identical(document, (old @documents)[Int(document.id)])
+      }
     }
+
+    replacements.append(@documents[Int(id)].reword(in_document))
+    @read_surroundings_of(id, in_document)
+  }
+
+  replacements
+}
+
+fn Review.wordings_by_document(
+  self,
+  passages: [PassageId],
+) -> Map<DocumentId, Map<PassageId, Text>> {
+  claim @lists_wordings(result, passages)
+
+  var wordings = Map<DocumentId, Map<PassageId, Text>>()
+  for at, passage in passages {
+    invariant @lists_wordings(wordings, passages[..at])
 
     term = @terms[@term_of(passage)]
     tracked = term.passages.get(passage) else continue  // It has been rewritten by hand.
     wordings.get_or_insert(tracked.document, Map()).put(passage, term.wording(tracked))
   }
 
-  var replacements = List<Replacement>()
-  for document, in_document in wordings {
-    replacements.append(@documents[Int(document)].reword(in_document))
-    @read_surroundings_of(document, in_document)
-  }
-
-  replacements
+  wordings
 }
 
 // A new wording can spell a protected name together with the text beside it, or stop doing so.
 fn Review.read_surroundings_of(edit self, id: DocumentId, reworded: Map<PassageId, Text>) {
+  claim @only_rereads(old self)
+
   var at = 0
   while @documents[Int(id)].slots.get(at) is some(slot) {
+    invariant @only_rereads(old self)
+
     if not reworded.has(slot.passage) {
       at += 1
       continue
@@ -254,9 +299,13 @@ fn Review.track(edit self, term: Size, document: DocumentId, take history: Histo
 
 // Notes the neighbors of each passage on these lines, and whether it may be replaced.
 fn Review.read_surroundings(edit self, id: DocumentId, lines: Lines) {
+  claim @only_rereads(old self)
+
   document = @documents[Int(id)]
   protection = @glossary.protection(document.text_at(lines.span))
   for at in lines.first_slot..lines.end_slot {
+    invariant @only_rereads(old self)
+
     slot = document.slots[at]
     context = @context(document, at)
     is_protected = not protection.allows(slot.span.moved(-lines.span.start))

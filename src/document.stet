@@ -71,12 +71,32 @@ proof fn tail_is_kept(head: [u8], tail: [u8], replacements: [Replacement]) {
   }
 }
 
+// Whether a slot has the same passage as it had, with its new wording if there is one.
+pub spec fn is_reworded(
+  before: Document,
+  was: Slot,
+  wordings: Map<PassageId, Text>,
+  text: [u8],
+  now: Slot,
+) -> Bool {
+  if now.passage != was.passage or was.span.end > before.text.size { return false }
+  wording = if wordings.get(was.passage) is some(new) {
+    new.bytes
+  } else {
+    before.text.bytes[was.span.start..was.span.end]
+  }
+
+  now.span.holds(text, wording)
+}
+
 // Gives some passages new wordings. The replacements come last first, so that applying one doesn't
 // move those that are still to come.
 pub fn Document.reword(edit self, wordings: Map<PassageId, Text>) -> List<Replacement> {
   proved require every _, wording in wordings { is_phrase(wording.bytes) }
   claim @id == old @id and @slots.size == old @slots.size
-  claim every at in 0..@slots.size { @slots[at].passage == (old @slots)[at].passage }
+  claim every at in 0..@slots.size {
+    is_reworded(old self, (old @slots)[at], wordings, @text.bytes, @slots[at])
+  }
 
   // No two overlap.
   claim every later in 0..result.size {
@@ -91,7 +111,10 @@ pub fn Document.reword(edit self, wordings: Map<PassageId, Text>) -> List<Replac
   var replacements = List<Replacement>(), slots = List<Slot>(), text = "", copied = 0
   for at, slot in @slots {
     invariant slots.size == at and are_in_order(slots, 0, text.size)
-    invariant every done in 0..at { slots[done].passage == @slots[done].passage }
+    invariant every done in 0..at {
+      is_reworded(self, @slots[done], wordings, text.bytes, slots[done])
+    }
+
     invariant every done in slots { done.span.is_on_one_line(text.bytes) }
     invariant every replacement in replacements { replacement.fits(@text) }
     invariant text.bytes == applied_from_last(@text.bytes[..copied], replacements)

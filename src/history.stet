@@ -15,7 +15,7 @@ pub type Basis = inferred | by_hand(Scope)
 pub data Choice { wording: Size, basis: Basis, decision: DecisionId? }
 
 // `is_typed` says that the editor's typing made the passage, which is itself a choice by hand.
-pub type History { is_typed: Bool, choices: List<Choice> = [] }
+pub type History { is_typed: Bool, pub readonly choices: List<Choice> = [] }
   // No inferred choice ever lies over one made by hand, whatever is undone and in whatever order.
   claim every later in 0..@choices.size {
     if @choices[later].basis is :inferred {

@@ -61,6 +61,14 @@ pub spec fn keeps_places(before: Map<PassageId, Tracked>, after: Map<PassageId, 
   }
 }
 
+pub spec fn changes_only(
+  before: Map<PassageId, Tracked>,
+  after: Map<PassageId, Tracked>,
+  ids: [PassageId],
+) -> Bool {
+  every id: PassageId { ids.has(id) or identical(after.get(id), before.get(id)) }
+}
+
 pub fn TermReview.new(entry: Entry) -> TermReview {
   proved require entry.has_only_phrases()
   claim result.entry == entry and result.passages.is_empty()
@@ -131,6 +139,7 @@ pub fn TermReview.answer(
 ) -> List<PassageId> {
   claim spares(old @passages, @passages, answered: id)
   claim keeps_places(old @passages, @passages)
+  claim changes_only(old @passages, @passages, result)
   claim @passages.get(id) is some(passage) and passage.history.current()?.wording == wording
 
   edit answered = @passages.get(id) else panic("the passage is under review")
@@ -151,6 +160,7 @@ pub fn TermReview.extend(
 ) -> List<PassageId> {
   claim spares(old @passages, @passages, answered: none)
   claim keeps_places(old @passages, @passages)
+  claim changes_only(old @passages, @passages, result)
 
   var chosen = List<PassageId>()
   for id, edit passage in @passages {
@@ -166,9 +176,11 @@ pub fn TermReview.extend(
 
 pub fn TermReview.withdraw(edit self, ids: [PassageId], decision: DecisionId) {
   claim keeps_places(old @passages, @passages)
+  claim changes_only(old @passages, @passages, ids)
 
   for id in ids {
     invariant keeps_places(old @passages, @passages)
+    invariant changes_only(old @passages, @passages, ids)
 
     if edit @passages.get(id) is some(passage) { passage.history.withdraw(decision) }
   }
