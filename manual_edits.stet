@@ -5,6 +5,10 @@ part of wording
 // Reports a change that the editor has made by hand. It never leads to a replacement. Every passage
 // that it overlaps counts as rewritten, so report just the text that the editor replaced.
 export fn Review.report_edit(edit self, change: Replacement) fails ReviewError uses nothing {
+  claim succeeds
+    == ((old @documents).get(Int(change.document)) is some(document) and change.fits(document.text))
+  claim if succeeds { @texts() == (old self).texts_after(change) }
+
   text = @document(change.document).text
   if not text.is_boundary(change.start) or not text[change.start..].starts_with(change.old_text) {
     fail :out_of_step
@@ -38,6 +42,7 @@ fn Review.accept_correction(edit self, id: DocumentId, slot: Slot, growth: Int) 
     }
 
   claim result or identical(self, old self)
+  claim @texts() == (old self).texts()
   claim if (old self).is_in_step() { @is_in_step() }
 
   span = Span { ..slot.span, end: slot.span.end + growth }
@@ -74,6 +79,7 @@ fn Review.release(edit self, slots: [Slot]) {
 // Typing beside a passage can make it part of a protected name, or of a larger character. One that
 // only replacements have done that to stays under review, so that they can be undone.
 fn Review.release_absorbed(edit self, id: DocumentId, typed: Span, old_lines: Str) {
+  claim @texts() == (old self).texts()
   claim if (old self).is_in_step() { @is_in_step() }
 
   edit document = @documents[Int(id)]
@@ -122,6 +128,7 @@ fn Typing.joins_at(self, at: Size) -> Bool {
 // Searches the edited lines for terms. A passage that has a choice stays where it is. One that has
 // none can give way to a new term, as 文件 does when 夹 is typed after it.
 fn Review.search_again(edit self, id: DocumentId, typed: Span) {
+  claim @texts() == (old self).texts()
   claim if (old self).is_in_step() { @is_in_step() }
 
   lines = @documents[Int(id)].lines_around(typed)

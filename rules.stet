@@ -105,3 +105,21 @@ spec fn Review.lists_wordings(
       }
     }
 }
+
+// Whether these replacements, and nothing else, turn the documents of `before` into this review's.
+spec fn Review.results_from(self, before: Review, replacements: [Replacement]) -> Bool {
+  @documents.size == before.documents.size
+    and every each in replacements { 0 <= Int(each.document) < @documents.size }
+    and every at, document in before.documents {
+      document.becomes(@documents[at], replacements.filter(each => Int(each.document) == at))
+    }
+}
+
+spec fn Review.texts(self) -> [[u8]] { @documents.map(document => document.text.bytes) }
+
+spec fn Review.texts_after(self, change: Replacement) -> [[u8]] {
+  text = @texts().get(Int(change.document)) else return []
+  if change.end() > text.size { return [] }
+  changed = text[..change.start] + change.new_text.bytes + text[change.end()..]
+  @texts().with_item_at(Int(change.document), changed)
+}

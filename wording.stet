@@ -114,6 +114,8 @@ export fn Review.new(entries: [Entry], protected_names: [Text]) -> Review fails 
 
 // Finds the passages of a document. It doesn't change the text.
 export fn Review.add_document(edit self, text: Str) -> DocumentId uses nothing {
+  claim Int(result) == old @documents.size and @texts() == (old self).texts() + [text.bytes]
+
   id = DocumentId(@documents.size)
   var slots = List<Slot>()
   occurrences = @glossary.find_terms(text)
@@ -135,6 +137,12 @@ export fn Review.add_document(edit self, text: Str) -> DocumentId uses nothing {
 
 // Returns the library's copy of a document, which should always be the same as the host's.
 export fn Review.text(self, document: DocumentId) -> Text fails ReviewError uses nothing {
+  claim if @texts().get(Int(document)) is some(text) {
+    succeeds and result.bytes == text
+  } else {
+    fails
+  }
+
   @document(document).text
 }
 
@@ -168,6 +176,8 @@ export fn Review.questions(edit self, limit: Size) -> List<Question> uses nothin
 // as the wording.
 export fn Review.answer(edit self, passage: PassageId, wording: Str, scope: Scope) -> Outcome
     fails ReviewError uses nothing {
+  claim if succeeds { @results_from(old self, result.replacements) }
+
   edit term = @terms[@passage_terms.get(Int(passage)) else fail :unknown_passage]
   tracked = term.passages.get(passage) else fail :rewritten
   if tracked.is_protected { fail :protected }
@@ -179,6 +189,8 @@ export fn Review.answer(edit self, passage: PassageId, wording: Str, scope: Scop
 // Extends the answers so far to every passage that they would settle, such as those of a document
 // that has just been added. This is a decision of its own, which can be undone.
 export fn Review.extend_answers(edit self) -> Outcome uses nothing {
+  claim @results_from(old self, result.replacements)
+
   var chosen = List<PassageId>()
   for edit term in @terms { chosen.append(term.extend(DecisionId(@decisions.size))) }
 
@@ -193,6 +205,8 @@ export fn Review.extend_answers(edit self) -> Outcome uses nothing {
 // since rewritten it, or a later decision has set it.
 export fn Review.undo(edit self, decision: DecisionId) -> List<Replacement> fails ReviewError
     uses nothing {
+  claim if succeeds { @results_from(old self, result) }
+
   record = @decisions.get(Int(decision)) else fail :unknown_decision
   :standing(passages) = record else fail :already_undone
   for term, of_term in passages.group_by(passage => @term_of(passage)) {
@@ -216,13 +230,18 @@ fn Review.conclude(edit self, chosen: [PassageId]) -> Outcome {
 
 // Brings the text of these passages into line with their histories.
 fn Review.reword(edit self, passages: [PassageId]) -> List<Replacement> {
-  claim @has_records_of(old self)
+  claim @has_records_of(old self) and @results_from(old self, result)
   claim if (old self).is_in_step_except(passages) { @is_in_step() }
 
   wordings = @wordings_by_document(passages)
   var replacements = List<Replacement>()
   for id, in_document in wordings {
     invariant @has_records_of(old self) and @documents.size == old @documents.size
+    invariant every each in replacements {
+      wordings.has(each.document) and not _rest.has(each.document)
+    }
+
+    invariant @results_from(old self, replacements)
     invariant every document in @documents {
       if wordings.has(document.id) and not _rest.has(document.id) {
         if (old self).is_in_step_except(passages) {

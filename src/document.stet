@@ -34,10 +34,10 @@ pub fn Document.new(id: DocumentId, take text: Text, take slots: List<Slot>) -> 
   Document { id, text, slots }
 }
 
-spec fn Replacement.end(self) -> Int { @start + @old_text.size }
+pub spec fn Replacement.end(self) -> Int { @start + @old_text.size }
 
 // Whether a replacement's old text is at its place, and it starts and ends between code points.
-spec fn Replacement.fits(self, text: Str) -> Bool {
+pub spec fn Replacement.fits(self, text: Str) -> Bool {
   text.is_boundary(@start)
     and text.is_boundary(@end())
     and text.bytes[@start..@end()] == @old_text.bytes
@@ -56,6 +56,15 @@ spec fn ascend_up_to(replacements: [Replacement], limit: Int) -> Bool {
     replacements[later].end() <= limit
       and every earlier in 0..later { replacements[earlier].end() <= replacements[later].start }
   }
+}
+
+// Whether a host that applies these replacements to this text, in order, ends up with `after`'s.
+// Each has to fit the text as it was, and no two may overlap.
+pub spec fn Document.becomes(self, after: Document, replacements: [Replacement]) -> Bool {
+  every later in 0..replacements.size {
+    replacements[later].fits(@text)
+      and every earlier in 0..later { replacements[later].end() <= replacements[earlier].start }
+  } and after.text.bytes == applied_from_last(@text.bytes, replacements.reversed())
 }
 
 // Text that comes after every replacement passes through them unchanged.
@@ -98,15 +107,8 @@ pub fn Document.reword(edit self, wordings: Map<PassageId, Text>) -> List<Replac
     is_reworded(old self, (old @slots)[at], wordings, @text.bytes, @slots[at])
   }
 
-  // No two overlap.
-  claim every later in 0..result.size {
-    every earlier in 0..later { result[later].end() <= result[earlier].start }
-  }
-
-  claim every replacement in result { replacement.fits(old @text) }
-
-  // A host that applies them in order ends up with the same text.
-  claim @text.bytes == applied_from_last((old @text).bytes, result.reversed())
+  claim (old self).becomes(self, result)
+  claim every replacement in result { replacement.document == @id }
 
   var replacements = List<Replacement>(), slots = List<Slot>(), text = "", copied = 0
   for at, slot in @slots {
@@ -116,7 +118,7 @@ pub fn Document.reword(edit self, wordings: Map<PassageId, Text>) -> List<Replac
     }
 
     invariant every done in slots { done.span.is_on_one_line(text.bytes) }
-    invariant every replacement in replacements { replacement.fits(@text) }
+    invariant every each in replacements { each.document == @id and each.fits(@text) }
     invariant text.bytes == applied_from_last(@text.bytes[..copied], replacements)
 
     Span { start, end } = slot.span
