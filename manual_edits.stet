@@ -9,6 +9,15 @@ export fn Review.report_edit(edit self, change: Replacement) fails ReviewError u
     == ((old @documents).get(Int(change.document)) is some(document) and change.fits(document.text))
   claim if succeeds { @texts() == (old self).texts_after(change) }
 
+  // Any passage that has some of the new text is the editor's own.
+  claim if succeeds and not change.new_text.is_empty() {
+    every slot in @documents[Int(change.document)].slots {
+      if slot.span.start < change.start + change.new_text.size and change.start < slot.span.end {
+        @is_typed(slot.passage)
+      }
+    }
+  }
+
   text = @document(change.document).text
   if not text.is_boundary(change.start) or not text[change.start..].starts_with(change.old_text) {
     fail :out_of_step
@@ -22,13 +31,21 @@ export fn Review.report_edit(edit self, change: Replacement) fails ReviewError u
   old_lines = copy document.text_at(document.lines_around(replaced).span)
   overlapped = document.splice(replaced, change.new_text)
   prove if (old self).is_in_step() { @is_in_step() }
+  spec spliced = self
+  prove every slot in @documents[Int(change.document)].slots {
+    slot.span.end <= typed.start or typed.end <= slot.span.start
+  }
+
   is_correction = overlapped is [slot]
     and slot.span.contains(replaced)
     and @accept_correction(change.document, slot, growth: typed.end - replaced.end)
   if not is_correction { @release(overlapped) }
 
+  prove @only_adds_typed(spliced)
   @release_absorbed(change.document, typed, old_lines)
+  prove @only_adds_typed(spliced)
   @search_again(change.document, typed)
+  prove @only_adds_typed(spliced)
 }
 
 // If an edit inside a passage has left it as one of its choices, that counts as the editor's
@@ -42,7 +59,7 @@ fn Review.accept_correction(edit self, id: DocumentId, slot: Slot, growth: Int) 
     }
 
   claim result or identical(self, old self)
-  claim @texts() == (old self).texts()
+  claim @only_adds_typed(old self)
   claim if (old self).is_in_step() { @is_in_step() }
 
   span = Span { ..slot.span, end: slot.span.end + growth }
@@ -79,7 +96,7 @@ fn Review.release(edit self, slots: [Slot]) {
 // Typing beside a passage can make it part of a protected name, or of a larger character. One that
 // only replacements have done that to stays under review, so that they can be undone.
 fn Review.release_absorbed(edit self, id: DocumentId, typed: Span, old_lines: Str) {
-  claim @texts() == (old self).texts()
+  claim @only_adds_typed(old self)
   claim if (old self).is_in_step() { @is_in_step() }
 
   edit document = @documents[Int(id)]
@@ -128,7 +145,7 @@ fn Typing.joins_at(self, at: Size) -> Bool {
 // Searches the edited lines for terms. A passage that has a choice stays where it is. One that has
 // none can give way to a new term, as 文件 does when 夹 is typed after it.
 fn Review.search_again(edit self, id: DocumentId, typed: Span) {
-  claim @texts() == (old self).texts()
+  claim @only_adds_typed(old self)
   claim if (old self).is_in_step() { @is_in_step() }
 
   lines = @documents[Int(id)].lines_around(typed)

@@ -84,7 +84,9 @@ spec fn Review.has_found(
     slot.span.is_on_one_line(document.text.bytes)
       and not undecided.has(slot.span)
       and (document.slots.has(slot)
-        or (Int(slot.passage) >= before.passage_terms.size and @shows(document.text, slot)))
+        or (Int(slot.passage) >= before.passage_terms.size
+          and @is_typed(slot.passage)
+          and @shows(document.text, slot)))
   }
 }
 
@@ -106,12 +108,16 @@ spec fn Review.lists_wordings(
     }
 }
 
+spec fn of_document(replacements: [Replacement], at: Int) -> [Replacement] {
+  replacements.filter(each => Int(each.document) == at)
+}
+
 // Whether these replacements, and nothing else, turn the documents of `before` into this review's.
 spec fn Review.results_from(self, before: Review, replacements: [Replacement]) -> Bool {
   @documents.size == before.documents.size
     and every each in replacements { 0 <= Int(each.document) < @documents.size }
     and every at, document in before.documents {
-      document.becomes(@documents[at], replacements.filter(each => Int(each.document) == at))
+      document.becomes(@documents[at], of_document(replacements, at))
     }
 }
 
@@ -122,4 +128,78 @@ spec fn Review.texts_after(self, change: Replacement) -> [[u8]] {
   if change.end() > text.size { return [] }
   changed = text[..change.start] + change.new_text.bytes + text[change.end()..]
   @texts().with_item_at(Int(change.document), changed)
+}
+
+// Whether a replacement changes one whole passage of `before`, to the wording that it now has.
+spec fn Review.has_reason_for(self, before: Review, replacement: Replacement) -> Bool {
+  document = before.documents.get(Int(replacement.document)) else return false
+  any slot in document.slots {
+    replacement.changes(slot, document.text)
+      and @record(slot.passage) is some(record)
+      and record.wording() == replacement.new_text.bytes
+  }
+}
+
+// Whether a replacement has any text in common with this slot of that document.
+spec fn touches(replacement: Replacement, document: Document, slot: Slot) -> Bool {
+  replacement.document == document.id
+    and replacement.start < slot.span.end
+    and slot.span.start < replacement.end()
+}
+
+// Whether no replacement touches a passage that the editor has picked or typed by hand, apart from
+// the one that's being answered.
+spec fn Review.spares_hand_choices(
+  self,
+  replacements: [Replacement],
+  answered: PassageId?,
+) -> Bool {
+  every document in @documents {
+    every slot in document.slots {
+      if slot.passage != answered and @has_hand_choice(slot.passage) {
+        every each in replacements { not touches(each, document, slot) }
+      }
+    }
+  }
+}
+
+spec fn Review.has_hand_choice(self, id: PassageId) -> Bool {
+  @record(id) is some(record) and record.history.has_hand_choice()
+}
+
+// Whether each passage that had a choice by hand in `before` has the same record, apart from the
+// one that's being answered.
+spec fn Review.keeps_hand_choices(self, before: Review, answered: PassageId?) -> Bool {
+  every id: PassageId {
+    if id != answered and before.has_hand_choice(id) { identical(@record(id), before.record(id)) }
+  }
+}
+
+// Whether a passage counts as chosen by hand, and has no choice that an undo could take back.
+spec fn Review.is_typed(self, id: PassageId) -> Bool {
+  @record(id) is some(record)
+    and record.history.is_typed
+    and every choice in record.history.choices { choice.decision is none }
+}
+
+// Whether every passage is either just as it was in `before`, or is typed.
+spec fn Review.only_adds_typed(self, before: Review) -> Bool {
+  @texts() == before.texts() and every at, document in @documents {
+    every slot in document.slots {
+      @is_typed(slot.passage)
+        or (before.documents[at].slots.has(slot)
+          and identical(@record(slot.passage), before.record(slot.passage)))
+    }
+  }
+}
+
+spec fn Review.is_marked_protected(self, id: PassageId) -> Bool {
+  at = @passage_terms.get(Int(id)) else return false
+  @terms.get(at) is some(term) and term.passages.get(id)?.is_protected == true
+}
+
+spec fn Review.can_answer(self, id: PassageId, wording: Str) -> Bool {
+  @record(id) is some(record)
+    and not @is_marked_protected(id)
+    and any choice in record.choices { choice == wording }
 }

@@ -4,7 +4,7 @@
 // given, in order, before its next call. It resumes a review by making the same calls again, so
 // every export says `uses nothing`: no result may depend on a clock, a file or a random number.
 
-part manual_edits, rules
+part manual_edits, rules, proofs/rewording
 
 import unicode
 import ./src/context { Context }
@@ -176,7 +176,16 @@ export fn Review.questions(edit self, limit: Size) -> List<Question> uses nothin
 // as the wording.
 export fn Review.answer(edit self, passage: PassageId, wording: Str, scope: Scope) -> Outcome
     fails ReviewError uses nothing {
+  claim succeeds == (old self).can_answer(passage, wording)
   claim if succeeds { @results_from(old self, result.replacements) }
+  claim if succeeds {
+    @has_hand_choice(passage) and @record(passage)?.wording() == wording.bytes
+  }
+
+  claim @keeps_hand_choices(old self, answered: passage)
+  claim if succeeds and (old self).is_in_step() {
+    (old self).spares_hand_choices(result.replacements, answered: passage)
+  }
 
   edit term = @terms[@passage_terms.get(Int(passage)) else fail :unknown_passage]
   tracked = term.passages.get(passage) else fail :rewritten
@@ -190,6 +199,10 @@ export fn Review.answer(edit self, passage: PassageId, wording: Str, scope: Scop
 // that has just been added. This is a decision of its own, which can be undone.
 export fn Review.extend_answers(edit self) -> Outcome uses nothing {
   claim @results_from(old self, result.replacements)
+  claim @keeps_hand_choices(old self, answered: none)
+  claim if (old self).is_in_step() {
+    (old self).spares_hand_choices(result.replacements, answered: none)
+  }
 
   var chosen = List<PassageId>()
   for edit term in @terms { chosen.append(term.extend(DecisionId(@decisions.size))) }
@@ -231,31 +244,49 @@ fn Review.conclude(edit self, chosen: [PassageId]) -> Outcome {
 // Brings the text of these passages into line with their histories.
 fn Review.reword(edit self, passages: [PassageId]) -> List<Replacement> {
   claim @has_records_of(old self) and @results_from(old self, result)
+  claim every each in result { @has_reason_for(old self, each) }
   claim if (old self).is_in_step_except(passages) { @is_in_step() }
 
   wordings = @wordings_by_document(passages)
   var replacements = List<Replacement>()
   for id, in_document in wordings {
     invariant @has_records_of(old self) and @documents.size == old @documents.size
-    invariant every each in replacements {
-      wordings.has(each.document) and not _rest.has(each.document)
-    }
-
-    invariant @results_from(old self, replacements)
-    invariant every document in @documents {
-      if wordings.has(document.id) and not _rest.has(document.id) {
-        if (old self).is_in_step_except(passages) {
-          every slot in document.slots { @shows(document.text, slot) }
-        }
+    invariant every each in replacements { 0 <= Int(each.document) < @documents.size }
+    invariant every at, before in old @documents {
+      if wordings.get(before.id) is some(own) and not _rest.has(before.id) {
+        before.is_reworded_as(@documents[at], own, of_document(replacements, at))
       } else {
-        identical(document, (old @documents)[Int(document.id)])
+        identical(@documents[at], before) and of_document(replacements, at).is_empty()
       }
     }
 
-    replacements.append(@documents[Int(id)].reword(in_document))
-    @read_surroundings_of(id, in_document)
+    changes = @reword_document(id, in_document)
+    proof add_document_changes(replacements, changes, Int(id), @documents.size)
+    replacements.append(changes)
   }
 
+  proof rewording_follows_records(old self, self, passages, wordings, replacements)
+  replacements
+}
+
+fn Review.reword_document(
+  edit self,
+  id: DocumentId,
+  wordings: Map<PassageId, Text>,
+) -> List<Replacement> {
+  proved require every _, wording in wordings { is_phrase(wording.bytes) }
+  claim @has_records_of(old self) and @documents.size == old @documents.size
+  claim 0 <= Int(id) < @documents.size and every each in result { each.document == id }
+  claim every at, before in old @documents {
+    if at == Int(id) {
+      before.is_reworded_as(@documents[at], wordings, result)
+    } else {
+      identical(@documents[at], before)
+    }
+  }
+
+  replacements = @documents[Int(id)].reword(wordings)
+  @read_surroundings_of(id, wordings)
   replacements
 }
 

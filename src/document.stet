@@ -43,6 +43,12 @@ pub spec fn Replacement.fits(self, text: Str) -> Bool {
     and text.bytes[@start..@end()] == @old_text.bytes
 }
 
+pub spec fn Replacement.changes(self, slot: Slot, text: Str) -> Bool {
+  slot.span.start == @start
+    and slot.span.end == @end()
+    and not slot.span.holds(text.bytes, @new_text.bytes)
+}
+
 // What a host gets by making the replacements one at a time, starting with the last in the list.
 spec fn applied_from_last(text: [u8], replacements: [Replacement]) -> [u8] {
   last = replacements.last() else return text
@@ -98,17 +104,40 @@ pub spec fn is_reworded(
   now.span.holds(text, wording)
 }
 
+// Whether a replacement gives one whole passage its new wording.
+pub spec fn Document.has_reason_for(
+  self,
+  replacement: Replacement,
+  wordings: Map<PassageId, Text>,
+) -> Bool {
+  replacement.document == @id and any slot in @slots {
+    replacement.changes(slot, @text) and wordings.get(slot.passage) == replacement.new_text
+  }
+}
+
+// Whether `after` is this document with those wordings, and these are the replacements for that.
+pub spec fn Document.is_reworded_as(
+  self,
+  after: Document,
+  wordings: Map<PassageId, Text>,
+  replacements: [Replacement],
+) -> Bool {
+  opaque
+
+  after.id == @id
+    and after.slots.size == @slots.size
+    and every at, slot in @slots {
+      is_reworded(self, slot, wordings, after.text.bytes, after.slots[at])
+    }
+    and @becomes(after, replacements)
+    and every each in replacements { @has_reason_for(each, wordings) }
+}
+
 // Gives some passages new wordings. The replacements come last first, so that applying one doesn't
 // move those that are still to come.
 pub fn Document.reword(edit self, wordings: Map<PassageId, Text>) -> List<Replacement> {
   proved require every _, wording in wordings { is_phrase(wording.bytes) }
-  claim @id == old @id and @slots.size == old @slots.size
-  claim every at in 0..@slots.size {
-    is_reworded(old self, (old @slots)[at], wordings, @text.bytes, @slots[at])
-  }
-
-  claim (old self).becomes(self, result)
-  claim every replacement in result { replacement.document == @id }
+  claim (old self).is_reworded_as(self, wordings, result)
 
   var replacements = List<Replacement>(), slots = List<Slot>(), text = "", copied = 0
   for at, slot in @slots {
@@ -118,7 +147,7 @@ pub fn Document.reword(edit self, wordings: Map<PassageId, Text>) -> List<Replac
     }
 
     invariant every done in slots { done.span.is_on_one_line(text.bytes) }
-    invariant every each in replacements { each.document == @id and each.fits(@text) }
+    invariant every each in replacements { @has_reason_for(each, wordings) and each.fits(@text) }
     invariant text.bytes == applied_from_last(@text.bytes[..copied], replacements)
 
     Span { start, end } = slot.span

@@ -15,7 +15,7 @@ pub type Basis = inferred | by_hand(Scope)
 pub data Choice { wording: Size, basis: Basis, decision: DecisionId? }
 
 // `is_typed` says that the editor's typing made the passage, which is itself a choice by hand.
-pub type History { is_typed: Bool, pub readonly choices: List<Choice> = [] }
+pub type History { pub readonly is_typed: Bool, pub readonly choices: List<Choice> = [] }
   // No inferred choice ever lies over one made by hand, whatever is undone and in whatever order.
   claim every later in 0..@choices.size {
     if @choices[later].basis is :inferred {
@@ -36,7 +36,11 @@ pub fn History.retyped(wording: Size) -> History {
 }
 
 // Returns none if the passage is still as it was found.
-pub fn History.current(self) -> Choice? { @choices.last() }
+pub fn History.current(self) -> Choice? {
+  claim result == @choices.get(@choices.size - 1)
+
+  @choices.last()
+}
 
 pub fn History.accepts_inference(self) -> Bool {
   not @is_typed and (@current() is not some(choice) or choice.basis is :inferred)
