@@ -114,7 +114,7 @@ spec fn of_document(replacements: [Replacement], at: Int) -> [Replacement] {
 
 // Whether these replacements, and nothing else, turn the documents of `before` into this review's.
 spec fn Review.results_from(self, before: Review, replacements: [Replacement]) -> Bool {
-  @documents.size == before.documents.size
+  @has_gaps_of(before)
     and every each in replacements { 0 <= Int(each.document) < @documents.size }
     and every at, document in before.documents {
       document.becomes(@documents[at], of_document(replacements, at))
@@ -184,13 +184,16 @@ spec fn Review.is_typed(self, id: PassageId) -> Bool {
 
 // Whether every passage is either just as it was in `before`, or is typed.
 spec fn Review.only_adds_typed(self, before: Review) -> Bool {
-  @texts() == before.texts() and every at, document in @documents {
-    every slot in document.slots {
-      @is_typed(slot.passage)
-        or (before.documents[at].slots.has(slot)
-          and identical(@record(slot.passage), before.record(slot.passage)))
+  identical(@glossary, before.glossary)
+    and @decisions == before.decisions
+    and @texts() == before.texts()
+    and every at, document in @documents {
+      every slot in document.slots {
+        @is_typed(slot.passage)
+          or (before.documents[at].slots.has(slot)
+            and identical(@record(slot.passage), before.record(slot.passage)))
+      }
     }
-  }
 }
 
 spec fn Review.is_marked_protected(self, id: PassageId) -> Bool {
@@ -202,4 +205,81 @@ spec fn Review.can_answer(self, id: PassageId, wording: Str) -> Bool {
   @record(id) is some(record)
     and not @is_marked_protected(id)
     and any choice in record.choices { choice == wording }
+}
+
+// Whether the documents have the same passages as in `before`, and the same text between them.
+spec fn Review.has_gaps_of(self, before: Review) -> Bool {
+  @documents.size == before.documents.size
+    and every at, document in @documents { document.has_gaps_of(before.documents[at]) }
+}
+
+spec fn Review.stands(self, decision: DecisionId) -> Bool {
+  @decisions.get(Int(decision)) is some(:standing(_))
+}
+
+// Whether each choice that a decision made belongs to one that stands, and lists its passage.
+spec fn Review.lists_choices(self) -> Bool {
+  every document in @documents {
+    every slot in document.slots { @lists_choices_of(slot.passage) }
+  }
+}
+
+spec fn Review.lists_choices_of(self, id: PassageId) -> Bool {
+  record = @record(id) else return true
+  every choice in record.history.choices {
+    if choice.decision is some(decision) {
+      @decisions.get(Int(decision)) is some(:standing(passages)) and passages.has(id)
+    }
+  }
+}
+
+// Whether the records are those of `before`, apart from what they have of this decision.
+spec fn Review.differs_only_by(self, before: Review, decision: DecisionId) -> Bool {
+  every id: PassageId {
+    if before.record(id) is some(was) {
+      @record(id) is some(now)
+        and now.term == was.term
+        and now.choices == was.choices
+        and now.history.is_typed == was.history.is_typed
+        and now.history.without(decision) == was.history.without(decision)
+    }
+  }
+}
+
+// Whether each passage reads as it would in `before` if that decision had never been made.
+spec fn Review.reads_without(self, before: Review, decision: DecisionId) -> Bool {
+  every document in @documents {
+    every slot in document.slots {
+      before.record(slot.passage) is some(was)
+        and @record(slot.passage)?.history.choices == was.history.without(decision)
+        and slot.span.holds(document.text.bytes, was.wording_after(was.history.without(decision)))
+    }
+  }
+}
+
+// Whether these replacements only touch passages whose wording this decision gave them.
+spec fn Review.spares_other_choices(
+  self,
+  replacements: [Replacement],
+  decision: DecisionId,
+) -> Bool {
+  every document in @documents {
+    every slot in document.slots {
+      if @record(slot.passage) is some(record)
+          and record.history.choices.last()?.decision != decision {
+        every each in replacements { not touches(each, document, slot) }
+      }
+    }
+  }
+}
+
+// Whether the replacements leave alone each passage whose text in `before` is still its wording.
+spec fn Review.spares_what_it_shows(self, before: Review, replacements: [Replacement]) -> Bool {
+  every document in before.documents {
+    every slot in document.slots {
+      if @shows(document.text, slot) {
+        every each in replacements { not touches(each, document, slot) }
+      }
+    }
+  }
 }

@@ -98,6 +98,10 @@ pub type Review {
     if (old self).is_in_step() { @is_in_step() }
   }
 
+  claim every pub method {
+    if (old self).lists_choices() { @lists_choices() }
+  }
+
   // A call that fails changes nothing.
   claim every pub method {
     if fails { identical(self, old self) }
@@ -105,7 +109,7 @@ pub type Review {
 
 export fn Review.new(entries: [Entry], protected_names: [Text]) -> Review fails GlossaryError
     uses nothing {
-  claim if succeeds { result.is_in_step() }
+  claim if succeeds { result.is_in_step() and result.lists_choices() }
 
   glossary = Glossary.new(entries, protected_names)
   terms = glossary.entries.map(TermReview.new)
@@ -124,7 +128,7 @@ export fn Review.add_document(edit self, text: Str) -> DocumentId uses nothing {
     invariant slots.size == at
       and every done in 0..at { slots[done].span == occurrences[done].span }
     invariant are_in_order(slots, 0, text.size)
-    invariant every slot in slots { @shows(text, slot) }
+    invariant every slot in slots { @shows(text, slot) and @lists_choices_of(slot.passage) }
 
     passage = @track(found.term, id, History.new(is_typed: false))
     slots.push(Slot { passage, span: found.span })
@@ -182,6 +186,12 @@ export fn Review.answer(edit self, passage: PassageId, wording: Str, scope: Scop
     @has_hand_choice(passage) and @record(passage)?.wording() == wording.bytes
   }
 
+  claim if succeeds {
+    Int(result.decision) == old @decisions.size
+      and @stands(result.decision)
+      and @differs_only_by(old self, result.decision)
+  }
+
   claim @keeps_hand_choices(old self, answered: passage)
   claim if succeeds and (old self).is_in_step() {
     (old self).spares_hand_choices(result.replacements, answered: passage)
@@ -199,6 +209,9 @@ export fn Review.answer(edit self, passage: PassageId, wording: Str, scope: Scop
 // that has just been added. This is a decision of its own, which can be undone.
 export fn Review.extend_answers(edit self) -> Outcome uses nothing {
   claim @results_from(old self, result.replacements)
+  claim Int(result.decision) == old @decisions.size
+    and @stands(result.decision)
+    and @differs_only_by(old self, result.decision)
   claim @keeps_hand_choices(old self, answered: none)
   claim if (old self).is_in_step() {
     (old self).spares_hand_choices(result.replacements, answered: none)
@@ -218,19 +231,36 @@ export fn Review.extend_answers(edit self) -> Outcome uses nothing {
 // since rewritten it, or a later decision has set it.
 export fn Review.undo(edit self, decision: DecisionId) -> List<Replacement> fails ReviewError
     uses nothing {
+  claim succeeds == (old self).stands(decision)
   claim if succeeds { @results_from(old self, result) }
+  claim if succeeds and (old self).is_in_step() and (old self).lists_choices() {
+    @reads_without(old self, decision)
+  }
+
+  claim if succeeds and (old self).is_in_step() {
+    (old self).spares_other_choices(result, decision)
+  }
 
   record = @decisions.get(Int(decision)) else fail :unknown_decision
   :standing(passages) = record else fail :already_undone
-  for term, of_term in passages.group_by(passage => @term_of(passage)) {
+  by_term = passages.group_by(passage => @term_of(passage))
+  for term, of_term in by_term {
     invariant every id: PassageId {
       passages.has(id) or identical(@record(id), (old self).record(id))
+    }
+
+    invariant @differs_only_by(old self, decision)
+    invariant every id in passages {
+      if @record(id) is some(now) and not _rest.has(@term_of(id)) {
+        now.history.choices == now.history.without(decision)
+      }
     }
 
     @terms[term].withdraw(of_term, decision)
   }
 
   @decisions[Int(decision)] = :undone
+  proof withdrawal_is_complete(old self, self, decision, passages)
   @reword(passages)
 }
 
@@ -245,6 +275,7 @@ fn Review.conclude(edit self, chosen: [PassageId]) -> Outcome {
 fn Review.reword(edit self, passages: [PassageId]) -> List<Replacement> {
   claim @has_records_of(old self) and @results_from(old self, result)
   claim every each in result { @has_reason_for(old self, each) }
+  claim @spares_what_it_shows(old self, result)
   claim if (old self).is_in_step_except(passages) { @is_in_step() }
 
   wordings = @wordings_by_document(passages)

@@ -1,4 +1,4 @@
-// Lemmas for `Review.reword`.
+// Lemmas for `Review.reword` and its callers.
 
 part of wording
 
@@ -32,7 +32,36 @@ proof fn rewording_follows_records(
 
   claim after.results_from(before, replacements)
   claim every each in replacements { after.has_reason_for(before, each) }
+  claim after.spares_what_it_shows(before, replacements)
   claim if before.is_in_step_except(passages) { after.is_in_step() }
 
   prove every each in replacements { of_document(replacements, Int(each.document)).has(each) }
+}
+
+// Taking a decision out of the passages that it lists takes it out of every passage.
+proof fn withdrawal_is_complete(
+  before: Review,
+  after: Review,
+  decision: DecisionId,
+  passages: [PassageId],
+) {
+  require identical(after.documents, before.documents) and after.differs_only_by(before, decision)
+  require before.decisions.get(Int(decision)) is some(:standing(listed)) and listed == passages
+  require after.decisions == before.decisions.with_item_at(Int(decision), :undone)
+  require every id: PassageId {
+    if passages.has(id) {
+      if after.record(id) is some(now) { now.history.choices == now.history.without(decision) }
+    } else {
+      identical(after.record(id), before.record(id))
+    }
+  }
+
+  claim every id: PassageId {
+    if before.record(id) is some(was) and after.record(id) is some(now) {
+      (was.history.choices.last()?.decision == decision or now.wording() == was.wording())
+        and if before.lists_choices_of(id) {
+          now.history.choices == was.history.without(decision) and after.lists_choices_of(id)
+        }
+    }
+  }
 }

@@ -115,6 +115,22 @@ pub spec fn Document.has_reason_for(
   }
 }
 
+// The text between the slot at this position and the one before it. The last gap ends the text.
+pub spec fn gap_before(text: [u8], slots: [Slot], at: Int) -> [u8] {
+  start = slots.get(at - 1)?.span.end else 0
+  end = slots.get(at)?.span.start else text.size
+  if start <= end <= text.size { text[start..end] } else { [] }
+}
+
+// Whether `other` has the same passages, and the same text between them.
+pub spec fn Document.has_gaps_of(self, other: Document) -> Bool {
+  @slots.size == other.slots.size
+    and every at, slot in @slots { slot.passage == other.slots[at].passage }
+    and every at in 0..=@slots.size {
+      gap_before(@text.bytes, @slots, at) == gap_before(other.text.bytes, other.slots, at)
+    }
+}
+
 // Whether `after` is this document with those wordings, and these are the replacements for that.
 pub spec fn Document.is_reworded_as(
   self,
@@ -125,7 +141,7 @@ pub spec fn Document.is_reworded_as(
   opaque
 
   after.id == @id
-    and after.slots.size == @slots.size
+    and after.has_gaps_of(self)
     and every at, slot in @slots {
       is_reworded(self, slot, wordings, after.text.bytes, after.slots[at])
     }
@@ -144,6 +160,12 @@ pub fn Document.reword(edit self, wordings: Map<PassageId, Text>) -> List<Replac
     invariant slots.size == at and are_in_order(slots, 0, text.size)
     invariant every done in 0..at {
       is_reworded(self, @slots[done], wordings, text.bytes, slots[done])
+    }
+
+    invariant copied == (@slots.get(at - 1)?.span.end else 0)
+      and text.size == (slots.get(at - 1)?.span.end else 0)
+    invariant every done in 0..at {
+      gap_before(text.bytes, slots, done) == gap_before(@text.bytes, @slots, done)
     }
 
     invariant every done in slots { done.span.is_on_one_line(text.bytes) }

@@ -27,6 +27,11 @@ pub spec fn History.has_hand_choice(self) -> Bool {
   @is_typed or any choice in @choices { choice.basis is :by_hand(_) }
 }
 
+// The choices that would stand if a decision had never been made.
+pub spec fn History.without(self, decision: DecisionId) -> [Choice] {
+  @choices.filter(choice => choice.decision != decision)
+}
+
 pub fn History.new(is_typed: Bool) -> History { History { is_typed } }
 
 // The history of a passage that the editor has typed one of its choices over.

@@ -61,12 +61,20 @@ pub spec fn keeps_places(before: Map<PassageId, Tracked>, after: Map<PassageId, 
   }
 }
 
+// Whether only these passages differ, and only in what they have of this decision.
 pub spec fn changes_only(
   before: Map<PassageId, Tracked>,
   after: Map<PassageId, Tracked>,
   ids: [PassageId],
+  decision: DecisionId,
 ) -> Bool {
-  every id: PassageId { ids.has(id) or identical(after.get(id), before.get(id)) }
+  every id: PassageId {
+    (ids.has(id) or identical(after.get(id), before.get(id)))
+      and if before.get(id) is some(was) and after.get(id) is some(now) {
+        now.history.is_typed == was.history.is_typed
+          and now.history.without(decision) == was.history.without(decision)
+      }
+  }
 }
 
 pub fn TermReview.new(entry: Entry) -> TermReview {
@@ -139,7 +147,7 @@ pub fn TermReview.answer(
 ) -> List<PassageId> {
   claim spares(old @passages, @passages, answered: id)
   claim keeps_places(old @passages, @passages)
-  claim changes_only(old @passages, @passages, result)
+  claim changes_only(old @passages, @passages, result, decision)
   claim @passages.get(id) is some(passage) and passage.history.current()?.wording == wording
 
   edit answered = @passages.get(id) else panic("the passage is under review")
@@ -160,7 +168,7 @@ pub fn TermReview.extend(
 ) -> List<PassageId> {
   claim spares(old @passages, @passages, answered: none)
   claim keeps_places(old @passages, @passages)
-  claim changes_only(old @passages, @passages, result)
+  claim changes_only(old @passages, @passages, result, decision)
 
   var chosen = List<PassageId>()
   for id, edit passage in @passages {
@@ -176,11 +184,23 @@ pub fn TermReview.extend(
 
 pub fn TermReview.withdraw(edit self, ids: [PassageId], decision: DecisionId) {
   claim keeps_places(old @passages, @passages)
-  claim changes_only(old @passages, @passages, ids)
+  claim changes_only(old @passages, @passages, ids, decision)
 
-  for id in ids {
+  claim every id in ids {
+    if @passages.get(id) is some(passage) {
+      passage.history.choices == passage.history.without(decision)
+    }
+  }
+
+  for at, id in ids {
+    invariant every done in ids[..at] {
+      if @passages.get(done) is some(passage) {
+        passage.history.choices == passage.history.without(decision)
+      }
+    }
+
     invariant keeps_places(old @passages, @passages)
-    invariant changes_only(old @passages, @passages, ids)
+    invariant changes_only(old @passages, @passages, ids, decision)
 
     if edit @passages.get(id) is some(passage) { passage.history.withdraw(decision) }
   }
