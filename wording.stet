@@ -4,7 +4,7 @@
 // given, in order, before its next call. It resumes a review by making the same calls again, so
 // every export says `uses nothing`: no result may depend on a clock, a file or a random number.
 
-part manual_edits, rules, proofs/rewording
+part manual_edits, rules, proofs/rewording, proofs/round_trips
 
 import unicode
 import ./src/context { Context }
