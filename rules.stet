@@ -283,3 +283,24 @@ spec fn Review.spares_what_it_shows(self, before: Review, replacements: [Replace
     }
   }
 }
+
+// Whether a passage is marked as protected exactly if it's in a name, or a larger character.
+spec fn Review.has_right_mark(self, document: Document, slot: Slot) -> Bool {
+  @is_marked_protected(slot.passage)
+    != is_safe_spot(@glossary.names, spot_of(document.text.bytes, slot.span))
+}
+
+spec fn Review.has_read(self, id: DocumentId, first_slot: Int, end_slot: Int) -> Bool {
+  document = @documents.get(Int(id)) else return false
+  every at, slot in document.slots {
+    if first_slot <= at < end_slot { @has_right_mark(document, slot) }
+  }
+}
+
+spec fn Review.keeps_right_marks(self, before: Review) -> Bool {
+  every document in @documents {
+    every slot in document.slots {
+      if before.has_right_mark(document, slot) { @has_right_mark(document, slot) }
+    }
+  }
+}

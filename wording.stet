@@ -9,9 +9,10 @@ part manual_edits, rules, proofs/rewording, proofs/round_trips
 import unicode
 import ./src/context { Context }
 import ./src/document { Document, Lines, Replacement, Slot, are_in_order }
-import ./src/glossary { Entry, Glossary, GlossaryError, is_phrase }
+import ./src/glossary { Entry, Glossary, GlossaryError, is_phrase, is_safe_spot }
 import ./src/history { Choice, History, Scope }
 import ./src/ids { DecisionId, DocumentId, PassageId }
+import ./src/lines { spot_of, spot_on_line }
 import ./src/ranking { Candidate, Ranking, Reason }
 import ./src/span { Span }
 import ./src/term_review { Status, TermReview, Tracked }
@@ -352,9 +353,7 @@ fn Review.read_surroundings_of(edit self, id: DocumentId, reworded: Map<PassageI
       continue
     }
 
-    lines = @documents[Int(id)].lines_around(slot.span)
-    @read_surroundings(id, lines)
-    at = lines.end_slot
+    at = @read_line(id, at).end_slot
   }
 }
 
@@ -380,18 +379,42 @@ fn Review.track(edit self, term: Size, document: DocumentId, take history: Histo
 
 // Notes the neighbors of each passage on these lines, and whether it may be replaced.
 fn Review.read_surroundings(edit self, id: DocumentId, lines: Lines) {
-  claim @only_rereads(old self)
+  proved require @documents.get(Int(id)) is some(document) and lines.end_slot <= document.slots.size
+  claim @only_rereads(old self) and @keeps_right_marks(old self)
+  claim @has_read(id, lines.first_slot, lines.end_slot)
+
+  var at = lines.first_slot
+  while at < lines.end_slot {
+    invariant @only_rereads(old self) and @keeps_right_marks(old self)
+    invariant @has_read(id, lines.first_slot, at)
+
+    at = @read_line(id, at).end_slot
+  }
+}
+
+// Does that for the line of the slot at this position, and returns the line.
+fn Review.read_line(edit self, id: DocumentId, slot_at: Size) -> Lines {
+  claim @only_rereads(old self) and @keeps_right_marks(old self)
+  claim @has_read(id, result.first_slot, result.end_slot)
+  claim @documents.get(Int(id)) is some(document) and document.is_line_of(slot_at, result)
 
   document = @documents[Int(id)]
-  protection = @glossary.protection(document.text_at(lines.span))
-  for at in lines.first_slot..lines.end_slot {
-    invariant @only_rereads(old self)
+  line = document.lines_around(document.slots[slot_at].span)
+  prove document.is_line_of(slot_at, line)
+  protection = @glossary.protection(document.text_at(line.span))
+  for at in line.first_slot..line.end_slot {
+    invariant @only_rereads(old self) and @keeps_right_marks(old self)
+    invariant @has_read(id, line.first_slot, at)
 
     slot = document.slots[at]
     context = @context(document, at)
-    is_protected = not protection.allows(slot.span.moved(-lines.span.start))
+    is_protected = not protection.allows(slot.span.moved(-line.span.start))
+    proof spot_on_line(document.text.bytes, line.span, slot.span)
+    prove is_protected == not is_safe_spot(@glossary.names, spot_of(document.text.bytes, slot.span))
     @terms[@term_of(slot.passage)].set_surroundings(slot.passage, context, is_protected)
   }
+
+  line
 }
 
 // A passage that's next to this one is read as its term, so that no replacement regroups anything.

@@ -2,6 +2,7 @@
 
 import ./glossary { is_phrase }
 import ./ids { DocumentId, PassageId }
+import ./lines { is_line }
 import ./span { Span }
 
 pub data Slot { passage: PassageId, span: Span }
@@ -259,6 +260,12 @@ pub spec fn Document.has_lines(self, lines: Lines) -> Bool {
         lines.span.end < slot.span.start
       }
     }
+}
+
+pub spec fn Document.is_line_of(self, slot_at: Int, line: Lines) -> Bool {
+  @has_lines(line)
+    and is_line(@text.bytes, line.span)
+    and line.first_slot <= slot_at < line.end_slot
 }
 
 pub fn Document.lines_around(self, span: Span) -> Lines {

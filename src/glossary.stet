@@ -2,6 +2,7 @@
 
 import unicode
 import extra/multi_search { Searcher }
+import ./lines { Spot }
 import ./span { Span }
 
 // A mainland term, and the Taiwanese wordings that it may need. The editor can always keep the
@@ -58,10 +59,20 @@ pub spec fn is_in_name(names: [Text], text: [u8], at: Int) -> Bool {
 }
 
 // Whether a span may be replaced: it's clear of every name, and is made of whole characters.
-pub spec fn is_safe(names: [Text], text: Str, span: Span) -> Bool {
-  every at in span.start..span.end { not is_in_name(names, text.bytes, at) }
-    and unicode.grapheme_start(text, span.start) == span.start
-    and unicode.grapheme_start(text, span.end) == span.end
+pub spec fn is_safe(names: [Text], text: [u8], start: Int, end: Int) -> Bool {
+  0 <= start <= end <= text.size <= 1 << 48
+    and every at in start..end { not is_in_name(names, text, at) }
+    and text.utf8() is some(characters)
+    and unicode.grapheme_start(characters, start) == start
+    and unicode.grapheme_start(characters, end) == end
+}
+
+// The same, of a span on its line.
+pub spec fn is_safe_spot(names: [Text], spot: Spot) -> Bool {
+  opaque
+
+  start = spot.before.size
+  is_safe(names, spot.before + spot.inside + spot.after, start, start + spot.inside.size)
 }
 
 // A place where a term was found. `term` is its position in the glossary.
@@ -193,7 +204,7 @@ pub fn Glossary.protection(self, text: Str) -> Protection {
 
 pub fn Protection.allows(self, span: Span) -> Bool {
   claim span.end <= @text.size
-  claim result == is_safe(@names, @text, span)
+  claim result == is_safe(@names, @text.bytes, span.start, span.end)
 
   not @is_covered[span.start..span.end].has(true) and is_whole_characters(@text, span)
 }
@@ -208,7 +219,7 @@ fn is_whole_characters(text: Str, span: Span) -> Bool {
 // wins, or else the longer.
 pub fn Glossary.find_terms(self, text: Str) -> List<Occurrence> {
   claim every found in result {
-    @is_occurrence(text, found) and is_safe(@names, text, found.span)
+    @is_occurrence(text, found) and is_safe(@names, text.bytes, found.span.start, found.span.end)
   }
 
   claim every later in 0..result.size {
@@ -219,7 +230,8 @@ pub fn Glossary.find_terms(self, text: Str) -> List<Occurrence> {
   var candidates = List<Occurrence>()
   @term_searcher.each_end(text.bytes, (end, term) => {
     invariant every candidate in candidates {
-      @is_occurrence(text, candidate) and is_safe(@names, text, candidate.span)
+      @is_occurrence(text, candidate)
+        and is_safe(@names, text.bytes, candidate.span.start, candidate.span.end)
     }
 
     span = Span { start: end - @entries[term].term.size, end }
@@ -233,7 +245,9 @@ pub fn Glossary.find_terms(self, text: Str) -> List<Occurrence> {
   var found = List<Occurrence>(), free_from = 0
   for candidate in candidates {
     invariant every each in found {
-      @is_occurrence(text, each) and is_safe(@names, text, each.span) and each.span.end <= free_from
+      @is_occurrence(text, each)
+        and is_safe(@names, text.bytes, each.span.start, each.span.end)
+        and each.span.end <= free_from
     }
 
     invariant every later in 0..found.size {
