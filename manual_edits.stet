@@ -32,6 +32,14 @@ export fn Review.report_edit(edit self, change: Replacement) fails ReviewError u
   overlapped = document.splice(replaced, change.new_text)
   prove if (old self).is_in_step() { @is_in_step() }
   spec spliced = self
+  proof typing_keeps_other_lines(
+    (old @documents)[Int(change.document)],
+    @documents[Int(change.document)],
+    replaced,
+    change.new_text,
+    typed,
+  )
+  prove if (old self).has_right_marks() { @has_right_marks_except(change.document, typed) }
   prove every slot in @documents[Int(change.document)].slots {
     slot.span.end <= typed.start or typed.end <= slot.span.start
   }
@@ -42,10 +50,12 @@ export fn Review.report_edit(edit self, change: Replacement) fails ReviewError u
   if not is_correction { @release(overlapped) }
 
   prove @only_adds_typed(spliced)
+  prove if (old self).has_right_marks() { @has_right_marks_except(change.document, typed) }
   @release_absorbed(change.document, typed, old_lines)
   prove @only_adds_typed(spliced)
   @search_again(change.document, typed)
-  prove @only_adds_typed(spliced)
+  prove if (old self).lists_choices() { spliced.lists_choices() }
+  proof typing_keeps_lists(spliced, self)
 }
 
 // If an edit inside a passage has left it as one of its choices, that counts as the editor's
@@ -59,6 +69,15 @@ fn Review.accept_correction(edit self, id: DocumentId, slot: Slot, growth: Int) 
     }
 
   claim result or identical(self, old self)
+  claim @has_marks_of(old self) and every at, document in @documents {
+    every each in document.slots {
+      (old @documents)[at].slots.has(each)
+        or (document.id == id
+          and each.span.start == slot.span.start
+          and each.span.end == slot.span.end + growth)
+    }
+  }
+
   claim @only_adds_typed(old self)
   claim if (old self).is_in_step() { @is_in_step() }
 
@@ -80,13 +99,13 @@ fn Review.release(edit self, slots: [Slot]) {
 
   claim identical(self, Review { ..old self, terms: @terms })
   claim every id: PassageId {
-    identical(@record(id), (old self).record(id)) or any slot in slots { slot.passage == id }
+    @keeps(old self, id) or any slot in slots { slot.passage == id }
   }
 
   for term, of_term in slots.group_by(slot => @term_of(slot.passage)) {
     invariant identical(self, Review { ..old self, terms: @terms })
     invariant every id: PassageId {
-      identical(@record(id), (old self).record(id)) or any slot in slots { slot.passage == id }
+      @keeps(old self, id) or any slot in slots { slot.passage == id }
     }
 
     @terms[term].remove(Set.of(of_term.map(slot => slot.passage)))
@@ -98,6 +117,7 @@ fn Review.release(edit self, slots: [Slot]) {
 fn Review.release_absorbed(edit self, id: DocumentId, typed: Span, old_lines: Str) {
   claim @only_adds_typed(old self)
   claim if (old self).is_in_step() { @is_in_step() }
+  claim if (old self).has_right_marks_except(id, typed) { @has_right_marks_except(id, typed) }
 
   edit document = @documents[Int(id)]
   lines = document.lines_around(typed)
@@ -147,6 +167,7 @@ fn Typing.joins_at(self, at: Size) -> Bool {
 fn Review.search_again(edit self, id: DocumentId, typed: Span) {
   claim @only_adds_typed(old self)
   claim if (old self).is_in_step() { @is_in_step() }
+  claim if (old self).has_right_marks_except(id, typed) { @has_right_marks() }
 
   lines = @documents[Int(id)].lines_around(typed)
   var decided = List<Slot>(), undecided = Map<Span, Slot>()
@@ -199,6 +220,14 @@ fn Review.search_again(edit self, id: DocumentId, typed: Span) {
 
   prove @tracks(id, lost)
   @release(lost)
+  prove if (old self).has_right_marks_except(id, typed) {
+    every document in @documents {
+      every slot in document.slots {
+        @has_right_mark(document, slot) or (document.id == id and lines.span.contains(slot.span))
+      }
+    }
+  }
+
   @read_surroundings(id, @documents[Int(id)].lines_around(typed))
 }
 

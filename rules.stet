@@ -61,13 +61,17 @@ spec fn Review.tracks(self, document: DocumentId, slots: [Slot]) -> Bool {
   }
 }
 
+// Whether a passage has the same record and mark as in `before`.
+spec fn Review.keeps(self, before: Review, id: PassageId) -> Bool {
+  identical(@record(id), before.record(id))
+    and @is_marked_protected(id) == before.is_marked_protected(id)
+}
+
 // Whether the only records that differ from those in `before` are of new passages.
 spec fn Review.only_adds_to(self, before: Review) -> Bool {
   identical(self, Review { ..before, terms: @terms, passage_terms: @passage_terms })
     and @passage_terms.size >= before.passage_terms.size
-    and every id: PassageId {
-      Int(id) >= before.passage_terms.size or identical(@record(id), before.record(id))
-    }
+    and every id: PassageId { Int(id) >= before.passage_terms.size or @keeps(before, id) }
 }
 
 // Whether each slot is ready to go into a document. It's either new since `before`, or was there
@@ -303,4 +307,47 @@ spec fn Review.keeps_right_marks(self, before: Review) -> Bool {
       if before.has_right_mark(document, slot) { @has_right_mark(document, slot) }
     }
   }
+}
+
+spec fn Review.has_right_marks(self) -> Bool {
+  every document in @documents {
+    every slot in document.slots { @has_right_mark(document, slot) }
+  }
+}
+
+spec fn Review.has_right_marks_in(self, id: DocumentId) -> Bool {
+  document = @documents.get(Int(id)) else return false
+  every slot in document.slots { @has_right_mark(document, slot) }
+}
+
+// Whether the marks are right, apart from those on the lines where the editor has just typed.
+spec fn Review.has_right_marks_except(self, id: DocumentId, typed: Span) -> Bool {
+  every document in @documents {
+    every slot in document.slots {
+      @has_right_mark(document, slot)
+        or (document.id == id and share_a_line(document.text.bytes, slot.span, typed))
+    }
+  }
+}
+
+// Whether a document's marks are right, apart from those on the line of a reworded slot that's at
+// this position or later.
+spec fn Review.has_right_marks_before(
+  self,
+  id: DocumentId,
+  reworded: Map<PassageId, Text>,
+  first: Int,
+) -> Bool {
+  document = @documents.get(Int(id)) else return false
+  every slot in document.slots {
+    @has_right_mark(document, slot) or any at, other in document.slots {
+      at >= first
+        and reworded.has(other.passage)
+        and share_a_line(document.text.bytes, slot.span, other.span)
+    }
+  }
+}
+
+spec fn Review.has_marks_of(self, before: Review) -> Bool {
+  every id: PassageId { @is_marked_protected(id) == before.is_marked_protected(id) }
 }

@@ -4,15 +4,18 @@
 // given, in order, before its next call. It resumes a review by making the same calls again, so
 // every export says `uses nothing`: no result may depend on a clock, a file or a random number.
 
-part manual_edits, rules, proofs/rewording, proofs/round_trips
+part manual_edits, rules, proofs/marks, proofs/rewording, proofs/round_trips
 
 import unicode
 import ./src/context { Context }
-import ./src/document { Document, Lines, Replacement, Slot, are_in_order }
+import ./src/document { Document, Lines, Replacement, Slot, are_in_order, gap_before, is_spared }
 import ./src/glossary { Entry, Glossary, GlossaryError, is_phrase, is_safe_spot }
 import ./src/history { Choice, History, Scope }
 import ./src/ids { DecisionId, DocumentId, PassageId }
-import ./src/lines { spot_of, spot_on_line }
+import ./src/lines {
+  first_line, first_line_of_joined, has_break, last_line, last_line_of_joined, share_a_line,
+  spot_of, spot_on_line,
+}
 import ./src/ranking { Candidate, Ranking, Reason }
 import ./src/span { Span }
 import ./src/term_review { Status, TermReview, Tracked }
@@ -103,6 +106,10 @@ pub type Review {
     if (old self).lists_choices() { @lists_choices() }
   }
 
+  claim every pub method {
+    if (old self).has_right_marks() { @has_right_marks() }
+  }
+
   // A call that fails changes nothing.
   claim every pub method {
     if fails { identical(self, old self) }
@@ -110,7 +117,9 @@ pub type Review {
 
 export fn Review.new(entries: [Entry], protected_names: [Text]) -> Review fails GlossaryError
     uses nothing {
-  claim if succeeds { result.is_in_step() and result.lists_choices() }
+  claim if succeeds {
+    result.is_in_step() and result.lists_choices() and result.has_right_marks()
+  }
 
   glossary = Glossary.new(entries, protected_names)
   terms = glossary.entries.map(TermReview.new)
@@ -203,7 +212,10 @@ export fn Review.answer(edit self, passage: PassageId, wording: Str, scope: Scop
   if tracked.is_protected { fail :protected }
   choice = term.find_choice(wording) else fail :not_a_choice
   chosen = term.answer(passage, choice, scope, DecisionId(@decisions.size))
-  @conclude(chosen)
+  spec decided = self
+  outcome = @conclude(chosen)
+  proof decision_is_listed(old self, decided, self, chosen)
+  outcome
 }
 
 // Extends the answers so far to every passage that they would settle, such as those of a document
@@ -221,11 +233,10 @@ export fn Review.extend_answers(edit self) -> Outcome uses nothing {
   var chosen = List<PassageId>()
   for edit term in @terms { chosen.append(term.extend(DecisionId(@decisions.size))) }
 
-  prove every id: PassageId {
-    chosen.has(id) or identical(@record(id), (old self).record(id))
-  }
-
-  @conclude(chosen)
+  spec decided = self
+  outcome = @conclude(chosen)
+  proof decision_is_listed(old self, decided, self, chosen)
+  outcome
 }
 
 // Takes back any decision, and not only the latest. A passage stays as it is if the editor has
@@ -250,7 +261,7 @@ export fn Review.undo(edit self, decision: DecisionId) -> List<Replacement> fail
       passages.has(id) or identical(@record(id), (old self).record(id))
     }
 
-    invariant @differs_only_by(old self, decision)
+    invariant @differs_only_by(old self, decision) and @has_marks_of(old self)
     invariant every id in passages {
       if @record(id) is some(now) and not _rest.has(@term_of(id)) {
         now.history.choices == now.history.without(decision)
@@ -278,11 +289,13 @@ fn Review.reword(edit self, passages: [PassageId]) -> List<Replacement> {
   claim every each in result { @has_reason_for(old self, each) }
   claim @spares_what_it_shows(old self, result)
   claim if (old self).is_in_step_except(passages) { @is_in_step() }
+  claim if (old self).has_right_marks() { @has_right_marks() }
 
   wordings = @wordings_by_document(passages)
   var replacements = List<Replacement>()
   for id, in_document in wordings {
     invariant @has_records_of(old self) and @documents.size == old @documents.size
+    invariant if (old self).has_right_marks() { @has_right_marks() }
     invariant every each in replacements { 0 <= Int(each.document) < @documents.size }
     invariant every at, before in old @documents {
       if wordings.get(before.id) is some(own) and not _rest.has(before.id) {
@@ -317,7 +330,11 @@ fn Review.reword_document(
     }
   }
 
+  claim if (old self).has_right_marks() { @has_right_marks() }
+
   replacements = @documents[Int(id)].reword(wordings)
+  proof other_lines_are_kept((old @documents)[Int(id)], @documents[Int(id)], wordings, replacements)
+  prove if (old self).has_right_marks() { @has_right_marks_before(id, wordings, 0) }
   @read_surroundings_of(id, wordings)
   replacements
 }
@@ -342,11 +359,15 @@ fn Review.wordings_by_document(
 
 // A new wording can spell a protected name together with the text beside it, or stop doing so.
 fn Review.read_surroundings_of(edit self, id: DocumentId, reworded: Map<PassageId, Text>) {
-  claim @only_rereads(old self)
+  claim @only_rereads(old self) and @keeps_right_marks(old self)
+  claim if (old self).has_right_marks_before(id, reworded, 0) { @has_right_marks_in(id) }
 
   var at = 0
   while @documents[Int(id)].slots.get(at) is some(slot) {
-    invariant @only_rereads(old self)
+    invariant @only_rereads(old self) and @keeps_right_marks(old self)
+    invariant if (old self).has_right_marks_before(id, reworded, 0) {
+      @has_right_marks_before(id, reworded, at)
+    }
 
     if not reworded.has(slot.passage) {
       at += 1

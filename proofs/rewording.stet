@@ -65,3 +65,28 @@ proof fn withdrawal_is_complete(
     }
   }
 }
+
+// A new decision that lists the passages it has changed leaves every choice listed.
+proof fn decision_is_listed(before: Review, decided: Review, after: Review, chosen: [PassageId]) {
+  require decided.differs_only_by(before, DecisionId(before.decisions.size))
+  require every id: PassageId {
+    chosen.has(id) or identical(decided.record(id), before.record(id))
+  }
+
+  require every id: PassageId { identical(after.record(id), decided.record(id)) }
+  require after.decisions.size == before.decisions.size + 1
+    and before.decisions.is_prefix_of(after.decisions)
+  require after.decisions.last() is some(:standing(listed)) and listed == chosen
+  require after.has_gaps_of(before)
+  claim if before.lists_choices() { after.lists_choices() }
+
+  prove every id: PassageId {
+    if before.record(id) is not none and before.lists_choices_of(id) { after.lists_choices_of(id) }
+  }
+}
+
+// What's typed has no decision to be listed by.
+proof fn typing_keeps_lists(before: Review, after: Review) {
+  require after.only_adds_typed(before)
+  claim if before.lists_choices() { after.lists_choices() }
+}

@@ -1,0 +1,154 @@
+// A change to some lines leaves each passage on the others in the same spot, so its mark stays
+// right.
+
+part of wording
+
+proof fn typing_keeps_other_lines(
+  before: Document,
+  after: Document,
+  replaced: Span,
+  new_text: Str,
+  typed: Span,
+) {
+  spec was = before.text.bytes
+  spec now = after.text.bytes
+
+  require replaced.end <= was.size
+    and now == was[..replaced.start] + new_text.bytes + was[replaced.end..]
+  require typed.start == replaced.start and typed.end == typed.start + new_text.size
+
+  claim every earlier in before.slots {
+    every slot in after.slots {
+      if is_spared(earlier, slot, replaced, new_text.size)
+          and not share_a_line(now, slot.span, typed) {
+        spot_of(now, slot.span) == spot_of(was, earlier.span)
+      }
+    }
+  }
+
+  prove every earlier in before.slots {
+    every slot in after.slots {
+      if is_spared(earlier, slot, replaced, new_text.size)
+          and not share_a_line(now, slot.span, typed) {
+        spot_of(now, slot.span) == spot_of(was, earlier.span)
+      }
+    }
+  } by {
+    if earlier.span.end <= replaced.start {
+      between = was[earlier.span.end..replaced.start]
+      prove has_break(between, 0, between.size)
+      prove was[earlier.span.end..] == between + was[replaced.start..]
+      prove now[slot.span.end..] == between + now[typed.start..]
+      first_line_of_joined(between, was[replaced.start..])
+      first_line_of_joined(between, now[typed.start..])
+      prove now[..slot.span.start] == was[..earlier.span.start]
+    } else {
+      between = was[replaced.end..earlier.span.start]
+      prove has_break(between, 0, between.size)
+      prove was[..earlier.span.start] == was[..replaced.end] + between
+      prove now[..slot.span.start] == now[..typed.end] + between
+      last_line_of_joined(was[..replaced.end], between)
+      last_line_of_joined(now[..typed.end], between)
+      prove now[slot.span.end..] == was[earlier.span.end..]
+    }
+  }
+}
+
+// Whether each slot on the line of the one at this position has the text that it had in `before`.
+spec fn keeps_line(before: Document, after: Document, at: Int) -> Bool {
+  slot = after.slots.get(at) else return false
+  after.has_gaps_of(before) and every other_at, other in after.slots {
+    if share_a_line(after.text.bytes, slot.span, other.span) {
+      was = before.slots[other_at].span
+      other.span.holds(after.text.bytes, before.text.bytes[was.start..was.end])
+    }
+  }
+}
+
+proof fn other_lines_are_kept(
+  before: Document,
+  after: Document,
+  wordings: Map<PassageId, Text>,
+  replacements: [Replacement],
+) {
+  require before.is_reworded_as(after, wordings, replacements)
+  claim after.slots.size == before.slots.size and every at, slot in after.slots {
+    slot.passage == before.slots[at].passage
+      and (spot_of(after.text.bytes, slot.span) == spot_of(before.text.bytes, before.slots[at].span)
+        or any other in after.slots {
+          wordings.has(other.passage) and share_a_line(after.text.bytes, slot.span, other.span)
+        })
+  }
+
+  prove every at, slot in after.slots {
+    if keeps_line(before, after, at) {
+      spot_of(after.text.bytes, slot.span) == spot_of(before.text.bytes, before.slots[at].span)
+    }
+  } by {
+    start_of_line_is_kept(before, after, at)
+    end_of_line_is_kept(before, after, at)
+  }
+}
+
+proof fn start_of_line_is_kept(before: Document, after: Document, at: Int) {
+  require keeps_line(before, after, at)
+
+  spec was = before.text.bytes
+  spec now = after.text.bytes
+  claim last_line(now[..after.slots[at].span.start])
+    == last_line(was[..before.slots[at].span.start])
+
+  decreases at
+
+  gap = gap_before(now, after.slots, at)
+  if at == 0 {
+    prove now[..after.slots[at].span.start] == was[..before.slots[at].span.start]
+  } else {
+    a = before.slots[at - 1].span
+    b = after.slots[at - 1].span
+    prove was[..before.slots[at].span.start] == was[..a.end] + gap
+    prove now[..after.slots[at].span.start] == now[..b.end] + gap
+    last_line_of_joined(was[..a.end], gap)
+    last_line_of_joined(now[..b.end], gap)
+    if not has_break(gap, 0, gap.size) {
+      prove not has_break(now, b.start, after.slots[at].span.start)
+      start_of_line_is_kept(before, after, at - 1)
+      wording = now[b.start..b.end]
+      prove was[..a.end] == was[..a.start] + wording
+      prove now[..b.end] == now[..b.start] + wording
+      last_line_of_joined(was[..a.start], wording)
+      last_line_of_joined(now[..b.start], wording)
+    }
+  }
+}
+
+proof fn end_of_line_is_kept(before: Document, after: Document, at: Int) {
+  require keeps_line(before, after, at)
+
+  spec was = before.text.bytes
+  spec now = after.text.bytes
+  claim first_line(now[after.slots[at].span.end..]) == first_line(was[before.slots[at].span.end..])
+
+  decreases after.slots.size - at
+
+  gap = gap_before(now, after.slots, at + 1)
+  if at + 1 == after.slots.size {
+    prove now[after.slots[at].span.end..] == was[before.slots[at].span.end..]
+  } else {
+    a = before.slots[at + 1].span
+    b = after.slots[at + 1].span
+    prove was[before.slots[at].span.end..] == gap + was[a.start..]
+    prove now[after.slots[at].span.end..] == gap + now[b.start..]
+    first_line_of_joined(gap, was[a.start..])
+    first_line_of_joined(gap, now[b.start..])
+    if not has_break(gap, 0, gap.size) {
+      prove not has_break(now, after.slots[at].span.end, b.end)
+      end_of_line_is_kept(before, after, at + 1)
+      wording = now[b.start..b.end]
+      prove was[a.start..] == wording + was[a.end..]
+      prove now[b.start..] == wording + now[b.end..]
+      first_line_of_joined(wording, was[a.end..])
+      first_line_of_joined(wording, now[b.end..])
+    }
+  }
+}
