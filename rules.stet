@@ -351,3 +351,20 @@ spec fn Review.has_right_marks_before(
 spec fn Review.has_marks_of(self, before: Review) -> Bool {
   every id: PassageId { @is_marked_protected(id) == before.is_marked_protected(id) }
 }
+
+// Whether each replacement is clear of every copy of every name in its document, and is of a
+// passage that's made of whole characters.
+spec fn Review.spares_names_and_characters(self, replacements: [Replacement]) -> Bool {
+  every each in replacements {
+    @documents.get(Int(each.document)) is some(document) and @is_safe_to_make(document, each)
+  }
+}
+
+spec fn Review.is_safe_to_make(self, document: Document, replacement: Replacement) -> Bool {
+  text = document.text.bytes
+  every at in replacement.start..replacement.end() { not is_in_name(@glossary.names, text, at) }
+    and any slot in document.slots {
+      replacement.changes(slot, document.text)
+        and is_safe_spot(@glossary.names, spot_of(text, slot.span))
+    }
+}

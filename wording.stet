@@ -9,7 +9,9 @@ part manual_edits, rules, proofs/marks, proofs/rewording, proofs/round_trips
 import unicode
 import ./src/context { Context }
 import ./src/document { Document, Lines, Replacement, Slot, are_in_order, gap_before, is_spared }
-import ./src/glossary { Entry, Glossary, GlossaryError, is_phrase, is_safe_spot }
+import ./src/glossary {
+  Entry, Glossary, GlossaryError, is_in_name, is_phrase, is_safe_spot, line_has_every_name,
+}
 import ./src/history { Choice, History, Scope }
 import ./src/ids { DecisionId, DocumentId, PassageId }
 import ./src/lines {
@@ -110,6 +112,8 @@ pub type Review {
     if (old self).has_right_marks() { @has_right_marks() }
   }
 
+  claim every pub method { @glossary.names == old @glossary.names }
+
   // A call that fails changes nothing.
   claim every pub method {
     if fails { identical(self, old self) }
@@ -120,6 +124,8 @@ export fn Review.new(entries: [Entry], protected_names: [Text]) -> Review fails 
   claim if succeeds {
     result.is_in_step() and result.lists_choices() and result.has_right_marks()
   }
+
+  claim if succeeds { result.glossary.names == protected_names }
 
   glossary = Glossary.new(entries, protected_names)
   terms = glossary.entries.map(TermReview.new)
@@ -207,6 +213,10 @@ export fn Review.answer(edit self, passage: PassageId, wording: Str, scope: Scop
     (old self).spares_hand_choices(result.replacements, answered: passage)
   }
 
+  claim if succeeds and (old self).is_in_step() and (old self).has_right_marks() {
+    (old self).spares_names_and_characters(result.replacements)
+  }
+
   edit term = @terms[@passage_terms.get(Int(passage)) else fail :unknown_passage]
   tracked = term.passages.get(passage) else fail :rewritten
   if tracked.is_protected { fail :protected }
@@ -215,6 +225,7 @@ export fn Review.answer(edit self, passage: PassageId, wording: Str, scope: Scop
   spec decided = self
   outcome = @conclude(chosen)
   proof decision_is_listed(old self, decided, self, chosen)
+  proof unmarked_passages_are_safe(old self, self, outcome.replacements)
   outcome
 }
 
@@ -230,12 +241,17 @@ export fn Review.extend_answers(edit self) -> Outcome uses nothing {
     (old self).spares_hand_choices(result.replacements, answered: none)
   }
 
+  claim if (old self).is_in_step() and (old self).has_right_marks() {
+    (old self).spares_names_and_characters(result.replacements)
+  }
+
   var chosen = List<PassageId>()
   for edit term in @terms { chosen.append(term.extend(DecisionId(@decisions.size))) }
 
   spec decided = self
   outcome = @conclude(chosen)
   proof decision_is_listed(old self, decided, self, chosen)
+  proof unmarked_passages_are_safe(old self, self, outcome.replacements)
   outcome
 }
 

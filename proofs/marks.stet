@@ -152,3 +152,27 @@ proof fn end_of_line_is_kept(before: Document, after: Document, at: Int) {
     }
   }
 }
+
+// A decision that leaves the marked passages' records alone replaces only what's safe.
+proof fn unmarked_passages_are_safe(before: Review, after: Review, replacements: [Replacement]) {
+  require every each in replacements { after.has_reason_for(before, each) }
+  require every id: PassageId {
+    if before.is_marked_protected(id) { identical(after.record(id), before.record(id)) }
+  }
+
+  claim if before.is_in_step() and before.has_right_marks() {
+    before.spares_names_and_characters(replacements)
+  }
+
+  prove every document in before.documents {
+    every slot in document.slots {
+      if is_safe_spot(before.glossary.names, spot_of(document.text.bytes, slot.span)) {
+        every at in slot.span.start..slot.span.end {
+          not is_in_name(before.glossary.names, document.text.bytes, at)
+        }
+      }
+    }
+  } by {
+    line_has_every_name(before.glossary, document.text.bytes, slot.span)
+  }
+}

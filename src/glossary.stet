@@ -2,7 +2,7 @@
 
 import unicode
 import extra/multi_search { Searcher }
-import ./lines { Spot }
+import ./lines { Spot, spot_of }
 import ./span { Span }
 
 // A mainland term, and the Taiwanese wordings that it may need. The editor can always keep the
@@ -47,6 +47,7 @@ pub type Glossary {
   name_searcher: Searcher,
 }
   claim every entry in @entries { entry.has_only_phrases() }
+  claim every name in @names { is_phrase(name.bytes) }
   claim identical(searcher_for(@names, :longest), some(@name_searcher))
 
 // Whether the byte at this position belongs to a copy of one of the names.
@@ -73,6 +74,30 @@ pub spec fn is_safe_spot(names: [Text], spot: Spot) -> Bool {
 
   start = spot.before.size
   is_safe(names, spot.before + spot.inside + spot.after, start, start + spot.inside.size)
+}
+
+// No name has a line break, so a span that's clear of those on its line is clear of them all.
+pub proof fn line_has_every_name(glossary: Glossary, text: [u8], span: Span) {
+  require span.is_on_one_line(text) and is_safe_spot(glossary.names, spot_of(text, span))
+  claim every at in span.start..span.end { not is_in_name(glossary.names, text, at) }
+
+  spot = spot_of(text, span)
+  first = span.start - spot.before.size
+  last = span.end + spot.after.size
+  line = spot.before + spot.inside + spot.after
+  prove line == text[first..last]
+  prove (first == 0 or text[first - 1] == '\n') and (last == text.size or text[last] == '\n')
+  prove every name in glossary.names {
+    every start in 0..span.end {
+      if appears_at(text, name.bytes, start) and span.start < start + name.size {
+        first <= start and start + name.size <= last and appears_at(line, name.bytes, start - first)
+      }
+    }
+  } by {
+    prove every at in start..start + name.size { text[at] == name.bytes[at - start] }
+  }
+
+  prove every at in span.start..span.end { not is_in_name(glossary.names, line, at - first) }
 }
 
 // A place where a term was found. `term` is its position in the glossary.
