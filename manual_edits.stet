@@ -9,13 +9,8 @@ export fn Review.report_edit(edit self, change: Replacement) fails ReviewError u
     == ((old @documents).get(Int(change.document)) is some(document) and change.fits(document.text))
   claim if succeeds { @texts() == (old self).texts_after(change) }
 
-  // Any passage that has some of the new text is the editor's own.
-  claim if succeeds and not change.new_text.is_empty() {
-    every slot in @documents[Int(change.document)].slots {
-      if slot.span.start < change.start + change.new_text.size and change.start < slot.span.end {
-        @is_typed(slot.passage)
-      }
-    }
+  claim if succeeds and not (change.old_text.is_empty() and change.new_text.is_empty()) {
+    @yields_to(change)
   }
 
   text = @document(change.document).text
@@ -118,6 +113,9 @@ fn Review.release_absorbed(edit self, id: DocumentId, typed: Span, old_lines: St
   claim @only_adds_typed(old self)
   claim if (old self).is_in_step() { @is_in_step() }
   claim if (old self).has_right_marks_except(id, typed) { @has_right_marks_except(id, typed) }
+  claim @documents.get(Int(id)) is some(document) and every slot in document.slots {
+    not is_in_typed_name(@glossary.names, document.text.bytes, typed, slot.span)
+  }
 
   edit document = @documents[Int(id)]
   lines = document.lines_around(typed)
@@ -130,11 +128,25 @@ fn Review.release_absorbed(edit self, id: DocumentId, typed: Span, old_lines: St
   new_names = @glossary.find_names(typing.after)
     .filter(name => name.overlaps(typing.typed) and not typing.typed.contains(name))
 
+  proof typed_names_are_on_the_lines(@glossary, document.text.bytes, lines.span, typed)
+  prove every slot in document.slots {
+    if is_in_typed_name(@glossary.names, document.text.bytes, typed, slot.span) {
+      lines.span.contains(slot.span) and any name in new_names {
+        name.start + lines.span.start < slot.span.end
+          and slot.span.start < name.end + lines.span.start
+      }
+    }
+  }
+
   var kept = List<Slot>(), absorbed = List<Slot>()
   on_lines = document.slots_on(lines)
   for at, slot in on_lines {
     invariant are_in_order(kept, lines.span.start, lines.span.end)
-    invariant every each in kept { on_lines[..at].has(each) }
+    invariant every each in kept {
+      on_lines[..at].has(each)
+        and not is_in_typed_name(@glossary.names, document.text.bytes, typed, each.span)
+    }
+
     invariant every each in absorbed { on_lines[..at].has(each) and not kept.has(each) }
 
     span = slot.span.moved(-lines.span.start)

@@ -368,3 +368,45 @@ spec fn Review.is_safe_to_make(self, document: Document, replacement: Replacemen
         and is_safe_spot(@glossary.names, spot_of(text, slot.span))
     }
 }
+
+// Whether a span touches a name that has some, but not only, text that was just typed. A deletion
+// counts as typed if it's inside the name.
+spec fn is_in_typed_name(names: [Text], text: [u8], typed: Span, span: Span) -> Bool {
+  any name in names {
+    any start in 0..text.size {
+      end = start + name.size
+      appears_at(text, name.bytes, start)
+        and start < span.end
+        and span.start < end
+        and start < typed.end
+        and typed.start < end
+        and (start < typed.start or typed.end < end)
+    }
+  }
+}
+
+// Whether no undo can change a passage that this edit has typed over, or has put in a name.
+spec fn Review.yields_to(self, change: Replacement) -> Bool {
+  document = @documents.get(Int(change.document)) else return false
+  if change.start + change.new_text.size > document.text.size { return false }
+  typed = Span { start: change.start, end: change.start + change.new_text.size }
+  every slot in document.slots {
+    if slot.span.overlaps(typed)
+        or is_in_typed_name(@glossary.names, document.text.bytes, typed, slot.span) {
+      @is_typed(slot.passage)
+    }
+  }
+}
+
+// Whether what a host is told of a passage is what the other claims go by.
+spec fn Review.describes(self, passage: Passage, slot: Slot) -> Bool {
+  record = @record(slot.passage) else return false
+  passage.id == slot.passage
+    and passage.document == record.document
+    and passage.start == slot.span.start
+    and passage.end == slot.span.end
+    and passage.term == record.term
+    and passage.wording.bytes == record.wording()
+    and (passage.status is :protected) == @is_marked_protected(slot.passage)
+    and (passage.status is not :by_hand or record.history.has_hand_choice())
+}

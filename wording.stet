@@ -169,6 +169,14 @@ export fn Review.text(self, document: DocumentId) -> Text fails ReviewError uses
 // Returns a document's passages, in the order of its text.
 export fn Review.passages(self, document: DocumentId) -> List<Passage> fails ReviewError
     uses nothing {
+  claim if @documents.get(Int(document)) is some(own) {
+    succeeds
+      and result.size == own.slots.size
+      and every at, slot in own.slots { @describes(result[at], slot) }
+  } else {
+    fails
+  }
+
   @document(document).slots.map(slot => @describe(slot))
 }
 
@@ -503,6 +511,8 @@ fn Review.question(self, candidate: Candidate, slot: Slot) -> Question {
 }
 
 fn Review.describe(self, slot: Slot) -> Passage {
+  claim @describes(result, slot)
+
   term = @terms[@term_of(slot.passage)]
   tracked = term.passage(slot.passage)
   Passage {
