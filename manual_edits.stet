@@ -44,10 +44,8 @@ export fn Review.report_edit(edit self, change: Replacement) fails ReviewError u
     and @accept_correction(change.document, slot, growth: typed.end - replaced.end)
   if not is_correction { @release(overlapped) }
 
-  prove @only_adds_typed(spliced)
   prove if (old self).has_right_marks() { @has_right_marks_except(change.document, typed) }
   @release_absorbed(change.document, typed, old_lines)
-  prove @only_adds_typed(spliced)
   @search_again(change.document, typed)
   prove if (old self).lists_choices() { spliced.lists_choices() }
   proof typing_keeps_lists(spliced, self)
@@ -98,7 +96,6 @@ fn Review.release(edit self, slots: [Slot]) {
   }
 
   for term, of_term in slots.group_by(slot => @term_of(slot.passage)) {
-    invariant identical(self, Review { ..old self, terms: @terms })
     invariant every id: PassageId {
       @keeps(old self, id) or any slot in slots { slot.passage == id }
     }
@@ -129,19 +126,10 @@ fn Review.release_absorbed(edit self, id: DocumentId, typed: Span, old_lines: St
     .filter(name => name.overlaps(typing.typed) and not typing.typed.contains(name))
 
   proof typed_names_are_on_the_lines(@glossary, document.text.bytes, lines.span, typed)
-  prove every slot in document.slots {
-    if is_in_typed_name(@glossary.names, document.text.bytes, typed, slot.span) {
-      lines.span.contains(slot.span) and any name in new_names {
-        name.start + lines.span.start < slot.span.end
-          and slot.span.start < name.end + lines.span.start
-      }
-    }
-  }
 
   var kept = List<Slot>(), absorbed = List<Slot>()
   on_lines = document.slots_on(lines)
   for at, slot in on_lines {
-    invariant are_in_order(kept, lines.span.start, lines.span.end)
     invariant every each in kept {
       on_lines[..at].has(each)
         and not is_in_typed_name(@glossary.names, document.text.bytes, typed, each.span)

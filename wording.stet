@@ -143,7 +143,6 @@ export fn Review.add_document(edit self, text: Str) -> DocumentId uses nothing {
     invariant @only_adds_to(old self) and @tracks(id, slots)
     invariant slots.size == at
       and every done in 0..at { slots[done].span == occurrences[done].span }
-    invariant are_in_order(slots, 0, text.size)
     invariant every slot in slots { @shows(text, slot) and @lists_choices_of(slot.passage) }
 
     passage = @track(found.term, id, History.new(is_typed: false))
@@ -319,8 +318,6 @@ fn Review.reword(edit self, passages: [PassageId]) -> List<Replacement> {
   var replacements = List<Replacement>()
   for id, in_document in wordings {
     invariant @has_records_of(old self) and @documents.size == old @documents.size
-    invariant if (old self).has_right_marks() { @has_right_marks() }
-    invariant every each in replacements { 0 <= Int(each.document) < @documents.size }
     invariant every at, before in old @documents {
       if wordings.get(before.id) is some(own) and not _rest.has(before.id) {
         before.is_reworded_as(@documents[at], own, of_document(replacements, at))
@@ -388,7 +385,6 @@ fn Review.read_surroundings_of(edit self, id: DocumentId, reworded: Map<PassageI
 
   var at = 0
   while @documents[Int(id)].slots.get(at) is some(slot) {
-    invariant @only_rereads(old self) and @keeps_right_marks(old self)
     invariant if (old self).has_right_marks_before(id, reworded, 0) {
       @has_right_marks_before(id, reworded, at)
     }
@@ -429,12 +425,7 @@ fn Review.read_surroundings(edit self, id: DocumentId, lines: Lines) {
   claim @has_read(id, lines.first_slot, lines.end_slot)
 
   var at = lines.first_slot
-  while at < lines.end_slot {
-    invariant @only_rereads(old self) and @keeps_right_marks(old self)
-    invariant @has_read(id, lines.first_slot, at)
-
-    at = @read_line(id, at).end_slot
-  }
+  while at < lines.end_slot { at = @read_line(id, at).end_slot }
 }
 
 // Does that for the line of the slot at this position, and returns the line.

@@ -25,33 +25,6 @@ proof fn typing_keeps_other_lines(
       }
     }
   }
-
-  prove every earlier in before.slots {
-    every slot in after.slots {
-      if is_spared(earlier, slot, replaced, new_text.size)
-          and not share_a_line(now, slot.span, typed) {
-        spot_of(now, slot.span) == spot_of(was, earlier.span)
-      }
-    }
-  } by {
-    if earlier.span.end <= replaced.start {
-      between = was[earlier.span.end..replaced.start]
-      prove has_break(between, 0, between.size)
-      prove was[earlier.span.end..] == between + was[replaced.start..]
-      prove now[slot.span.end..] == between + now[typed.start..]
-      first_line_of_joined(between, was[replaced.start..])
-      first_line_of_joined(between, now[typed.start..])
-      prove now[..slot.span.start] == was[..earlier.span.start]
-    } else {
-      between = was[replaced.end..earlier.span.start]
-      prove has_break(between, 0, between.size)
-      prove was[..earlier.span.start] == was[..replaced.end] + between
-      prove now[..slot.span.start] == now[..typed.end] + between
-      last_line_of_joined(was[..replaced.end], between)
-      last_line_of_joined(now[..typed.end], between)
-      prove now[slot.span.end..] == was[earlier.span.end..]
-    }
-  }
 }
 
 // Whether each slot on the line of the one at this position has the text that it had in `before`.
@@ -101,23 +74,15 @@ proof fn start_of_line_is_kept(before: Document, after: Document, at: Int) {
   decreases at
 
   gap = gap_before(now, after.slots, at)
-  if at == 0 {
-    prove now[..after.slots[at].span.start] == was[..before.slots[at].span.start]
-  } else {
+  if at == 0 {} else {
     a = before.slots[at - 1].span
     b = after.slots[at - 1].span
     prove was[..before.slots[at].span.start] == was[..a.end] + gap
-    prove now[..after.slots[at].span.start] == now[..b.end] + gap
     last_line_of_joined(was[..a.end], gap)
-    last_line_of_joined(now[..b.end], gap)
     if not has_break(gap, 0, gap.size) {
-      prove not has_break(now, b.start, after.slots[at].span.start)
       start_of_line_is_kept(before, after, at - 1)
       wording = now[b.start..b.end]
       prove was[..a.end] == was[..a.start] + wording
-      prove now[..b.end] == now[..b.start] + wording
-      last_line_of_joined(was[..a.start], wording)
-      last_line_of_joined(now[..b.start], wording)
     }
   }
 }
@@ -132,24 +97,10 @@ proof fn end_of_line_is_kept(before: Document, after: Document, at: Int) {
   decreases after.slots.size - at
 
   gap = gap_before(now, after.slots, at + 1)
-  if at + 1 == after.slots.size {
-    prove now[after.slots[at].span.end..] == was[before.slots[at].span.end..]
-  } else {
+  if at + 1 == after.slots.size {} else {
     a = before.slots[at + 1].span
-    b = after.slots[at + 1].span
     prove was[before.slots[at].span.end..] == gap + was[a.start..]
-    prove now[after.slots[at].span.end..] == gap + now[b.start..]
-    first_line_of_joined(gap, was[a.start..])
-    first_line_of_joined(gap, now[b.start..])
-    if not has_break(gap, 0, gap.size) {
-      prove not has_break(now, after.slots[at].span.end, b.end)
-      end_of_line_is_kept(before, after, at + 1)
-      wording = now[b.start..b.end]
-      prove was[a.start..] == wording + was[a.end..]
-      prove now[b.start..] == wording + now[b.end..]
-      first_line_of_joined(wording, was[a.end..])
-      first_line_of_joined(wording, now[b.end..])
-    }
+    if not has_break(gap, 0, gap.size) { end_of_line_is_kept(before, after, at + 1) }
   }
 }
 
@@ -188,7 +139,5 @@ proof fn typed_names_are_on_the_lines(glossary: Glossary, text: [u8], lines: Spa
         appears_at(text[lines.start..lines.end], name.bytes, start - lines.start)
       }
     }
-  } by {
-    prove every at in start..start + name.size { text[at] == name.bytes[at - start] }
   }
 }

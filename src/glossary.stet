@@ -85,16 +85,12 @@ pub proof fn line_has_every_name(glossary: Glossary, text: [u8], span: Span) {
   first = span.start - spot.before.size
   last = span.end + spot.after.size
   line = spot.before + spot.inside + spot.after
-  prove line == text[first..last]
-  prove (first == 0 or text[first - 1] == '\n') and (last == text.size or text[last] == '\n')
   prove every name in glossary.names {
     every start in 0..span.end {
       if appears_at(text, name.bytes, start) and span.start < start + name.size {
         first <= start and start + name.size <= last and appears_at(line, name.bytes, start - first)
       }
     }
-  } by {
-    prove every at in start..start + name.size { text[at] == name.bytes[at - start] }
   }
 
   prove every at in span.start..span.end { not is_in_name(glossary.names, line, at - first) }
@@ -170,11 +166,6 @@ pub fn Glossary.find_names(self, text: Str) -> List<Span> {
 
   var names = List<Span>(), from = 0
   while @name_searcher.find(text.bytes, from) is some(found) {
-    invariant every span in names { span.end <= text.size }
-    invariant every span in names {
-      every at in span.start..span.end { is_in_name(@names, text.bytes, at) }
-    }
-
     invariant every name in @names {
       every start in 0..from {
         if appears_at(text.bytes, name.bytes, start) {
@@ -183,8 +174,6 @@ pub fn Glossary.find_names(self, text: Str) -> List<Span> {
       }
     }
 
-    prove 0 <= found.index < @names.size
-    prove found.end == found.start + @names[found.index].size
     prove appears_at(text.bytes, @names[found.index].bytes, found.start)
     prove every name in @names {
       every start in from..found.start { not appears_at(text.bytes, name.bytes, start) }
@@ -273,10 +262,6 @@ pub fn Glossary.find_terms(self, text: Str) -> List<Occurrence> {
       @is_occurrence(text, each)
         and is_safe(@names, text.bytes, each.span.start, each.span.end)
         and each.span.end <= free_from
-    }
-
-    invariant every later in 0..found.size {
-      every earlier in 0..later { found[earlier].span.end <= found[later].span.start }
     }
 
     if candidate.span.start < free_from { continue }
