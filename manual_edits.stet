@@ -8,7 +8,7 @@ export fn Review.report_edit(edit self, change: Replacement) fails ReviewError u
   claim succeeds
     == ((old @documents).get(Int(change.document)) is some(document) and change.fits(document.text))
   claim if succeeds { @texts() == (old self).texts_after(change) }
-
+  claim @keeps_records(old self)
   claim if succeeds and not (change.old_text.is_empty() and change.new_text.is_empty()) {
     @yields_to(change)
   }
@@ -25,35 +25,38 @@ export fn Review.report_edit(edit self, change: Replacement) fails ReviewError u
   edit document = @documents[Int(change.document)]
   old_lines = copy document.text_at(document.lines_around(replaced).span)
   overlapped = document.splice(replaced, change.new_text)
-  prove if (old self).is_in_step() { @is_in_step() }
+  prove change.fits((old @documents)[Int(change.document)].text)
   spec spliced = self
-  proof typing_keeps_other_lines(
-    (old @documents)[Int(change.document)],
-    @documents[Int(change.document)],
-    replaced,
-    change.new_text,
-    typed,
-  )
-  prove if (old self).has_right_marks() { @has_right_marks_except(change.document, typed) }
-  prove every slot in @documents[Int(change.document)].slots {
-    slot.span.end <= typed.start or typed.end <= slot.span.start
-  }
+  proof splicing_spares_the_rest(old self, self, change, replaced, typed)
 
   is_correction = overlapped is [slot]
     and slot.span.contains(replaced)
-    and @accept_correction(change.document, slot, growth: typed.end - replaced.end)
+    and @accept_correction(
+      change.document,
+      slot,
+      proof_only(typed),
+      growth: typed.end - replaced.end,
+    )
   if not is_correction { @release(overlapped) }
 
-  prove if (old self).has_right_marks() { @has_right_marks_except(change.document, typed) }
+  prove @only_adds_typed(spliced)
+  prove if (old self).is_sound() { @has_right_marks_except(change.document, typed) }
   @release_absorbed(change.document, typed, old_lines)
+  prove @only_adds_typed(spliced)
   @search_again(change.document, typed)
-  prove if (old self).lists_choices() { spliced.lists_choices() }
-  proof typing_keeps_lists(spliced, self)
+  proof typed_passages_fit_in(spliced, self)
 }
 
 // If an edit inside a passage has left it as one of its choices, that counts as the editor's
 // answer, and so can reopen a group. Returns whether it has.
-fn Review.accept_correction(edit self, id: DocumentId, slot: Slot, growth: Int) -> Bool {
+fn Review.accept_correction(
+  edit self,
+  id: DocumentId,
+  slot: Slot,
+  typed: ProofOnly<Span>,
+  growth: Int,
+) -> Bool {
+  proved require slot.span.start <= typed.start and typed.end <= slot.span.end + growth
   proved require @tracks(id, [slot])
     and @documents.get(Int(id)) is some(document)
     and every other in document.slots {
@@ -62,17 +65,8 @@ fn Review.accept_correction(edit self, id: DocumentId, slot: Slot, growth: Int) 
     }
 
   claim result or identical(self, old self)
-  claim @has_marks_of(old self) and every at, document in @documents {
-    every each in document.slots {
-      (old @documents)[at].slots.has(each)
-        or (document.id == id
-          and each.span.start == slot.span.start
-          and each.span.end == slot.span.end + growth)
-    }
-  }
-
   claim @only_adds_typed(old self)
-  claim if (old self).is_in_step() { @is_in_step() }
+  claim if (old self).has_right_marks_except(id, typed) { @has_right_marks_except(id, typed) }
 
   span = Span { ..slot.span, end: slot.span.end + growth }
   edit term = @terms[@term_of(slot.passage)]
@@ -108,7 +102,6 @@ fn Review.release(edit self, slots: [Slot]) {
 // only replacements have done that to stays under review, so that they can be undone.
 fn Review.release_absorbed(edit self, id: DocumentId, typed: Span, old_lines: Str) {
   claim @only_adds_typed(old self)
-  claim if (old self).is_in_step() { @is_in_step() }
   claim if (old self).has_right_marks_except(id, typed) { @has_right_marks_except(id, typed) }
   claim @documents.get(Int(id)) is some(document) and every slot in document.slots {
     not is_in_typed_name(@glossary.names, document.text.bytes, typed, slot.span)
@@ -166,7 +159,6 @@ fn Typing.joins_at(self, at: Size) -> Bool {
 // none can give way to a new term, as 文件 does when 夹 is typed after it.
 fn Review.search_again(edit self, id: DocumentId, typed: Span) {
   claim @only_adds_typed(old self)
-  claim if (old self).is_in_step() { @is_in_step() }
   claim if (old self).has_right_marks_except(id, typed) { @has_right_marks() }
 
   lines = @documents[Int(id)].lines_around(typed)
@@ -202,32 +194,11 @@ fn Review.search_again(edit self, id: DocumentId, typed: Span) {
 
   slots.append(@search_gap(id, Span { start, end: lines.span.end }, edit undecided))
   lost = undecided.values()
-  prove every slot in lost {
-    undecided.has(slot.span)
-      and lines.span.contains(slot.span)
-      and @documents[Int(id)].slots.has(slot)
-      and Int(slot.passage) < old @passage_terms.size
-  }
-
-  prove every slot in lost {
-    every each in slots { each.passage != slot.passage }
-  }
-
+  spec found_slots = slots
   @documents[Int(id)].set_slots_on(lines, slots)
-  prove every slot in lost {
-    every each in @documents[Int(id)].slots { each.passage != slot.passage }
-  }
-
-  prove @tracks(id, lost)
+  proof lost_passages_have_no_slot(old self, self, id, lines, found_slots, undecided, lost)
   @release(lost)
-  prove if (old self).has_right_marks_except(id, typed) {
-    every document in @documents {
-      every slot in document.slots {
-        @has_right_mark(document, slot) or (document.id == id and lines.span.contains(slot.span))
-      }
-    }
-  }
-
+  prove if (old self).has_right_marks_except(id, typed) { @has_right_marks_except(id, typed) }
   @read_surroundings(id, @documents[Int(id)].lines_around(typed))
 }
 

@@ -1,6 +1,8 @@
-// The terms in which the review's claims are stated. None of this is compiled.
+// The terms in which the exports' claims are stated. None of this is compiled.
 
 part of wording
+
+// ---- A passage
 
 // What the review knows of a passage, apart from its surroundings.
 spec data Record { document: DocumentId, term: Text, choices: List<Text>, history: History }
@@ -25,34 +27,42 @@ spec fn Record.wording_after(self, choices: [Choice]) -> [u8] {
 
 spec fn Record.wording(self) -> [u8] { @wording_after(@history.choices) }
 
-// Whether the text in a slot is what its passage's record says.
-spec fn Review.shows(self, text: Str, slot: Slot) -> Bool {
-  @record(slot.passage) is some(record) and slot.span.holds(text.bytes, record.wording())
+spec fn Review.has_hand_choice(self, id: PassageId) -> Bool {
+  @record(id) is some(record) and record.history.has_hand_choice()
 }
 
-// Whether that's so of every passage, apart from those that are about to be reworded.
-spec fn Review.is_in_step_except(self, pending: [PassageId]) -> Bool {
-  every document in @documents {
-    every slot in document.slots { pending.has(slot.passage) or @shows(document.text, slot) }
-  }
+// Whether a passage counts as chosen by hand, and has no choice that an undo could take back.
+spec fn Review.is_typed(self, id: PassageId) -> Bool {
+  @record(id) is some(record)
+    and record.history.is_typed
+    and every choice in record.history.choices { choice.decision is none }
 }
 
-spec fn Review.is_in_step(self) -> Bool {
-  every document in @documents {
-    every slot in document.slots { @shows(document.text, slot) }
-  }
+spec fn Review.is_marked_protected(self, id: PassageId) -> Bool {
+  at = @passage_terms.get(Int(id)) else return false
+  @terms.get(at) is some(term) and term.passages.get(id)?.is_protected == true
 }
 
-// Whether no record or decision differs from those in `before`.
-spec fn Review.has_records_of(self, before: Review) -> Bool {
-  identical(self, Review { ..before, terms: @terms, documents: @documents })
-    and every id: PassageId { identical(@record(id), before.record(id)) }
+spec fn Review.can_answer(self, id: PassageId, wording: Str) -> Bool {
+  @record(id) is some(record)
+    and not @is_marked_protected(id)
+    and any choice in record.choices { choice == wording }
 }
 
-// Whether at most the passages' neighbors and their protection differ from those in `before`.
-spec fn Review.only_rereads(self, before: Review) -> Bool {
-  @has_records_of(before) and identical(@documents, before.documents)
+// Whether what a host is told of a passage is what the other claims go by.
+spec fn Review.describes(self, passage: Passage, slot: Slot) -> Bool {
+  record = @record(slot.passage) else return false
+  passage.id == slot.passage
+    and passage.document == record.document
+    and passage.start == slot.span.start
+    and passage.end == slot.span.end
+    and passage.term == record.term
+    and passage.wording.bytes == record.wording()
+    and (passage.status is :protected) == @is_marked_protected(slot.passage)
+    and (passage.status is not :by_hand or record.history.has_hand_choice())
 }
+
+// ---- What holds between calls
 
 // Whether each of these slots has a passage under review, which belongs to that document.
 spec fn Review.tracks(self, document: DocumentId, slots: [Slot]) -> Bool {
@@ -61,59 +71,57 @@ spec fn Review.tracks(self, document: DocumentId, slots: [Slot]) -> Bool {
   }
 }
 
-// Whether a passage has the same record and mark as in `before`.
-spec fn Review.keeps(self, before: Review, id: PassageId) -> Bool {
-  identical(@record(id), before.record(id))
-    and @is_marked_protected(id) == before.is_marked_protected(id)
-}
+// What a new review starts with, and every call keeps.
+spec fn Review.is_sound(self) -> Bool { @is_in_step() and @lists_choices() and @has_right_marks() }
 
-// Whether the only records that differ from those in `before` are of new passages.
-spec fn Review.only_adds_to(self, before: Review) -> Bool {
-  identical(self, Review { ..before, terms: @terms, passage_terms: @passage_terms })
-    and @passage_terms.size >= before.passage_terms.size
-    and every id: PassageId { Int(id) >= before.passage_terms.size or @keeps(before, id) }
-}
-
-// Whether each slot is ready to go into a document. It's either new since `before`, or was there
-// then and has been taken out of `undecided`.
-spec fn Review.has_found(
-  self,
-  before: Review,
-  id: DocumentId,
-  slots: [Slot],
-  undecided: Map<Span, Slot>,
-) -> Bool {
-  document = before.documents.get(Int(id)) else return false
-  @tracks(id, slots) and every slot in slots {
-    slot.span.is_on_one_line(document.text.bytes)
-      and not undecided.has(slot.span)
-      and (document.slots.has(slot)
-        or (Int(slot.passage) >= before.passage_terms.size
-          and @is_typed(slot.passage)
-          and @shows(document.text, slot)))
+spec fn Review.is_in_step(self) -> Bool {
+  every document in @documents {
+    every slot in document.slots { @shows(document.text, slot) }
   }
 }
 
-// Whether `wordings` has each of these passages that's under review, and no wrong wording.
-spec fn Review.lists_wordings(
-  self,
-  wordings: Map<DocumentId, Map<PassageId, Text>>,
-  passages: [PassageId],
-) -> Bool {
-  every _, in_document in wordings {
-    every id, wording in in_document {
-      is_phrase(wording.bytes) and @record(id) is some(record) and record.wording() == wording.bytes
-    }
-  }
-    and every id in passages {
-      if @record(id) is some(record) {
-        wordings.get(record.document) is some(in_document) and in_document.has(id)
-      }
-    }
+// Whether the text in a slot is what its passage's record says.
+spec fn Review.shows(self, text: Str, slot: Slot) -> Bool {
+  @record(slot.passage) is some(record) and slot.span.holds(text.bytes, record.wording())
 }
 
-spec fn of_document(replacements: [Replacement], at: Int) -> [Replacement] {
-  replacements.filter(each => Int(each.document) == at)
+// Whether each choice that a decision made belongs to one that stands, and that lists its passage.
+spec fn Review.lists_choices(self) -> Bool {
+  every document in @documents {
+    every slot in document.slots { @lists_choices_of(slot.passage) }
+  }
+}
+
+spec fn Review.lists_choices_of(self, id: PassageId) -> Bool {
+  record = @record(id) else return true
+  every choice in record.history.choices {
+    if choice.decision is some(decision) {
+      @decisions.get(Int(decision)) is some(:standing(passages)) and passages.has(id)
+    }
+  }
+}
+
+spec fn Review.has_right_marks(self) -> Bool {
+  every document in @documents {
+    every slot in document.slots { @has_right_mark(document, slot) }
+  }
+}
+
+// Whether a passage is marked as protected exactly if it's in a name, or a larger character.
+spec fn Review.has_right_mark(self, document: Document, slot: Slot) -> Bool {
+  @is_marked_protected(slot.passage)
+    != is_safe_spot(@glossary.names, spot_of(document.text.bytes, slot.span))
+}
+
+// ---- The host's documents
+
+spec fn Review.texts(self) -> [[u8]] { @documents.map(document => document.text.bytes) }
+
+spec fn Review.texts_after(self, change: Replacement) -> [[u8]] {
+  text = @texts().get(Int(change.document)) else return []
+  if change.end() > text.size { return [] }
+  changed = text[..change.start] + change.new_text.bytes + text[change.end()..]
+  @texts().with_item_at(Int(change.document), changed)
 }
 
 // Whether these replacements, and nothing else, turn the documents of `before` into this review's.
@@ -125,31 +133,17 @@ spec fn Review.results_from(self, before: Review, replacements: [Replacement]) -
     }
 }
 
-spec fn Review.texts(self) -> [[u8]] { @documents.map(document => document.text.bytes) }
-
-spec fn Review.texts_after(self, change: Replacement) -> [[u8]] {
-  text = @texts().get(Int(change.document)) else return []
-  if change.end() > text.size { return [] }
-  changed = text[..change.start] + change.new_text.bytes + text[change.end()..]
-  @texts().with_item_at(Int(change.document), changed)
+spec fn of_document(replacements: [Replacement], at: Int) -> [Replacement] {
+  replacements.filter(each => Int(each.document) == at)
 }
 
-// Whether a replacement changes one whole passage of `before`, to the wording that it now has.
-spec fn Review.has_reason_for(self, before: Review, replacement: Replacement) -> Bool {
-  document = before.documents.get(Int(replacement.document)) else return false
-  any slot in document.slots {
-    replacement.changes(slot, document.text)
-      and @record(slot.passage) is some(record)
-      and record.wording() == replacement.new_text.bytes
-  }
+// Whether the documents have the same passages as in `before`, and the same text between them.
+spec fn Review.has_gaps_of(self, before: Review) -> Bool {
+  @documents.size == before.documents.size
+    and every at, document in @documents { document.has_gaps_of(before.documents[at]) }
 }
 
-// Whether a replacement has any text in common with this slot of that document.
-spec fn touches(replacement: Replacement, document: Document, slot: Slot) -> Bool {
-  replacement.document == document.id
-    and replacement.start < slot.span.end
-    and slot.span.start < replacement.end()
-}
+// ---- Hand choices
 
 // Whether no replacement touches a passage that the editor has picked or typed by hand, apart from
 // the one that's being answered.
@@ -167,8 +161,11 @@ spec fn Review.spares_hand_choices(
   }
 }
 
-spec fn Review.has_hand_choice(self, id: PassageId) -> Bool {
-  @record(id) is some(record) and record.history.has_hand_choice()
+// Whether a replacement has any text in common with this slot of that document.
+spec fn touches(replacement: Replacement, document: Document, slot: Slot) -> Bool {
+  replacement.document == document.id
+    and replacement.start < slot.span.end
+    and slot.span.start < replacement.end()
 }
 
 // Whether each passage that had a choice by hand in `before` has the same record, apart from the
@@ -179,62 +176,26 @@ spec fn Review.keeps_hand_choices(self, before: Review, answered: PassageId?) ->
   }
 }
 
-// Whether a passage counts as chosen by hand, and has no choice that an undo could take back.
-spec fn Review.is_typed(self, id: PassageId) -> Bool {
-  @record(id) is some(record)
-    and record.history.is_typed
-    and every choice in record.history.choices { choice.decision is none }
-}
-
-// Whether every passage is either just as it was in `before`, or is typed.
-spec fn Review.only_adds_typed(self, before: Review) -> Bool {
-  identical(@glossary, before.glossary)
-    and @decisions == before.decisions
-    and @texts() == before.texts()
-    and every at, document in @documents {
-      every slot in document.slots {
-        @is_typed(slot.passage)
-          or (before.documents[at].slots.has(slot)
-            and identical(@record(slot.passage), before.record(slot.passage)))
-      }
+// Whether each passage has the record that it had in `before`, unless it's typed.
+spec fn Review.keeps_records(self, before: Review) -> Bool {
+  every document in @documents {
+    every slot in document.slots {
+      @is_typed(slot.passage) or identical(@record(slot.passage), before.record(slot.passage))
     }
+  }
 }
 
-spec fn Review.is_marked_protected(self, id: PassageId) -> Bool {
-  at = @passage_terms.get(Int(id)) else return false
-  @terms.get(at) is some(term) and term.passages.get(id)?.is_protected == true
-}
-
-spec fn Review.can_answer(self, id: PassageId, wording: Str) -> Bool {
-  @record(id) is some(record)
-    and not @is_marked_protected(id)
-    and any choice in record.choices { choice == wording }
-}
-
-// Whether the documents have the same passages as in `before`, and the same text between them.
-spec fn Review.has_gaps_of(self, before: Review) -> Bool {
-  @documents.size == before.documents.size
-    and every at, document in @documents { document.has_gaps_of(before.documents[at]) }
-}
+// ---- Undo
 
 spec fn Review.stands(self, decision: DecisionId) -> Bool {
   @decisions.get(Int(decision)) is some(:standing(_))
 }
 
-// Whether each choice that a decision made belongs to one that stands, and lists its passage.
-spec fn Review.lists_choices(self) -> Bool {
-  every document in @documents {
-    every slot in document.slots { @lists_choices_of(slot.passage) }
-  }
-}
-
-spec fn Review.lists_choices_of(self, id: PassageId) -> Bool {
-  record = @record(id) else return true
-  every choice in record.history.choices {
-    if choice.decision is some(decision) {
-      @decisions.get(Int(decision)) is some(:standing(passages)) and passages.has(id)
-    }
-  }
+// Whether this is the one decision that has been made since `before`.
+spec fn Review.is_new(self, before: Review, decision: DecisionId) -> Bool {
+  Int(decision) == before.decisions.size
+    and @stands(decision)
+    and @differs_only_by(before, decision)
 }
 
 // Whether the records are those of `before`, apart from what they have of this decision.
@@ -261,7 +222,7 @@ spec fn Review.reads_without(self, before: Review, decision: DecisionId) -> Bool
   }
 }
 
-// Whether these replacements only touch passages whose wording this decision gave them.
+// Whether these replacements only touch passages whose latest choice this decision made.
 spec fn Review.spares_other_choices(
   self,
   replacements: [Replacement],
@@ -277,96 +238,17 @@ spec fn Review.spares_other_choices(
   }
 }
 
-// Whether the replacements leave alone each passage whose text in `before` is still its wording.
-spec fn Review.spares_what_it_shows(self, before: Review, replacements: [Replacement]) -> Bool {
-  every document in before.documents {
-    every slot in document.slots {
-      if @shows(document.text, slot) {
-        every each in replacements { not touches(each, document, slot) }
-      }
-    }
-  }
-}
-
-// Whether a passage is marked as protected exactly if it's in a name, or a larger character.
-spec fn Review.has_right_mark(self, document: Document, slot: Slot) -> Bool {
-  @is_marked_protected(slot.passage)
-    != is_safe_spot(@glossary.names, spot_of(document.text.bytes, slot.span))
-}
-
-spec fn Review.has_read(self, id: DocumentId, first_slot: Int, end_slot: Int) -> Bool {
-  document = @documents.get(Int(id)) else return false
-  every at, slot in document.slots {
-    if first_slot <= at < end_slot { @has_right_mark(document, slot) }
-  }
-}
-
-spec fn Review.keeps_right_marks(self, before: Review) -> Bool {
-  every document in @documents {
-    every slot in document.slots {
-      if before.has_right_mark(document, slot) { @has_right_mark(document, slot) }
-    }
-  }
-}
-
-spec fn Review.has_right_marks(self) -> Bool {
-  every document in @documents {
-    every slot in document.slots { @has_right_mark(document, slot) }
-  }
-}
-
-spec fn Review.has_right_marks_in(self, id: DocumentId) -> Bool {
-  document = @documents.get(Int(id)) else return false
-  every slot in document.slots { @has_right_mark(document, slot) }
-}
-
-// Whether the marks are right, apart from those on the lines where the editor has just typed.
-spec fn Review.has_right_marks_except(self, id: DocumentId, typed: Span) -> Bool {
-  every document in @documents {
-    every slot in document.slots {
-      @has_right_mark(document, slot)
-        or (document.id == id and share_a_line(document.text.bytes, slot.span, typed))
-    }
-  }
-}
-
-// Whether a document's marks are right, apart from those on the line of a reworded slot that's at
-// this position or later.
-spec fn Review.has_right_marks_before(
-  self,
-  id: DocumentId,
-  reworded: Map<PassageId, Text>,
-  first: Int,
-) -> Bool {
-  document = @documents.get(Int(id)) else return false
+// Whether no undo can change a passage that this edit has typed over, or has put in a name.
+spec fn Review.yields_to(self, change: Replacement) -> Bool {
+  document = @documents.get(Int(change.document)) else return false
+  if change.start + change.new_text.size > document.text.size { return false }
+  typed = Span { start: change.start, end: change.start + change.new_text.size }
   every slot in document.slots {
-    @has_right_mark(document, slot) or any at, other in document.slots {
-      at >= first
-        and reworded.has(other.passage)
-        and share_a_line(document.text.bytes, slot.span, other.span)
+    if slot.span.overlaps(typed)
+        or is_in_typed_name(@glossary.names, document.text.bytes, typed, slot.span) {
+      @is_typed(slot.passage)
     }
   }
-}
-
-spec fn Review.has_marks_of(self, before: Review) -> Bool {
-  every id: PassageId { @is_marked_protected(id) == before.is_marked_protected(id) }
-}
-
-// Whether each replacement is clear of every copy of every name in its document, and is of a
-// passage that's made of whole characters.
-spec fn Review.spares_names_and_characters(self, replacements: [Replacement]) -> Bool {
-  every each in replacements {
-    @documents.get(Int(each.document)) is some(document) and @is_safe_to_make(document, each)
-  }
-}
-
-spec fn Review.is_safe_to_make(self, document: Document, replacement: Replacement) -> Bool {
-  text = document.text.bytes
-  every at in replacement.start..replacement.end() { not is_in_name(@glossary.names, text, at) }
-    and any slot in document.slots {
-      replacement.changes(slot, document.text)
-        and is_safe_spot(@glossary.names, spot_of(text, slot.span))
-    }
 }
 
 // Whether a span touches a name that has some, but not only, text that was just typed. A deletion
@@ -385,28 +267,21 @@ spec fn is_in_typed_name(names: [Text], text: [u8], typed: Span, span: Span) -> 
   }
 }
 
-// Whether no undo can change a passage that this edit has typed over, or has put in a name.
-spec fn Review.yields_to(self, change: Replacement) -> Bool {
-  document = @documents.get(Int(change.document)) else return false
-  if change.start + change.new_text.size > document.text.size { return false }
-  typed = Span { start: change.start, end: change.start + change.new_text.size }
-  every slot in document.slots {
-    if slot.span.overlaps(typed)
-        or is_in_typed_name(@glossary.names, document.text.bytes, typed, slot.span) {
-      @is_typed(slot.passage)
-    }
+// ---- Names and characters
+
+// Whether each replacement is clear of every copy of every name in its document, and is of a
+// passage that's made of whole characters.
+spec fn Review.spares_names_and_characters(self, replacements: [Replacement]) -> Bool {
+  every each in replacements {
+    @documents.get(Int(each.document)) is some(document) and @is_safe_to_make(document, each)
   }
 }
 
-// Whether what a host is told of a passage is what the other claims go by.
-spec fn Review.describes(self, passage: Passage, slot: Slot) -> Bool {
-  record = @record(slot.passage) else return false
-  passage.id == slot.passage
-    and passage.document == record.document
-    and passage.start == slot.span.start
-    and passage.end == slot.span.end
-    and passage.term == record.term
-    and passage.wording.bytes == record.wording()
-    and (passage.status is :protected) == @is_marked_protected(slot.passage)
-    and (passage.status is not :by_hand or record.history.has_hand_choice())
+spec fn Review.is_safe_to_make(self, document: Document, replacement: Replacement) -> Bool {
+  text = document.text.bytes
+  every at in replacement.start..replacement.end() { not is_in_name(@glossary.names, text, at) }
+    and any slot in document.slots {
+      replacement.changes(slot, document.text)
+        and is_safe_spot(@glossary.names, spot_of(text, slot.span))
+    }
 }

@@ -4,7 +4,13 @@
 // given, in order, before its next call. It resumes a review by making the same calls again, so
 // every export says `uses nothing`: no result may depend on a clock, a file or a random number.
 
-part manual_edits, rules, proofs/marks, proofs/rewording, proofs/round_trips
+part manual_edits
+part rules
+part proofs/edits
+part proofs/marks
+part proofs/partway
+part proofs/rewording
+part proofs/round_trips
 
 import unicode
 import ./src/context { Context }
@@ -99,17 +105,9 @@ pub type Review {
     Int(document.id) == at and @tracks(document.id, document.slots)
   }
 
-  // A new review is in step, and every call keeps it so.
+  // A new review is sound, so the claims that start from a sound one cover every call.
   claim every pub method {
-    if (old self).is_in_step() { @is_in_step() }
-  }
-
-  claim every pub method {
-    if (old self).lists_choices() { @lists_choices() }
-  }
-
-  claim every pub method {
-    if (old self).has_right_marks() { @has_right_marks() }
+    if (old self).is_sound() { @is_sound() }
   }
 
   claim every pub method { @glossary.names == old @glossary.names }
@@ -122,10 +120,8 @@ pub type Review {
 export fn Review.new(entries: [Entry], protected_names: [Text]) -> Review fails GlossaryError
     uses nothing {
   claim if succeeds {
-    result.is_in_step() and result.lists_choices() and result.has_right_marks()
+    result.is_sound() and result.glossary.names == protected_names
   }
-
-  claim if succeeds { result.glossary.names == protected_names }
 
   glossary = Glossary.new(entries, protected_names)
   terms = glossary.entries.map(TermReview.new)
@@ -135,6 +131,7 @@ export fn Review.new(entries: [Entry], protected_names: [Text]) -> Review fails 
 // Finds the passages of a document. It doesn't change the text.
 export fn Review.add_document(edit self, text: Str) -> DocumentId uses nothing {
   claim Int(result) == old @documents.size and @texts() == (old self).texts() + [text.bytes]
+  claim @keeps_hand_choices(old self, answered: none)
 
   id = DocumentId(@documents.size)
   var slots = List<Slot>()
@@ -204,24 +201,16 @@ export fn Review.questions(edit self, limit: Size) -> List<Question> uses nothin
 export fn Review.answer(edit self, passage: PassageId, wording: Str, scope: Scope) -> Outcome
     fails ReviewError uses nothing {
   claim succeeds == (old self).can_answer(passage, wording)
-  claim if succeeds { @results_from(old self, result.replacements) }
   claim if succeeds {
     @has_hand_choice(passage) and @record(passage)?.wording() == wording.bytes
   }
 
-  claim if succeeds {
-    Int(result.decision) == old @decisions.size
-      and @stands(result.decision)
-      and @differs_only_by(old self, result.decision)
-  }
-
+  claim if succeeds { @is_new(old self, result.decision) }
+  claim if succeeds { @results_from(old self, result.replacements) }
   claim @keeps_hand_choices(old self, answered: passage)
-  claim if succeeds and (old self).is_in_step() {
+  claim if succeeds and (old self).is_sound() {
     (old self).spares_hand_choices(result.replacements, answered: passage)
-  }
-
-  claim if succeeds and (old self).is_in_step() and (old self).has_right_marks() {
-    (old self).spares_names_and_characters(result.replacements)
+      and (old self).spares_names_and_characters(result.replacements)
   }
 
   edit term = @terms[@passage_terms.get(Int(passage)) else fail :unknown_passage]
@@ -229,6 +218,7 @@ export fn Review.answer(edit self, passage: PassageId, wording: Str, scope: Scop
   if tracked.is_protected { fail :protected }
   choice = term.find_choice(wording) else fail :not_a_choice
   chosen = term.answer(passage, choice, scope, DecisionId(@decisions.size))
+  prove @has_hand_choice(passage) and @record(passage)?.wording() == wording.bytes
   spec decided = self
   outcome = @conclude(chosen)
   proof decision_is_listed(old self, decided, self, chosen)
@@ -239,17 +229,12 @@ export fn Review.answer(edit self, passage: PassageId, wording: Str, scope: Scop
 // Extends the answers so far to every passage that they would settle, such as those of a document
 // that has just been added. This is a decision of its own, which can be undone.
 export fn Review.extend_answers(edit self) -> Outcome uses nothing {
+  claim @is_new(old self, result.decision)
   claim @results_from(old self, result.replacements)
-  claim Int(result.decision) == old @decisions.size
-    and @stands(result.decision)
-    and @differs_only_by(old self, result.decision)
   claim @keeps_hand_choices(old self, answered: none)
-  claim if (old self).is_in_step() {
+  claim if (old self).is_sound() {
     (old self).spares_hand_choices(result.replacements, answered: none)
-  }
-
-  claim if (old self).is_in_step() and (old self).has_right_marks() {
-    (old self).spares_names_and_characters(result.replacements)
+      and (old self).spares_names_and_characters(result.replacements)
   }
 
   var chosen = List<PassageId>()
@@ -268,12 +253,9 @@ export fn Review.undo(edit self, decision: DecisionId) -> List<Replacement> fail
     uses nothing {
   claim succeeds == (old self).stands(decision)
   claim if succeeds { @results_from(old self, result) }
-  claim if succeeds and (old self).is_in_step() and (old self).lists_choices() {
-    @reads_without(old self, decision)
-  }
-
-  claim if succeeds and (old self).is_in_step() {
-    (old self).spares_other_choices(result, decision)
+  claim @differs_only_by(old self, decision)
+  claim if succeeds and (old self).is_sound() {
+    @reads_without(old self, decision) and (old self).spares_other_choices(result, decision)
   }
 
   record = @decisions.get(Int(decision)) else fail :unknown_decision

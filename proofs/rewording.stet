@@ -84,9 +84,3 @@ proof fn decision_is_listed(before: Review, decided: Review, after: Review, chos
     if before.record(id) is not none and before.lists_choices_of(id) { after.lists_choices_of(id) }
   }
 }
-
-// What's typed has no decision to be listed by.
-proof fn typing_keeps_lists(before: Review, after: Review) {
-  require after.only_adds_typed(before)
-  claim if before.lists_choices() { after.lists_choices() }
-}

@@ -4,29 +4,25 @@ part of wording
 
 fn answer_and_undo(edit review: Review, passage: PassageId, wording: Str, scope: Scope)
     fails ReviewError {
-  spec is_sound = (old review).is_in_step() and (old review).lists_choices()
-
   claim succeeds == (old review).can_answer(passage, wording)
-  claim if is_sound { review.texts() == (old review).texts() }
+  claim if (old review).is_sound() { review.texts() == (old review).texts() }
 
   outcome = review.answer(passage, wording, scope)
   spec decided = review
   _ = review.undo(outcome.decision)
-  proof if is_sound {
+  proof if (old review).is_sound() {
     undoing_restores_texts(old review, decided, review, outcome.decision)
   }
 }
 
 fn extend_and_undo(edit review: Review) fails ReviewError {
-  spec is_sound = (old review).is_in_step() and (old review).lists_choices()
-
   claim succeeds
-  claim if is_sound { review.texts() == (old review).texts() }
+  claim if (old review).is_sound() { review.texts() == (old review).texts() }
 
   outcome = review.extend_answers()
   spec decided = review
   _ = review.undo(outcome.decision)
-  proof if is_sound {
+  proof if (old review).is_sound() {
     undoing_restores_texts(old review, decided, review, outcome.decision)
   }
 }
@@ -37,7 +33,7 @@ proof fn undoing_restores_texts(
   after: Review,
   decision: DecisionId,
 ) {
-  require before.is_in_step() and before.lists_choices() and Int(decision) == before.decisions.size
+  require before.is_sound() and Int(decision) == before.decisions.size
   require decided.has_gaps_of(before) and decided.differs_only_by(before, decision)
   require after.has_gaps_of(decided) and after.reads_without(decided, decision)
   claim after.texts() == before.texts()

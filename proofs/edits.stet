@@ -1,0 +1,95 @@
+// Lemmas for `Review.report_edit`.
+
+part of wording
+
+// An edit's new text is clear of the slots that remain, and only their marks on its lines can be
+// wrong.
+proof fn splicing_spares_the_rest(
+  before: Review,
+  after: Review,
+  change: Replacement,
+  replaced: Span,
+  typed: Span,
+) {
+  spec at = Int(change.document)
+
+  require 0 <= at < before.documents.size and replaced.end <= before.documents[at].text.size
+  require replaced.start == change.start and replaced.end == change.end()
+  require typed.start == change.start and typed.end == change.start + change.new_text.size
+  require identical(after, Review { ..before, documents: after.documents })
+  require after.texts() == before.texts_after(change)
+  require every other, document in after.documents {
+    if other == at {
+      every slot in document.slots {
+        any was in before.documents[at].slots {
+          is_spared(was, slot, replaced, change.new_text.size)
+        }
+      }
+    } else {
+      identical(document, before.documents[other])
+    }
+  }
+
+  claim every slot in after.documents[at].slots { not slot.span.overlaps(typed) }
+  claim if before.is_sound() {
+    after.is_in_step()
+      and after.lists_choices()
+      and after.has_right_marks_except(change.document, typed)
+  }
+
+  typing_keeps_other_lines(
+    before.documents[at],
+    after.documents[at],
+    replaced,
+    change.new_text,
+    typed,
+  )
+}
+
+proof fn typed_passages_fit_in(before: Review, after: Review) {
+  require after.only_adds_typed(before)
+  claim if before.is_in_step() { after.is_in_step() }
+  claim if before.lists_choices() { after.lists_choices() }
+}
+
+// The passages that a search didn't find again are in no document, so they can be released.
+proof fn lost_passages_have_no_slot(
+  before: Review,
+  after: Review,
+  id: DocumentId,
+  lines: Lines,
+  found: [Slot],
+  undecided: Map<Span, Slot>,
+  lost: [Slot],
+) {
+  spec at = Int(id)
+
+  require 0 <= at < before.documents.size == after.documents.size
+
+  spec was = before.documents[at].slots
+
+  require every slot in lost {
+    undecided.has(slot.span) and lines.span.contains(slot.span) and was.has(slot)
+  }
+
+  require every slot in found {
+    not undecided.has(slot.span)
+      and (was.has(slot) or Int(slot.passage) >= before.passage_terms.size)
+  }
+
+  require every other, document in after.documents {
+    if other == at {
+      every slot in document.slots {
+        found.has(slot) or (was.has(slot) and not lines.span.contains(slot.span))
+      }
+    } else {
+      identical(document, before.documents[other])
+    }
+  }
+
+  claim every document in after.documents {
+    every kept in document.slots {
+      every slot in lost { slot.passage != kept.passage }
+    }
+  }
+}
