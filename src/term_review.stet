@@ -77,6 +77,11 @@ pub spec fn changes_only(
   }
 }
 
+spec fn TermReview.has_suggested_wording(self, passage: Tracked) -> Bool {
+  passage.history.current() is some(choice)
+    and @evidence.suggestion(passage.context) == choice.wording
+}
+
 pub fn TermReview.new(entry: Entry) -> TermReview {
   proved require entry.has_only_phrases()
   claim result.entry == entry and result.passages.is_empty()
@@ -169,6 +174,18 @@ pub fn TermReview.extend(
   claim spares(old @passages, @passages, answered: none)
   claim keeps_places(old @passages, @passages)
   claim changes_only(old @passages, @passages, result, decision)
+
+  // It infers only what the closest answers agree on, and without `from`, all of that.
+  claim identical(@evidence, old @evidence)
+  claim every id, passage in @passages {
+    if result.has(id) { @has_suggested_wording(passage) }
+  }
+
+  claim every _, passage in @passages {
+    if from is none and not passage.is_protected and not passage.history.has_hand_choice() {
+      @evidence.suggestion(passage.context) is none or @has_suggested_wording(passage)
+    }
+  }
 
   var chosen = List<PassageId>()
   for id, edit passage in @passages {
