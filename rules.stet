@@ -277,6 +277,17 @@ spec fn Review.spares_names_and_characters(self, replacements: [Replacement]) ->
   }
 }
 
+// The same, except for a passage that's marked as protected. An undo may take back the
+// replacements that spelled a name, or formed a character.
+spec fn Review.spares_all_but_marked(self, replacements: [Replacement]) -> Bool {
+  every each in replacements {
+    @documents.get(Int(each.document)) is some(document)
+      and (@is_safe_to_make(document, each) or any slot in document.slots {
+        each.changes(slot, document.text) and @is_marked_protected(slot.passage)
+      })
+  }
+}
+
 spec fn Review.is_safe_to_make(self, document: Document, replacement: Replacement) -> Bool {
   text = document.text.bytes
   every at in replacement.start..replacement.end() { not is_in_name(@glossary.names, text, at) }

@@ -221,8 +221,7 @@ export fn Review.answer(edit self, passage: PassageId, wording: Str, scope: Scop
   prove @has_hand_choice(passage) and @record(passage)?.wording() == wording.bytes
   spec decided = self
   outcome = @conclude(chosen)
-  proof decision_is_listed(old self, decided, self, chosen)
-  proof unmarked_passages_are_safe(old self, self, outcome.replacements)
+  proof deciding_keeps_the_rules(old self, decided, self, chosen, outcome.replacements)
   outcome
 }
 
@@ -242,8 +241,7 @@ export fn Review.extend_answers(edit self) -> Outcome uses nothing {
 
   spec decided = self
   outcome = @conclude(chosen)
-  proof decision_is_listed(old self, decided, self, chosen)
-  proof unmarked_passages_are_safe(old self, self, outcome.replacements)
+  proof deciding_keeps_the_rules(old self, decided, self, chosen, outcome.replacements)
   outcome
 }
 
@@ -255,7 +253,9 @@ export fn Review.undo(edit self, decision: DecisionId) -> List<Replacement> fail
   claim if succeeds { @results_from(old self, result) }
   claim @differs_only_by(old self, decision)
   claim if succeeds and (old self).is_sound() {
-    @reads_without(old self, decision) and (old self).spares_other_choices(result, decision)
+    @reads_without(old self, decision)
+      and (old self).spares_other_choices(result, decision)
+      and (old self).spares_all_but_marked(result)
   }
 
   record = @decisions.get(Int(decision)) else fail :unknown_decision
@@ -278,7 +278,9 @@ export fn Review.undo(edit self, decision: DecisionId) -> List<Replacement> fail
 
   @decisions[Int(decision)] = :undone
   proof withdrawal_is_complete(old self, self, decision, passages)
-  @reword(passages)
+  replacements = @reword(passages)
+  proof unmarked_passages_are_safe(old self, self, replacements)
+  replacements
 }
 
 // Records the next decision, whose choices are already in these passages' histories.

@@ -104,16 +104,16 @@ proof fn end_of_line_is_kept(before: Document, after: Document, at: Int) {
   }
 }
 
-// A decision that leaves the marked passages' records alone replaces only what's safe.
+// Replacing an unmarked passage is safe, and one whose record is left alone isn't replaced.
 proof fn unmarked_passages_are_safe(before: Review, after: Review, replacements: [Replacement]) {
   require every each in replacements { after.has_reason_for(before, each) }
-  require every id: PassageId {
+
+  spec keeps_marked = every id: PassageId {
     if before.is_marked_protected(id) { identical(after.record(id), before.record(id)) }
   }
 
-  claim if before.is_in_step() and before.has_right_marks() {
-    before.spares_names_and_characters(replacements)
-  }
+  claim if before.is_sound() { before.spares_all_but_marked(replacements) }
+  claim if before.is_sound() and keeps_marked { before.spares_names_and_characters(replacements) }
 
   prove every document in before.documents {
     every slot in document.slots {

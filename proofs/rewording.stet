@@ -66,11 +66,20 @@ proof fn withdrawal_is_complete(
   }
 }
 
-// A new decision that lists the passages it has changed leaves every choice listed.
-proof fn decision_is_listed(before: Review, decided: Review, after: Review, chosen: [PassageId]) {
+// What `answer` and `extend_answers` share. `decided` has the new choices, and `after` their text.
+proof fn deciding_keeps_the_rules(
+  before: Review,
+  decided: Review,
+  after: Review,
+  chosen: [PassageId],
+  replacements: [Replacement],
+) {
+  require identical(decided, Review { ..before, terms: decided.terms })
+    and decided.has_marks_of(before)
   require decided.differs_only_by(before, DecisionId(before.decisions.size))
   require every id: PassageId {
-    chosen.has(id) or identical(decided.record(id), before.record(id))
+    (chosen.has(id) and not before.is_marked_protected(id))
+      or identical(decided.record(id), before.record(id))
   }
 
   require every id: PassageId { identical(after.record(id), decided.record(id)) }
@@ -78,9 +87,17 @@ proof fn decision_is_listed(before: Review, decided: Review, after: Review, chos
     and before.decisions.is_prefix_of(after.decisions)
   require after.decisions.last() is some(:standing(listed)) and listed == chosen
   require after.has_gaps_of(before)
-  claim if before.lists_choices() { after.lists_choices() }
+  require every each in replacements { after.has_reason_for(decided, each) }
+  claim if before.is_sound() {
+    decided.is_in_step_except(chosen)
+      and decided.has_right_marks()
+      and after.lists_choices()
+      and before.spares_names_and_characters(replacements)
+  }
 
   prove every id: PassageId {
     if before.record(id) is not none and before.lists_choices_of(id) { after.lists_choices_of(id) }
   }
+
+  unmarked_passages_are_safe(before, after, replacements)
 }
