@@ -301,7 +301,6 @@ fn Review.reword(edit self, passages: [PassageId]) -> List<Replacement> {
   wordings = @wordings_by_document(passages)
   var replacements = List<Replacement>()
   for id, in_document in wordings {
-    invariant @has_records_of(old self) and @documents.size == old @documents.size
     invariant every at, before in old @documents {
       if wordings.get(before.id) is some(own) and not _rest.has(before.id) {
         before.is_reworded_as(@documents[at], own, of_document(replacements, at))

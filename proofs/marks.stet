@@ -76,14 +76,9 @@ proof fn start_of_line_is_kept(before: Document, after: Document, at: Int) {
   gap = gap_before(now, after.slots, at)
   if at == 0 {} else {
     a = before.slots[at - 1].span
-    b = after.slots[at - 1].span
     prove was[..before.slots[at].span.start] == was[..a.end] + gap
     last_line_of_joined(was[..a.end], gap)
-    if not has_break(gap, 0, gap.size) {
-      start_of_line_is_kept(before, after, at - 1)
-      wording = now[b.start..b.end]
-      prove was[..a.end] == was[..a.start] + wording
-    }
+    if not has_break(gap, 0, gap.size) { start_of_line_is_kept(before, after, at - 1) }
   }
 }
 

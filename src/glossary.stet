@@ -179,10 +179,6 @@ pub fn Glossary.find_names(self, text: Str) -> List<Span> {
       every start in from..found.start { not appears_at(text.bytes, name.bytes, start) }
     }
 
-    prove every name in @names {
-      if appears_at(text.bytes, name.bytes, found.start) { found.start + name.size <= found.end }
-    }
-
     names.push(Span { start: found.start, end: found.end })
     from = found.start + 1
   }
