@@ -244,7 +244,7 @@ spec fn Review.yields_to(self, change: Replacement) -> Bool {
   if change.start + change.new_text.size > document.text.size { return false }
   typed = Span { start: change.start, end: change.start + change.new_text.size }
   every slot in document.slots {
-    if slot.span.overlaps(typed)
+    if (slot.span.start < typed.end and typed.start < slot.span.end)
         or is_in_typed_name(@glossary.names, document.text.bytes, typed, slot.span) {
       @is_typed(slot.passage)
     }

@@ -14,16 +14,11 @@ part proofs/round_trips
 
 import unicode
 import ./src/context { Context }
-import ./src/document { Document, Lines, Replacement, Slot, are_in_order, gap_before, is_spared }
-import ./src/glossary {
-  Entry, Glossary, GlossaryError, is_in_name, is_phrase, is_safe_spot, line_has_every_name,
-}
+import ./src/document { Document, Lines, Replacement, Slot, are_in_order }
+import ./src/glossary { Entry, Glossary, GlossaryError, is_in_name, is_phrase, is_safe_spot }
 import ./src/history { Choice, History, Scope }
 import ./src/ids { DecisionId, DocumentId, PassageId }
-import ./src/lines {
-  first_line, first_line_of_joined, has_break, last_line, last_line_of_joined, share_a_line,
-  spot_of, spot_on_line,
-}
+import ./src/lines { spot_of, spot_on_line }
 import ./src/ranking { Candidate, Ranking, Reason }
 import ./src/span { Span }
 import ./src/term_review { Status, TermReview, Tracked }
@@ -99,6 +94,7 @@ pub type Review {
   passage_terms: List<Size> = [],
   decisions: List<Decision> = [],
 }
+  // rules.stet defines the terms that these claims, and the exports', are stated in.
   claim @terms.size == @glossary.entries.size
     and every at, term in @terms { term.entry == @glossary.entries[at] }
   claim every at, document in @documents {
@@ -343,6 +339,7 @@ fn Review.reword_document(
   replacements
 }
 
+// Returns the wording that each of these passages should have.
 fn Review.wordings_by_document(
   self,
   passages: [PassageId],

@@ -3,6 +3,9 @@
 
 part of wording
 
+import /src/document { gap_before, is_spared }
+import /src/lines { first_line, has_break, last_line, last_line_of_joined, share_a_line }
+
 proof fn typing_keeps_other_lines(
   before: Document,
   after: Document,
@@ -74,7 +77,7 @@ proof fn start_of_line_is_kept(before: Document, after: Document, at: Int) {
   decreases at
 
   gap = gap_before(now, after.slots, at)
-  if at == 0 {} else {
+  if at > 0 {
     a = before.slots[at - 1].span
     prove was[..before.slots[at].span.start] == was[..a.end] + gap
     last_line_of_joined(was[..a.end], gap)
@@ -92,11 +95,31 @@ proof fn end_of_line_is_kept(before: Document, after: Document, at: Int) {
   decreases after.slots.size - at
 
   gap = gap_before(now, after.slots, at + 1)
-  if at + 1 == after.slots.size {} else {
+  if at + 1 < after.slots.size {
     a = before.slots[at + 1].span
     prove was[before.slots[at].span.end..] == gap + was[a.start..]
     if not has_break(gap, 0, gap.size) { end_of_line_is_kept(before, after, at + 1) }
   }
+}
+
+// No name has a line break, so a span that's clear of those on its line is clear of them all.
+proof fn line_has_every_name(glossary: Glossary, text: [u8], span: Span) {
+  require span.is_on_one_line(text) and is_safe_spot(glossary.names, spot_of(text, span))
+  claim every at in span.start..span.end { not is_in_name(glossary.names, text, at) }
+
+  spot = spot_of(text, span)
+  first = span.start - spot.before.size
+  last = span.end + spot.after.size
+  line = spot.before + spot.inside + spot.after
+  prove every name in glossary.names {
+    every start in 0..span.end {
+      if appears_at(text, name.bytes, start) and span.start < start + name.size {
+        first <= start and start + name.size <= last and appears_at(line, name.bytes, start - first)
+      }
+    }
+  }
+
+  prove every at in span.start..span.end { not is_in_name(glossary.names, line, at - first) }
 }
 
 // Replacing an unmarked passage is safe, and one whose record is left alone isn't replaced.

@@ -2,7 +2,7 @@
 
 import unicode
 import extra/multi_search { Searcher }
-import ./lines { Spot, spot_of }
+import ./lines { Spot }
 import ./span { Span }
 
 // A mainland term, and the Taiwanese wordings that it may need. The editor can always keep the
@@ -74,26 +74,6 @@ pub spec fn is_safe_spot(names: [Text], spot: Spot) -> Bool {
 
   start = spot.before.size
   is_safe(names, spot.before + spot.inside + spot.after, start, start + spot.inside.size)
-}
-
-// No name has a line break, so a span that's clear of those on its line is clear of them all.
-pub proof fn line_has_every_name(glossary: Glossary, text: [u8], span: Span) {
-  require span.is_on_one_line(text) and is_safe_spot(glossary.names, spot_of(text, span))
-  claim every at in span.start..span.end { not is_in_name(glossary.names, text, at) }
-
-  spot = spot_of(text, span)
-  first = span.start - spot.before.size
-  last = span.end + spot.after.size
-  line = spot.before + spot.inside + spot.after
-  prove every name in glossary.names {
-    every start in 0..span.end {
-      if appears_at(text, name.bytes, start) and span.start < start + name.size {
-        first <= start and start + name.size <= last and appears_at(line, name.bytes, start - first)
-      }
-    }
-  }
-
-  prove every at in span.start..span.end { not is_in_name(glossary.names, line, at - first) }
 }
 
 // A place where a term was found. `term` is its position in the glossary.

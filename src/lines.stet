@@ -28,10 +28,6 @@ pub spec fn share_a_line(text: [u8], a: Span, b: Span) -> Bool {
   not has_break(text, a.end, b.start) and not has_break(text, b.end, a.start)
 }
 
-pub proof fn first_line_of_joined(a: [u8], b: [u8]) {
-  claim first_line(a + b) == if has_break(a, 0, a.size) { first_line(a) } else { a + first_line(b) }
-}
-
 pub proof fn last_line_of_joined(a: [u8], b: [u8]) {
   claim last_line(a + b) == if has_break(b, 0, b.size) { last_line(b) } else { last_line(a) + b }
 }
