@@ -13,10 +13,12 @@
 5. If I apply the replacements that I'm given, my documents and the library's copies stay the same.
 6. A guess that my answers no longer support is put to me again.
 7. I'm asked first about what would settle the most, and the questions end only when every passage is settled.
+8. A call that fails changes nothing, and the same calls give the same ids and results.
 
 ## Other rules
 - Of two terms that overlap, the one that starts first is the passage, or else the longer.
 - A term, wording or name has to be one or more whole characters on one line. So a name that's wrapped over two lines isn't protected.
+- A replacement may spell a protected name, or join the character beside it. The passages there are then marked as protected.
 - The term itself is always a choice.
 - A neighbor is the nearest letter or digit on that side, past any ASCII spaces. All digits count as one. Punctuation and line ends aren't neighbors, though passages with none on either side form a group.
 - A neighbor that's in another passage is read as that passage's term, so replacements never regroup anything.

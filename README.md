@@ -55,9 +55,25 @@ With 20 MB of manuals and 2,000 terms, the first twenty answers, which are the l
 NOTES.md has the finer rules.
 
 ## What's proved
-- In a passage's record of choices, an inferred one never lies over one that was picked or typed by hand, whatever is undone. Extending an answer leaves such passages, and those marked as protected, exactly as they were.
-- Taking a decision out of a passage's record removes its choice and nothing else. Straight after a new decision, that restores the record exactly.
-- The replacements that are worked out for a document don't overlap, start and end between code points, and match the old text. Applied in order, they give exactly the library's new text. This relies on the passages being in order and between code points, which is checked on every call.
+These hold of the exported calls, in any order and with any glossary, for each call that doesn't panic. The claims are in wording.stet and manual_edits.stet, in terms that rules.stet defines.
+
+- **Hand choices.** No replacement from `answer` or `extend_answers` touches a passage that the editor picked or typed, other than the one being answered, which gets the wording that was given. A passage that overlaps what the editor has just typed counts as typed.
+- **Undo.** Afterward, each passage reads as its remaining choices say, or as its term if it has none. Only passages whose latest choice came from that decision are touched. Undoing a decision straight after it's made gives back every document, byte for byte.
+- **Protected names and characters.** No replacement from `answer` or `extend_answers` touches any copy of a name, or splits a character, such as an ideograph with its variation selector. A passage is marked as protected exactly when it touches a name or is part of a larger character. An undo can touch a name or split a character only at such a passage. Once typing has put a passage in a name, no earlier decision's undo changes it.
+- **The host's text.** A call's replacements don't overlap, and match the old text. Applied in order, they give exactly the library's copy of each document, and they leave all text outside passages as it was. That copy also follows `add_document` and `report_edit` exactly.
+- **Failures.** A call that fails changes nothing. `answer` accepts each choice of an unprotected passage that's under review, `undo` each decision that stands, and `report_edit` each edit whose old text is there.
+
+Where the proofs stop:
+- They speak of the passages that are under review. That every term is found, and that an edit takes no more passages out of the review than it should, is only tested. So is the rule that a larger character which the editor types wins over undo.
+- Names and characters are judged in the text as it was before the call. A character is what `unicode.grapheme_start` says it is, on the passage's line.
+- They assume the claims of Stet's libraries. The search for terms has none, so that each of its matches is the term is checked on every call.
+
+The compiler also checks that no call uses a clock, a file or a random number.
 
 ## What's only tested
-Finding terms, protected names and whole characters (such as an ideograph with its variation selector); following manual edits; that undo visits the right passages, that the text follows their records, and that every document's replacements reach the caller; and the grouping, reopening, spot checks and order of questions. Besides examples, random sessions are compared with a plain model after each step, and the Rust caller's tests run 20 MB through the built library.
+Besides the above: neighbors and grouping, which passages an answer reaches, reopening, spot checks, suggestions, the order of questions, that they end, and that a log of calls resumes a review with the same ids.
+
+- tests/sessions.tests compares random sessions with a plain model after each step, down to the whole list of questions, and checks who wins when an undo meets a name.
+- tests/odd_characters.tests uses random glossaries of code points that join with their neighbors, and says exactly what each undo has to restore.
+- tests/resuming.tests mixes good and bad calls, and replays the good ones.
+- The Rust caller's tests run 20 MB through the built library.
