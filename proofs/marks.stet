@@ -79,6 +79,8 @@ proof fn start_of_line_is_kept(before: Document, after: Document, at: Int) {
   gap = gap_before(now, after.slots, at)
   if at > 0 {
     a = before.slots[at - 1].span
+
+    // The line either starts in this gap, or goes back into the previous slot.
     prove was[..before.slots[at].span.start] == was[..a.end] + gap
     last_line_of_joined(was[..a.end], gap)
     if not has_break(gap, 0, gap.size) { start_of_line_is_kept(before, after, at - 1) }
@@ -97,6 +99,8 @@ proof fn end_of_line_is_kept(before: Document, after: Document, at: Int) {
   gap = gap_before(now, after.slots, at + 1)
   if at + 1 < after.slots.size {
     a = before.slots[at + 1].span
+
+    // The line either ends in this gap, or goes on into the next slot.
     prove was[before.slots[at].span.end..] == gap + was[a.start..]
     if not has_break(gap, 0, gap.size) { end_of_line_is_kept(before, after, at + 1) }
   }
