@@ -97,3 +97,14 @@ test "typing the term back is a choice to keep it" {
   expect desk.texts == ["質量，质量"]
   expect desk.agenda().is_empty()
 }
+
+test "a term that was kept gives way when typing lengthens it" {
+  var desk = Desk.new(["打开文件，打开文件。"])
+  if each(false, true) { desk.answer(0, "檔案") }
+  desk.answer(0, "文件")
+  desk.type_after("，打开文件", "", "夹")
+  expect desk.agenda() == [(2, :open, 1)]
+
+  desk.answer(0, "檔案")
+  expect desk.texts == ["打开檔案，打开文件夹。"]
+}
