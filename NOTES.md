@@ -27,7 +27,7 @@
 - A spot check is on the group's inferred passage that was found last. A passage that's the last of two groups is checked once, for the larger.
 - Undo leaves a passage that a later decision has set or confirmed by hand. Undoing that one too goes back to the latest choice that still stands, or else to the term.
 - Undo infers nothing. The passages that it restores to the term are asked about again, even if another answer would cover them.
-- An edit that overlaps any of a passage takes all of it out of the review, along with its answer. Typing just before or after it doesn't.
+- An edit that overlaps any of a passage takes all of it out of the review, along with its answer. Typing just before or after it doesn't, unless that makes it part of a name, a larger character or another term.
 - But if one edit inside a passage leaves it as one of its choices, that's an answer. It can reopen a group, isn't extended until `extend_answers`, and no undo takes it back.
 - An edit that changes a passage's neighbor moves the passage, and any answer on it, to its new groups.
-- A term that an edit joins, lengthens or uncovers counts as typed. One that only a replacement spells isn't looked for.
+- A term that an edit joins, lengthens or uncovers counts as typed. It takes the place of a passage that reads as its term, even a kept one, and no undo changes it. It isn't looked for if it reaches into a passage that has another wording, or if only a replacement spells it.

@@ -98,8 +98,8 @@ fn Review.release(edit self, slots: [Slot]) {
   }
 }
 
-// Typing beside a passage can make it part of a protected name, or of a larger character. One that
-// only replacements have done that to stays under review, so that they can be undone.
+// Typing beside a passage can make it part of a protected name, a larger character or another term.
+// One that only replacements have done that to stays under review, so that they can be undone.
 fn Review.release_absorbed(edit self, id: DocumentId, typed: Span, old_lines: Str) {
   claim @only_adds_typed(old self)
   claim if (old self).has_right_marks_except(id, typed) { @has_right_marks_except(id, typed) }
@@ -107,7 +107,7 @@ fn Review.release_absorbed(edit self, id: DocumentId, typed: Span, old_lines: St
     not is_in_typed_name(@glossary.names, document.text.bytes, typed, slot.span)
   }
 
-  edit document = @documents[Int(id)]
+  document = @documents[Int(id)]
   lines = document.lines_around(typed)
   typing = Typing {
     before: old_lines,
@@ -120,8 +120,15 @@ fn Review.release_absorbed(edit self, id: DocumentId, typed: Span, old_lines: St
 
   proof typed_names_are_on_the_lines(@glossary, document.text.bytes, lines.span, typed)
 
-  var kept = List<Slot>(), absorbed = List<Slot>()
   on_lines = document.slots_on(lines)
+  reworded = on_lines
+    .filter(slot => document.text_at(slot.span) != @terms[@term_of(slot.passage)].entry.term)
+    .map(slot => slot.span.moved(-lines.span.start))
+
+  // A passage that has another wording never gives way to a term, since undo has to restore it.
+  new_terms = typing.new_terms(@glossary, clear_of: reworded)
+
+  var kept = List<Slot>(), absorbed = List<Slot>()
   for at, slot in on_lines {
     invariant every each in kept {
       on_lines[..at].has(each)
@@ -132,12 +139,13 @@ fn Review.release_absorbed(edit self, id: DocumentId, typed: Span, old_lines: St
 
     span = slot.span.moved(-lines.span.start)
     is_absorbed = new_names.any(name => name.overlaps(span))
+      or new_terms.any(term => term.overlaps(span) and term != span)
       or typing.joins_at(span.start)
       or typing.joins_at(span.end)
     if is_absorbed { absorbed.push(slot) } else { kept.push(slot) }
   }
 
-  document.set_slots_on(lines, kept)
+  @documents[Int(id)].set_slots_on(lines, kept)
   @release(absorbed)
 }
 
@@ -155,8 +163,24 @@ fn Typing.joins_at(self, at: Size) -> Bool {
   start < @typed.end or unicode.grapheme_start(@before, old_at) == old_at
 }
 
+// Returns the terms that the edit has joined, lengthened or uncovered, as when 夹 is typed after
+// 文件. It looks only as far as the nearest of these spans on each side.
+fn Typing.new_terms(self, glossary: Glossary, clear_of: [Span]) -> List<Span> {
+  if clear_of.any(span => span.overlaps(@typed)) { return [] }
+  start = clear_of.last_where(span => span.end <= @typed.start)?.end else 0
+  end = clear_of.first_where(span => @typed.end <= span.start)?.start else @after.size
+  growth = @after.size - @before.size
+  old_terms =
+    Set.of(glossary.find_terms(@before[start..end - growth]).map(found => found.span.moved(start)))
+
+  glossary.find_terms(@after[start..end]).map(found => found.span.moved(start)).filter(term => {
+    if term.overlaps(@typed) { return not @typed.contains(term) }
+    not old_terms.has(if term.end <= @typed.start { term } else { term.moved(-growth) })
+  })
+}
+
 // Searches the edited lines for terms. A passage that has a choice stays where it is. One that has
-// none can give way to a new term, as 文件 does when 夹 is typed after it.
+// none is kept only if it's found again.
 fn Review.search_again(edit self, id: DocumentId, typed: Span) {
   claim @only_adds_typed(old self)
   claim if (old self).has_right_marks_except(id, typed) { @has_right_marks() }

@@ -1,5 +1,7 @@
 import /src/document { Replacement }
+import /src/glossary { Entry }
 import /src/ids { DocumentId }
+import /wording { Review }
 import ./desk { Desk }
 
 test "undo leaves what the editor has rewritten, and restores the rest" {
@@ -107,4 +109,29 @@ test "a term that was kept gives way when typing lengthens it" {
 
   desk.answer(0, "檔案")
   expect desk.texts == ["打开檔案，打开文件夹。"]
+}
+
+test "a passage with another wording doesn't give way to a term, so it can still be undone" {
+  entries: List<Entry> = [
+    Entry { term: "文档", wordings: ["文件"] },
+    Entry { term: "文件夹", wordings: ["資料夾"] },
+  ]
+
+  var desk = Desk { review: Review.new(entries, []), texts: [] }
+  desk.add("文档")
+  decision = desk.answer(0, "文件")
+  desk.type_after("文件", "", "夹")
+  desk.undo(decision)
+  expect desk.texts == ["文档夹"]
+}
+
+test "a term that a replacement spelled doesn't cost a kept passage its undo" {
+  var desk = Desk.new(["文件。"])
+  desk.answer(0, "檔案")
+  desk.type_after("檔案", "", "夹")
+  decision = desk.answer(0, "文件")
+  desk.type_after("", "", "打开")
+  desk.type_after("夹", "。", "！")
+  desk.undo(decision)
+  expect desk.texts == ["打开檔案夹！"]
 }

@@ -115,6 +115,14 @@ fn Session.names_in(self, document: DocumentId) -> List<Place> {
   places_of(@desk.texts[Int(document)], names).map(((start, end)) => Place { document, start, end })
 }
 
+// Returns each copy of a term that could be replaced, even if it overlaps another.
+fn Session.terms_in(self, document: DocumentId) -> List<Place> {
+  text = @desk.texts[Int(document)]
+  places_of(text, entries.map(entry => entry.term))
+    .filter(((start, end)) => not is_absorbed(text, start, end))
+    .map(((start, end)) => Place { document, start, end })
+}
+
 fn Session.answer(edit self, passage: Passage, is_exception: Bool) {
   id = Int(passage.id)
   wording = @some_choice(passage)
@@ -198,7 +206,9 @@ fn Session.edit_anywhere(edit self, document: DocumentId) {
 
 fn Session.edit_by_hand(edit self, change: Replacement) {
   before = @desk.review.passages(change.document)
+  old_terms = @terms_in(change.document).filter_map(term => term.after(change))
   @desk.edit_by_hand(change)
+  new_terms = @terms_in(change.document).filter(term => not old_terms.has(term))
   after = @desk.review.passages(change.document)
   text = copy @desk.texts[Int(change.document)]
   end = change.start + change.old_text.size
@@ -222,7 +232,9 @@ fn Session.edit_by_hand(edit self, change: Replacement) {
       }
 
       @model.marks[id] = [Mark { decision: none, wording: typed, source: :answer }]
-      expect now is not none or is_absorbed(text, passage.start, passage.end + growth)
+      stop = passage.end + growth
+      is_lengthened = typed == passage.term and is_in_longer(new_terms, passage.start, stop)
+      expect (now is none) == (is_lengthened or is_absorbed(text, passage.start, stop))
     } else {
       start = if passage.start >= end { passage.start + growth } else { passage.start }
       stop = start + passage.wording.size
@@ -234,12 +246,18 @@ fn Session.edit_by_hand(edit self, change: Replacement) {
         // A name that only replacements spelled mustn't cost the passage its undo.
         place = Place { document: change.document, start, end: stop }
         is_in_typed_name = typed_names.any(name => name.overlaps(place))
-        expect (now is none) == (is_in_typed_name or splits_character(text, start, stop))
+        is_lengthened = passage.wording == passage.term and is_in_longer(new_terms, start, stop)
+        expect (now is none)
+          == (is_in_typed_name or is_lengthened or splits_character(text, start, stop))
       }
     }
   }
 
   @compare()
+}
+
+fn is_in_longer(terms: [Place], start: Int, end: Int) -> Bool {
+  terms.any(term => term.start <= start and end <= term.end and term.end - term.start > end - start)
 }
 
 fn is_absorbed(text: Str, start: Int, end: Int) -> Bool {
@@ -254,9 +272,8 @@ fn Session.compare(edit self) {
     for passage in passages { expect text[passage.start..passage.end] == passage.wording }
 
     // No term is missed.
-    for (start, end) in places_of(text, entries.map(entry => entry.term)) {
-      expect is_absorbed(text, start, end)
-        or passages.any(each => each.start < end and start < each.end)
+    for term in @terms_in(DocumentId(at)) {
+      expect passages.any(each => each.start < term.end and term.start < each.end)
     }
   }
 
