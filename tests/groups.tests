@@ -1,3 +1,5 @@
+import /src/glossary { Entry }
+import /wording { Review }
 import ./desk { Desk }
 
 test "an answer extends to passages that share a neighbor, in every document" {
@@ -86,4 +88,19 @@ test "all digits are the same neighbor, even past a space" {
   var desk = Desk.new(["质量 3 公斤，质量５０克，质量 B 级"])
   desk.answer(0, "質量")
   expect desk.statuses() == [:by_hand, :inferred, :open]
+}
+
+test "a wording with spaces around it doesn't regroup the passages beside it" {
+  entries: List<Entry> = [
+    Entry { term: "质量", wordings: ["品質", "質量"] },
+    Entry { term: "处理器", wordings: [" CPU "] },
+  ]
+
+  var desk = Desk { review: Review.new(entries, []), texts: [] }
+  desk.add(each("器质量，处理器质量好", "质量处，好质量处理器"))
+  desk.answer(0, "品質")
+  processor =
+    desk.passages().first_where(passage => passage.term == "处理器") else panic("it's there")
+  desk.answer(Int(processor.id), " CPU ")
+  expect desk.agenda().is_empty()
 }
