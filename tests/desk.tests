@@ -14,6 +14,8 @@ pub const entries: List<Entry> = [
   Entry { term: "文件夹", wordings: ["資料夾"] },
   Entry { term: "软件", wordings: ["軟體"] },
   Entry { term: "内存", wordings: ["記憶體"] },
+  // These wordings have each kind of character at their edges, and none of them is a neighbor.
+  Entry { term: "处理器", wordings: [" CPU ", " ", "7，", "，7"] },
 ]
 
 pub const names: List<Text> = ["金山软件", "微软", "趨勢軟體", "體质"]

@@ -19,6 +19,9 @@ const pieces: List<Text> = [
   "软件",
   "文件",
   "内存",
+  "处理器",
+  "处理器质量",
+  "质量处理器",
   "品",
   "品",
   "的",
