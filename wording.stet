@@ -437,17 +437,20 @@ fn Review.read_line(edit self, id: DocumentId, slot_at: Size) -> Lines {
 fn Review.context(self, document: Document, at: Size) -> Context {
   span = document.slots[at].span
   var left = document.text[..span.start], right = document.text[span.end..]
-  if document.slots.get(at - 1) is some(previous)
-      and left.trim_end_chars(" ").size == previous.span.end {
+  if document.slots.get(at - 1) is some(previous) and are_neighbors(document, previous.span, span) {
     left = @terms[@term_of(previous.passage)].entry.term
   }
 
-  if document.slots.get(at + 1) is some(next)
-      and right.trim_start_chars(" ").size == document.text.size - next.span.start {
+  if document.slots.get(at + 1) is some(next) and are_neighbors(document, span, next.span) {
     right = @terms[@term_of(next.passage)].entry.term
   }
 
   Context.between(left, right)
+}
+
+// Whether there's nothing but spaces between two passages.
+fn are_neighbors(document: Document, first: Span, second: Span) -> Bool {
+  document.text.bytes[first.end..second.start].all(byte => byte == ' ')
 }
 
 fn Review.document(self, id: DocumentId) -> read Document fails ReviewError {
