@@ -1,0 +1,52 @@
+//! An edit should take about as long in a large review as in a small one. If its time grew with the
+//! number of passages or answers, a run of edits would be quadratic.
+use editor::{Editor, Result};
+use std::time::{Duration, Instant};
+use stet_wording::{DocumentId, Scope};
+
+const GLOSSARY: &str = "质量 = 品質 / 質量";
+const LINE: &str = "的质量好\n";
+const LINES_PER_DOCUMENT: usize = 100;
+
+/// Changes `old_text` to `new_text` on every line, as an editor's Replace All does. Returns the
+/// median time of an edit, which a busy machine hardly affects.
+fn replace_all(editor: &mut Editor, old_text: &str, new_text: &str) -> Result<Duration> {
+    let mut times = Vec::new();
+    for at in 0..editor.documents.len() {
+        let starts: Vec<usize> = editor.documents[at].rmatch_indices(old_text).map(|m| m.0).collect();
+        assert_eq!(starts.len(), LINES_PER_DOCUMENT);
+        for start in starts {
+            let began = Instant::now();
+            editor.type_over(DocumentId(at as i64), start..start + old_text.len(), new_text)?;
+            times.push(began.elapsed());
+        }
+    }
+    times.sort();
+    Ok(times[times.len() / 2])
+}
+
+/// Makes each change in turn in a review of that many documents, and returns their times.
+fn times_in(documents: usize, changes: &[(&str, &str)]) -> Result<Vec<Duration>> {
+    let mut editor = Editor::new(GLOSSARY)?;
+    for _ in 0..documents {
+        editor.open(LINE.repeat(LINES_PER_DOCUMENT))?;
+    }
+    let question = editor.review.questions(1)?.remove(0);
+    editor.answer(question.passage.id, "品質", Scope::SimilarPassages)?;
+    changes.iter().map(|(old_text, new_text)| replace_all(&mut editor, old_text, new_text)).collect()
+}
+
+fn assert_size_does_not_matter(changes: &[(&str, &str)]) -> Result<()> {
+    let (small, large) = (times_in(1, changes)?, times_in(200, changes)?);
+    let slower: Vec<_> = (0..changes.len())
+        .filter(|&at| large[at] > small[at] * 10)
+        .map(|at| (changes[at], small[at], large[at]))
+        .collect();
+    assert!(slower.is_empty(), "these take far longer in a large review: {slower:?}");
+    Ok(())
+}
+
+#[test]
+fn correcting_every_passage_is_not_quadratic() -> Result<()> {
+    assert_size_does_not_matter(&[("品質", "質量")])
+}
