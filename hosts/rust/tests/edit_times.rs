@@ -4,7 +4,7 @@ use editor::{Editor, Result};
 use std::time::{Duration, Instant};
 use stet_wording::{DocumentId, Scope};
 
-const GLOSSARY: &str = "质量 = 品質 / 質量";
+const GLOSSARY: &str = "质量 = 品質 / 質量\n质量块 = 質量塊\n! 質量局";
 const LINE: &str = "的质量好\n";
 const LINES_PER_DOCUMENT: usize = 100;
 
@@ -49,4 +49,20 @@ fn assert_size_does_not_matter(changes: &[(&str, &str)]) -> Result<()> {
 #[test]
 fn correcting_every_passage_is_not_quadratic() -> Result<()> {
     assert_size_does_not_matter(&[("品質", "質量")])
+}
+
+#[test]
+fn no_kind_of_edit_is_slower_in_a_large_review() -> Result<()> {
+    assert_size_does_not_matter(&[
+        ("好", "大"),       // Regroups a guess.
+        ("品質", "質量"),   // Answers it.
+        ("的", "其"),       // Regroups the answer.
+        ("質量", "质量"),   // Changes the answer.
+        ("大", "块"),       // Lengthens its term.
+        ("块", "小"),       // Rewrites an open passage, and leaves a new one.
+        ("质量", "質量"),   // Answers that.
+        ("小", "局"),       // Puts it in a name.
+        ("局", "质量"),     // Types a term.
+        ("质量\n", ""),     // Deletes it, and joins two lines.
+    ])
 }
