@@ -14,7 +14,13 @@ pub type Opinion = agreed(Size) | disputed
 // What the closest answers to a passage say. Those that are further off don't count.
 pub data Verdict { closeness: Closeness, opinion: Opinion }
 
-data Tally { answers: Size, opinion: Opinion }
+// How many of a group's answers gave each wording. A wording that none gave is left out, and a
+// group with no answers has no tally.
+type Tally = Map<Size, Size>
+
+fn opinion_of(tally: Tally) -> Opinion {
+  if tally.size == 1 { :agreed(tally.key_at(0)) } else { :disputed }
+}
 
 pub type Evidence { has_one_meaning: Bool, tallies: Map<Group, Tally> = Map() }
 
@@ -39,21 +45,34 @@ pub fn Evidence.groups(self, context: Context, closeness: Closeness) -> List<Gro
 pub fn Evidence.add_answer(edit self, context: Context, wording: Size) {
   for closeness in Closeness.all {
     for group in @groups(context, closeness) {
-      edit tally = @tallies.get_or_insert(group, Tally { answers: 0, opinion: :agreed(wording) })
-      tally.answers += 1
-      tally.opinion = combined(tally.opinion, :agreed(wording))
+      @tallies.get_or_insert(group, Map()).get_or_insert(wording, 0) += 1
     }
   }
 }
 
-pub fn Evidence.answers_in(self, group: Group) -> Size { @tallies.get(group)?.answers else 0 }
+// Takes back an answer that was added.
+pub fn Evidence.remove_answer(edit self, context: Context, wording: Size) {
+  for closeness in Closeness.all {
+    for group in @groups(context, closeness) {
+      edit tally = @tallies[group]
+      tally[wording] -= 1
+      if tally[wording] == 0 { tally.swap_remove(wording) }
+      if tally.is_empty() { @tallies.swap_remove(group) }
+    }
+  }
+}
+
+pub fn Evidence.answers_in(self, group: Group) -> Size {
+  tally = @tallies.get(group) else return 0
+  tally.values().sum()
+}
 
 // Returns none if no answer bears on this context.
 pub fn Evidence.verdict(self, context: Context) -> Verdict? {
   for closeness in Closeness.all {
     var found: Opinion? = none
     for group in @groups(context, closeness) {
-      if @tallies.get(group) is some(tally) { found = combined(found, tally.opinion) }
+      if @tallies.get(group) is some(tally) { found = combined(found, opinion_of(tally)) }
     }
 
     if found is some(opinion) { return Verdict { closeness, opinion } }

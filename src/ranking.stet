@@ -61,7 +61,8 @@ fn waiting_by_context(term: TermReview) -> Map<Context, Waiting> {
     is_typed = not passage.history.accepts_inference()
     this = Waiting { inferable: 0, asked: id, reason, is_asked_typed: is_typed }
     edit here = waiting.get_or_insert(passage.context, this)
-    if is_typed and not here.is_asked_typed { here = Waiting { ..this, inferable: here.inferable } }
+    is_preferred = if is_typed == here.is_asked_typed { id < here.asked } else { is_typed }
+    if is_preferred { here = Waiting { ..this, inferable: here.inferable } }
     if not is_typed { here.inferable += 1 }
   }
 
@@ -103,7 +104,7 @@ fn spot_checks(term: TermReview) -> List<Candidate> {
     if term.status(passage) is not :inferred { continue }
     for group in term.evidence.deciding_groups(passage.context) {
       edit here = resting.get_or_insert(group, Resting { count: 0, last: id })
-      here = Resting { count: here.count + 1, last: id }
+      here = Resting { count: here.count + 1, last: max(here.last, id) }
     }
   }
 

@@ -25,12 +25,29 @@ pub data Tracked {
   is_protected: Bool = false,
 }
 
+// Only a passage's latest answer counts, so the editor's change of mind isn't a contradiction.
+fn Tracked.answer(self) -> Size? {
+  choice = try @history.current()
+  if choice.basis is :by_hand(:similar_passages) { choice.wording } else { none }
+}
+
+fn Tracked.add_to(self, edit evidence: Evidence) {
+  if @answer() is some(wording) { evidence.add_answer(@context, wording) }
+}
+
+fn Tracked.remove_from(self, edit evidence: Evidence) {
+  if @answer() is some(wording) { evidence.remove_answer(@context, wording) }
+}
+
 // A status isn't stored, but follows from a passage's history and the evidence. So undoing the
 // answer that reopened a group settles it again.
 pub type TermReview {
   pub readonly entry: Entry,
   pub readonly choices: List<Text>,
+  // These are in no particular order. A lower id was found earlier.
   pub readonly passages: Map<PassageId, Tracked> = Map(),
+  // A passage is taken out of this before its answer or its context changes, and put back after.
+  // Counting every answer again would make a run of edits quadratic.
   pub readonly evidence: Evidence,
   // Goes up with each change, so that what was worked out from an earlier state can be told apart.
   pub readonly revision: Int = 0,
@@ -111,6 +128,7 @@ pub fn TermReview.status(self, passage: Tracked) -> Status {
 }
 
 pub fn TermReview.add(edit self, id: PassageId, take passage: Tracked) {
+  passage.add_to(edit @evidence)
   @passages[id] = passage
   @revision += 1
 }
@@ -121,24 +139,29 @@ pub fn TermReview.remove(edit self, ids: Set<PassageId>) {
     identical(@passages.get(id), if ids.has(id) { none } else { (old @passages).get(id) })
   }
 
-  @passages.retain((id, _) => not ids.has(id))
-  @weigh_answers()
+  for id in ids {
+    if @passages.swap_remove(id) is some(passage) { passage.remove_from(edit @evidence) }
+  }
+
+  @revision += 1
 }
 
 pub fn TermReview.retype(edit self, id: PassageId, wording: Size) {
   edit passage = @passages.get(id) else panic("the passage is under review")
+  passage.remove_from(edit @evidence)
   passage.history = History.retyped(wording)
-  @weigh_answers()
+  passage.add_to(edit @evidence)
+  @revision += 1
 }
 
 pub fn TermReview.set_surroundings(edit self, id: PassageId, context: Context, is_protected: Bool) {
   edit passage = @passages.get(id) else panic("the passage is under review")
-  has_moved = passage.context != context
-  if not has_moved and passage.is_protected == is_protected { return }
+  if passage.context == context and passage.is_protected == is_protected { return }
 
+  passage.remove_from(edit @evidence)
   (passage.context, passage.is_protected) = (context, is_protected)
+  passage.add_to(edit @evidence)
   @revision += 1
-  if has_moved and passage.history.current()?.basis is some(:by_hand(_)) { @weigh_answers() }
 }
 
 // Records an answer, and extends it to each passage whose closest answers include it and all agree.
@@ -156,9 +179,11 @@ pub fn TermReview.answer(
   claim @passages.get(id) is some(passage) and passage.history.current()?.wording == wording
 
   edit answered = @passages.get(id) else panic("the passage is under review")
+  answered.remove_from(edit @evidence)
   answered.history.answer(wording, scope, decision)
+  answered.add_to(edit @evidence)
   context = answered.context
-  @weigh_answers()
+  @revision += 1
 
   chosen: List<PassageId> = [id]
   if scope is :only_here { chosen } else { chosen + @extend(decision, from: context) }
@@ -219,19 +244,12 @@ pub fn TermReview.withdraw(edit self, ids: [PassageId], decision: DecisionId) {
     invariant keeps_places(old @passages, @passages)
     invariant changes_only(old @passages, @passages, ids, decision)
 
-    if edit @passages.get(id) is some(passage) { passage.history.withdraw(decision) }
-  }
-
-  @weigh_answers()
-}
-
-// Only a passage's latest answer counts, so the editor's change of mind isn't a contradiction.
-fn TermReview.weigh_answers(edit self) {
-  @revision += 1
-  @evidence = Evidence.new(@entry.has_one_meaning())
-  for _, passage in @passages {
-    if passage.history.current() is some(choice) and choice.basis is :by_hand(:similar_passages) {
-      @evidence.add_answer(passage.context, choice.wording)
+    if edit @passages.get(id) is some(passage) {
+      passage.remove_from(edit @evidence)
+      passage.history.withdraw(decision)
+      passage.add_to(edit @evidence)
     }
   }
+
+  @revision += 1
 }
