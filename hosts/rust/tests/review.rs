@@ -49,6 +49,14 @@ fn failures_arrive_as_their_own_types_and_leave_the_review_open() -> Result<()> 
 }
 
 #[test]
+fn a_byte_order_mark_does_not_hide_the_first_term() -> Result<()> {
+    let mut editor = Editor::new("\u{feff}内存 = 記憶體")?;
+    editor.open("内存".into())?;
+    assert_eq!(editor.review.questions(10)?.len(), 1);
+    Ok(())
+}
+
+#[test]
 fn the_sample_is_reviewed_at_the_prompt() -> Result<()> {
     let mut child = Command::new(env!("CARGO_BIN_EXE_editor"))
         .args(["sample/glossary.txt", "sample/manual.txt"])
