@@ -57,6 +57,28 @@ fn a_byte_order_mark_does_not_hide_the_first_term() -> Result<()> {
 }
 
 #[test]
+fn a_glossary_means_the_same_however_it_was_saved() -> Result<()> {
+    let questions = |glossary: &str| -> Result<_> {
+        let mut editor = Editor::new(glossary)?;
+        editor.open("质量，内存，内存公司".into())?;
+        Ok(editor.review.questions(10)?)
+    };
+    let expected = questions(GLOSSARY)?;
+    assert_eq!(expected.len(), 2);
+
+    // Any line may start a file, since a glossary can be several files that were joined.
+    for line in GLOSSARY.lines() {
+        for start in ["", " ", "\t", "\u{3000}", "\u{feff}", "\u{feff}\r\n", "\u{feff} "] {
+            for end in ["", "\r", " \r", "\n"] {
+                let saved = GLOSSARY.replace(line, &format!("{start}{line}{end}"));
+                assert_eq!(questions(&saved)?, expected, "{saved:?}");
+            }
+        }
+    }
+    Ok(())
+}
+
+#[test]
 fn the_sample_is_reviewed_at_the_prompt() -> Result<()> {
     let mut child = Command::new(env!("CARGO_BIN_EXE_editor"))
         .args(["sample/glossary.txt", "sample/manual.txt"])
