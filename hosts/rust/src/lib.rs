@@ -4,6 +4,8 @@ use stet_wording::{DecisionId, DocumentId, Entry, Outcome, PassageId, Replacemen
 
 pub type Result<T> = std::result::Result<T, Box<dyn Error>>;
 
+const BYTE_ORDER_MARK: char = '\u{feff}';
+
 pub struct Editor {
     pub review: Review,
     pub documents: Vec<String>,
@@ -14,7 +16,8 @@ impl Editor {
     /// Each line of the glossary is `term = wording / wording`, or `! protected name`.
     pub fn new(glossary: &str) -> Result<Editor> {
         let (mut entries, mut names) = (Vec::new(), Vec::new());
-        for line in glossary.lines().map(str::trim).filter(|line| !line.is_empty()) {
+        let lines = glossary.lines().map(|line| line.trim_start_matches(BYTE_ORDER_MARK).trim());
+        for line in lines.filter(|line| !line.is_empty()) {
             if let Some(name) = line.strip_prefix('!') {
                 names.push(name.trim().to_string());
                 continue;
