@@ -78,22 +78,33 @@ fn a_glossary_means_the_same_however_it_was_saved() -> Result<()> {
     Ok(())
 }
 
-#[test]
-fn the_sample_is_reviewed_at_the_prompt() -> Result<()> {
+/// Gives these replies at the prompt, and returns the sample manual as it's printed at the end.
+fn review_sample(replies: &[u8]) -> Result<String> {
     let mut child = Command::new(env!("CARGO_BIN_EXE_editor"))
         .args(["sample/glossary.txt", "sample/manual.txt"])
         .stdin(Stdio::piped())
         .stdout(Stdio::piped())
         .stderr(Stdio::null())
         .spawn()?;
-    child.stdin.take().unwrap().write_all("2\nu\n1\n2\n9\n1\n1\n1\n1\n1\ne 流程\n".as_bytes())?;
+    child.stdin.take().unwrap().write_all(replies)?;
     let output = child.wait_with_output()?;
-    assert!(output.status.success());
+    assert!(output.status.success(), "it gave up on {}", replies.escape_ascii());
+    Ok(String::from_utf8(output.stdout)?)
+}
+
+#[test]
+fn the_sample_is_reviewed_at_the_prompt() -> Result<()> {
     assert_eq!(
-        String::from_utf8(output.stdout)?,
+        review_sample("2\nu\n1\n2\n9\n1\n1\n1\n1\n1\ne 流程\n".as_bytes())?,
         "本軟體由金山软件提供。\n请先安装軟體，再启动应用程式。\n应用程式会检查图像的品質。\n\
          打印的品質取决于纸张。\n扫描的品質越高，档案越大。\n照片的品質可以调整。\n\
          本机的質量为 3 公斤。\n退货须依法律流程办理。\n"
     );
+    Ok(())
+}
+
+#[test]
+fn half_a_character_in_a_reply_does_not_lose_the_answers() -> Result<()> {
+    assert_eq!(review_sample(b"1\ne \xe8\xbb\n2\nq\n")?, review_sample(b"1\n2\nq\n")?);
     Ok(())
 }
