@@ -108,3 +108,17 @@ fn half_a_character_in_a_reply_does_not_lose_the_answers() -> Result<()> {
     assert_eq!(review_sample(b"1\ne \xe8\xbb\n2\nq\n")?, review_sample(b"1\n2\nq\n")?);
     Ok(())
 }
+
+#[test]
+fn a_reply_that_is_not_a_command_changes_nothing() -> Result<()> {
+    let expected = review_sample(b"1\n2\nq\n")?;
+    for before in [&b""[..], b"0", b"1", b"99999999999999999999", b"e?", b"e \xff", b"u", b"q"] {
+        let mut replies = b"1\n".to_vec();
+        for byte in (0..=u8::MAX).filter(|&byte| byte != b'\n') {
+            replies.extend([before, &[byte], b"?\n"].concat());
+        }
+        replies.extend(b"2\nq\n");
+        assert_eq!(review_sample(&replies)?, expected);
+    }
+    Ok(())
+}
