@@ -1,6 +1,7 @@
 //! Reviews documents at a prompt, and then prints them. It doesn't change the files.
 use editor::{Editor, Result};
-use std::{env, fs, io, process::ExitCode};
+use std::io::{self, BufRead};
+use std::{env, fs, process::ExitCode};
 use stet_wording::{Question, Reason, Scope};
 
 const HELP: &str = "1, 2… choose; 1! only here; e TEXT rewrite by hand; u undo; q quit";
@@ -25,7 +26,7 @@ fn run() -> Result<()> {
     }
 
     eprintln!("{HELP}");
-    let mut lines = io::stdin().lines();
+    let mut lines = io::stdin().lock().split(b'\n');
     loop {
         // The prompt stays after the last question, so that its answer can be undone too.
         let question = editor.review.questions(1)?.pop();
@@ -34,6 +35,10 @@ fn run() -> Result<()> {
             None => eprintln!("\nEverything is settled. u undo; q quit"),
         }
         let Some(line) = lines.next().transpose()? else { break };
+        let Ok(line) = String::from_utf8(line) else {
+            eprintln!("That reply isn't UTF-8. Please type it again.");
+            continue;
+        };
         match (line.trim(), &question) {
             ("q", _) => break,
             ("u", _) => editor.undo()?,
