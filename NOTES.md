@@ -4,6 +4,11 @@
 - **Undo and protected names can conflict.** If the editor's typing turns a replaced passage into part of a protected name, the name wins: the passage counts as rewritten, and undo leaves it. If a name only came about through the library's replacements, undo wins. No answer touches that name, and its passages aren't asked about, but those replacements can be taken back. The same goes for a larger character that's formed in either way.
 - **Does reopening a group take its replacements back?** Here it doesn't. The passages keep their wording, are marked as reopened, and are asked about again.
 - **Is a term that the editor types a choice made by hand?** Here it is, even if it's pasted. It's asked about, but no other answer is extended to it.
+- **Should a guess that spells a protected name stay open to correction?** Here it doesn't. If 苹果 may be 蘋果 or Apple, and Apple is a protected name, answering Apple in 的苹果手机 also gives 的Apple汁. That gets no spot check, is never reopened, and refuses another answer, so only undo or typing mends it. It could be asked about instead, but the answer would then touch a name.
+- **Is typing at the edge of a passage a correction?** Here it isn't, since it may be the next word. If 默认 may be 預設 or 預設值, and the editor types 值 after an inferred 預設, a later answer can make that 預設值值. It could count as an answer whenever the result is one of the choices.
+- **Is deleting a guess and then typing another wording an answer?** Here it's two edits and no answer, so it doesn't reopen the group. The host has to report them as one edit for that.
+- **Should an undo look for the terms that it spells?** Here it doesn't. If the editor types 夹 after 檔案 and then undoes, 文件夹 is asked about as 文件, until that line is next edited.
+- **Should terms and names be matched across a line break, or by whole words?** Here they aren't. A name that's wrapped over two lines isn't protected, a wrapped term isn't found, and an answer on 内存 also changes 体内存在. Listing 体内 as a name prevents that.
 
 ## Rules that must always hold
 1. An inferred choice never overrides one that I made by hand, whether I picked it or typed it.
@@ -17,11 +22,11 @@
 
 ## Other rules
 - Of two terms that overlap, the one that starts first is the passage, or else the longer.
-- A term, wording or name has to be one or more whole characters on one line. So a name that's wrapped over two lines isn't protected.
+- A term, wording or name has to be one or more whole characters on one line.
 - A replacement may spell a protected name, or join the character beside it. The passages there are then marked as protected.
 - The term itself is always a choice.
 - A neighbor is the nearest letter or digit on that side, past any ASCII spaces. All digits count as one. Punctuation and line ends aren't neighbors, though passages with none on either side form a group.
-- A neighbor that's in another passage is read as that passage's term, so replacements never regroup anything.
+- A neighbor that's in another passage is read as that passage's term, so a replacement regroups nothing, unless it joins the character beside it.
 - Only a passage's latest answer counts. Changing it corrects the passages that followed it.
 - A question is ranked by its best answer, and a spot check by the inferred passages that it stands for. Ties go to the passage that was found first. A list has one open or reopened question for each term and pair of neighbors, which is on the first such passage that was typed, or else on the first.
 - A spot check is on the group's inferred passage that was found last. A passage that's the last of two groups is checked once, for the larger.

@@ -45,7 +45,7 @@ fn main() -> Result<(), Box<dyn std::error::Error>> {
 
 Positions count UTF-8 bytes. Apply each list of replacements in order, before your next call. The library saves nothing, but the same calls give the same ids and results, so to resume a review, log your calls and make them again.
 
-With 20 MB of manuals and 2,000 terms, the first twenty answers, which are the largest, average about 70 ms with their questions, and a keystroke takes under 1 ms. An edit takes longer in a very long line: about 40 ms in one of 2 MB.
+With 20 MB of manuals and 2,000 terms, the first twenty answers, which are the largest, average about 70 ms with their questions, and a keystroke takes under 1 ms. A Replace All of 43,000 passages takes about 2 s. An edit takes longer in a very long line: about 40 ms in one of 2 MB. Resuming after 5,000 answers takes about 20 s.
 
 ## How it decides
 - A passage follows its closest answers: those with both of its neighbors, or else those with one. If the glossary gives a term just one wording, any answer on that term counts, after those.
@@ -65,6 +65,7 @@ These hold of the exported calls, in any order and with any glossary, for each c
 
 Where the proofs stop:
 - They speak of the passages that are under review. That every term is found, and that an edit takes no more passages out of the review than it should, is only tested. So is the rule that a larger character which the editor types wins over undo.
+- That a passage's choices are its term and the wordings that the glossary gave is only tested. So is everything that `questions` returns.
 - Names and characters are judged in the text as it was before the call. A character is what `unicode.grapheme_start` says it is, on the passage's line.
 - They assume the claims of Stet's libraries. The search for terms has none, so that each of its matches is the term is checked on every call.
 
@@ -75,5 +76,6 @@ Besides the above: neighbors and grouping, which passages an answer reaches, reo
 
 - tests/sessions.tests compares random sessions with a plain model after each step, down to the whole list of questions, and checks who wins when an undo meets a name.
 - tests/odd_characters.tests uses random glossaries of code points that join with their neighbors, and says exactly what each undo has to restore.
+- tests/typed_terms.tests uses random glossaries whose terms overlap, and compares the passages after each edit with those of a new document.
 - tests/resuming.tests mixes good and bad calls, and replays the good ones.
-- The Rust caller's tests run 20 MB through the built library.
+- The Rust caller's tests run 20 MB through the built library, and check that no kind of edit is much slower in a large review.
