@@ -13,6 +13,8 @@ export fn Review.report_edit(edit self, change: Replacement) fails ReviewError u
     @yields_to(change)
   }
 
+  claim if succeeds { @yields_to_completion(old self, change) }
+
   text = @document(change.document).text
   if not text.is_boundary(change.start) or not text[change.start..].starts_with(change.old_text) {
     fail :out_of_step

@@ -185,6 +185,36 @@ spec fn Review.keeps_records(self, before: Review) -> Bool {
   }
 }
 
+// Whether all that's under review in the wording that this edit completed counts as typed. If the
+// edit could complete two of the passages that `before` has, it's the earlier one.
+spec fn Review.yields_to_completion(self, before: Review, change: Replacement) -> Bool {
+  was = before.documents.get(Int(change.document)) else return false
+  now = @documents.get(Int(change.document)) else return false
+  every at, completed in was.slots {
+    if before.completes(change, was, completed)
+        and every earlier in 0..at { not before.completes(change, was, was.slots[earlier]) } {
+      end = completed.span.end + change.new_text.size
+      every slot in now.slots {
+        if slot.span.start < end and completed.span.start < slot.span.end {
+          @is_typed(slot.passage)
+        }
+      }
+    }
+  }
+}
+
+// Whether an edit only inserts text, at a passage's start or end, and the two together are one of
+// that passage's choices.
+spec fn Review.completes(self, change: Replacement, document: Document, slot: Slot) -> Bool {
+  record = @record(slot.passage) else return false
+  if slot.span.end > document.text.size { return false }
+  wording = document.text.bytes[slot.span.start..slot.span.end]
+  change.old_text.is_empty() and not change.new_text.is_empty() and any choice in record.choices {
+    (change.start == slot.span.start and choice.bytes == change.new_text.bytes + wording)
+      or (change.start == slot.span.end and choice.bytes == wording + change.new_text.bytes)
+  }
+}
+
 // ---- Undo
 
 spec fn Review.stands(self, decision: DecisionId) -> Bool {

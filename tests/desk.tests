@@ -16,6 +16,8 @@ pub const entries: List<Entry> = [
   Entry { term: "内存", wordings: ["記憶體"] },
   // These wordings have each kind of character at their edges, and none of them is a neighbor.
   Entry { term: "处理器", wordings: [" CPU ", " ", "7，", "，7"] },
+  // Typing at an edge can turn one of these into another, or into the term, and the term into one.
+  Entry { term: "默认", wordings: ["預設", "預設值", "值預設", "原預設值", "默", "默认值"] },
 ]
 
 pub const names: List<Text> = ["金山软件", "微软", "趨勢軟體", "體质"]

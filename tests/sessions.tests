@@ -19,6 +19,8 @@ const pieces: List<Text> = [
   "软件",
   "文件",
   "内存",
+  "默认",
+  "默认默认",
   "处理器",
   "处理器质量",
   "质量处理器",
@@ -35,6 +37,7 @@ const pieces: List<Text> = [
   " ",
   "\n",
   "夹",
+  "值",
   "金山",
   "微",
   "趨勢",
@@ -81,7 +84,7 @@ fn Session.step(edit self) {
   if passages.is_empty() { return @add() }
 
   passage = passages[@rng.below(passages.size)]
-  match @rng.below(12) {
+  match @rng.below(14) {
     0..=4 => @answer(passage, is_exception: @rng.below(8) == 0)
     5 | 6 => @undo()
     7 | 8 => @edit_anywhere(passage.document)
@@ -95,6 +98,7 @@ fn Session.step(edit self) {
       })
     }
     10 => @extend_answers()
+    11 | 12 => @type_at_edge(passage)
     else => if @desk.texts.size < 3 { @add() }
   }
 }
@@ -103,7 +107,7 @@ fn Session.add(edit self) {
   var text = ""
   if @rng.below(3) == 0 {
     // A text that repeats itself has groups that are large enough for spot checks.
-    refrain = @some_text(1) + pieces[@rng.below(8)]
+    refrain = @some_text(1) + pieces[@rng.below(10)]
     for _ in 0..@rng.below(24) { text.add(refrain + @some_text(1)) }
   } else {
     text = @some_text(30)
@@ -207,8 +211,35 @@ fn Session.edit_anywhere(edit self, document: DocumentId) {
   })
 }
 
+// Types the rest of a choice that begins or ends with the passage's wording, or else anything.
+fn Session.type_at_edge(edit self, passage: Passage) {
+  is_at_end = @rng.below(2) == 0
+  rests = choices_for(passage.term).filter_map(choice => {
+    rest = if is_at_end {
+      choice.strip_prefix(passage.wording)
+    } else {
+      choice.strip_suffix(passage.wording)
+    }
+
+    copy try rest
+  })
+
+  texts = (rests + [@some_text(1)]).filter(text => not text.is_empty())
+  new_text = copy @rng.choice(texts) else return
+  start = if is_at_end { passage.end } else { passage.start }
+  @edit_by_hand(Replacement { document: passage.document, start, old_text: "", new_text })
+}
+
+fn is_completed_by(passage: Passage, change: Replacement) -> Bool {
+  choices = choices_for(passage.term)
+  change.old_text.is_empty()
+    and ((change.start == passage.start and choices.has(change.new_text + passage.wording))
+      or (change.start == passage.end and choices.has(passage.wording + change.new_text)))
+}
+
 fn Session.edit_by_hand(edit self, change: Replacement) {
   before = @desk.review.passages(change.document)
+  completed = before.first_where(passage => is_completed_by(passage, change))?.id
   old_terms = @terms_in(change.document).filter_map(term => term.after(change))
   @desk.edit_by_hand(change)
   new_terms = @terms_in(change.document).filter(term => not old_terms.has(term))
@@ -226,7 +257,7 @@ fn Session.edit_by_hand(edit self, change: Replacement) {
   for passage in before {
     id = Int(passage.id)
     now = after.first_where(each => each.id == passage.id)
-    if passage.start < end and change.start < passage.end {
+    if passage.id == completed or (passage.start < end and change.start < passage.end) {
       is_inside = passage.start <= change.start and end <= passage.end
       typed = if is_inside { text[passage.start..passage.end + growth] } else { "" }
       if not choices_for(passage.term).any(choice => choice == typed) {
