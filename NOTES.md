@@ -5,7 +5,6 @@
 - **Does reopening a group take its replacements back?** Here it doesn't. The passages keep their wording, are marked as reopened, and are asked about again.
 - **Is a term that the editor types a choice made by hand?** Here it is, even if it's pasted. It's asked about, but no other answer is extended to it.
 - **Should a guess that spells a protected name stay open to correction?** Here it doesn't. If 苹果 may be 蘋果 or Apple, and Apple is a protected name, answering Apple in 的苹果手机 also gives 的Apple汁. That gets no spot check, is never reopened, and refuses another answer, so only undo or typing mends it. It could be asked about instead, but the answer would then touch a name.
-- **Is typing at the edge of a passage a correction?** Here it isn't, since it may be the next word. If 默认 may be 預設 or 預設值, and the editor types 值 after an inferred 預設, a later answer can make that 預設值值. It could count as an answer whenever the result is one of the choices.
 - **Is deleting a guess and then typing another wording an answer?** Here it's two edits and no answer, so it doesn't reopen the group. The host has to report them as one edit for that.
 - **Should an undo look for the terms that it spells?** Here it doesn't. If the editor types 夹 after 檔案 and then undoes, 文件夹 is asked about as 文件, until that line is next edited.
 - **Should terms and names be matched across a line break, or by whole words?** Here they aren't. A name that's wrapped over two lines isn't protected, a wrapped term isn't found, and an answer on 内存 also changes 体内存在. Listing 体内 as a name prevents that.
@@ -19,6 +18,7 @@
 6. A guess that my answers no longer support is put to me again.
 7. I'm asked first about what would settle the most, and the questions end only when every passage is settled.
 8. A call that fails changes nothing, and the same calls give the same ids and results.
+9. When my edit completes a passage as one of its choices, no guess or undo changes that wording.
 
 ## Other rules
 - Of two terms that overlap, the one that starts first is the passage, or else the longer.
@@ -34,5 +34,6 @@
 - Undo infers nothing. The passages that it restores to the term are asked about again, even if another answer would cover them.
 - An edit that overlaps any of a passage takes all of it out of the review, along with its answer. Typing just before or after it doesn't, unless that makes it part of a name, a larger character or another term.
 - But if one edit inside a passage leaves it as one of its choices, that's an answer. It can reopen a group, isn't extended until `extend_answers`, and no undo takes it back.
+- An insertion that completes a passage counts as an edit inside it, whatever the passage's status. If it could complete the passages on both sides, it belongs to the earlier one.
 - An edit that changes a passage's neighbor moves the passage, and any answer on it, to its new groups.
 - A term that an edit joins, lengthens or uncovers counts as typed. It takes the place of a passage that reads as its term, even a kept one, and no undo changes it. It isn't looked for if it reaches into a passage that has another wording, or if only a replacement spells it.

@@ -51,13 +51,14 @@ With 20 MB of manuals and 2,000 terms, the first twenty answers, which are the l
 - A passage follows its closest answers: those with both of its neighbors, or else those with one. If the glossary gives a term just one wording, any answer on that term counts, after those.
 - If the closest answers agree, the passage gets their wording. If they don't, it's asked about, and any wording that was inferred for it is marked as reopened.
 - One answer is trusted for 3 inferred passages in a group, two for 15, three for 63, and so on. Past that, the group gets a spot check.
+- An edit inside a passage that leaves it as one of its choices is an answer, which no guess changes and no undo takes back. That includes completing it, as by typing 值 after 預設 when 預設值 is a choice. But that has to be one edit, which inserts at the passage's start or end, deletes nothing, and makes exactly the choice. Any other typing beside a passage is just the text next to it: after an edit that types 值后, 預設 is still a guess, and a later answer can make it 預設值值后.
 
 NOTES.md has the finer rules.
 
 ## What's proved
 These hold of the exported calls, in any order and with any glossary, for each call that doesn't panic. The claims are in wording.stet and manual_edits.stet, in terms that rules.stet defines.
 
-- **Hand choices.** No replacement from `answer` or `extend_answers` touches a passage that the editor picked or typed, other than the one being answered, which gets the wording that was given. A passage that overlaps what the editor has just typed counts as typed.
+- **Hand choices.** No replacement from `answer` or `extend_answers` touches a passage that the editor picked or typed, other than the one being answered, which gets the wording that was given. A passage that overlaps what the editor has just typed counts as typed, and so does one in a wording that the edit completed. No guess changes a typed wording, and no undo takes one back.
 - **Undo.** Afterward, each passage reads as its remaining choices say, or as its term if it has none. Only passages whose latest choice came from that decision are touched. Undoing a decision straight after it's made gives back every document, byte for byte.
 - **Protected names and characters.** No replacement from `answer` or `extend_answers` touches any copy of a name, or splits a character, such as an ideograph with its variation selector. A passage is marked as protected exactly when it touches a name or is part of a larger character. An undo can touch a name or split a character only at such a passage. Once typing has put a passage in a name, no earlier decision's undo changes it.
 - **The host's text.** A call's replacements don't overlap, and match the old text. Applied in order, they give exactly the library's copy of each document, and they leave all text outside passages as it was. That copy also follows `add_document` and `report_edit` exactly.
@@ -65,6 +66,7 @@ These hold of the exported calls, in any order and with any glossary, for each c
 
 Where the proofs stop:
 - They speak of the passages that are under review. That every term is found, and that an edit takes no more passages out of the review than it should, is only tested. So is the rule that a larger character which the editor types wins over undo.
+- That a correction or a completion is an answer, which can reopen its group, is only tested.
 - That a passage's choices are its term and the wordings that the glossary gave is only tested. So is everything that `questions` returns.
 - Names and characters are judged in the text as it was before the call. A character is what `unicode.grapheme_start` says it is, on the passage's line.
 - They assume the claims of Stet's libraries. The search for terms has none, so that each of its matches is the term is checked on every call.

@@ -22,22 +22,25 @@ export fn Review.report_edit(edit self, change: Replacement) fails ReviewError u
 
   if change.old_text.is_empty() and change.new_text.is_empty() { return }
 
-  replaced = Span { start: change.start, end: change.start + change.old_text.size }
+  // `whole` leaves the same text as `change`, but takes in any passage that it completes.
+  whole = @completion(change) else change
+  replaced = Span { start: whole.start, end: whole.start + whole.old_text.size }
+  written = Span { start: whole.start, end: whole.start + whole.new_text.size }
   typed = Span { start: change.start, end: change.start + change.new_text.size }
   edit document = @documents[Int(change.document)]
   old_lines = copy document.text_at(document.lines_around(replaced).span)
-  overlapped = document.splice(replaced, change.new_text)
+  overlapped = document.splice(replaced, whole.new_text)
   prove change.fits((old @documents)[Int(change.document)].text)
   spec spliced = self
-  proof splicing_spares_the_rest(old self, self, change, replaced, typed)
+  proof splicing_spares_the_rest(old self, self, whole, replaced, written)
 
   is_correction = overlapped is [slot]
     and slot.span.contains(replaced)
     and @accept_correction(
       change.document,
       slot,
-      proof_only(typed),
-      growth: typed.end - replaced.end,
+      proof_only(written),
+      growth: written.end - replaced.end,
     )
   if not is_correction { @release(overlapped) }
 
@@ -47,6 +50,48 @@ export fn Review.report_edit(edit self, change: Replacement) fails ReviewError u
   prove @only_adds_typed(spliced)
   @search_again(change.document, typed)
   proof typed_passages_fit_in(spliced, self)
+  prove every slot in @documents[Int(change.document)].slots {
+    if slot.span.overlaps(written) { @is_typed(slot.passage) }
+  }
+}
+
+// An insertion at a passage's edge counts as an edit inside it, if the two together are one of its
+// choices. Returns the same edit as one of that whole passage, or of the earlier if there are two.
+fn Review.completion(self, change: Replacement) -> Replacement? {
+  claim if @documents.get(Int(change.document)) is some(document) {
+    every slot in document.slots {
+      if @completes_first(change, document, slot) {
+        result is some(whole)
+          and whole.start == slot.span.start
+          and whole.end() == slot.span.end
+          and whole.new_text.size == whole.old_text.size + change.new_text.size
+      }
+    }
+  }
+
+  if not change.old_text.is_empty() { return none }
+
+  document = @documents[Int(change.document)]
+  first = document.slots.partition_point(slot => slot.span.end < change.start)
+  for at in first..document.slots.size {
+    invariant every earlier in 0..at { not @completes(change, document, document.slots[earlier]) }
+
+    slot = document.slots[at]
+    old_text = document.text_at(slot.span)
+    new_text = if change.start == slot.span.end {
+      old_text + change.new_text
+    } else if change.start == slot.span.start {
+      change.new_text + old_text
+    } else {
+      return none  // The edit is inside this passage, or before it.
+    }
+
+    if @terms[@term_of(slot.passage)].find_choice(new_text) is not none {
+      return Replacement { document: change.document, start: slot.span.start, old_text, new_text }
+    }
+  }
+
+  none
 }
 
 // If an edit inside a passage has left it as one of its choices, that counts as the editor's

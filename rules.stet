@@ -185,14 +185,12 @@ spec fn Review.keeps_records(self, before: Review) -> Bool {
   }
 }
 
-// Whether all that's under review in the wording that this edit completed counts as typed. If the
-// edit could complete two of the passages that `before` has, it's the earlier one.
+// Whether all that's under review in the wording that this edit completed counts as typed.
 spec fn Review.yields_to_completion(self, before: Review, change: Replacement) -> Bool {
   was = before.documents.get(Int(change.document)) else return false
   now = @documents.get(Int(change.document)) else return false
-  every at, completed in was.slots {
-    if before.completes(change, was, completed)
-        and every earlier in 0..at { not before.completes(change, was, was.slots[earlier]) } {
+  every completed in was.slots {
+    if before.completes_first(change, was, completed) {
       end = completed.span.end + change.new_text.size
       every slot in now.slots {
         if slot.span.start < end and completed.span.start < slot.span.end {
@@ -200,6 +198,13 @@ spec fn Review.yields_to_completion(self, before: Review, change: Replacement) -
         }
       }
     }
+  }
+}
+
+// An edit that could complete the passages on both sides belongs to the earlier one.
+spec fn Review.completes_first(self, change: Replacement, document: Document, slot: Slot) -> Bool {
+  @completes(change, document, slot) and every other in document.slots {
+    if other.span.start < slot.span.start { not @completes(change, document, other) }
   }
 }
 
