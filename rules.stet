@@ -331,3 +331,13 @@ spec fn Review.is_safe_to_make(self, document: Document, replacement: Replacemen
         and is_safe_spot(@glossary.names, spot_of(text, slot.span))
     }
 }
+
+// Whether no passage has got a wording with a name in it since `before`, apart from the one that's
+// being answered.
+spec fn Review.guesses_no_name(self, before: Review, answered: PassageId?) -> Bool {
+  every id: PassageId {
+    if id != answered and @record(id) is some(record) {
+      identical(@record(id), before.record(id)) or not has_name(@glossary.names, record.wording())
+    }
+  }
+}

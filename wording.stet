@@ -15,7 +15,7 @@ part proofs/round_trips
 import unicode
 import ./src/context { Context }
 import ./src/document { Document, Lines, Replacement, Slot, are_in_order }
-import ./src/glossary { Entry, Glossary, GlossaryError, is_in_name, is_phrase, is_safe_spot }
+import ./src/glossary { Entry, Glossary, GlossaryError, has_name, is_in_name, is_phrase, is_safe_spot }
 import ./src/history { Choice, History, Scope }
 import ./src/ids { DecisionId, DocumentId, PassageId }
 import ./src/lines { spot_of, spot_on_line }
@@ -204,6 +204,7 @@ export fn Review.answer(edit self, passage: PassageId, wording: Str, scope: Scop
   claim if succeeds { @is_new(old self, result.decision) }
   claim if succeeds { @results_from(old self, result.replacements) }
   claim @keeps_hand_choices(old self, answered: passage)
+  claim @guesses_no_name(old self, answered: passage)
   claim if succeeds and (old self).is_sound() {
     (old self).spares_hand_choices(result.replacements, answered: passage)
       and (old self).spares_names_and_characters(result.replacements)
@@ -227,6 +228,7 @@ export fn Review.extend_answers(edit self) -> Outcome uses nothing {
   claim @is_new(old self, result.decision)
   claim @results_from(old self, result.replacements)
   claim @keeps_hand_choices(old self, answered: none)
+  claim @guesses_no_name(old self, answered: none)
   claim if (old self).is_sound() {
     (old self).spares_hand_choices(result.replacements, answered: none)
       and (old self).spares_names_and_characters(result.replacements)

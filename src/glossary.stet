@@ -59,6 +59,13 @@ pub spec fn is_in_name(names: [Text], text: [u8], at: Int) -> Bool {
   }
 }
 
+// Whether the text has a whole copy of one of the names in it.
+pub spec fn has_name(names: [Text], text: [u8]) -> Bool {
+  any name in names {
+    any start in 0..text.size { appears_at(text, name.bytes, start) }
+  }
+}
+
 // Whether a span may be replaced: it's clear of every name, and is made of whole characters.
 pub spec fn is_safe(names: [Text], text: [u8], start: Int, end: Int) -> Bool {
   0 <= start <= end <= text.size <= 1 << 48

@@ -13,6 +13,7 @@ pub data Seen { id: Int, term: Text, before: Char?, after: Char?, is_in_name: Bo
 pub data Model {
   // The terms that have just one wording.
   plain_terms: List<Text>,
+  names: List<Text>,
   seen: List<Seen> = [],
   marks: Map<Int, List<Mark>> = Map(),
   typed: Set<Int> = Set(),
@@ -55,7 +56,9 @@ pub fn Model.extend(edit self, decision: Int, from: Int?) {
   for passage in copy @seen {
     if passage.is_in_name or @is_by_hand(passage.id) { continue }
     if from is some(id) and not @closest_answers(passage).has(id) { continue }
-    if @agreed(passage) is some(wording) and @top(passage.id)?.wording != wording {
+    wording = @agreed(passage) else continue
+    if @names.any(name => wording.contains(name)) { continue }
+    if @top(passage.id)?.wording != wording {
       @mark(passage.id, Mark { decision, wording, source: :guess })
     }
   }

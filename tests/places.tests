@@ -20,6 +20,10 @@ pub fn Place.overlaps(self, other: Place) -> Bool {
   @document == other.document and @start < other.end and other.start < @end
 }
 
+pub fn Place.contains(self, other: Place) -> Bool {
+  @document == other.document and @start <= other.start and other.end <= @end
+}
+
 // Returns none if the change overlaps this place.
 pub fn Place.after(self, change: Replacement) -> Place? {
   replaced = replaced_by(change)

@@ -21,6 +21,8 @@ const pieces: List<Text> = [
   "内存",
   "默认",
   "默认默认",
+  "苹果",
+  "苹果机",
   "处理器",
   "处理器质量",
   "质量处理器",
@@ -60,7 +62,7 @@ data Session {
 
 fn Session.new(seed: u64) -> Session {
   plain_terms = entries.filter(entry => entry.wordings.size == 1).map(entry => entry.term)
-  Session { desk: Desk.new([]), model: Model { plain_terms }, rng: random.new(seed) }
+  Session { desk: Desk.new([]), model: Model { plain_terms, names }, rng: random.new(seed) }
 }
 
 fn Session.some_text(edit self, most_pieces: Int) -> Text {
@@ -107,7 +109,7 @@ fn Session.add(edit self) {
   var text = ""
   if @rng.below(3) == 0 {
     // A text that repeats itself has groups that are large enough for spot checks.
-    refrain = @some_text(1) + pieces[@rng.below(10)]
+    refrain = @some_text(1) + pieces[@rng.below(12)]
     for _ in 0..@rng.below(24) { text.add(refrain + @some_text(1)) }
   } else {
     text = @some_text(30)
@@ -268,7 +270,10 @@ fn Session.edit_by_hand(edit self, change: Replacement) {
       @model.marks[id] = [Mark { decision: none, wording: typed, source: :answer }]
       stop = passage.end + growth
       is_lengthened = typed == passage.term and is_in_longer(new_terms, passage.start, stop)
-      expect (now is none) == (is_lengthened or is_absorbed(text, passage.start, stop))
+      place = Place { document: change.document, start: passage.start, end: stop }
+      is_in_typed_name = typed_names.any(name => name.overlaps(place) and not place.contains(name))
+      expect (now is none)
+        == (is_in_typed_name or is_lengthened or splits_character(text, passage.start, stop))
     } else {
       start = if passage.start >= end { passage.start + growth } else { passage.start }
       stop = start + passage.wording.size
