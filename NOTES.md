@@ -4,7 +4,6 @@
 - **Undo and protected names can conflict.** If the editor's typing turns a replaced passage into part of a protected name, the name wins: the passage counts as rewritten, and undo leaves it. If a name only came about through the library's replacements, undo wins. No answer touches that name, and its passages aren't asked about, but those replacements can be taken back. The same goes for a larger character that's formed in either way.
 - **Does reopening a group take its replacements back?** Here it doesn't. The passages keep their wording, are marked as reopened, and are asked about again.
 - **Is a term that the editor types a choice made by hand?** Here it is, even if it's pasted. It's asked about, but no other answer is extended to it.
-- **Should a guess that spells a protected name stay open to correction?** Here it doesn't. If 苹果 may be 蘋果 or Apple, and Apple is a protected name, answering Apple in 的苹果手机 also gives 的Apple汁. That gets no spot check, is never reopened, and refuses another answer, so only undo or typing mends it. It could be asked about instead, but the answer would then touch a name.
 - **Is deleting a guess and then typing another wording an answer?** Here it's two edits and no answer, so it doesn't reopen the group. The host has to report them as one edit for that.
 - **Should an undo look for the terms that it spells?** Here it doesn't. If the editor types 夹 after 檔案 and then undoes, 文件夹 is asked about as 文件, until that line is next edited.
 - **Should terms and names be matched across a line break, or by whole words?** Here they aren't. A name that's wrapped over two lines isn't protected, a wrapped term isn't found, and an answer on 内存 also changes 体内存在. Listing 体内 as a name prevents that.
@@ -19,6 +18,7 @@
 7. I'm asked first about what would settle the most, and the questions end only when every passage is settled.
 8. A call that fails changes nothing, and the same calls give the same ids and results.
 9. When my edit completes a passage as one of its choices, no guess or undo changes that wording.
+10. No guess ever has a protected name in its wording.
 
 ## Other rules
 - Of two terms that overlap, the one that starts first is the passage, or else the longer.

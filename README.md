@@ -50,6 +50,8 @@ With 20 MB of manuals and 2,000 terms, the first twenty answers, which are the l
 ## How it decides
 - A passage follows its closest answers: those with both of its neighbors, or else those with one. If the glossary gives a term just one wording, any answer on that term counts, after those.
 - If the closest answers agree, the passage gets their wording. If they don't, it's asked about, and any wording that was inferred for it is marked as reopened.
+- A wording that has a protected name in it is never guessed. A passage that would have got it keeps its text, and is asked about with that wording as its suggestion. The editor can pick or type it, which is an answer, and the passage is then protected. To let such a wording spread again, leave its name off the list.
+- A guess can still spell a name together with the text beside it, as 品質 does after 金山 if 金山品質 is a name. That passage is then protected: it's never checked or reopened, and refuses an answer, so only undo or typing changes it.
 - One answer is trusted for 3 inferred passages in a group, two for 15, three for 63, and so on. Past that, the group gets a spot check.
 - An edit inside a passage that leaves it as one of its choices is an answer, which no guess changes and no undo takes back. That includes completing it, as by typing 值 after 預設 when 預設值 is a choice. But that has to be one edit, which inserts at the passage's start or end, deletes nothing, and makes exactly the choice. Any other typing beside a passage is just the text next to it: after an edit that types 值后, 預設 is still a guess, and a later answer can make it 預設值值后.
 
@@ -61,6 +63,7 @@ These hold of the exported calls, in any order and with any glossary, for each c
 - **Hand choices.** No replacement from `answer` or `extend_answers` touches a passage that the editor picked or typed, other than the one being answered, which gets the wording that was given. A passage that overlaps what the editor has just typed counts as typed, and so does one in a wording that the edit completed. No guess changes a typed wording, and no undo takes one back.
 - **Undo.** Afterward, each passage reads as its remaining choices say, or as its term if it has none. Only passages whose latest choice came from that decision are touched. Undoing a decision straight after it's made gives back every document, byte for byte.
 - **Protected names and characters.** No replacement from `answer` or `extend_answers` touches any copy of a name, or splits a character, such as an ideograph with its variation selector. A passage is marked as protected exactly when it touches a name or is part of a larger character. An undo can touch a name or split a character only at such a passage. Once typing has put a passage in a name, no earlier decision's undo changes it.
+- **Guesses.** `answer` and `extend_answers` give no passage a wording that has a protected name in it, other than the one being answered.
 - **The host's text.** A call's replacements don't overlap, and match the old text. Applied in order, they give exactly the library's copy of each document, and they leave all text outside passages as it was. That copy also follows `add_document` and `report_edit` exactly.
 - **Failures.** A call that fails changes nothing. `answer` accepts each choice of an unprotected passage that's under review, `undo` each decision that stands, and `report_edit` each edit whose old text is there.
 

@@ -32,6 +32,8 @@ export fn Review.report_edit(edit self, change: Replacement) fails ReviewError u
   overlapped = document.splice(replaced, whole.new_text)
   prove change.fits((old @documents)[Int(change.document)].text)
   spec spliced = self
+  prove not has_break(document.text.bytes, written.start, typed.start)
+    and not has_break(document.text.bytes, typed.end, written.end)
   proof splicing_spares_the_rest(old self, self, whole, replaced, written)
 
   is_correction = overlapped is [slot]
@@ -45,6 +47,7 @@ export fn Review.report_edit(edit self, change: Replacement) fails ReviewError u
   if not is_correction { @release(overlapped) }
 
   prove @only_adds_typed(spliced)
+  prove if (old self).is_sound() { @has_right_marks_except(change.document, written) }
   prove if (old self).is_sound() { @has_right_marks_except(change.document, typed) }
   @release_absorbed(change.document, typed, old_lines)
   prove @only_adds_typed(spliced)

@@ -15,7 +15,9 @@ part proofs/round_trips
 import unicode
 import ./src/context { Context }
 import ./src/document { Document, Lines, Replacement, Slot, are_in_order }
-import ./src/glossary { Entry, Glossary, GlossaryError, has_name, is_in_name, is_phrase, is_safe_spot }
+import ./src/glossary {
+  Entry, Glossary, GlossaryError, has_name, is_in_name, is_phrase, is_safe_spot,
+}
 import ./src/history { Choice, History, Scope }
 import ./src/ids { DecisionId, DocumentId, PassageId }
 import ./src/lines { spot_of, spot_on_line }
@@ -97,6 +99,7 @@ pub type Review {
   // rules.stet defines the terms that these claims, and the exports', are stated in.
   claim @terms.size == @glossary.entries.size
     and every at, term in @terms { term.entry == @glossary.entries[at] }
+  claim every term in @terms { term.knows_names(@glossary.names) }
   claim every at, document in @documents {
     Int(document.id) == at and @tracks(document.id, document.slots)
   }
@@ -120,7 +123,7 @@ export fn Review.new(entries: [Entry], protected_names: [Text]) -> Review fails 
   }
 
   glossary = Glossary.new(entries, protected_names)
-  terms = glossary.entries.map(TermReview.new)
+  terms = glossary.entries.map(entry => TermReview.new(entry, glossary))
   Review { glossary, rankings: terms.map(_ => Ranking.new()), terms }
 }
 

@@ -173,6 +173,12 @@ pub fn Glossary.find_names(self, text: Str) -> List<Span> {
   names
 }
 
+pub fn Glossary.has_name_in(self, text: Str) -> Bool {
+  claim result == has_name(@names, text.bytes)
+
+  not @find_names(text).is_empty()
+}
+
 // Says which parts of some whole lines of text may be replaced.
 pub type Protection {
   pub readonly names: ProofOnly<List<Text>>,

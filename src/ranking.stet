@@ -37,6 +37,7 @@ fn unsettled(term: TermReview) -> List<Candidate> {
 
   // What's settled can depend on the answer, so each question counts its best one.
   for wording in 0..term.choices.size {
+    if not term.is_guessable[wording] { continue }  // It settles just its own passage.
     for at, count in count_settled(waiting, term.evidence, wording) {
       found[at].settles = max(found[at].settles, count)
     }

@@ -2,7 +2,7 @@
 
 import ./context { Context }
 import ./evidence { Evidence }
-import ./glossary { Entry, is_phrase }
+import ./glossary { Entry, Glossary, has_name, is_phrase }
 import ./history { History, Scope }
 import ./ids { DecisionId, DocumentId, PassageId }
 
@@ -44,6 +44,9 @@ fn Tracked.remove_from(self, edit evidence: Evidence) {
 pub type TermReview {
   pub readonly entry: Entry,
   pub readonly choices: List<Text>,
+  // One for each choice. A guess with a protected name in it could never be corrected, since no
+  // answer may touch a name.
+  pub readonly is_guessable: List<Bool>,
   // These are in no particular order. A lower id was found earlier.
   pub readonly passages: Map<PassageId, Tracked> = Map(),
   // A passage is taken out of this before its answer or its context changes, and put back after.
@@ -53,7 +56,9 @@ pub type TermReview {
   pub readonly revision: Int = 0,
 }
   claim is_phrase(@entry.term.bytes) and every choice in @choices { is_phrase(choice.bytes) }
-  claim every method { @entry == old @entry and @choices == old @choices }
+  claim every method {
+    @entry == old @entry and @choices == old @choices and @is_guessable == old @is_guessable
+  }
   claim every pub method { @revision > old @revision or identical(self, old self) }
 
 // Whether every passage that had a choice by hand, or was protected, is as it was. `answered` is
@@ -94,18 +99,40 @@ pub spec fn changes_only(
   }
 }
 
+// Whether each passage that differs from `before` has a wording that may be guessed. `answered` is
+// left out.
+spec fn TermReview.guesses_only_guessable(
+  self,
+  before: Map<PassageId, Tracked>,
+  answered: PassageId?,
+) -> Bool {
+  every id, passage in @passages {
+    if id != answered and not identical(before.get(id), some(passage)) {
+      passage.history.current() is some(choice) and @is_guessable.get(choice.wording) == true
+    }
+  }
+}
+
 spec fn TermReview.has_suggested_wording(self, passage: Tracked) -> Bool {
   passage.history.current() is some(choice)
     and @evidence.suggestion(passage.context) == choice.wording
 }
 
-pub fn TermReview.new(entry: Entry) -> TermReview {
+// Whether the choices that may be guessed are exactly those with none of these names in them.
+pub spec fn TermReview.knows_names(self, names: [Text]) -> Bool {
+  @is_guessable.size == @choices.size
+    and every at, choice in @choices { @is_guessable[at] != has_name(names, choice.bytes) }
+}
+
+pub fn TermReview.new(entry: Entry, glossary: Glossary) -> TermReview {
   proved require entry.has_only_phrases()
   claim result.entry == entry and result.passages.is_empty()
+  claim result.knows_names(glossary.names)
 
   var choices = entry.wordings
   choices.push_unique(entry.term)
-  TermReview { entry, choices, evidence: Evidence.new(entry.has_one_meaning()) }
+  is_guessable = choices.map(choice => not glossary.has_name_in(choice))
+  TermReview { entry, choices, is_guessable, evidence: Evidence.new(entry.has_one_meaning()) }
 }
 
 pub fn TermReview.passage(self, id: PassageId) -> read Tracked {
@@ -174,6 +201,7 @@ pub fn TermReview.answer(
   decision: DecisionId,
 ) -> List<PassageId> {
   claim spares(old @passages, @passages, answered: id)
+  claim @guesses_only_guessable(old @passages, answered: id)
   claim keeps_places(old @passages, @passages)
   claim changes_only(old @passages, @passages, result, decision)
   claim @passages.get(id) is some(passage) and passage.history.current()?.wording == wording
@@ -189,18 +217,19 @@ pub fn TermReview.answer(
   if scope is :only_here { chosen } else { chosen + @extend(decision, from: context) }
 }
 
-// Gives passages the wording that their closest answers agree on, and returns those that got a
-// choice. With `from`, an answer in that context has to be among them.
+// Gives passages the wording that their closest answers agree on, if it may be guessed, and returns
+// those that got a choice. With `from`, an answer in that context has to be among them.
 pub fn TermReview.extend(
   edit self,
   decision: DecisionId,
   from: Context? = none,
 ) -> List<PassageId> {
   claim spares(old @passages, @passages, answered: none)
+  claim @guesses_only_guessable(old @passages, answered: none)
   claim keeps_places(old @passages, @passages)
   claim changes_only(old @passages, @passages, result, decision)
 
-  // It infers only what the closest answers agree on, and without `from`, all of that.
+  // It infers only what the closest answers agree on, and without `from`, all that it may.
   claim identical(@evidence, old @evidence)
   claim every id, passage in @passages {
     if result.has(id) { @has_suggested_wording(passage) }
@@ -208,7 +237,9 @@ pub fn TermReview.extend(
 
   claim every _, passage in @passages {
     if from is none and not passage.is_protected and not passage.history.has_hand_choice() {
-      @evidence.suggestion(passage.context) is none or @has_suggested_wording(passage)
+      @evidence.suggestion(passage.context) is not some(wording)
+        or @is_guessable.get(wording) == false
+        or @has_suggested_wording(passage)
     }
   }
 
@@ -217,6 +248,7 @@ pub fn TermReview.extend(
     if passage.is_protected { continue }
     if from is some(answered) and not @evidence.is_closest(answered, passage.context) { continue }
     wording = @evidence.suggestion(passage.context) else continue
+    if not @is_guessable[wording] { continue }
     if passage.history.infer(wording, decision) { chosen.push(id) }
   }
 
