@@ -52,3 +52,16 @@ test "a guess may still spell a name together with the text beside it" {
   desk.answer(0, "蘋果")
   expect desk.statuses() == [:by_hand, :protected, :inferred]
 }
+
+test "typing just part of a wording's name is an answer too" {
+  entry = Entry { term: "苹果", wordings: ["蘋果", "蘋果公司", "蘋果電腦"] }
+  var desk = Desk { review: Review.new([entry], ["蘋果公司"]), texts: [] }
+  desk.add("的苹果，的苹果，的苹果")
+  (guess, old_text) = each(("蘋果", ""), ("蘋果電腦", "電腦"))
+  decision = desk.answer(0, guess)
+  desk.type_after("，的蘋果", old_text, "公司")
+  expect desk.statuses() == [:by_hand, :protected, :reopened]
+
+  desk.undo(decision)
+  expect desk.texts == ["的苹果，的蘋果公司，的苹果"]
+}
