@@ -18,8 +18,9 @@ pub const entries: List<Entry> = [
   Entry { term: "处理器", wordings: [" CPU ", " ", "7，", "，7"] },
   // Typing at an edge can turn one of these into another, or into the term, and the term into one.
   Entry { term: "默认", wordings: ["預設", "預設值", "值預設", "原預設值", "默", "默认值"] },
-  // These have a protected name as all of a wording, as part of one, and as the only one.
-  Entry { term: "苹果", wordings: ["Apple", "蘋果", "新 Apple 牌"] },
+  // These have a protected name as all of a wording, as part of one, and as the only one. Typing at
+  // either edge can finish the name.
+  Entry { term: "苹果", wordings: ["Apple", "蘋果", "新 Apple 牌", "新 App", "le"] },
   Entry { term: "苹果机", wordings: ["Apple機"] },
 ]
 

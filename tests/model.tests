@@ -71,6 +71,16 @@ pub fn Model.status(self, passage: Seen) -> Status {
   if @agreed(passage) == mark.wording { :inferred } else { :reopened }
 }
 
+// Whether giving one passage this wording would settle another, or that one itself.
+pub fn Model.would_settle(self, answered: Int, wording: Str, other: Int) -> Bool {
+  if other == answered { return true }
+
+  var trial = copy self
+  trial.mark(answered, Mark { decision: none, wording, source: :answer })
+  trial.extend(decision: -1, from: answered)
+  trial.seen.any(passage => passage.id == other and trial.status(passage) is :inferred)
+}
+
 // Returns the passage to ask about for each term and pair of neighbors that has one waiting.
 pub fn Model.asked(self) -> List<Int> {
   waiting = @seen.filter(passage => @status(passage) is :open | :reopened)

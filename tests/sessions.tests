@@ -90,15 +90,7 @@ fn Session.step(edit self) {
     0..=4 => @answer(passage, is_exception: @rng.below(8) == 0)
     5 | 6 => @undo()
     7 | 8 => @edit_anywhere(passage.document)
-    9 => {
-      new_text = @some_choice(passage)
-      @edit_by_hand(Replacement {
-        document: passage.document,
-        start: passage.start,
-        old_text: passage.wording,
-        new_text,
-      })
-    }
+    9 => @correct(passage)
     10 => @extend_answers()
     11 | 12 => @type_at_edge(passage)
     else => if @desk.texts.size < 3 { @add() }
@@ -210,6 +202,25 @@ fn Session.edit_anywhere(edit self, document: DocumentId) {
     start: Text.from_chars(chars[..from]).size,
     old_text,
     new_text,
+  })
+}
+
+// Types a choice over a passage, sometimes leaving the characters that they both begin with.
+fn Session.correct(edit self, passage: Passage) {
+  choice = @some_choice(passage)
+  var kept = ""
+  if @rng.below(2) == 0 and choice != passage.wording {
+    for char in choice.chars {
+      if not passage.wording.starts_with("{kept}{char}") { break }
+      kept.push_char(char)
+    }
+  }
+
+  @edit_by_hand(Replacement {
+    document: passage.document,
+    start: passage.start + kept.size,
+    old_text: passage.wording[kept.size..],
+    new_text: choice[kept.size..],
   })
 }
 
@@ -328,13 +339,20 @@ fn waiting_ids(desk: Desk, term: Str) -> List<Int> {
   desk.passages().filter(each => each.term == term and is_waiting(each)).map(each => Int(each.id))
 }
 
-// Tries each answer to a passage, and counts the most that one settles.
-fn most_settled(desk: Desk, asked: Passage) -> Int {
+// Tries each answer to a passage, and counts the most that one settles. A replacement can put the
+// passage beside it in a name, which isn't settling it, so the model judges the protected ones.
+fn Session.most_settled(self, asked: Passage) -> Int {
+  waiting = waiting_ids(@desk, asked.term)
   counts = choices_for(asked.term).map(wording => {
-    var trial = copy desk
+    var trial = copy @desk
     trial.answer(Int(asked.id), wording)
-    still_waiting = waiting_ids(trial, asked.term)
-    waiting_ids(desk, asked.term).count(id => not still_waiting.has(id))
+    trial.passages().count(each => {
+      waiting.has(Int(each.id)) and match each.status {
+        :open | :reopened => false
+        :inferred | :by_hand => true
+        :protected => @model.would_settle(Int(asked.id), wording, Int(each.id))
+      }
+    })
   })
 
   counts.max() else panic("the term is a choice")
@@ -346,7 +364,7 @@ fn Session.expected_agenda(self) -> List<(Int, Reason, Int)> {
   asked = @model.asked()
   for passage in @desk.passages().filter(each => asked.has(Int(each.id))) {
     reason: Reason = if passage.status is :open { :open } else { :reopened }
-    agenda.push((Int(passage.id), reason, most_settled(@desk, passage)))
+    agenda.push((Int(passage.id), reason, @most_settled(passage)))
   }
 
   agenda.sorted_by(((id, _, settles)) => (-settles, id))
@@ -368,7 +386,7 @@ fn Session.check_questions(edit self) {
 
   // No passage that's left out of the list could settle more.
   best = questions.first_where(question => question.reason is not :spot_check)?.settles else 0
-  for passage in passages.filter(is_waiting) { expect most_settled(@desk, passage) <= best }
+  for passage in passages.filter(is_waiting) { expect @most_settled(passage) <= best }
 }
 
 test "random sessions agree with the model, and keep every rule" (seed: u64) {
