@@ -35,5 +35,7 @@
 - An edit that overlaps any of a passage takes all of it out of the review, along with its answer. Typing just before or after it doesn't, unless that makes it part of a name, a larger character or another term.
 - But if one edit inside a passage leaves it as one of its choices, that's an answer. It can reopen a group, isn't extended until `extend_answers`, and no undo takes it back.
 - An insertion that completes a passage counts as an edit inside it, whatever the passage's status. If it could complete the passages on both sides, it belongs to the earlier one.
+- A correction is still an answer if it finishes a name that's all inside its wording. If the name that it makes reaches outside the passage, the passage leaves the review.
+- `settles` doesn't count a passage that a replacement beside it would only put in a name.
 - An edit that changes a passage's neighbor moves the passage, and any answer on it, to its new groups.
 - A term that an edit joins, lengthens or uncovers counts as typed. It takes the place of a passage that reads as its term, even a kept one, and no undo changes it. It isn't looked for if it reaches into a passage that has another wording, or if only a replacement spells it.

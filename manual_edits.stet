@@ -149,12 +149,14 @@ fn Review.release(edit self, slots: [Slot]) {
 }
 
 // Typing beside a passage can make it part of a protected name, a larger character or another term.
-// One that only replacements have done that to stays under review, so that they can be undone.
+// One that only replacements have done that to stays under review, so that they can be undone. So
+// does a correction whose own wording has the name, since that's an answer.
 fn Review.release_absorbed(edit self, id: DocumentId, typed: Span, old_lines: Str) {
   claim @only_adds_typed(old self)
   claim if (old self).has_right_marks_except(id, typed) { @has_right_marks_except(id, typed) }
   claim @documents.get(Int(id)) is some(document) and every slot in document.slots {
-    not is_in_typed_name(@glossary.names, document.text.bytes, typed, slot.span)
+    slot.span.overlaps(typed)
+      or not is_in_typed_name(@glossary.names, document.text.bytes, typed, slot.span)
   }
 
   document = @documents[Int(id)]
@@ -182,13 +184,14 @@ fn Review.release_absorbed(edit self, id: DocumentId, typed: Span, old_lines: St
   for at, slot in on_lines {
     invariant every each in kept {
       on_lines[..at].has(each)
-        and not is_in_typed_name(@glossary.names, document.text.bytes, typed, each.span)
+        and (each.span.overlaps(typed)
+          or not is_in_typed_name(@glossary.names, document.text.bytes, typed, each.span))
     }
 
     invariant every each in absorbed { on_lines[..at].has(each) and not kept.has(each) }
 
     span = slot.span.moved(-lines.span.start)
-    is_absorbed = new_names.any(name => name.overlaps(span))
+    is_absorbed = new_names.any(name => name.overlaps(span) and not span.contains(name))
       or new_terms.any(term => term.overlaps(span) and term != span)
       or typing.joins_at(span.start)
       or typing.joins_at(span.end)
