@@ -38,3 +38,43 @@ fn u_after_e_leaves_the_answer_before_it() -> Result<()> {
     assert_eq!(twice.printed, "安装软件，更新软件，检查記憶");
     Ok(())
 }
+
+/// Works out what should be printed, and how many times `u` should be refused. Each term has one
+/// passage, so the question is always on the first that still reads as its term.
+fn expected_after(terms: &[&str], replies: &[&str]) -> (String, usize) {
+    let (mut words, mut steps, mut refusals) = (terms.to_vec(), Vec::new(), 0);
+    for &reply in replies {
+        let asked = (0..terms.len()).find(|&at| words[at] == terms[at]);
+        match (reply, asked) {
+            ("u", _) => match steps.pop() {
+                Some((at, "1" | "1!")) => words[at] = terms[at],
+                Some(_) => refusals += 1,
+                None => {}
+            },
+            ("9", _) | (_, None) => {}
+            (_, Some(at)) => {
+                words[at] = reply.strip_prefix("e ").unwrap_or("好");
+                steps.push((at, reply));
+            }
+        }
+    }
+    (words.join("，"), refusals)
+}
+
+#[test]
+fn each_u_steps_back_over_one_answer_or_one_e() -> Result<()> {
+    // The first `e` types a choice, and the second doesn't. There's no ninth choice.
+    const KINDS: [&str; 6] = ["1", "1!", "e 好", "e 壞", "9", "u"];
+    for number in 0..KINDS.len().pow(4) {
+        let mut replies: Vec<&str> =
+            (0..4).map(|place| KINDS[number / KINDS.len().pow(place) % KINDS.len()]).collect();
+        replies.push("u");
+        let session = run("each_u", "甲 = 好\n乙 = 好\n丙 = 好", "甲，乙，丙", &replies)?;
+        assert_eq!(
+            (session.printed, session.said.matches(NO_UNDO).count()),
+            expected_after(&["甲", "乙", "丙"], &replies),
+            "{replies:?}"
+        );
+    }
+    Ok(())
+}
