@@ -7,7 +7,7 @@ A library for Rust editors that adapt mainland Chinese text for Taiwan. 质量 m
     cd hosts/rust
     cargo run -- sample/glossary.txt sample/manual.txt
 
-Answer 1 (品質) for the image's 质量, and four more passages follow. The spot check then shows the machine's weight. Answer 2 (質量), and the other three are reopened. `q` prints the text. `cargo test` runs the caller's tests.
+Answer 1 (品質) for the image's 质量, and four more passages follow. The spot check then shows the machine's weight. Answer 2 (質量), and the other three are reopened. `e TEXT` types over the passage. Each `u` steps back over one answer or one `e`, though for an `e` it only says that typing can't be undone. `q` prints the text. `cargo test` runs the caller's tests.
 
 ## Use it
 Add `stet_wording = { path = "…/dist/rust" }` to your dependencies.

@@ -6,6 +6,12 @@ use stet_wording::{Question, Reason, Scope};
 
 const HELP: &str = "1, 2… choose; 1! only here; e TEXT rewrite by hand; u undo; q quit";
 
+/// A reply that `u` steps back over.
+enum Step {
+    Answer,
+    Typing,
+}
+
 fn main() -> ExitCode {
     match run() {
         Ok(()) => ExitCode::SUCCESS,
@@ -27,6 +33,7 @@ fn run() -> Result<()> {
 
     eprintln!("{HELP}");
     let mut lines = io::stdin().lock().split(b'\n');
+    let mut steps = Vec::new();
     loop {
         // The prompt stays after the last question, so that its answer can be undone too.
         let question = editor.review.questions(1)?.pop();
@@ -41,8 +48,12 @@ fn run() -> Result<()> {
         };
         match (line.trim(), &question) {
             ("q", _) => break,
-            ("u", _) => editor.undo()?,
-            (reply, Some(question)) => respond(&mut editor, question, reply)?,
+            ("u", _) => match steps.pop() {
+                Some(Step::Answer) => editor.undo()?,
+                Some(Step::Typing) => eprintln!("Nothing changed: typing can't be undone here."),
+                None => {}
+            },
+            (reply, Some(question)) => steps.extend(respond(&mut editor, question, reply)?),
             (_, None) => {}
         }
     }
@@ -68,10 +79,12 @@ fn show(editor: &Editor, question: &Question) {
     }
 }
 
-fn respond(editor: &mut Editor, question: &Question, reply: &str) -> Result<()> {
+/// Returns `None` if the reply isn't a command.
+fn respond(editor: &mut Editor, question: &Question, reply: &str) -> Result<Option<Step>> {
     let passage = &question.passage;
     if let Some(text) = reply.strip_prefix("e ") {
-        return editor.type_over(passage.document, passage.start..passage.end, text);
+        editor.type_over(passage.document, passage.start..passage.end, text)?;
+        return Ok(Some(Step::Typing));
     }
 
     let (number, scope) = match reply.strip_suffix('!') {
@@ -79,11 +92,10 @@ fn respond(editor: &mut Editor, question: &Question, reply: &str) -> Result<()> 
         None => (reply, Scope::SimilarPassages),
     };
     let at = number.parse::<usize>().ok().and_then(|number| number.checked_sub(1));
-    match at.and_then(|at| question.choices.get(at)) {
-        Some(wording) => editor.answer(passage.id, wording, scope),
-        None => {
-            eprintln!("{HELP}");
-            Ok(())
-        }
-    }
+    let Some(wording) = at.and_then(|at| question.choices.get(at)) else {
+        eprintln!("{HELP}");
+        return Ok(None);
+    };
+    editor.answer(passage.id, wording, scope)?;
+    Ok(Some(Step::Answer))
 }
