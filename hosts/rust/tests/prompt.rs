@@ -78,3 +78,11 @@ fn each_u_steps_back_over_one_answer_or_one_e() -> Result<()> {
     }
     Ok(())
 }
+
+#[test]
+fn a_wording_can_have_a_slash() -> Result<()> {
+    let session = run("slash", r"输入输出 = I\/O / 輸入輸出", "输入输出错误", &["1", "q"])?;
+    assert!(session.said.contains("\n  1 I/O\n  2 輸入輸出\n  3 输入输出\n\n"), "{}", session.said);
+    assert_eq!(session.printed, "I/O错误");
+    Ok(())
+}
