@@ -78,6 +78,24 @@ fn a_glossary_means_the_same_however_it_was_saved() -> Result<()> {
     Ok(())
 }
 
+#[test]
+fn any_wording_can_be_written_in_a_glossary() -> Result<()> {
+    // These are the characters that the glossary's form uses, and two that it doesn't.
+    const PIECES: [&str; 7] = ["/", "\\", "=", "!", "a b", "體", ""];
+    for number in 0..PIECES.len().pow(4) - 1 {
+        let wording: String =
+            (0..4).map(|place| PIECES[number / PIECES.len().pow(place) % PIECES.len()]).collect();
+        let written = wording.replace('/', r"\/");
+        let mut editor = Editor::new(&format!("I/O = {written} / 甲/{written}乙/丙{written}"))?;
+        editor.open("I/O".into())?;
+        assert_eq!(
+            editor.review.questions(1)?[0].choices,
+            [&wording, "甲", &format!("{wording}乙"), &format!("丙{wording}"), "I/O"]
+        );
+    }
+    Ok(())
+}
+
 /// Gives these replies at the prompt, and returns the sample manual as it's printed at the end.
 fn review_sample(replies: &[u8]) -> Result<String> {
     let mut child = Command::new(env!("CARGO_BIN_EXE_editor"))
