@@ -9,6 +9,14 @@ A library for Rust editors that adapt mainland Chinese text for Taiwan. 质量 m
 
 Answer 1 (品質) for the image's 质量, and four more passages follow. The spot check then shows the machine's weight. Answer 2 (質量), and the other three are reopened. `e TEXT` types over the passage. Each `u` steps back over one answer or one `e`, though for an `e` it only says that typing can't be undone. `q` prints the text. `cargo test` runs the caller's tests.
 
+The caller's glossary is a UTF-8 file, with a term and its wordings, or a protected name, on each line:
+
+    质量 = 品質 / 質量
+    输入输出 = I\/O / 輸入輸出
+    ! 金山软件
+
+A line that begins with `!` is a name. On any other, the term ends at the first `=`, and slashes separate the wordings. In a wording, `\/` stands for a slash, and any other backslash for itself. A term or a name has no escapes. Blank lines, and spaces around a term, wording or name, are ignored.
+
 ## Use it
 Add `stet_wording = { path = "…/dist/rust" }` to your dependencies.
 

@@ -1,5 +1,5 @@
 //! The host's side of a review. It keeps the documents, and applies what the library issues.
-use std::{error::Error, ops::Range};
+use std::{error::Error, mem, ops::Range};
 use stet_wording::{DecisionId, DocumentId, Entry, Outcome, PassageId, Replacement, Review, Scope};
 
 pub type Result<T> = std::result::Result<T, Box<dyn Error>>;
@@ -23,8 +23,7 @@ impl Editor {
                 continue;
             }
             let (term, wordings) = line.split_once('=').ok_or(format!("no = in {line:?}"))?;
-            let wordings = wordings.split('/').map(|wording| wording.trim().into()).collect();
-            entries.push(Entry { term: term.trim().into(), wordings });
+            entries.push(Entry { term: term.trim().into(), wordings: split_wordings(wordings) });
         }
         let review = Review::new(&entries, &names)?;
         Ok(Editor { review, documents: Vec::new(), decisions: Vec::new() })
@@ -68,4 +67,11 @@ impl Editor {
             text.replace_range(range, &change.new_text);
         }
     }
+}
+
+/// A slash separates two wordings, but `\/` stands for a slash in one.
+fn split_wordings(list: &str) -> Vec<String> {
+    let mut previous = ' ';
+    let is_separator = |next| mem::replace(&mut previous, next) != '\\' && next == '/';
+    list.split(is_separator).map(|wording| wording.trim().replace(r"\/", "/")).collect()
 }
