@@ -1,12 +1,7 @@
 # Notes
 
 ## Open questions about the spec
-- **Undo and protected names can conflict.** If the editor's typing turns a replaced passage into part of a protected name, the name wins: the passage counts as rewritten, and undo leaves it. If a name only came about through the library's replacements, undo wins. No answer touches that name, and its passages aren't asked about, but those replacements can be taken back. The same goes for a larger character that's formed in either way.
-- **Does reopening a group take its replacements back?** Here it doesn't. The passages keep their wording, are marked as reopened, and are asked about again.
-- **Is a term that the editor types a choice made by hand?** Here it is, even if it's pasted. It's asked about, but no other answer is extended to it.
-- **Is deleting a guess and then typing another wording an answer?** Here it's two edits and no answer, so it doesn't reopen the group. The host has to report them as one edit for that.
-- **Should an undo look for the terms that it spells?** Here it doesn't. If the editor types 夹 after 檔案 and then undoes, 文件夹 is asked about as 文件, until that line is next edited.
-- **Should terms and names be matched across a line break, or by whole words?** Here they aren't. A name that's wrapped over two lines isn't protected, a wrapped term isn't found, and an answer on 内存 also changes 体内存在. Listing 体内 as a name prevents that.
+None.
 
 ## Rules that must always hold
 1. An inferred choice never overrides one that I made by hand, whether I picked it or typed it.
@@ -22,20 +17,26 @@
 
 ## Other rules
 - Of two terms that overlap, the one that starts first is the passage, or else the longer.
+- Terms and names match exactly, on one line, with no regard to word boundaries. A name that's wrapped over two lines isn't protected, a wrapped term isn't found, and an answer on 内存 also changes 体内存在, unless 体内 is listed as a name.
 - A term, wording or name has to be one or more whole characters on one line.
-- A replacement may spell a protected name, or join the character beside it. The passages there are then marked as protected.
+- A replacement may spell a protected name, or join the character beside it. The passages there are then marked as protected, and so is one that I give a wording with a name in it.
+- A name that my typing makes wins over undo: a replaced passage in it counts as rewritten, and undo leaves it. One that only replacements spell doesn't. No answer touches it, and its passages aren't asked about, but those replacements can be taken back. The same goes for a larger character that's formed in either way.
 - The term itself is always a choice.
 - A neighbor is the nearest letter or digit on that side, past any ASCII spaces. All digits count as one. Punctuation and line ends aren't neighbors, though passages with none on either side form a group.
 - A neighbor that's in another passage is read as that passage's term, so a replacement regroups nothing, unless it joins the character beside it.
 - Only a passage's latest answer counts. Changing it corrects the passages that followed it.
+- Reopened passages keep their wording, and are asked about again.
 - A question is ranked by its best answer, and a spot check by the inferred passages that it stands for. Ties go to the passage that was found first. A list has one open or reopened question for each term and pair of neighbors, which is on the first such passage that was typed, or else on the first.
+- `settles` doesn't count a passage that a replacement beside it would only put in a name.
 - A spot check is on the group's inferred passage that was found last. A passage that's the last of two groups is checked once, for the larger.
 - Undo leaves a passage that a later decision has set or confirmed by hand. Undoing that one too goes back to the latest choice that still stands, or else to the term.
 - Undo infers nothing. The passages that it restores to the term are asked about again, even if another answer would cover them.
+- A term that an undo spells isn't looked for. If I type 夹 after 檔案 and then undo, 文件夹 is asked about as 文件, until that line is next edited.
 - An edit that overlaps any of a passage takes all of it out of the review, along with its answer. Typing just before or after it doesn't, unless that makes it part of a name, a larger character or another term.
 - But if one edit inside a passage leaves it as one of its choices, that's an answer. It can reopen a group, isn't extended until `extend_answers`, and no undo takes it back.
 - An insertion that completes a passage counts as an edit inside it, whatever the passage's status. If it could complete the passages on both sides, it belongs to the earlier one.
 - A correction is still an answer if it finishes a name that's all inside its wording. If the name that it makes reaches outside the passage, the passage leaves the review.
-- `settles` doesn't count a passage that a replacement beside it would only put in a name.
+- Deleting a guess and then typing a wording is no answer, unless it's reported as one edit.
+- A term that I type or paste counts as made by hand. It's asked about, but no other answer is extended to it.
 - An edit that changes a passage's neighbor moves the passage, and any answer on it, to its new groups.
 - A term that an edit joins, lengthens or uncovers counts as typed. It takes the place of a passage that reads as its term, even a kept one, and no undo changes it. It isn't looked for if it reaches into a passage that has another wording, or if only a replacement spells it.

@@ -44,7 +44,7 @@ fn main() -> Result<(), Box<dyn std::error::Error>> {
 | Call | What it does |
 |-|-|
 | `add_document(text)` | Finds a document's passages, which are its occurrences of glossary terms |
-| `questions(limit)` | Returns open passages, reopened ones and spot checks, best first. With none, the review is finished |
+| `questions(limit)` | Returns open passages, reopened ones and spot checks, best first. With none, the review is finished. The largest limit is 2^56 (`1 << 56`), so `usize::MAX` is refused |
 | `answer(passage, wording, scope)` | Records a choice, and returns its decision and replacements. `OnlyHere` makes it an exception |
 | `extend_answers()` | Applies the answers so far wherever they agree, such as in a new document, as one decision |
 | `undo(decision)` | Takes back any decision, and returns the replacements for that |
@@ -52,6 +52,8 @@ fn main() -> Result<(), Box<dyn std::error::Error>> {
 | `passages(document)`, `text(document)` | Return each passage's place and status, and the library's copy of the text |
 
 Positions count UTF-8 bytes. Apply each list of replacements in order, before your next call. The library saves nothing, but the same calls give the same ids and results, so to resume a review, log your calls and make them again.
+
+**Report a run of typing in one place as one edit,** from what was there before the run to what's there after it, and do so before your next call. If the editor backspaces over the guess 品質 and types 質量, report 品質 to 質量. Key by key, the first backspace takes the passage out of the review. The new text stays, but it's no answer: its group isn't reopened, so the other wrong guesses aren't asked about, and the review can finish with them in it. Likewise, a completion that takes several keys is missed, so the passage stays a guess that a later answer or undo can change.
 
 With 20 MB of manuals and 2,000 terms, the first twenty answers, which are the largest, average about 70 ms with their questions, and a keystroke takes under 1 ms. A Replace All of 43,000 passages takes about 2 s. An edit takes longer in a very long line: about 40 ms in one of 2 MB. Resuming after 5,000 answers takes about 20 s.
 
@@ -91,4 +93,4 @@ Besides the above: neighbors and grouping, which passages an answer reaches, reo
 - tests/odd_characters.tests uses random glossaries of code points that join with their neighbors, and says exactly what each undo has to restore.
 - tests/typed_terms.tests uses random glossaries whose terms overlap, and compares the passages after each edit with those of a new document.
 - tests/resuming.tests mixes good and bad calls, and replays the good ones.
-- The Rust caller's tests run 20 MB through the built library, and check that no kind of edit is much slower in a large review.
+- The Rust caller's tests run 20 MB through the built library, and check that no kind of edit is much slower in a large review. They also try `u` after every short run of replies, and wordings made of the glossary's own punctuation.

@@ -3,7 +3,8 @@
 part of wording
 
 // Reports a change that the editor has made by hand. It never leads to a replacement. Every passage
-// that it overlaps counts as rewritten, so report just the text that the editor replaced.
+// that it overlaps counts as rewritten, so report just the text that the editor replaced. Report a
+// run of typing in one place as one edit, or a correction won't count as an answer.
 export fn Review.report_edit(edit self, change: Replacement) fails ReviewError uses nothing {
   claim succeeds
     == ((old @documents).get(Int(change.document)) is some(document) and change.fits(document.text))

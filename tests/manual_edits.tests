@@ -91,6 +91,17 @@ test "typing another choice over an inferred one reopens its group, and outlasts
   expect desk.texts == ["的质量好，的質量大，的质量为"]
 }
 
+test "deleting a guess and then typing another choice is no answer" {
+  var desk = Desk.new(["的质量好，的质量大，的质量为"])
+  decision = desk.answer(0, "品質")
+  desk.type_after("好，的", "品質", "")
+  desk.type_after("好，的", "", "質量")
+  expect desk.statuses() == [:by_hand, :inferred]
+
+  desk.undo(decision)
+  expect desk.texts == ["的质量好，的質量大，的质量为"]
+}
+
 test "typing the term back is a choice to keep it" {
   var desk = Desk.new(["质量，质量"])
   desk.answer(0, "品質")

@@ -49,6 +49,14 @@ fn failures_arrive_as_their_own_types_and_leave_the_review_open() -> Result<()> 
 }
 
 #[test]
+fn questions_accepts_a_limit_of_up_to_two_to_the_56th() -> Result<()> {
+    let (mut editor, _) = editor_with("质量")?;
+    assert!(editor.review.questions((1 << 56) + 1).is_err());
+    assert_eq!(editor.review.questions(1 << 56)?.len(), 1);
+    Ok(())
+}
+
+#[test]
 fn a_byte_order_mark_does_not_hide_the_first_term() -> Result<()> {
     let mut editor = Editor::new("\u{feff}内存 = 記憶體")?;
     editor.open("内存".into())?;
