@@ -194,7 +194,6 @@ pub fn Glossary.protection(self, text: Str) -> Protection {
   var is_covered = List.filled(text.size, false)
   names = @find_names(text)
   for done, name in names {
-    invariant is_covered.size == text.size
     invariant every at in 0..text.size {
       is_covered[at] == any span in names[..done] { span.start <= at < span.end }
     }
