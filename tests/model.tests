@@ -2,6 +2,7 @@
 // compares every pair of them. It calls none of the library's logic.
 
 import /wording { Passage }
+import /src/document { Replacement }
 import /src/term_review { Status }
 
 pub type Source = guess | answer | exception
@@ -131,6 +132,13 @@ pub fn Model.spot_checks(self) -> List<(Int, Int)> {
   }
 
   checks.map((id, count) => (id, count))
+}
+
+// Whether an edit only inserts text at a passage's edge, and the two make one of these choices.
+pub fn completes(change: Replacement, passage: Passage, choices: [Text]) -> Bool {
+  change.old_text.is_empty()
+    and ((change.start == passage.start and choices.has(change.new_text + passage.wording))
+      or (change.start == passage.end and choices.has(passage.wording + change.new_text)))
 }
 
 // Takes the passages of one document.

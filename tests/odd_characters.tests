@@ -7,7 +7,7 @@ import /src/glossary { Entry }
 import /src/ids { DecisionId, DocumentId }
 import /wording { Review }
 import ./desk { Desk }
-import ./model { places_of, touches_name }
+import ./model { completes, places_of, touches_name }
 import ./places { Place, replaced_by, written_by }
 
 // A flag's half, two Hangul jamo, an emoji, a joiner, an accent and a prefix are among these.
@@ -64,7 +64,8 @@ data Written {
 // Only open passages are answered, so no text is written by two decisions.
 data Session {
   desk: Desk,
-  terms: List<Text>,
+  // Each term's one wording.
+  wordings: Map<Text, Text>,
   names: List<Text>,
   rng: random.Rng,
   standing: List<DecisionId> = [],
@@ -81,7 +82,8 @@ fn Session.new(seed: u64) -> Session {
   names: List<Text> = [some_phrase(edit rng) + some_phrase(edit rng), entries[0].wordings[0] + "件"]
   var desk = Desk { review: Review.new(entries, names), texts: [] }
   desk.add(some_text(edit rng, 40))
-  Session { desk, terms, names, rng }
+  wordings = Map.of(entries, entry => (entry.term, entry.wordings[0]))
+  Session { desk, wordings, names, rng }
 }
 
 fn Session.text(self) -> Text { @desk.texts[0] }
@@ -162,10 +164,13 @@ fn Session.edit_by_hand(edit self) {
 
   if change.old_text.is_empty() and change.new_text.is_empty() { return }
   old_edges = character_edges(@text())
+  completed = @desk.passages()
+    .first_where(each => completes(change, each, [each.term, @wordings[each.term]]))?.start
   @desk.edit_by_hand(change)
   @written = @written.filter_map(each => {
     place = try each.place.after(change)
-    is_rewritten = @is_in_typed_name(place, change)
+    is_rewritten = each.place.start == completed
+      or @is_in_typed_name(place, change)
       or @is_joined_by(change, place.start, was_an_edge: old_edges.has(each.place.start))
       or @is_joined_by(change, place.end, was_an_edge: old_edges.has(each.place.end))
     if is_rewritten { none } else { Written { ..each, place } }
@@ -214,7 +219,7 @@ test "names and characters are spared, and undo restores the text, whatever the 
   // No term has dropped out of the review. A replacement can make a new one, by pairing the halves
   // of the flags after it differently, and the library doesn't look for those.
   passages = session.desk.passages()
-  for (start, end) in places_of(session.text(), session.terms) {
+  for (start, end) in places_of(session.text(), session.wordings.keys()) {
     is_among_flags =
       session.text()[..start].ends_with("🇹") and session.text()[start..].starts_with("🇹")
     expect not session.is_clear(start, end)
@@ -263,4 +268,12 @@ test "a flag wins over an undo if typing further back has paired its halves" {
   desk.type_after("", "", "🇺")
   desk.undo(decision)
   expect desk.texts == ["🇺🇯🇵🇹🇼"]
+}
+
+test "typing that completes a passage as its term wins over an undo" {
+  var desk = desk_with("🇹件", "件", "🇹件")
+  decision = desk.answer(0, "件")
+  desk.type_after("", "", "🇹")
+  desk.undo(decision)
+  expect desk.texts == ["🇹件"] and desk.statuses() == [:by_hand]
 }

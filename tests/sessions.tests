@@ -6,7 +6,7 @@ import /src/ids { DecisionId, DocumentId }
 import /src/ranking { Reason }
 import /wording { Passage }
 import ./desk { Desk, entries, names }
-import ./model { Mark, Model, look_at, places_of, splits_character, touches_name }
+import ./model { Mark, Model, completes, look_at, places_of, splits_character, touches_name }
 import ./places { Place, written_by }
 
 // Few enough that neighbors repeat, and that terms and names form across them.
@@ -243,16 +243,10 @@ fn Session.type_at_edge(edit self, passage: Passage) {
   @edit_by_hand(Replacement { document: passage.document, start, old_text: "", new_text })
 }
 
-fn is_completed_by(passage: Passage, change: Replacement) -> Bool {
-  choices = choices_for(passage.term)
-  change.old_text.is_empty()
-    and ((change.start == passage.start and choices.has(change.new_text + passage.wording))
-      or (change.start == passage.end and choices.has(passage.wording + change.new_text)))
-}
-
 fn Session.edit_by_hand(edit self, change: Replacement) {
   before = @desk.review.passages(change.document)
-  completed = before.first_where(passage => is_completed_by(passage, change))?.id
+  completed =
+    before.first_where(passage => completes(change, passage, choices_for(passage.term)))?.id
   old_terms = @terms_in(change.document).filter_map(term => term.after(change))
   @desk.edit_by_hand(change)
   new_terms = @terms_in(change.document).filter(term => not old_terms.has(term))
