@@ -1,19 +1,23 @@
 # Notes
 
 ## Open questions about the spec
-None.
+1. Is a protected passage that reads as its term fixed, when I add to the glossary? The ticket's sentence can be read either way. For now it isn't: it's searched for again, like any passage that reads as its term, and no text changes either way.
+2. Should a name that I add win over undo, if I typed part of it earlier? Say that I type 金山 before the guess 品質, and then add the name 金山品質. For now the passage is protected, and undo still gives 金山质量, since earlier decisions can still be undone. If the name had come first, undo would have left it.
 
 ## Rules that must always hold
 1. An inferred choice never overrides one that I made by hand, whether I picked it or typed it.
-2. Undoing a decision restores exactly the text that it changed, except where I've since rewritten it.
+2. Undoing a decision restores exactly the text that it changed, except where I've since rewritten it, or an addition to the glossary has taken the passage out of the review.
 3. Replacements never overlap, and never split a character.
-4. Replacements never touch a protected name.
+4. Replacements never touch a protected name. One that I add takes effect after that call's own replacements.
 5. If I apply the replacements that I'm given, my documents and the library's copies stay the same.
 6. A guess that my answers no longer support is put to me again.
 7. I'm asked first about what would settle the most, and the questions end only when every passage is settled.
 8. A call that fails changes nothing, and the same calls give the same ids and results.
 9. When my edit completes a passage as one of its choices, no guess or undo changes that wording.
 10. No guess ever has a protected name in its wording.
+11. Adding to the glossary never changes what I picked or typed, and never lets a guess change it.
+12. A wording that one term's replacement put in my text is never guessed at as another term.
+13. A line that has never had an edit, a hand choice or a protected passage has the passages that it would if the glossary had been whole from the start.
 
 ## Other rules
 - Of two terms that overlap, the one that starts first is the passage, or else the longer.
@@ -31,7 +35,7 @@ None.
 - A spot check is on the group's inferred passage that was found last. A passage that's the last of two groups is checked once, for the larger.
 - Undo leaves a passage that a later decision has set or confirmed by hand. Undoing that one too goes back to the latest choice that still stands, or else to the term.
 - Undo infers nothing. The passages that it restores to the term are asked about again, even if another answer would cover them.
-- A term that an undo spells isn't looked for. If I type 夹 after 檔案 and then undo, 文件夹 is asked about as 文件, until that line is next edited.
+- A term that an undo spells isn't looked for. If I type 夹 after 檔案 and then undo, 文件夹 is asked about as 文件, until that line is next edited, or an addition searches it again.
 - An edit that overlaps any of a passage takes all of it out of the review, along with its answer. Typing just before or after it doesn't, unless that makes it part of a name, a larger character or another term.
 - But if one edit inside a passage leaves it as one of its choices, that's an answer. It can reopen a group, isn't extended until `extend_answers`, and no undo takes it back.
 - An insertion that completes a passage counts as an edit inside it, whatever the passage's status. If it could complete the passages on both sides, it belongs to the earlier one.
@@ -40,3 +44,18 @@ None.
 - A term that I type or paste counts as made by hand. It's asked about, but no other answer is extended to it.
 - An edit that changes a passage's neighbor moves the passage, and any answer on it, to its new groups.
 - A term that an edit joins, lengthens or uncovers counts as typed. It takes the place of a passage that reads as its term, even a kept one, and no undo changes it. It isn't looked for if it reaches into a passage that has another wording, or if only a replacement spells it.
+
+### Adding to the glossary
+- An addition guesses nothing, and isn't a decision. It holds for the open documents, later ones and later typing.
+- A known term's new wordings come after its old ones. If it had just one, the guesses that rested on that alone are reopened.
+- A passage is fixed if its wording isn't its term, and either I picked or typed it, or it was protected before the call. Every other passage is read as its term.
+- Each line on which a term or name of the call then appears is searched again, even if the glossary had it already, or it's inside a name or a fixed passage. Other lines keep their passages.
+- A fixed passage stays. The text between fixed passages is searched as a new document would be, with the whole glossary.
+- A passage that's found again keeps its id, its wording and its choices. One that isn't leaves the review with any answer on it, its term is put back, and no undo changes that text afterward.
+- So although a new wording changes no text, its entry can: if I've typed 夹 after the guess 檔案, and 文件夹 is a term, any entry for 文件 puts 文件 back.
+- New passages are open, and count as found last, in the order of the documents and their text.
+- A new passage counts as typed if I typed any of it, however long ago, or joined it by deleting, or if it overlaps a passage that I kept by hand or rewrote, even one that has left the review. A replaced passage that my typing took out of the review counts as rewritten.
+- Once I've given another wording to a passage that I typed part of, all of it counts as my typing, even after an undo.
+- A passage that touches a new name, once the replacements are made, is protected. Its replacements can still be undone.
+- An addition is refused for whatever a new review would be, so it can't list a term twice. It's also refused for a new name that's all or part of a term or wording that the glossary had before the call.
+- A new wording doesn't turn my earlier typing into a correction or a completion.
