@@ -12,6 +12,13 @@ pub data Entry { term: Text, wordings: List<Text> }
 
 pub fn Entry.has_one_meaning(self) -> Bool { @wordings.size == 1 }
 
+// The wordings, and then the term if it isn't among them.
+pub fn Entry.choices(self) -> List<Text> {
+  var choices = @wordings
+  choices.push_unique(@term)
+  choices
+}
+
 pub spec fn is_phrase(text: [u8]) -> Bool {
   text.size > 0 and every byte in text { byte != '\n' }
 }
@@ -28,6 +35,8 @@ pub type GlossaryError =
   | no_wordings(Text)
   // The tables for searching would take more than four gigabytes.
   | too_large
+  // This new name is inside a term or wording that the glossary already had.
+  | name_in_entry(Text)
 
 GlossaryError is Shown {
   fn text(self) -> Text {
@@ -36,6 +45,7 @@ GlossaryError is Shown {
       :repeated_term(term) => "{term} is in the glossary twice"
       :no_wordings(term) => "{term} has no wordings"
       :too_large => "the glossary is too large to search for"
+      :name_in_entry(name) => "the name {name} is inside one of the glossary's terms or wordings"
     }
   }
 }
@@ -112,6 +122,36 @@ pub fn Glossary.new(entries: [Entry], protected_names: [Text]) -> Glossary fails
     term_searcher: searcher_for(entries.map(entry => entry.term), :overlapping)
       else fail :too_large,
     name_searcher: searcher_for(protected_names, :longest) else fail :too_large,
+  }
+}
+
+// Returns this glossary with another's entries and names after its own. Each term keeps its
+// position, and its new wordings come after its old ones.
+pub fn Glossary.extended(self, given: Glossary) -> Glossary fails GlossaryError {
+  old_names = Set.of(@names)
+  new_names = given.names.filter(name => not old_names.has(name))
+  @check_new_names(new_names)
+
+  given_wordings = Map.of(given.entries, entry => (entry.term, entry.wordings))
+  old_entries = @entries.map(entry => {
+    wordings = given_wordings.get(entry.term) else return entry
+    Entry { ..entry, wordings: entry.wordings + wordings }
+  })
+
+  old_terms = Set.of(@entries.map(entry => entry.term))
+  new_entries = given.entries.filter(entry => not old_terms.has(entry.term))
+  Glossary.new(old_entries + new_entries, @names + new_names)
+}
+
+// Such a name would hide all of a term's passages, or lock in the guesses that have the wording.
+fn Glossary.check_new_names(self, names: [Text]) fails GlossaryError {
+  finder = Glossary.new([], names)
+  for entry in @entries {
+    for phrase in entry.choices() {
+      if finder.find_names(phrase).first() is some(name) {
+        fail :name_in_entry(phrase[name.start..name.end])
+      }
+    }
   }
 }
 

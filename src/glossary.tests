@@ -52,3 +52,26 @@ test "a glossary that can't be used is refused" {
   expect Glossary.new([Entry { term: "软件", wordings: [bad] }], []) fails :not_a_phrase(_)
   expect Glossary.new([], [bad]) fails :not_a_phrase(_)
 }
+
+test "new terms, wordings and names come after the old ones, and repeats count once" {
+  glossary = Glossary.new([entry("文件"), entry("软件")], ["微软"])
+  more = Entry { term: "软件", wordings: ["乙", "甲", "软件"] }
+  whole = glossary.extended(Glossary.new([entry("件数"), more], ["金山", "微软"]))
+  expect whole.names == ["微软", "金山"]
+  expect whole.entries
+    == [entry("文件"), Entry { term: "软件", wordings: ["甲", "乙", "软件"] }, entry("件数")]
+}
+
+test "a new name is refused if it's inside an old term or wording" {
+  glossary =
+    Glossary.new([entry("软件"), Entry { term: "文件夹", wordings: ["資料夾", "目錄"] }], [])
+  name = each("文件夹", "文件", "夹", "料", "目錄")
+  expect glossary.extended(Glossary.new([], ["金山", name])) fails GlossaryError.name_in_entry(name)
+}
+
+test "an old name may be repeated, and a new one may be inside an entry that comes with it" {
+  glossary = Glossary.new([Entry { term: "苹果", wordings: ["Apple"] }], ["Apple"])
+  given =
+    Glossary.new([Entry { term: "苹果", wordings: ["蘋果"] }, entry("蘋果派")], ["Apple", "蘋果"])
+  expect glossary.extended(given).names == ["Apple", "蘋果"]
+}

@@ -129,8 +129,7 @@ pub fn TermReview.new(entry: Entry, glossary: Glossary) -> TermReview {
   claim result.entry == entry and result.passages.is_empty()
   claim result.knows_names(glossary.names)
 
-  var choices = entry.wordings
-  choices.push_unique(entry.term)
+  choices = entry.choices()
   is_guessable = choices.map(choice => not glossary.has_name_in(choice))
   TermReview { entry, choices, is_guessable, evidence: Evidence.new(entry.has_one_meaning()) }
 }
