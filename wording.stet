@@ -4,6 +4,7 @@
 // given, in order, before its next call. It resumes a review by making the same calls again, so
 // every export says `uses nothing`: no result may depend on a clock, a file or a random number.
 
+part additions
 part manual_edits
 part rules
 part proofs/edits
@@ -109,7 +110,7 @@ pub type Review {
     if (old self).is_sound() { @is_sound() }
   }
 
-  claim every pub method { @glossary.names == old @glossary.names }
+  claim every pub method except [add_to_glossary] { @glossary.names == old @glossary.names }
 
   // A call that fails changes nothing.
   claim every pub method {
@@ -483,7 +484,7 @@ fn Review.question(self, candidate: Candidate, slot: Slot) -> Question {
   Question {
     passage: @describe(slot),
     reason: candidate.reason,
-    choices: term.choices,
+    choices: term.entry.choices(),
     suggestion: term.evidence.suggestion(tracked.context).map(wording => term.choices[wording]),
     settles: candidate.settles,
   }

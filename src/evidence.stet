@@ -26,6 +26,12 @@ pub type Evidence { has_one_meaning: Bool, tallies: Map<Group, Tally> = Map() }
 
 pub fn Evidence.new(has_one_meaning: Bool) -> Evidence { Evidence { has_one_meaning } }
 
+// From now on, sharing just the term isn't enough.
+pub fn Evidence.allow_other_meanings(edit self) {
+  @has_one_meaning = false
+  @tallies.swap_remove(:whole_term)
+}
+
 // Returns a context's groups at one closeness. Sharing just the term is only enough if the term has
 // one meaning.
 pub fn Evidence.groups(self, context: Context, closeness: Closeness) -> List<Group> {

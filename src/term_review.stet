@@ -43,6 +43,7 @@ fn Tracked.remove_from(self, edit evidence: Evidence) {
 // answer that reopened a group settles it again.
 pub type TermReview {
   pub readonly entry: Entry,
+  // Histories refer to these by position, so a wording that's added later comes after the term.
   pub readonly choices: List<Text>,
   // One for each choice. A guess with a protected name in it could never be corrected, since no
   // answer may touch a name.
@@ -56,7 +57,7 @@ pub type TermReview {
   pub readonly revision: Int = 0,
 }
   claim is_phrase(@entry.term.bytes) and every choice in @choices { is_phrase(choice.bytes) }
-  claim every method {
+  claim every method except [update] {
     @entry == old @entry and @choices == old @choices and @is_guessable == old @is_guessable
   }
   claim every pub method { @revision > old @revision or identical(self, old self) }
@@ -132,6 +133,19 @@ pub fn TermReview.new(entry: Entry, glossary: Glossary) -> TermReview {
   choices = entry.choices()
   is_guessable = choices.map(choice => not glossary.has_name_in(choice))
   TermReview { entry, choices, is_guessable, evidence: Evidence.new(entry.has_one_meaning()) }
+}
+
+// Catches up with a glossary that has been added to. `entry` is this term's.
+pub fn TermReview.update(edit self, entry: Entry, glossary: Glossary) {
+  choices = @choices + entry.wordings.filter(wording => not @choices.has(wording))
+  is_guessable = choices.map(choice => not glossary.has_name_in(choice))
+
+  // The term's ranking still holds.
+  if entry == @entry and is_guessable == @is_guessable { return }
+
+  (@entry, @choices, @is_guessable) = (entry, choices, is_guessable)
+  if not entry.has_one_meaning() { @evidence.allow_other_meanings() }
+  @revision += 1
 }
 
 pub fn TermReview.passage(self, id: PassageId) -> read Tracked {

@@ -67,6 +67,16 @@ pub fn Desk.extend_answers(edit self) -> ignorable DecisionId {
   outcome.decision
 }
 
+pub fn Desk.add_to_glossary(
+  edit self,
+  new_entries: List<Entry>,
+  new_names: List<Text> = [],
+) -> ignorable List<Replacement> {
+  replacements = @review.add_to_glossary(new_entries, new_names)
+  @apply(replacements)
+  replacements
+}
+
 // Edits the first document by hand. `before` is the text that comes just before the change.
 pub fn Desk.type_after(edit self, before: Str, old_text: Str, new_text: Str) {
   at = @texts[0].find_bytes("{before}{old_text}") else panic("the text is there")
