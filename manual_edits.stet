@@ -200,7 +200,18 @@ fn Review.release_absorbed(edit self, id: DocumentId, typed: Span, old_lines: St
   }
 
   @documents[Int(id)].set_slots_on(lines, kept)
+  @hand_over(id, absorbed)
   @release(absorbed)
+}
+
+// These passages are about to leave the review. If one was kept by hand, or has another wording, no
+// guess may change it as part of a term that's added later.
+fn Review.hand_over(edit self, id: DocumentId, slots: [Slot]) {
+  for slot in slots {
+    if @tracked(slot.passage).history.is_answered() or @is_reworded(slot.passage) {
+      @documents[Int(id)].add_handwork(slot.span)
+    }
+  }
 }
 
 // The lines that an edit changed, and where its new text is in them.

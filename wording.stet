@@ -467,6 +467,11 @@ fn Review.term_of(self, passage: PassageId) -> Size { @passage_terms[Int(passage
 
 fn Review.tracked(self, id: PassageId) -> read Tracked { @terms[@term_of(id)].passage(id) }
 
+fn Review.is_reworded(self, id: PassageId) -> Bool {
+  term = @terms[@term_of(id)]
+  term.wording(term.passage(id)) != term.entry.term
+}
+
 fn Review.find_slots(self, passages: Set<PassageId>) -> Map<PassageId, Slot> {
   var slots = Map<PassageId, Slot>()
   for document in Set.of(passages.map(passage => @tracked(passage).document)) {

@@ -1,6 +1,7 @@
 // The library's copy of a document's text, and where the passages are in it.
 
 import ./glossary { is_phrase }
+import ./handwork { Handwork, Resized }
 import ./ids { DocumentId, PassageId }
 import ./lines { is_line }
 import ./span { Span }
@@ -14,6 +15,7 @@ pub type Document {
   pub readonly id: DocumentId,
   pub readonly text: Text,
   pub readonly slots: List<Slot>,
+  pub readonly handwork: Handwork,
 }
   claim are_in_order(@slots, 0, @text.size)
   claim every slot in @slots { slot.span.is_on_one_line(@text.bytes) }
@@ -32,7 +34,12 @@ pub fn Document.new(id: DocumentId, take text: Text, take slots: List<Slot>) -> 
   proved require are_in_order(slots, 0, text.size)
   proved require every slot in slots { slot.span.is_on_one_line(text.bytes) }
 
-  Document { id, text, slots }
+  Document { id, text, slots, handwork: Handwork.new() }
+}
+
+fn Replacement.resized(self) -> Resized {
+  span = Span { start: @start, end: @start + @old_text.size }
+  Resized { span, growth: @new_text.size - @old_text.size }
 }
 
 pub spec fn Replacement.end(self) -> Int { @start + @old_text.size }
@@ -192,6 +199,7 @@ pub fn Document.reword(edit self, wordings: Map<PassageId, Text>) -> List<Replac
   prove @text.bytes[..copied] + @text.bytes[copied..] == @text.bytes
   text.add(@text[copied..])
   (@text, @slots) = (text, slots)
+  @handwork.follow(replacements.map(each => each.resized()))
   spec ascending = replacements
   replacements.reverse()
   prove replacements.reversed() == ascending
@@ -207,7 +215,8 @@ pub spec fn is_spared(was: Slot, now: Slot, span: Span, size: Int) -> Bool {
     and now.span.end == was.span.end + growth
 }
 
-// Makes the editor's own change. The slots that it overlaps are taken out, and returned.
+// Makes the editor's own change. The slots that it overlaps are taken out, and returned. What's
+// left of them counts as handwork, like the new text.
 pub fn Document.splice(edit self, span: Span, new_text: Str) -> List<Slot> {
   claim @id == old @id and span.end <= old @text.size
   claim @text.bytes
@@ -229,8 +238,14 @@ pub fn Document.splice(edit self, span: Span, new_text: Str) -> List<Slot> {
   growth = new_text.size - (span.end - span.start)
   for edit slot in @slots[first..] { slot.span = slot.span.moved(growth) }
   @text.replace_range(span.start, span.end, new_text)
+
+  var rewritten = span
+  for slot in overlapped { rewritten = rewritten.spanning(slot.span) }
+  @handwork.rewrite(Resized { span: rewritten, growth })
   overlapped
 }
+
+pub fn Document.add_handwork(edit self, span: Span) { @handwork.add(span) }
 
 pub fn Document.insert_slot(edit self, slot: Slot) {
   proved require slot.span.start < slot.span.end and slot.span.is_on_one_line(@text.bytes)

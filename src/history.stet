@@ -47,6 +47,9 @@ pub fn History.current(self) -> Choice? {
   @choices.last()
 }
 
+// Whether the editor has picked a choice, or typed one over the passage.
+pub fn History.is_answered(self) -> Bool { @current()?.basis is some(:by_hand(_)) }
+
 pub fn History.accepts_inference(self) -> Bool {
   not @is_typed and (@current() is not some(choice) or choice.basis is :inferred)
 }

@@ -8,6 +8,11 @@ pub fn Span.contains(self, other: Span) -> Bool { @start <= other.start and othe
 
 pub fn Span.moved(self, by: Int) -> Span { Span { start: @start + by, end: @end + by } }
 
+// The smallest span that contains both.
+pub fn Span.spanning(self, other: Span) -> Span {
+  Span { start: min(@start, other.start), end: max(@end, other.end) }
+}
+
 // Whether this is where the text has that phrase.
 pub spec fn Span.holds(self, text: [u8], phrase: [u8]) -> Bool {
   @end <= text.size and text[@start..@end] == phrase
