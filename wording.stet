@@ -31,7 +31,8 @@ pub type ReviewError =
   | unknown_passage
   | unknown_decision
   | already_undone
-  // The editor has rewritten the passage, so it's no longer under review.
+  // The passage is no longer under review. The editor has rewritten it, or it wasn't found again
+  // after an addition to the glossary.
   | rewritten
   // The passage's status is `protected`.
   | protected
@@ -48,7 +49,7 @@ ReviewError is Shown {
       :unknown_passage => "there's no such passage"
       :unknown_decision => "there's no such decision"
       :already_undone => "that decision has been undone already"
-      :rewritten => "that passage has been rewritten by hand"
+      :rewritten => "that passage has been rewritten by hand, or is no longer a match"
       :protected => "that passage is now part of a protected name, or of a larger character"
       :out_of_step => "the edit doesn't match the library's copy of the document"
       :not_a_choice => "the glossary doesn't give that wording for this term"
@@ -247,8 +248,8 @@ export fn Review.extend_answers(edit self) -> Outcome uses nothing {
   outcome
 }
 
-// Takes back any decision, and not only the latest. A passage stays as it is if the editor has
-// since rewritten it, or a later decision has set it.
+// Takes back any decision, and not only the latest. A passage stays as it is if it has since left
+// the review, or a later decision has set it.
 export fn Review.undo(edit self, decision: DecisionId) -> List<Replacement> fails ReviewError
     uses nothing {
   claim succeeds == (old self).stands(decision)
@@ -357,7 +358,7 @@ fn Review.wordings_by_document(
     invariant @lists_wordings(wordings, passages[..at])
 
     term = @terms[@term_of(passage)]
-    tracked = term.passages.get(passage) else continue  // It has been rewritten by hand.
+    tracked = term.passages.get(passage) else continue  // It has left the review.
     wordings.get_or_insert(tracked.document, Map()).put(passage, term.wording(tracked))
   }
 

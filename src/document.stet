@@ -259,6 +259,29 @@ pub fn Document.insert_slot(edit self, slot: Slot) {
   @slots.insert(@slots.partition_point(other => other.span.start < slot.span.start), slot)
 }
 
+// Inserts many slots in one pass. They have to be in order.
+pub fn Document.insert_slots(edit self, new: [Slot]) {
+  var slots = List<Slot>(), next = 0
+  for slot in @slots {
+    while new.get(next) is some(earlier) and earlier.span.start < slot.span.start {
+      slots.push(earlier)
+      next += 1
+    }
+
+    slots.push(slot)
+  }
+
+  slots.extend(new[next..])
+  @slots = slots
+}
+
+// Takes out the slots of these passages, and returns them.
+pub fn Document.remove_slots(edit self, passages: Set<PassageId>) -> List<Slot> {
+  removed = @slots.filter(slot => passages.has(slot.passage))
+  @slots.retain(slot => not passages.has(slot.passage))
+  removed
+}
+
 // Some whole lines of a document, and the positions of the slots that are on them.
 pub data Lines { span: Span, first_slot: Size, end_slot: Size }
 

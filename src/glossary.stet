@@ -96,6 +96,10 @@ pub spec fn is_safe_spot(names: [Text], spot: Spot) -> Bool {
 // A place where a term was found. `term` is its position in the glossary.
 pub data Occurrence { term: Size, span: Span }
 
+pub fn Occurrence.moved(self, by: Int) -> Occurrence {
+  Occurrence { ..self, span: @span.moved(by) }
+}
+
 pub spec fn Glossary.is_occurrence(self, text: Str, found: Occurrence) -> Bool {
   @entries.get(found.term) is some(entry) and found.span.holds(text.bytes, entry.term.bytes)
 }
@@ -217,6 +221,11 @@ pub fn Glossary.has_name_in(self, text: Str) -> Bool {
   claim result == has_name(@names, text.bytes)
 
   not @find_names(text).is_empty()
+}
+
+// Whether the text has any term or name in it, even one that can't be replaced.
+pub fn Glossary.appears_in(self, text: Str) -> Bool {
+  @term_searcher.has_match(text.bytes) or @has_name_in(text)
 }
 
 // Says which parts of some whole lines of text may be replaced.

@@ -194,6 +194,13 @@ pub fn TermReview.retype(edit self, id: PassageId, wording: Size) {
   @revision += 1
 }
 
+// The passage mustn't have a choice by hand, so it has no answer to take out of the evidence.
+pub fn TermReview.forget_guesses(edit self, id: PassageId) {
+  edit passage = @passages.get(id) else panic("the passage is under review")
+  passage.history = History.new(is_typed: false)
+  @revision += 1
+}
+
 pub fn TermReview.set_surroundings(edit self, id: PassageId, context: Context, is_protected: Bool) {
   edit passage = @passages.get(id) else panic("the passage is under review")
   if passage.context == context and passage.is_protected == is_protected { return }

@@ -1,0 +1,49 @@
+// Searches a line again, as it reads without the wordings that an addition may take back.
+
+import ./glossary { Glossary, Occurrence }
+import ./ids { PassageId }
+import ./span { Span }
+
+// A passage, and where it is in the reading. Its wording is `growth` bytes longer than it is there.
+pub data Piece { passage: PassageId, span: Span, is_fixed: Bool, growth: Int }
+
+// A line with each passage as its term, unless it's fixed.
+pub data Reading { text: Text, pieces: List<Piece> }
+
+pub data Findings {
+  // The passages that weren't found again.
+  lost: List<Piece> = [],
+  // The new ones, placed as they'll be in the line once the lost ones have their terms back.
+  found: List<Occurrence> = [],
+}
+
+pub fn Reading.search(self, glossary: Glossary) -> Findings {
+  occurrences = @find_terms(glossary)
+  var findings = Findings {}, next = 0, growth = 0
+  for piece in @pieces {
+    var stays = piece.is_fixed
+    while occurrences.get(next) is some(found) and found.span.start <= piece.span.start {
+      if found.span == piece.span { stays = true } else { findings.found.push(found.moved(growth)) }
+      next += 1
+    }
+
+    if stays { growth += piece.growth } else { findings.lost.push(piece) }
+  }
+
+  for found in occurrences[next..] { findings.found.push(found.moved(growth)) }
+  findings
+}
+
+// Each gap between fixed passages is searched alone.
+fn Reading.find_terms(self, glossary: Glossary) -> List<Occurrence> {
+  var gaps = List<Span>(), start = 0
+  for piece in @pieces.filter(each => each.is_fixed) {
+    gaps.push(Span { start, end: piece.span.start })
+    start = piece.span.end
+  }
+
+  gaps.push(Span { start, end: @text.size })
+  gaps.flat_map(gap => {
+    glossary.find_terms(@text[gap.start..gap.end]).map(found => found.moved(gap.start))
+  })
+}
