@@ -219,3 +219,22 @@ test "a term that I kept is remembered after it has left the review" {
   desk.answer(2, "舊文")
   expect desk.texts == ["旧文件夹子，舊文"]
 }
+
+test "a protected passage that reads as its term isn't fixed" {
+  var desk = Desk.new(["软件质量好"])
+  decision = desk.answer(0, "軟體")
+  expect desk.add_to_glossary([entry("质量好", "品質好")]).is_empty()
+  expect terms(desk) == ["软件", "质量好"] and desk.statuses() == [:protected, :protected]
+
+  desk.undo(decision)
+  expect desk.texts == ["软件质量好"] and desk.statuses() == [:open, :open]
+}
+
+test "a passage is regrouped when its neighbor leaves the review" {
+  entries: List<Entry> = [entry(" ", "·"), Entry { term: "质量", wordings: ["品質", "質量"] }]
+  var desk = Desk { review: Review.new(entries, []), texts: [] }
+  desk.add("图像质量，图像 质量")
+  desk.add_to_glossary([], ["像 "])
+  desk.answer(0, "品質")
+  expect desk.texts == ["图像品質，图像 品質"]
+}

@@ -2,6 +2,7 @@
 
 import random
 import /src/document { Replacement }
+import /src/glossary { Entry }
 import /src/history { Scope }
 import /src/ids { DecisionId, DocumentId, PassageId }
 import /wording { Outcome, Passage, Question, Review }
@@ -9,19 +10,21 @@ import ./desk { entries, names }
 
 type Call =
   | add_document(Text)
+  | add_to_glossary(Entry, List<Text>)
   | answer(PassageId, Text, Scope)
   | extend_answers
   | undo(DecisionId)
   | report_edit(Replacement)
 
-type Reply = added(DocumentId) | decided(Outcome) | undone(List<Replacement>) | noted
+type Reply = added(DocumentId) | decided(Outcome) | replaced(List<Replacement>) | noted
 
 fn make(edit review: Review, call: Call) -> Reply {
   match call {
     :add_document(text) => :added(review.add_document(text))
+    :add_to_glossary(entry, new_names) => :replaced(review.add_to_glossary([entry], new_names))
     :answer(passage, wording, scope) => :decided(review.answer(passage, wording, scope))
     :extend_answers => :decided(review.extend_answers())
-    :undo(decision) => :undone(review.undo(decision))
+    :undo(decision) => :replaced(review.undo(decision))
     :report_edit(change) => {
       review.report_edit(change)
       :noted
@@ -36,7 +39,7 @@ fn pick(edit rng: random.Rng, texts: [Text]) -> Text { texts[rng.below(texts.siz
 
 // The ids and places are guesses, so that each kind of failure comes up.
 fn some_call(edit rng: random.Rng) -> Call {
-  match rng.below(16) {
+  match rng.below(17) {
     0 | 1 => :add_document(List.filled_by(6, _ => pick(edit rng, pieces)).join(""))
     2..=7 => {
       scope: Scope = if rng.below(5) == 0 { :only_here } else { :similar_passages }
@@ -44,6 +47,11 @@ fn some_call(edit rng: random.Rng) -> Call {
     }
     8 => :extend_answers
     9 | 10 => :undo(DecisionId(rng.below(8) - 1))
+    11 => {
+      entry = Entry { term: pick(edit rng, pieces) + "品", wordings: [pick(edit rng, wordings)] }
+      name = pick(edit rng, pieces) + pick(edit rng, ["", "质", "品"])
+      :add_to_glossary(entry, if rng.below(2) == 0 { [] } else { [name] })
+    }
     else => :report_edit(Replacement {
       document: DocumentId(rng.below(4) - 1),
       start: rng.below(8) * 3,
