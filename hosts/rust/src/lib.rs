@@ -13,20 +13,21 @@ pub struct Editor {
 }
 
 impl Editor {
-    /// Each line of the glossary is `term = wording / wording`, or `! protected name`.
     pub fn new(glossary: &str) -> Result<Editor> {
-        let (mut entries, mut names) = (Vec::new(), Vec::new());
-        let lines = glossary.lines().map(|line| line.trim_start_matches(BYTE_ORDER_MARK).trim());
-        for line in lines.filter(|line| !line.is_empty()) {
-            if let Some(name) = line.strip_prefix('!') {
-                names.push(name.trim().to_string());
-                continue;
-            }
-            let (term, wordings) = line.split_once('=').ok_or(format!("no = in {line:?}"))?;
-            entries.push(Entry { term: term.trim().into(), wordings: split_wordings(wordings) });
-        }
+        let (entries, names) = parse_glossary(glossary)?;
         let review = Review::new(&entries, &names)?;
         Ok(Editor { review, documents: Vec::new(), decisions: Vec::new() })
+    }
+
+    /// Takes more lines in the glossary's form. If it fails, nothing is added.
+    pub fn add_to_glossary(&mut self, lines: &str) -> Result<()> {
+        let (entries, names) = parse_glossary(lines)?;
+        if entries.is_empty() && names.is_empty() {
+            return Err("there's no term or name to add".into());
+        }
+        let replacements = self.review.add_to_glossary(&entries, &names)?;
+        self.apply(&replacements);
+        Ok(())
     }
 
     pub fn open(&mut self, text: String) -> Result<DocumentId> {
@@ -67,6 +68,21 @@ impl Editor {
             text.replace_range(range, &change.new_text);
         }
     }
+}
+
+/// Each line of a glossary is `term = wording / wording`, or `! protected name`.
+fn parse_glossary(glossary: &str) -> Result<(Vec<Entry>, Vec<String>)> {
+    let (mut entries, mut names) = (Vec::new(), Vec::new());
+    let lines = glossary.lines().map(|line| line.trim_start_matches(BYTE_ORDER_MARK).trim());
+    for line in lines.filter(|line| !line.is_empty()) {
+        if let Some(name) = line.strip_prefix('!') {
+            names.push(name.trim().to_string());
+            continue;
+        }
+        let (term, wordings) = line.split_once('=').ok_or(format!("no = in {line:?}"))?;
+        entries.push(Entry { term: term.trim().into(), wordings: split_wordings(wordings) });
+    }
+    Ok((entries, names))
 }
 
 /// A slash separates two wordings, but `\/` stands for a slash in one.

@@ -4,12 +4,14 @@ use std::io::{self, BufRead};
 use std::{env, fs, process::ExitCode};
 use stet_wording::{Question, Reason, Scope};
 
-const HELP: &str = "1, 2… choose; 1! only here; e TEXT rewrite by hand; u undo; q quit";
+const HELP: &str =
+    "1, 2… choose; 1! only here; e TEXT rewrite by hand; + LINE add to the glossary; u undo; q quit";
 
 /// A reply that `u` steps back over.
 enum Step {
     Answer,
     Typing,
+    Addition,
 }
 
 fn main() -> ExitCode {
@@ -39,7 +41,7 @@ fn run() -> Result<()> {
         let question = editor.review.questions(1)?.pop();
         match &question {
             Some(question) => show(&editor, question),
-            None => eprintln!("\nEverything is settled. u undo; q quit"),
+            None => eprintln!("\nEverything is settled. + LINE add to the glossary; u undo; q quit"),
         }
         let Some(line) = lines.next().transpose()? else { break };
         let Ok(line) = String::from_utf8(line) else {
@@ -51,8 +53,15 @@ fn run() -> Result<()> {
             ("u", _) => match steps.pop() {
                 Some(Step::Answer) => editor.undo()?,
                 Some(Step::Typing) => eprintln!("Nothing changed: typing can't be undone here."),
+                Some(Step::Addition) => eprintln!("Nothing changed: an addition can't be undone."),
                 None => {}
             },
+            (reply, _) if reply == "+" || reply.starts_with("+ ") => {
+                match editor.add_to_glossary(reply[1..].trim_start()) {
+                    Ok(()) => steps.push(Step::Addition),
+                    Err(error) => eprintln!("Nothing was added: {error}"),
+                }
+            }
             (reply, Some(question)) => steps.extend(respond(&mut editor, question, reply)?),
             (_, None) => {}
         }

@@ -86,3 +86,47 @@ fn a_wording_can_have_a_slash() -> Result<()> {
     assert_eq!(session.printed, "I/O错误");
     Ok(())
 }
+
+const NO_TAKING_BACK: &str = "an addition can't be undone";
+
+#[test]
+fn u_steps_back_over_each_addition_that_was_accepted() -> Result<()> {
+    let (glossary, document) = ("内存 = 記憶體", "检查内存，国内存在，安装软件");
+    for (undos, refusals, printed) in [
+        (0, 0, "检查記憶體，国内存在，安装軟體"),
+        (3, 2, "检查記憶體，国内存在，安装软件"),
+        (4, 2, document),
+    ] {
+        let mut replies = vec!["1", "+ ! 国内", "+ 软件", "+ 软件 = 軟體", "1"];
+        replies.extend(vec!["u"; undos]);
+        replies.push("q");
+        let session = run("additions", glossary, document, &replies)?;
+        assert!(session.said.contains("no = in \"软件\""), "{}", session.said);
+        assert_eq!(session.said.matches(NO_TAKING_BACK).count(), refusals);
+        assert_eq!(session.printed, printed);
+    }
+    Ok(())
+}
+
+#[test]
+fn a_bad_addition_is_explained_and_is_not_a_step() -> Result<()> {
+    for (reply, reason) in [
+        ("+", "no term or name"),
+        ("+ \u{feff}", "no term or name"),
+        ("+ !", "isn't one or more whole characters"),
+        ("+ 软件 =", "isn't one or more whole characters"),
+        ("+ ! 記憶", "the name 記憶 is inside"),
+    ] {
+        let session = run("bad_addition", "内存 = 記憶體", "内存，软件", &["1", reply, "u", "q"])?;
+        assert!(session.said.contains(reason), "{}", session.said);
+        assert_eq!(session.printed, "内存，软件");
+    }
+    Ok(())
+}
+
+#[test]
+fn a_wording_can_be_added_while_its_question_is_waiting() -> Result<()> {
+    let session = run("add_wording", "输入输出 = 輸入輸出", "输入输出", &[r"+ 输入输出 = I\/O", "2"])?;
+    assert_eq!(session.printed, "I/O");
+    Ok(())
+}
