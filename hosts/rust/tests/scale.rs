@@ -38,11 +38,12 @@ fn timed<T>(what: &str, times: u32, mut work: impl FnMut() -> Result<T>) -> Resu
     Ok(())
 }
 
+fn glossary(terms: u32) -> String {
+    (0..terms).map(|at| format!("{} = 甲乙丙 / 丁\n! {}{}\n", term(at), han(7), term(at))).collect()
+}
+
 fn review(manuals: u32, bytes: usize, terms: u32, stop: &str) -> Result<()> {
-    let glossary: String = (0..terms)
-        .map(|at| format!("{} = 甲乙丙 / 丁\n! {}{}\n", term(at), han(7), term(at)))
-        .collect();
-    let mut editor = Editor::new(&glossary)?;
+    let mut editor = Editor::new(&glossary(terms))?;
     let mut state = 1;
     timed("add a manual", manuals, || editor.open(manual(&mut state, bytes, terms, stop)))?;
     let originals = editor.documents.clone();
@@ -77,4 +78,48 @@ fn twenty_manuals_of_a_megabyte() -> Result<()> {
 #[test]
 fn one_term_all_over_a_single_line() -> Result<()> {
     review(1, 2 << 20, 1, "。")
+}
+
+/// Adds to the glossary after some answers. The first terms and characters are the commonest.
+fn add_in_mid_review(manuals: u32, bytes: usize, terms: u32, stop: &str) -> Result<()> {
+    let mut editor = Editor::new(&glossary(terms))?;
+    let mut state = 1;
+    for _ in 0..manuals {
+        editor.open(manual(&mut state, bytes, terms, stop))?;
+    }
+    let originals = editor.documents.clone();
+    const ANSWERS: u32 = 20;
+    for _ in 0..ANSWERS {
+        let question = editor.review.questions(1)?.remove(0);
+        editor.answer(question.passage.id, &question.choices[0], Scope::SimilarPassages)?;
+    }
+
+    let answered = editor.documents.clone();
+    for (what, lines) in [
+        ("a rare term", format!("{}{} = 戊", han(100), han(200))),
+        ("a wording for the commonest term", format!("{} = 戊", term(0))),
+        ("a name that takes back guesses", format!("! {}{}", han(0), term(0))),
+        ("a longer term that takes back guesses", format!("{}{} = 戊", term(0), han(0))),
+        ("a term that's on nearly every line", format!("{} = 戊", han(1))),
+        ("the first glossary again", glossary(terms)),
+    ] {
+        timed(&format!("add {what}"), 1, || editor.add_to_glossary(&lines))?;
+        timed("  and ask", 1, || Ok(editor.review.questions(1)?))?;
+    }
+    assert!(editor.documents != answered);
+
+    timed("undo", ANSWERS, || editor.undo())?;
+    assert!(editor.documents == originals);
+    assert!(editor.review.text(DocumentId(0))? == originals[0]);
+    Ok(())
+}
+
+#[test]
+fn additions_to_twenty_manuals_of_a_megabyte() -> Result<()> {
+    add_in_mid_review(20, 1 << 20, 2000, "。\n")
+}
+
+#[test]
+fn additions_to_a_single_line() -> Result<()> {
+    add_in_mid_review(1, 2 << 20, 1, "。")
 }
