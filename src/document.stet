@@ -1,7 +1,7 @@
 // The library's copy of a document's text, and where the passages are in it.
 
 import ./glossary { is_phrase }
-import ./handwork { Handwork, Resized }
+import ./handwork { Handwork }
 import ./ids { DocumentId, PassageId }
 import ./lines { is_line }
 import ./span { Span }
@@ -34,12 +34,7 @@ pub fn Document.new(id: DocumentId, take text: Text, take slots: List<Slot>) -> 
   proved require are_in_order(slots, 0, text.size)
   proved require every slot in slots { slot.span.is_on_one_line(text.bytes) }
 
-  Document { id, text, slots, handwork: Handwork.new() }
-}
-
-fn Replacement.resized(self) -> Resized {
-  span = Span { start: @start, end: @start + @old_text.size }
-  Resized { span, growth: @new_text.size - @old_text.size }
+  Document { id, handwork: Handwork.new(text.size), text, slots }
 }
 
 pub spec fn Replacement.end(self) -> Int { @start + @old_text.size }
@@ -199,10 +194,14 @@ pub fn Document.reword(edit self, wordings: Map<PassageId, Text>) -> List<Replac
   prove @text.bytes[..copied] + @text.bytes[copied..] == @text.bytes
   text.add(@text[copied..])
   (@text, @slots) = (text, slots)
-  @handwork.follow(replacements.map(each => each.resized()))
   spec ascending = replacements
   replacements.reverse()
   prove replacements.reversed() == ascending
+  for each in replacements {
+    replaced = Span { start: each.start, end: each.start + each.old_text.size }
+    @handwork.follow(replaced, growth: each.new_text.size - each.old_text.size)
+  }
+
   replacements
 }
 
@@ -241,7 +240,7 @@ pub fn Document.splice(edit self, span: Span, new_text: Str) -> List<Slot> {
 
   var rewritten = span
   for slot in overlapped { rewritten = rewritten.spanning(slot.span) }
-  @handwork.rewrite(Resized { span: rewritten, growth })
+  @handwork.add(rewritten, growth)
   overlapped
 }
 

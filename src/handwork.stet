@@ -3,56 +3,62 @@
 
 import ./span { Span }
 
-// The spans are in order, and no two touch. An empty one is where a deletion joined two sides.
-pub type Handwork { spans: List<Span> = [] }
+// No two spans touch. An empty one is where a deletion joined two sides.
+//
+// They're split at the latest change, and those after it are measured from the end of the text. So
+// a change only moves the spans between it and the last one, and a Replace All isn't quadratic.
+pub type Handwork { text_size: Int, from_start: List<Span> = [], from_end: List<Span> = [] }
 
-// A part of the text that now has another size.
-pub data Resized { span: Span, growth: Int }
-
-pub fn Handwork.new() -> Handwork { Handwork {} }
+pub fn Handwork.new(text_size: Size) -> Handwork { Handwork { text_size } }
 
 // Whether a span has any handwork in it, or a deletion has joined it.
 pub fn Handwork.overlaps(self, span: Span) -> Bool {
-  at = @spans.partition_point(each => each.end <= span.start)
-  @spans.get(at) is some(next) and next.overlaps(span)
+  any_overlaps(@from_start, span) or any_overlaps(@from_end, @mirrored(span))
 }
 
-// Returns the position of the span that this one is now part of.
-pub fn Handwork.add(edit self, span: Span) -> ignorable Size {
-  first = @spans.partition_point(each => each.end < span.start)
-  after = @spans.partition_point(each => each.start <= span.end)
+// Counts a span as handwork. If the editor has just rewritten it, it's now `growth` bytes longer.
+pub fn Handwork.add(edit self, span: Span, growth: Int = 0) {
+  @split_at(span.start)
   var merged = span
-  for touching in @spans[first..after] { merged = merged.spanning(touching) }
-  @spans.replace_range(first, after, [merged])
-  first
-}
-
-// Notes that the editor has rewritten a part of the text.
-pub fn Handwork.rewrite(edit self, rewritten: Resized) {
-  at = @add(rewritten.span)
-  @spans[at] = Span { ..@spans[at], end: @spans[at].end + rewritten.growth }
-  for edit span in @spans[at + 1..] { span = span.moved(rewritten.growth) }
-}
-
-// Follows replacements, which come in the order of the text. If one replaces any handwork, all of
-// its new text counts.
-pub fn Handwork.follow(edit self, replaced: [Resized]) {
-  for each in replaced {
-    if @overlaps(each.span) { @add(each.span) }
+  while @next() is some(next) and next.start <= span.end {
+    merged = merged.spanning(next)
+    @from_end.pop()
   }
 
-  var passed = 0, growth = 0
-  for edit span in @spans {
-    var edges = [Int(span.start), Int(span.end)]
-    for edit edge in edges {
-      while replaced.get(passed) is some(next) and next.span.end <= edge {
-        growth += next.growth
-        passed += 1
-      }
+  @from_start.push(Span { ..merged, end: merged.end + growth })
+  @text_size += growth
+}
 
-      edge += growth
-    }
+// Follows a replacement of a span. If that had any handwork in it, all of the new text counts.
+pub fn Handwork.follow(edit self, span: Span, growth: Int) {
+  if @overlaps(span) { return @add(span, growth) }
+  @split_at(span.end)
+  @text_size += growth
+}
 
-    span = Span { start: edges[0], end: edges[1] }
+// Leaves in `from_start` just the spans that end before this position.
+fn Handwork.split_at(edit self, at: Size) {
+  while @from_start.last() is some(last) and last.end >= at {
+    @from_end.push(@mirrored(last))
+    @from_start.pop()
   }
+
+  while @next() is some(next) and next.end < at {
+    @from_start.push(next)
+    @from_end.pop()
+  }
+}
+
+// Returns the first span after the split.
+fn Handwork.next(self) -> Span? { @mirrored(try @from_end.last()) }
+
+// Measures a span from the other end of the text.
+fn Handwork.mirrored(self, span: Span) -> Span {
+  Span { start: @text_size - span.end, end: @text_size - span.start }
+}
+
+// The spans have to be in order.
+fn any_overlaps(spans: [Span], span: Span) -> Bool {
+  at = spans.partition_point(each => each.end <= span.start)
+  spans.get(at) is some(next) and next.overlaps(span)
 }

@@ -16,29 +16,22 @@ fn Flags.replace(edit self, span: Span, size: Int, is_typed: Bool) {
 }
 
 test "handwork is where a flag for each byte says it is" (seed: u64) {
-  var rng = random.new(seed), handwork = Handwork.new()
+  var rng = random.new(seed), handwork = Handwork.new(30)
   var flags = Flags { is_typed: List.filled(30, false), is_joined: List.filled(31, false) }
-  for _ in 0..10 {
+  for _ in 0..20 {
     size = flags.is_typed.size
-    if rng.below(2) == 0 {
-      start = rng.below(size + 1)
-      span = Span { start, end: min(start + rng.below(3), size) }
-      new_size = rng.below(3)
-      handwork.rewrite(Resized { span, growth: new_size - (span.end - start) })
+    from = rng.below(size + 1)
+    span = Span { start: from, end: min(from + rng.below(4), size) }
+    new_size = rng.below(4)
+    growth = new_size - (span.end - span.start)
+
+    // Only the editor can insert or delete. A replacement has both old and new text.
+    if span.start == span.end or new_size == 0 or rng.below(4) == 0 {
+      handwork.add(span, growth)
       flags.replace(span, new_size, is_typed: true)
     } else {
-      var replaced = List<Resized>(), start = rng.below(4)
-      while start + 3 <= size {
-        span = Span { start, end: start + 1 + rng.below(3) }
-        replaced.push(Resized { span, growth: 1 + rng.below(3) - (span.end - start) })
-        start = span.end + rng.below(4)
-      }
-
-      handwork.follow(replaced)
-      for each in reverse replaced {
-        new_size = each.span.end - each.span.start + each.growth
-        flags.replace(each.span, new_size, is_typed: flags.overlaps(each.span))
-      }
+      handwork.follow(span, growth)
+      flags.replace(span, new_size, is_typed: flags.overlaps(span))
     }
 
     for start in 0..flags.is_typed.size {
