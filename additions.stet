@@ -13,12 +13,28 @@ export fn Review.add_to_glossary(
   entries: [Entry],
   protected_names: [Text],
 ) -> List<Replacement> fails GlossaryError uses nothing {
+  claim @decisions == old @decisions and @guesses_nothing(old self)
+  claim @keeps_fixed_wordings(old self) and @puts_no_name_in_wordings(old self)
+  claim if succeeds { @glossary.has_names_of(old @glossary.names, protected_names) }
+  claim if succeeds { @has_texts_from(old self, result) }
+  claim if succeeds and (old self).is_sound() {
+    (old self).spares_hand_choices(result, answered: none)
+      and (old self).spares_names_and_characters(result)
+  }
+
   given = Glossary.new(entries, protected_names)
   whole = @glossary.extended(given)
   surveys = @documents.map(document => @survey(document, whole, given))
   replacements = @put_back(surveys.flat_map(survey => survey.lost))
+  spec restored = self
   @adopt(whole, given)
+  spec adopted = self
   for at, survey in surveys {
+    invariant identical(@glossary, adopted.glossary) and @decisions == adopted.decisions
+    invariant @texts() == adopted.texts()
+    invariant @guesses_nothing(old self) and @keeps_fixed_wordings(old self)
+    invariant if (old self).is_sound() { @is_sound() }
+
     if survey.lost.is_empty() and survey.found.is_empty() { continue }
     @drop_passages(DocumentId(at), Set.of(survey.lost))
     @add_passages(DocumentId(at), survey.found, survey.neighbors)
@@ -39,8 +55,12 @@ data Survey {
 
 // Searches with the `whole` glossary, on the lines that have a term or name of `given`.
 fn Review.survey(self, document: Document, whole: Glossary, given: Glossary) -> Survey {
+  claim every id in result.lost { not @has_fixed_wording(id) }
+
   var survey = Survey {}, start = 0, taken_back = 0
   while start < document.text.size {
+    invariant every id in survey.lost { not @has_fixed_wording(id) }
+
     line = document.lines_around(Span { start, end: start })
     start = line.span.end + 1
     reading = @reading(document, line)
@@ -59,8 +79,12 @@ fn Review.survey(self, document: Document, whole: Glossary, given: Glossary) -> 
 }
 
 fn Review.reading(self, document: Document, line: Lines) -> Reading {
+  claim every piece in result.pieces { piece.is_fixed == @has_fixed_wording(piece.passage) }
+
   var text = "", pieces = List<Piece>(), copied = line.span.start
   for slot in document.slots_on(line) {
+    invariant every piece in pieces { piece.is_fixed == @has_fixed_wording(piece.passage) }
+
     wording = document.text_at(slot.span)
     is_fixed = @is_fixed(slot.passage)
     read_as = if is_fixed { wording } else { @terms[@term_of(slot.passage)].entry.term[..] }
@@ -83,42 +107,111 @@ fn Review.reading(self, document: Document, line: Lines) -> Reading {
 
 // Whether putting a passage's term back would change a choice by hand, or touch a name.
 fn Review.is_fixed(self, id: PassageId) -> Bool {
+  claim result == @has_fixed_wording(id)
+
   tracked = @tracked(id)
   (tracked.history.is_answered() or tracked.is_protected) and @is_reworded(id)
 }
 
 // Gives these passages their terms again, if they have other wordings.
 fn Review.put_back(edit self, lost: [PassageId]) -> List<Replacement> {
+  proved require every id in lost { not @has_fixed_wording(id) }
+  claim @only_forgets_guesses(old self) and @results_from(old self, result)
+  claim if (old self).is_sound() {
+    @is_sound()
+      and (old self).spares_hand_choices(result, answered: none)
+      and (old self).spares_names_and_characters(result)
+  }
+
   guessed = lost.filter(id => @is_reworded(id))
-  for id in guessed { @terms[@term_of(id)].forget_guesses(id) }
-  @reword(guessed)
+  prove every id in guessed { not @has_hand_choice(id) and not @is_marked_protected(id) }
+  for id in guessed {
+    invariant identical(self, Review { ..old self, terms: @terms }) and @has_marks_of(old self)
+    invariant @only_forgets_guesses(old self)
+    invariant every other: PassageId { guessed.has(other) or @keeps(old self, other) }
+
+    @terms[@term_of(id)].forget_guesses(id)
+  }
+
+  replacements = @reword(guessed)
+  proof unmarked_passages_are_safe(old self, self, replacements)
+  replacements
 }
 
 // Makes `whole` the glossary. It's the old one with `given` added.
 fn Review.adopt(edit self, take whole: Glossary, given: Glossary) {
-  for at, edit term in @terms { term.update(whole.entries[at], whole) }
-  for entry in whole.entries[@terms.size..] {
-    @terms.push(TermReview.new(entry, whole))
-    @rankings.push(Ranking.new())
+  proved require whole.starts_with(@glossary.entries)
+    and whole.has_names_of(@glossary.names, given.names)
+  claim identical(@glossary, old whole) and @decisions == old @decisions
+  claim identical(@documents, old @documents) and @carries_all_over(old self)
+  claim if (old self).is_sound() { @is_sound() }
+
+  known = @terms.size
+  for at in 0..whole.entries.size {
+    invariant @terms.size == max(known, at)
+    invariant every index, term in @terms {
+      if index < at {
+        term.entry == whole.entries[index]
+          and term.knows_names(whole.names)
+          and follows(term, (old @terms).get(index))
+      } else {
+        identical(term, (old @terms)[index])
+      }
+    }
+
+    if at < known {
+      @terms[at].update(whole.entries[at], whole)
+    } else {
+      @terms.push(TermReview.new(whole.entries[at], whole))
+      @rankings.push(Ranking.new())
+    }
   }
 
   @glossary = whole
-  if given.names.is_empty() { return }
-  for at in 0..@documents.size { @read_lines_with_names(DocumentId(at), given) }
+  prove @carries_all_over(old self) and @has_marks_of(old self)
+  proof other_lines_keep_their_marks(old self, self, given.names)
+  if not given.names.is_empty() { @read_lines_with_names(given) }
 }
 
 // Marks the passages that these names protect.
-fn Review.read_lines_with_names(edit self, id: DocumentId, given: Glossary) {
-  var at = 0
-  while @documents[Int(id)].slots.get(at) is some(slot) {
-    document = @documents[Int(id)]
-    line = document.lines_around(slot.span)
-    if given.has_name_in(document.text_at(line.span)) { _ = @read_line(id, at) }
-    at = line.end_slot
+fn Review.read_lines_with_names(edit self, given: Glossary) {
+  claim @only_rereads(old self)
+  claim if (old self).has_right_marks_apart_from(given.names) { @has_right_marks() }
+
+  for index in 0..@documents.size {
+    invariant @only_rereads(old self) and @keeps_right_marks(old self)
+    invariant if (old self).has_right_marks_apart_from(given.names) {
+      every done in 0..index { @has_right_marks_in(DocumentId(done)) }
+    }
+
+    id = DocumentId(index)
+    spec earlier = self
+    var at = 0
+    while @documents[index].slots.get(at) is some(slot) {
+      invariant @only_rereads(old self) and @keeps_right_marks(old self)
+      invariant @keeps_right_marks(earlier)
+      invariant if (old self).has_right_marks_apart_from(given.names) { @has_read(id, 0, at) }
+
+      document = @documents[index]
+      line = document.lines_around(slot.span)
+      proof slots_share_their_line(document, at, line)
+      at = if given.has_name_in(document.text_at(line.span)) {
+        @read_line(id, at).end_slot
+      } else {
+        line.end_slot
+      }
+    }
   }
 }
 
 fn Review.drop_passages(edit self, id: DocumentId, lost: Set<PassageId>) {
+  claim @only_changes_passages(old self)
+  claim every other: PassageId {
+    @keeps(old self, other) or (lost.has(other) and @record(other) is none)
+  }
+
+  claim if (old self).is_sound() { @is_sound() }
+
   slots = @documents[Int(id)].remove_slots(lost)
   @hand_over(id, slots)
   @release(slots)
@@ -126,16 +219,57 @@ fn Review.drop_passages(edit self, id: DocumentId, lost: Set<PassageId>) {
 
 // Starts to review these occurrences, and reads their lines again, and those of the `neighbors`.
 fn Review.add_passages(edit self, id: DocumentId, found: [Occurrence], neighbors: Set<PassageId>) {
+  claim @only_changes_passages(old self) and @only_adds_open(old self)
+  claim if (old self).is_sound() { @is_sound() }
+
   first_new = PassageId(@passage_terms.size)
   var slots = List<Slot>()
   for each in found {
-    is_typed = @documents[Int(id)].handwork.overlaps(each.span)
+    invariant @only_adds_to(old self) and @only_adds_open(old self) and @tracks(id, slots)
+    invariant @passage_terms.size == Int(first_new) + slots.size
+    invariant every at, slot in slots {
+      Int(slot.passage) == Int(first_new) + at
+        and slot.span.start < slot.span.end
+        and @documents.get(Int(id)) is some(own)
+        and slot.span.is_on_one_line(own.text.bytes)
+        and @shows(own.text, slot)
+    }
+
+    document = @documents[Int(id)]
+    if document.text_at(each.span) != @glossary.entries[each.term].term {
+      panic("a new passage is where the survey said it would be")
+    }
+
+    is_typed = document.handwork.overlaps(each.span)
     slots.push(Slot { passage: @track(each.term, id, History.new(is_typed)), span: each.span })
   }
 
   @documents[Int(id)].insert_slots(slots)
+  spec placed = self
+  prove if (old self).is_sound() {
+    @is_in_step() and @lists_choices() and @has_right_marks_until(id, first_new)
+  }
+
+  @read_lines_of(id, first_new, neighbors)
+  proof rereading_keeps_the_rest(placed, self)
+}
+
+// Reads each line that has a new passage, or one of the `neighbors`.
+fn Review.read_lines_of(
+  edit self,
+  id: DocumentId,
+  first_new: PassageId,
+  neighbors: Set<PassageId>,
+) {
+  proved require 0 <= Int(id) < @documents.size
+  claim @only_rereads(old self)
+  claim if (old self).has_right_marks_until(id, first_new) { @has_right_marks() }
+
   var at = 0
   while @documents[Int(id)].slots.get(at) is some(slot) {
+    invariant @only_rereads(old self) and @keeps_right_marks(old self)
+    invariant if (old self).has_right_marks_until(id, first_new) { @has_read(id, 0, at) }
+
     is_stale = slot.passage >= first_new or neighbors.has(slot.passage)
     at = if is_stale { @read_line(id, at).end_slot } else { at + 1 }
   }

@@ -137,12 +137,12 @@ fn Review.release(edit self, slots: [Slot]) {
 
   claim identical(self, Review { ..old self, terms: @terms })
   claim every id: PassageId {
-    @keeps(old self, id) or any slot in slots { slot.passage == id }
+    @keeps(old self, id) or (@record(id) is none and any slot in slots { slot.passage == id })
   }
 
   for term, of_term in slots.group_by(slot => @term_of(slot.passage)) {
     invariant every id: PassageId {
-      @keeps(old self, id) or any slot in slots { slot.passage == id }
+      @keeps(old self, id) or (@record(id) is none and any slot in slots { slot.passage == id })
     }
 
     @terms[term].remove(Set.of(of_term.map(slot => slot.passage)))
@@ -207,7 +207,11 @@ fn Review.release_absorbed(edit self, id: DocumentId, typed: Span, old_lines: St
 // These passages are about to leave the review. If one was kept by hand, or has another wording, no
 // guess may change it as part of a term that's added later.
 fn Review.hand_over(edit self, id: DocumentId, slots: [Slot]) {
+  claim @only_adds_handwork(old self)
+
   for slot in slots {
+    invariant @only_adds_handwork(old self)
+
     if @tracked(slot.passage).history.is_answered() or @is_reworded(slot.passage) {
       @documents[Int(id)].add_handwork(slot.span)
     }

@@ -126,7 +126,12 @@ spec fn Review.texts_after(self, change: Replacement) -> [[u8]] {
 
 // Whether these replacements, and nothing else, turn the documents of `before` into this review's.
 spec fn Review.results_from(self, before: Review, replacements: [Replacement]) -> Bool {
-  @has_gaps_of(before)
+  @has_gaps_of(before) and @has_texts_from(before, replacements)
+}
+
+// The same, though the documents may have other passages now.
+spec fn Review.has_texts_from(self, before: Review, replacements: [Replacement]) -> Bool {
+  @documents.size == before.documents.size
     and every each in replacements { 0 <= Int(each.document) < @documents.size }
     and every at, document in before.documents {
       document.becomes(@documents[at], of_document(replacements, at))
@@ -338,6 +343,46 @@ spec fn Review.guesses_no_name(self, before: Review, answered: PassageId?) -> Bo
   every id: PassageId {
     if id != answered and @record(id) is some(record) {
       identical(@record(id), before.record(id)) or not has_name(@glossary.names, record.wording())
+    }
+  }
+}
+
+// ---- Adding to the glossary
+
+// Whether a passage has a wording other than its term, and is either chosen by hand or protected.
+spec fn Review.has_fixed_wording(self, id: PassageId) -> Bool {
+  @record(id) is some(record)
+    and record.wording() != record.term.bytes
+    and (record.history.has_hand_choice() or @is_marked_protected(id))
+}
+
+// Whether a passage is under review as it was in `before`, though it may have more to choose from.
+spec fn Review.carries_over(self, before: Review, id: PassageId) -> Bool {
+  before.record(id) is some(was)
+    and @record(id) is some(now)
+    and now.term == was.term
+    and now.history == was.history
+    and now.wording() == was.wording()
+}
+
+spec fn Review.keeps_fixed_wordings(self, before: Review) -> Bool {
+  every id: PassageId {
+    if before.has_fixed_wording(id) { @carries_over(before, id) }
+  }
+}
+
+// Whether each passage either has the choices that it had in `before`, or has none.
+spec fn Review.guesses_nothing(self, before: Review) -> Bool {
+  every id: PassageId {
+    if @record(id) is some(now) { now.history.choices.is_empty() or @carries_over(before, id) }
+  }
+}
+
+// Whether a wording that a passage had in `before` has a name in it only if it had one then.
+spec fn Review.puts_no_name_in_wordings(self, before: Review) -> Bool {
+  every id: PassageId {
+    if before.record(id) is some(was) and has_name(@glossary.names, was.wording()) {
+      has_name(before.glossary.names, was.wording())
     }
   }
 }

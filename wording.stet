@@ -7,6 +7,7 @@
 part additions
 part manual_edits
 part rules
+part proofs/additions
 part proofs/edits
 part proofs/marks
 part proofs/partway
@@ -388,6 +389,7 @@ fn Review.read_surroundings_of(edit self, id: DocumentId, reworded: Map<PassageI
 // Starts to review a passage. `read_surroundings` gives it its context, once its neighbors are in
 // place.
 fn Review.track(edit self, term: Size, document: DocumentId, take history: History) -> PassageId {
+  proved require history.choices.is_empty()
   claim @only_adds_to(old self) and Int(result) == old @passage_terms.size
   claim @record(result) is some(record)
     and record.document == document

@@ -32,6 +32,14 @@ spec fn Review.only_adds_to(self, before: Review) -> Bool {
     and every id: PassageId { Int(id) >= before.passage_terms.size or @keeps(before, id) }
 }
 
+spec fn Review.only_adds_handwork(self, before: Review) -> Bool {
+  identical(self, Review { ..before, documents: @documents })
+    and @documents.size == before.documents.size
+    and every at, document in @documents {
+      document.text == before.documents[at].text and document.slots == before.documents[at].slots
+    }
+}
+
 // Whether every passage is either just as it was in `before`, or is typed.
 spec fn Review.only_adds_typed(self, before: Review) -> Bool {
   identical(@glossary, before.glossary)

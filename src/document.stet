@@ -244,7 +244,11 @@ pub fn Document.splice(edit self, span: Span, new_text: Str) -> List<Slot> {
   overlapped
 }
 
-pub fn Document.add_handwork(edit self, span: Span) { @handwork.add(span) }
+pub fn Document.add_handwork(edit self, span: Span) {
+  claim @id == old @id and @text == old @text and @slots == old @slots
+
+  @handwork.add(span)
+}
 
 pub fn Document.insert_slot(edit self, slot: Slot) {
   proved require slot.span.start < slot.span.end and slot.span.is_on_one_line(@text.bytes)
@@ -258,24 +262,42 @@ pub fn Document.insert_slot(edit self, slot: Slot) {
   @slots.insert(@slots.partition_point(other => other.span.start < slot.span.start), slot)
 }
 
-// Inserts many slots in one pass. They have to be in order.
+// Inserts many slots in one pass.
 pub fn Document.insert_slots(edit self, new: [Slot]) {
-  var slots = List<Slot>(), next = 0
-  for slot in @slots {
-    while new.get(next) is some(earlier) and earlier.span.start < slot.span.start {
-      slots.push(earlier)
-      next += 1
-    }
-
-    slots.push(slot)
+  proved require every at, slot in new {
+    slot.span.start < slot.span.end
+      and slot.span.is_on_one_line(@text.bytes)
+      and every other in @slots { other.passage != slot.passage }
+      and every earlier in 0..at { new[earlier].passage != slot.passage }
   }
 
-  slots.extend(new[next..])
+  claim @id == old @id and @text == old @text
+  claim every slot in @slots { new.has(slot) or (old @slots).has(slot) }
+
+  var slots = List<Slot>(), old_count = 0, new_count = 0, end = 0
+  while old_count < @slots.size or new_count < new.size {
+    invariant 0 <= old_count <= @slots.size and 0 <= new_count <= new.size
+    invariant are_in_order(slots, 0, end) and 0 <= end <= @text.size
+    invariant every slot in slots { @slots[..old_count].has(slot) or new[..new_count].has(slot) }
+
+    is_new = new.get(new_count) is some(next)
+      and next.span.start < (@slots.get(old_count)?.span.start else @text.size)
+    slot = if is_new { new[new_count] } else { @slots[old_count] }
+    if slot.span.start < end { panic("new slots come in order, and overlap no others") }
+    slots.push(slot)
+    end = slot.span.end
+    if is_new { new_count += 1 } else { old_count += 1 }
+  }
+
   @slots = slots
 }
 
 // Takes out the slots of these passages, and returns them.
 pub fn Document.remove_slots(edit self, passages: Set<PassageId>) -> List<Slot> {
+  claim @id == old @id and @text == old @text
+  claim every slot in @slots { (old @slots).has(slot) and not passages.has(slot.passage) }
+  claim every slot in result { (old @slots).has(slot) and passages.has(slot.passage) }
+
   removed = @slots.filter(slot => passages.has(slot.passage))
   @slots.retain(slot => not passages.has(slot.passage))
   removed

@@ -14,9 +14,19 @@ pub fn Entry.has_one_meaning(self) -> Bool { @wordings.size == 1 }
 
 // The wordings, and then the term if it isn't among them.
 pub fn Entry.choices(self) -> List<Text> {
+  claim every choice in result { @offers(choice) }
+  claim result.has(@term) and every wording in @wordings { result.has(wording) }
+
   var choices = @wordings
   choices.push_unique(@term)
   choices
+}
+
+pub spec fn Entry.offers(self, choice: Text) -> Bool { choice == @term or @wordings.has(choice) }
+
+// Whether this is an entry for the same term as `before`, with all of its wordings.
+pub spec fn Entry.covers(self, before: Entry) -> Bool {
+  @term == before.term and every wording in before.wordings { @wordings.has(wording) }
 }
 
 pub spec fn is_phrase(text: [u8]) -> Bool {
@@ -104,8 +114,28 @@ pub spec fn Glossary.is_occurrence(self, text: Str, found: Occurrence) -> Bool {
   @entries.get(found.term) is some(entry) and found.span.holds(text.bytes, entry.term.bytes)
 }
 
+pub spec fn Glossary.starts_with(self, entries: [Entry]) -> Bool {
+  @entries.size >= entries.size and every at, entry in entries { @entries[at].covers(entry) }
+}
+
+// Whether this glossary has just the names of these two lists.
+pub spec fn Glossary.has_names_of(self, first: [Text], second: [Text]) -> Bool {
+  every name in @names { first.has(name) or second.has(name) }
+    and every name in first { @names.has(name) }
+    and every name in second { @names.has(name) }
+}
+
+// Whether each of these names that's in one of the entry's choices is among `known`.
+pub spec fn Entry.has_no_other_name(self, names: [Text], known: [Text]) -> Bool {
+  every choice: Text {
+    if @offers(choice) and has_name(names, choice.bytes) { has_name(known, choice.bytes) }
+  }
+}
+
 pub fn Glossary.new(entries: [Entry], protected_names: [Text]) -> Glossary fails GlossaryError {
-  claim if succeeds { result.names == protected_names }
+  claim if succeeds {
+    result.names == protected_names and result.starts_with(entries)
+  }
 
   var seen = Set<Text>()
   for at, entry in entries {
@@ -132,6 +162,14 @@ pub fn Glossary.new(entries: [Entry], protected_names: [Text]) -> Glossary fails
 // Returns this glossary with another's entries and names after its own. Each term keeps its
 // position, and its new wordings come after its old ones.
 pub fn Glossary.extended(self, given: Glossary) -> Glossary fails GlossaryError {
+  claim if succeeds {
+    result.starts_with(@entries) and result.has_names_of(@names, given.names)
+  }
+
+  claim if succeeds {
+    every entry in @entries { entry.has_no_other_name(result.names, known: @names) }
+  }
+
   old_names = Set.of(@names)
   new_names = given.names.filter(name => not old_names.has(name))
   @check_new_names(new_names)
@@ -149,6 +187,10 @@ pub fn Glossary.extended(self, given: Glossary) -> Glossary fails GlossaryError 
 
 // Such a name would hide all of a term's passages, or lock in the guesses that have the wording.
 fn Glossary.check_new_names(self, names: [Text]) fails GlossaryError {
+  claim if succeeds {
+    every entry in @entries { entry.has_no_other_name(names, known: []) }
+  }
+
   finder = Glossary.new([], names)
   for entry in @entries {
     for phrase in entry.choices() {
@@ -161,6 +203,7 @@ fn Glossary.check_new_names(self, names: [Text]) fails GlossaryError {
 
 fn without_repeats(entry: Entry) -> Entry {
   claim if entry.has_only_phrases() { result.has_only_phrases() }
+  claim result.covers(entry)
 
   Entry { ..entry, wordings: Set.of(entry.wordings).keys() }
 }

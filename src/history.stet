@@ -27,6 +27,10 @@ pub spec fn History.has_hand_choice(self) -> Bool {
   @is_typed or any choice in @choices { choice.basis is :by_hand(_) }
 }
 
+pub spec fn History.chooses_among(self, count: Int) -> Bool {
+  every choice in @choices { choice.wording < count }
+}
+
 // The choices that would stand if a decision had never been made.
 pub spec fn History.without(self, decision: DecisionId) -> [Choice] {
   @choices.filter(choice => choice.decision != decision)

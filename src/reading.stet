@@ -18,6 +18,8 @@ pub data Findings {
 }
 
 pub fn Reading.search(self, glossary: Glossary) -> Findings {
+  claim every piece in result.lost { @pieces.has(piece) and not piece.is_fixed }
+
   occurrences = @find_terms(glossary)
   var findings = Findings {}, next = 0, growth = 0
   for piece in @pieces {

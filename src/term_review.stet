@@ -57,6 +57,8 @@ pub type TermReview {
   pub readonly revision: Int = 0,
 }
   claim is_phrase(@entry.term.bytes) and every choice in @choices { is_phrase(choice.bytes) }
+  claim @is_guessable.size == @choices.size and every choice in @choices { @entry.offers(choice) }
+  claim every _, passage in @passages { passage.history.chooses_among(@choices.size) }
   claim every method except [update] {
     @entry == old @entry and @choices == old @choices and @is_guessable == old @is_guessable
   }
@@ -137,6 +139,10 @@ pub fn TermReview.new(entry: Entry, glossary: Glossary) -> TermReview {
 
 // Catches up with a glossary that has been added to. `entry` is this term's.
 pub fn TermReview.update(edit self, entry: Entry, glossary: Glossary) {
+  proved require entry.has_only_phrases() and entry.covers(@entry)
+  claim @entry == entry and @knows_names(glossary.names)
+  claim identical(@passages, old @passages) and (old @choices).is_prefix_of(@choices)
+
   choices = @choices + entry.wordings.filter(wording => not @choices.has(wording))
   is_guessable = choices.map(choice => not glossary.has_name_in(choice))
 
@@ -168,6 +174,8 @@ pub fn TermReview.status(self, passage: Tracked) -> Status {
 }
 
 pub fn TermReview.add(edit self, id: PassageId, take passage: Tracked) {
+  proved require passage.history.chooses_among(@choices.size)
+
   passage.add_to(edit @evidence)
   @passages[id] = passage
   @revision += 1
@@ -187,6 +195,8 @@ pub fn TermReview.remove(edit self, ids: Set<PassageId>) {
 }
 
 pub fn TermReview.retype(edit self, id: PassageId, wording: Size) {
+  proved require wording < @choices.size
+
   edit passage = @passages.get(id) else panic("the passage is under review")
   passage.remove_from(edit @evidence)
   passage.history = History.retyped(wording)
@@ -220,6 +230,7 @@ pub fn TermReview.answer(
   scope: Scope,
   decision: DecisionId,
 ) -> List<PassageId> {
+  proved require wording < @choices.size
   claim spares(old @passages, @passages, answered: id)
   claim @guesses_only_guessable(old @passages, answered: id)
   claim keeps_places(old @passages, @passages)
