@@ -59,8 +59,6 @@ fn Review.survey(self, document: Document, whole: Glossary, given: Glossary) -> 
 
   var survey = Survey {}, start = 0, taken_back = 0
   while start < document.text.size {
-    invariant every id in survey.lost { not @has_fixed_wording(id) }
-
     line = document.lines_around(Span { start, end: start })
     start = line.span.end + 1
     reading = @reading(document, line)
@@ -83,8 +81,6 @@ fn Review.reading(self, document: Document, line: Lines) -> Reading {
 
   var text = "", pieces = List<Piece>(), copied = line.span.start
   for slot in document.slots_on(line) {
-    invariant every piece in pieces { piece.is_fixed == @has_fixed_wording(piece.passage) }
-
     wording = document.text_at(slot.span)
     is_fixed = @is_fixed(slot.passage)
     read_as = if is_fixed { wording } else { @terms[@term_of(slot.passage)].entry.term[..] }

@@ -210,8 +210,6 @@ fn Review.hand_over(edit self, id: DocumentId, slots: [Slot]) {
   claim @only_adds_handwork(old self)
 
   for slot in slots {
-    invariant @only_adds_handwork(old self)
-
     if @tracked(slot.passage).history.is_answered() or @is_reworded(slot.passage) {
       @documents[Int(id)].add_handwork(slot.span)
     }

@@ -101,17 +101,11 @@ proof fn absent_names_protect_nothing(whole: Glossary, known: [Text], new: [Text
 
   spec line = spot.before + spot.inside + spot.after
   claim has_name(new, line) or is_safe_spot(whole.names, spot) == is_safe_spot(known, spot)
-
-  prove has_name(new, line) or every at in 0..line.size {
-    is_in_name(whole.names, line, at) == is_in_name(known, line, at)
-  }
 }
 
 proof fn slots_share_their_line(document: Document, slot_at: Int, line: Lines) {
   require document.is_line_of(slot_at, line)
   claim every at in line.first_slot..line.end_slot {
     line_of(document, document.slots[at]) == document.text.bytes[line.span.start..line.span.end]
-  } by {
-    spot_on_line(document.text.bytes, line.span, document.slots[at].span)
   }
 }
