@@ -24,7 +24,7 @@
 - Terms and names match exactly, on one line, with no regard to word boundaries. A name that's wrapped over two lines isn't protected, a wrapped term isn't found, and an answer on 内存 also changes 体内存在, unless 体内 is listed as a name.
 - A term, wording or name has to be one or more whole characters on one line.
 - A replacement may spell a protected name, or join the character beside it. The passages there are then marked as protected, and so is one that I give a wording with a name in it.
-- A name that my typing makes wins over undo: a replaced passage in it counts as rewritten, and undo leaves it. One that only replacements spell doesn't. No answer touches it, and its passages aren't asked about, but those replacements can be taken back. The same goes for a larger character that's formed in either way.
+- A name that my typing makes wins over undo, if the glossary has it by then: a replaced passage in it counts as rewritten, and undo leaves it. One that only replacements spell doesn't. No answer touches it, and its passages aren't asked about, but those replacements can be taken back. The same goes for a larger character that's formed in either way.
 - The term itself is always a choice.
 - A neighbor is the nearest letter or digit on that side, past any ASCII spaces. All digits count as one. Punctuation and line ends aren't neighbors, though passages with none on either side form a group.
 - A neighbor that's in another passage is read as that passage's term, so a replacement regroups nothing, unless it joins the character beside it.

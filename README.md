@@ -7,7 +7,7 @@ A library for Rust editors that adapt mainland Chinese text for Taiwan. 质量 m
     cd hosts/rust
     cargo run -- sample/glossary.txt sample/manual.txt
 
-Answer 1 (品質) for the image's 质量, and four more passages follow. The spot check then shows the machine's weight. Answer 2 (質量), and the other three are reopened. `e TEXT` types over the passage. Each `u` steps back over one answer or one `e`, though for an `e` it only says that typing can't be undone. `q` prints the text. `cargo test` runs the caller's tests.
+Answer 1 (品質) for the image's 质量, and four more passages follow. The spot check then shows the machine's weight. Answer 2 (質量), and the other three are reopened. `e TEXT` types over the passage. `+ LINE` adds one line to the glossary, such as `+ 打印 = 列印` or `+ ! 国内`, even once everything is settled. It doesn't change the glossary's file. Each `u` steps back over one answer, one `e` or one accepted `+`, though for the last two it only says that they can't be undone. `q` prints the text. `cargo test` runs the caller's tests.
 
 The caller's glossary is a UTF-8 file, with a term and its wordings, or a protected name, on each line:
 
@@ -44,6 +44,7 @@ fn main() -> Result<(), Box<dyn std::error::Error>> {
 | Call | What it does |
 |-|-|
 | `add_document(text)` | Finds a document's passages, which are its occurrences of glossary terms |
+| `add_to_glossary(entries, names)` | Adds terms, wordings and protected names in mid-review, and returns the replacements for that |
 | `questions(limit)` | Returns open passages, reopened ones and spot checks, best first. With none, the review is finished. The largest limit is 2^56 (`1 << 56`), so `usize::MAX` is refused |
 | `answer(passage, wording, scope)` | Records a choice, and returns its decision and replacements. `OnlyHere` makes it an exception |
 | `extend_answers()` | Applies the answers so far wherever they agree, such as in a new document, as one decision |
@@ -57,6 +58,25 @@ Positions count UTF-8 bytes. Apply each list of replacements in order, before yo
 
 With 20 MB of manuals and 2,000 terms, the first twenty answers, which are the largest, average about 70 ms with their questions, and a keystroke takes under 1 ms. A Replace All of 43,000 passages takes about 2 s. An edit takes longer in a very long line: about 40 ms in one of 2 MB. Resuming after 5,000 answers takes about 20 s.
 
+## Add to the glossary
+`add_to_glossary` takes entries and names as `Review::new` does. They hold for the open documents, later ones and later typing. Apply its replacements like any others, and log the call like any other.
+
+```rust
+let more = [Entry { term: "文件夹".into(), wordings: vec!["資料夾".into()] }];
+for change in review.add_to_glossary(&more, &["分支".into()])? {
+    let text = &mut documents[change.document.0 as usize];
+    text.replace_range(change.start..change.start + change.old_text.len(), &change.new_text);
+}
+```
+
+- **Nothing can be taken out of the glossary.** An addition isn't a decision, so no undo takes it back. It guesses nothing, so ask for the questions again.
+- **A second meaning.** An entry for a known term adds its new wordings after the old ones. If the term had just one, the guesses that rested on that alone are reopened.
+- **A missing term, or a false match.** Each line that has one of the call's terms or names is searched again, as it reads without its guesses. A passage that isn't found again leaves the review, and gets its term back: adding the name 分支 turns the guess 分支援续 back into 分支持续. An answer on it then fails with `Rewritten`.
+- **The editor's work stays.** A passage keeps a wording other than its term if the editor picked or typed it, or it's protected. So a picked 檔案夹 stays when 文件夹 is added. To have it found, undo that answer and add the entry again. A new passage in text that the editor typed, joined, rewrote or kept by hand is asked about, and never guessed at.
+- **Refusals.** The call refuses what `Review::new` would. It also refuses, with `NameInEntry`, a new name that's inside a term or wording that the glossary already had. A refused call adds nothing. Repeating what the glossary has is no error.
+
+With 20 MB of manuals and 2,000 terms, an addition takes about 0.2 to 0.5 s, or about 1 s if it's on nearly every line. Each call reads all of the text, so give many entries in one call. Resuming a review takes that time again for each addition.
+
 ## How it decides
 - A passage follows its closest answers: those with both of its neighbors, or else those with one. If the glossary gives a term just one wording, any answer on that term counts, after those.
 - If the closest answers agree, the passage gets their wording. If they don't, it's asked about, and any wording that was inferred for it is marked as reopened.
@@ -68,17 +88,19 @@ With 20 MB of manuals and 2,000 terms, the first twenty answers, which are the l
 NOTES.md has the finer rules.
 
 ## What's proved
-These hold of the exported calls, in any order and with any glossary, for each call that doesn't panic. The claims are in wording.stet and manual_edits.stet, in terms that rules.stet defines.
+These hold of the exported calls, in any order and with any glossary, for each call that doesn't panic. The claims are in wording.stet, additions.stet and manual_edits.stet, in terms that rules.stet defines.
 
 - **Hand choices.** No replacement from `answer` or `extend_answers` touches a passage that the editor picked or typed, other than the one being answered, which gets the wording that was given. A passage that overlaps what the editor has just typed counts as typed, and so does one in a wording that the edit completed. No guess changes a typed wording, and no undo takes one back.
 - **Undo.** Afterward, each passage reads as its remaining choices say, or as its term if it has none. Only passages whose latest choice came from that decision are touched. Undoing a decision straight after it's made gives back every document, byte for byte.
-- **Protected names and characters.** No replacement from `answer` or `extend_answers` touches any copy of a name, or splits a character, such as an ideograph with its variation selector. A passage is marked as protected exactly when it touches a name or is part of a larger character. An undo can touch a name or split a character only at such a passage. Once typing has put a passage in a name, no earlier decision's undo changes it.
+- **Protected names and characters.** No replacement from `answer` or `extend_answers` touches any copy of a name, or splits a character, such as an ideograph with its variation selector. A passage is marked as protected exactly when it touches a name or is part of a larger character. An undo can touch a name or split a character only at such a passage. Once typing has put a passage in a name that's in the glossary by then, no earlier decision's undo changes it.
 - **Guesses.** `answer` and `extend_answers` give no passage a wording that has a protected name in it, other than the one being answered.
+- **Additions.** No replacement from `add_to_glossary` touches a passage that the editor picked or typed, or a name that the glossary had before the call, or splits a character. A passage with a wording other than its term keeps it, and its choices, if it was picked, typed or protected. Every other passage that's under review afterward has the choices that it had, or none, so nothing is guessed. Every decision that stood still stands. The names are then exactly the old ones and those that were given, and a wording that a passage had has a name in it only if it had one before.
 - **The host's text.** A call's replacements don't overlap, and match the old text. Applied in order, they give exactly the library's copy of each document, and they leave all text outside passages as it was. That copy also follows `add_document` and `report_edit` exactly.
 - **Failures.** A call that fails changes nothing. `answer` accepts each choice of an unprotected passage that's under review, `undo` each decision that stands, and `report_edit` each edit whose old text is there.
 
 Where the proofs stop:
 - They speak of the passages that are under review. That every term is found, and that an edit takes no more passages out of the review than it should, is only tested. So is the rule that a larger character which the editor types wins over undo.
+- For an addition, these are only tested: which calls are refused, which lines are searched and what's found there, which guesses are reopened, and which new passages count as typed. So it's only tested that no later guess changes typing that was outside any passage, or takes one term's wording for another term. That each new passage's place holds its term, and overlaps no other passage, is checked on every call.
 - That a correction or a completion is an answer, which can reopen its group, is only tested.
 - That a passage's choices are its term and the wordings that the glossary gave is only tested. So is everything that `questions` returns.
 - Names and characters are judged in the text as it was before the call. A character is what `unicode.grapheme_start` says it is, on the passage's line.
@@ -92,5 +114,6 @@ Besides the above: neighbors and grouping, which passages an answer reaches, reo
 - tests/sessions.tests compares random sessions with a plain model after each step, down to the whole list of questions, and checks who wins when an undo meets a name.
 - tests/odd_characters.tests uses random glossaries of code points that join with their neighbors, and says exactly what each undo has to restore.
 - tests/typed_terms.tests uses random glossaries whose terms overlap, and compares the passages after each edit with those of a new document.
+- tests/growing_glossaries.tests adds random terms, wordings and names that overlap and spell each other, among answers, undos and edits. It compares each addition with a plain model, follows where each byte came from, and compares undisturbed lines with those of a review that had the whole glossary.
 - tests/resuming.tests mixes good and bad calls, and replays the good ones.
 - The Rust caller's tests run 20 MB through the built library, and check that no kind of edit is much slower in a large review. They also try `u` after every short run of replies, and wordings made of the glossary's own punctuation.

@@ -26,7 +26,6 @@ export fn Review.add_to_glossary(
   whole = @glossary.extended(given)
   surveys = @documents.map(document => @survey(document, whole, given))
   replacements = @put_back(surveys.flat_map(survey => survey.lost))
-  spec restored = self
   @adopt(whole, given)
   spec adopted = self
   for at, survey in surveys {
