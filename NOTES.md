@@ -1,8 +1,8 @@
 # Notes
 
 ## Open questions about the spec
-1. Is a protected passage that reads as its term fixed, when I add to the glossary? The ticket's sentence can be read either way. For now it isn't: it's searched for again, like any passage that reads as its term, and no text changes either way.
-2. Should a name that I add win over undo, if I typed part of it earlier? Say that I type 金山 before the guess 品質, and then add the name 金山品質. For now the passage is protected, and undo still gives 金山质量, since earlier decisions can still be undone. If the name had come first, undo would have left it.
+1. Should an answer for everywhere change the guesses that follow an earlier, closer answer? Say that I answer 質量 on 物体质量, so that 刚体质量 follows, and then 品質 on 图像质量, for everywhere. The ticket says that every passage gets the wording, whatever its neighbors, but also that answers with a passage's neighbors count first. For now both hold: it becomes 刚体品質, and is reopened with 質量 as its suggestion. The other reading would leave 刚体質量, and ask nothing.
+2. Should an answer for everywhere change what I picked or typed, a protected passage, or spread a wording with a name in it? The ticket says "every passage", but rules 1, 4, 9 and 10 forbid these, and it doesn't name them. For now the rules win.
 
 ## Rules that must always hold
 1. An inferred choice never overrides one that I made by hand, whether I picked it or typed it.
@@ -18,6 +18,9 @@
 11. Adding to the glossary never changes what I picked or typed, and never lets a guess change it.
 12. A wording that one term's replacement put in my text is never guessed at as another term.
 13. A line that has never had an edit, a hand choice or a protected passage has the passages that it would if the glossary had been whole from the start.
+14. One undo takes back an answer for everywhere, in every document.
+15. When an answer for everywhere no longer stands, the guesses that rested on it alone are put to me again.
+16. A review that never uses an answer for everywhere isn't changed or slowed by there being such answers.
 
 ## Other rules
 - Of two terms that overlap, the one that starts first is the passage, or else the longer.
@@ -45,10 +48,21 @@
 - An edit that changes a passage's neighbor moves the passage, and any answer on it, to its new groups.
 - A term that an edit joins, lengthens or uncovers counts as typed. It takes the place of a passage that reads as its term, even a kept one, and no undo changes it. It isn't looked for if it reaches into a passage that has another wording, or if only a replacement spells it.
 
+### Answers for everywhere
+- An answer for everywhere is one decision, and is refused when any other answer would be.
+- It gives its wording to every passage of the term in the open documents, as a guess, apart from those that I picked or typed and those that are protected. A wording with a name in it goes to no other passage.
+- A passage that gets the wording is reopened at once if its closer answers don't agree on that.
+- It stands while it's its passage's latest answer, and that passage is under review, even as a protected one. A correction that I type there is an answer for similar passages, so it ends it.
+- While it stands, it counts as an answer for similar passages. It also counts for the term's other passages, after the answers that have one or both of their neighbors, and before any others.
+- If several stand on one term, only the one that I gave last counts for those other passages. One that an undo brings back keeps its place in that order.
+- It gives suggestions in later documents, and `extend_answers` applies it wherever it's the closest answer. An answer for similar passages doesn't reach those passages, even if the term has just one wording.
+- A passage that's inferred with the wording of any answer for everywhere that stands on its term, even one that isn't the latest, gets no spot check.
+- `settles` counts what an answer for similar passages would settle.
+
 ### Adding to the glossary
 - An addition guesses nothing, and isn't a decision. It holds for the open documents, later ones and later typing.
 - A known term's new wordings come after its old ones. If it had just one, the guesses that rested on that alone are reopened.
-- A passage is fixed if its wording isn't its term, and either I picked or typed it, or it was protected before the call. Every other passage is read as its term.
+- A passage is fixed if its wording isn't its term, and either I picked or typed it, or it was protected before the call. Every other passage is read as its term, so a protected one that reads as its term isn't fixed.
 - Each line on which a term or name of the call then appears is searched again, even if the glossary had it already, or it's inside a name or a fixed passage. Other lines keep their passages.
 - A fixed passage stays. The text between fixed passages is searched as a new document would be, with the whole glossary.
 - A passage that's found again keeps its id, its wording and its choices. One that isn't leaves the review with any answer on it, its term is put back, and no undo changes that text afterward.
@@ -56,6 +70,6 @@
 - New passages are open, and count as found last, in the order of the documents and their text.
 - A new passage counts as typed if I typed any of it, however long ago, or joined it by deleting, or if it overlaps a passage that I kept by hand or rewrote, even one that has left the review. A replaced passage that my typing took out of the review counts as rewritten.
 - Once I've given another wording to a passage that I typed part of, all of it counts as my typing, even after an undo.
-- A passage that touches a new name, once the replacements are made, is protected. Its replacements can still be undone.
+- A passage that touches a new name, once the replacements are made, is protected. Its replacements can still be undone, even if I typed part of the name before I added it.
 - An addition is refused for whatever a new review would be, so it can't list a term twice. It's also refused for a new name that's all or part of a term or wording that the glossary had before the call.
 - A new wording doesn't turn my earlier typing into a correction or a completion.
