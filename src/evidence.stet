@@ -1,12 +1,14 @@
 // What the editor's answers on one term say about each context that it appears in.
 
+import sorted { SortedMap }
 import ./context { Context }
+import ./ids { DecisionId }
 
 // The passages of a term that have something in common. A passage is in up to four groups.
 pub type Group = between(Context) | following(Char) | preceding(Char) | whole_term
 
-// How alike the passages of a group are, closest first.
-pub type Closeness = both_neighbors | one_neighbor | same_term
+// How close an answer is to a passage, closest first.
+pub type Closeness = both_neighbors | one_neighbor | everywhere | same_term
 
 // A wording is a position in the term's choices.
 pub type Opinion = agreed(Size) | disputed
@@ -22,7 +24,13 @@ fn opinion_of(tally: Tally) -> Opinion {
   if tally.size == 1 { :agreed(tally.key_at(0)) } else { :disputed }
 }
 
-pub type Evidence { has_one_meaning: Bool, tallies: Map<Group, Tally> = Map() }
+pub type Evidence {
+  has_one_meaning: Bool,
+  tallies: Map<Group, Tally> = Map(),
+  // The wording of each answer for everywhere that stands. An edit or an undo can add an earlier
+  // one again, so it's the decision that says which is the latest.
+  everywhere: SortedMap<DecisionId, Size> = SortedMap(),
+}
 
 pub fn Evidence.new(has_one_meaning: Bool) -> Evidence { Evidence { has_one_meaning } }
 
@@ -42,6 +50,7 @@ pub fn Evidence.groups(self, context: Context, closeness: Closeness) -> List<Gro
       if context.before is some(before) { groups.push(:following(before)) }
       if context.after is some(after) { groups.push(:preceding(after)) }
     }
+    :everywhere => {}  // This is no group, since an answer for similar passages can't join it.
     :same_term => if @has_one_meaning { groups.push(:whole_term) }
   }
 
@@ -68,6 +77,15 @@ pub fn Evidence.remove_answer(edit self, context: Context, wording: Size) {
   }
 }
 
+// Counts an answer for the passages that have neither of its neighbors, too.
+pub fn Evidence.add_everywhere(edit self, decision: DecisionId, wording: Size) {
+  _ = @everywhere.put(decision, wording)
+}
+
+pub fn Evidence.remove_everywhere(edit self, decision: DecisionId) {
+  _ = @everywhere.remove(decision)
+}
+
 pub fn Evidence.answers_in(self, group: Group) -> Size {
   tally = @tallies.get(group) else return 0
   tally.values().sum()
@@ -77,6 +95,10 @@ pub fn Evidence.answers_in(self, group: Group) -> Size {
 pub fn Evidence.verdict(self, context: Context) -> Verdict? {
   for closeness in Closeness.all {
     var found: Opinion? = none
+    if closeness is :everywhere and @everywhere.last() is some(latest) {
+      found = :agreed(latest.value)
+    }
+
     for group in @groups(context, closeness) {
       if @tallies.get(group) is some(tally) { found = combined(found, opinion_of(tally)) }
     }
@@ -98,7 +120,7 @@ pub fn Evidence.deciding_groups(self, context: Context) -> List<Group> {
   @groups(context, verdict.closeness).filter(group => @tallies.has(group))
 }
 
-// Whether an answer in one context is among the closest answers to another.
+// Whether an answer for similar passages, in one context, is among the closest answers to another.
 pub fn Evidence.is_closest(self, answered: Context, other: Context) -> Bool {
   verdict = @verdict(other) else return false
   answered_groups = @groups(answered, verdict.closeness)
@@ -109,8 +131,8 @@ fn combined(earlier: Opinion?, opinion: Opinion) -> Opinion {
   if earlier is none or earlier == opinion { opinion } else { :disputed }
 }
 
-// Returns how far off one more answer could be, and still settle this context with its wording.
-// Returns none if an answer with the same neighbors has said otherwise.
+// Returns how far off one more answer for similar passages could be, and still settle this context
+// with its wording. Returns none if an answer with the same neighbors has said otherwise.
 pub fn Evidence.furthest_to_settle(self, context: Context, wording: Size) -> Closeness? {
   verdict = @verdict(context)
   var furthest: Closeness? = none

@@ -7,6 +7,8 @@ pub type Scope =
   | similar_passages
   // An exception, such as a quotation, which neither supports nor contradicts other answers.
   | only_here
+  // Every passage of the term, whatever its neighbors. It's an answer for similar passages too.
+  | everywhere
 
 pub type Basis = inferred | by_hand(Scope)
 

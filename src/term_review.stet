@@ -28,15 +28,25 @@ pub data Tracked {
 // Only a passage's latest answer counts, so the editor's change of mind isn't a contradiction.
 fn Tracked.answer(self) -> Size? {
   choice = try @history.current()
-  if choice.basis is :by_hand(:similar_passages) { choice.wording } else { none }
+  if choice.basis is :by_hand(:similar_passages | :everywhere) { choice.wording } else { none }
+}
+
+// Returns the decision that gave that answer, if it's for everywhere.
+fn Tracked.decision_for_everywhere(self) -> DecisionId? {
+  choice = try @history.current()
+  if choice.basis is :by_hand(:everywhere) { choice.decision } else { none }
 }
 
 fn Tracked.add_to(self, edit evidence: Evidence) {
-  if @answer() is some(wording) { evidence.add_answer(@context, wording) }
+  wording = @answer() else return
+  evidence.add_answer(@context, wording)
+  if @decision_for_everywhere() is some(decision) { evidence.add_everywhere(decision, wording) }
 }
 
 fn Tracked.remove_from(self, edit evidence: Evidence) {
-  if @answer() is some(wording) { evidence.remove_answer(@context, wording) }
+  wording = @answer() else return
+  evidence.remove_answer(@context, wording)
+  if @decision_for_everywhere() is some(decision) { evidence.remove_everywhere(decision) }
 }
 
 // A status isn't stored, but follows from a passage's history and the evidence. So undoing the
@@ -221,8 +231,8 @@ pub fn TermReview.set_surroundings(edit self, id: PassageId, context: Context, i
   @revision += 1
 }
 
-// Records an answer, and extends it to each passage whose closest answers include it and all agree.
-// Returns the passages that got a choice.
+// Records an answer, and extends it as far as its scope says. Returns the passages that got a
+// choice.
 pub fn TermReview.answer(
   edit self,
   id: PassageId,
@@ -245,7 +255,26 @@ pub fn TermReview.answer(
   @revision += 1
 
   chosen: List<PassageId> = [id]
-  if scope is :only_here { chosen } else { chosen + @extend(decision, from: context) }
+  match scope {
+    :only_here => chosen
+    :similar_passages => chosen + @extend(decision, from: context)
+    :everywhere => chosen + @infer_everywhere(wording, decision)
+  }
+}
+
+// Gives a wording to every passage that may have a guess, and returns those that got a choice. One
+// whose closer answers say otherwise gets it too, and so is reopened.
+fn TermReview.infer_everywhere(edit self, wording: Size, decision: DecisionId) -> List<PassageId> {
+  proved require wording < @choices.size
+
+  if not @is_guessable[wording] { return [] }
+
+  var chosen = List<PassageId>()
+  for id, edit passage in @passages {
+    if not passage.is_protected and passage.history.infer(wording, decision) { chosen.push(id) }
+  }
+
+  chosen
 }
 
 // Gives passages the wording that their closest answers agree on, if it may be guessed, and returns

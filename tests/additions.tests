@@ -14,11 +14,6 @@ fn desk_with(term: Str, wording: Str, text: Str, names: List<Text> = []) -> Desk
 
 fn terms(desk: Desk) -> List<Text> { desk.passages().map(passage => passage.term) }
 
-// Returns each question's passage and suggestion.
-fn suggestions(edit desk: Desk) -> List<(Int, Text)> {
-  desk.review.questions(1000).map(asked => (Int(asked.passage.id), asked.suggestion else ""))
-}
-
 test "a second wording reopens the guesses that rested on there being just one" {
   var desk = desk_with("质量", "品質", "图像质量。图像质量。物体质量。")
   desk.answer(0, "品質")
@@ -40,7 +35,7 @@ test "a new wording doesn't take the place of a term that was kept" {
   expect desk.passages().map(passage => passage.wording) == ["质量", "质量", "质量"]
 
   desk.add("图像质量")
-  expect suggestions(edit desk) == [(2, ""), (3, "质量")]
+  expect desk.suggestions() == [(2, ""), (3, "质量")]
 }
 
 test "the term counts as a second wording, and a repeated one doesn't" {
@@ -142,7 +137,7 @@ test "a longer term takes the place of a guess, and of a picked wording only onc
 
   expect desk.add_to_glossary([entry("文件夹", "資料夾")]).is_empty()
   expect terms(desk)[0] == "文件夹" and desk.statuses()[0] is :open
-  expect suggestions(edit desk) == [(2, ""), (4, "資料夾")]
+  expect desk.suggestions() == [(2, ""), (4, "資料夾")]
 }
 
 test "a new term that I typed, or joined by deleting, is never guessed at" {
@@ -153,7 +148,7 @@ test "a new term that I typed, or joined by deleting, is never guessed at" {
   desk.answer(0, "檔案")
   expect desk.texts == ["删除檔案。阅读文件。文件。保存檔案。"]
   expect desk.agenda() == [(1, :open, 1), (2, :open, 1)]
-  expect suggestions(edit desk) == [(1, "檔案"), (2, "檔案")]
+  expect desk.suggestions() == [(1, "檔案"), (2, "檔案")]
   expect desk.review.extend_answers().replacements.is_empty()
 }
 

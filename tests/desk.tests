@@ -107,3 +107,8 @@ pub fn Desk.statuses(self) -> List<Status> { @passages().map(passage => passage.
 pub fn Desk.agenda(edit self) -> List<(Int, Reason, Int)> {
   @review.questions(1000).map(asked => (Int(asked.passage.id), asked.reason, Int(asked.settles)))
 }
+
+// Returns each question's passage and suggestion.
+pub fn Desk.suggestions(edit self) -> List<(Int, Text)> {
+  @review.questions(1000).map(asked => (Int(asked.passage.id), asked.suggestion else ""))
+}
