@@ -86,6 +86,9 @@ pub fn Evidence.remove_everywhere(edit self, decision: DecisionId) {
   _ = @everywhere.remove(decision)
 }
 
+// Returns the wordings of all the answers for everywhere that stand, and not just the latest's.
+pub fn Evidence.wordings_for_everywhere(self) -> Set<Size> { Set.of(@everywhere.values()) }
+
 pub fn Evidence.answers_in(self, group: Group) -> Size {
   tally = @tallies.get(group) else return 0
   tally.values().sum()

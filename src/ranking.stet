@@ -100,9 +100,11 @@ fn count_settled(waiting: Map<Context, Waiting>, evidence: Evidence, wording: Si
 data Resting { count: Size, last: PassageId }
 
 fn spot_checks(term: TermReview) -> List<Candidate> {
+  trusted = term.evidence.wordings_for_everywhere()
   var resting = Map<Group, Resting>()
   for id, passage in term.passages {
     if term.status(passage) is not :inferred { continue }
+    if passage.history.current() is some(guess) and trusted.has(guess.wording) { continue }
     for group in term.evidence.deciding_groups(passage.context) {
       edit here = resting.get_or_insert(group, Resting { count: 0, last: id })
       here = Resting { count: here.count + 1, last: max(here.last, id) }

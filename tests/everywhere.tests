@@ -146,3 +146,28 @@ test "a guess that follows a closer answer gets the wording too, and is put to m
   expect desk.texts == ["图像质量。物体質量。刚体質量。声音质量。"]
   expect desk.statuses() == [:open, :by_hand, :inferred, :open]
 }
+
+test "passages that are inferred with its wording get no spot checks" {
+  (wording, replacements) = each(("檔案", 25), ("文件", 0))
+  var desk = Desk.new(["删除文件。".repeat(20) + "保存文件。".repeat(5)])
+  outcome = desk.review.answer(PassageId(0), wording, :everywhere)
+  expect outcome.replacements.size == replacements and desk.agenda().is_empty()
+}
+
+test "an exception is spot checked, and so is the rest once the answer no longer stands" {
+  var desk = Desk.new(["图像质量。".repeat(5) + "物体质量。".repeat(5)])
+  desk.answer(0, "品質", :everywhere)
+  desk.answer(5, "質量")
+  expect desk.agenda() == [(9, :spot_check, 4)]
+
+  desk.answer(0, "品質")
+  expect desk.agenda() == [(4, :spot_check, 4), (9, :spot_check, 4)]
+}
+
+test "one that stands spares its wording from spot checks, though it isn't the latest" {
+  var desk = Desk.new(["图像质量。".repeat(5) + "物体质量。"])
+  desk.answer(0, "品質", :everywhere)
+  desk.answer(5, "質量", :everywhere)
+  desk.extend_answers()
+  expect desk.texts == ["图像品質。".repeat(5) + "物体質量。"] and desk.agenda().is_empty()
+}
