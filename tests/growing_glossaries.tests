@@ -4,6 +4,7 @@
 import random
 import /src/document { Replacement }
 import /src/glossary { Entry }
+import /src/history { Scope }
 import /src/ids { DecisionId, DocumentId }
 import /wording { Passage, Review }
 import ./desk { Desk }
@@ -115,10 +116,10 @@ fn Session.decide(edit self) {
   if answered is some(passage) and @rng.below(5) > 0 {
     choices = @choices(passage.term)
     wording = choices[@rng.below(choices.size)]
-    outcome = @desk.review.answer(passage.id, wording, :similar_passages)
+    scope: Scope = if @rng.below(5) == 0 { :everywhere } else { :similar_passages }
+    outcome = @desk.review.answer(passage.id, wording, scope)
     decision = Int(outcome.decision)
-    @model.mark(Int(passage.id), Mark { decision, wording, source: :answer })
-    @model.extend(decision, from: Int(passage.id))
+    @model.answer(Int(passage.id), wording, scope, decision)
     @originals[@line_at(passage.start)] = none
     @standing.push(decision)
     @check_guesses(before, outcome.replacements.filter(each => each.start != passage.start))
@@ -192,7 +193,7 @@ fn Session.edit_by_hand(edit self) {
 }
 
 fn Session.is_picked(self, passage: Passage) -> Bool {
-  @model.top(Int(passage.id))?.source == :answer
+  @model.top(Int(passage.id))?.source is some(:answer | :everywhere)
 }
 
 // ---- Additions

@@ -3,9 +3,10 @@
 
 import /wording { Passage }
 import /src/document { Replacement }
+import /src/history { Scope }
 import /src/term_review { Status }
 
-pub type Source = guess | answer | exception
+pub type Source = guess | answer | exception | everywhere
 pub data Mark { decision: Int?, wording: Text, source: Source }
 
 // A passage, with its neighbors as they'd read without any replacements.
@@ -24,6 +25,28 @@ pub fn Model.top(self, id: Int) -> Mark? { copy try (try @marks.get(id)).last() 
 
 pub fn Model.mark(edit self, id: Int, take mark: Mark) { @marks.get_or_insert(id, []).push(mark) }
 
+pub fn Model.answer(edit self, id: Int, wording: Str, scope: Scope, decision: Int) {
+  source: Source = match scope {
+    :similar_passages => :answer
+    :only_here => :exception
+    :everywhere => :everywhere
+  }
+
+  @mark(id, Mark { decision, wording, source })
+  if scope is not :everywhere { return @extend(decision, from: id) }
+
+  term = copy @seen.first_where(passage => passage.id == id)?.term
+  for passage in @seen.filter(each => each.term == term) { @guess(passage, wording, decision) }
+}
+
+fn Model.guess(edit self, passage: Seen, wording: Str, decision: Int) {
+  if passage.is_in_name or @is_by_hand(passage.id) { return }
+  if @names.any(name => wording.contains(name)) { return }
+  if @top(passage.id)?.wording != wording {
+    @mark(passage.id, Mark { decision, wording, source: :guess })
+  }
+}
+
 pub fn Model.undo(edit self, decision: Int) {
   for _, edit marks in @marks { marks.retain(mark => mark.decision != decision) }
 }
@@ -32,19 +55,39 @@ pub fn Model.is_by_hand(self, id: Int) -> Bool {
   @typed.has(id) or (@marks.get(id) is some(marks) and marks.any(mark => mark.source != :guess))
 }
 
-// 3 is the most alike, and 0 is unrelated.
+// 4 is the most alike, and 0 is unrelated. 2 is kept for an answer for everywhere.
 fn Model.likeness(self, a: Seen, b: Seen) -> Int {
   if a.term != b.term { return 0 }
-  if a.before == b.before and a.after == b.after { return 3 }
-  if a.before is not none and a.before == b.before { return 2 }
-  if a.after is not none and a.after == b.after { return 2 }
+  if a.before == b.before and a.after == b.after { return 4 }
+  if a.before is not none and a.before == b.before { return 3 }
+  if a.after is not none and a.after == b.after { return 3 }
   if @plain_terms.has(a.term) { 1 } else { 0 }
 }
 
+fn Model.answered(self) -> List<Seen> {
+  @seen.filter(passage => @top(passage.id)?.source is some(:answer | :everywhere))
+}
+
+// Returns the passages of a term on which an answer for everywhere stands, with the latest last.
+fn Model.answered_for_everywhere(self, term: Str) -> List<Int> {
+  @seen
+    .filter(passage => passage.term == term and @top(passage.id)?.source == :everywhere)
+    .map(passage => passage.id)
+    .sorted_by(id => @top(id)?.decision else panic("it was a decision"))
+}
+
+// Returns each answered passage, and how much its answer counts for this one.
+fn Model.weights(self, passage: Seen) -> List<(Int, Int)> {
+  latest = copy @answered_for_everywhere(passage.term).last()
+  @answered().map(other => {
+    (other.id, max(@likeness(passage, other), if other.id == latest { 2 } else { 0 }))
+  })
+}
+
 fn Model.closest_answers(self, passage: Seen) -> List<Int> {
-  answered = @seen.filter(other => @top(other.id)?.source == :answer)
-  best = answered.map(other => @likeness(passage, other)).max() else 0
-  answered.filter(other => best > 0 and @likeness(passage, other) == best).map(other => other.id)
+  weights = @weights(passage)
+  best = weights.map(((_, weight)) => weight).max() else 0
+  weights.filter(((_, weight)) => best > 0 and weight == best).map(((id, _)) => id)
 }
 
 pub fn Model.agreed(self, passage: Seen) -> Text? {
@@ -52,16 +95,11 @@ pub fn Model.agreed(self, passage: Seen) -> Text? {
   if wordings is [only] { only } else { none }
 }
 
-// Extends one passage's answer, or else all of them.
+// Extends one passage's answer for similar passages, or else all the answers.
 pub fn Model.extend(edit self, decision: Int, from: Int?) {
   for passage in copy @seen {
-    if passage.is_in_name or @is_by_hand(passage.id) { continue }
     if from is some(id) and not @closest_answers(passage).has(id) { continue }
-    wording = @agreed(passage) else continue
-    if @names.any(name => wording.contains(name)) { continue }
-    if @top(passage.id)?.wording != wording {
-      @mark(passage.id, Mark { decision, wording, source: :guess })
-    }
+    if @agreed(passage) is some(wording) { @guess(passage, wording, decision) }
   }
 }
 
@@ -86,7 +124,7 @@ pub fn Model.would_settle(self, answered: Int, wording: Str, other: Int) -> Bool
 pub fn Model.asked(self) -> List<Int> {
   waiting = @seen.filter(passage => @status(passage) is :open | :reopened)
   ids = waiting.map(passage => {
-    alike = waiting.filter(other => @likeness(passage, other) == 3).map(other => other.id)
+    alike = waiting.filter(other => @likeness(passage, other) == 4).map(other => other.id)
     alike.filter(id => @typed.has(id)).min() else alike.min() else panic("it's like itself")
   })
 
@@ -95,9 +133,9 @@ pub fn Model.asked(self) -> List<Int> {
 
 // What a group's passages have in common, besides their term.
 table Shared | likeness: Int {
-  both       | 3
-  before     | 2
-  after      | 2
+  both       | 4
+  before     | 3
+  after      | 3
   nothing    | 1
 }
 
@@ -112,12 +150,16 @@ fn Model.shares(self, shared: Shared, a: Seen, b: Seen) -> Bool {
 
 // Returns each passage that's due a spot check, and how many inferred passages it stands for.
 pub fn Model.spot_checks(self) -> List<(Int, Int)> {
-  answered = @seen.filter(passage => @top(passage.id)?.source == :answer)
-  inferred = @seen.filter(passage => @status(passage) is :inferred)
+  answered = @answered()
+  inferred = @seen.filter(passage => {
+    @status(passage) is :inferred and @answered_for_everywhere(passage.term)
+      .all(id => { @top(id)?.wording != @top(passage.id)?.wording })
+  })
+
   var checks = Map<Int, Int>()
   for shared in Shared.all {
     this_far = inferred.filter(passage => {
-      answered.map(other => @likeness(passage, other)).max() == shared.likeness
+      @weights(passage).map(((_, weight)) => weight).max() == shared.likeness
     })
 
     for passage in this_far {

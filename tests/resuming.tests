@@ -42,7 +42,12 @@ fn some_call(edit rng: random.Rng) -> Call {
   match rng.below(17) {
     0 | 1 => :add_document(List.filled_by(6, _ => pick(edit rng, pieces)).join(""))
     2..=7 => {
-      scope: Scope = if rng.below(5) == 0 { :only_here } else { :similar_passages }
+      scope: Scope = match rng.below(5) {
+        0 => :only_here
+        1 => :everywhere
+        else => :similar_passages
+      }
+
       :answer(PassageId(rng.below(12) - 1), pick(edit rng, wordings), scope)
     }
     8 => :extend_answers

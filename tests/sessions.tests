@@ -2,6 +2,7 @@
 
 import random
 import /src/document { Replacement }
+import /src/history { Scope }
 import /src/ids { DecisionId, DocumentId }
 import /src/ranking { Reason }
 import /wording { Passage }
@@ -55,14 +56,16 @@ data Session {
   desk: Desk,
   model: Model,
   rng: random.Rng,
+  // An answer's scope is one of these, unless it's an exception.
+  scopes: List<Scope>,
   standing: List<Int> = [],
   // The names that came with a document or were typed, and not those that replacements spelled.
   editors_names: List<Place> = [],
 }
 
-fn Session.new(seed: u64) -> Session {
+fn Session.new(seed: u64, scopes: List<Scope>) -> Session {
   plain_terms = entries.filter(entry => entry.wordings.size == 1).map(entry => entry.term)
-  Session { desk: Desk.new([]), model: Model { plain_terms, names }, rng: random.new(seed) }
+  Session { desk: Desk.new([]), model: Model { plain_terms, names }, rng: random.new(seed), scopes }
 }
 
 fn Session.some_text(edit self, most_pieces: Int) -> Text {
@@ -133,20 +136,10 @@ fn Session.answer(edit self, passage: Passage, is_exception: Bool) {
   }
 
   before = @desk
-  outcome = @desk.review.answer(
-    passage.id,
-    wording,
-    if is_exception { :only_here } else { :similar_passages },
-  )
-  decision = Int(outcome.decision)
-  @model.mark(id, Mark {
-    decision,
-    wording,
-    source: if is_exception { :exception } else { :answer },
-  })
-
-  @model.extend(decision, from: id)
-  @finish_decision(before, decision, outcome.replacements)
+  scope: Scope = if is_exception { :only_here } else { @scopes[@rng.below(@scopes.size)] }
+  outcome = @desk.review.answer(passage.id, wording, scope)
+  @model.answer(id, wording, scope, Int(outcome.decision))
+  @finish_decision(before, Int(outcome.decision), outcome.replacements)
 }
 
 fn Session.extend_answers(edit self) {
@@ -385,7 +378,15 @@ fn Session.check_questions(edit self) {
 
 test "random sessions agree with the model, and keep every rule" (seed: u64) {
   set_time_limit(120s)
-  var session = Session.new(seed)
+  play(Session.new(seed, [:similar_passages]))
+}
+
+test "so do sessions that have answers for everywhere" (seed: u64) {
+  set_time_limit(120s)
+  play(Session.new(seed, [:similar_passages, :similar_passages, :everywhere]))
+}
+
+fn play(take session: Session) {
   for _ in 0..30 {
     session.step()
     session.check_questions()
