@@ -4,8 +4,8 @@ use std::io::{self, BufRead};
 use std::{env, fs, process::ExitCode};
 use stet_wording::{Question, Reason, Scope};
 
-const HELP: &str =
-    "1, 2… choose; 1! only here; e TEXT rewrite by hand; + LINE add to the glossary; u undo; q quit";
+const HELP: &str = "1, 2… choose; 1! only here; 1* everywhere; e TEXT rewrite by hand; \
+    + LINE add to the glossary; u undo; q quit";
 
 /// A reply that `u` steps back over.
 enum Step {
@@ -96,9 +96,10 @@ fn respond(editor: &mut Editor, question: &Question, reply: &str) -> Result<Opti
         return Ok(Some(Step::Typing));
     }
 
-    let (number, scope) = match reply.strip_suffix('!') {
-        Some(number) => (number, Scope::OnlyHere),
-        None => (reply, Scope::SimilarPassages),
+    let (number, scope) = match (reply.strip_suffix('!'), reply.strip_suffix('*')) {
+        (Some(number), _) => (number, Scope::OnlyHere),
+        (_, Some(number)) => (number, Scope::Everywhere),
+        (None, None) => (reply, Scope::SimilarPassages),
     };
     let at = number.parse::<usize>().ok().and_then(|number| number.checked_sub(1));
     let Some(wording) = at.and_then(|at| question.choices.get(at)) else {

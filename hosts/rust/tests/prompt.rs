@@ -130,3 +130,20 @@ fn a_wording_can_be_added_while_its_question_is_waiting() -> Result<()> {
     assert_eq!(session.printed, "I/O");
     Ok(())
 }
+
+#[test]
+fn a_star_answers_for_everywhere() -> Result<()> {
+    let (glossary, document) = ("文件 = 檔案 / 文件", "删除文件，保存文件，打开文件");
+    for (replies, helps, printed) in [
+        (&["1*", "q"][..], 1, "删除檔案，保存檔案，打开檔案"),
+        (&["1*", "u", "q"], 1, document),
+        (&["9*", "q"], 2, document),
+        (&["1*!", "q"], 2, document),
+        (&["1!*", "1**", "*", "q"], 4, document),
+    ] {
+        let session = run("star", glossary, document, replies)?;
+        assert_eq!(session.printed, printed, "{replies:?}");
+        assert_eq!(session.said.matches("1* everywhere").count(), helps, "{replies:?}");
+    }
+    Ok(())
+}
