@@ -123,3 +123,35 @@ fn additions_to_twenty_manuals_of_a_megabyte() -> Result<()> {
 fn additions_to_a_single_line() -> Result<()> {
     add_in_mid_review(1, 2 << 20, 1, "。")
 }
+
+/// The first question is on the commonest term, and each answer settles all of its term.
+fn answer_everywhere(manuals: u32, bytes: usize, terms: u32, stop: &str) -> Result<()> {
+    let mut editor = Editor::new(&glossary(terms))?;
+    let mut state = 1;
+    for _ in 0..manuals {
+        editor.open(manual(&mut state, bytes, terms, stop))?;
+    }
+    let originals = editor.documents.clone();
+    let asked = editor.review.questions(1)?.remove(0).passage;
+    timed("answer for everywhere", 1, || editor.answer(asked.id, "甲乙丙", Scope::Everywhere))?;
+    timed("  and ask", 1, || Ok(editor.review.questions(1)?))?;
+    assert!(editor.review.questions(1 << 40)?.iter().all(|next| next.passage.term != asked.term));
+    for at in 0..manuals {
+        let passages = editor.review.passages(DocumentId(at.into()))?;
+        assert!(passages.iter().all(|each| (each.wording == "甲乙丙") == (each.term == asked.term)));
+    }
+
+    timed("undo", 1, || editor.undo())?;
+    assert!(editor.documents == originals);
+    Ok(())
+}
+
+#[test]
+fn an_answer_for_everywhere_in_twenty_manuals_of_a_megabyte() -> Result<()> {
+    answer_everywhere(20, 1 << 20, 2000, "。\n")
+}
+
+#[test]
+fn an_answer_for_everywhere_in_a_single_line() -> Result<()> {
+    answer_everywhere(1, 2 << 20, 1, "。")
+}
