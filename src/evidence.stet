@@ -97,11 +97,12 @@ pub fn Evidence.answers_in(self, group: Group) -> Size {
 // Returns none if no answer bears on this context.
 pub fn Evidence.verdict(self, context: Context) -> Verdict? {
   for closeness in Closeness.all {
-    var found: Opinion? = none
-    if closeness is :everywhere and @everywhere.last() is some(latest) {
-      found = :agreed(latest.value)
+    if closeness is :everywhere {
+      latest = @everywhere.last() else continue
+      return Verdict { closeness, opinion: :agreed(latest.value) }
     }
 
+    var found: Opinion? = none
     for group in @groups(context, closeness) {
       if @tallies.get(group) is some(tally) { found = combined(found, opinion_of(tally)) }
     }
