@@ -225,6 +225,35 @@ spec fn Review.completes(self, change: Replacement, document: Document, slot: Sl
   }
 }
 
+// ---- How far an answer goes
+
+// Whether two passages were found as the same entry of the glossary.
+spec fn Review.have_same_term(self, a: PassageId, b: PassageId) -> Bool {
+  @passage_terms.get(Int(a)) == @passage_terms.get(Int(b))
+}
+
+spec fn Review.keeps_other_terms(self, before: Review, answered: PassageId) -> Bool {
+  every id: PassageId {
+    before.have_same_term(id, answered) or identical(@record(id), before.record(id))
+  }
+}
+
+// Whether each other passage of the answered one's term has this wording as a guess, unless it was
+// chosen by hand or protected in `before`.
+spec fn Review.infers_everywhere(self, before: Review, answered: PassageId, wording: Str) -> Bool {
+  every id: PassageId {
+    if id != answered
+        and before.record(id) is not none
+        and before.have_same_term(id, answered)
+        and not before.has_hand_choice(id)
+        and not before.is_marked_protected(id) {
+      @record(id) is some(now)
+        and now.wording() == wording.bytes
+        and now.history.choices.last()?.basis == :inferred
+    }
+  }
+}
+
 // ---- Undo
 
 spec fn Review.stands(self, decision: DecisionId) -> Bool {

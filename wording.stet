@@ -212,6 +212,11 @@ export fn Review.answer(edit self, passage: PassageId, wording: Str, scope: Scop
   claim if succeeds { @results_from(old self, result.replacements) }
   claim @keeps_hand_choices(old self, answered: passage)
   claim @guesses_no_name(old self, answered: passage)
+  claim @keeps_other_terms(old self, answered: passage)
+  claim if succeeds and scope is :everywhere and not has_name(@glossary.names, wording.bytes) {
+    @infers_everywhere(old self, answered: passage, wording: wording)
+  }
+
   claim if succeeds and (old self).is_sound() {
     (old self).spares_hand_choices(result.replacements, answered: passage)
       and (old self).spares_names_and_characters(result.replacements)

@@ -88,6 +88,19 @@ spec fn spares(
   }
 }
 
+// Whether each passage that has a choice by hand had one before. `answered` is left out.
+spec fn adds_no_hand_choice(
+  before: Map<PassageId, Tracked>,
+  after: Map<PassageId, Tracked>,
+  answered: PassageId?,
+) -> Bool {
+  every id, passage in after {
+    if id != answered and passage.history.has_hand_choice() {
+      before.get(id) is some(was) and was.history.has_hand_choice()
+    }
+  }
+}
+
 // Whether the same passages are under review, and only their histories differ.
 pub spec fn keeps_places(before: Map<PassageId, Tracked>, after: Map<PassageId, Tracked>) -> Bool {
   every id: PassageId {
@@ -129,6 +142,15 @@ spec fn TermReview.guesses_only_guessable(
 spec fn TermReview.has_suggested_wording(self, passage: Tracked) -> Bool {
   passage.history.current() is some(choice)
     and @evidence.suggestion(passage.context) == choice.wording
+}
+
+// Whether each passage that may have a guess has this one.
+spec fn TermReview.has_guess_everywhere(self, wording: Size) -> Bool {
+  every _, passage in @passages {
+    if not passage.is_protected and not passage.history.has_hand_choice() {
+      passage.history.current()?.wording == wording
+    }
+  }
 }
 
 // Whether the choices that may be guessed are exactly those with none of these names in them.
@@ -246,6 +268,8 @@ pub fn TermReview.answer(
   claim keeps_places(old @passages, @passages)
   claim changes_only(old @passages, @passages, result, decision)
   claim @passages.get(id) is some(passage) and passage.history.current()?.wording == wording
+  claim if scope is :everywhere and @is_guessable[wording] { @has_guess_everywhere(wording) }
+  claim if scope is :everywhere { adds_no_hand_choice(old @passages, @passages, answered: id) }
 
   edit answered = @passages.get(id) else panic("the passage is under review")
   answered.remove_from(edit @evidence)
@@ -266,6 +290,12 @@ pub fn TermReview.answer(
 // whose closer answers say otherwise gets it too, and so is reopened.
 fn TermReview.infer_everywhere(edit self, wording: Size, decision: DecisionId) -> List<PassageId> {
   proved require wording < @choices.size
+  claim spares(old @passages, @passages, answered: none)
+  claim adds_no_hand_choice(old @passages, @passages, answered: none)
+  claim @guesses_only_guessable(old @passages, answered: none)
+  claim keeps_places(old @passages, @passages)
+  claim changes_only(old @passages, @passages, result, decision)
+  claim if @is_guessable[wording] { @has_guess_everywhere(wording) }
 
   if not @is_guessable[wording] { return [] }
 
