@@ -46,7 +46,7 @@ fn main() -> Result<(), Box<dyn std::error::Error>> {
 | `add_document(text)` | Finds a document's passages, which are its occurrences of glossary terms |
 | `add_to_glossary(entries, names)` | Adds terms, wordings and protected names in mid-review, and returns the replacements for that |
 | `questions(limit)` | Returns open passages, reopened ones and spot checks, best first. With none, the review is finished. The largest limit is 2^56 (`1 << 56`), so `usize::MAX` is refused |
-| `answer(passage, wording, scope)` | Records a choice, and returns its decision and replacements. `OnlyHere` makes it an exception |
+| `answer(passage, wording, scope)` | Records a choice, and returns its decision and replacements. `SimilarPassages` extends it by neighbors, `OnlyHere` makes it an exception, and `Everywhere` extends it to all of the term |
 | `extend_answers()` | Applies the answers so far wherever they agree, such as in a new document, as one decision |
 | `undo(decision)` | Takes back any decision, and returns the replacements for that |
 | `report_edit(change)` | Reports what the editor typed |
@@ -57,6 +57,16 @@ Positions count UTF-8 bytes. Apply each list of replacements in order, before yo
 **Report a run of typing in one place as one edit,** from what was there before the run to what's there after it, and do so before your next call. If the editor backspaces over the guess 品質 and types 質量, report 品質 to 質量. Key by key, the first backspace takes the passage out of the review. The new text stays, but it's no answer: its group isn't reopened, so the other wrong guesses aren't asked about, and the review can finish with them in it. Likewise, a completion that takes several keys is missed, so the passage stays a guess that a later answer or undo can change.
 
 With 20 MB of manuals and 2,000 terms, the first twenty answers, which are the largest, average about 70 ms with their questions, and a keystroke takes under 1 ms. A Replace All of 43,000 passages takes about 2 s. An edit takes longer in a very long line: about 40 ms in one of 2 MB. Resuming after 5,000 answers takes about 20 s.
+
+## Answer for everywhere
+If the editor knows that a term has just one meaning in these documents, answer with `Scope::Everywhere`. The term's other passages get the wording as a guess, in every open document and whatever their neighbors. It's one decision, so one undo takes it all back.
+
+- **What it leaves.** It changes no other passage that the editor picked or typed, and none that's protected. A wording with a protected name in it is only suggested.
+- **Exceptions.** Answers with a passage's neighbors count first, so a later answer for similar passages makes an exception of just those. If an earlier one disagrees, the guesses that followed it do get the new wording, but are reopened. `extend_answers` would give them the earlier wording again.
+- **While it stands,** it's suggested in later documents, `extend_answers` applies it there, and guesses with its wording get no spot checks. If several stand on one term, only the latest counts for the passages that have none of their neighbors.
+- **When it ends.** It stands while it's its passage's latest answer, and that passage is under review. After that, the guesses that rested on it alone are reopened.
+
+A question's `settles` always counts what an answer for similar passages would settle. With 20 MB of manuals and 2,000 terms, an answer for everywhere on the commonest term takes about 0.6 s, and so does its undo. If one term is all over a line of 2 MB, each takes about 1.3 s.
 
 ## Add to the glossary
 `add_to_glossary` takes entries and names as `Review::new` does. They hold for the open documents, later ones and later typing. Apply its replacements like any others, and log the call like any other.
@@ -78,11 +88,11 @@ for change in review.add_to_glossary(&more, &["分支".into()])? {
 With 20 MB of manuals and 2,000 terms, an addition takes about 0.2 to 0.5 s, or about 1 s if it's on nearly every line. Each call reads all of the text, so give many entries in one call. Resuming a review takes that time again for each addition.
 
 ## How it decides
-- A passage follows its closest answers: those with both of its neighbors, or else those with one. If the glossary gives a term just one wording, any answer on that term counts, after those.
+- A passage follows its closest answers: those with both of its neighbors, or else those with one, or else the term's latest answer for everywhere. If the glossary gives a term just one wording, any answer on that term counts, after those.
 - If the closest answers agree, the passage gets their wording. If they don't, it's asked about, and any wording that was inferred for it is marked as reopened.
 - A wording that has a protected name in it is never guessed. A passage that would have got it keeps its text, and is asked about with that wording as its suggestion. The editor can pick or type it, which is an answer, and the passage is then protected. To let such a wording spread again, leave its name off the list.
 - A guess can still spell a name together with the text beside it, as 品質 does after 金山 if 金山品質 is a name. That passage is then protected: it's never checked or reopened, and refuses an answer, so only undo or typing changes it.
-- One answer is trusted for 3 inferred passages in a group, two for 15, three for 63, and so on. Past that, the group gets a spot check.
+- One answer is trusted for 3 inferred passages in a group, two for 15, three for 63, and so on. Past that, the group gets a spot check, unless an answer for everywhere stands with that wording.
 - An edit inside a passage that leaves it as one of its choices is an answer, which no guess changes and no undo takes back. That includes completing it, as by typing 值 after 預設 when 預設值 is a choice. But that has to be one edit, which inserts at the passage's start or end, deletes nothing, and makes exactly the choice. Any other typing beside a passage is just the text next to it: after an edit that types 值后, 預設 is still a guess, and a later answer can make it 預設值值后.
 
 NOTES.md has the finer rules.
@@ -94,6 +104,7 @@ These hold of the exported calls, in any order and with any glossary, for each c
 - **Undo.** Afterward, each passage reads as its remaining choices say, or as its term if it has none. Only passages whose latest choice came from that decision are touched. Undoing a decision straight after it's made gives back every document, byte for byte.
 - **Protected names and characters.** No replacement from `answer` or `extend_answers` touches any copy of a name, or splits a character, such as an ideograph with its variation selector. A passage is marked as protected exactly when it touches a name or is part of a larger character. An undo can touch a name or split a character only at such a passage. Once typing has put a passage in a name that's in the glossary by then, no earlier decision's undo changes it.
 - **Guesses.** `answer` and `extend_answers` give no passage a wording that has a protected name in it, other than the one being answered.
+- **Answers for everywhere.** After one, every other passage of that glossary entry has its wording as a guess, in every document, unless the passage was picked, typed or protected, or the wording has a name in it. No answer, of any scope, changes the wording or choices of another entry's passages. The rules above hold of these answers too.
 - **Additions.** No replacement from `add_to_glossary` touches a passage that the editor picked or typed, or a name that the glossary had before the call, or splits a character. A passage with a wording other than its term keeps it, and its choices, if it was picked, typed or protected. Every other passage that's under review afterward has the choices that it had, or none, so nothing is guessed. Every decision that stood still stands. The names are then exactly the old ones and those that were given, and a wording that a passage had has a name in it only if it had one before.
 - **The host's text.** A call's replacements don't overlap, and match the old text. Applied in order, they give exactly the library's copy of each document, and they leave all text outside passages as it was. That copy also follows `add_document` and `report_edit` exactly.
 - **Failures.** A call that fails changes nothing. `answer` accepts each choice of an unprotected passage that's under review, `undo` each decision that stands, and `report_edit` each edit whose old text is there.
@@ -101,6 +112,7 @@ These hold of the exported calls, in any order and with any glossary, for each c
 Where the proofs stop:
 - They speak of the passages that are under review. That every term is found, and that an edit takes no more passages out of the review than it should, is only tested. So is the rule that a larger character which the editor types wins over undo.
 - For an addition, these are only tested: which calls are refused, which lines are searched and what's found there, which guesses are reopened, and which new passages count as typed. So it's only tested that no later guess changes typing that was outside any passage, or takes one term's wording for another term. That each new passage's place holds its term, and overlaps no other passage, is checked on every call.
+- What an answer for everywhere counts for afterward is only tested: its exceptions, its suggestions, the spot checks that it spares, and that its guesses are reopened when it no longer stands.
 - That a correction or a completion is an answer, which can reopen its group, is only tested.
 - That a passage's choices are its term and the wordings that the glossary gave is only tested. So is everything that `questions` returns.
 - Names and characters are judged in the text as it was before the call. A character is what `unicode.grapheme_start` says it is, on the passage's line.
@@ -109,9 +121,9 @@ Where the proofs stop:
 The compiler also checks that no call uses a clock, a file or a random number.
 
 ## What's only tested
-Besides the above: neighbors and grouping, which passages an answer reaches, reopening, spot checks, suggestions, the order of questions, that they end, and that a log of calls resumes a review with the same ids.
+Besides the above: neighbors and grouping, which passages an answer for similar passages reaches, reopening, spot checks, suggestions, the order of questions, that they end, and that a log of calls resumes a review with the same ids.
 
-- tests/sessions.tests compares random sessions with a plain model after each step, down to the whole list of questions, and checks who wins when an undo meets a name.
+- tests/sessions.tests compares random sessions with a plain model after each step, down to the whole list of questions, and checks who wins when an undo meets a name. It does so both with and without answers for everywhere.
 - tests/odd_characters.tests uses random glossaries of code points that join with their neighbors, and says exactly what each undo has to restore.
 - tests/typed_terms.tests uses random glossaries whose terms overlap, and compares the passages after each edit with those of a new document.
 - tests/growing_glossaries.tests adds random terms, wordings and names that overlap and spell each other, among answers, undos and edits. It compares each addition with a plain model, follows where each byte came from, and compares undisturbed lines with those of a review that had the whole glossary.
