@@ -20,7 +20,6 @@
 13. A line that has never had an edit, a hand choice or a protected passage has the passages that it would if the glossary had been whole from the start.
 14. One undo takes back an answer for everywhere, in every document.
 15. When an answer for everywhere no longer stands, the guesses that rested on it alone are put to me again.
-16. A review that never uses an answer for everywhere isn't changed or slowed by there being such answers.
 
 ## Other rules
 - Of two terms that overlap, the one that starts first is the passage, or else the longer.
