@@ -100,28 +100,29 @@ NOTES.md has the finer rules.
 ## What's proved
 These hold of the exported calls, in any order and with any glossary, for each call that doesn't panic. The claims are in wording.stet, additions.stet and manual_edits.stet, in terms that rules.stet defines.
 
-- **Hand choices.** No replacement from `answer` or `extend_answers` touches a passage that the editor picked or typed, other than the one being answered, which gets the wording that was given. A passage that overlaps what the editor has just typed counts as typed, and so does one in a wording that the edit completed. No guess changes a typed wording, and no undo takes one back.
-- **Undo.** Afterward, each passage reads as its remaining choices say, or as its term if it has none. Only passages whose latest choice came from that decision are touched. Undoing a decision straight after it's made gives back every document, byte for byte.
-- **Protected names and characters.** No replacement from `answer` or `extend_answers` touches any copy of a name, or splits a character, such as an ideograph with its variation selector. A passage is marked as protected exactly when it touches a name or is part of a larger character. An undo can touch a name or split a character only at such a passage. Once typing has put a passage in a name that's in the glossary by then, no earlier decision's undo changes it.
-- **Guesses.** `answer` and `extend_answers` give no passage a wording that has a protected name in it, other than the one being answered.
-- **Answers for everywhere.** After one, every other passage of that glossary entry has its wording as a guess, in every document, unless the passage was picked, typed or protected, or the wording has a name in it. No answer, of any scope, changes the wording or choices of another entry's passages. The rules above hold of these answers too.
-- **Additions.** No replacement from `add_to_glossary` touches a passage that the editor picked or typed, or a name that the glossary had before the call, or splits a character. A passage with a wording other than its term keeps it, and its choices, if it was picked, typed or protected. Every other passage that's under review afterward has the choices that it had, or none, so nothing is guessed. Every decision that stood still stands. The names are then exactly the old ones and those that were given, and a wording that a passage had has a name in it only if it had one before.
+- **Hand choices.** `answer` gives the passage that's being answered the wording that the editor chose. Neither it nor `extend_answers` changes any other passage that the editor picked or typed. A passage counts as typed if it overlaps what the editor has just typed, or a wording that this completed. No undo takes back a typed wording.
+- **Undo.** An undo changes only the passages that its decision was the last to set. Each goes back to the latest wording that still stands for it, or else to its term. Undoing a decision straight after it's made gives back every document, byte for byte.
+- **Protected names and characters.** No replacement from `answer` or `extend_answers` touches a name, or splits a character, such as an ideograph with its variation selector. A passage is marked as protected exactly when it touches a name or is part of a larger character. An undo can touch a name or split a character only at such a passage. Once typing has put a passage in a name that's in the glossary by then, no earlier decision's undo changes it.
+- **Guesses.** A wording that has a protected name in it is never guessed. No answer, of any scope, changes the wording of another term's passages.
+- **Answers for everywhere.** One gives its wording, as a guess, to the term's other passages in every open document, apart from those that are picked, typed or protected. This doesn't apply to a wording with a name in it.
+- **Additions.** `add_to_glossary` guesses nothing, and every decision that stood can still be undone. None of its replacements touches a passage that the editor picked or typed, touches a name that the glossary already had, or splits a character. A picked, typed or protected passage with a wording other than its term stays under review, with that wording and the answers and guesses behind it. Afterward, the names are exactly the old ones and those that were given, and a passage's wording that had no name in it still has none.
 - **The host's text.** A call's replacements don't overlap, and match the old text. Applied in order, they give exactly the library's copy of each document, and they leave all text outside passages as it was. That copy also follows `add_document` and `report_edit` exactly.
-- **Failures.** A call that fails changes nothing. `answer` accepts each choice of an unprotected passage that's under review, `undo` each decision that stands, and `report_edit` each edit whose old text is there.
+- **Failures.** A call that fails changes nothing. `answer` accepts any of the choices for an unprotected passage that's under review. `undo` accepts any decision that stands, and `report_edit` any edit whose old text is there.
 
 Where the proofs stop:
-- They speak of the passages that are under review. That every term is found, and that an edit takes no more passages out of the review than it should, is only tested. So is the rule that a larger character which the editor types wins over undo.
-- For an addition, these are only tested: which calls are refused, which lines are searched and what's found there, which guesses are reopened, and which new passages count as typed. So it's only tested that no later guess changes typing that was outside any passage, or takes one term's wording for another term. That each new passage's place holds its term, and overlaps no other passage, is checked on every call.
-- What an answer for everywhere counts for afterward is only tested: its exceptions, its suggestions, the spot checks that it spares, and that its guesses are reopened when it no longer stands.
-- That a correction or a completion is an answer, which can reopen its group, is only tested.
-- That a passage's choices are its term and the wordings that the glossary gave is only tested. So is everything that `questions` returns.
-- Names and characters are judged in the text as it was before the call. A character is what `unicode.grapheme_start` says it is, on the passage's line.
-- They assume the claims of Stet's libraries. The search for terms has none, so that each of its matches is the term is checked on every call.
+- **Which passages there are.** The rules speak of the passages that are under review. It's only tested that every term is found, that an edit takes no more passages out of the review than it should, and that no more count as typed than should.
+- **Hand choices after an addition.** If the editor kept or typed the term itself, it's only tested that this still counts as a hand choice after an addition, so that no later guess changes it. The same goes for typing that was outside any passage.
+- **The rest of an addition.** These are only tested: which calls are refused, which lines are searched and what's found there, and which guesses stay or are reopened. So is that a passage which leaves the review gets its term back, and that one term's wording is never taken for another term.
+- **How far an answer goes.** It's only tested which of the term's passages follow an answer for similar passages, and that none follows an answer for only here. So is what an answer for everywhere counts for afterward: its exceptions, its suggestions, the spot checks that it spares, and that its guesses are reopened when it no longer stands.
+- **Typing.** It's only tested that a correction or a completion is an answer, which can reopen its group, and that a larger character which the editor types wins over undo.
+- **Questions.** Everything that `questions` returns is only tested. So is that a passage's choices are its term and the wordings that the glossary gave.
+- **What counts as a name or a character.** Both are judged in the text as it was before the call. A name has to be spelled exactly, on one line. A character is what `unicode.grapheme_start` says it is, on the passage's line.
+- **What's assumed.** The proofs assume the claims of Stet's libraries. The search for terms has none, so each match is checked on every call, to see that it's the term. An addition also checks each new passage, to see that it holds its term and overlaps no other.
 
 The compiler also checks that no call uses a clock, a file or a random number.
 
 ## What's only tested
-Besides the above: neighbors and grouping, which passages an answer for similar passages reaches, reopening, spot checks, suggestions, the order of questions, that they end, and that a log of calls resumes a review with the same ids.
+Besides the above: neighbors and grouping, reopening, spot checks, suggestions, the order of questions, that they end, and that a log of calls resumes a review with the same ids.
 
 - tests/sessions.tests compares random sessions with a plain model after each step, down to the whole list of questions, and checks who wins when an undo meets a name. It does so both with and without answers for everywhere.
 - tests/odd_characters.tests uses random glossaries of code points that join with their neighbors, and says exactly what each undo has to restore.
