@@ -29,3 +29,37 @@ Each of these follows README.md or NOTES.md, but could hurt an editor. I saw eac
 7. **An answer for everywhere can't overrule one earlier answer** (NOTES.md, question 1). In `删除文件。` twenty times over, keep 文件 on the first passage, and then answer 檔案 for everywhere at each question. It takes 19 answers to finish, since the first one still disputes the group.
 8. **Undo can take back what an answer for everywhere agrees with.** In `删除文件。删除文件。保存文件。`, answer 檔案 on the first passage, and then on the third for everywhere. Undo the first answer. The first two read 文件 again, though they're asked about.
 9. **Resuming is slower with one large document.** Replaying the 9,151 answers that finished 20 MB took 76 s as one document, and 29 s as eleven.
+
+## 2027-01-09, second review, at e97566b
+I found two bugs, both in the caller: a panic, and an answer that takes minutes. I found no broken rule or lost work in the library. The code hasn't changed since the first review, so its bug is still open.
+
+### What I tried
+I looked where the first review didn't, through the built Rust library or the caller.
+
+- **Before and after the ticket.** 100,000 random sessions with no answer for everywhere gave the same questions and replacements as 2e65a22 does. So did 4,752 answers on real software messages, which took 16 s in both.
+- **One thing changed.** 200,000 random sessions gave the same text and final questions with a document for each line as with one CRLF document, the glossary reversed and no questions asked on the way. A smaller `limit` always gave the start of the full list, and random answers always finished the review.
+- **A known answer.** I answered 8,557 passages of real messages from their Taiwanese translations. It took 2,387 questions, and no hand choice was changed. 200 guesses differed from the translation, mostly between near synonyms such as 預設 and 預設值.
+- **Characters.** I put each of Unicode 14's characters before and after a term, and compared with Perl's `\X`. Only U+11A3A, in a historic script, differed.
+- **Large and odd input.** 200 MB of documents, 200,000 tied questions, 500 wordings for one term, and long runs of flags, combining marks, spaces, blank lines and adjacent terms. A Replace All of 53,339 passages took 12 s in one document of 20 MB.
+- **The host's process.** 6,000 reviews made and dropped, and 6,000 passed between threads, leaked nothing. I also tried 50,000 reviews at once, eight threads reading one, and a 48 KB stack.
+- **The caller.** Files with a byte order mark, in GBK or given twice, its own output as a document, and full-width replies.
+
+### Bug 1: the caller panics on a file name that isn't UTF-8
+- **Input.** The glossary is `文件 = 檔案 / 文件檔`, and the document is `删除文件。` in UTF-8. Its name is 手册.txt in GBK, as it can be after unzipping a mainland archive: `"$(printf '\xca\xd6\xb2\xe1.txt')"`. Reply `q`.
+- **Right answer.** It prints the document, as it does when the name is in UTF-8. At the least, it says what's wrong and exits with 1, as it does when a file's contents are in GBK.
+- **What it did.** It panicked before the first question, with ``called `Result::unwrap()` on an `Err` value``, and exited with 101.
+
+### Bug 2: the caller takes minutes over one answer whose wording has another length
+- **Input.** The glossary is `用户 = 使用者`, and the document is 400,000 lines of `请检查用户的设置是否正确。` (16 MB). Reply `1`, `q`.
+- **Right answer.** A second or so. With `用户 = 用戶`, the same run takes 0.7 s. README.md gives 0.6 s for an answer on the commonest term of 20 MB, and 1.3 s for one term all over 2 MB.
+- **What it did.** It took 126 s. Half the document took 31 s, and a quarter 7 s. Real messages have the term less often: `1*` took 4 s in a file of 20 MB, with the right text, and 15 s in one of 40 MB.
+
+### For the owner to decide
+Each of these follows README.md or NOTES.md, and I saw each one. They're numbered on from the first review's. The first four end with no question about the text that's wrong.
+
+10. **Spot checks can all fall in one document.** Open three, in this order: 10 lines of `请检查图像的质量。`, 100 of `请测量物体的质量。`, and the first again. The first question and all three spot checks are on 图像, so the review ends with 物体的品質 100 times. With the second document opened last, the first spot check catches it.
+11. **A wording that's already there is replaced again.** With `算法 = 演算法`, one answer turns `这个算法很快。那个演算法很慢。` into `这个演算法很快。那个演演算法很慢。` Adding the name 演算法 is refused. Adding `演算法 = 演算法` mends it, but README.md doesn't say so.
+12. **A chapter that was adapted earlier is adapted twice.** With `文档 = 文件` and `文件 = 檔案`, one review turns `阅读文档。` into `阅读文件。` Open that in a new review after `打开文件。`, and answer 檔案 there. It becomes `阅读檔案。`
+13. **An invisible joiner hides a term.** Text that's copied from the web can have U+200C after a word. With one after the second 软件 in `安装软件。更新软件。`, `1*` changes only the first.
+14. **One dissenting answer costs a question for each passage of its group,** as in point 7, but with no answer for everywhere. I kept one 文件 that had no neighbors, and answered 檔案 to all else. In 1.8 MB of real messages, 415 reopened questions followed, and in four copies of them 1,663.
+15. **Extending after each new document is quadratic.** After 500 answers, adding 20 MB as 10,000 pages took 98 s with `extend_answers` after each page, and 0.3 s with one call at the end. README.md gives no cost for that call.
