@@ -8,7 +8,9 @@ import /src/history { Scope }
 import /src/ids { DecisionId, DocumentId }
 import /wording { Passage, Review }
 import ./desk { Desk }
-import ./model { Mark, Model, completes, look_at, places_of, splits_character, touches_name }
+import ./model {
+  Mark, Model, completes, look_at, places_around, places_of, splits_character, touches_name,
+}
 import ./places { Place, replaced_by, written_by }
 
 const letters: List<Text> = ["文", "件", "夹", "档"]
@@ -22,12 +24,17 @@ data Byte {
   // Whether a new passage that has this byte, or has both it and the one before, counts as typed.
   is_handwork: Bool = false,
   is_joined: Bool = false,
+  // Whether an edit began or ended just before it. The text between two of these either came with
+  // the document, or was typed whole.
+  is_after_edit: Bool = false,
 }
 
 data Session {
   desk: Desk,
   model: Model = Model { plain_terms: [], names: [] },
   rng: random.Rng,
+  // Whether most wordings have their own term in them.
+  has_terms_in_wordings: Bool,
   wordings: Map<Text, List<Text>> = Map(),
   standing: List<Int> = [],
   bytes: List<Byte> = [],
@@ -36,10 +43,11 @@ data Session {
   next_id: Int = 0,
 }
 
-fn Session.new(seed: u64) -> Session {
+fn Session.new(seed: u64, has_terms_in_wordings: Bool) -> Session {
   var session = Session {
     desk: Desk { review: Review.new([], []), texts: [] },
     rng: random.new(seed),
+    has_terms_in_wordings,
   }
 
   text = session.some_text(50)
@@ -67,6 +75,15 @@ fn Session.some_phrases(edit self, count: Int, least_size: Int) -> List<Text> {
   })
 }
 
+fn Session.some_wordings(edit self, term: Str) -> List<Text> {
+  @some_phrases(1 + @rng.below(4) / 3, least_size: 1).map(phrase => {
+    if not @has_terms_in_wordings or @rng.below(3) == 0 { return phrase }
+    short = phrase.first_chars(1 + @rng.below(4) / 3)
+    at = short.first_chars(@rng.below(3)).size
+    "{short[..at]}{term}{short[at..]}"
+  })
+}
+
 fn Session.choices(self, term: Str) -> List<Text> { Set.of(@wordings[term] + [term]).keys() }
 
 fn place_of(passage: Passage) -> Place {
@@ -78,6 +95,10 @@ fn place_of(passage: Passage) -> Place {
 fn Session.has_handwork(self, place: Place) -> Bool {
   @bytes[place.start..place.end].any(byte => byte.is_handwork)
     or @bytes[place.start + 1..place.end].any(byte => byte.is_joined)
+}
+
+fn Session.is_one_piece(self, start: Int, end: Int) -> Bool {
+  not @bytes[start + 1..end].any(byte => byte.is_after_edit)
 }
 
 fn Session.add_handwork(edit self, place: Place) {
@@ -99,7 +120,14 @@ fn Session.apply(edit self, before: [Passage], replacements: [Replacement]) {
   for each in replacements {
     passage = before.first_where(one => place_of(one) == replaced_by(each)) else panic("a passage")
     writer = if each.new_text == passage.term { none } else { some(passage.term) }
-    @write(each, Byte { writer, is_handwork: @has_handwork(replaced_by(each)) })
+    is_after_edit = @bytes[each.start].is_after_edit
+    @write(each, Byte {
+      writer,
+      is_handwork: @has_handwork(replaced_by(each)),
+      is_after_edit: not @is_one_piece(each.start, replaced_by(each).end),
+    })
+
+    @bytes[each.start].is_after_edit = is_after_edit
   }
 
   @desk.apply(replacements)
@@ -135,12 +163,25 @@ fn Session.decide(edit self) {
   @apply(before, replacements)
 }
 
-// No guess changes what the editor typed, or a wording that another term's replacement wrote.
+// No guess changes what the editor typed, or a wording that another term's replacement wrote. None
+// is inside a wording of its own term that came with the document, or was typed whole.
 fn Session.check_guesses(self, before: [Passage], guesses: [Replacement]) {
   for each in guesses {
-    term = before.first_where(passage => passage.start == each.start)?.term
-    for byte in @bytes[each.start..replaced_by(each).end] {
-      expect not byte.is_typed and (byte.writer is none or byte.writer == term)
+    passage = before.first_where(one => one.start == each.start) else panic("it's of a passage")
+    for byte in @bytes[passage.start..passage.end] {
+      expect not byte.is_typed and (byte.writer is none or byte.writer == passage.term)
+    }
+
+    text = @as_terms(0, @text().size, [passage])
+    growth = passage.wording.size - passage.term.size
+    for (from, to) in places_around(
+      text,
+      passage.start,
+      passage.end - growth,
+      @wordings[passage.term],
+    ) {
+      rest = @bytes[from..passage.start] + @bytes[passage.end..to + growth]
+      expect not @is_one_piece(from, to + growth) or rest.any(byte => byte.writer is not none)
     }
   }
 }
@@ -187,6 +228,7 @@ fn Session.edit_by_hand(edit self) {
   }
 
   @write(change, Byte { is_typed: true, is_handwork: true })
+  for at in [change.start, written_by(change).end] { @bytes[at].is_after_edit = true }
   for passage in after.filter(each => Int(each.id) >= @next_id) {
     @model.typed.add(Int(passage.id))
   }
@@ -198,7 +240,7 @@ fn Session.is_picked(self, passage: Passage) -> Bool {
 
 // ---- Additions
 
-// Returns where a new document has its passages, by trying each term at each place.
+// Returns the terms that no name or other term hides, by trying each term at each place.
 fn Session.search(self, text: Str) -> List<(Int, Int)> {
   var found = List<(Int, Int)>()
   for (start, end) in places_of(text, @wordings.keys()).sorted_by(((from, to)) => (from, -to)) {
@@ -227,6 +269,21 @@ fn between(passages: [Passage], start: Int, end: Int) -> List<Passage> {
   passages.filter(each => start <= each.start and each.end <= end)
 }
 
+// Looks for a term's own wordings around it, in the text with these passages as their terms. Says
+// of each whether it reaches into a fixed replacement.
+fn Session.own_wordings(self, start: Int, term: Str, as_terms: [Passage]) -> List<Bool> {
+  replaced = @desk.passages().filter(each => @is_fixed(each) and @model.is_replaced(each))
+  text = @as_terms(0, @text().size, as_terms)
+  places_around(text, start, start + term.size, @wordings[term]).map(((from, to)) => {
+    replaced.any(each => @moved(each.start, as_terms) < to and from < @moved(each.end, as_terms))
+  })
+}
+
+// Where a position is once these passages read as their terms.
+fn Session.moved(self, at: Int, as_terms: [Passage]) -> Int {
+  @as_terms(0, at, between(as_terms, 0, at)).size
+}
+
 // What the document should be after an addition, and each passage's id, start, term and wording.
 data Expected { text: Text = "", passages: List<(Int, Int, Text, Text)> = [], next_id: Int }
 
@@ -249,8 +306,17 @@ fn Session.expect_gap(self, edit expected: Expected, start: Int, end: Int, is_se
     ((Int(from), from + each.term.size), each)
   })
 
+  loose = @desk.passages().filter(each => not @is_fixed(each))
+  found = if is_searched {
+    @search(text).filter(((from, to)) => {
+      not @own_wordings(@moved(start, loose) + from, text[from..to], as_terms: loose).has(false)
+    })
+  } else {
+    known.keys()
+  }
+
   var copied = 0
-  for (from, to) in if is_searched { @search(text) } else { known.keys() } {
+  for (from, to) in found {
     expected.text.add(text[copied..from])
     copied = to
     if known.get((from, to)) is some(passage) {
@@ -287,7 +353,7 @@ fn Session.expected_after(self, given: [Text]) -> Expected {
 
 fn Session.add_to_glossary(edit self) {
   terms = Set.of(@some_phrases(@rng.below(3), least_size: 1)).keys()
-  entries = terms.map(term => Entry { term, wordings: @some_phrases(1 + @rng.below(4) / 3, 1) })
+  entries = terms.map(term => Entry { term, wordings: @some_wordings(term) })
   names = @some_phrases(@rng.below(3) / 2, least_size: 2)
   old_phrases = @wordings.keys().flat_map(term => @choices(term))
   if names.any(name => not @model.names.has(name) and old_phrases.any(one => one.contains(name))) {
@@ -320,6 +386,13 @@ fn Session.add_to_glossary(edit self) {
     == expected.passages
   for passage in after.filter(each => Int(each.id) >= @next_id) {
     if @has_handwork(place_of(passage)) { @model.typed.add(Int(passage.id)) }
+  }
+
+  replaced = after.filter(each => @model.is_replaced(each))
+  for passage in after.filter(each => replaced.has(each) or each.wording == each.term) {
+    if @own_wordings(@moved(passage.start, replaced), passage.term, as_terms: replaced).has(true) {
+      @model.sheltered.add(Int(passage.id))
+    }
   }
 }
 
@@ -366,7 +439,15 @@ fn Session.check_undisturbed_lines(self) {
 
 test "random additions agree with the model, and spare the editor's own work" (seed: u64) {
   set_time_limit(120s)
-  var session = Session.new(seed)
+  play(Session.new(seed, has_terms_in_wordings: false))
+}
+
+test "so do those whose wordings have their own terms in them" (seed: u64) {
+  set_time_limit(120s)
+  play(Session.new(seed, has_terms_in_wordings: true))
+}
+
+fn play(take session: Session) {
   for _ in 0..30 {
     match session.rng.below(8) {
       0..=2 => session.decide()

@@ -19,6 +19,8 @@ pub data Model {
   seen: List<Seen> = [],
   marks: Map<Int, List<Mark>> = Map(),
   typed: Set<Int> = Set(),
+  // The passages that an undo could leave inside one of their own wordings.
+  sheltered: Set<Int> = Set(),
 }
 
 pub fn Model.top(self, id: Int) -> Mark? { copy try (try @marks.get(id)).last() }
@@ -40,7 +42,7 @@ pub fn Model.answer(edit self, id: Int, wording: Str, scope: Scope, decision: In
 }
 
 fn Model.guess(edit self, passage: Seen, wording: Str, decision: Int) {
-  if passage.is_in_name or @is_by_hand(passage.id) { return }
+  if passage.is_in_name or @is_by_hand(passage.id) or @sheltered.has(passage.id) { return }
   if @names.any(name => wording.contains(name)) { return }
   if @top(passage.id)?.wording != wording {
     @mark(passage.id, Mark { decision, wording, source: :guess })
@@ -53,6 +55,11 @@ pub fn Model.undo(edit self, decision: Int) {
 
 pub fn Model.is_by_hand(self, id: Int) -> Bool {
   @typed.has(id) or (@marks.get(id) is some(marks) and marks.any(mark => mark.source != :guess))
+}
+
+// Whether a passage has a wording other than its term from a decision, and not from typing.
+pub fn Model.is_replaced(self, passage: Passage) -> Bool {
+  passage.wording != passage.term and @top(Int(passage.id))?.decision is not none
 }
 
 // 4 is the most alike, and 0 is unrelated. 2 is kept for an answer for everywhere.
@@ -107,6 +114,7 @@ pub fn Model.status(self, passage: Seen) -> Status {
   if passage.is_in_name { return :protected }
   mark = @top(passage.id) else return :open
   if mark.source != :guess { return :by_hand }
+  if @sheltered.has(passage.id) { return :reopened }
   if @agreed(passage) == mark.wording { :inferred } else { :reopened }
 }
 
@@ -125,7 +133,9 @@ pub fn Model.asked(self) -> List<Int> {
   waiting = @seen.filter(passage => @status(passage) is :open | :reopened)
   ids = waiting.map(passage => {
     alike = waiting.filter(other => @likeness(passage, other) == 4).map(other => other.id)
-    alike.filter(id => @typed.has(id)).min() else alike.min() else panic("it's like itself")
+    alike.filter(id => @typed.has(id) or @sheltered.has(id)).min()
+      else alike.min()
+      else panic("it's like itself")
   })
 
   Set.of(ids).keys()
@@ -230,6 +240,12 @@ pub fn places_of(text: Str, phrases: [Text]) -> List<(Int, Int)> {
   }
 
   places
+}
+
+// Returns each copy of a phrase that has all the text from `start` to `end` in it, and more.
+pub fn places_around(text: Str, start: Int, end: Int, phrases: [Text]) -> List<(Int, Int)> {
+  places_of(text, phrases)
+    .filter(((from, to)) => { from <= start and end <= to and to - from > end - start })
 }
 
 pub fn touches_name(text: Str, start: Int, end: Int, names: [Text]) -> Bool {

@@ -7,7 +7,9 @@ import /src/ids { DecisionId, DocumentId }
 import /src/ranking { Reason }
 import /wording { Passage }
 import ./desk { Desk, entries, names }
-import ./model { Mark, Model, completes, look_at, places_of, splits_character, touches_name }
+import ./model {
+  Mark, Model, completes, look_at, places_around, places_of, splits_character, touches_name,
+}
 import ./places { Place, written_by }
 
 // Few enough that neighbors repeat, and that terms and names form across them.
@@ -61,6 +63,8 @@ data Session {
   standing: List<Int> = [],
   // The names that came with a document or were typed, and not those that replacements spelled.
   editors_names: List<Place> = [],
+  // The terms that have stood inside one of their own wordings since their line was last edited.
+  left_alone: List<Place> = [],
 }
 
 fn Session.new(seed: u64, scopes: List<Scope>) -> Session {
@@ -127,6 +131,17 @@ fn Session.terms_in(self, document: DocumentId) -> List<Place> {
     .map(((start, end)) => Place { document, start, end })
 }
 
+// Returns the copies of its own wordings that a term stands inside, unless a replacement helps to
+// spell them. `passages` are those of its document.
+fn Session.own_wordings(self, term: Place, passages: [Passage]) -> List<Place> {
+  text = @desk.texts[Int(term.document)]
+  places_around(text, term.start, term.end, choices_for(text[term.start..term.end]))
+    .filter(((start, end)) => {
+      not passages.any(each => each.start < end and start < each.end and @model.is_replaced(each))
+    })
+    .map(((start, end)) => Place { ..term, start, end })
+}
+
 fn Session.answer(edit self, passage: Passage, is_exception: Bool) {
   id = Int(passage.id)
   wording = @some_choice(passage)
@@ -178,6 +193,7 @@ fn Session.apply(edit self, replacements: [Replacement]) {
 
     // Not even an undo may touch one of the editor's names.
     @editors_names = @editors_names.map(name => name.after(each) else panic("a name was touched"))
+    @left_alone = @left_alone.filter_map(term => term.after(each))
   }
 
   @desk.apply(replacements)
@@ -249,15 +265,19 @@ fn Session.edit_by_hand(edit self, change: Replacement) {
   growth = change.new_text.size - change.old_text.size
   typed_names = @names_in(change.document).filter(name => name.overlaps(written_by(change)))
   @editors_names = @editors_names.filter_map(name => name.after(change)) + typed_names
+  @left_alone = @left_alone
+    .filter_map(term => term.after(change))
+    .filter(term => { not share_a_line(text, term, written_by(change)) })
 
-  for passage in after {
-    if not before.any(earlier => earlier.id == passage.id) { @model.typed.add(Int(passage.id)) }
-  }
+  // The passages that the edit touched come first, since a correction is no longer a replacement.
+  touched = before.filter(passage => {
+    passage.id == completed or (passage.start < end and change.start < passage.end)
+  })
 
-  for passage in before {
+  for passage in touched + before.filter(each => not touched.has(each)) {
     id = Int(passage.id)
     now = after.first_where(each => each.id == passage.id)
-    if passage.id == completed or (passage.start < end and change.start < passage.end) {
+    if touched.has(passage) {
       is_inside = passage.start <= change.start and end <= passage.end
       typed = if is_inside { text[passage.start..passage.end + growth] } else { "" }
       if not choices_for(passage.term).any(choice => choice == typed) {
@@ -276,21 +296,39 @@ fn Session.edit_by_hand(edit self, change: Replacement) {
       start = if passage.start >= end { passage.start + growth } else { passage.start }
       stop = start + passage.wording.size
       if now is some(kept) { expect kept.start == start }
+      place = Place { document: change.document, start, end: stop }
+      wordings = if passage.wording == passage.term { @own_wordings(place, after) } else { [] }
       if @model.top(id) is none {
         gave_way = after.any(each => each.start < stop and start < each.end)
-        expect now is not none or gave_way or is_absorbed(text, start, stop)
+        is_in_wording = not wordings.is_empty() and share_a_line(text, place, written_by(change))
+        expect now is not none or gave_way or is_in_wording or is_absorbed(text, start, stop)
+        expect now is none or not is_in_wording
       } else {
         // A name that only replacements spelled mustn't cost the passage its undo.
-        place = Place { document: change.document, start, end: stop }
         is_in_typed_name = typed_names.any(name => name.overlaps(place))
         is_lengthened = passage.wording == passage.term and is_in_longer(new_terms, start, stop)
+        is_in_typed_wording = wordings.any(wording => wording.overlaps(written_by(change)))
         expect (now is none)
-          == (is_in_typed_name or is_lengthened or splits_character(text, start, stop))
+          == (is_in_typed_name
+            or is_lengthened
+            or is_in_typed_wording
+            or splits_character(text, start, stop))
       }
     }
   }
 
+  for passage in after.filter(each => not before.any(earlier => earlier.id == each.id)) {
+    @model.typed.add(Int(passage.id))
+    place = Place { document: change.document, start: passage.start, end: passage.end }
+    expect @own_wordings(place, after).is_empty()
+  }
+
   @compare()
+}
+
+fn share_a_line(text: Str, a: Place, b: Place) -> Bool {
+  (start, end) = (min(a.end, b.end), max(a.start, b.start))
+  a.document == b.document and (end <= start or not text[start..end].has('\n'))
 }
 
 fn is_in_longer(terms: [Place], start: Int, end: Int) -> Bool {
@@ -310,7 +348,9 @@ fn Session.compare(edit self) {
 
     // No term is missed.
     for term in @terms_in(DocumentId(at)) {
+      if not @own_wordings(term, passages).is_empty() { @left_alone.push_unique(term) }
       expect passages.any(each => each.start < term.end and term.start < each.end)
+        or @left_alone.has(term)
     }
   }
 
