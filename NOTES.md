@@ -1,8 +1,7 @@
 # Notes
 
 ## Open questions about the spec
-1. Should an answer for everywhere change the guesses that follow an earlier, closer answer? Say that I answer 質量 on 物体质量, so that 刚体质量 follows, and then 品質 on 图像质量, for everywhere. The ticket says that every passage gets the wording, whatever its neighbors, but also that answers with a passage's neighbors count first. For now both hold: it becomes 刚体品質, and is reopened with 質量 as its suggestion. The other reading would leave 刚体質量, and ask nothing.
-2. Should an answer for everywhere change what I picked or typed, a protected passage, or spread a wording with a name in it? The ticket says "every passage", but rules 1, 4, 9 and 10 forbid these, and it doesn't name them. For now the rules win.
+1. What becomes of a passage that I'd picked when the wording around it was added? Say that I pick 套件 in 网络封包, add that 包 may be 封包, and undo my pick. Rule 11 keeps the passage through the addition, and rule 16 forbids a guess there. For now it stays under review, and is asked about but never guessed at. The other reading would have the undo take it out of the review.
 
 ## Rules that must always hold
 1. An inferred choice never overrides one that I made by hand, whether I picked it or typed it.
@@ -20,6 +19,7 @@
 13. A line that has never had an edit, a hand choice or a protected passage has the passages that it would if the glossary had been whole from the start.
 14. One undo takes back an answer for everywhere, in every document.
 15. When an answer for everywhere no longer stands, the guesses that rested on it alone are put to me again.
+16. A term is never guessed at inside one of its own wordings that my document came with, or that I typed whole.
 
 ## Other rules
 - Of two terms that overlap, the one that starts first is the passage, or else the longer.
@@ -47,10 +47,17 @@
 - An edit that changes a passage's neighbor moves the passage, and any answer on it, to its new groups.
 - A term that an edit joins, lengthens or uncovers counts as typed. It takes the place of a passage that reads as its term, even a kept one, and no undo changes it. It isn't looked for if it reaches into a passage that has another wording, or if only a replacement spells it.
 
+### A term inside its own wording
+- A term isn't a passage where it stands inside one of its own longer wordings: in a new document, on a line that I edit, or on one that an addition searches again. It still hides the terms that it overlaps, so 演算法很快 has no passage of 法很.
+- A wording doesn't count if it reaches into a passage that a replacement has given another wording. A correction that I typed is no replacement, and nor is a passage that has left the review.
+- If my typing puts a passage that reads as its term inside such a wording, it leaves the review, with any answer on it. But a correction or a completion is still an answer, and a passage with another wording stays.
+- A term that my edit uncovers counts as typed. One that a replacement uncovers isn't looked for until its line is next edited or searched again.
+- If a fixed passage's replacement hides such a wording at an addition, the passage inside that is sheltered from then on. It's asked about and never guessed at, like one that I typed, and any guess that it had is reopened.
+
 ### Answers for everywhere
 - An answer for everywhere is one decision, and is refused when any other answer would be.
-- It gives its wording to every passage of the term in the open documents, as a guess, apart from those that I picked or typed and those that are protected. A wording with a name in it goes to no other passage.
-- A passage that gets the wording is reopened at once if its closer answers don't agree on that.
+- It gives its wording to every passage of the term in the open documents, as a guess, apart from those that I picked or typed and those that are protected or sheltered. A wording with a name in it goes to no other passage.
+- A passage that gets the wording is reopened at once if its closer answers don't agree on that, even if it followed them before.
 - It stands while it's its passage's latest answer, and that passage is under review, even as a protected one. A correction that I type there is an answer for similar passages, so it ends it.
 - While it stands, it counts as an answer for similar passages. It also counts for the term's other passages, after the answers that have one or both of their neighbors, and before any others.
 - If several stand on one term, only the one that I gave last counts for those other passages. One that an undo brings back keeps its place in that order.

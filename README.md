@@ -61,7 +61,7 @@ With 20 MB of manuals and 2,000 terms, the first twenty answers, which are the l
 ## Answer for everywhere
 If the editor knows that a term has just one meaning in these documents, answer with `Scope::Everywhere`. The term's other passages get the wording as a guess, in every open document and whatever their neighbors. It's one decision, so one undo takes it all back.
 
-- **What it leaves.** It changes no other passage that the editor picked or typed, and none that's protected. A wording with a protected name in it is only suggested.
+- **What it leaves.** It changes no other passage that the editor picked or typed, and none that's protected or sheltered (see below). A wording with a protected name in it is only suggested.
 - **Exceptions.** Answers with a passage's neighbors count first, so a later answer for similar passages makes an exception of just those. If an earlier one disagrees, the guesses that followed it do get the new wording, but are reopened. `extend_answers` would give them the earlier wording again.
 - **While it stands,** it's suggested in later documents, `extend_answers` applies it there, and guesses with its wording get no spot checks. If several stand on one term, only the latest counts for the passages that have none of their neighbors.
 - **When it ends.** It stands while it's its passage's latest answer, and that passage is under review. After that, the guesses that rested on it alone are reopened.
@@ -83,11 +83,13 @@ for change in review.add_to_glossary(&more, &["分支".into()])? {
 - **A second meaning.** An entry for a known term adds its new wordings after the old ones. If the term had just one, the guesses that rested on that alone are reopened.
 - **A missing term, or a false match.** Each line that has one of the call's terms or names is searched again, as it reads without its guesses. A passage that isn't found again leaves the review, and gets its term back: adding the name 分支 turns the guess 分支援续 back into 分支持续. An answer on it then fails with `Rewritten`.
 - **The editor's work stays.** A passage keeps a wording other than its term if the editor picked or typed it, or it's protected. So a picked 檔案夹 stays when 文件夹 is added. To have it found, undo that answer and add the entry again. A new passage in text that the editor typed, joined, rewrote or kept by hand is asked about, and never guessed at.
+- **A wording with its term in it.** Adding that 包 may be 封包 turns the guess 封套件 back into 封包. A picked 封套件 stays, and is *sheltered*: if that answer is undone, the 包 there is asked about, and never guessed at.
 - **Refusals.** The call refuses what `Review::new` would. It also refuses, with `NameInEntry`, a new name that's inside a term or wording that the glossary already had. A refused call adds nothing. Repeating what the glossary has is no error.
 
 With 20 MB of manuals and 2,000 terms, an addition takes about 0.2 to 0.5 s, or about 1 s if it's on nearly every line. Each call reads all of the text, so give many entries in one call. Resuming a review takes that time again for each addition.
 
 ## How it decides
+- A term isn't a passage where it stands inside one of its own longer wordings. With 算法 = 演算法, a 演算法 that's in a document, or that the editor types, stays as it is. The library knows no word boundaries, so 推演算法 (推演 and 算法) is left alone too, with no question. A wording that a replacement helps to spell doesn't count.
 - A passage follows its closest answers: those with both of its neighbors, or else those with one, or else the term's latest answer for everywhere. If the glossary gives a term just one wording, any answer on that term counts, after those.
 - If the closest answers agree, the passage gets their wording. If they don't, it's asked about, and any wording that was inferred for it is marked as reopened.
 - A wording that has a protected name in it is never guessed. A passage that would have got it keeps its text, and is asked about with that wording as its suggestion. The editor can pick or type it, which is an answer, and the passage is then protected. To let such a wording spread again, leave its name off the list.
@@ -104,13 +106,13 @@ These hold of the exported calls, in any order and with any glossary, for each c
 - **Undo.** An undo changes only the passages that its decision was the last to set. Each goes back to the latest wording that still stands for it, or else to its term. Undoing a decision straight after it's made gives back every document, byte for byte.
 - **Protected names and characters.** No replacement from `answer` or `extend_answers` touches a name, or splits a character, such as an ideograph with its variation selector. A passage is marked as protected exactly when it touches a name or is part of a larger character. An undo can touch a name or split a character only at such a passage. Once typing has put a passage in a name that's in the glossary by then, no earlier decision's undo changes it.
 - **Guesses.** A wording that has a protected name in it is never guessed. No answer, of any scope, changes the wording of another term's passages.
-- **Answers for everywhere.** One gives its wording, as a guess, to the term's other passages in every open document, apart from those that are picked, typed or protected. This doesn't apply to a wording with a name in it.
+- **Answers for everywhere.** One gives its wording, as a guess, to the term's other passages in every open document, apart from those that are picked, typed, protected or sheltered. This doesn't apply to a wording with a name in it.
 - **Additions.** `add_to_glossary` guesses nothing, and every decision that stood can still be undone. None of its replacements touches a passage that the editor picked or typed, touches a name that the glossary already had, or splits a character. A picked, typed or protected passage with a wording other than its term stays under review, with that wording and the answers and guesses behind it. Afterward, the names are exactly the old ones and those that were given, and a passage's wording that had no name in it still has none.
 - **The host's text.** A call's replacements don't overlap, and match the old text. Applied in order, they give exactly the library's copy of each document, and they leave all text outside passages as it was. That copy also follows `add_document` and `report_edit` exactly.
 - **Failures.** A call that fails changes nothing. `answer` accepts any of the choices for an unprotected passage that's under review. `undo` accepts any decision that stands, and `report_edit` any edit whose old text is there.
 
 Where the proofs stop:
-- **Which passages there are.** The rules speak of the passages that are under review. It's only tested that every term is found, that an edit takes no more passages out of the review than it should, and that no more count as typed than should.
+- **Which passages there are.** The rules speak of the passages that are under review. It's only tested that every term is found, that none is guessed at inside one of its own wordings, that just the right passages are sheltered, that an edit takes no more passages out of the review than it should, and that no more count as typed than should.
 - **Hand choices after an addition.** If the editor kept or typed the term itself, it's only tested that this still counts as a hand choice after an addition, so that no later guess changes it. The same goes for typing that was outside any passage.
 - **The rest of an addition.** These are only tested: which calls are refused, which lines are searched and what's found there, and which guesses stay or are reopened. So is that a passage which leaves the review gets its term back, and that one term's wording is never taken for another term.
 - **How far an answer goes.** It's only tested which of the term's passages follow an answer for similar passages, and that none follows an answer for only here. So is what an answer for everywhere counts for afterward: its exceptions, its suggestions, the spot checks that it spares, and that its guesses are reopened when it no longer stands.
@@ -127,6 +129,6 @@ Besides the above: neighbors and grouping, reopening, spot checks, suggestions, 
 - tests/sessions.tests compares random sessions with a plain model after each step, down to the whole list of questions, and checks who wins when an undo meets a name. It does so both with and without answers for everywhere.
 - tests/odd_characters.tests uses random glossaries of code points that join with their neighbors, and says exactly what each undo has to restore.
 - tests/typed_terms.tests uses random glossaries whose terms overlap, and compares the passages after each edit with those of a new document.
-- tests/growing_glossaries.tests adds random terms, wordings and names that overlap and spell each other, among answers, undos and edits. It compares each addition with a plain model, follows where each byte came from, and compares undisturbed lines with those of a review that had the whole glossary.
+- tests/growing_glossaries.tests adds random terms, wordings and names that overlap and spell each other, among answers, undos and edits. It compares each addition with a plain model, follows where each byte came from to see that no guess is inside a wording that was there already, and compares undisturbed lines with those of a review that had the whole glossary.
 - tests/resuming.tests mixes good and bad calls, and replays the good ones.
 - The Rust caller's tests run 20 MB through the built library, and check that no kind of edit is much slower in a large review. They also try `u` after every short run of replies, and wordings made of the glossary's own punctuation.

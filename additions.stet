@@ -39,6 +39,7 @@ export fn Review.add_to_glossary(
     @add_passages(DocumentId(at), survey.found, survey.neighbors)
   }
 
+  @shelter(@documents.flat_map(document => @passages_in_hidden_wordings(document)))
   replacements
 }
 
@@ -75,20 +76,26 @@ fn Review.survey(self, document: Document, whole: Glossary, given: Glossary) -> 
   survey
 }
 
-fn Review.reading(self, document: Document, line: Lines) -> Reading {
+// With `as_if_undone`, even a fixed passage is read as its term, unless its wording was typed.
+fn Review.reading(self, document: Document, line: Lines, as_if_undone: Bool = false) -> Reading {
   claim every piece in result.pieces { piece.is_fixed == @has_fixed_wording(piece.passage) }
 
   var text = "", pieces = List<Piece>(), copied = line.span.start
   for slot in document.slots_on(line) {
     wording = document.text_at(slot.span)
+    term = @term_of(slot.passage)
     is_fixed = @is_fixed(slot.passage)
-    read_as = if is_fixed { wording } else { @terms[@term_of(slot.passage)].entry.term[..] }
+    is_fixed_replacement = is_fixed and @is_replaced(slot.passage)
+    keeps_wording = is_fixed and not (as_if_undone and is_fixed_replacement)
+    read_as = if keeps_wording { wording } else { @terms[term].entry.term[..] }
     text.add(document.text[copied..slot.span.start])
     span = Span { start: text.size, end: text.size + read_as.size }
     pieces.push(Piece {
       passage: slot.passage,
+      term,
       span,
       is_fixed,
+      is_fixed_replacement,
       growth: wording.size - read_as.size,
     })
 
@@ -267,5 +274,34 @@ fn Review.read_lines_of(
 
     is_stale = slot.passage >= first_new or neighbors.has(slot.passage)
     at = if is_stale { @read_line(id, at).end_slot } else { at + 1 }
+  }
+}
+
+// A fixed replacement can hide a wording that the text came with, as the picked 套件 in 封套件
+// hides 封包. An undo would bring that back, with a passage inside it.
+fn Review.passages_in_hidden_wordings(self, document: Document) -> List<PassageId> {
+  var passages = List<PassageId>(), at = 0
+  while document.slots.get(at) is some(slot) {
+    if not @is_fixed(slot.passage) {
+      at += 1
+      continue
+    }
+
+    line = document.lines_around(slot.span)
+    reading = @reading(document, line, as_if_undone: true)
+    passages.append(reading.passages_in_hidden_wordings(@glossary))
+    at = line.end_slot
+  }
+
+  passages
+}
+
+fn Review.shelter(edit self, passages: [PassageId]) {
+  claim @only_rereads(old self) and @has_marks_of(old self)
+
+  for id in passages {
+    invariant @only_rereads(old self) and @has_marks_of(old self)
+
+    @terms[@term_of(id)].shelter(id)
   }
 }

@@ -46,11 +46,12 @@ export fn Review.report_edit(edit self, change: Replacement) fails ReviewError u
       growth: written.end - replaced.end,
     )
   if not is_correction { @release(overlapped) }
+  corrected = if is_correction { some(overlapped[0].passage) } else { none }
 
   prove @only_adds_typed(spliced)
   prove if (old self).is_sound() { @has_right_marks_except(change.document, written) }
   prove if (old self).is_sound() { @has_right_marks_except(change.document, typed) }
-  @release_absorbed(change.document, typed, old_lines)
+  @release_absorbed(change.document, typed, old_lines, corrected)
   prove @only_adds_typed(spliced)
   @search_again(change.document, typed)
   proof typed_passages_fit_in(spliced, self)
@@ -149,10 +150,17 @@ fn Review.release(edit self, slots: [Slot]) {
   }
 }
 
-// Typing beside a passage can make it part of a protected name, a larger character or another term.
-// One that only replacements have done that to stays under review, so that they can be undone. So
-// does a correction whose own wording has the name, since that's an answer.
-fn Review.release_absorbed(edit self, id: DocumentId, typed: Span, old_lines: Str) {
+// Typing beside a passage can make it part of a protected name, a larger character, another term or
+// one of its own wordings. One that only replacements have done that to stays under review, so that
+// they can be undone. So does a correction whose own wording has the name, or that's inside one of
+// its wordings, since that's an answer.
+fn Review.release_absorbed(
+  edit self,
+  id: DocumentId,
+  typed: Span,
+  old_lines: Str,
+  corrected: PassageId?,
+) {
   claim @only_adds_typed(old self)
   claim if (old self).has_right_marks_except(id, typed) { @has_right_marks_except(id, typed) }
   claim @documents.get(Int(id)) is some(document) and every slot in document.slots {
@@ -196,12 +204,27 @@ fn Review.release_absorbed(edit self, id: DocumentId, typed: Span, old_lines: St
       or new_terms.any(term => term.overlaps(span) and term != span)
       or typing.joins_at(span.start)
       or typing.joins_at(span.end)
+      or (slot.passage != corrected and @is_in_typed_wording(document, slot, typed))
     if is_absorbed { absorbed.push(slot) } else { kept.push(slot) }
   }
 
   @documents[Int(id)].set_slots_on(lines, kept)
   @hand_over(id, absorbed)
   @release(absorbed)
+}
+
+fn Review.is_in_typed_wording(self, document: Document, slot: Slot, typed: Span) -> Bool {
+  found = Occurrence { term: @term_of(slot.passage), span: slot.span }
+  @own_wordings_around(document, found).any(wording => wording.overlaps(typed))
+    and not @is_reworded(slot.passage)
+}
+
+// Returns the copies of its own longer wordings that a term stands inside, apart from those that a
+// replacement helps to spell.
+fn Review.own_wordings_around(self, document: Document, found: Occurrence) -> List<Span> {
+  @glossary.wordings_around(document.text, found).filter(wording => {
+    not document.slots_overlapping(wording).any(slot => @is_replaced(slot.passage))
+  })
 }
 
 // These passages are about to leave the review. If one was kept by hand, or has another wording, no
@@ -293,7 +316,7 @@ fn Review.search_again(edit self, id: DocumentId, typed: Span) {
   @read_surroundings(id, @documents[Int(id)].lines_around(typed))
 }
 
-// Returns a slot for each term in the gap. One that's found again is taken out of `undecided`.
+// Returns a slot for each passage in the gap. One that's found again is taken out of `undecided`.
 fn Review.search_gap(
   edit self,
   id: DocumentId,
@@ -307,7 +330,10 @@ fn Review.search_gap(
   claim every span, slot in undecided { (old undecided).get(span) == slot }
 
   var slots = List<Slot>()
-  occurrences = @glossary.find_terms(@documents[Int(id)].text_at(gap))
+  occurrences = @glossary.find_terms(@documents[Int(id)].text_at(gap)).filter(found => {
+    @own_wordings_around(@documents[Int(id)], found.moved(gap.start)).is_empty()
+  })
+
   for at, found in occurrences {
     invariant @only_adds_to(old self) and @has_found(old self, id, slots, undecided)
     invariant slots.size == at and every done in 0..at {

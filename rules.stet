@@ -43,6 +43,11 @@ spec fn Review.is_marked_protected(self, id: PassageId) -> Bool {
   @terms.get(at) is some(term) and term.passages.get(id)?.is_protected == true
 }
 
+spec fn Review.is_sheltered(self, id: PassageId) -> Bool {
+  at = @passage_terms.get(Int(id)) else return false
+  @terms.get(at) is some(term) and term.passages.get(id)?.is_sheltered == true
+}
+
 spec fn Review.can_answer(self, id: PassageId, wording: Str) -> Bool {
   @record(id) is some(record)
     and not @is_marked_protected(id)
@@ -239,14 +244,15 @@ spec fn Review.keeps_other_terms(self, before: Review, answered: PassageId) -> B
 }
 
 // Whether each other passage of the answered one's term has this wording as a guess, unless it was
-// chosen by hand or protected in `before`.
+// chosen by hand, protected or sheltered in `before`.
 spec fn Review.infers_everywhere(self, before: Review, answered: PassageId, wording: Str) -> Bool {
   every id: PassageId {
     if id != answered
         and before.record(id) is not none
         and before.have_same_term(id, answered)
         and not before.has_hand_choice(id)
-        and not before.is_marked_protected(id) {
+        and not before.is_marked_protected(id)
+        and not before.is_sheltered(id) {
       @record(id) is some(now)
         and now.wording() == wording.bytes
         and now.history.choices.last()?.basis == :inferred

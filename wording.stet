@@ -137,7 +137,8 @@ export fn Review.add_document(edit self, text: Str) -> DocumentId uses nothing {
 
   id = DocumentId(@documents.size)
   var slots = List<Slot>()
-  occurrences = @glossary.find_terms(text)
+  occurrences =
+    @glossary.find_terms(text).filter(found => @glossary.wordings_around(text, found).is_empty())
   for at, found in occurrences {
     invariant @only_adds_to(old self) and @tracks(id, slots)
     invariant slots.size == at
@@ -479,6 +480,11 @@ fn Review.tracked(self, id: PassageId) -> read Tracked { @terms[@term_of(id)].pa
 fn Review.is_reworded(self, id: PassageId) -> Bool {
   term = @terms[@term_of(id)]
   term.wording(term.passage(id)) != term.entry.term
+}
+
+// Whether a passage has a wording other than its term from a replacement, and not from typing.
+fn Review.is_replaced(self, id: PassageId) -> Bool {
+  @is_reworded(id) and @tracked(id).history.current()?.decision is not none
 }
 
 fn Review.find_slots(self, passages: Set<PassageId>) -> Map<PassageId, Slot> {

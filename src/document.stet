@@ -341,6 +341,11 @@ pub fn Document.lines_around(self, span: Span) -> Lines {
 
 pub fn Document.slots_on(self, lines: Lines) -> [Slot] { @slots[lines.first_slot..lines.end_slot] }
 
+pub fn Document.slots_overlapping(self, span: Span) -> [Slot] {
+  first = @slots.partition_point(slot => slot.span.end <= span.start)
+  @slots[first..@slots.partition_point(slot => slot.span.start < span.end)]
+}
+
 pub fn Document.set_slots_on(edit self, lines: Lines, take slots: List<Slot>) {
   proved require @has_lines(lines) and are_in_order(slots, lines.span.start, lines.span.end)
   proved require every slot in slots {

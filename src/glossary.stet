@@ -60,11 +60,28 @@ GlossaryError is Shown {
   }
 }
 
+// A wording that has its own term in it, `offset` bytes from its start.
+data Nesting { wording: Text, offset: Size }
+
+fn Entry.nestings(self) -> List<Nesting> {
+  var nestings = List<Nesting>()
+  for wording in @wordings {
+    if wording.size <= @term.size { continue }
+    for offset in 0..wording.size {
+      if wording.bytes[offset..].starts_with(@term) { nestings.push(Nesting { wording, offset }) }
+    }
+  }
+
+  nestings
+}
+
 pub type Glossary {
   pub readonly entries: List<Entry>,
   pub readonly names: List<Text>,
   term_searcher: Searcher,
   name_searcher: Searcher,
+  // For each entry, the places that its term has in its longer wordings.
+  nestings: List<List<Nesting>>,
 }
   claim every entry in @entries { entry.has_only_phrases() }
   claim every name in @names { is_phrase(name.bytes) }
@@ -156,6 +173,7 @@ pub fn Glossary.new(entries: [Entry], protected_names: [Text]) -> Glossary fails
     term_searcher: searcher_for(entries.map(entry => entry.term), :overlapping)
       else fail :too_large,
     name_searcher: searcher_for(protected_names, :longest) else fail :too_large,
+    nestings: entries.map(entry => entry.nestings()),
   }
 }
 
@@ -310,7 +328,8 @@ fn is_whole_characters(text: Str, span: Span) -> Bool {
 }
 
 // Returns the terms that may be replaced, in order. Of two that overlap, the one that starts first
-// wins, or else the longer.
+// wins, or else the longer. One that's inside its own wording is no passage, but it still hides the
+// terms that it overlaps, so callers leave it out afterward.
 pub fn Glossary.find_terms(self, text: Str) -> List<Occurrence> {
   claim every found in result {
     @is_occurrence(text, found) and is_safe(@names, text.bytes, found.span.start, found.span.end)
@@ -350,4 +369,14 @@ pub fn Glossary.find_terms(self, text: Str) -> List<Occurrence> {
   }
 
   found
+}
+
+// Returns each copy of one of a term's own longer wordings that it stands inside, as 算法 does in
+// 演算法.
+pub fn Glossary.wordings_around(self, text: Str, found: Occurrence) -> List<Span> {
+  @nestings[found.term].filter_map(nesting => {
+    start = try Size.of(found.span.start - nesting.offset)
+    if not text.bytes[start..].starts_with(nesting.wording) { return none }
+    Span { start, end: start + nesting.wording.size }
+  })
 }

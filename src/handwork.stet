@@ -1,7 +1,7 @@
 // Remembers which parts of a document are the editor's own work, whether or not they're under
 // review. A term that's added later may be found there, and then mustn't be guessed at.
 
-import ./span { Span }
+import ./span { Span, any_overlaps }
 
 // No two spans touch. An empty one is where a deletion joined two sides.
 //
@@ -55,10 +55,4 @@ fn Handwork.next(self) -> Span? { @mirrored(try @from_end.last()) }
 // Measures a span from the other end of the text.
 fn Handwork.mirrored(self, span: Span) -> Span {
   Span { start: @text_size - span.end, end: @text_size - span.start }
-}
-
-// The spans have to be in order.
-fn any_overlaps(spans: [Span], span: Span) -> Bool {
-  at = spans.partition_point(each => each.end <= span.start)
-  spans.get(at) is some(next) and next.overlaps(span)
 }

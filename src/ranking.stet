@@ -26,7 +26,8 @@ pub fn Ranking.update(edit self, term: TermReview) {
 }
 
 // The passages with one context that are waiting for an answer. `inferable` counts those that
-// another's answer could settle, which leaves out what the editor typed.
+// another's answer could settle, which leaves out what the editor typed. A sheltered passage counts
+// as typed here.
 data Waiting { inferable: Size, asked: PassageId, reason: Reason, is_asked_typed: Bool }
 
 // Returns one candidate for each context that has a passage waiting.
@@ -59,7 +60,7 @@ fn waiting_by_context(term: TermReview) -> Map<Context, Waiting> {
     }
 
     // The first is asked about, unless one was typed. Its answer would settle that one as well.
-    is_typed = not passage.history.accepts_inference()
+    is_typed = not passage.accepts_inference()
     this = Waiting { inferable: 0, asked: id, reason, is_asked_typed: is_typed }
     edit here = waiting.get_or_insert(passage.context, this)
     is_preferred = if is_typed == here.is_asked_typed { id < here.asked } else { is_typed }

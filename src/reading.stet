@@ -2,10 +2,18 @@
 
 import ./glossary { Glossary, Occurrence }
 import ./ids { PassageId }
-import ./span { Span }
+import ./span { Span, any_overlaps }
 
 // A passage, and where it is in the reading. Its wording is `growth` bytes longer than it is there.
-pub data Piece { passage: PassageId, span: Span, is_fixed: Bool, growth: Int }
+pub data Piece {
+  passage: PassageId,
+  term: Size,
+  span: Span,
+  is_fixed: Bool,
+  // Whether it's fixed, and has its wording from a replacement and not from typing.
+  is_fixed_replacement: Bool,
+  growth: Int,
+}
 
 // A line with each passage as its term, unless it's fixed.
 pub data Reading { text: Text, pieces: List<Piece> }
@@ -36,7 +44,8 @@ pub fn Reading.search(self, glossary: Glossary) -> Findings {
   findings
 }
 
-// Each gap between fixed passages is searched alone.
+// Each gap between fixed passages is searched alone. A term is left out if it's inside one of its
+// own wordings, unless a replacement helps to spell that.
 fn Reading.find_terms(self, glossary: Glossary) -> List<Occurrence> {
   var gaps = List<Span>(), start = 0
   for piece in @pieces.filter(each => each.is_fixed) {
@@ -45,7 +54,29 @@ fn Reading.find_terms(self, glossary: Glossary) -> List<Occurrence> {
   }
 
   gaps.push(Span { start, end: @text.size })
-  gaps.flat_map(gap => {
+  var occurrences = gaps.flat_map(gap => {
     glossary.find_terms(@text[gap.start..gap.end]).map(found => found.moved(gap.start))
   })
+
+  replaced = @fixed_replacements()
+  occurrences.retain(found => {
+    glossary.wordings_around(@text, found).all(wording => any_overlaps(replaced, wording))
+  })
+
+  occurrences
+}
+
+// Returns the passages that are inside one of their own wordings which a fixed replacement hides.
+// Those replacements have to be read as their terms.
+pub fn Reading.passages_in_hidden_wordings(self, glossary: Glossary) -> List<PassageId> {
+  replaced = @fixed_replacements()
+  @pieces.filter_map(piece => {
+    if piece.is_fixed and not piece.is_fixed_replacement { return none }
+    wordings = glossary.wordings_around(@text, Occurrence { term: piece.term, span: piece.span })
+    if wordings.any(wording => any_overlaps(replaced, wording)) { piece.passage } else { none }
+  })
+}
+
+fn Reading.fixed_replacements(self) -> List<Span> {
+  @pieces.filter(piece => piece.is_fixed_replacement).map(piece => piece.span)
 }

@@ -13,6 +13,12 @@ pub fn Span.spanning(self, other: Span) -> Span {
   Span { start: min(@start, other.start), end: max(@end, other.end) }
 }
 
+// The spans have to be in order.
+pub fn any_overlaps(spans: [Span], span: Span) -> Bool {
+  at = spans.partition_point(each => each.end <= span.start)
+  spans.get(at) is some(next) and next.overlaps(span)
+}
+
 // Whether this is where the text has that phrase.
 pub spec fn Span.holds(self, text: [u8], phrase: [u8]) -> Bool {
   @end <= text.size and text[@start..@end] == phrase

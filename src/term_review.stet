@@ -23,7 +23,17 @@ pub data Tracked {
   context: Context,
   history: History,
   is_protected: Bool = false,
+  // An undo could leave it inside one of its own wordings, so it's asked about and never guessed
+  // at.
+  is_sheltered: Bool = false,
 }
+
+pub fn Tracked.accepts_inference(self) -> Bool {
+  not @is_sheltered and @history.accepts_inference()
+}
+
+// Whether a guess has to leave it alone, whatever its history.
+fn Tracked.is_off_limits(self) -> Bool { @is_protected or @is_sheltered }
 
 // Only a passage's latest answer counts, so the editor's change of mind isn't a contradiction.
 fn Tracked.answer(self) -> Size? {
@@ -106,6 +116,7 @@ pub spec fn keeps_places(before: Map<PassageId, Tracked>, after: Map<PassageId, 
   every id: PassageId {
     after.get(id)?.document == before.get(id)?.document
       and after.get(id)?.is_protected == before.get(id)?.is_protected
+      and after.get(id)?.is_sheltered == before.get(id)?.is_sheltered
   }
 }
 
@@ -147,7 +158,7 @@ spec fn TermReview.has_suggested_wording(self, passage: Tracked) -> Bool {
 // Whether each passage that may have a guess has this one.
 spec fn TermReview.has_guess_everywhere(self, wording: Size) -> Bool {
   every _, passage in @passages {
-    if not passage.is_protected and not passage.history.has_hand_choice() {
+    if not passage.is_off_limits() and not passage.history.has_hand_choice() {
       passage.history.current()?.wording == wording
     }
   }
@@ -202,6 +213,7 @@ pub fn TermReview.status(self, passage: Tracked) -> Status {
   if passage.is_protected { return :protected }
   choice = passage.history.current() else return :open
   if choice.basis is not :inferred { return :by_hand }
+  if passage.is_sheltered { return :reopened }
   if @evidence.suggestion(passage.context) == choice.wording { :inferred } else { :reopened }
 }
 
@@ -240,6 +252,12 @@ pub fn TermReview.retype(edit self, id: PassageId, wording: Size) {
 pub fn TermReview.forget_guesses(edit self, id: PassageId) {
   edit passage = @passages.get(id) else panic("the passage is under review")
   passage.history = History.new(is_typed: false)
+  @revision += 1
+}
+
+pub fn TermReview.shelter(edit self, id: PassageId) {
+  edit passage = @passages.get(id) else panic("the passage is under review")
+  passage.is_sheltered = true
   @revision += 1
 }
 
@@ -301,7 +319,7 @@ fn TermReview.infer_everywhere(edit self, wording: Size, decision: DecisionId) -
 
   var chosen = List<PassageId>()
   for id, edit passage in @passages {
-    if not passage.is_protected and passage.history.infer(wording, decision) { chosen.push(id) }
+    if not passage.is_off_limits() and passage.history.infer(wording, decision) { chosen.push(id) }
   }
 
   chosen
@@ -326,7 +344,7 @@ pub fn TermReview.extend(
   }
 
   claim every _, passage in @passages {
-    if from is none and not passage.is_protected and not passage.history.has_hand_choice() {
+    if from is none and not passage.is_off_limits() and not passage.history.has_hand_choice() {
       @evidence.suggestion(passage.context) is not some(wording)
         or @is_guessable.get(wording) == false
         or @has_suggested_wording(passage)
@@ -335,7 +353,7 @@ pub fn TermReview.extend(
 
   var chosen = List<PassageId>()
   for id, edit passage in @passages {
-    if passage.is_protected { continue }
+    if passage.is_off_limits() { continue }
     if from is some(answered) and not @evidence.is_closest(answered, passage.context) { continue }
     wording = @evidence.suggestion(passage.context) else continue
     if not @is_guessable[wording] { continue }

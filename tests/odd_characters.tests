@@ -7,7 +7,7 @@ import /src/glossary { Entry }
 import /src/ids { DecisionId, DocumentId }
 import /wording { Review }
 import ./desk { Desk }
-import ./model { completes, places_of, touches_name }
+import ./model { completes, places_around, places_of, touches_name }
 import ./places { Place, replaced_by, written_by }
 
 // A flag's half, two Hangul jamo, an emoji, a joiner, an accent and a prefix are among these.
@@ -216,14 +216,17 @@ test "names and characters are spared, and undo restores the text, whatever the 
   while not session.standing.is_empty() { session.undo() }
   session.check_marks()
 
-  // No term has dropped out of the review. A replacement can make a new one, by pairing the halves
-  // of the flags after it differently, and the library doesn't look for those.
+  // No term has dropped out of the review, unless it's inside its own wording. A replacement can
+  // make a new one, by pairing the halves of the flags after it differently, and the library
+  // doesn't look for those.
   passages = session.desk.passages()
   for (start, end) in places_of(session.text(), session.wordings.keys()) {
     is_among_flags =
       session.text()[..start].ends_with("🇹") and session.text()[start..].starts_with("🇹")
+    wording = session.wordings[session.text()[start..end]]
     expect not session.is_clear(start, end)
       or is_among_flags
+      or not places_around(session.text(), start, end, [wording]).is_empty()
       or passages.any(each => each.start < end and start < each.end)
   }
 }
