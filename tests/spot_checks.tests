@@ -49,3 +49,21 @@ test "one answer is trusted for 3 passages, two for 15, three for 63 and four fo
   expect desk.agenda()
     == if extra == 0 { [] } else { [(answers + trusted, :spot_check, trusted + 1)] }
 }
+
+test "a chapter between two that were checked gets a spot check of its own" {
+  images = "请检查图像的质量。\n".repeat(10)
+  var desk = Desk.new([images, "请测量物体的质量。\n".repeat(100), images])
+  desk.answer(0, "品質")
+  expect desk.agenda() == [(119, :spot_check, 119)]
+  desk.answer(119, "品質")
+  expect desk.agenda() == [(60, :spot_check, 118)]
+  desk.answer(60, "質量")
+  expect desk.statuses().count(status => status is :reopened) == 117
+}
+
+test "a spot check is on the guess that's farthest from the answer, or the later of two" {
+  var desk = Desk.new(["的质量。".repeat(9)])
+  (answered, checked) = each((6, 0), (4, 8))
+  desk.answer(answered, "品質")
+  expect desk.agenda() == [(checked, :spot_check, 8)]
+}
