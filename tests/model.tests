@@ -173,17 +173,27 @@ pub fn Model.spot_checks(self) -> List<(Int, Int)> {
     })
 
     for passage in this_far {
-      answers = answered.count(other => @shares(shared, passage, other))
+      answers = answered.filter(other => @shares(shared, passage, other)).map(other => other.id)
       group = this_far.filter(other => @shares(shared, passage, other)).map(other => other.id)
       var trusted = 0
-      for _ in 0..min(answers, group.size) { trusted = min(trusted * 4 + 3, group.size) }
-      if answers > 0 and group.size > trusted and group.max() == passage.id {
+      for _ in 0..min(answers.size, group.size) { trusted = min(trusted * 4 + 3, group.size) }
+      if answers.size > 0 and group.size > trusted and farthest(group, answers) == passage.id {
         checks[passage.id] = max(checks.get(passage.id) else 0, group.size)
       }
     }
   }
 
   checks.map((id, count) => (id, count))
+}
+
+// Returns the guess that's the most places from its nearest answer, or the later if there's a tie.
+fn farthest(guesses: [Int], answers: [Int]) -> Int? {
+  found = (guesses + answers).sorted()
+  places = Map.of(List.filled_by(found.size, at => at), at => (found[at], Int(at)))
+  copy guesses.max_by(guess => {
+    distances = answers.map(answer => (places[guess] - places[answer]).abs())
+    (distances.min() else panic("the group has an answer"), guess)
+  })
 }
 
 // Whether an edit only inserts text at a passage's edge, and the two make one of these choices.

@@ -67,3 +67,23 @@ test "a spot check is on the guess that's farthest from the answer, or the later
   desk.answer(answered, "品質")
   expect desk.agenda() == [(checked, :spot_check, 8)]
 }
+
+test "no guess is farther from the answers than the one that's checked, wherever they are" {
+  size = 20
+  (first, second) = (each(0..size), each(0..size))
+
+  // Another term's passages, and an exception, take up no places in the list.
+  var desk = Desk.new(["软件，".repeat(7), "内存，".repeat(9), "软件，".repeat(size - 7 + 1)])
+  ids = desk.passages().filter(passage => passage.term == "软件").map(passage => Int(passage.id))
+  listed = ids[..3] + ids[4..]
+  desk.answer(ids[3], "软件", :only_here)
+  for at in [first, second] { desk.answer(listed[at], "軟體") }
+
+  check =
+    desk.agenda().first_where(((_, reason, _)) => reason is :spot_check) else panic("it's due")
+  checked = listed.find(check.0) else panic("it's on a guess")
+  for at in 0..size {
+    expect (min((at - first).abs(), (at - second).abs()), at)
+      <= (min((checked - first).abs(), (checked - second).abs()), checked)
+  }
+}
