@@ -20,6 +20,7 @@
 14. One undo takes back an answer for everywhere, in every document.
 15. When an answer for everywhere no longer stands, the guesses that rested on it alone are put to me again.
 16. A term is never guessed at inside one of its own wordings that my document came with, or that I typed whole.
+17. A spot check is on the guess that's farthest from its group's answers.
 
 ## Other rules
 - Of two terms that overlap, the one that starts first is the passage, or else the longer.
@@ -34,7 +35,7 @@
 - Reopened passages keep their wording, and are asked about again.
 - A question is ranked by its best answer, and a spot check by the inferred passages that it stands for. Ties go to the passage that was found first. A list has one open or reopened question for each term and pair of neighbors, which is on the first such passage that was typed, or else on the first.
 - `settles` doesn't count a passage that a replacement beside it would only put in a name.
-- A spot check is on the group's inferred passage that was found last. A passage that's the last of two groups is checked once, for the larger.
+- For a spot check, a group's answers and inferred passages are listed in the order that they were found. The check is on the inferred passage that's the most places from its nearest answer in that list, or the later of two. One that two groups choose is checked once, for the larger. An answer for only here isn't in the list, and nor is a guess that follows closer answers than the group's.
 - Undo leaves a passage that a later decision has set or confirmed by hand. Undoing that one too goes back to the latest choice that still stands, or else to the term.
 - Undo infers nothing. The passages that it restores to the term are asked about again, even if another answer would cover them.
 - A term that an undo spells isn't looked for. If I type 夹 after 檔案 and then undo, 文件夹 is asked about as 文件, until that line is next edited, or an addition searches it again.

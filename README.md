@@ -95,6 +95,7 @@ With 20 MB of manuals and 2,000 terms, an addition takes about 0.2 to 0.5 s, or 
 - A wording that has a protected name in it is never guessed. A passage that would have got it keeps its text, and is asked about with that wording as its suggestion. The editor can pick or type it, which is an answer, and the passage is then protected. To let such a wording spread again, leave its name off the list.
 - A guess can still spell a name together with the text beside it, as 品質 does after 金山 if 金山品質 is a name. That passage is then protected: it's never checked or reopened, and refuses an answer, so only undo or typing changes it.
 - One answer is trusted for 3 inferred passages in a group, two for 15, three for 63, and so on. Past that, the group gets a spot check, unless an answer for everywhere stands with that wording.
+- A spot check is on the guess that's farthest from the group's answers, counting its answers and guesses in the order that they were found. So the checks spread over the documents, but a short stretch with another meaning can still be missed.
 - An edit inside a passage that leaves it as one of its choices is an answer, which no guess changes and no undo takes back. That includes completing it, as by typing 值 after 預設 when 預設值 is a choice. But that has to be one edit, which inserts at the passage's start or end, deletes nothing, and makes exactly the choice. Any other typing beside a passage is just the text next to it: after an edit that types 值后, 預設 is still a guess, and a later answer can make it 預設值值后.
 
 NOTES.md has the finer rules.
@@ -117,7 +118,7 @@ Where the proofs stop:
 - **The rest of an addition.** These are only tested: which calls are refused, which lines are searched and what's found there, and which guesses stay or are reopened. So is that a passage which leaves the review gets its term back, and that one term's wording is never taken for another term.
 - **How far an answer goes.** It's only tested which of the term's passages follow an answer for similar passages, and that none follows an answer for only here. So is what an answer for everywhere counts for afterward: its exceptions, its suggestions, the spot checks that it spares, and that its guesses are reopened when it no longer stands.
 - **Typing.** It's only tested that a correction or a completion is an answer, which can reopen its group, and that a larger character which the editor types wins over undo.
-- **Questions.** Everything that `questions` returns is only tested. So is that a passage's choices are its term and the wordings that the glossary gave.
+- **Questions.** Everything that `questions` returns is only tested. For a spot check, it's proved that the farthest place in a group's list is picked, but making the list is only tested. So is that a passage's choices are its term and the wordings that the glossary gave.
 - **What counts as a name or a character.** Both are judged in the text as it was before the call. A name has to be spelled exactly, on one line. A character is what `unicode.grapheme_start` says it is, on the passage's line.
 - **What's assumed.** The proofs assume the claims of Stet's libraries. The search for terms has none, so each match is checked on every call, to see that it's the term. An addition also checks each new passage, to see that it holds its term and overlaps no other.
 

@@ -96,31 +96,88 @@ fn count_settled(waiting: Map<Context, Waiting>, evidence: Evidence, wording: Si
   }))
 }
 
-// The inferred passages that rest on one group's answers, and the last of them. That's the one to
-// check, since it's likely to be the furthest from what the editor has seen.
-data Resting { count: Size, last: PassageId }
+// The inferred passages that rest on one group's answers, and the passages with those answers.
+data Members { guesses: List<PassageId> = [], answers: List<PassageId> = [] }
 
 fn spot_checks(term: TermReview) -> List<Candidate> {
-  trusted = term.evidence.wordings_for_everywhere()
-  var resting = Map<Group, Resting>()
-  for id, passage in term.passages {
-    if term.status(passage) is not :inferred { continue }
-    if passage.history.current() is some(guess) and trusted.has(guess.wording) { continue }
-    for group in term.evidence.deciding_groups(passage.context) {
-      edit here = resting.get_or_insert(group, Resting { count: 0, last: id })
-      here = Resting { count: here.count + 1, last: max(here.last, id) }
-    }
-  }
-
-  // One passage can be the last of two groups.
+  // Two groups can choose the same passage.
   var counts = Map<PassageId, Size>()
-  for group, here in resting {
-    if needs_spot_check(here.count, term.evidence.answers_in(group)) {
-      counts[here.last] = max(counts.get(here.last) else 0, here.count)
-    }
+  for _, members in groups_to_check(term) {
+    checked = members.passage_to_check()
+    counts[checked] = max(counts.get(checked) else 0, members.guesses.size)
   }
 
   counts.map((passage, settles) => Candidate { passage, reason: :spot_check, settles })
+}
+
+fn groups_to_check(term: TermReview) -> Map<Group, Members> {
+  trusted = term.evidence.wordings_for_everywhere()
+  var groups = Map<Group, Members>(), answers = List<(PassageId, Context)>()
+  for id, passage in term.passages {
+    if passage.answer() is not none { answers.push((id, passage.context)) }
+    if term.status(passage) is not :inferred { continue }
+    if passage.history.current() is some(guess) and trusted.has(guess.wording) { continue }
+    for group in term.evidence.deciding_groups(passage.context) {
+      groups.get_or_insert(group, Members {}).guesses.push(id)
+    }
+  }
+
+  groups.retain((group, members) => {
+    needs_spot_check(members.guesses.size, term.evidence.answers_in(group))
+  })
+
+  if groups.is_empty() { return groups }
+  for (id, context) in answers {
+    for closeness in Closeness.all {
+      for group in term.evidence.groups(context, closeness) {
+        if edit groups.get(group) is some(members) { members.answers.push(id) }
+      }
+    }
+  }
+
+  groups
+}
+
+// Lists the members in the order that they were found, and picks the one that's the most places
+// from its nearest answer. That's the likeliest to be unlike what the editor has seen.
+fn Members.passage_to_check(self) -> PassageId {
+  var listed = @guesses + @answers
+  listed.sort_by_int(id => Int(id))
+  answered = @answers.map(answer => listed.partition_point(id => id < answer))
+  listed[farthest_place(listed.size, answered)]
+}
+
+// Returns the place below `count` that's farthest from its nearest answer, or the later of two. A
+// group that needs a check has few answers, so each place is measured against them all.
+fn farthest_place(count: Size, answered: [Int]) -> Size {
+  require count > 0 and not answered.is_empty()
+  claim result < count and every at in 0..count { is_as_far(result, at, answered) }
+
+  var farthest = 0, most = 0
+  for at in 0..count {
+    invariant 0 <= farthest <= max(at - 1, 0)
+    invariant every each in answered { (farthest - each).abs() >= most }
+    invariant every done in 0..at {
+      any each in answered {
+        (done - each).abs() < most or ((done - each).abs() == most and done <= farthest)
+      }
+    }
+
+    nearest = answered.min_by(each => (at - each).abs()) else panic("there's an answer")
+    if (at - nearest).abs() >= most { (farthest, most) = (at, (at - nearest).abs()) }
+  }
+
+  farthest
+}
+
+// Whether `other` is nearer to some answer than `place` is to any, or as near and no later.
+spec fn is_as_far(place: Int, other: Int, answered: [Int]) -> Bool {
+  any near in answered {
+    every each in answered {
+      (other - near).abs() < (place - each).abs()
+        or ((other - near).abs() == (place - each).abs() and other <= place)
+    }
+  }
 }
 
 // One answer is trusted for up to 3 inferred passages, two for 15, three for 63, and so on.

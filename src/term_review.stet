@@ -36,7 +36,7 @@ pub fn Tracked.accepts_inference(self) -> Bool {
 fn Tracked.is_off_limits(self) -> Bool { @is_protected or @is_sheltered }
 
 // Only a passage's latest answer counts, so the editor's change of mind isn't a contradiction.
-fn Tracked.answer(self) -> Size? {
+pub fn Tracked.answer(self) -> Size? {
   choice = try @history.current()
   if choice.basis is :by_hand(:similar_passages | :everywhere) { choice.wording } else { none }
 }

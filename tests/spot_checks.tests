@@ -12,8 +12,8 @@ test "a larger group needs more spot checks" {
   expect desk.agenda() == [(19, :spot_check, 19)]
   expect desk.review.questions(1)[0].suggestion == "軟體"
   desk.answer(19, "軟體")
-  expect desk.agenda() == [(18, :spot_check, 18)]
-  desk.answer(18, "軟體")
+  expect desk.agenda() == [(10, :spot_check, 18)]
+  desk.answer(10, "軟體")
   expect desk.agenda().is_empty()
 }
 
