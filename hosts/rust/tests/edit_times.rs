@@ -2,7 +2,7 @@
 //! number of passages or answers, a run of edits would be quadratic.
 use editor::{Editor, Result};
 use std::time::{Duration, Instant};
-use stet_wording::{DocumentId, Scope};
+use stet_wording::{DocumentId, PassageId, Scope, Status};
 
 const GLOSSARY: &str = "质量 = 品質 / 質量\n质量块 = 質量塊\n! 質量局";
 const LINE: &str = "的质量好\n";
@@ -65,4 +65,29 @@ fn no_kind_of_edit_is_slower_in_a_large_review() -> Result<()> {
         ("局", "质量"),     // Types a term.
         ("质量\n", ""),     // Deletes it, and joins two lines.
     ])
+}
+
+#[test]
+fn replace_all_takes_seconds_at_most_in_a_document_with_no_line_breaks() -> Result<()> {
+    const COPIES: usize = 20_000;
+    for is_last_first in [true, false] {
+        let mut editor = Editor::new("质量 = 品質 / 質量")?;
+        let document = editor.open("请检查图像的质量是否合格。".repeat(COPIES))?;
+        let began = Instant::now();
+        editor.answer(PassageId(0), "品質", Scope::Everywhere)?;
+        let mut passages = editor.review.passages(document)?;
+        if is_last_first {
+            passages.reverse();
+        }
+        for passage in passages {
+            editor.type_over(document, passage.start..passage.end, "質量")?;
+            assert!(began.elapsed() < Duration::from_secs(10), "it only got to {:?}", passage.id);
+        }
+
+        assert!(editor.review.text(document)? == "请检查图像的質量是否合格。".repeat(COPIES));
+        let passages = editor.review.passages(document)?;
+        assert_eq!(passages.iter().filter(|each| each.status == Status::ByHand).count(), COPIES);
+        assert!(editor.review.questions(1)?.is_empty());
+    }
+    Ok(())
 }
