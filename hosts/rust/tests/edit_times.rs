@@ -1,20 +1,32 @@
-//! An edit should take about as long in a large review as in a small one. If its time grew with the
-//! number of passages or answers, a run of edits would be quadratic.
+//! An edit should take about as long in a large review as in a small one, and in one long line as in
+//! many short ones. If its time grew with either, a run of edits would be quadratic.
 use editor::{Editor, Result};
 use std::time::{Duration, Instant};
 use stet_wording::{DocumentId, PassageId, Scope, Status};
 
-const GLOSSARY: &str = "质量 = 品質 / 質量\n质量块 = 質量塊\n! 質量局";
-const LINE: &str = "的质量好\n";
-const LINES_PER_DOCUMENT: usize = 100;
+const GLOSSARY: &str = "质量 = 品質 / 質量 / 总质量\n质量块 = 質量塊\n! 質量局";
 
-/// Changes `old_text` to `new_text` on every line, as an editor's Replace All does. Returns the
-/// median time of an edit, which a busy machine hardly affects.
-fn replace_all(editor: &mut Editor, old_text: &str, new_text: &str) -> Result<Duration> {
+/// Each document is `的质量好` and then `stop`, over and over.
+#[derive(Clone, Copy, Debug)]
+struct Layout {
+    documents: usize,
+    copies: usize,
+    stop: &'static str,
+    is_last_first: bool,
+}
+
+/// Changes every `old_text` to `new_text`, as an editor's Replace All does. Returns the median time
+/// of an edit, which a busy machine hardly affects.
+fn replace_all(editor: &mut Editor, layout: Layout, old_text: &str, new_text: &str) -> Result<Duration> {
     let mut times = Vec::new();
     for at in 0..editor.documents.len() {
-        let starts: Vec<usize> = editor.documents[at].rmatch_indices(old_text).map(|m| m.0).collect();
-        assert_eq!(starts.len(), LINES_PER_DOCUMENT);
+        let found = editor.documents[at].match_indices(old_text).map(|found| found.0);
+        let starts: Vec<usize> = if layout.is_last_first {
+            found.collect::<Vec<_>>().into_iter().rev().collect()
+        } else {
+            found.enumerate().map(|(done, start)| start + done * new_text.len() - done * old_text.len()).collect()
+        };
+        assert_eq!(starts.len(), layout.copies);
         for start in starts {
             let began = Instant::now();
             editor.type_over(DocumentId(at as i64), start..start + old_text.len(), new_text)?;
@@ -25,46 +37,66 @@ fn replace_all(editor: &mut Editor, old_text: &str, new_text: &str) -> Result<Du
     Ok(times[times.len() / 2])
 }
 
-/// Makes each change in turn in a review of that many documents, and returns their times.
-fn times_in(documents: usize, changes: &[(&str, &str)]) -> Result<Vec<Duration>> {
+/// Makes each change in turn, and returns their times. A line break in a change stands for `stop`.
+fn times_in(layout: Layout, changes: &[(&str, &str)]) -> Result<Vec<Duration>> {
     let mut editor = Editor::new(GLOSSARY)?;
-    for _ in 0..documents {
-        editor.open(LINE.repeat(LINES_PER_DOCUMENT))?;
+    for _ in 0..layout.documents {
+        editor.open(format!("的质量好{}", layout.stop).repeat(layout.copies))?;
     }
-    let question = editor.review.questions(1)?.remove(0);
-    editor.answer(question.passage.id, "品質", Scope::SimilarPassages)?;
-    changes.iter().map(|(old_text, new_text)| replace_all(&mut editor, old_text, new_text)).collect()
+    editor.answer(PassageId(0), "品質", Scope::SimilarPassages)?;
+    changes
+        .iter()
+        .map(|(old_text, new_text)| replace_all(&mut editor, layout, &old_text.replace('\n', layout.stop), new_text))
+        .collect()
 }
 
-fn assert_size_does_not_matter(changes: &[(&str, &str)]) -> Result<()> {
-    let (small, large) = (times_in(1, changes)?, times_in(200, changes)?);
+fn assert_about_as_quick(base: Layout, other: Layout, changes: &[(&str, &str)]) -> Result<()> {
+    let (base_times, times) = (times_in(base, changes)?, times_in(other, changes)?);
     let slower: Vec<_> = (0..changes.len())
-        .filter(|&at| large[at] > small[at] * 10)
-        .map(|at| (changes[at], small[at], large[at]))
+        .filter(|&at| times[at] > base_times[at] * 10)
+        .map(|at| (changes[at], base_times[at], times[at]))
         .collect();
-    assert!(slower.is_empty(), "these take far longer in a large review: {slower:?}");
+    assert!(slower.is_empty(), "these take far longer in {other:?}: {slower:?}");
     Ok(())
 }
 
+const SMALL: Layout = Layout { documents: 1, copies: 100, stop: "\n", is_last_first: true };
+const LARGE: Layout = Layout { documents: 200, ..SMALL };
+
+const EVERY_KIND: [(&str, &str); 12] = [
+    ("好", "大"),     // Regroups a guess.
+    ("品質", "質量"), // Answers it.
+    ("的", "其"),     // Regroups the answer.
+    ("質量", "质量"), // Changes the answer.
+    ("大", "块"),     // Lengthens its term.
+    ("块", "小"),     // Rewrites an open passage, and leaves a new one.
+    ("其", "总"),     // Puts that inside its own wording.
+    ("总", "其"),     // Uncovers it.
+    ("质量", "質量"), // Answers it.
+    ("小", "局"),     // Puts it in a name.
+    ("局", "质量"),   // Types a term.
+    ("质量\n", ""),   // Deletes it, and joins two lines.
+];
+
 #[test]
 fn correcting_every_passage_is_not_quadratic() -> Result<()> {
-    assert_size_does_not_matter(&[("品質", "質量")])
+    assert_about_as_quick(SMALL, LARGE, &[("品質", "質量")])
 }
 
 #[test]
 fn no_kind_of_edit_is_slower_in_a_large_review() -> Result<()> {
-    assert_size_does_not_matter(&[
-        ("好", "大"),       // Regroups a guess.
-        ("品質", "質量"),   // Answers it.
-        ("的", "其"),       // Regroups the answer.
-        ("質量", "质量"),   // Changes the answer.
-        ("大", "块"),       // Lengthens its term.
-        ("块", "小"),       // Rewrites an open passage, and leaves a new one.
-        ("质量", "質量"),   // Answers that.
-        ("小", "局"),       // Puts it in a name.
-        ("局", "质量"),     // Types a term.
-        ("质量\n", ""),     // Deletes it, and joins two lines.
-    ])
+    assert_about_as_quick(SMALL, LARGE, &EVERY_KIND)
+}
+
+#[test]
+fn no_kind_of_edit_is_slower_in_one_long_line() -> Result<()> {
+    for stop in ["。", "</p><p>", " ", ""] {
+        for is_last_first in [true, false] {
+            let lines = Layout { copies: 2000, is_last_first, ..SMALL };
+            assert_about_as_quick(lines, Layout { stop, ..lines }, &EVERY_KIND)?;
+        }
+    }
+    Ok(())
 }
 
 #[test]
