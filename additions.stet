@@ -77,11 +77,11 @@ fn Review.survey(self, document: Document, whole: Glossary, given: Glossary) -> 
 }
 
 // With `as_if_undone`, even a fixed passage is read as its term, unless its wording was typed.
-fn Review.reading(self, document: Document, line: Lines, as_if_undone: Bool = false) -> Reading {
+fn Review.reading(self, document: Document, line: Stretch, as_if_undone: Bool = false) -> Reading {
   claim every piece in result.pieces { piece.is_fixed == @has_fixed_wording(piece.passage) }
 
   var text = "", pieces = List<Piece>(), copied = line.span.start
-  for slot in document.slots_on(line) {
+  for slot in document.slots_in(line) {
     wording = document.text_at(slot.span)
     term = @term_of(slot.passage)
     is_fixed = @is_fixed(slot.passage)

@@ -181,7 +181,7 @@ fn Review.release_absorbed(
 
   proof typed_names_are_on_the_lines(@glossary, document.text.bytes, lines.span, typed)
 
-  on_lines = document.slots_on(lines)
+  on_lines = document.slots_in(lines)
   reworded = on_lines
     .filter(slot => document.text_at(slot.span) != @terms[@term_of(slot.passage)].entry.term)
     .map(slot => slot.span.moved(-lines.span.start))
@@ -208,7 +208,7 @@ fn Review.release_absorbed(
     if is_absorbed { absorbed.push(slot) } else { kept.push(slot) }
   }
 
-  @documents[Int(id)].set_slots_on(lines, kept)
+  @documents[Int(id)].set_slots_in(lines, kept)
   @hand_over(id, absorbed)
   @release(absorbed)
 }
@@ -277,7 +277,7 @@ fn Review.search_again(edit self, id: DocumentId, typed: Span) {
 
   lines = @documents[Int(id)].lines_around(typed)
   var decided = List<Slot>(), undecided = Map<Span, Slot>()
-  on_lines = @documents[Int(id)].slots_on(lines)
+  on_lines = @documents[Int(id)].slots_in(lines)
   for at, slot in on_lines {
     invariant are_in_order(decided, lines.span.start, lines.span.end)
     invariant every each in decided { on_lines[..at].has(each) and not undecided.has(each.span) }
@@ -309,7 +309,7 @@ fn Review.search_again(edit self, id: DocumentId, typed: Span) {
   slots.append(@search_gap(id, Span { start, end: lines.span.end }, edit undecided))
   lost = undecided.values()
   spec found_slots = slots
-  @documents[Int(id)].set_slots_on(lines, slots)
+  @documents[Int(id)].set_slots_in(lines, slots)
   proof lost_passages_have_no_slot(old self, self, id, lines, found_slots, undecided, lost)
   @release(lost)
   prove if (old self).has_right_marks_except(id, typed) { @has_right_marks_except(id, typed) }

@@ -16,7 +16,7 @@ part proofs/round_trips
 
 import unicode
 import ./src/context { Context }
-import ./src/document { Document, Lines, Replacement, Slot, are_in_order }
+import ./src/document { Document, Stretch, Replacement, Slot, are_in_order }
 import ./src/glossary {
   Entry, Glossary, GlossaryError, has_name, is_in_name, is_phrase, is_safe_spot,
 }
@@ -415,7 +415,7 @@ fn Review.track(edit self, term: Size, document: DocumentId, take history: Histo
 }
 
 // Notes the neighbors of each passage on these lines, and whether it may be replaced.
-fn Review.read_surroundings(edit self, id: DocumentId, lines: Lines) {
+fn Review.read_surroundings(edit self, id: DocumentId, lines: Stretch) {
   proved require @documents.get(Int(id)) is some(document) and lines.end_slot <= document.slots.size
   claim @only_rereads(old self) and @keeps_right_marks(old self)
   claim @has_read(id, lines.first_slot, lines.end_slot)
@@ -425,7 +425,7 @@ fn Review.read_surroundings(edit self, id: DocumentId, lines: Lines) {
 }
 
 // Does that for the line of the slot at this position, and returns the line.
-fn Review.read_line(edit self, id: DocumentId, slot_at: Size) -> Lines {
+fn Review.read_line(edit self, id: DocumentId, slot_at: Size) -> Stretch {
   claim @only_rereads(old self) and @keeps_right_marks(old self)
   claim @has_read(id, result.first_slot, result.end_slot)
   claim @documents.get(Int(id)) is some(document) and document.is_line_of(slot_at, result)

@@ -103,7 +103,7 @@ proof fn absent_names_protect_nothing(whole: Glossary, known: [Text], new: [Text
   claim has_name(new, line) or is_safe_spot(whole.names, spot) == is_safe_spot(known, spot)
 }
 
-proof fn slots_share_their_line(document: Document, slot_at: Int, line: Lines) {
+proof fn slots_share_their_line(document: Document, slot_at: Int, line: Stretch) {
   require document.is_line_of(slot_at, line)
   claim every at in line.first_slot..line.end_slot {
     line_of(document, document.slots[at]) == document.text.bytes[line.span.start..line.span.end]

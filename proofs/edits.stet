@@ -57,7 +57,7 @@ proof fn lost_passages_have_no_slot(
   before: Review,
   after: Review,
   id: DocumentId,
-  lines: Lines,
+  lines: Stretch,
   found: [Slot],
   undecided: Map<Span, Slot>,
   lost: [Slot],

@@ -1,7 +1,7 @@
 // The library's copy of a document's text, and where the passages are in it.
 
 import ./glossary { is_phrase }
-import ./handwork { Handwork }
+import ./span_set { SpanSet }
 import ./ids { DocumentId, PassageId }
 import ./lines { is_line }
 import ./span { Span }
@@ -15,7 +15,9 @@ pub type Document {
   pub readonly id: DocumentId,
   pub readonly text: Text,
   pub readonly slots: List<Slot>,
-  pub readonly handwork: Handwork,
+  // The editor's own work, whether or not it's under review. A term that's added later may be found
+  // there, and then mustn't be guessed at.
+  pub readonly handwork: SpanSet,
 }
   claim are_in_order(@slots, 0, @text.size)
   claim every slot in @slots { slot.span.is_on_one_line(@text.bytes) }
@@ -34,7 +36,7 @@ pub fn Document.new(id: DocumentId, take text: Text, take slots: List<Slot>) -> 
   proved require are_in_order(slots, 0, text.size)
   proved require every slot in slots { slot.span.is_on_one_line(text.bytes) }
 
-  Document { id, handwork: Handwork.new(text.size), text, slots }
+  Document { id, handwork: SpanSet.new(text.size), text, slots }
 }
 
 pub spec fn Replacement.end(self) -> Int { @start + @old_text.size }
@@ -303,63 +305,65 @@ pub fn Document.remove_slots(edit self, passages: Set<PassageId>) -> List<Slot> 
   removed
 }
 
-// Some whole lines of a document, and the positions of the slots that are on them.
-pub data Lines { span: Span, first_slot: Size, end_slot: Size }
+// Some of a document's text, such as a line, and the positions of the slots that are in it.
+pub data Stretch { span: Span, first_slot: Size, end_slot: Size }
 
-// Whether the slots that `lines` names are inside its span, and the rest are outside it.
-pub spec fn Document.has_lines(self, lines: Lines) -> Bool {
-  lines.first_slot <= lines.end_slot <= @slots.size
-    and lines.span.end <= @text.size
+// Whether the slots that `stretch` names are inside its span, and the rest are outside it.
+pub spec fn Document.has_stretch(self, stretch: Stretch) -> Bool {
+  stretch.first_slot <= stretch.end_slot <= @slots.size
+    and stretch.span.end <= @text.size
     and every at, slot in @slots {
-      if at < lines.first_slot {
-        slot.span.end < lines.span.start
-      } else if at < lines.end_slot {
-        lines.span.contains(slot.span)
+      if at < stretch.first_slot {
+        slot.span.end < stretch.span.start
+      } else if at < stretch.end_slot {
+        stretch.span.contains(slot.span)
       } else {
-        lines.span.end < slot.span.start
+        stretch.span.end < slot.span.start
       }
     }
 }
 
-pub spec fn Document.is_line_of(self, slot_at: Int, line: Lines) -> Bool {
-  @has_lines(line)
+pub spec fn Document.is_line_of(self, slot_at: Int, line: Stretch) -> Bool {
+  @has_stretch(line)
     and is_line(@text.bytes, line.span)
     and line.first_slot <= slot_at < line.end_slot
 }
 
-pub fn Document.lines_around(self, span: Span) -> Lines {
-  claim @has_lines(result) and result.span.contains(span)
+pub fn Document.lines_around(self, span: Span) -> Stretch {
+  claim @has_stretch(result) and result.span.contains(span)
 
   start = if @text.bytes[..span.start].find_last('\n') is some(at) { at + 1 } else { 0 }
   end = span.end + @text.bytes[span.end..].find_or_end('\n')
-  Lines {
+  Stretch {
     span: Span { start, end },
     first_slot: @slots.partition_point(slot => slot.span.start < start),
     end_slot: @slots.partition_point(slot => slot.span.start < end),
   }
 }
 
-pub fn Document.slots_on(self, lines: Lines) -> [Slot] { @slots[lines.first_slot..lines.end_slot] }
+pub fn Document.slots_in(self, stretch: Stretch) -> [Slot] {
+  @slots[stretch.first_slot..stretch.end_slot]
+}
 
 pub fn Document.slots_overlapping(self, span: Span) -> [Slot] {
   first = @slots.partition_point(slot => slot.span.end <= span.start)
   @slots[first..@slots.partition_point(slot => slot.span.start < span.end)]
 }
 
-pub fn Document.set_slots_on(edit self, lines: Lines, take slots: List<Slot>) {
-  proved require @has_lines(lines) and are_in_order(slots, lines.span.start, lines.span.end)
+pub fn Document.set_slots_in(edit self, stretch: Stretch, take slots: List<Slot>) {
+  proved require @has_stretch(stretch) and are_in_order(slots, stretch.span.start, stretch.span.end)
   proved require every slot in slots {
     slot.span.is_on_one_line(@text.bytes) and every other in @slots {
-      other.passage != slot.passage or lines.span.contains(other.span)
+      other.passage != slot.passage or stretch.span.contains(other.span)
     }
   }
 
   claim @id == old @id and @text == old @text
   claim every slot in @slots {
-    (old slots).has(slot) or ((old @slots).has(slot) and not lines.span.contains(slot.span))
+    (old slots).has(slot) or ((old @slots).has(slot) and not stretch.span.contains(slot.span))
   }
 
-  @slots.replace_range(lines.first_slot, lines.end_slot, slots)
+  @slots.replace_range(stretch.first_slot, stretch.end_slot, slots)
 }
 
 pub fn Document.text_at(self, span: Span) -> Str { @text[span.start..span.end] }

@@ -1,5 +1,4 @@
-// Remembers which parts of a document are the editor's own work, whether or not they're under
-// review. A term that's added later may be found there, and then mustn't be guessed at.
+// Remembers some parts of a document, and follows them as its text changes.
 
 import ./span { Span, any_overlaps }
 
@@ -7,17 +6,17 @@ import ./span { Span, any_overlaps }
 //
 // They're split at the latest change, and those after it are measured from the end of the text. So
 // a change only moves the spans between it and the last one, and a Replace All isn't quadratic.
-pub type Handwork { text_size: Int, from_start: List<Span> = [], from_end: List<Span> = [] }
+pub type SpanSet { text_size: Int, from_start: List<Span> = [], from_end: List<Span> = [] }
 
-pub fn Handwork.new(text_size: Size) -> Handwork { Handwork { text_size } }
+pub fn SpanSet.new(text_size: Size) -> SpanSet { SpanSet { text_size } }
 
-// Whether a span has any handwork in it, or a deletion has joined it.
-pub fn Handwork.overlaps(self, span: Span) -> Bool {
+// Whether a span has any of the set's text in it, or has an empty span of the set inside it.
+pub fn SpanSet.overlaps(self, span: Span) -> Bool {
   any_overlaps(@from_start, span) or any_overlaps(@from_end, @mirrored(span))
 }
 
-// Counts a span as handwork. If the editor has just rewritten it, it's now `growth` bytes longer.
-pub fn Handwork.add(edit self, span: Span, growth: Int = 0) {
+// Adds a span. If the editor has just rewritten it, it's now `growth` bytes longer.
+pub fn SpanSet.add(edit self, span: Span, growth: Int = 0) {
   @split_at(span.start)
   var merged = span
   while @next() is some(next) and next.start <= span.end {
@@ -29,15 +28,15 @@ pub fn Handwork.add(edit self, span: Span, growth: Int = 0) {
   @text_size += growth
 }
 
-// Follows a replacement of a span. If that had any handwork in it, all of the new text counts.
-pub fn Handwork.follow(edit self, span: Span, growth: Int) {
+// Follows a replacement of a span. If that overlapped the set, all of the new text is added.
+pub fn SpanSet.follow(edit self, span: Span, growth: Int) {
   if @overlaps(span) { return @add(span, growth) }
   @split_at(span.end)
   @text_size += growth
 }
 
 // Leaves in `from_start` just the spans that end before this position.
-fn Handwork.split_at(edit self, at: Size) {
+fn SpanSet.split_at(edit self, at: Size) {
   while @from_start.last() is some(last) and last.end >= at {
     @from_end.push(@mirrored(last))
     @from_start.pop()
@@ -50,9 +49,9 @@ fn Handwork.split_at(edit self, at: Size) {
 }
 
 // Returns the first span after the split.
-fn Handwork.next(self) -> Span? { @mirrored(try @from_end.last()) }
+fn SpanSet.next(self) -> Span? { @mirrored(try @from_end.last()) }
 
 // Measures a span from the other end of the text.
-fn Handwork.mirrored(self, span: Span) -> Span {
+fn SpanSet.mirrored(self, span: Span) -> Span {
   Span { start: @text_size - span.end, end: @text_size - span.start }
 }

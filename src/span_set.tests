@@ -15,8 +15,8 @@ fn Flags.replace(edit self, span: Span, size: Int, is_typed: Bool) {
   @is_joined.replace_range(span.start, span.end + 1, places)
 }
 
-test "handwork is where a flag for each byte says it is" (seed: u64) {
-  var rng = random.new(seed), handwork = Handwork.new(30)
+test "the spans are where a flag for each byte says it is" (seed: u64) {
+  var rng = random.new(seed), spans = SpanSet.new(30)
   var flags = Flags { is_typed: List.filled(30, false), is_joined: List.filled(31, false) }
   for _ in 0..20 {
     size = flags.is_typed.size
@@ -27,16 +27,16 @@ test "handwork is where a flag for each byte says it is" (seed: u64) {
 
     // Only the editor can insert or delete. A replacement has both old and new text.
     if span.start == span.end or new_size == 0 or rng.below(4) == 0 {
-      handwork.add(span, growth)
+      spans.add(span, growth)
       flags.replace(span, new_size, is_typed: true)
     } else {
-      handwork.follow(span, growth)
+      spans.follow(span, growth)
       flags.replace(span, new_size, is_typed: flags.overlaps(span))
     }
 
     for start in 0..flags.is_typed.size {
       for end in start + 1..=min(start + 3, flags.is_typed.size) {
-        expect handwork.overlaps(Span { start, end }) == flags.overlaps(Span { start, end })
+        expect spans.overlaps(Span { start, end }) == flags.overlaps(Span { start, end })
       }
     }
   }
