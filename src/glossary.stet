@@ -2,6 +2,7 @@
 
 import unicode
 import extra/multi_search { Searcher }
+import ./characters { is_edge, is_edge_at }
 import ./lines { Spot }
 import ./span { Span }
 
@@ -107,9 +108,8 @@ pub spec fn has_name(names: [Text], text: [u8]) -> Bool {
 pub spec fn is_safe(names: [Text], text: [u8], start: Int, end: Int) -> Bool {
   0 <= start <= end <= text.size <= 1 << 48
     and every at in start..end { not is_in_name(names, text, at) }
-    and text.utf8() is some(characters)
-    and unicode.grapheme_start(characters, start) == start
-    and unicode.grapheme_start(characters, end) == end
+    and is_edge(text, start)
+    and is_edge(text, end)
 }
 
 // The same, of a span on its line.
@@ -318,13 +318,9 @@ pub fn Protection.allows(self, span: Span) -> Bool {
   claim span.end <= @text.size
   claim result == is_safe(@names, @text.bytes, span.start, span.end)
 
-  not @is_covered[span.start..span.end].has(true) and is_whole_characters(@text, span)
-}
-
-// A character is what a reader sees as one, such as an ideograph with its variation selector.
-fn is_whole_characters(text: Str, span: Span) -> Bool {
-  unicode.grapheme_start(text, span.start) == span.start
-    and unicode.grapheme_start(text, span.end) == span.end
+  not @is_covered[span.start..span.end].has(true)
+    and is_edge_at(@text, span.start)
+    and is_edge_at(@text, span.end)
 }
 
 // Returns the terms that may be replaced, in order. Of two that overlap, the one that starts first

@@ -1,0 +1,103 @@
+// Says where one character ends and the next begins, from just the text nearby. A character is what
+// a reader sees as one, such as an ideograph with its variation selector.
+
+import unicode
+
+// Whether this byte is the first of a code point.
+pub fn is_lead(byte: u8) -> Bool { byte < 0x80 or byte >= 0xc0 }
+
+spec fn start_before(text: [u8], at: Int) -> Int {
+  if not 0 <= at <= text.size { return 0 }
+  text[..at].find_last_where(is_lead) else 0
+}
+
+spec fn end_after(text: [u8], at: Int) -> Int {
+  if not 0 <= at < text.size { return text.size }
+  if text[at + 1..].find_where(is_lead) is some(rest) { at + 1 + rest } else { text.size }
+}
+
+// A joint is the two code points that meet at a position.
+pub spec fn joint_of(text: [u8], at: Int) -> [u8] {
+  text[start_before(text, at)..end_after(text, at)]
+}
+
+pub fn joint_at(text: Str, at: Size) -> Str {
+  claim result.bytes == joint_of(text.bytes, at)
+
+  text[(text.bytes[..at].find_last_where(is_lead) else 0)..code_point_end(text, at)]
+}
+
+fn code_point_end(text: Str, at: Size) -> Size {
+  claim result == end_after(text.bytes, at)
+
+  if text.bytes[at + 1..].find_where(is_lead) is some(rest) { at + 1 + rest } else { text.size }
+}
+
+// Whether a joint is between two characters whatever is around it. The text on one side of such a
+// joint has no say in where the characters are on the other.
+fn is_firm_joint(joint: Str) -> Bool {
+  (before, size) = joint.bytes.decode_char(0) else return false
+  (after, _) = joint.bytes.decode_char(size) else return false
+  if is_ideograph(before) and is_ideograph(after) { return true }
+  unicode.grapheme_start(joint, size) == size and (is_ideograph(after) or not may_link(before))
+}
+
+// Only the common ones, which are most of the text and join nothing.
+fn is_ideograph(char: Char) -> Bool { char is '\u{4e00}'..='\u{9fff}' }
+
+// Whether a code point could tie the next to an earlier one, as a joiner does two emoji.
+fn may_link(char: Char) -> Bool {
+  unicode.category(char) is :nonspacing_mark | :spacing_mark | :enclosing_mark | :format
+    | :modifier_letter | :modifier_symbol
+}
+
+pub spec fn is_line_edge(text: [u8], at: Int) -> Bool {
+  at == 0 or at == text.size or (0 < at < text.size and (text[at - 1] == '\n' or text[at] == '\n'))
+}
+
+pub fn is_at_line_edge(text: Str, at: Size) -> Bool {
+  claim result == is_line_edge(text.bytes, at)
+
+  at == 0 or at == text.size or text[at - 1] == '\n' or text[at] == '\n'
+}
+
+// Whether a position is at the start or end of a line, or at a firm joint.
+pub spec fn is_firm(text: [u8], at: Int) -> Bool {
+  if at == 0 or at == text.size { return true }
+  0 < at < text.size <= 1 << 48
+    and is_lead(text[at])
+    and (is_line_edge(text, at)
+      or (joint_of(text, at).utf8() is some(joint) and is_firm_joint(joint)))
+}
+
+pub fn is_firm_at(text: Str, at: Size) -> Bool {
+  claim result == is_firm(text.bytes, at)
+
+  text.is_boundary(at) and (is_at_line_edge(text, at) or is_firm_joint(joint_at(text, at)))
+}
+
+// Whether a position is between two characters, as `unicode.grapheme_start` has it in the text
+// since the last firm position.
+pub spec fn is_edge(text: [u8], at: Int) -> Bool {
+  is_firm(text, at)
+    or (0 < at < text.size <= 1 << 48 and any from in 0..at {
+      is_firm(text, from)
+        and every between in from + 1..at { not is_firm(text, between) }
+        and text[from..end_after(text, at)].utf8() is some(run)
+        and unicode.grapheme_start(run, at - from) == at - from
+    })
+}
+
+pub fn is_edge_at(text: Str, at: Size) -> Bool {
+  claim result == is_edge(text.bytes, at)
+
+  if is_firm_at(text, at) { return true }
+  var from = at - 1
+  while not is_firm_at(text, from) {
+    invariant 0 <= from < at and every between in from + 1..at { not is_firm(text.bytes, between) }
+
+    from -= 1
+  }
+
+  unicode.grapheme_start(text[from..code_point_end(text, at)], at - from) == at - from
+}
