@@ -39,6 +39,7 @@ export fn Review.add_to_glossary(
     @add_passages(DocumentId(at), survey.found, survey.neighbors)
   }
 
+  @forget_searches()
   @shelter(@documents.flat_map(document => @passages_in_hidden_wordings(document)))
   replacements
 }
@@ -294,6 +295,12 @@ fn Review.passages_in_hidden_wordings(self, document: Document) -> List<PassageI
   }
 
   passages
+}
+
+fn Review.forget_searches(edit self) {
+  claim @keeps_texts_and_slots(old self)
+
+  for edit document in @documents { document.forget_searches() }
 }
 
 fn Review.shelter(edit self, passages: [PassageId]) {

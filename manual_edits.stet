@@ -2,6 +2,8 @@
 
 part of wording
 
+import /src/characters { is_at_line_edge }
+
 // Reports a change that the editor has made by hand. It never leads to a replacement. Every passage
 // that it overlaps counts as rewritten, so report just the text that the editor replaced. Report a
 // run of typing in one place as one edit, or a correction won't count as an answer.
@@ -29,12 +31,12 @@ export fn Review.report_edit(edit self, change: Replacement) fails ReviewError u
   written = Span { start: whole.start, end: whole.start + whole.new_text.size }
   typed = Span { start: change.start, end: change.start + change.new_text.size }
   edit document = @documents[Int(change.document)]
-  old_lines = copy document.text_at(document.lines_around(replaced).span)
-  overlapped = document.splice(replaced, whole.new_text)
+  old_reach = document.reach_of_edit(replaced, @glossary.seams)
+  reach = Span { ..old_reach, end: old_reach.end + written.end - replaced.end }
+  old_text = copy document.text_at(old_reach)
+  overlapped = document.splice(replaced, whole.new_text, old_reach)
   prove change.fits((old @documents)[Int(change.document)].text)
   spec spliced = self
-  prove not has_break(document.text.bytes, written.start, typed.start)
-    and not has_break(document.text.bytes, typed.end, written.end)
   proof splicing_spares_the_rest(old self, self, whole, replaced, written)
 
   is_correction = overlapped is [slot]
@@ -42,18 +44,18 @@ export fn Review.report_edit(edit self, change: Replacement) fails ReviewError u
     and @accept_correction(
       change.document,
       slot,
-      proof_only(written),
+      proof_only(reach),
       growth: written.end - replaced.end,
     )
   if not is_correction { @release(overlapped) }
   corrected = if is_correction { some(overlapped[0].passage) } else { none }
 
   prove @only_adds_typed(spliced)
-  prove if (old self).is_sound() { @has_right_marks_except(change.document, written) }
-  prove if (old self).is_sound() { @has_right_marks_except(change.document, typed) }
-  @release_absorbed(change.document, typed, old_lines, corrected)
+  prove if (old self).is_sound() { @has_right_marks_except(change.document, reach) }
+  @release_absorbed(change.document, typed, reach, old_text, corrected)
   prove @only_adds_typed(spliced)
-  @search_again(change.document, typed)
+  @search_again(change.document, reach)
+  @regroup_beside(change.document, reach)
   proof typed_passages_fit_in(spliced, self)
   prove every slot in @documents[Int(change.document)].slots {
     if slot.span.overlaps(written) { @is_typed(slot.passage) }
@@ -105,10 +107,10 @@ fn Review.accept_correction(
   edit self,
   id: DocumentId,
   slot: Slot,
-  typed: ProofOnly<Span>,
+  reach: ProofOnly<Span>,
   growth: Int,
 ) -> Bool {
-  proved require slot.span.start <= typed.start and typed.end <= slot.span.end + growth
+  proved require reach.start < slot.span.end + growth and slot.span.start < reach.end
   proved require @tracks(id, [slot])
     and @documents.get(Int(id)) is some(document)
     and every other in document.slots {
@@ -118,7 +120,7 @@ fn Review.accept_correction(
 
   claim result or identical(self, old self)
   claim @only_adds_typed(old self)
-  claim if (old self).has_right_marks_except(id, typed) { @has_right_marks_except(id, typed) }
+  claim if (old self).has_right_marks_except(id, reach) { @has_right_marks_except(id, reach) }
 
   span = Span { ..slot.span, end: slot.span.end + growth }
   edit term = @terms[@term_of(slot.passage)]
@@ -158,48 +160,47 @@ fn Review.release_absorbed(
   edit self,
   id: DocumentId,
   typed: Span,
-  old_lines: Str,
+  reach: Span,
+  old_text: Str,
   corrected: PassageId?,
 ) {
   claim @only_adds_typed(old self)
-  claim if (old self).has_right_marks_except(id, typed) { @has_right_marks_except(id, typed) }
+  claim if (old self).has_right_marks_except(id, reach) { @has_right_marks_except(id, reach) }
   claim @documents.get(Int(id)) is some(document) and every slot in document.slots {
     slot.span.overlaps(typed)
       or not is_in_typed_name(@glossary.names, document.text.bytes, typed, slot.span)
   }
 
   document = @documents[Int(id)]
-  lines = document.lines_around(typed)
+  stretch = document.stretch(reach)
   typing = Typing {
-    before: old_lines,
-    after: document.text_at(lines.span),
-    typed: typed.moved(-lines.span.start),
+    before: old_text,
+    after: document.text_at(reach),
+    typed: typed.moved(-reach.start),
   }
 
   new_names = @glossary.find_names(typing.after)
     .filter(name => name.overlaps(typing.typed) and not typing.typed.contains(name))
 
-  proof typed_names_are_on_the_lines(@glossary, document.text.bytes, lines.span, typed)
-
-  on_lines = document.slots_in(lines)
-  reworded = on_lines
+  nearby = document.slots_in(stretch)
+  reworded = nearby
     .filter(slot => document.text_at(slot.span) != @terms[@term_of(slot.passage)].entry.term)
-    .map(slot => slot.span.moved(-lines.span.start))
+    .map(slot => slot.span.moved(-reach.start))
 
   // A passage that has another wording never gives way to a term, since undo has to restore it.
   new_terms = typing.new_terms(@glossary, clear_of: reworded)
 
   var kept = List<Slot>(), absorbed = List<Slot>()
-  for at, slot in on_lines {
+  for at, slot in nearby {
     invariant every each in kept {
-      on_lines[..at].has(each)
+      nearby[..at].has(each)
         and (each.span.overlaps(typed)
           or not is_in_typed_name(@glossary.names, document.text.bytes, typed, each.span))
     }
 
-    invariant every each in absorbed { on_lines[..at].has(each) and not kept.has(each) }
+    invariant every each in absorbed { nearby[..at].has(each) and not kept.has(each) }
 
-    span = slot.span.moved(-lines.span.start)
+    span = slot.span.moved(-reach.start)
     is_absorbed = new_names.any(name => name.overlaps(span) and not span.contains(name))
       or new_terms.any(term => term.overlaps(span) and term != span)
       or typing.joins_at(span.start)
@@ -208,7 +209,7 @@ fn Review.release_absorbed(
     if is_absorbed { absorbed.push(slot) } else { kept.push(slot) }
   }
 
-  @documents[Int(id)].set_slots_in(lines, kept)
+  @documents[Int(id)].set_slots_in(stretch, kept)
   @hand_over(id, absorbed)
   @release(absorbed)
 }
@@ -230,7 +231,7 @@ fn Review.own_wordings_around(self, document: Document, found: Occurrence) -> Li
 // These passages are about to leave the review. If one was kept by hand, or has another wording, no
 // guess may change it as part of a term that's added later.
 fn Review.hand_over(edit self, id: DocumentId, slots: [Slot]) {
-  claim @only_adds_handwork(old self)
+  claim @keeps_texts_and_slots(old self)
 
   for slot in slots {
     if @tracked(slot.passage).history.is_answered() or @is_reworded(slot.passage) {
@@ -239,7 +240,7 @@ fn Review.hand_over(edit self, id: DocumentId, slots: [Slot]) {
   }
 }
 
-// The lines that an edit changed, and where its new text is in them.
+// The text within an edit's reach, and where the new text is in that.
 data Typing { before: Str, after: Str, typed: Span }
 
 // Whether a position is inside a character that the edit has a part in, or has formed.
@@ -269,19 +270,19 @@ fn Typing.new_terms(self, glossary: Glossary, clear_of: [Span]) -> List<Span> {
   })
 }
 
-// Searches the edited lines for terms. A passage that has a choice stays where it is. One that has
+// Searches an edit's reach for terms. A passage that has a choice stays where it is. One that has
 // none is kept only if it's found again.
-fn Review.search_again(edit self, id: DocumentId, typed: Span) {
+fn Review.search_again(edit self, id: DocumentId, reach: Span) {
   claim @only_adds_typed(old self)
-  claim if (old self).has_right_marks_except(id, typed) { @has_right_marks() }
+  claim if (old self).has_right_marks_except(id, reach) { @has_right_marks() }
 
-  lines = @documents[Int(id)].lines_around(typed)
+  stretch = @documents[Int(id)].stretch(reach)
   var decided = List<Slot>(), undecided = Map<Span, Slot>()
-  on_lines = @documents[Int(id)].slots_in(lines)
-  for at, slot in on_lines {
-    invariant are_in_order(decided, lines.span.start, lines.span.end)
-    invariant every each in decided { on_lines[..at].has(each) and not undecided.has(each.span) }
-    invariant every span, each in undecided { each.span == span and on_lines[..at].has(each) }
+  nearby = @documents[Int(id)].slots_in(stretch)
+  for at, slot in nearby {
+    invariant are_in_order(decided, reach.start, reach.end)
+    invariant every each in decided { nearby[..at].has(each) and not undecided.has(each.span) }
+    invariant every span, each in undecided { each.span == span and nearby[..at].has(each) }
 
     if @tracked(slot.passage).history.current() is none {
       undecided[slot.span] = slot
@@ -292,12 +293,12 @@ fn Review.search_again(edit self, id: DocumentId, typed: Span) {
 
   // Each gap between decided passages is searched alone. A name or a character that reaches into
   // one of them mustn't hide a term, since an undo could take it away.
-  var slots = List<Slot>(), start = lines.span.start
+  var slots = List<Slot>(), start = reach.start
   spec was_undecided = undecided
   for at, slot in decided {
     invariant @only_adds_to(old self)
-    invariant start == if at == 0 { lines.span.start } else { decided[at - 1].span.end }
-    invariant are_in_order(slots, lines.span.start, start)
+    invariant start == if at == 0 { reach.start } else { decided[at - 1].span.end }
+    invariant are_in_order(slots, reach.start, start)
     invariant every span, each in undecided { was_undecided.get(span) == each }
     invariant @has_found(old self, id, slots, undecided)
 
@@ -306,14 +307,14 @@ fn Review.search_again(edit self, id: DocumentId, typed: Span) {
     start = slot.span.end
   }
 
-  slots.append(@search_gap(id, Span { start, end: lines.span.end }, edit undecided))
+  slots.append(@search_gap(id, Span { start, end: reach.end }, edit undecided))
   lost = undecided.values()
   spec found_slots = slots
-  @documents[Int(id)].set_slots_in(lines, slots)
-  proof lost_passages_have_no_slot(old self, self, id, lines, found_slots, undecided, lost)
+  @documents[Int(id)].set_slots_in(stretch, slots)
+  proof lost_passages_have_no_slot(old self, self, id, stretch, found_slots, undecided, lost)
   @release(lost)
-  prove if (old self).has_right_marks_except(id, typed) { @has_right_marks_except(id, typed) }
-  @read_surroundings(id, @documents[Int(id)].lines_around(typed))
+  prove if (old self).has_right_marks_except(id, reach) { @has_right_marks_except(id, reach) }
+  @read_stretch(id, @documents[Int(id)].stretch(reach))
 }
 
 // Returns a slot for each passage in the gap. One that's found again is taken out of `undecided`.
@@ -350,4 +351,24 @@ fn Review.search_gap(
   }
 
   slots
+}
+
+// The nearest passage on each side of an edit's reach may have a neighbor inside it.
+fn Review.regroup_beside(edit self, id: DocumentId, reach: Span) {
+  claim @only_rereads(old self) and @has_marks_of(old self)
+
+  document = @documents[Int(id)]
+  if is_at_line_edge(document.text, reach.start) and is_at_line_edge(document.text, reach.end) {
+    return
+  }
+
+  stretch = document.stretch(reach)
+  for at in [stretch.first_slot - 1, stretch.end_slot] {
+    invariant @only_rereads(old self) and @has_marks_of(old self)
+
+    slot = document.slots.get(at) else continue
+    context = @context(document, at)
+    is_protected = @tracked(slot.passage).is_protected
+    @terms[@term_of(slot.passage)].set_surroundings(slot.passage, context, is_protected)
+  }
 }

@@ -433,20 +433,30 @@ fn Review.read_line(edit self, id: DocumentId, slot_at: Size) -> Stretch {
   document = @documents[Int(id)]
   line = document.lines_around(document.slots[slot_at].span)
   prove document.is_line_of(slot_at, line)
-  protection = @glossary.protection(document.text_at(line.span))
-  for at in line.first_slot..line.end_slot {
+  @read_stretch(id, line)
+  line
+}
+
+// Does that for the text between two seams.
+fn Review.read_stretch(edit self, id: DocumentId, stretch: Stretch) {
+  proved require @documents.get(Int(id)) is some(document)
+    and document.has_stretch(stretch)
+    and @glossary.seams.bound(document.text.bytes, stretch.span)
+  claim @only_rereads(old self) and @keeps_right_marks(old self)
+  claim @has_read(id, stretch.first_slot, stretch.end_slot)
+
+  document = @documents[Int(id)]
+  protection = @glossary.protection(document.text_at(stretch.span))
+  for at in stretch.first_slot..stretch.end_slot {
     invariant @only_rereads(old self) and @keeps_right_marks(old self)
-    invariant @has_read(id, line.first_slot, at)
+    invariant @has_read(id, stretch.first_slot, at)
 
     slot = document.slots[at]
     context = @context(document, at)
-    is_protected = not protection.allows(slot.span.moved(-line.span.start))
-    proof spot_on_line(document.text.bytes, line.span, slot.span)
+    is_protected = not protection.allows(slot.span.moved(-stretch.span.start))
     prove is_protected == not is_safe_spot(@glossary.names, spot_of(document.text.bytes, slot.span))
     @terms[@term_of(slot.passage)].set_surroundings(slot.passage, context, is_protected)
   }
-
-  line
 }
 
 // A passage that's next to this one is read as its term, so that no replacement regroups anything.

@@ -149,17 +149,3 @@ proof fn unmarked_passages_are_safe(before: Review, after: Review, replacements:
     line_has_every_name(before.glossary, document.text.bytes, slot.span)
   }
 }
-
-// No name has a line break, so one that has some of the typed text is on the lines around that.
-proof fn typed_names_are_on_the_lines(glossary: Glossary, text: [u8], lines: Span, typed: Span) {
-  require lines.contains(typed) and lines.end <= text.size
-  require lines.start == 0 or text[lines.start - 1] == '\n'
-  require lines.end == text.size or text[lines.end] == '\n'
-  claim every name in glossary.names {
-    every start in 0..typed.end {
-      if appears_at(text, name.bytes, start) and typed.start < start + name.size {
-        appears_at(text[lines.start..lines.end], name.bytes, start - lines.start)
-      }
-    }
-  }
-}

@@ -32,7 +32,7 @@ spec fn Review.only_adds_to(self, before: Review) -> Bool {
     and every id: PassageId { Int(id) >= before.passage_terms.size or @keeps(before, id) }
 }
 
-spec fn Review.only_adds_handwork(self, before: Review) -> Bool {
+spec fn Review.keeps_texts_and_slots(self, before: Review) -> Bool {
   identical(self, Review { ..before, documents: @documents })
     and @documents.size == before.documents.size
     and every at, document in @documents {
@@ -125,12 +125,11 @@ spec fn Review.has_right_marks_in(self, id: DocumentId) -> Bool {
   every slot in document.slots { @has_right_mark(document, slot) }
 }
 
-// Whether the marks are right, apart from those on the lines where the editor has just typed.
-spec fn Review.has_right_marks_except(self, id: DocumentId, typed: Span) -> Bool {
+// Whether the marks are right, apart from those within the reach of the editor's typing.
+spec fn Review.has_right_marks_except(self, id: DocumentId, reach: Span) -> Bool {
   every document in @documents {
     every slot in document.slots {
-      @has_right_mark(document, slot)
-        or (document.id == id and share_a_line(document.text.bytes, slot.span, typed))
+      @has_right_mark(document, slot) or (document.id == id and slot.span.overlaps(reach))
     }
   }
 }

@@ -38,12 +38,15 @@ fn code_point_end(text: Str, at: Size) -> Size {
 fn is_firm_joint(joint: Str) -> Bool {
   (before, size) = joint.bytes.decode_char(0) else return false
   (after, _) = joint.bytes.decode_char(size) else return false
-  if is_ideograph(before) and is_ideograph(after) { return true }
-  unicode.grapheme_start(joint, size) == size and (is_ideograph(after) or not may_link(before))
+  if is_plain(before) and is_plain(after) { return true }
+  unicode.grapheme_start(joint, size) == size and (is_plain(after) or not may_link(before))
 }
 
-// Only the common ones, which are most of the text and join nothing.
-fn is_ideograph(char: Char) -> Bool { char is '\u{4e00}'..='\u{9fff}' }
+// The common ideographs, ASCII and Chinese punctuation, which are most of the text and join
+// nothing.
+fn is_plain(char: Char) -> Bool {
+  char is '\u{4e00}'..='\u{9fff}' | ' '..='~' | '、'..='】' | '！'..='～'
+}
 
 // Whether a code point could tie the next to an earlier one, as a joiner does two emoji.
 fn may_link(char: Char) -> Bool {

@@ -4,6 +4,7 @@ import ./glossary { is_phrase }
 import ./span_set { SpanSet }
 import ./ids { DocumentId, PassageId }
 import ./lines { is_line }
+import ./seams { Seams }
 import ./span { Span }
 
 pub data Slot { passage: PassageId, span: Span }
@@ -18,6 +19,9 @@ pub type Document {
   // The editor's own work, whether or not it's under review. A term that's added later may be found
   // there, and then mustn't be guessed at.
   pub readonly handwork: SpanSet,
+  // The whole lines that an edit has searched, since the last decision, undo or addition. Any of
+  // those can change what a search would find, anywhere on a line.
+  searched: SpanSet,
 }
   claim are_in_order(@slots, 0, @text.size)
   claim every slot in @slots { slot.span.is_on_one_line(@text.bytes) }
@@ -36,7 +40,7 @@ pub fn Document.new(id: DocumentId, take text: Text, take slots: List<Slot>) -> 
   proved require are_in_order(slots, 0, text.size)
   proved require every slot in slots { slot.span.is_on_one_line(text.bytes) }
 
-  Document { id, handwork: SpanSet.new(text.size), text, slots }
+  Document { id, handwork: SpanSet.new(text.size), searched: SpanSet.new(text.size), text, slots }
 }
 
 pub spec fn Replacement.end(self) -> Int { @start + @old_text.size }
@@ -196,6 +200,7 @@ pub fn Document.reword(edit self, wordings: Map<PassageId, Text>) -> List<Replac
   prove @text.bytes[..copied] + @text.bytes[copied..] == @text.bytes
   text.add(@text[copied..])
   (@text, @slots) = (text, slots)
+  @searched = SpanSet.new(@text.size)
   spec ascending = replacements
   replacements.reverse()
   prove replacements.reversed() == ascending
@@ -216,9 +221,32 @@ pub spec fn is_spared(was: Slot, now: Slot, span: Span, size: Int) -> Bool {
     and now.span.end == was.span.end + growth
 }
 
+// Returns the text that has to be searched again if a span is edited. That's its whole lines, but
+// on one that has been searched already, nothing can change beyond the nearest seam.
+pub fn Document.reach_of_edit(self, span: Span, seams: Seams) -> Span {
+  Span {
+    start: if @searched.reaches(span.start) {
+      seams.before(@text, span.start)
+    } else {
+      @line_start(span.start)
+    },
+    end: if @searched.reaches(span.end) {
+      seams.after(@text, span.end)
+    } else {
+      @line_end(span.end)
+    },
+  }
+}
+
+pub fn Document.forget_searches(edit self) {
+  claim @id == old @id and @text == old @text and @slots == old @slots
+
+  @searched = SpanSet.new(@text.size)
+}
+
 // Makes the editor's own change. The slots that it overlaps are taken out, and returned. What's
-// left of them counts as handwork, like the new text.
-pub fn Document.splice(edit self, span: Span, new_text: Str) -> List<Slot> {
+// left of them counts as handwork, like the new text. The caller has to search the edit's `reach`.
+pub fn Document.splice(edit self, span: Span, new_text: Str, reach: Span) -> List<Slot> {
   claim @id == old @id and span.end <= old @text.size
   claim @text.bytes
     == (old @text).bytes[..span.start] + new_text.bytes + (old @text).bytes[span.end..]
@@ -237,12 +265,16 @@ pub fn Document.splice(edit self, span: Span, new_text: Str) -> List<Slot> {
   @slots.remove_range(first, after)
 
   growth = new_text.size - (span.end - span.start)
-  for edit slot in @slots[first..] { slot.span = slot.span.moved(growth) }
+  if growth != 0 {
+    for edit slot in @slots[first..] { slot.span = slot.span.moved(growth) }
+  }
+
   @text.replace_range(span.start, span.end, new_text)
 
   var rewritten = span
   for slot in overlapped { rewritten = rewritten.spanning(slot.span) }
   @handwork.add(rewritten, growth)
+  @searched.add(reach, growth)
   overlapped
 }
 
@@ -314,11 +346,11 @@ pub spec fn Document.has_stretch(self, stretch: Stretch) -> Bool {
     and stretch.span.end <= @text.size
     and every at, slot in @slots {
       if at < stretch.first_slot {
-        slot.span.end < stretch.span.start
+        slot.span.end <= stretch.span.start
       } else if at < stretch.end_slot {
         stretch.span.contains(slot.span)
       } else {
-        stretch.span.end < slot.span.start
+        stretch.span.end <= slot.span.start
       }
     }
 }
@@ -332,13 +364,28 @@ pub spec fn Document.is_line_of(self, slot_at: Int, line: Stretch) -> Bool {
 pub fn Document.lines_around(self, span: Span) -> Stretch {
   claim @has_stretch(result) and result.span.contains(span)
 
-  start = if @text.bytes[..span.start].find_last('\n') is some(at) { at + 1 } else { 0 }
-  end = span.end + @text.bytes[span.end..].find_or_end('\n')
-  Stretch {
-    span: Span { start, end },
-    first_slot: @slots.partition_point(slot => slot.span.start < start),
-    end_slot: @slots.partition_point(slot => slot.span.start < end),
+  @stretch(Span { start: @line_start(span.start), end: @line_end(span.end) })
+}
+
+fn Document.line_start(self, at: Size) -> Size {
+  if @text.bytes[..at].find_last('\n') is some(line_feed) { line_feed + 1 } else { 0 }
+}
+
+fn Document.line_end(self, at: Size) -> Size { at + @text.bytes[at..].find_or_end('\n') }
+
+// The span has to start and end at seams.
+pub fn Document.stretch(self, span: Span) -> Stretch {
+  require span.end <= @text.size
+  claim @has_stretch(result) and result.span == span
+
+  first_slot = @slots.partition_point(slot => slot.span.start < span.start)
+  end_slot = @slots.partition_point(slot => slot.span.start < span.end)
+  if (@slots.get(first_slot - 1)?.span.end else 0) > span.start
+      or (@slots.get(end_slot - 1)?.span.end else 0) > span.end {
+    panic("no passage reaches across a seam")
   }
+
+  Stretch { span, first_slot, end_slot }
 }
 
 pub fn Document.slots_in(self, stretch: Stretch) -> [Slot] {

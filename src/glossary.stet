@@ -4,6 +4,7 @@ import unicode
 import extra/multi_search { Searcher }
 import ./characters { is_edge, is_edge_at }
 import ./lines { Spot }
+import ./seams { Seams }
 import ./span { Span }
 
 // A mainland term, and the Taiwanese wordings that it may need. The editor can always keep the
@@ -79,13 +80,14 @@ fn Entry.nestings(self) -> List<Nesting> {
 pub type Glossary {
   pub readonly entries: List<Entry>,
   pub readonly names: List<Text>,
+  pub readonly seams: Seams,
   term_searcher: Searcher,
   name_searcher: Searcher,
   // For each entry, the places that its term has in its longer wordings.
   nestings: List<List<Nesting>>,
 }
   claim every entry in @entries { entry.has_only_phrases() }
-  claim every name in @names { is_phrase(name.bytes) }
+  claim every name in @names { is_phrase(name.bytes) and @seams.knows(name.bytes) }
   claim identical(searcher_for(@names, :longest), some(@name_searcher))
 
 // Whether the byte at this position belongs to a copy of one of the names.
@@ -170,6 +172,7 @@ pub fn Glossary.new(entries: [Entry], protected_names: [Text]) -> Glossary fails
   Glossary {
     entries: entries.map(without_repeats),
     names: protected_names,
+    seams: seams_for(entries, protected_names),
     term_searcher: searcher_for(entries.map(entry => entry.term), :overlapping)
       else fail :too_large,
     name_searcher: searcher_for(protected_names, :longest) else fail :too_large,
@@ -234,6 +237,19 @@ fn check_phrase(text: Str) fails GlossaryError {
   if text.is_empty() or text.has('\n') or text.has('\r') or not stands_alone {
     fail :not_a_phrase(text)
   }
+}
+
+fn seams_for(entries: [Entry], names: [Text]) -> Seams {
+  claim every name in names { result.knows(name.bytes) }
+
+  var seams = Seams.new()
+  for entry in entries {
+    seams.add_phrase(entry.term)
+    for wording in entry.wordings { seams.add_phrase(wording) }
+  }
+
+  for name in names { seams.add_phrase(name) }
+  seams
 }
 
 fn searcher_for(phrases: [Text], kind: multi_search.MatchKind) -> Searcher? {

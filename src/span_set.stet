@@ -15,6 +15,11 @@ pub fn SpanSet.overlaps(self, span: Span) -> Bool {
   any_overlaps(@from_start, span) or any_overlaps(@from_end, @mirrored(span))
 }
 
+// Whether a position is in one of the spans, or at either end of one.
+pub fn SpanSet.reaches(self, at: Size) -> Bool {
+  any_reaches(@from_start, at) or any_reaches(@from_end, @text_size - at)
+}
+
 // Adds a span. If the editor has just rewritten it, it's now `growth` bytes longer.
 pub fn SpanSet.add(edit self, span: Span, growth: Int = 0) {
   @split_at(span.start)
@@ -54,4 +59,9 @@ fn SpanSet.next(self) -> Span? { @mirrored(try @from_end.last()) }
 // Measures a span from the other end of the text.
 fn SpanSet.mirrored(self, span: Span) -> Span {
   Span { start: @text_size - span.end, end: @text_size - span.start }
+}
+
+// The spans have to be in order.
+fn any_reaches(spans: [Span], at: Int) -> Bool {
+  spans.get(spans.partition_point(each => each.end < at)) is some(next) and next.start <= at
 }

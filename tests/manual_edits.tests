@@ -146,3 +146,14 @@ test "a term that a replacement spelled doesn't cost a kept passage its undo" {
   desk.undo(decision)
   expect desk.texts == ["打开檔案夹！"]
 }
+
+test "a term that an undo spelled is found at the next edit, however far along its line" {
+  var desk = Desk.new(["文件。请检查设置是否正确。"])
+  decision = desk.answer(0, "檔案")
+  desk.type_after("檔案", "", "夹")
+  desk.undo(decision)
+  expect desk.passages()[0].term == "文件"
+
+  desk.type_after("正确", "。", "！")
+  expect desk.passages()[0].term == "文件夹"
+}
