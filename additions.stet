@@ -40,7 +40,7 @@ export fn Review.add_to_glossary(
   }
 
   @forget_searches()
-  @shelter(@documents.flat_map(document => @passages_in_hidden_wordings(document)))
+  if @glossary.has_term_in_own_wording() { @shelter(@passages_in_hidden_wordings()) }
   replacements
 }
 
@@ -108,12 +108,10 @@ fn Review.reading(self, document: Document, line: Stretch, as_if_undone: Bool = 
   Reading { text, pieces }
 }
 
-// Whether putting a passage's term back would change a choice by hand, or touch a name.
 fn Review.is_fixed(self, id: PassageId) -> Bool {
   claim result == @has_fixed_wording(id)
 
-  tracked = @tracked(id)
-  (tracked.history.is_answered() or tracked.is_protected) and @is_reworded(id)
+  @terms[@term_of(id)].is_fixed(@tracked(id))
 }
 
 // Gives these passages their terms again, if they have other wordings.
@@ -280,18 +278,23 @@ fn Review.read_lines_of(
 
 // A fixed replacement can hide a wording that the text came with, as the picked 套件 in 封套件
 // hides 封包. An undo would bring that back, with a passage inside it.
-fn Review.passages_in_hidden_wordings(self, document: Document) -> List<PassageId> {
-  var passages = List<PassageId>(), at = 0
-  while document.slots.get(at) is some(slot) {
-    if not @is_fixed(slot.passage) {
-      at += 1
-      continue
+fn Review.passages_in_hidden_wordings(self) -> List<PassageId> {
+  var fixed = Set<PassageId>()
+  for term in @terms {
+    for id, passage in term.passages {
+      if term.is_fixed(passage) { fixed.add(id) }
     }
+  }
 
-    line = document.lines_around(slot.span)
-    reading = @reading(document, line, as_if_undone: true)
-    passages.append(reading.passages_in_hidden_wordings(@glossary))
-    at = line.end_slot
+  var passages = List<PassageId>()
+  for document in @documents {
+    var at = 0
+    while document.slots[at..].first_where(slot => fixed.has(slot.passage)) is some(slot) {
+      line = document.lines_around(slot.span)
+      reading = @reading(document, line, as_if_undone: true)
+      passages.append(reading.passages_in_hidden_wordings(@glossary))
+      at = line.end_slot
+    }
   }
 
   passages

@@ -121,7 +121,9 @@ pub fn Evidence.suggestion(self, context: Context) -> Size? {
 // Returns the groups that hold a context's closest answers.
 pub fn Evidence.deciding_groups(self, context: Context) -> List<Group> {
   verdict = @verdict(context) else return []
-  @groups(context, verdict.closeness).filter(group => @tallies.has(group))
+  var groups = @groups(context, verdict.closeness)
+  groups.retain(group => @tallies.has(group))
+  groups
 }
 
 // Whether an answer for similar passages, in one context, is among the closest answers to another.

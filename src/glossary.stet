@@ -392,3 +392,5 @@ pub fn Glossary.wordings_around(self, text: Str, found: Occurrence) -> List<Span
     Span { start, end: start + nesting.wording.size }
   })
 }
+
+pub fn Glossary.has_term_in_own_wording(self) -> Bool { @nestings.any(each => not each.is_empty()) }

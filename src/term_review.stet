@@ -205,6 +205,11 @@ pub fn TermReview.wording(self, passage: Tracked) -> Str {
   if passage.history.current() is some(choice) { @choices[choice.wording] } else { @entry.term }
 }
 
+// Whether putting a passage's term back would change a choice by hand, or touch a name.
+pub fn TermReview.is_fixed(self, passage: Tracked) -> Bool {
+  (passage.history.is_answered() or passage.is_protected) and @wording(passage) != @entry.term
+}
+
 pub fn TermReview.find_choice(self, wording: Str) -> Size? {
   @choices.find_where(choice => choice == wording)
 }
