@@ -1,6 +1,7 @@
 //! Runs the caller on a glossary and a document of each test's own.
 use editor::Result;
 use std::process::Command;
+use std::time::{Duration, Instant};
 use std::{fs, path::Path};
 
 struct Session {
@@ -144,6 +145,18 @@ fn a_star_answers_for_everywhere() -> Result<()> {
         let session = run("star", glossary, document, replies)?;
         assert_eq!(session.printed, printed, "{replies:?}");
         assert_eq!(session.said.matches("1* everywhere").count(), helps, "{replies:?}");
+    }
+    Ok(())
+}
+
+#[test]
+fn a_longer_wording_on_400_000_lines_takes_seconds_at_most() -> Result<()> {
+    let document = "请检查用户的设置是否正确。\n".repeat(400_000);
+    let answered = "请检查使用者的设置是否正确。\n".repeat(400_000);
+    for (replies, printed) in [(&["1", "q"][..], &answered), (&["1", "u", "q"], &document)] {
+        let began = Instant::now();
+        assert!(run("longer_wording", "用户 = 使用者", &document, replies)?.printed == *printed);
+        assert!(began.elapsed() < Duration::from_secs(10), "{replies:?} took {:?}", began.elapsed());
     }
     Ok(())
 }
