@@ -21,23 +21,37 @@ A line that begins with `!` is a name. On any other, the term ends at the first 
 Add `stet_wording = { path = "…/dist/rust" }` to your dependencies.
 
 ```rust
-use stet_wording::{Entry, Review, Scope};
+use stet_wording::{Entry, Replacement, Review, Scope};
 
 fn main() -> Result<(), Box<dyn std::error::Error>> {
     let glossary = [Entry { term: "软件".into(), wordings: vec!["軟體".into()] }];
     let mut review = Review::new(&glossary, &["金山软件".into()])?;
-    let mut text = String::from("安装软件，更新金山软件的软件");
-    review.add_document(&text)?;
+    let mut documents = [String::from("安装软件，更新金山软件的软件")];
+    review.add_document(&documents[0])?;
 
     while let Some(question) = review.questions(1)?.pop() {
         let wording = &question.choices[0]; // Ask the editor here.
         let outcome = review.answer(question.passage.id, wording, Scope::SimilarPassages)?;
-        for change in outcome.replacements {
-            text.replace_range(change.start..change.start + change.old_text.len(), &change.new_text);
-        }
+        apply(&mut documents, &outcome.replacements);
     }
-    assert_eq!(text, "安装軟體，更新金山软件的軟體");
+    assert_eq!(documents[0], "安装軟體，更新金山软件的軟體");
     Ok(())
+}
+
+/// Makes a call's replacements, in one pass over each document. They come last first.
+pub fn apply(documents: &mut [String], replacements: &[Replacement]) {
+    for changes in replacements.chunk_by(|a, b| a.document == b.document) {
+        let first = &changes[changes.len() - 1];
+        let text = &mut documents[first.document.0 as usize];
+        let (mut changed, mut end) = (String::new(), first.start);
+        for change in changes.iter().rev() {
+            changed += &text[end..change.start];
+            changed += &change.new_text;
+            end = change.start + change.old_text.len();
+            assert_eq!(text[change.start..end], change.old_text);
+        }
+        text.replace_range(first.start..end, &changed);
+    }
 }
 ```
 
@@ -52,7 +66,7 @@ fn main() -> Result<(), Box<dyn std::error::Error>> {
 | `report_edit(change)` | Reports what the editor typed |
 | `passages(document)`, `text(document)` | Return each passage's place and status, and the library's copy of the text |
 
-Positions count UTF-8 bytes. Apply each list of replacements in order, before your next call. The library saves nothing, but the same calls give the same ids and results, so to resume a review, log your calls and make them again.
+Positions count UTF-8 bytes. Apply each list of replacements before your next call. A document's replacements come last first and don't overlap, so each position is in the text as it was before the call. Make them in one pass, as `apply` does. Making them one at a time, in order, gives the same text, but in a `String` each moves all that comes after it, which takes minutes in a large document. The library saves nothing, but the same calls give the same ids and results, so to resume a review, log your calls and make them again.
 
 **Report a run of typing in one place as one edit,** from what was there before the run to what's there after it, and do so before your next call. If the editor backspaces over the guess 品質 and types 質量, report 品質 to 質量. Key by key, the first backspace takes the passage out of the review. The new text stays, but it's no answer: its group isn't reopened, so the other wrong guesses aren't asked about, and the review can finish with them in it. Likewise, a completion that takes several keys is missed, so the passage stays a guess that a later answer or undo can change.
 
@@ -73,10 +87,7 @@ A question's `settles` always counts what an answer for similar passages would s
 
 ```rust
 let more = [Entry { term: "文件夹".into(), wordings: vec!["資料夾".into()] }];
-for change in review.add_to_glossary(&more, &["分支".into()])? {
-    let text = &mut documents[change.document.0 as usize];
-    text.replace_range(change.start..change.start + change.old_text.len(), &change.new_text);
-}
+apply(&mut documents, &review.add_to_glossary(&more, &["分支".into()])?);
 ```
 
 - **Nothing can be taken out of the glossary.** An addition isn't a decision, so no undo takes it back. It guesses nothing, so ask for the questions again.

@@ -1,4 +1,7 @@
 //! The host's side of a review. It keeps the documents, and applies what the library issues.
+mod replacements;
+
+use replacements::apply;
 use std::{error::Error, mem, ops::Range};
 use stet_wording::{DecisionId, DocumentId, Entry, Outcome, PassageId, Replacement, Review, Scope};
 
@@ -26,7 +29,7 @@ impl Editor {
             return Err("there's no term or name to add".into());
         }
         let replacements = self.review.add_to_glossary(&entries, &names)?;
-        self.apply(&replacements);
+        apply(&mut self.documents, &replacements);
         Ok(())
     }
 
@@ -39,7 +42,7 @@ impl Editor {
     pub fn answer(&mut self, passage: PassageId, wording: &str, scope: Scope) -> Result<()> {
         let Outcome { decision, replacements } = self.review.answer(passage, wording, scope)?;
         self.decisions.push(decision);
-        self.apply(&replacements);
+        apply(&mut self.documents, &replacements);
         Ok(())
     }
 
@@ -47,7 +50,7 @@ impl Editor {
     pub fn undo(&mut self) -> Result<()> {
         if let Some(decision) = self.decisions.pop() {
             let replacements = self.review.undo(decision)?;
-            self.apply(&replacements);
+            apply(&mut self.documents, &replacements);
         }
         Ok(())
     }
@@ -56,17 +59,8 @@ impl Editor {
         let old_text = self.documents[document.0 as usize][range.clone()].to_string();
         let change = Replacement { document, start: range.start, old_text, new_text: text.into() };
         self.review.report_edit(&change)?;
-        self.apply(&[change]);
+        apply(&mut self.documents, &[change]);
         Ok(())
-    }
-
-    fn apply(&mut self, replacements: &[Replacement]) {
-        for change in replacements {
-            let text = &mut self.documents[change.document.0 as usize];
-            let range = change.start..change.start + change.old_text.len();
-            assert_eq!(text[range.clone()], change.old_text);
-            text.replace_range(range, &change.new_text);
-        }
     }
 }
 

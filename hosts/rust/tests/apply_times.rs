@@ -39,3 +39,9 @@ fn a_wording_of_any_length_is_about_as_quick_as_one_of_the_same() -> Result<()> 
     }
     Ok(())
 }
+
+#[test]
+fn the_readme_gives_hosts_the_function_that_is_timed_here() {
+    let (_, function) = include_str!("../src/replacements.rs").split_once("\n\n").unwrap();
+    assert!(include_str!("../../../README.md").contains(function));
+}
