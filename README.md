@@ -7,7 +7,7 @@ A library for Rust editors that adapt mainland Chinese text for Taiwan. 质量 m
     cd hosts/rust
     cargo run -- sample/glossary.txt sample/manual.txt
 
-Answer 1 (品質) for the image's 质量, and four more passages follow. The spot check then shows the machine's weight. Answer 2 (質量), and the other three are reopened. A star after the number, as in `1*`, answers for everywhere, and `1!` answers only here. `e TEXT` types over the passage. `+ LINE` adds one line to the glossary, such as `+ 打印 = 列印` or `+ ! 国内`, even once everything is settled. It doesn't change the glossary's file. Each `u` steps back over one answer, one `e` or one accepted `+`, though for the last two it only says that they can't be undone. `q` prints the text. `cargo test` runs the caller's tests.
+Answer 1 (品質) for the image's 质量, and four more passages follow. The spot check then shows the machine's weight. Answer 2 (質量), and the other three are reopened. A star after the number, as in `1*`, answers for everywhere, and `1!` answers only here. `e TEXT` types over the passage. `+ LINE` adds one line to the glossary, such as `+ 打印 = 列印` or `+ ! 国内`, even once everything is settled. It doesn't change the glossary's file. Each `u` steps back over one answer, one `e` or one accepted `+`, though for the last two it only says that they can't be undone. `q` prints the text. A file may have any name, but its contents have to be UTF-8. If the caller can't read one, it says which and why, and exits with 1. `cargo test` runs the caller's tests.
 
 The caller's glossary is a UTF-8 file, with a term and its wordings, or a protected name, on each line:
 

@@ -1,7 +1,7 @@
 //! Reviews documents at a prompt, and then prints them. It doesn't change the files.
 use editor::{Editor, Result};
 use std::io::{self, BufRead};
-use std::{env, fs, process::ExitCode};
+use std::{env, ffi::OsStr, fs, process::ExitCode};
 use stet_wording::{Question, Reason, Scope};
 
 const HELP: &str = "1, 2… choose; 1! only here; 1* everywhere; e TEXT rewrite by hand; \
@@ -25,8 +25,7 @@ fn main() -> ExitCode {
 }
 
 fn run() -> Result<()> {
-    let read = |path: &String| fs::read_to_string(path).map_err(|error| format!("{path}: {error}"));
-    let arguments: Vec<String> = env::args().skip(1).collect();
+    let arguments: Vec<_> = env::args_os().skip(1).collect();
     let (glossary, paths) = arguments.split_first().ok_or("usage: editor GLOSSARY DOCUMENT…")?;
     let mut editor = Editor::new(&read(glossary)?)?;
     for path in paths {
@@ -69,6 +68,14 @@ fn run() -> Result<()> {
 
     print!("{}", editor.documents.concat());
     Ok(())
+}
+
+fn read(path: &OsStr) -> Result<String> {
+    fs::read_to_string(path).map_err(|error| match path.to_str() {
+        Some(name) => format!("{name}: {error}").into(),
+        // Shown as text, many such names would look alike.
+        None => format!("{}: {error}", path.as_encoded_bytes().escape_ascii()).into(),
+    })
 }
 
 fn show(editor: &Editor, question: &Question) {
