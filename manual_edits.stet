@@ -37,7 +37,7 @@ export fn Review.report_edit(edit self, change: Replacement) fails ReviewError u
   overlapped = document.splice(replaced, whole.new_text, old_reach)
   prove change.fits((old @documents)[Int(change.document)].text)
   spec spliced = self
-  proof splicing_spares_the_rest(old self, self, whole, replaced, written)
+  proof splicing_spares_the_rest(old self, self, whole, replaced, written, old_reach, reach)
 
   is_correction = overlapped is [slot]
     and slot.span.contains(replaced)
@@ -110,7 +110,10 @@ fn Review.accept_correction(
   reach: ProofOnly<Span>,
   growth: Int,
 ) -> Bool {
-  proved require reach.start < slot.span.end + growth and slot.span.start < reach.end
+  proved require if slot.span.start < slot.span.end + growth {
+    reach.start < slot.span.end + growth and slot.span.start < reach.end
+  }
+
   proved require @tracks(id, [slot])
     and @documents.get(Int(id)) is some(document)
     and every other in document.slots {
@@ -164,6 +167,7 @@ fn Review.release_absorbed(
   old_text: Str,
   corrected: PassageId?,
 ) {
+  proved require @has_seams_at(id, reach) and reach.contains(typed)
   claim @only_adds_typed(old self)
   claim if (old self).has_right_marks_except(id, reach) { @has_right_marks_except(id, reach) }
   claim @documents.get(Int(id)) is some(document) and every slot in document.slots {
@@ -181,6 +185,8 @@ fn Review.release_absorbed(
 
   new_names = @glossary.find_names(typing.after)
     .filter(name => name.overlaps(typing.typed) and not typing.typed.contains(name))
+
+  proof names_stay_between_seams(@glossary, document.text, reach)
 
   nearby = document.slots_in(stretch)
   reworded = nearby
@@ -273,6 +279,7 @@ fn Typing.new_terms(self, glossary: Glossary, clear_of: [Span]) -> List<Span> {
 // Searches an edit's reach for terms. A passage that has a choice stays where it is. One that has
 // none is kept only if it's found again.
 fn Review.search_again(edit self, id: DocumentId, reach: Span) {
+  proved require @has_seams_at(id, reach)
   claim @only_adds_typed(old self)
   claim if (old self).has_right_marks_except(id, reach) { @has_right_marks() }
 
@@ -331,10 +338,7 @@ fn Review.search_gap(
   claim every span, slot in undecided { (old undecided).get(span) == slot }
 
   var slots = List<Slot>()
-  occurrences = @glossary.find_terms(@documents[Int(id)].text_at(gap)).filter(found => {
-    @own_wordings_around(@documents[Int(id)], found.moved(gap.start)).is_empty()
-  })
-
+  occurrences = @find_passages(@documents[Int(id)], gap)
   for at, found in occurrences {
     invariant @only_adds_to(old self) and @has_found(old self, id, slots, undecided)
     invariant slots.size == at and every done in 0..at {
@@ -351,6 +355,19 @@ fn Review.search_gap(
   }
 
   slots
+}
+
+// Returns the terms in a gap that aren't inside their own wordings, placed from the gap's start.
+fn Review.find_passages(self, document: Document, gap: Span) -> List<Occurrence> {
+  claim gap.end <= document.text.size
+  claim every found in result { @glossary.is_occurrence(document.text_at(gap), found) }
+  claim every later in 0..result.size {
+    every earlier in 0..later { result[earlier].span.end <= result[later].span.start }
+  }
+
+  @glossary.find_terms(document.text_at(gap)).filter(found => {
+    @own_wordings_around(document, found.moved(gap.start)).is_empty()
+  })
 }
 
 // The nearest passage on each side of an edit's reach may have a neighbor inside it.

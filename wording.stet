@@ -13,6 +13,7 @@ part proofs/marks
 part proofs/partway
 part proofs/rewording
 part proofs/round_trips
+part proofs/seams
 
 import unicode
 import ./src/context { Context }
@@ -229,6 +230,11 @@ export fn Review.answer(edit self, passage: PassageId, wording: Str, scope: Scop
   choice = term.find_choice(wording) else fail :not_a_choice
   chosen = term.answer(passage, choice, scope, DecisionId(@decisions.size))
   prove @has_hand_choice(passage) and @record(passage)?.wording() == wording.bytes
+  prove every id: PassageId { @is_sheltered(id) == (old self).is_sheltered(id) }
+  prove if scope is :everywhere and not has_name(@glossary.names, wording.bytes) {
+    @infers_everywhere(old self, answered: passage, wording: wording)
+  }
+
   spec decided = self
   outcome = @conclude(chosen)
   proof deciding_keeps_the_rules(old self, decided, self, chosen, outcome.replacements)
@@ -296,6 +302,18 @@ export fn Review.undo(edit self, decision: DecisionId) -> List<Replacement> fail
 
 // Records the next decision, whose choices are already in these passages' histories.
 fn Review.conclude(edit self, chosen: [PassageId]) -> Outcome {
+  claim every id: PassageId { identical(@record(id), (old self).record(id)) }
+  claim identical(@glossary, old @glossary) and @passage_terms == old @passage_terms
+  claim Int(result.decision) == old @decisions.size and @decisions.size == old @decisions.size + 1
+  claim (old @decisions).is_prefix_of(@decisions)
+    and @decisions.last() is some(:standing(listed))
+    and listed == chosen
+  claim @results_from(old self, result.replacements)
+  claim every each in result.replacements { @has_reason_for(old self, each) }
+  claim @spares_what_it_shows(old self, result.replacements)
+  claim if (old self).is_in_step_except(chosen) { @is_in_step() }
+  claim if (old self).has_right_marks() { @has_right_marks() }
+
   decision = DecisionId(@decisions.size)
   @decisions.push(:standing(chosen))
   Outcome { decision, replacements: @reword(chosen) }
@@ -433,6 +451,7 @@ fn Review.read_line(edit self, id: DocumentId, slot_at: Size) -> Stretch {
   document = @documents[Int(id)]
   line = document.lines_around(document.slots[slot_at].span)
   prove document.is_line_of(slot_at, line)
+  proof line_ends_are_seams(@glossary.seams, document.text, line.span)
   @read_stretch(id, line)
   line
 }
@@ -454,6 +473,8 @@ fn Review.read_stretch(edit self, id: DocumentId, stretch: Stretch) {
     slot = document.slots[at]
     context = @context(document, at)
     is_protected = not protection.allows(slot.span.moved(-stretch.span.start))
+    proof part_is_as_safe(@glossary, document.text, stretch.span, slot.span)
+    proof spot_is_as_safe(@glossary, document.text, slot.span)
     prove is_protected == not is_safe_spot(@glossary.names, spot_of(document.text.bytes, slot.span))
     @terms[@term_of(slot.passage)].set_surroundings(slot.passage, context, is_protected)
   }

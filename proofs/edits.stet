@@ -2,20 +2,25 @@
 
 part of wording
 
-// An edit's new text is clear of the slots that remain, and only their marks on its lines can be
-// wrong.
+// An edit's new text is clear of the slots that remain, and only their marks within its reach can
+// be wrong.
 proof fn splicing_spares_the_rest(
   before: Review,
   after: Review,
   change: Replacement,
   replaced: Span,
   typed: Span,
+  old_reach: Span,
+  reach: Span,
 ) {
   spec at = Int(change.document)
 
   require 0 <= at < before.documents.size and replaced.end <= before.documents[at].text.size
   require replaced.start == change.start and replaced.end == change.end()
   require typed.start == change.start and typed.end == change.start + change.new_text.size
+  require change.fits(before.documents[at].text)
+  require before.glossary.seams.fence_in(before.documents[at].text.bytes, old_reach, replaced)
+  require reach.start == old_reach.start and reach.end == old_reach.end + typed.end - replaced.end
   require identical(after, Review { ..before, documents: after.documents })
   require after.texts() == before.texts_after(change)
   require every other, document in after.documents {
@@ -31,19 +36,29 @@ proof fn splicing_spares_the_rest(
   }
 
   claim every slot in after.documents[at].slots { not slot.span.overlaps(typed) }
+  claim after.has_seams_at(change.document, reach)
   claim if before.is_sound() {
     after.is_in_step()
       and after.lists_choices()
-      and after.has_right_marks_except(change.document, typed)
+      and after.has_right_marks_except(change.document, reach)
   }
 
-  typing_keeps_other_lines(
-    before.documents[at],
-    after.documents[at],
-    replaced,
-    change.new_text,
-    typed,
-  )
+  was = before.documents[at]
+  now = after.documents[at]
+  fences_stay(before.glossary.seams, was.text, now.text, old_reach, replaced, change.new_text)
+  prove now.text.bytes[0..reach.start] == was.text.bytes[0..reach.start]
+  prove now.text.bytes[reach.end..now.text.size] == was.text.bytes[old_reach.end..was.text.size]
+  prove every earlier in was.slots {
+    every slot in now.slots {
+      if is_spared(earlier, slot, replaced, change.new_text.size)
+          and not slot.span.overlaps(reach) {
+        is_safe_spot(before.glossary.names, spot_of(now.text.bytes, slot.span))
+          == is_safe_spot(before.glossary.names, spot_of(was.text.bytes, earlier.span))
+      }
+    }
+  } by {
+    typing_keeps_the_rest(before.glossary, was.text, now.text, old_reach, earlier.span, slot.span)
+  }
 }
 
 proof fn typed_passages_fit_in(before: Review, after: Review) {

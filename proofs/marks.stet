@@ -3,32 +3,8 @@
 
 part of wording
 
-import /src/document { gap_before, is_spared }
+import /src/document { gap_before }
 import /src/lines { first_line, has_break, last_line, last_line_of_joined, share_a_line }
-
-proof fn typing_keeps_other_lines(
-  before: Document,
-  after: Document,
-  replaced: Span,
-  new_text: Str,
-  typed: Span,
-) {
-  spec was = before.text.bytes
-  spec now = after.text.bytes
-
-  require replaced.end <= was.size
-    and now == was[..replaced.start] + new_text.bytes + was[replaced.end..]
-  require typed.start == replaced.start and typed.end == typed.start + new_text.size
-
-  claim every earlier in before.slots {
-    every slot in after.slots {
-      if is_spared(earlier, slot, replaced, new_text.size)
-          and not share_a_line(now, slot.span, typed) {
-        spot_of(now, slot.span) == spot_of(was, earlier.span)
-      }
-    }
-  }
-}
 
 // Whether each slot on the line of the one at this position has the text that it had in `before`.
 spec fn keeps_line(before: Document, after: Document, at: Int) -> Bool {

@@ -154,6 +154,10 @@ spec fn Review.has_right_marks_before(
 
 // ---- Searching again
 
+spec fn Review.has_seams_at(self, id: DocumentId, span: Span) -> Bool {
+  @documents.get(Int(id)) is some(document) and @glossary.seams.bound(document.text.bytes, span)
+}
+
 // Whether each slot is ready to go into a document. It's either new since `before`, or was there
 // then and has been taken out of `undecided`.
 spec fn Review.has_found(

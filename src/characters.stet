@@ -82,13 +82,19 @@ pub fn is_firm_at(text: Str, at: Size) -> Bool {
 // Whether a position is between two characters, as `unicode.grapheme_start` has it in the text
 // since the last firm position.
 pub spec fn is_edge(text: [u8], at: Int) -> Bool {
-  is_firm(text, at)
-    or (0 < at < text.size <= 1 << 48 and any from in 0..at {
-      is_firm(text, from)
-        and every between in from + 1..at { not is_firm(text, between) }
-        and text[from..end_after(text, at)].utf8() is some(run)
-        and unicode.grapheme_start(run, at - from) == at - from
-    })
+  is_firm(text, at) or any from in 0..at {
+    is_last_firm(text, from, at) and is_edge_since(text, from, at)
+  }
+}
+
+spec fn is_last_firm(text: [u8], from: Int, at: Int) -> Bool {
+  is_firm(text, from) and every between in from + 1..at { not is_firm(text, between) }
+}
+
+spec fn is_edge_since(text: [u8], from: Int, at: Int) -> Bool {
+  0 <= from < at < text.size <= 1 << 48
+    and text[from..end_after(text, at)].utf8() is some(run)
+    and unicode.grapheme_start(run, at - from) == at - from
 }
 
 pub fn is_edge_at(text: Str, at: Size) -> Bool {
@@ -103,4 +109,51 @@ pub fn is_edge_at(text: Str, at: Size) -> Bool {
   }
 
   unicode.grapheme_start(text[from..code_point_end(text, at)], at - from) == at - from
+}
+
+// What's firm inside a part of a text doesn't depend on the rest.
+pub proof fn part_has_same_joints(text: [u8], start: Int, end: Int, at: Int) {
+  require 0 <= start < at < end <= text.size <= 1 << 48
+  require (start == 0 or is_lead(text[start])) and (end == text.size or is_lead(text[end]))
+
+  spec part = text[start..end]
+  claim end_after(part, at - start) == end_after(text, at) - start
+  claim joint_of(part, at - start) == joint_of(text, at)
+  claim is_firm(part, at - start) == is_firm(text, at)
+
+  prove start_before(part, at - start) == start_before(text, at) - start
+  prove end_after(part, at - start) == end_after(text, at) - start
+  prove joint_of(part, at - start) == joint_of(text, at)
+}
+
+// Nor do the edges of its characters, if its own ends are firm.
+pub proof fn part_has_same_edges(text: [u8], start: Int, end: Int, at: Int) {
+  require 0 <= start <= at <= end <= text.size <= 1 << 48
+  require is_firm(text, start) and is_firm(text, end)
+
+  spec part = text[start..end]
+  claim is_edge(part, at - start) == is_edge(text, at)
+
+  if start < at < end {
+    part_has_same_joints(text, start, end, at)
+    prove every inside in start + 1..end {
+      is_firm(part, inside - start) == is_firm(text, inside)
+    } by {
+      part_has_same_joints(text, start, end, inside)
+    }
+
+    prove every from in start..at {
+      is_last_firm(part, from - start, at - start) == is_last_firm(text, from, at)
+    }
+
+    prove every from in start..at {
+      is_edge_since(part, from - start, at - start) == is_edge_since(text, from, at)
+    }
+
+    prove every from in 0..at - start {
+      is_last_firm(part, from, at - start) == is_last_firm(text, from + start, at)
+    }
+
+    prove every from in 0..start { not is_last_firm(text, from, at) }
+  }
 }

@@ -224,6 +224,9 @@ pub spec fn is_spared(was: Slot, now: Slot, span: Span, size: Int) -> Bool {
 // Returns the text that has to be searched again if a span is edited. That's its whole lines, but
 // on one that has been searched already, nothing can change beyond the nearest seam.
 pub fn Document.reach_of_edit(self, span: Span, seams: Seams) -> Span {
+  require @text.is_boundary(span.start) and span.end <= @text.size
+  claim seams.fence_in(@text.bytes, result, span)
+
   Span {
     start: if @searched.reaches(span.start) {
       seams.before(@text, span.start)
