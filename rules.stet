@@ -382,6 +382,12 @@ spec fn Review.guesses_no_name(self, before: Review, answered: PassageId?) -> Bo
   }
 }
 
+// Whether a passage stands inside none of its own term's longer wordings.
+spec fn Review.is_clear_of_own_wordings(self, text: Str, slot: Slot) -> Bool {
+  term = @passage_terms.get(Int(slot.passage)) else return false
+  @glossary.entries.get(term) is some(entry) and not entry.is_in_own_wording(text.bytes, slot.span)
+}
+
 // ---- Adding to the glossary
 
 // Whether a passage has a wording other than its term, and is either chosen by hand or protected.

@@ -135,6 +135,8 @@ export fn Review.new(entries: [Entry], protected_names: [Text]) -> Review fails 
 export fn Review.add_document(edit self, text: Str) -> DocumentId uses nothing {
   claim Int(result) == old @documents.size and @texts() == (old self).texts() + [text.bytes]
   claim @keeps_hand_choices(old self, answered: none)
+  claim @documents.last() is some(document)
+    and every slot in document.slots { @is_clear_of_own_wordings(text, slot) }
 
   id = DocumentId(@documents.size)
   var slots = List<Slot>()
@@ -145,6 +147,7 @@ export fn Review.add_document(edit self, text: Str) -> DocumentId uses nothing {
     invariant slots.size == at
       and every done in 0..at { slots[done].span == occurrences[done].span }
     invariant every slot in slots { @shows(text, slot) and @lists_choices_of(slot.passage) }
+    invariant every slot in slots { @is_clear_of_own_wordings(text, slot) }
 
     passage = @track(found.term, id, History.new(is_typed: false))
     slots.push(Slot { passage, span: found.span })

@@ -65,11 +65,39 @@ GlossaryError is Shown {
 // A wording that has its own term in it, `offset` bytes from its start.
 data Nesting { wording: Text, offset: Size }
 
+// Whether a span of the text is a copy of the term, inside a copy of one of its longer wordings.
+pub spec fn Entry.is_in_own_wording(self, text: [u8], span: Span) -> Bool {
+  span.holds(text, @term.bytes) and any wording in @wordings {
+    wording.size > @term.size and any start in 0..=span.start {
+      appears_at(text, wording.bytes, start) and span.end <= start + wording.size
+    }
+  }
+}
+
+spec fn lists_nestings(nestings: [Nesting], term: Str, wording: Text, end: Int) -> Bool {
+  every offset in 0..end {
+    if wording.size > term.size and appears_at(wording.bytes, term.bytes, offset) {
+      any nesting in nestings { nesting.wording == wording and nesting.offset == offset }
+    }
+  }
+}
+
+spec fn Entry.has_nestings(self, nestings: [Nesting]) -> Bool {
+  every wording in @wordings { lists_nestings(nestings, @term, wording, wording.size) }
+}
+
 fn Entry.nestings(self) -> List<Nesting> {
+  claim @has_nestings(result)
+
   var nestings = List<Nesting>()
-  for wording in @wordings {
+  for at, wording in @wordings {
+    invariant every done in @wordings[..at] { lists_nestings(nestings, @term, done, done.size) }
+
     if wording.size <= @term.size { continue }
     for offset in 0..wording.size {
+      invariant every done in @wordings[..at] { lists_nestings(nestings, @term, done, done.size) }
+      invariant lists_nestings(nestings, @term, wording, offset)
+
       if wording.bytes[offset..].starts_with(@term) { nestings.push(Nesting { wording, offset }) }
     }
   }
@@ -88,6 +116,8 @@ pub type Glossary {
 }
   claim every entry in @entries { entry.has_only_phrases() }
   claim every name in @names { is_phrase(name.bytes) and @seams.knows(name.bytes) }
+  claim @nestings.size == @entries.size
+    and every at, entry in @entries { entry.has_nestings(@nestings[at]) }
   claim identical(searcher_for(@names, :longest), some(@name_searcher))
 
 // Whether the byte at this position belongs to a copy of one of the names.
@@ -169,14 +199,15 @@ pub fn Glossary.new(entries: [Entry], protected_names: [Text]) -> Glossary fails
 
   for name in protected_names { check_phrase(name) }
 
+  own_entries = entries.map(without_repeats)
   Glossary {
-    entries: entries.map(without_repeats),
+    nestings: own_entries.map(entry => entry.nestings()),
+    entries: own_entries,
     names: protected_names,
     seams: seams_for(entries, protected_names),
     term_searcher: searcher_for(entries.map(entry => entry.term), :overlapping)
       else fail :too_large,
     name_searcher: searcher_for(protected_names, :longest) else fail :too_large,
-    nestings: entries.map(entry => entry.nestings()),
   }
 }
 
@@ -386,6 +417,20 @@ pub fn Glossary.find_terms(self, text: Str) -> List<Occurrence> {
 // Returns each copy of one of a term's own longer wordings that it stands inside, as 算法 does in
 // 演算法.
 pub fn Glossary.wordings_around(self, text: Str, found: Occurrence) -> List<Span> {
+  require found.term < @entries.size
+  claim @entries.get(found.term) is some(entry)
+    and if entry.is_in_own_wording(text.bytes, found.span) { not result.is_empty() }
+
+  prove @entries.get(found.term) is some(entry) and every wording in entry.wordings {
+    every start in 0..=found.span.start {
+      if found.span.holds(text.bytes, entry.term.bytes)
+          and appears_at(text.bytes, wording.bytes, start)
+          and found.span.end <= start + wording.size {
+        appears_at(wording.bytes, entry.term.bytes, found.span.start - start)
+      }
+    }
+  }
+
   @nestings[found.term].filter_map(nesting => {
     start = try Size.of(found.span.start - nesting.offset)
     if not text.bytes[start..].starts_with(nesting.wording) { return none }
