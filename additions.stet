@@ -127,7 +127,6 @@ fn Review.put_back(edit self, lost: [PassageId]) -> List<Replacement> {
   guessed = lost.filter(id => @is_reworded(id))
   prove every id in guessed { not @has_hand_choice(id) and not @is_marked_protected(id) }
   for id in guessed {
-    invariant identical(self, Review { ..old self, terms: @terms }) and @has_marks_of(old self)
     invariant @only_forgets_guesses(old self)
     invariant every other: PassageId { guessed.has(other) or @keeps(old self, other) }
 
@@ -186,11 +185,8 @@ fn Review.read_lines_with_names(edit self, given: Glossary) {
     }
 
     id = DocumentId(index)
-    spec earlier = self
     var at = 0
     while @documents[index].slots.get(at) is some(slot) {
-      invariant @only_rereads(old self) and @keeps_right_marks(old self)
-      invariant @keeps_right_marks(earlier)
       invariant if (old self).has_right_marks_apart_from(given.names) { @has_read(id, 0, at) }
 
       document = @documents[index]

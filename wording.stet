@@ -23,7 +23,7 @@ import ./src/glossary {
 }
 import ./src/history { Choice, History, Scope }
 import ./src/ids { DecisionId, DocumentId, PassageId }
-import ./src/lines { spot_of, spot_on_line }
+import ./src/lines { spot_of }
 import ./src/ranking { Candidate, Ranking, Reason }
 import ./src/span { Span }
 import ./src/term_review { Status, TermReview, Tracked }
@@ -233,7 +233,6 @@ export fn Review.answer(edit self, passage: PassageId, wording: Str, scope: Scop
   choice = term.find_choice(wording) else fail :not_a_choice
   chosen = term.answer(passage, choice, scope, DecisionId(@decisions.size))
   prove @has_hand_choice(passage) and @record(passage)?.wording() == wording.bytes
-  prove every id: PassageId { @is_sheltered(id) == (old self).is_sheltered(id) }
   prove if scope is :everywhere and not has_name(@glossary.names, wording.bytes) {
     @infers_everywhere(old self, answered: passage, wording: wording)
   }
@@ -453,8 +452,6 @@ fn Review.read_line(edit self, id: DocumentId, slot_at: Size) -> Stretch {
 
   document = @documents[Int(id)]
   line = document.lines_around(document.slots[slot_at].span)
-  prove document.is_line_of(slot_at, line)
-  proof line_ends_are_seams(@glossary.seams, document.text, line.span)
   @read_stretch(id, line)
   line
 }
@@ -470,15 +467,11 @@ fn Review.read_stretch(edit self, id: DocumentId, stretch: Stretch) {
   document = @documents[Int(id)]
   protection = @glossary.protection(document.text_at(stretch.span))
   for at in stretch.first_slot..stretch.end_slot {
-    invariant @only_rereads(old self) and @keeps_right_marks(old self)
-    invariant @has_read(id, stretch.first_slot, at)
-
     slot = document.slots[at]
     context = @context(document, at)
     is_protected = not protection.allows(slot.span.moved(-stretch.span.start))
     proof part_is_as_safe(@glossary, document.text, stretch.span, slot.span)
     proof spot_is_as_safe(@glossary, document.text, slot.span)
-    prove is_protected == not is_safe_spot(@glossary.names, spot_of(document.text.bytes, slot.span))
     @terms[@term_of(slot.passage)].set_surroundings(slot.passage, context, is_protected)
   }
 }

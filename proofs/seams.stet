@@ -20,6 +20,7 @@ proof fn names_stay_between_seams(glossary: Glossary, text: Str, part: Span) {
       }
     }
   } by {
+    // It crosses neither seam.
     no_phrase_crosses(glossary.seams, text, name, start, part.start)
     no_phrase_crosses(glossary.seams, text, name, start, part.end)
   }
@@ -33,24 +34,12 @@ proof fn part_is_as_safe(glossary: Glossary, text: Str, part: Span, span: Span) 
     == is_safe(glossary.names, text.bytes, span.start, span.end)
 
   names_stay_between_seams(glossary, text, part)
-  prove every name in glossary.names {
-    every start in 0..inside.size {
-      if appears_at(inside, name.bytes, start) {
-        appears_at(text.bytes, name.bytes, start + part.start)
-      }
-    }
-  }
-
   prove every at in span.start..span.end {
     is_in_name(glossary.names, inside, at - part.start)
       == is_in_name(glossary.names, text.bytes, at)
   }
 
-  prove every at in span.start - part.start..span.end - part.start {
-    is_in_name(glossary.names, inside, at)
-      == is_in_name(glossary.names, text.bytes, at + part.start)
-  }
-
+  // Both ends of the span are edges in the part exactly if they are in the text.
   part_has_same_edges(text.bytes, part.start, part.end, span.start)
   part_has_same_edges(text.bytes, part.start, part.end, span.end)
 }
@@ -62,8 +51,8 @@ proof fn spot_is_as_safe(glossary: Glossary, text: Str, span: Span) {
 
   spot = spot_of(text.bytes, span)
   line = Span { start: span.start - spot.before.size, end: span.end + spot.after.size }
-  prove is_line(text.bytes, line)
-  spot_on_line(text.bytes, line, span)
+
+  // A line is just another part between two seams.
   line_ends_are_seams(glossary.seams, text, line)
   part_is_as_safe(glossary, text, line, span)
 }
@@ -95,6 +84,7 @@ proof fn typing_keeps_the_rest(
       == is_safe_spot(glossary.names, spot_of(was.bytes, earlier))
   }
 
+  // In both texts, the passage is judged by the part that they share.
   spot_is_as_safe(glossary, was, earlier)
   spot_is_as_safe(glossary, now, later)
   if is_before {

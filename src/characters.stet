@@ -120,10 +120,6 @@ pub proof fn part_has_same_joints(text: [u8], start: Int, end: Int, at: Int) {
   claim end_after(part, at - start) == end_after(text, at) - start
   claim joint_of(part, at - start) == joint_of(text, at)
   claim is_firm(part, at - start) == is_firm(text, at)
-
-  prove start_before(part, at - start) == start_before(text, at) - start
-  prove end_after(part, at - start) == end_after(text, at) - start
-  prove joint_of(part, at - start) == joint_of(text, at)
 }
 
 // Nor do the edges of its characters, if its own ends are firm.
@@ -135,25 +131,6 @@ pub proof fn part_has_same_edges(text: [u8], start: Int, end: Int, at: Int) {
   claim is_edge(part, at - start) == is_edge(text, at)
 
   if start < at < end {
-    part_has_same_joints(text, start, end, at)
-    prove every inside in start + 1..end {
-      is_firm(part, inside - start) == is_firm(text, inside)
-    } by {
-      part_has_same_joints(text, start, end, inside)
-    }
-
-    prove every from in start..at {
-      is_last_firm(part, from - start, at - start) == is_last_firm(text, from, at)
-    }
-
-    prove every from in start..at {
-      is_edge_since(part, from - start, at - start) == is_edge_since(text, from, at)
-    }
-
-    prove every from in 0..at - start {
-      is_last_firm(part, from, at - start) == is_last_firm(text, from + start, at)
-    }
-
-    prove every from in 0..start { not is_last_firm(text, from, at) }
+    prove every inside in start + 1..end { is_firm(part, inside - start) == is_firm(text, inside) }
   }
 }

@@ -90,14 +90,9 @@ fn Entry.nestings(self) -> List<Nesting> {
   claim @has_nestings(result)
 
   var nestings = List<Nesting>()
-  for at, wording in @wordings {
-    invariant every done in @wordings[..at] { lists_nestings(nestings, @term, done, done.size) }
-
+  for wording in @wordings {
     if wording.size <= @term.size { continue }
     for offset in 0..wording.size {
-      invariant every done in @wordings[..at] { lists_nestings(nestings, @term, done, done.size) }
-      invariant lists_nestings(nestings, @term, wording, offset)
-
       if wording.bytes[offset..].starts_with(@term) { nestings.push(Nesting { wording, offset }) }
     }
   }

@@ -38,11 +38,3 @@ pub spec fn is_line(text: [u8], line: Span) -> Bool {
     and (line.start == 0 or text[line.start - 1] == '\n')
     and (line.end == text.size or text[line.end] == '\n')
 }
-
-pub proof fn spot_on_line(text: [u8], line: Span, span: Span) {
-  require is_line(text, line) and line.contains(span)
-
-  spec spot = spot_of(text, span)
-  claim spot.before == text[line.start..span.start] and spot.after == text[span.end..line.end]
-  claim spot.before + spot.inside + spot.after == text[line.start..line.end]
-}

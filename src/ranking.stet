@@ -155,7 +155,6 @@ fn farthest_place(count: Size, answered: [Int]) -> Size {
 
   var farthest = 0, most = 0
   for at in 0..count {
-    invariant 0 <= farthest <= max(at - 1, 0)
     invariant every each in answered { (farthest - each).abs() >= most }
     invariant every done in 0..at {
       any each in answered {

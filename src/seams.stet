@@ -90,16 +90,12 @@ pub proof fn no_phrase_crosses(seams: Seams, text: Str, phrase: Str, start: Int,
     utf8_match(text.bytes, phrase.bytes, start)
     prove text.bytes[start..start + phrase.size] == phrase.bytes
     part_has_same_joints(text.bytes, start, start + phrase.size, seam)
-    prove text.bytes[seam] == phrase.bytes[seam - start]
-      and text.bytes[seam - 1] == phrase.bytes[seam - 1 - start]
   }
 }
 
 pub proof fn line_ends_are_seams(seams: Seams, text: Str, line: Span) {
   require is_line(text.bytes, line)
   claim seams.bound(text.bytes, line)
-
-  prove text.is_boundary(line.start) and text.is_boundary(line.end)
 }
 
 // The seams that fence an edit in are still seams after it.
@@ -119,13 +115,15 @@ pub proof fn fences_stay(
   claim seams.has(now.bytes, reach.start) and seams.has(now.bytes, reach.end + growth)
 
   prove now.is_boundary(edited.start) and now.is_boundary(edited.end + growth)
+
+  // A seam before the edit has its joint in the text that both versions start with.
   if 0 < reach.start < edited.start {
     prove now.bytes[0..edited.start] == was.bytes[0..edited.start]
     part_has_same_joints(was.bytes, 0, edited.start, reach.start)
     part_has_same_joints(now.bytes, 0, edited.start, reach.start)
   }
 
-  prove seams.has(now.bytes, reach.start)
+  // One after it has its joint in the text that they end with.
   if edited.end < reach.end < was.size {
     prove now.bytes[edited.end + growth..now.size] == was.bytes[edited.end..was.size]
     part_has_same_joints(was.bytes, edited.end, was.size, reach.end)
