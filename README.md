@@ -70,7 +70,7 @@ Positions count UTF-8 bytes. Apply each list of replacements before your next ca
 
 **Report a run of typing in one place as one edit,** from what was there before the run to what's there after it, and do so before your next call. If the editor backspaces over the guess 品質 and types 質量, report 品質 to 質量. Key by key, the first backspace takes the passage out of the review. The new text stays, but it's no answer: its group isn't reopened, so the other wrong guesses aren't asked about, and the review can finish with them in it. Likewise, a completion that takes several keys is missed, so the passage stays a guess that a later answer or undo can change.
 
-With 20 MB of manuals and 2,000 terms, the first twenty answers, which are the largest, average about 70 ms with their questions, and a keystroke takes under 1 ms. A Replace All of 43,000 passages takes about 2 s. An edit takes longer in a very long line: about 40 ms in one of 2 MB. Resuming after 5,000 answers takes about 20 s.
+With 20 MB of manuals and 2,000 terms, the first twenty answers, which are the largest, average about 70 ms with their questions, and a keystroke takes under 1 ms. A Replace All of 43,000 passages takes about 2 s. It takes about as long in a document with no line breaks. There, only the first edit after opening it, or after an answer, an undo or an addition, reads the whole line, which takes about 40 ms for 2 MB. Later ones read as far as the nearest two characters that stand side by side in no term, wording or name. Resuming after 5,000 answers takes about 20 s.
 
 ## Answer for everywhere
 If the editor knows that a term has just one meaning in these documents, answer with `Scope::Everywhere`. The term's other passages get the wording as a guess, in every open document and whatever their neighbors. It's one decision, so one undo takes it all back.
@@ -80,7 +80,7 @@ If the editor knows that a term has just one meaning in these documents, answer 
 - **While it stands,** it's suggested in later documents, `extend_answers` applies it there, and guesses with its wording get no spot checks. If several stand on one term, only the latest counts for the passages that have none of their neighbors.
 - **When it ends.** It stands while it's its passage's latest answer, and that passage is under review. After that, the guesses that rested on it alone are reopened.
 
-A question's `settles` always counts what an answer for similar passages would settle. With 20 MB of manuals and 2,000 terms, an answer for everywhere on the commonest term takes about 0.6 s, and so does its undo. If one term is all over a line of 2 MB, each takes about 1.3 s.
+A question's `settles` always counts what an answer for similar passages would settle. With 20 MB of manuals and 2,000 terms, an answer for everywhere on the commonest term takes about 0.15 s, and so does its undo. With 400,000 passages in one document, each takes under 1 s, whatever the wording's length.
 
 ## Add to the glossary
 `add_to_glossary` takes entries and names as `Review::new` does. They hold for the open documents, later ones and later typing. Apply its replacements like any others, and log the call like any other.
@@ -117,6 +117,7 @@ These hold of the exported calls, in any order and with any glossary, for each c
 - **Hand choices.** `answer` gives the passage that's being answered the wording that the editor chose. Neither it nor `extend_answers` changes any other passage that the editor picked or typed. A passage counts as typed if it overlaps what the editor has just typed, or a wording that this completed. No undo takes back a typed wording.
 - **Undo.** An undo changes only the passages that its decision was the last to set. Each goes back to the latest wording that still stands for it, or else to its term. Undoing a decision straight after it's made gives back every document, byte for byte.
 - **Protected names and characters.** No replacement from `answer` or `extend_answers` touches a name, or splits a character, such as an ideograph with its variation selector. A passage is marked as protected exactly when it touches a name or is part of a larger character. An undo can touch a name or split a character only at such a passage. Once typing has put a passage in a name that's in the glossary by then, no earlier decision's undo changes it.
+- **A wording that's already there.** When a document is added, none of its passages stands inside one of its own term's longer wordings.
 - **Guesses.** A wording that has a protected name in it is never guessed. No answer, of any scope, changes the wording of another term's passages.
 - **Answers for everywhere.** One gives its wording, as a guess, to the term's other passages in every open document, apart from those that are picked, typed, protected or sheltered. This doesn't apply to a wording with a name in it.
 - **Additions.** `add_to_glossary` guesses nothing, and every decision that stood can still be undone. None of its replacements touches a passage that the editor picked or typed, touches a name that the glossary already had, or splits a character. A picked, typed or protected passage with a wording other than its term stays under review, with that wording and the answers and guesses behind it. Afterward, the names are exactly the old ones and those that were given, and a passage's wording that had no name in it still has none.
@@ -124,14 +125,15 @@ These hold of the exported calls, in any order and with any glossary, for each c
 - **Failures.** A call that fails changes nothing. `answer` accepts any of the choices for an unprotected passage that's under review. `undo` accepts any decision that stands, and `report_edit` any edit whose old text is there.
 
 Where the proofs stop:
-- **Which passages there are.** The rules speak of the passages that are under review. It's only tested that every term is found, that none is guessed at inside one of its own wordings, that just the right passages are sheltered, that an edit takes no more passages out of the review than it should, and that no more count as typed than should.
+- **Which passages there are.** The rules speak of the passages that are under review. It's only tested that every term is found, that an edit takes no more passages out of the review than it should, and that no more count as typed than should. So is that an edit finds what a search of its whole line would.
+- **Own wordings, later on.** It's only tested that a term inside its own wording is left alone after typing, an addition or an undo, and that just the right passages are sheltered.
 - **Hand choices after an addition.** If the editor kept or typed the term itself, it's only tested that this still counts as a hand choice after an addition, so that no later guess changes it. The same goes for typing that was outside any passage.
 - **The rest of an addition.** These are only tested: which calls are refused, which lines are searched and what's found there, and which guesses stay or are reopened. So is that a passage which leaves the review gets its term back, and that one term's wording is never taken for another term.
 - **How far an answer goes.** It's only tested which of the term's passages follow an answer for similar passages, and that none follows an answer for only here. So is what an answer for everywhere counts for afterward: its exceptions, its suggestions, the spot checks that it spares, and that its guesses are reopened when it no longer stands.
 - **Typing.** It's only tested that a correction or a completion is an answer, which can reopen its group, and that a larger character which the editor types wins over undo.
 - **Questions.** Everything that `questions` returns is only tested. For a spot check, it's proved that the farthest place in a group's list is picked, but making the list is only tested. So is that a passage's choices are its term and the wordings that the glossary gave.
-- **What counts as a name or a character.** Both are judged in the text as it was before the call. A name has to be spelled exactly, on one line. A character is what `unicode.grapheme_start` says it is, on the passage's line.
-- **What's assumed.** The proofs assume the claims of Stet's libraries. The search for terms has none, so each match is checked on every call, to see that it's the term. An addition also checks each new passage, to see that it holds its term and overlaps no other.
+- **What counts as a name or a character.** Both are judged in the text as it was before the call. A name has to be spelled exactly, on one line. A character is what `unicode.grapheme_start` says it is, in the text since the last place where two characters must part. Which places those are, and so that the whole line would give the same answer, is only tested.
+- **What's assumed.** The proofs assume the claims of Stet's libraries. The search for terms has none, so each match is checked on every call, to see that it's the term. An addition also checks each new passage, to see that it holds its term and overlaps no other, and an edit checks that no passage is partly inside the text that it searches again.
 
 The compiler also checks that no call uses a clock, a file or a random number.
 
@@ -142,5 +144,6 @@ Besides the above: neighbors and grouping, reopening, spot checks, suggestions, 
 - tests/odd_characters.tests uses random glossaries of code points that join with their neighbors, and says exactly what each undo has to restore.
 - tests/typed_terms.tests uses random glossaries whose terms overlap, and compares the passages after each edit with those of a new document.
 - tests/growing_glossaries.tests adds random terms, wordings and names that overlap and spell each other, among answers, undos and edits. It compares each addition with a plain model, follows where each byte came from to see that no guess is inside a wording that was there already, and compares undisturbed lines with those of a review that had the whole glossary.
+- wording.tests compares random edits with a twin review that searches the whole line each time, and src/characters.tests compares the edges of characters with `unicode.grapheme_start`.
 - tests/resuming.tests mixes good and bad calls, and replays the good ones.
-- The Rust caller's tests run 20 MB through the built library, and check that no kind of edit is much slower in a large review. They also try `u` after every short run of replies, and wordings made of the glossary's own punctuation.
+- The Rust caller's tests run 20 MB through the built library, and check that no kind of edit is much slower in a large review or in one long line, and that no length of wording is much slower than another. They also try `u` after every short run of replies, and wordings made of the glossary's own punctuation.

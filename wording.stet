@@ -205,7 +205,7 @@ export fn Review.questions(edit self, limit: Size) -> List<Question> uses nothin
 
 // Reports the editor's choice for any passage, asked about or not. To keep the term, give the term
 // as the wording. Even an answer for everywhere leaves the other passages that the editor picked or
-// typed, and those that are protected.
+// typed, and those that are protected or sheltered.
 export fn Review.answer(edit self, passage: PassageId, wording: Str, scope: Scope) -> Outcome
     fails ReviewError uses nothing {
   claim succeeds == (old self).can_answer(passage, wording)

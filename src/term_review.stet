@@ -11,7 +11,7 @@ pub type Status =
   | open
   // It has the wording that the closest answers agree on.
   | inferred
-  // It has an inferred wording that the answers no longer support.
+  // It has an inferred wording that the answers no longer support, or is sheltered and has one.
   | reopened
   | by_hand
   // Replacements have made it part of a protected name, or of a larger character. It can't be
