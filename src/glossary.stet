@@ -1,6 +1,5 @@
 // Finds a glossary's terms in text, wherever it's safe to replace them.
 
-import unicode
 import extra/multi_search { Searcher }
 import ./characters { is_edge, is_edge_at }
 import ./lines { Spot }
@@ -259,7 +258,8 @@ fn without_repeats(entry: Entry) -> Entry {
 fn check_phrase(text: Str) fails GlossaryError {
   claim if succeeds { is_phrase(text.bytes) }
 
-  stands_alone = unicode.grapheme_count("中{text}中") == unicode.grapheme_count(text) + 2
+  padded = "中{text}中"
+  stands_alone = is_edge_at(padded, "中".size) and is_edge_at(padded, padded.size - "中".size)
   if text.is_empty() or text.has('\n') or text.has('\r') or not stands_alone {
     fail :not_a_phrase(text)
   }
