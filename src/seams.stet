@@ -12,7 +12,7 @@ import ./span { Span }
 pub type Seams { joints: Set<u64> = Set() }
 
 pub spec fn Seams.knows(self, phrase: [u8]) -> Bool {
-  every at in 1..phrase.size {
+  phrase.size <= 1 << 48 and every at in 1..phrase.size {
     if is_lead(phrase[at]) { @joints.has(packed(joint_of(phrase, at))) }
   }
 }
