@@ -1,26 +1,16 @@
 # Notes
 
-## Open questions about the spec
-1. What becomes of a passage that I'd picked when the wording around it was added? Say that I pick 套件 in 网络封包, add that 包 may be 封包, and undo my pick. Rule 11 keeps the passage through the addition, and rule 16 forbids a guess there. For now it stays under review, and is asked about but never guessed at. The other reading would have the undo take it out of the review.
-
 ## Rules that must always hold
-1. An inferred choice never overrides one that I made by hand, whether I picked it or typed it.
-2. Undoing a decision restores exactly the text that it changed, except where I've since rewritten it, or an addition to the glossary has taken the passage out of the review.
-3. Replacements never overlap, and never split a character.
-4. Replacements never touch a protected name. One that I add takes effect after that call's own replacements.
-5. If I apply the replacements that I'm given, my documents and the library's copies stay the same.
-6. A guess that my answers no longer support is put to me again.
+1. No guess overrides a choice that I made by hand, whether I picked it, typed it or completed it by typing. Adding to the glossary never changes such a choice, or lets a guess change it. No undo changes a wording that I typed or completed.
+2. One undo restores exactly the text that its decision changed, in every document. It leaves only what I've since rewritten or set by a later decision, and passages that an addition has taken out of the review.
+3. Replacements never overlap, and never split a character. If I apply them, my documents and the library's copies stay the same.
+4. Replacements never touch a protected name, and no guess has one in its wording. A name that I add takes effect after that call's own replacements.
+5. A guess that my answers no longer support is put to me again, even if it rested on an answer for everywhere.
+6. A term is never guessed at inside a wording that another term's replacement put in my text, or inside one of its own wordings that my document came with or that I typed whole.
 7. I'm asked first about what would settle the most, and the questions end only when every passage is settled.
-8. A call that fails changes nothing, and the same calls give the same ids and results.
-9. When my edit completes a passage as one of its choices, no guess or undo changes that wording.
-10. No guess ever has a protected name in its wording.
-11. Adding to the glossary never changes what I picked or typed, and never lets a guess change it.
-12. A wording that one term's replacement put in my text is never guessed at as another term.
-13. A line that has never had an edit, a hand choice or a protected passage has the passages that it would if the glossary had been whole from the start.
-14. One undo takes back an answer for everywhere, in every document.
-15. When an answer for everywhere no longer stands, the guesses that rested on it alone are put to me again.
-16. A term is never guessed at inside one of its own wordings that my document came with, or that I typed whole.
-17. A spot check is on the guess that's farthest from its group's answers.
+8. A spot check is on the guess that's farthest from its group's answers.
+9. A line that has never had an edit, a hand choice or a protected passage has the passages that it would if the glossary had been whole from the start.
+10. A call that fails changes nothing, and the same calls give the same ids and results.
 
 ## Other rules
 - Of two terms that overlap, the one that starts first is the passage, or else the longer.
@@ -53,7 +43,7 @@
 - A wording doesn't count if it reaches into a passage that a replacement has given another wording. A correction that I typed is no replacement, and nor is a passage that has left the review.
 - If my typing puts a passage that reads as its term inside such a wording, it leaves the review, with any answer on it. But a correction or a completion is still an answer, and a passage with another wording stays.
 - A term that my edit uncovers counts as typed. One that a replacement uncovers isn't looked for until its line is next edited or searched again.
-- If a fixed passage's replacement hides such a wording at an addition, the passage inside that is sheltered from then on. It's asked about and never guessed at, like one that I typed, and any guess that it had is reopened.
+- If a fixed passage's replacement hides such a wording at an addition, the passage inside that is sheltered from then on. It stays under review after that replacement is undone. It's asked about and never guessed at, like one that I typed, and any guess that it had is reopened.
 
 ### Answers for everywhere
 - An answer for everywhere is one decision, and is refused when any other answer would be.
