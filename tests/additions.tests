@@ -1,21 +1,10 @@
 // Adding to the glossary in the middle of a review.
 
 import /src/glossary { Entry }
-import /wording { Review }
-import ./desk { Desk }
-
-fn entry(term: Str, wording: Str) -> Entry { Entry { term, wordings: [wording] } }
-
-fn desk_with(term: Str, wording: Str, text: Str, names: List<Text> = []) -> Desk {
-  var desk = Desk { review: Review.new([entry(term, wording)], names), texts: [] }
-  desk.add(text)
-  desk
-}
-
-fn terms(desk: Desk) -> List<Text> { desk.passages().map(passage => passage.term) }
+import ./desk { Desk, desk_with, entry }
 
 test "a second wording reopens the guesses that rested on there being just one" {
-  var desk = desk_with("质量", "品質", "图像质量。图像质量。物体质量。")
+  var desk = desk_with([entry("质量", "品質")], "图像质量。图像质量。物体质量。")
   desk.answer(0, "品質")
   expect desk.agenda().is_empty()
   expect desk.add_to_glossary([entry("质量", "質量")]).is_empty()
@@ -29,7 +18,7 @@ test "a second wording reopens the guesses that rested on there being just one" 
 }
 
 test "a new wording doesn't take the place of a term that was kept" {
-  var desk = desk_with("质量", "品質", "图像质量。图像质量。物体质量。")
+  var desk = desk_with([entry("质量", "品質")], "图像质量。图像质量。物体质量。")
   desk.answer(0, "质量")
   expect desk.add_to_glossary([entry("质量", "質量")]).is_empty()
   expect desk.passages().map(passage => passage.wording) == ["质量", "质量", "质量"]
@@ -39,7 +28,7 @@ test "a new wording doesn't take the place of a term that was kept" {
 }
 
 test "the term counts as a second wording, and a repeated one doesn't" {
-  var desk = desk_with("质量", "品質", "图像质量。物体质量。")
+  var desk = desk_with([entry("质量", "品質")], "图像质量。物体质量。")
   desk.answer(0, "品質")
   desk.add_to_glossary([entry("质量", "品質")])
   expect desk.agenda().is_empty()
@@ -49,17 +38,17 @@ test "the term counts as a second wording, and a repeated one doesn't" {
 }
 
 test "what's added holds for later documents and later typing" {
-  var desk = desk_with("质量", "品質", "的质量好。")
+  var desk = desk_with([entry("质量", "品質")], "的质量好。")
   desk.answer(0, "品質")
   desk.add_to_glossary([entry("软件", "軟體"), entry("质量", "品質感")], ["金山软件"])
   desk.add("金山软件的软件")
   desk.type_after("。", "", "金山软件，软件")
   desk.type_after("品質", "", "感")
-  expect terms(desk) == ["质量", "软件", "软件"] and desk.passages()[0].wording == "品質感"
+  expect desk.terms() == ["质量", "软件", "软件"] and desk.passages()[0].wording == "品質感"
 }
 
 test "a new name protects a guess that spells it, which can still be undone" {
-  var desk = desk_with("质量", "品質", "图像质量。金山质量。")
+  var desk = desk_with([entry("质量", "品質")], "图像质量。金山质量。")
   decision = desk.answer(0, "品質")
   expect desk.add_to_glossary([], ["金山品質"]).is_empty()
   expect desk.statuses() == [:by_hand, :protected]
@@ -69,14 +58,14 @@ test "a new name protects a guess that spells it, which can still be undone" {
 }
 
 test "a new wording with a name in it is never guessed" {
-  var desk = desk_with("苹果", "蘋果", "的苹果，的苹果")
+  var desk = desk_with([entry("苹果", "蘋果")], "的苹果，的苹果")
   desk.add_to_glossary([entry("苹果", "Apple")], ["Apple"])
   desk.answer(0, "Apple")
   expect desk.texts == ["的Apple，的苹果"]
 }
 
 test "an addition is refused for what a new review would be" {
-  var desk = desk_with("质量", "品質", "质量")
+  var desk = desk_with([entry("质量", "品質")], "质量")
   term = each("质量", "图像")
   expect desk.add_to_glossary([Entry { term, wordings: [] }]) fails :no_wordings(_)
   expect desk.add_to_glossary([entry(term, "甲"), entry(term, "乙")]) fails :repeated_term(_)
@@ -86,11 +75,11 @@ test "an addition is refused for what a new review would be" {
 }
 
 test "a new term isn't found in a wording that I picked" {
-  var desk = desk_with("文档", "文件", "阅读文档。删除文件。")
+  var desk = desk_with([entry("文档", "文件")], "阅读文档。删除文件。")
   desk.add("删除文件。")
   first = desk.answer(0, "文件")
   expect desk.add_to_glossary([entry("文件", "檔案")]).is_empty()
-  expect terms(desk) == ["文档", "文件", "文件"] and desk.statuses() == [:by_hand, :open, :open]
+  expect desk.terms() == ["文档", "文件", "文件"] and desk.statuses() == [:by_hand, :open, :open]
   expect desk.agenda() == [(1, :open, 2)]
 
   desk.answer(1, "檔案")
@@ -102,19 +91,15 @@ test "a new term isn't found in a wording that I picked" {
 
 test "a new name takes back a false match, and uncovers the term that it hid" {
   original = "不支持此项。分支持续更新。支持中文。"
-  var desk = Desk {
-    review: Review.new([entry("支持", "支援"), entry("持续", "持續")], []),
-    texts: [],
-  }
-
-  desk.add(original)
+  var desk = desk_with([entry("支持", "支援"), entry("持续", "持續")], original)
   decision = desk.answer(0, "支援")
   expect desk.texts == ["不支援此项。分支援续更新。支援中文。"]
 
   desk.add_to_glossary([], ["分支"])
   expect desk.texts == ["不支援此项。分支持续更新。支援中文。"]
   expect desk.passages().map(passage => Int(passage.id)) == [0, 3, 2]
-  expect terms(desk) == ["支持", "持续", "支持"] and desk.statuses() == [:by_hand, :open, :inferred]
+  expect desk.terms() == ["支持", "持续", "支持"]
+    and desk.statuses() == [:by_hand, :open, :inferred]
   expect desk.agenda() == [(3, :open, 1)]
   expect desk.answer(1, "支援") fails :rewritten
 
@@ -126,22 +111,22 @@ test "a new name takes back a false match, and uncovers the term that it hid" {
 }
 
 test "a longer term takes the place of a guess, and of a picked wording only once that's undone" {
-  var desk = desk_with("文件", "檔案", "删除文件夹。新建文件夹。保存文件。")
+  var desk = desk_with([entry("文件", "檔案")], "删除文件夹。新建文件夹。保存文件。")
   first = desk.answer(0, "檔案")
   desk.add_to_glossary([entry("文件夹", "資料夾")])
   expect desk.texts == ["删除檔案夹。新建文件夹。保存檔案。"] and desk.agenda() == [(3, :open, 1)]
 
   desk.answer(3, "資料夾")
   desk.undo(first)
-  expect desk.texts == ["删除文件夹。新建資料夾。保存文件。"] and terms(desk)[0] == "文件"
+  expect desk.texts == ["删除文件夹。新建資料夾。保存文件。"] and desk.terms()[0] == "文件"
 
   expect desk.add_to_glossary([entry("文件夹", "資料夾")]).is_empty()
-  expect terms(desk)[0] == "文件夹" and desk.statuses()[0] is :open
+  expect desk.terms()[0] == "文件夹" and desk.statuses()[0] is :open
   expect desk.suggestions() == [(2, ""), (4, "資料夾")]
 }
 
 test "a new term that I typed, or joined by deleting, is never guessed at" {
-  var desk = desk_with("软件", "軟體", "删除文件。阅读说明。文本件。保存文件。")
+  var desk = desk_with([entry("软件", "軟體")], "删除文件。阅读说明。文本件。保存文件。")
   desk.type_after("阅读", "说明", "文件")
   desk.type_after("文", "本", "")
   desk.add_to_glossary([entry("文件", "檔案")])
@@ -153,10 +138,10 @@ test "a new term that I typed, or joined by deleting, is never guessed at" {
 }
 
 test "a term that I kept gives way to a longer one, which is never guessed at" {
-  var desk = desk_with("文件", "檔案", "旧文件夹。新文件夹。删除文件。")
+  var desk = desk_with([entry("文件", "檔案")], "旧文件夹。新文件夹。删除文件。")
   desk.answer(0, "文件")
   expect desk.add_to_glossary([entry("文件夹", "資料夾")]).is_empty()
-  expect terms(desk) == ["文件夹", "文件夹", "文件"]
+  expect desk.terms() == ["文件夹", "文件夹", "文件"]
     and desk.statuses() == [:open, :open, :reopened]
 
   desk.answer(4, "資料夾")
@@ -164,7 +149,7 @@ test "a term that I kept gives way to a longer one, which is never guessed at" {
 }
 
 test "a protected guess stays, and a refused call adds nothing" {
-  var desk = desk_with("质量", "品質", "图像质量。金山质量奖。最佳质量奖。", ["金山品質"])
+  var desk = desk_with([entry("质量", "品質")], "图像质量。金山质量奖。最佳质量奖。", ["金山品質"])
   desk.answer(0, "品質")
   expect desk.statuses() == [:by_hand, :protected, :inferred]
 
@@ -173,20 +158,20 @@ test "a protected guess stays, and a refused call adds nothing" {
 
   expect desk.add_to_glossary([entry("图像", "影像")], ["品質"]) fails :name_in_entry("品質")
   desk.add("图像")
-  expect terms(desk) == ["质量", "质量", "质量奖"]
+  expect desk.terms() == ["质量", "质量", "质量奖"]
 }
 
 test "only the lines that have something from the call are searched again" {
-  var desk = desk_with("文件", "檔案", "文件夹\n文件夹，软件")
+  var desk = desk_with([entry("文件", "檔案")], "文件夹\n文件夹，软件")
   decisions = [desk.answer(0, "檔案"), desk.answer(1, "檔案")]
   desk.add_to_glossary([entry("文件夹", "資料夾")])
   for decision in decisions { desk.undo(decision) }
   desk.add_to_glossary([entry("软件", "軟體")])
-  expect terms(desk) == ["文件", "文件夹", "软件"]
+  expect desk.terms() == ["文件", "文件夹", "软件"]
 }
 
 test "what's left of a wording that I rewrote is never guessed at as another term" {
-  var desk = desk_with("文档", "说明文件", "文档，文档，文件")
+  var desk = desk_with([entry("文档", "说明文件")], "文档，文档，文件")
   desk.answer(0, "说明文件")
   desk.type_after("，", "说明", "")
   desk.add_to_glossary([entry("文件", "檔案")])
@@ -195,7 +180,7 @@ test "what's left of a wording that I rewrote is never guessed at as another ter
 }
 
 test "nor is a wording that my typing took out of the review" {
-  var desk = desk_with("文档", "文件", "文档，文档，文件", ["金山文件"])
+  var desk = desk_with([entry("文档", "文件")], "文档，文档，文件", ["金山文件"])
   desk.answer(0, "文件")
   desk.type_after("，", "", "金山")
   desk.type_after("，", "金山", "")
@@ -205,7 +190,7 @@ test "nor is a wording that my typing took out of the review" {
 }
 
 test "a term that I kept is remembered after it has left the review" {
-  var desk = desk_with("文件夹", "資料夾", "旧文件夹子，旧文")
+  var desk = desk_with([entry("文件夹", "資料夾")], "旧文件夹子，旧文")
   desk.answer(0, "文件夹")
   desk.add_to_glossary([], ["夹子"])
   expect desk.passages().is_empty()
@@ -219,7 +204,7 @@ test "a protected passage that reads as its term isn't fixed" {
   var desk = Desk.new(["软件质量好"])
   decision = desk.answer(0, "軟體")
   expect desk.add_to_glossary([entry("质量好", "品質好")]).is_empty()
-  expect terms(desk) == ["软件", "质量好"] and desk.statuses() == [:protected, :protected]
+  expect desk.terms() == ["软件", "质量好"] and desk.statuses() == [:protected, :protected]
 
   desk.undo(decision)
   expect desk.texts == ["软件质量好"] and desk.statuses() == [:open, :open]
@@ -227,8 +212,7 @@ test "a protected passage that reads as its term isn't fixed" {
 
 test "a passage is regrouped when its neighbor leaves the review" {
   entries: List<Entry> = [entry(" ", "·"), Entry { term: "质量", wordings: ["品質", "質量"] }]
-  var desk = Desk { review: Review.new(entries, []), texts: [] }
-  desk.add("图像质量，图像 质量")
+  var desk = desk_with(entries, "图像质量，图像 质量")
   desk.add_to_glossary([], ["像 "])
   desk.answer(0, "品質")
   expect desk.texts == ["图像品質，图像 品質"]

@@ -1,17 +1,13 @@
 // Typing at a passage's edge that completes it as one of its choices.
 
 import /src/glossary { Entry }
-import /wording { Review }
-import ./desk { Desk }
-
-fn desk_with(wordings: List<Text>, text: Str) -> Desk {
-  var desk = Desk { review: Review.new([Entry { term: "默认", wordings }], []), texts: [] }
-  desk.add(text)
-  desk
-}
+import ./desk { Desk, desk_with }
 
 fn three_defaults() -> Desk {
-  desk_with(["預設", "預設值", "原預設"], "恢复默认。恢复默认。恢复默认。")
+  desk_with(
+    [Entry { term: "默认", wordings: ["預設", "預設值", "原預設"] }],
+    "恢复默认。恢复默认。恢复默认。",
+  )
 }
 
 test "typing the end of another choice is an answer, which no guess or undo changes" {
@@ -61,7 +57,10 @@ test "an edit that also deletes, or types more than the choice, completes nothin
 }
 
 test "typing that could complete the passages on both sides belongs to the earlier one" {
-  var desk = desk_with(["預設", "預設值", "值預設", "原預設"], "默认默认")
+  var desk = desk_with(
+    [Entry { term: "默认", wordings: ["預設", "預設值", "值預設", "原預設"] }],
+    "默认默认",
+  )
   desk.answer(0, "預設")
   desk.answer(1, "預設")
   (typed, wordings) = each(("值", "預設值|預設"), ("原", "預設|原預設"))

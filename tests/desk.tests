@@ -28,11 +28,21 @@ pub const names: List<Text> = ["金山软件", "微软", "趨勢軟體", "體质
 
 pub data Desk { review: Review, texts: List<Text> }
 
+// Opens these documents with the glossary above.
 pub fn Desk.new(texts: [Text]) -> Desk {
-  var review = Review.new(entries, names)
-  for text in texts { _ = review.add_document(text) }
-  Desk { review, texts }
+  var desk = Desk { review: Review.new(entries, names), texts: [] }
+  for text in texts { desk.add(text) }
+  desk
 }
+
+// Opens one document with a glossary of the test's own.
+pub fn desk_with(own_entries: List<Entry>, text: Str, own_names: List<Text> = []) -> Desk {
+  var desk = Desk { review: Review.new(own_entries, own_names), texts: [] }
+  desk.add(text)
+  desk
+}
+
+pub fn entry(term: Str, wording: Str) -> Entry { Entry { term, wordings: [wording] } }
 
 pub fn Desk.apply(edit self, replacements: [Replacement]) {
   for replacement in replacements {
@@ -102,6 +112,8 @@ pub fn Desk.passages(self) -> List<Passage> {
 }
 
 pub fn Desk.statuses(self) -> List<Status> { @passages().map(passage => passage.status) }
+
+pub fn Desk.terms(self) -> List<Text> { @passages().map(passage => passage.term) }
 
 // Returns each question's passage, its reason, and how many it could settle.
 pub fn Desk.agenda(edit self) -> List<(Int, Reason, Int)> {

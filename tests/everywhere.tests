@@ -1,9 +1,7 @@
 // Answers for everywhere.
 
-import /src/glossary { Entry }
 import /src/ids { PassageId }
-import /wording { Review }
-import ./desk { Desk }
+import ./desk { Desk, desk_with, entry }
 
 test "an answer for everywhere reaches every document, and one undo takes it back" {
   originals: List<Text> = ["删除文件。打开文件时出错。", "软件的配置文件已损坏。"]
@@ -68,28 +66,18 @@ test "it stands only while it's its passage's latest answer, and that's under re
   expect desk.statuses() == [:reopened, :reopened]
 }
 
-fn desk_with_one_meaning(text: Str) -> Desk {
-  var desk = Desk {
-    review: Review.new([Entry { term: "质量", wordings: ["品質"] }], []),
-    texts: [],
-  }
-
-  desk.add(text)
-  desk
-}
-
 test "it counts before answers that only share the term, and outlasts a second wording" {
-  var desk = desk_with_one_meaning("图像质量。物体质量。声音质量。")
+  var desk = desk_with([entry("质量", "品質")], "图像质量。物体质量。声音质量。")
   desk.answer(0, "品質", :everywhere)
   desk.answer(1, "质量")
   expect desk.texts == ["图像品質。物体质量。声音品質。"] and desk.agenda().is_empty()
 
-  expect desk.add_to_glossary([Entry { term: "质量", wordings: ["質量"] }]).is_empty()
+  expect desk.add_to_glossary([entry("质量", "質量")]).is_empty()
   expect desk.agenda().is_empty()
 }
 
 test "a question counts just the passages that an answer for similar ones would settle" {
-  var desk = desk_with_one_meaning("图像质量。")
+  var desk = desk_with([entry("质量", "品質")], "图像质量。")
   desk.answer(0, "品質", :everywhere)
   desk.add("物体质量。物体质量大。声音质量。")
   expect desk.agenda() == [(1, :open, 2), (2, :open, 2), (3, :open, 1)]

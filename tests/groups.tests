@@ -1,6 +1,5 @@
 import /src/glossary { Entry }
-import /wording { Review }
-import ./desk { Desk }
+import ./desk { Desk, desk_with }
 
 test "an answer extends to passages that share a neighbor, in every document" {
   var desk = Desk.new(["产品质量好，物品质量差", "服务质量好，物体质量大"])
@@ -96,8 +95,7 @@ test "a wording with spaces around it doesn't regroup the passages beside it" {
     Entry { term: "处理器", wordings: [" CPU "] },
   ]
 
-  var desk = Desk { review: Review.new(entries, []), texts: [] }
-  desk.add(each("器质量，处理器质量好", "质量处，好质量处理器"))
+  var desk = desk_with(entries, each("器质量，处理器质量好", "质量处，好质量处理器"))
   desk.answer(0, "品質")
   processor =
     desk.passages().first_where(passage => passage.term == "处理器") else panic("it's there")

@@ -11,7 +11,7 @@ import ./desk { Desk }
 import ./model {
   Mark, Model, completes, look_at, places_around, places_of, splits_character, touches_name,
 }
-import ./places { Place, replaced_by, written_by }
+import ./places { Place, place_of, replaced_by, written_by }
 
 const letters: List<Text> = ["文", "件", "夹", "档"]
 const others: List<Text> = ["，", "\n", "\n", "\u{e0100}"]
@@ -85,10 +85,6 @@ fn Session.some_wordings(edit self, term: Str) -> List<Text> {
 }
 
 fn Session.choices(self, term: Str) -> List<Text> { Set.of(@wordings[term] + [term]).keys() }
-
-fn place_of(passage: Passage) -> Place {
-  Place { document: passage.document, start: passage.start, end: passage.end }
-}
 
 // ---- Following the text
 

@@ -1,8 +1,6 @@
 import /src/document { Replacement }
-import /src/glossary { Entry }
 import /src/ids { DocumentId }
-import /wording { Review }
-import ./desk { Desk }
+import ./desk { Desk, desk_with, entry }
 
 test "undo leaves what the editor has rewritten, and restores the rest" {
   var desk = Desk.new(["内存，内存，内存，内存"])
@@ -32,7 +30,7 @@ test "typing can lengthen a term, and deleting can join one or uncover one" {
   desk.type_after("文件", "", "夹")
   desk.type_after("软", "的", "")
   desk.type_after("，", "金山", "")
-  expect desk.passages().map(passage => passage.term) == ["文件夹", "软件", "软件"]
+  expect desk.terms() == ["文件夹", "软件", "软件"]
 }
 
 test "a passage that's typed into a protected name is left alone, even by undo" {
@@ -123,13 +121,7 @@ test "a term that was kept gives way when typing lengthens it" {
 }
 
 test "a passage with another wording doesn't give way to a term, so it can still be undone" {
-  entries: List<Entry> = [
-    Entry { term: "文档", wordings: ["文件"] },
-    Entry { term: "文件夹", wordings: ["資料夾"] },
-  ]
-
-  var desk = Desk { review: Review.new(entries, []), texts: [] }
-  desk.add("文档")
+  var desk = desk_with([entry("文档", "文件"), entry("文件夹", "資料夾")], "文档")
   decision = desk.answer(0, "文件")
   desk.type_after("文件", "", "夹")
   desk.undo(decision)

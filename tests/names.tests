@@ -1,5 +1,4 @@
-import /wording { Review }
-import ./desk { Desk, entries }
+import ./desk { Desk, desk_with, entries }
 
 test "no answer reaches into a protected name" {
   var desk = Desk.new(["金山软件的软件，微软件"])
@@ -54,13 +53,12 @@ test "a term that's typed under a name that a replacement spells is found once t
   decision = desk.answer(0, "軟體")
   desk.type_after("质", "地", "量")
   desk.undo(decision)
-  expect desk.passages().map(passage => passage.term) == ["软件", "质量"]
+  expect desk.terms() == ["软件", "质量"]
 }
 
 test "a name still hides a term when a replacement makes it the start of a longer name" {
-  var desk = Desk { review: Review.new(entries, ["金山软件", "金山软件記憶體"]), texts: [] }
-  desk.add("金山软件内存")
+  var desk = desk_with(entries, "金山软件内存", ["金山软件", "金山软件記憶體"])
   desk.answer(0, "記憶體")
   desk.type_after("記憶體", "", "。")
-  expect desk.passages().map(passage => passage.term) == ["内存"]
+  expect desk.terms() == ["内存"]
 }

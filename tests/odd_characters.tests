@@ -6,7 +6,7 @@ import /src/document { Replacement }
 import /src/glossary { Entry }
 import /src/ids { DecisionId, DocumentId }
 import /wording { Review }
-import ./desk { Desk }
+import ./desk { Desk, desk_with, entry }
 import ./model { completes, places_around, places_of, touches_name }
 import ./places { Place, replaced_by, written_by }
 
@@ -75,14 +75,11 @@ data Session {
 fn Session.new(seed: u64) -> Session {
   var rng = random.new(seed), entries = List<Entry>()
   terms = Set.of([some_phrase(edit rng), some_phrase(edit rng), some_phrase(edit rng)]).keys()
-  for term in terms {
-    entries.push(Entry { term, wordings: [some_phrase(edit rng)] })
-  }
+  for term in terms { entries.push(entry(term, some_phrase(edit rng))) }
 
   names: List<Text> = [some_phrase(edit rng) + some_phrase(edit rng), entries[0].wordings[0] + "件"]
-  var desk = Desk { review: Review.new(entries, names), texts: [] }
-  desk.add(some_text(edit rng, 40))
-  wordings = Map.of(entries, entry => (entry.term, entry.wordings[0]))
+  desk = desk_with(entries, some_text(edit rng, 40), names)
+  wordings = Map.of(entries, each => (each.term, each.wordings[0]))
   Session { desk, wordings, names, rng }
 }
 
@@ -235,18 +232,8 @@ test "names and characters are spared, and undo restores the text, whatever the 
 const lead = "\u{1100}"
 const vowel = "\u{1161}"
 
-fn desk_with(term: Str, wording: Str, text: Str) -> Desk {
-  entries: List<Entry> = [
-    Entry { term, wordings: [wording] },
-    Entry { term: vowel, wordings: ["乙"] },
-  ]
-  var desk = Desk { review: Review.new(entries, []), texts: [] }
-  desk.add(text)
-  desk
-}
-
 test "an undo wins over a character that a replacement formed, even after typing on its line" {
-  var desk = desk_with("甲", lead, "甲{vowel}。")
+  var desk = desk_with([entry("甲", lead), entry(vowel, "乙")], "甲{vowel}。")
   decision = desk.answer(0, lead)
   desk.type_after("", "", "好")
   desk.type_after("。", "", "好")
@@ -258,7 +245,7 @@ test "an undo wins over a character that a replacement formed, even after typing
 }
 
 test "a character wins over an undo once the editor has typed a part of it" {
-  var desk = desk_with("甲", lead, "甲{vowel}")
+  var desk = desk_with([entry("甲", lead), entry(vowel, "乙")], "甲{vowel}")
   decision = desk.answer(0, lead)
   desk.type_after(vowel, "", "\u{301}")
   desk.undo(decision)
@@ -266,7 +253,7 @@ test "a character wins over an undo once the editor has typed a part of it" {
 }
 
 test "a flag wins over an undo if typing further back has paired its halves" {
-  var desk = desk_with("甲", "🇹🇼", "🇯🇵甲")
+  var desk = desk_with([entry("甲", "🇹🇼"), entry(vowel, "乙")], "🇯🇵甲")
   decision = desk.answer(0, "🇹🇼")
   desk.type_after("", "", "🇺")
   desk.undo(decision)
@@ -274,7 +261,7 @@ test "a flag wins over an undo if typing further back has paired its halves" {
 }
 
 test "typing that completes a passage as its term wins over an undo" {
-  var desk = desk_with("🇹件", "件", "🇹件")
+  var desk = desk_with([entry("🇹件", "件"), entry(vowel, "乙")], "🇹件")
   decision = desk.answer(0, "件")
   desk.type_after("", "", "🇹")
   desk.undo(decision)

@@ -2,16 +2,7 @@
 
 import /src/glossary { Entry }
 import /src/history { Scope }
-import /wording { Review }
-import ./desk { Desk }
-
-fn entry(term: Str, wording: Str) -> Entry { Entry { term, wordings: [wording] } }
-
-fn desk_with(entries: List<Entry>, text: Str) -> Desk {
-  var desk = Desk { review: Review.new(entries, []), texts: [] }
-  desk.add(text)
-  desk
-}
+import ./desk { Desk, desk_with, entry }
 
 fn algorithms(text: Str) -> Desk { desk_with([entry("算法", "演算法")], text) }
 
@@ -63,11 +54,11 @@ test "the term may be anywhere in its wording, and a word that only looks like i
 test "other terms are found inside the wording, and hidden by the term, as they would be" {
   var desk =
     desk_with([entry("算法", "演算法"), entry("演", "表"), entry("法很", "甲")], "演算法很快")
-  expect desk.passages().map(passage => passage.term) == ["演"]
+  expect desk.terms() == ["演"]
 
   desk.type_after("快", "", "，演算法很慢")
   desk.add_to_glossary([entry("快", "乙")])
-  expect desk.passages().map(passage => passage.term) == ["演", "快", "演"]
+  expect desk.terms() == ["演", "快", "演"]
 }
 
 test "a wording counts even if a passage that I kept is part of it" {

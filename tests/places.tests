@@ -2,8 +2,13 @@
 
 import /src/document { Replacement }
 import /src/ids { DocumentId }
+import /wording { Passage }
 
 pub data Place { document: DocumentId, start: Int, end: Int }
+
+pub fn place_of(passage: Passage) -> Place {
+  Place { document: passage.document, start: passage.start, end: passage.end }
+}
 
 // Where a change's old text was.
 pub fn replaced_by(change: Replacement) -> Place {

@@ -7,7 +7,7 @@ import /src/glossary { Entry }
 import /src/ids { DocumentId }
 import /wording { Passage, Review }
 import ./desk { Desk }
-import ./places { Place }
+import ./places { place_of }
 
 // Few enough that terms often overlap, and contain each other.
 const letters: List<Text> = ["文", "件", "夹"]
@@ -45,10 +45,6 @@ fn Session.some_text(edit self, size: Int) -> Text {
 }
 
 fn is_unchanged(passage: Passage) -> Bool { passage.wording == passage.term }
-
-fn place_of(passage: Passage) -> Place {
-  Place { document: passage.document, start: passage.start, end: passage.end }
-}
 
 // Replaces a passage, keeps its term, or does one and then the other.
 fn Session.answer(edit self) {
