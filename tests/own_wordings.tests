@@ -115,6 +115,17 @@ test "a wording that my picked one hid when it was added isn't guessed at after 
   expect desk.texts == ["安装封包。\n网络封包。"] and desk.agenda() == [(1, :open, 1)]
 }
 
+test "a sheltered passage leaves the review if its entry is added again after the undo" {
+  var desk = desk_with([entry("包", "套件")], "网络封包。")
+  picked = desk.answer(0, "套件")
+  desk.add_to_glossary([entry("包", "封包")])
+  desk.undo(picked)
+  expect desk.texts == ["网络封包。"] and desk.agenda() == [(0, :open, 1)]
+
+  expect desk.add_to_glossary([entry("包", "封包")]).is_empty()
+  expect desk.passages().is_empty() and desk.agenda().is_empty()
+}
+
 test "an earlier guess there is reopened when the undo brings it back" {
   var desk = desk_with([entry("包", "套件")], "安装包。网络封包。")
   desk.answer(0, "套件")
