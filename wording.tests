@@ -2,6 +2,7 @@
 // sessions compare that with a twin review, which searches the whole line each time.
 
 import random
+import /tests/drawing { some_edit, some_piece, some_text }
 
 // Terms, wordings and names overlap, and some of these code points join with their neighbors.
 const code_points: List<Text> = [
@@ -32,25 +33,25 @@ const only = DocumentId(0)
 
 fn Twins.new(seed: u64) -> Twins {
   var rng = random.new(seed)
-  alphabet = code_points[..2]
-    + List.filled_by(1 + rng.below(6), _ => code_points[rng.below(code_points.size)])
+  alphabet =
+    code_points[..2] + List.filled_by(1 + rng.below(6), _ => some_piece(edit rng, code_points))
+  text = some_text(edit rng, alphabet, 60, 60)
   var twins = Twins { quick: Review.new([], []), plain: Review.new([], []), rng, alphabet }
-  text = twins.some_text(60)
   _ = twins.quick.add_document(text)
   _ = twins.plain.add_document(text)
   for _ in 0..4 { twins.add_to_glossary() }
   twins
 }
 
-fn Twins.some_text(edit self, size: Int) -> Text {
-  List.filled_by(size, _ => @alphabet[@rng.below(@alphabet.size)]).join("")
+fn Twins.some_phrase(edit self, least: Int, most: Int) -> Text {
+  some_text(edit @rng, @alphabet, least, most)
 }
 
 fn Twins.add_to_glossary(edit self) {
-  term = @some_text(1 + @rng.below(3))
-  wordings: List<Text> = [@some_text(1 + @rng.below(3)), @some_text(1) + term]
+  term = @some_phrase(1, 3)
+  wordings: List<Text> = [@some_phrase(1, 3), some_piece(edit @rng, @alphabet) + term]
   entries: List<Entry> = [Entry { term, wordings: wordings[..1 + @rng.below(2)] }]
-  names = List.filled_by(@rng.below(2), _ => @some_text(3 + @rng.below(2)))
+  names = List.filled_by(@rng.below(2), _ => @some_phrase(3, 4))
   replacements = @plain.add_to_glossary(entries, names) catch _ { return }
   expect @quick.add_to_glossary(entries, names) == replacements
 }
@@ -70,15 +71,7 @@ fn Twins.undo(edit self) {
 }
 
 fn Twins.edit_by_hand(edit self) {
-  chars = @plain.text(only).char_list()
-  from = @rng.below(chars.size + 1)
-  change = Replacement {
-    document: only,
-    start: Text.from_chars(chars[..from]).size,
-    old_text: Text.from_chars(chars[from..].first_items(@rng.below(3))),
-    new_text: @some_text(@rng.below(3)),
-  }
-
+  change = some_edit(edit @rng, @plain.text(only), @alphabet)
   @plain.forget_searches()
   @plain.report_edit(change)
   @quick.report_edit(change)

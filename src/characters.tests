@@ -1,4 +1,5 @@
 import random
+import /tests/drawing { some_piece, some_text }
 
 // A line is judged without its line feed, so a carriage return before that is a character.
 fn check_edges(text: Str) {
@@ -37,8 +38,8 @@ const kinds: List<Text> = [
 
 test "the edges of characters are where a search of the whole text finds them" (seed: u64) {
   var rng = random.new(seed)
-  few = List.filled_by(5, _ => kinds[rng.below(kinds.size)])
-  check_edges(List.filled_by(60, _ => few[rng.below(few.size)]).join(""))
+  few = List.filled_by(5, _ => some_piece(edit rng, kinds))
+  check_edges(some_text(edit rng, few, 60, 60))
 }
 
 test "no code point ties two others together across a firm joint" {

@@ -5,16 +5,17 @@ import random
 import /src/document { Replacement }
 import /src/glossary { Entry }
 import /src/history { Scope }
-import /src/ids { DecisionId, DocumentId }
+import /src/ids { DecisionId }
 import /wording { Passage, Review }
-import ./desk { Desk }
+import ./desk { Desk, desk_with }
+import ./drawing { some_edit, some_piece, some_text }
 import ./model {
   Mark, Model, completes, look_at, places_around, places_of, splits_character, touches_name,
 }
 import ./places { Place, place_of, replaced_by, written_by }
 
 const letters: List<Text> = ["文", "件", "夹", "档"]
-const others: List<Text> = ["，", "\n", "\n", "\u{e0100}"]
+const pieces: List<Text> = letters.repeat(5) + ["，", "\n", "\n", "\u{e0100}"]
 
 // Where a byte of the document came from.
 data Byte {
@@ -44,35 +45,21 @@ data Session {
 }
 
 fn Session.new(seed: u64, has_terms_in_wordings: Bool) -> Session {
-  var session = Session {
-    desk: Desk { review: Review.new([], []), texts: [] },
-    rng: random.new(seed),
+  var rng = random.new(seed)
+  text = some_text(edit rng, pieces, 50, 50)
+  Session {
+    desk: desk_with([], text),
+    rng,
     has_terms_in_wordings,
+    bytes: List.filled(text.size + 1, Byte {}),
+    originals: text.split('\n').map(line => some(copy line)),
   }
-
-  text = session.some_text(50)
-  session.desk.add(text)
-  session.bytes = List.filled(text.size + 1, Byte {})
-  session.originals = text.split('\n').map(line => some(copy line))
-  session
 }
 
 fn Session.text(self) -> Text { @desk.texts[0] }
 
-fn Session.some_text(edit self, size: Int) -> Text {
-  var text = ""
-  for _ in 0..size {
-    pieces = if @rng.below(6) == 0 { others } else { letters }
-    text.add(pieces[@rng.below(pieces.size)])
-  }
-
-  text
-}
-
 fn Session.some_phrases(edit self, count: Int, least_size: Int) -> List<Text> {
-  List.filled_by(count, _ => {
-    List.filled_by(least_size + @rng.below(3), _ => letters[@rng.below(letters.size)]).join("")
-  })
+  List.filled_by(count, _ => some_text(edit @rng, letters, least_size, least_size + 2))
 }
 
 fn Session.some_wordings(edit self, term: Str) -> List<Text> {
@@ -139,7 +126,7 @@ fn Session.decide(edit self) {
   var replacements = List<Replacement>()
   if answered is some(passage) and @rng.below(5) > 0 {
     choices = @choices(passage.term)
-    wording = choices[@rng.below(choices.size)]
+    wording = some_piece(edit @rng, choices)
     scope: Scope = if @rng.below(5) == 0 { :everywhere } else { :similar_passages }
     outcome = @desk.review.answer(passage.id, wording, scope)
     decision = Int(outcome.decision)
@@ -192,16 +179,7 @@ fn Session.undo(edit self) {
 
 // Other tests check which passages an edit takes out of the review.
 fn Session.edit_by_hand(edit self) {
-  chars = @text().char_list()
-  from = @rng.below(chars.size + 1)
-  size = @rng.below(3)
-  change = Replacement {
-    document: DocumentId(0),
-    start: Text.from_chars(chars[..from]).size,
-    old_text: Text.from_chars(chars[from..].first_items(@rng.below(3))),
-    new_text: @some_text(size),
-  }
-
+  change = some_edit(edit @rng, @desk.texts[0], pieces)
   if change.old_text.is_empty() and change.new_text.is_empty() { return }
   before = @desk.passages()
   completed = before.first_where(each => completes(change, each, @choices(each.term)))?.id

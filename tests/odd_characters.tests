@@ -4,9 +4,10 @@ import random
 import unicode
 import /src/document { Replacement }
 import /src/glossary { Entry }
-import /src/ids { DecisionId, DocumentId }
+import /src/ids { DecisionId }
 import /wording { Review }
 import ./desk { Desk, desk_with, entry }
+import ./drawing { some_edit, some_text }
 import ./model { completes, places_around, places_of, touches_name }
 import ./places { Place, replaced_by, written_by }
 
@@ -27,16 +28,9 @@ const code_points: List<Text> = [
   "\u{600}",
 ]
 
-fn some_text(edit rng: random.Rng, size: Int) -> Text {
-  var text = ""
-  for _ in 0..size { text.add(code_points[rng.below(code_points.size)]) }
-  text
-}
-
 fn some_phrase(edit rng: random.Rng) -> Text {
   loop {
-    size = 1 + rng.below(2)
-    phrase = some_text(edit rng, size)
+    phrase = some_text(edit rng, code_points, 1, 2)
     _ = Review.new([], [phrase]) catch _ { continue }
     return phrase
   }
@@ -78,7 +72,7 @@ fn Session.new(seed: u64) -> Session {
   for term in terms { entries.push(entry(term, some_phrase(edit rng))) }
 
   names: List<Text> = [some_phrase(edit rng) + some_phrase(edit rng), entries[0].wordings[0] + "件"]
-  desk = desk_with(entries, some_text(edit rng, 40), names)
+  desk = desk_with(entries, some_text(edit rng, code_points, 40, 40), names)
   wordings = Map.of(entries, each => (each.term, each.wordings[0]))
   Session { desk, wordings, names, rng }
 }
@@ -149,16 +143,7 @@ fn Session.apply(edit self, replacements: [Replacement]) {
 }
 
 fn Session.edit_by_hand(edit self) {
-  chars = @text().char_list()
-  from = @rng.below(chars.size + 1)
-  size = @rng.below(2)
-  change = Replacement {
-    document: DocumentId(0),
-    start: Text.from_chars(chars[..from]).size,
-    old_text: Text.from_chars(chars[from..].first_items(@rng.below(2))),
-    new_text: some_text(edit @rng, size),
-  }
-
+  change = some_edit(edit @rng, @desk.texts[0], code_points, most_deleted: 1, most_typed: 1)
   if change.old_text.is_empty() and change.new_text.is_empty() { return }
   old_edges = character_edges(@text())
   completed = @desk.passages()

@@ -7,6 +7,7 @@ import /src/history { Scope }
 import /src/ids { DecisionId, DocumentId, PassageId }
 import /wording { Outcome, Passage, Question, Review }
 import ./desk { entries, names }
+import ./drawing { some_piece, some_text }
 
 type Call =
   | add_document(Text)
@@ -35,12 +36,10 @@ fn make(edit review: Review, call: Call) -> Reply {
 const pieces: List<Text> = ["软件", "软件", "质量", "质量", "品", "，", "微", "\n"]
 const wordings: List<Text> = ["軟體", "軟體", "品質", "質量", "质量"]
 
-fn pick(edit rng: random.Rng, texts: [Text]) -> Text { texts[rng.below(texts.size)] }
-
 // The ids and places are guesses, so that each kind of failure comes up.
 fn some_call(edit rng: random.Rng) -> Call {
   match rng.below(17) {
-    0 | 1 => :add_document(List.filled_by(6, _ => pick(edit rng, pieces)).join(""))
+    0 | 1 => :add_document(some_text(edit rng, pieces, 6, 6))
     2..=7 => {
       scope: Scope = match rng.below(5) {
         0 => :only_here
@@ -48,20 +47,24 @@ fn some_call(edit rng: random.Rng) -> Call {
         else => :similar_passages
       }
 
-      :answer(PassageId(rng.below(12) - 1), pick(edit rng, wordings), scope)
+      :answer(PassageId(rng.below(12) - 1), some_piece(edit rng, wordings), scope)
     }
     8 => :extend_answers
     9 | 10 => :undo(DecisionId(rng.below(8) - 1))
     11 => {
-      entry = Entry { term: pick(edit rng, pieces) + "品", wordings: [pick(edit rng, wordings)] }
-      name = pick(edit rng, pieces) + pick(edit rng, ["", "质", "品"])
+      entry = Entry {
+        term: some_piece(edit rng, pieces) + "品",
+        wordings: [some_piece(edit rng, wordings)],
+      }
+
+      name = some_piece(edit rng, pieces) + some_piece(edit rng, ["", "质", "品"])
       :add_to_glossary(entry, if rng.below(2) == 0 { [] } else { [name] })
     }
     else => :report_edit(Replacement {
       document: DocumentId(rng.below(4) - 1),
       start: rng.below(8) * 3,
-      old_text: if rng.below(2) == 0 { "" } else { pick(edit rng, pieces) },
-      new_text: pick(edit rng, pieces),
+      old_text: if rng.below(2) == 0 { "" } else { some_piece(edit rng, pieces) },
+      new_text: some_piece(edit rng, pieces),
     })
   }
 }

@@ -7,6 +7,7 @@ import /src/ids { DecisionId, DocumentId }
 import /src/ranking { Reason }
 import /wording { Passage }
 import ./desk { Desk, entries, names }
+import ./drawing { some_edit, some_text }
 import ./model {
   Mark, Model, completes, look_at, places_around, places_of, splits_character, touches_name,
 }
@@ -73,9 +74,7 @@ fn Session.new(seed: u64, scopes: List<Scope>) -> Session {
 }
 
 fn Session.some_text(edit self, most_pieces: Int) -> Text {
-  var text = ""
-  for _ in 0..@rng.below(most_pieces + 1) { text.add(pieces[@rng.below(pieces.size)]) }
-  text
+  some_text(edit @rng, pieces, 0, most_pieces)
 }
 
 fn choices_for(term: Str) -> List<Text> {
@@ -201,17 +200,10 @@ fn Session.apply(edit self, replacements: [Replacement]) {
 }
 
 fn Session.edit_anywhere(edit self, document: DocumentId) {
-  chars = @desk.texts[Int(document)].char_list()
-  from = @rng.below(chars.size + 1)
-  old_text = Text.from_chars(chars[from..].first_items(@rng.below(4)))
-  new_text = @some_text(2)
-  if old_text.is_empty() and new_text.is_empty() { return }
-  @edit_by_hand(Replacement {
-    document,
-    start: Text.from_chars(chars[..from]).size,
-    old_text,
-    new_text,
-  })
+  change =
+    some_edit(edit @rng, @desk.texts[Int(document)], pieces, most_deleted: 3, document: document)
+  if change.old_text.is_empty() and change.new_text.is_empty() { return }
+  @edit_by_hand(change)
 }
 
 // Types a choice over a passage, sometimes leaving the characters that they both begin with.

@@ -2,46 +2,27 @@
 // new document, and keeps each choice whose passage is still one of them.
 
 import random
-import /src/document { Replacement }
-import /src/glossary { Entry }
-import /src/ids { DocumentId }
 import /wording { Passage, Review }
-import ./desk { Desk }
+import ./desk { Desk, desk_with, entry }
+import ./drawing { some_edit, some_text }
 import ./places { place_of }
 
 // Few enough that terms often overlap, and contain each other.
 const letters: List<Text> = ["文", "件", "夹"]
-const others: List<Text> = ["，", "\n", "\u{e0100}"]
+const pieces: List<Text> = letters.repeat(7) + ["，", "\n", "\u{e0100}"]
 
 // Every term's one wording. It's in no term or name, so no replacement can spell one.
 const new_wording = "甲"
 
 data Session { desk: Desk, empty_review: Review, rng: random.Rng }
 
-fn some_phrase(edit rng: random.Rng, least_size: Int) -> Text {
-  var phrase = ""
-  for _ in 0..least_size + rng.below(3) { phrase.add(letters[rng.below(letters.size)]) }
-  phrase
-}
-
 fn Session.new(seed: u64) -> Session {
   var rng = random.new(seed), terms = Set<Text>()
-  for _ in 0..4 { terms.add(some_phrase(edit rng, 1)) }
-  entries = terms.map(term => Entry { term, wordings: [new_wording] })
-  review = Review.new(entries, [some_phrase(edit rng, 3)])
-  var session = Session { desk: Desk { review, texts: [] }, empty_review: review, rng }
-  session.desk.add(session.some_text(24))
-  session
-}
-
-fn Session.some_text(edit self, size: Int) -> Text {
-  var text = ""
-  for _ in 0..size {
-    pieces = if @rng.below(8) == 0 { others } else { letters }
-    text.add(pieces[@rng.below(pieces.size)])
-  }
-
-  text
+  for _ in 0..4 { terms.add(some_text(edit rng, letters, 1, 3)) }
+  entries = terms.map(term => entry(term, new_wording))
+  names: List<Text> = [some_text(edit rng, letters, 3, 5)]
+  desk = desk_with(entries, some_text(edit rng, pieces, 24, 24), names)
+  Session { desk, empty_review: Review.new(entries, names), rng }
 }
 
 fn is_unchanged(passage: Passage) -> Bool { passage.wording == passage.term }
@@ -55,16 +36,7 @@ fn Session.answer(edit self) {
 }
 
 fn Session.edit_by_hand(edit self) {
-  chars = @desk.texts[0].char_list()
-  from = @rng.below(chars.size + 1)
-  size = @rng.below(3)
-  change = Replacement {
-    document: DocumentId(0),
-    start: Text.from_chars(chars[..from]).size,
-    old_text: Text.from_chars(chars[from..].first_items(@rng.below(3))),
-    new_text: @some_text(size),
-  }
-
+  change = some_edit(edit @rng, @desk.texts[0], pieces)
   before = @desk.passages()
   @desk.edit_by_hand(change)
   after = @desk.passages()
