@@ -11,7 +11,7 @@ import ./drawing { some_edit, some_text }
 import ./model {
   Mark, Model, completes, look_at, places_around, places_of, splits_character, touches_name,
 }
-import ./places { Place, written_by }
+import ./places { Place, place_of, replaced_by, written_by }
 
 // Few enough that neighbors repeat, and that terms and names form across them.
 const pieces: List<Text> = [
@@ -244,87 +244,113 @@ fn Session.type_at_edge(edit self, passage: Passage) {
   @edit_by_hand(Replacement { document: passage.document, start, old_text: "", new_text })
 }
 
+// An edit, and its document as it is afterward.
+data Edited {
+  change: Replacement,
+  text: Text,
+  passages: List<Passage>,
+  // The terms that weren't there before, and the names that it has a part in.
+  new_terms: List<Place>,
+  typed_names: List<Place>,
+}
+
+fn Edited.find(self, earlier: Passage) -> Passage? {
+  copy @passages.first_where(each => each.id == earlier.id)
+}
+
+// Whether a passage that reads as its term has become part of a longer one.
+fn Edited.lengthens(self, term: Str, place: Place) -> Bool {
+  @text[place.start..place.end] == term
+    and @new_terms.any(longer => longer.contains(place) and longer != place)
+}
+
 fn Session.edit_by_hand(edit self, change: Replacement) {
   before = @desk.review.passages(change.document)
   completed =
     before.first_where(passage => completes(change, passage, choices_for(passage.term)))?.id
-  old_terms = @terms_in(change.document).filter_map(term => term.after(change))
-  @desk.edit_by_hand(change)
-  new_terms = @terms_in(change.document).filter(term => not old_terms.has(term))
-  after = @desk.review.passages(change.document)
-  text = copy @desk.texts[Int(change.document)]
-  end = change.start + change.old_text.size
-  growth = change.new_text.size - change.old_text.size
-  typed_names = @names_in(change.document).filter(name => name.overlaps(written_by(change)))
-  @editors_names = @editors_names.filter_map(name => name.after(change)) + typed_names
-  @left_alone = @left_alone
-    .filter_map(term => term.after(change))
-    .filter(term => { not share_a_line(text, term, written_by(change)) })
+  touched =
+    before.filter(each => each.id == completed or place_of(each).overlaps(replaced_by(change)))
+  edited = @make_edit(change)
 
   // The passages that the edit touched come first, since a correction is no longer a replacement.
-  touched = before.filter(passage => {
-    passage.id == completed or (passage.start < end and change.start < passage.end)
-  })
-
-  for passage in touched + before.filter(each => not touched.has(each)) {
-    id = Int(passage.id)
-    now = after.first_where(each => each.id == passage.id)
-    if touched.has(passage) {
-      is_inside = passage.start <= change.start and end <= passage.end
-      typed = if is_inside { text[passage.start..passage.end + growth] } else { "" }
-      if not choices_for(passage.term).any(choice => choice == typed) {
-        expect now is none
-        continue
-      }
-
-      @model.marks[id] = [Mark { decision: none, wording: typed, source: :answer }]
-      stop = passage.end + growth
-      is_lengthened = typed == passage.term and is_in_longer(new_terms, passage.start, stop)
-      place = Place { document: change.document, start: passage.start, end: stop }
-      is_in_typed_name = typed_names.any(name => name.overlaps(place) and not place.contains(name))
-      expect (now is none)
-        == (is_in_typed_name or is_lengthened or splits_character(text, passage.start, stop))
-    } else {
-      start = if passage.start >= end { passage.start + growth } else { passage.start }
-      stop = start + passage.wording.size
-      if now is some(kept) { expect kept.start == start }
-      place = Place { document: change.document, start, end: stop }
-      wordings = if passage.wording == passage.term { @own_wordings(place, after) } else { [] }
-      if @model.top(id) is none {
-        gave_way = after.any(each => each.start < stop and start < each.end)
-        is_in_wording = not wordings.is_empty() and share_a_line(text, place, written_by(change))
-        expect now is not none or gave_way or is_in_wording or is_absorbed(text, start, stop)
-        expect now is none or not is_in_wording
-      } else {
-        // A name that only replacements spelled mustn't cost the passage its undo.
-        is_in_typed_name = typed_names.any(name => name.overlaps(place))
-        is_lengthened = passage.wording == passage.term and is_in_longer(new_terms, start, stop)
-        is_in_typed_wording = wordings.any(wording => wording.overlaps(written_by(change)))
-        expect (now is none)
-          == (is_in_typed_name
-            or is_lengthened
-            or is_in_typed_wording
-            or splits_character(text, start, stop))
-      }
-    }
-  }
-
-  for passage in after.filter(each => not before.any(earlier => earlier.id == each.id)) {
+  for passage in touched { @check_touched(edited, passage) }
+  for passage in before.filter(each => not touched.has(each)) { @check_untouched(edited, passage) }
+  for passage in edited.passages.filter(each => not before.any(earlier => earlier.id == each.id)) {
     @model.typed.add(Int(passage.id))
-    place = Place { document: change.document, start: passage.start, end: passage.end }
-    expect @own_wordings(place, after).is_empty()
+    expect @own_wordings(place_of(passage), edited.passages).is_empty()
   }
 
   @compare()
 }
 
+// Reports an edit, and follows the session's places through it.
+fn Session.make_edit(edit self, change: Replacement) -> Edited {
+  old_terms = @terms_in(change.document).filter_map(term => term.after(change))
+  @desk.edit_by_hand(change)
+  edited = Edited {
+    change,
+    text: @desk.texts[Int(change.document)],
+    passages: @desk.review.passages(change.document),
+    new_terms: @terms_in(change.document).filter(term => not old_terms.has(term)),
+    typed_names: @names_in(change.document).filter(name => name.overlaps(written_by(change))),
+  }
+
+  @editors_names = @editors_names.filter_map(name => name.after(change)) + edited.typed_names
+  @left_alone = @left_alone
+    .filter_map(term => term.after(change))
+    .filter(term => { not share_a_line(edited.text, term, written_by(change)) })
+  edited
+}
+
+// A passage that an edit overlaps or completes leaves the review, unless that's a correction.
+fn Session.check_touched(edit self, edited: Edited, passage: Passage) {
+  change = edited.change
+  is_inside = place_of(passage).contains(replaced_by(change))
+  end = passage.end + change.new_text.size - change.old_text.size
+  typed = if is_inside { edited.text[passage.start..end] } else { "" }
+  if not choices_for(passage.term).any(choice => choice == typed) {
+    expect edited.find(passage) is none
+    return
+  }
+
+  @model.marks[Int(passage.id)] = [Mark { decision: none, wording: typed, source: :answer }]
+  place = Place { ..place_of(passage), end }
+  expect (edited.find(passage) is none)
+    == (edited.typed_names.any(name => name.overlaps(place) and not place.contains(name))
+      or edited.lengthens(passage.term, place)
+      or splits_character(edited.text, place.start, place.end))
+}
+
+// Any other passage moves with the text, unless it has become part of something else.
+fn Session.check_untouched(self, edited: Edited, passage: Passage) {
+  place = place_of(passage).after(edited.change) else panic("the edit didn't touch it")
+  typed = written_by(edited.change)
+  now = edited.find(passage)
+  if now is some(kept) { expect kept.start == place.start }
+
+  is_term = passage.wording == passage.term
+  wordings = if is_term { @own_wordings(place, edited.passages) } else { [] }
+  if @model.top(Int(passage.id)) is none {
+    gave_way = edited.passages.any(each => place_of(each).overlaps(place))
+    is_in_wording = not wordings.is_empty() and share_a_line(edited.text, place, typed)
+    expect now is not none
+      or gave_way
+      or is_in_wording
+      or is_absorbed(edited.text, place.start, place.end)
+    expect now is none or not is_in_wording
+  } else {
+    // A name that only replacements spelled mustn't cost the passage its undo.
+    expect (now is none)
+      == (edited.typed_names.any(name => name.overlaps(place))
+        or edited.lengthens(passage.term, place)
+        or wordings.any(wording => wording.overlaps(typed))
+        or splits_character(edited.text, place.start, place.end))
+  }
+}
+
 fn share_a_line(text: Str, a: Place, b: Place) -> Bool {
   (start, end) = (min(a.end, b.end), max(a.start, b.start))
   a.document == b.document and (end <= start or not text[start..end].has('\n'))
-}
-
-fn is_in_longer(terms: [Place], start: Int, end: Int) -> Bool {
-  terms.any(term => term.start <= start and end <= term.end and term.end - term.start > end - start)
 }
 
 fn is_absorbed(text: Str, start: Int, end: Int) -> Bool {
