@@ -1,29 +1,84 @@
-//! Runs the caller on a glossary and a document of each test's own.
+//! Reviews documents at the caller's prompt.
+mod caller;
+
+use caller::{new_folder, run_in, Session};
 use editor::Result;
-use std::process::Command;
 use std::time::{Duration, Instant};
-use std::{fs, path::Path};
+use std::{ffi::OsStr, fs};
 
-struct Session {
-    said: String,
-    printed: String,
-}
-
-/// `name` is the folder for the test's files, since tests run at the same time.
-fn run(name: &str, glossary: &str, document: &str, replies: &[&str]) -> Result<Session> {
-    let folder = Path::new(env!("CARGO_TARGET_TMPDIR")).join(name);
-    fs::create_dir_all(&folder)?;
+/// Reviews one document, in a folder with this name. The caller has to succeed.
+fn review(name: &str, glossary: &str, document: &str, replies: &[u8]) -> Result<Session> {
+    let folder = new_folder(name)?;
     fs::write(folder.join("glossary"), glossary)?;
     fs::write(folder.join("document"), document)?;
-    fs::write(folder.join("replies"), replies.join("\n"))?;
-    let output = Command::new(env!("CARGO_BIN_EXE_editor"))
-        .current_dir(&folder)
-        .args(["glossary", "document"])
-        .stdin(fs::File::open(folder.join("replies"))?)
-        .output()?;
-    let said = String::from_utf8(output.stderr)?;
-    assert!(output.status.success(), "it gave up on {replies:?}: {said}");
-    Ok(Session { said, printed: String::from_utf8(output.stdout)? })
+    let session = run_in(&folder, &["glossary", "document"].map(OsStr::new), replies)?;
+    assert_eq!(session.code, Some(0), "it gave up on {}: {}", replies.escape_ascii(), session.said);
+    Ok(session)
+}
+
+fn run(name: &str, glossary: &str, document: &str, replies: &[&str]) -> Result<Session> {
+    review(name, glossary, document, replies.join("\n").as_bytes())
+}
+
+/// Returns the sample manual as it's printed at the end.
+fn review_sample(name: &str, replies: &[u8]) -> Result<String> {
+    let (glossary, manual) = (include_str!("../sample/glossary.txt"), include_str!("../sample/manual.txt"));
+    Ok(review(name, glossary, manual, replies)?.printed)
+}
+
+#[test]
+fn the_sample_is_reviewed_at_the_prompt() -> Result<()> {
+    assert_eq!(
+        review_sample("sample", "2\nu\n1\n2\n9\n1\n1\n1\n1\n1\ne 流程\n".as_bytes())?,
+        "本軟體由金山软件提供。\n请先安装軟體，再启动应用程式。\n应用程式会检查图像的品質。\n\
+         打印的品質取决于纸张。\n扫描的品質越高，档案越大。\n照片的品質可以调整。\n\
+         本机的質量为 3 公斤。\n退货须依法律流程办理。\n"
+    );
+    Ok(())
+}
+
+#[test]
+fn half_a_character_in_a_reply_does_not_lose_the_answers() -> Result<()> {
+    let expected = review_sample("half_a_character", b"1\n2\nq\n")?;
+    assert_eq!(review_sample("half_a_character", b"1\ne \xe8\xbb\n2\nq\n")?, expected);
+    Ok(())
+}
+
+#[test]
+fn a_reply_that_is_not_a_command_changes_nothing() -> Result<()> {
+    let expected = review_sample("no_command", b"1\n2\nq\n")?;
+    for before in [&b""[..], b"0", b"1", b"99999999999999999999", b"e?", b"e \xff", b"u", b"q"] {
+        let mut replies = b"1\n".to_vec();
+        for byte in (0..=u8::MAX).filter(|&byte| byte != b'\n') {
+            replies.extend([before, &[byte], b"?\n"].concat());
+        }
+        replies.extend(b"2\nq\n");
+        assert_eq!(review_sample("no_command", &replies)?, expected);
+    }
+    Ok(())
+}
+
+#[test]
+fn every_document_is_printed_when_the_input_ends_and_no_file_changes() -> Result<()> {
+    let folder = new_folder("two_documents")?;
+    let files = [("glossary", "软件 = 軟體"), ("first", "安装软件。\n"), ("second", "更新软件。\n")];
+    for (name, contents) in files {
+        fs::write(folder.join(name), contents)?;
+    }
+    let session = run_in(&folder, &files.map(|(name, _)| OsStr::new(name)), b"1\n")?;
+    assert_eq!((session.code, &session.printed[..]), (Some(0), "安装軟體。\n更新軟體。\n"));
+    for (name, contents) in files {
+        assert_eq!(fs::read_to_string(folder.join(name))?, contents);
+    }
+    Ok(())
+}
+
+#[test]
+fn with_no_arguments_it_gives_its_usage() -> Result<()> {
+    let session = run_in(&new_folder("usage")?, &[], b"")?;
+    assert_eq!((session.code, &session.printed[..]), (Some(1), ""));
+    assert_eq!(session.said, "usage: editor GLOSSARY DOCUMENT…\n");
+    Ok(())
 }
 
 const NO_UNDO: &str = "typing can't be undone here";

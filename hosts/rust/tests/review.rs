@@ -1,6 +1,4 @@
 use editor::{Editor, Result};
-use std::io::Write;
-use std::process::{Command, Stdio};
 use stet_wording::{stet, DocumentId, GlossaryError, PassageId, Review, ReviewError, Scope, Status};
 
 const GLOSSARY: &str = "质量 = 品質 / 質量\n内存 = 記憶體\n! 内存公司";
@@ -100,51 +98,6 @@ fn any_wording_can_be_written_in_a_glossary() -> Result<()> {
             editor.review.questions(1)?[0].choices,
             [&wording, "甲", &format!("{wording}乙"), &format!("丙{wording}"), "I/O"]
         );
-    }
-    Ok(())
-}
-
-/// Gives these replies at the prompt, and returns the sample manual as it's printed at the end.
-fn review_sample(replies: &[u8]) -> Result<String> {
-    let mut child = Command::new(env!("CARGO_BIN_EXE_editor"))
-        .args(["sample/glossary.txt", "sample/manual.txt"])
-        .stdin(Stdio::piped())
-        .stdout(Stdio::piped())
-        .stderr(Stdio::null())
-        .spawn()?;
-    child.stdin.take().unwrap().write_all(replies)?;
-    let output = child.wait_with_output()?;
-    assert!(output.status.success(), "it gave up on {}", replies.escape_ascii());
-    Ok(String::from_utf8(output.stdout)?)
-}
-
-#[test]
-fn the_sample_is_reviewed_at_the_prompt() -> Result<()> {
-    assert_eq!(
-        review_sample("2\nu\n1\n2\n9\n1\n1\n1\n1\n1\ne 流程\n".as_bytes())?,
-        "本軟體由金山软件提供。\n请先安装軟體，再启动应用程式。\n应用程式会检查图像的品質。\n\
-         打印的品質取决于纸张。\n扫描的品質越高，档案越大。\n照片的品質可以调整。\n\
-         本机的質量为 3 公斤。\n退货须依法律流程办理。\n"
-    );
-    Ok(())
-}
-
-#[test]
-fn half_a_character_in_a_reply_does_not_lose_the_answers() -> Result<()> {
-    assert_eq!(review_sample(b"1\ne \xe8\xbb\n2\nq\n")?, review_sample(b"1\n2\nq\n")?);
-    Ok(())
-}
-
-#[test]
-fn a_reply_that_is_not_a_command_changes_nothing() -> Result<()> {
-    let expected = review_sample(b"1\n2\nq\n")?;
-    for before in [&b""[..], b"0", b"1", b"99999999999999999999", b"e?", b"e \xff", b"u", b"q"] {
-        let mut replies = b"1\n".to_vec();
-        for byte in (0..=u8::MAX).filter(|&byte| byte != b'\n') {
-            replies.extend([before, &[byte], b"?\n"].concat());
-        }
-        replies.extend(b"2\nq\n");
-        assert_eq!(review_sample(&replies)?, expected);
     }
     Ok(())
 }

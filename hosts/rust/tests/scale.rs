@@ -42,15 +42,32 @@ fn glossary(terms: u32) -> String {
     (0..terms).map(|at| format!("{} = 甲乙丙 / 丁\n! {}{}\n", term(at), han(7), term(at))).collect()
 }
 
-fn review(manuals: u32, bytes: usize, terms: u32, stop: &str) -> Result<()> {
+/// Some manuals, each of `bytes` bytes, whose sentences end with `stop`.
+struct Manuals {
+    count: u32,
+    bytes: usize,
+    terms: u32,
+    stop: &'static str,
+}
+
+const TWENTY: Manuals = Manuals { count: 20, bytes: 1 << 20, terms: 2000, stop: "。\n" };
+const SINGLE_LINE: Manuals = Manuals { count: 1, bytes: 2 << 20, terms: 1, stop: "。" };
+
+fn open(Manuals { count, bytes, terms, stop }: Manuals) -> Result<Editor> {
     let mut editor = Editor::new(&glossary(terms))?;
     let mut state = 1;
-    timed("add a manual", manuals, || editor.open(manual(&mut state, bytes, terms, stop)))?;
+    timed("add a manual", count, || editor.open(manual(&mut state, bytes, terms, stop)))?;
+    Ok(editor)
+}
+
+fn review(manuals: Manuals) -> Result<()> {
+    let mut editor = open(manuals)?;
     let originals = editor.documents.clone();
     timed("list its passages", 1, || Ok(editor.review.passages(DocumentId(0))?))?;
     timed("list all the questions", 1, || Ok(editor.review.questions(1 << 40)?))?;
 
     const ANSWERS: u32 = 20;
+    let mut state = 1;
     timed("ask and answer", ANSWERS, || {
         let question = editor.review.questions(1)?.remove(0);
         let wording = &question.choices[skewed(&mut state, 3) as usize];
@@ -72,21 +89,18 @@ fn review(manuals: u32, bytes: usize, terms: u32, stop: &str) -> Result<()> {
 
 #[test]
 fn twenty_manuals_of_a_megabyte() -> Result<()> {
-    review(20, 1 << 20, 2000, "。\n")
+    review(TWENTY)
 }
 
 #[test]
 fn one_term_all_over_a_single_line() -> Result<()> {
-    review(1, 2 << 20, 1, "。")
+    review(SINGLE_LINE)
 }
 
 /// Adds to the glossary after some answers. The first terms and characters are the commonest.
-fn add_in_mid_review(manuals: u32, bytes: usize, terms: u32, stop: &str) -> Result<()> {
-    let mut editor = Editor::new(&glossary(terms))?;
-    let mut state = 1;
-    for _ in 0..manuals {
-        editor.open(manual(&mut state, bytes, terms, stop))?;
-    }
+fn add_in_mid_review(manuals: Manuals) -> Result<()> {
+    let terms = manuals.terms;
+    let mut editor = open(manuals)?;
     let originals = editor.documents.clone();
     const ANSWERS: u32 = 20;
     for _ in 0..ANSWERS {
@@ -116,28 +130,24 @@ fn add_in_mid_review(manuals: u32, bytes: usize, terms: u32, stop: &str) -> Resu
 
 #[test]
 fn additions_to_twenty_manuals_of_a_megabyte() -> Result<()> {
-    add_in_mid_review(20, 1 << 20, 2000, "。\n")
+    add_in_mid_review(TWENTY)
 }
 
 #[test]
 fn additions_to_a_single_line() -> Result<()> {
-    add_in_mid_review(1, 2 << 20, 1, "。")
+    add_in_mid_review(SINGLE_LINE)
 }
 
 /// The first question is on the commonest term, and each answer settles all of its term.
-fn answer_everywhere(manuals: u32, bytes: usize, terms: u32, stop: &str) -> Result<()> {
-    let mut editor = Editor::new(&glossary(terms))?;
-    let mut state = 1;
-    for _ in 0..manuals {
-        editor.open(manual(&mut state, bytes, terms, stop))?;
-    }
+fn answer_everywhere(manuals: Manuals) -> Result<()> {
+    let mut editor = open(manuals)?;
     let originals = editor.documents.clone();
     let asked = editor.review.questions(1)?.remove(0).passage;
     timed("answer for everywhere", 1, || editor.answer(asked.id, "甲乙丙", Scope::Everywhere))?;
     timed("  and ask", 1, || Ok(editor.review.questions(1)?))?;
     assert!(editor.review.questions(1 << 40)?.iter().all(|next| next.passage.term != asked.term));
-    for at in 0..manuals {
-        let passages = editor.review.passages(DocumentId(at.into()))?;
+    for at in 0..originals.len() {
+        let passages = editor.review.passages(DocumentId(at as i64))?;
         assert!(passages.iter().all(|each| (each.wording == "甲乙丙") == (each.term == asked.term)));
     }
 
@@ -148,10 +158,10 @@ fn answer_everywhere(manuals: u32, bytes: usize, terms: u32, stop: &str) -> Resu
 
 #[test]
 fn an_answer_for_everywhere_in_twenty_manuals_of_a_megabyte() -> Result<()> {
-    answer_everywhere(20, 1 << 20, 2000, "。\n")
+    answer_everywhere(TWENTY)
 }
 
 #[test]
 fn an_answer_for_everywhere_in_a_single_line() -> Result<()> {
-    answer_everywhere(1, 2 << 20, 1, "。")
+    answer_everywhere(SINGLE_LINE)
 }
