@@ -1,33 +1,46 @@
-// Undoing a decision straight after it's made gives back every document, byte for byte.
+// Undoing a decision straight after it's made gives back every document, byte for byte, and every
+// passage's history.
 
 part of wording
 
 fn answer_and_undo(edit review: Review, passage: PassageId, wording: Str, scope: Scope)
     fails ReviewError {
   claim succeeds == (old review).can_answer(passage, wording)
-  claim if (old review).is_sound() { review.texts() == (old review).texts() }
+  claim if (old review).is_sound() {
+    review.texts() == (old review).texts() and review.has_histories_of(old review)
+  }
 
   outcome = review.answer(passage, wording, scope)
   spec decided = review
   _ = review.undo(outcome.decision)
   proof if (old review).is_sound() {
-    undoing_restores_texts(old review, decided, review, outcome.decision)
+    undoing_restores_all(old review, decided, review, outcome.decision)
   }
 }
 
 fn extend_and_undo(edit review: Review) fails ReviewError {
   claim succeeds
-  claim if (old review).is_sound() { review.texts() == (old review).texts() }
+  claim if (old review).is_sound() {
+    review.texts() == (old review).texts() and review.has_histories_of(old review)
+  }
 
   outcome = review.extend_answers()
   spec decided = review
   _ = review.undo(outcome.decision)
   proof if (old review).is_sound() {
-    undoing_restores_texts(old review, decided, review, outcome.decision)
+    undoing_restores_all(old review, decided, review, outcome.decision)
   }
 }
 
-proof fn undoing_restores_texts(
+spec fn Review.has_histories_of(self, before: Review) -> Bool {
+  every document in before.documents {
+    every slot in document.slots {
+      @record(slot.passage)?.history == before.record(slot.passage)?.history
+    }
+  }
+}
+
+proof fn undoing_restores_all(
   before: Review,
   decided: Review,
   after: Review,
@@ -35,8 +48,9 @@ proof fn undoing_restores_texts(
 ) {
   require before.is_sound() and Int(decision) == before.decisions.size
   require decided.has_gaps_of(before) and decided.differs_only_by(before, decision)
-  require after.has_gaps_of(decided) and after.reads_without(decided, decision)
-  claim after.texts() == before.texts()
+  require after.has_gaps_of(decided) and after.differs_only_by(decided, decision)
+  require after.reads_without(decided, decision)
+  claim after.texts() == before.texts() and after.has_histories_of(before)
 
   prove every document in before.documents {
     every slot in document.slots {

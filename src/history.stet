@@ -82,24 +82,3 @@ pub fn History.withdraw(edit self, decision: DecisionId) {
 
   @choices.retain(choice => choice.decision != decision)
 }
-
-// Undoing a new decision leaves a passage exactly as it was before.
-pub proof fn undo_restores(before: History, wording: Size, basis: Basis, decision: DecisionId) {
-  require every choice in before.choices { choice.decision != decision }
-  claim identical(decide_and_undo(before, wording, basis, decision), before)
-}
-
-fn decide_and_undo(
-  take history: History,
-  wording: Size,
-  basis: Basis,
-  decision: DecisionId,
-) -> History {
-  match basis {
-    :inferred => _ = history.infer(wording, decision)
-    :by_hand(scope) => history.answer(wording, scope, decision)
-  }
-
-  history.withdraw(decision)
-  history
-}

@@ -79,11 +79,6 @@ const EVERY_KIND: [(&str, &str); 12] = [
 ];
 
 #[test]
-fn correcting_every_passage_is_not_quadratic() -> Result<()> {
-    assert_about_as_quick(SMALL, LARGE, &[("品質", "質量")])
-}
-
-#[test]
 fn no_kind_of_edit_is_slower_in_a_large_review() -> Result<()> {
     assert_about_as_quick(SMALL, LARGE, &EVERY_KIND)
 }
