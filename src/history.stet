@@ -56,22 +56,19 @@ pub fn History.current(self) -> Choice? {
 // Whether the editor has picked a choice, or typed one over the passage.
 pub fn History.is_answered(self) -> Bool { @current()?.basis is some(:by_hand(_)) }
 
-pub fn History.accepts_inference(self) -> Bool {
-  not @is_typed and (@current() is not some(choice) or choice.basis is :inferred)
-}
-
 pub fn History.answer(edit self, wording: Size, scope: Scope, decision: DecisionId) {
   claim @current() == Choice { wording, basis: :by_hand(scope), decision }
 
   @choices.push(Choice { wording, basis: :by_hand(scope), decision })
 }
 
-// Returns false, and does nothing, if the editor has chosen by hand or that's the choice already.
+// Returns false, and does nothing, if that's the choice already.
 pub fn History.infer(edit self, wording: Size, decision: DecisionId) -> Bool {
-  claim if (old self).has_hand_choice() { not result } else { @current()?.wording == wording }
+  proved require not @has_hand_choice()
+  claim @current()?.wording == wording
   claim result or identical(self, old self)
 
-  if not @accepts_inference() or @current()?.wording == wording { return false }
+  if @current()?.wording == wording { return false }
   @choices.push(Choice { wording, basis: :inferred, decision })
   true
 }

@@ -25,10 +25,9 @@ pub fn Ranking.update(edit self, term: TermReview) {
   @revision = term.revision
 }
 
-// The passages with one context that are waiting for an answer. `inferable` counts those that
-// another's answer could settle, which leaves out what the editor typed. A sheltered passage counts
-// as typed here.
-data Waiting { inferable: Size, asked: PassageId, reason: Reason, is_asked_typed: Bool }
+// The passages with one context that are waiting for an answer. `guessable` counts those that
+// another's answer could settle. Each of the rest needs an answer of its own.
+data Waiting { guessable: Size, asked: PassageId, reason: Reason, is_asked_guessable: Bool }
 
 // Returns one candidate for each context that has a passage waiting.
 fn unsettled(term: TermReview) -> List<Candidate> {
@@ -59,13 +58,18 @@ fn waiting_by_context(term: TermReview) -> Map<Context, Waiting> {
       :inferred | :by_hand | :protected => continue
     }
 
-    // The first is asked about, unless one was typed. Its answer would settle that one as well.
-    is_typed = not passage.accepts_inference()
-    this = Waiting { inferable: 0, asked: id, reason, is_asked_typed: is_typed }
+    // The first is asked about, unless one needs its own answer, which settles the rest as well.
+    is_guessable = passage.may_be_guessed()
+    this = Waiting { guessable: 0, asked: id, reason, is_asked_guessable: is_guessable }
     edit here = waiting.get_or_insert(passage.context, this)
-    is_preferred = if is_typed == here.is_asked_typed { id < here.asked } else { is_typed }
-    if is_preferred { here = Waiting { ..this, inferable: here.inferable } }
-    if not is_typed { here.inferable += 1 }
+    is_preferred = if is_guessable == here.is_asked_guessable {
+      id < here.asked
+    } else {
+      not is_guessable
+    }
+
+    if is_preferred { here = Waiting { ..this, guessable: here.guessable } }
+    if is_guessable { here.guessable += 1 }
   }
 
   waiting
@@ -84,11 +88,11 @@ fn count_settled(waiting: Map<Context, Waiting>, evidence: Evidence, wording: Si
     }
 
     groups = evidence.groups(context, closeness)
-    for group in groups { totals.get_or_insert(group, 0) += here.inferable }
+    for group in groups { totals.get_or_insert(group, 0) += here.guessable }
 
     // An answer with both of these neighbors is in both groups, and mustn't count them twice.
-    if groups.size == 2 { totals[:between(context)] = -here.inferable }
-    if here.is_asked_typed { totals.get_or_insert(:between(context), 0) += 1 }
+    if groups.size == 2 { totals[:between(context)] = -here.guessable }
+    if not here.is_asked_guessable { totals.get_or_insert(:between(context), 0) += 1 }
   }
 
   waiting.map((context, _) => Closeness.all.sum(closeness => {

@@ -28,12 +28,16 @@ pub data Tracked {
   is_sheltered: Bool = false,
 }
 
-pub fn Tracked.accepts_inference(self) -> Bool {
-  not @is_sheltered and @history.accepts_inference()
+spec fn Tracked.is_open_to_guesses(self) -> Bool {
+  not @is_protected and not @is_sheltered and not @history.has_hand_choice()
 }
 
-// Whether a guess has to leave it alone, whatever its history.
-fn Tracked.is_off_limits(self) -> Bool { @is_protected or @is_sheltered }
+// Whether an answer on another passage may give this one its wording.
+pub fn Tracked.may_be_guessed(self) -> Bool {
+  claim result == @is_open_to_guesses()
+
+  not (@is_protected or @is_sheltered or @history.is_typed or @history.is_answered())
+}
 
 // Only a passage's latest answer counts, so the editor's change of mind isn't a contradiction.
 pub fn Tracked.answer(self) -> Size? {
@@ -158,9 +162,7 @@ spec fn TermReview.has_suggested_wording(self, passage: Tracked) -> Bool {
 // Whether each passage that may have a guess has this one.
 spec fn TermReview.has_guess_everywhere(self, wording: Size) -> Bool {
   every _, passage in @passages {
-    if not passage.is_off_limits() and not passage.history.has_hand_choice() {
-      passage.history.current()?.wording == wording
-    }
+    if passage.is_open_to_guesses() { passage.history.current()?.wording == wording }
   }
 }
 
@@ -324,7 +326,7 @@ fn TermReview.infer_everywhere(edit self, wording: Size, decision: DecisionId) -
 
   var chosen = List<PassageId>()
   for id, edit passage in @passages {
-    if not passage.is_off_limits() and passage.history.infer(wording, decision) { chosen.push(id) }
+    if passage.may_be_guessed() and passage.history.infer(wording, decision) { chosen.push(id) }
   }
 
   chosen
@@ -349,7 +351,7 @@ pub fn TermReview.extend(
   }
 
   claim every _, passage in @passages {
-    if from is none and not passage.is_off_limits() and not passage.history.has_hand_choice() {
+    if from is none and passage.is_open_to_guesses() {
       @evidence.suggestion(passage.context) is not some(wording)
         or @is_guessable.get(wording) == false
         or @has_suggested_wording(passage)
@@ -358,7 +360,7 @@ pub fn TermReview.extend(
 
   var chosen = List<PassageId>()
   for id, edit passage in @passages {
-    if passage.is_off_limits() { continue }
+    if not passage.may_be_guessed() { continue }
     if from is some(answered) and not @evidence.is_closest(answered, passage.context) { continue }
     wording = @evidence.suggestion(passage.context) else continue
     if not @is_guessable[wording] { continue }
