@@ -222,16 +222,14 @@ fn Review.release_absorbed(
 
 fn Review.is_in_typed_wording(self, document: Document, slot: Slot, typed: Span) -> Bool {
   found = Occurrence { term: @term_of(slot.passage), span: slot.span }
-  @own_wordings_around(document, found).any(wording => wording.overlaps(typed))
+  @glossary
+      .own_wordings_around(document.text, found, span => @has_replacement(document, span))
+      .any(wording => wording.overlaps(typed))
     and not @is_reworded(slot.passage)
 }
 
-// Returns the copies of its own longer wordings that a term stands inside, apart from those that a
-// replacement helps to spell.
-fn Review.own_wordings_around(self, document: Document, found: Occurrence) -> List<Span> {
-  @glossary.wordings_around(document.text, found).filter(wording => {
-    not document.slots_overlapping(wording).any(slot => @is_replaced(slot.passage))
-  })
+fn Review.has_replacement(self, document: Document, span: Span) -> Bool {
+  document.slots_overlapping(span).any(slot => @is_replaced(slot.passage))
 }
 
 // These passages are about to leave the review. If one was kept by hand, or has another wording, no
@@ -338,36 +336,23 @@ fn Review.search_gap(
   claim every span, slot in undecided { (old undecided).get(span) == slot }
 
   var slots = List<Slot>()
-  occurrences = @find_passages(@documents[Int(id)], gap)
+  document = @documents[Int(id)]
+  occurrences =
+    @glossary.find_passages(document.text, gap, span => @has_replacement(document, span))
   for at, found in occurrences {
     invariant @only_adds_to(old self) and @has_found(old self, id, slots, undecided)
-    invariant slots.size == at and every done in 0..at {
-      slots[done].span.end == occurrences[done].span.end + gap.start
-    }
-
+    invariant slots.size == at
+      and every done in 0..at { slots[done].span == occurrences[done].span }
     invariant are_in_order(slots, gap.start, gap.end)
     invariant every span, slot in undecided { (old undecided).get(span) == slot }
 
-    span = found.span.moved(gap.start)
+    span = found.span
     slot = undecided.swap_remove(span)
       else Slot { passage: @track(found.term, id, History.new(is_typed: true)), span }
     slots.push(slot)
   }
 
   slots
-}
-
-// Returns the terms in a gap that aren't inside their own wordings, placed from the gap's start.
-fn Review.find_passages(self, document: Document, gap: Span) -> List<Occurrence> {
-  claim gap.end <= document.text.size
-  claim every found in result { @glossary.is_occurrence(document.text_at(gap), found) }
-  claim every later in 0..result.size {
-    every earlier in 0..later { result[earlier].span.end <= result[later].span.start }
-  }
-
-  @glossary.find_terms(document.text_at(gap)).filter(found => {
-    @own_wordings_around(document, found.moved(gap.start)).is_empty()
-  })
 }
 
 // The nearest passage on each side of an edit's reach may have a neighbor inside it.

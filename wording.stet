@@ -140,8 +140,8 @@ export fn Review.add_document(edit self, text: Str) -> DocumentId uses nothing {
 
   id = DocumentId(@documents.size)
   var slots = List<Slot>()
-  occurrences =
-    @glossary.find_terms(text).filter(found => @glossary.wordings_around(text, found).is_empty())
+  whole = Span { start: 0, end: text.size }
+  occurrences = @glossary.find_passages(text, whole, has_replacement: _ => false)
   for at, found in occurrences {
     invariant @only_adds_to(old self) and @tracks(id, slots)
     invariant slots.size == at
@@ -154,7 +154,7 @@ export fn Review.add_document(edit self, text: Str) -> DocumentId uses nothing {
   }
 
   @documents.push(Document.new(id, text, slots))
-  @read_surroundings(id, @documents[Int(id)].lines_around(Span { start: 0, end: text.size }))
+  @read_surroundings(id, @documents[Int(id)].lines_around(whole))
   id
 }
 

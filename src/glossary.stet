@@ -365,9 +365,34 @@ pub fn Protection.allows(self, span: Span) -> Bool {
     and is_edge_at(@text, span.end)
 }
 
-// Returns the terms that may be replaced, in order. Of two that overlap, the one that starts first
-// wins, or else the longer. One that's inside its own wording is no passage, but it still hides the
-// terms that it overlaps, so callers leave it out afterward.
+// Returns the passages in one gap of a text, in order, and placed in the whole text. A term that's
+// inside its own wording is no passage, but it still hides the terms that it overlaps.
+// `has_replacement` says whether a replacement wrote any of the text in a span.
+pub fn Glossary.find_passages(
+  self,
+  text: Str,
+  gap: Span,
+  has_replacement: pure fn(Span) -> Bool,
+) -> List<Occurrence> {
+  claim gap.end <= text.size
+  claim every found in result { @is_occurrence(text, found) and gap.contains(found.span) }
+  claim every later in 0..result.size {
+    every earlier in 0..later { result[earlier].span.end <= result[later].span.start }
+  }
+
+  claim if every span: Span { not has_replacement(span) } {
+    every found in result {
+      not @entries[found.term].is_in_own_wording(text.bytes, found.span)
+    }
+  }
+
+  var terms = @find_terms(text[gap.start..gap.end]).map(found => found.moved(gap.start))
+  terms.retain(found => @own_wordings_around(text, found, has_replacement).is_empty())
+  terms
+}
+
+// Returns the terms that are clear of names and are whole characters, in order. Of two that
+// overlap, the one that starts first wins, or else the longer.
 pub fn Glossary.find_terms(self, text: Str) -> List<Occurrence> {
   claim every found in result {
     @is_occurrence(text, found) and is_safe(@names, text.bytes, found.span.start, found.span.end)
@@ -410,11 +435,19 @@ pub fn Glossary.find_terms(self, text: Str) -> List<Occurrence> {
 }
 
 // Returns each copy of one of a term's own longer wordings that it stands inside, as 算法 does in
-// 演算法.
-pub fn Glossary.wordings_around(self, text: Str, found: Occurrence) -> List<Span> {
+// 演算法. A copy doesn't count if a replacement helps to spell it.
+pub fn Glossary.own_wordings_around(
+  self,
+  text: Str,
+  found: Occurrence,
+  has_replacement: pure fn(Span) -> Bool,
+) -> List<Span> {
   require found.term < @entries.size
   claim @entries.get(found.term) is some(entry)
-    and if entry.is_in_own_wording(text.bytes, found.span) { not result.is_empty() }
+    and if entry.is_in_own_wording(text.bytes, found.span)
+        and every span: Span { not has_replacement(span) } {
+          not result.is_empty()
+        }
 
   prove @entries.get(found.term) is some(entry) and every wording in entry.wordings {
     every start in 0..=found.span.start {
@@ -429,7 +462,8 @@ pub fn Glossary.wordings_around(self, text: Str, found: Occurrence) -> List<Span
   @nestings[found.term].filter_map(nesting => {
     start = try Size.of(found.span.start - nesting.offset)
     if not text.bytes[start..].starts_with(nesting.wording) { return none }
-    Span { start, end: start + nesting.wording.size }
+    wording = Span { start, end: start + nesting.wording.size }
+    if has_replacement(wording) { none } else { wording }
   })
 }
 

@@ -28,7 +28,7 @@ pub data Findings {
 pub fn Reading.search(self, glossary: Glossary) -> Findings {
   claim every piece in result.lost { @pieces.has(piece) and not piece.is_fixed }
 
-  occurrences = @find_terms(glossary)
+  occurrences = @find_passages(glossary)
   var findings = Findings {}, next = 0, growth = 0
   for piece in @pieces {
     var stays = piece.is_fixed
@@ -44,9 +44,8 @@ pub fn Reading.search(self, glossary: Glossary) -> Findings {
   findings
 }
 
-// Each gap between fixed passages is searched alone. A term is left out if it's inside one of its
-// own wordings, unless a replacement helps to spell that.
-fn Reading.find_terms(self, glossary: Glossary) -> List<Occurrence> {
+// Each gap between fixed passages is searched alone.
+fn Reading.find_passages(self, glossary: Glossary) -> List<Occurrence> {
   var gaps = List<Span>(), start = 0
   for piece in @pieces.filter(each => each.is_fixed) {
     gaps.push(Span { start, end: piece.span.start })
@@ -54,16 +53,8 @@ fn Reading.find_terms(self, glossary: Glossary) -> List<Occurrence> {
   }
 
   gaps.push(Span { start, end: @text.size })
-  var occurrences = gaps.flat_map(gap => {
-    glossary.find_terms(@text[gap.start..gap.end]).map(found => found.moved(gap.start))
-  })
-
   replaced = @fixed_replacements()
-  occurrences.retain(found => {
-    glossary.wordings_around(@text, found).all(wording => any_overlaps(replaced, wording))
-  })
-
-  occurrences
+  gaps.flat_map(gap => glossary.find_passages(@text, gap, span => any_overlaps(replaced, span)))
 }
 
 // Returns the passages that are inside one of their own wordings which a fixed replacement hides.
@@ -72,7 +63,11 @@ pub fn Reading.passages_in_hidden_wordings(self, glossary: Glossary) -> List<Pas
   replaced = @fixed_replacements()
   @pieces.filter_map(piece => {
     if piece.is_fixed and not piece.is_fixed_replacement { return none }
-    wordings = glossary.wordings_around(@text, Occurrence { term: piece.term, span: piece.span })
+    wordings = glossary.own_wordings_around(
+      @text,
+      Occurrence { term: piece.term, span: piece.span },
+      _ => false,
+    )
     if wordings.any(wording => any_overlaps(replaced, wording)) { piece.passage } else { none }
   })
 }
