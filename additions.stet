@@ -170,35 +170,7 @@ fn Review.adopt(edit self, take whole: Glossary, given: Glossary) {
   @glossary = whole
   prove @carries_all_over(old self) and @has_marks_of(old self)
   proof other_lines_keep_their_marks(old self, self, given.names)
-  if not given.names.is_empty() { @read_lines_with_names(given) }
-}
-
-// Marks the passages that these names protect.
-fn Review.read_lines_with_names(edit self, given: Glossary) {
-  claim @only_rereads(old self)
-  claim if (old self).has_right_marks_apart_from(given.names) { @has_right_marks() }
-
-  for index in 0..@documents.size {
-    invariant @only_rereads(old self) and @keeps_right_marks(old self)
-    invariant if (old self).has_right_marks_apart_from(given.names) {
-      every done in 0..index { @has_right_marks_in(DocumentId(done)) }
-    }
-
-    id = DocumentId(index)
-    var at = 0
-    while @documents[index].slots.get(at) is some(slot) {
-      invariant if (old self).has_right_marks_apart_from(given.names) { @has_read(id, 0, at) }
-
-      document = @documents[index]
-      line = document.lines_around(slot.span)
-      proof slots_share_their_line(document, at, line)
-      at = if given.has_name_in(document.text_at(line.span)) {
-        @read_line(id, at).end_slot
-      } else {
-        line.end_slot
-      }
-    }
-  }
+  if not given.names.is_empty() { @refresh_lines_with_names(given) }
 }
 
 fn Review.drop_passages(edit self, id: DocumentId, lost: Set<PassageId>) {
@@ -214,7 +186,7 @@ fn Review.drop_passages(edit self, id: DocumentId, lost: Set<PassageId>) {
   @release(slots)
 }
 
-// Starts to review these occurrences, and reads their lines again, and those of the `neighbors`.
+// Starts to review these occurrences, and refreshes their lines, and those of the `neighbors`.
 fn Review.add_passages(edit self, id: DocumentId, found: [Occurrence], neighbors: Set<PassageId>) {
   claim @only_changes_passages(old self) and @only_adds_open(old self)
   claim if (old self).is_sound() { @is_sound() }
@@ -242,34 +214,15 @@ fn Review.add_passages(edit self, id: DocumentId, found: [Occurrence], neighbors
   }
 
   @documents[Int(id)].insert_slots(slots)
+  lines =
+    @documents[Int(id)].lines_with(slot => slot.passage >= first_new or neighbors.has(slot.passage))
   spec placed = self
   prove if (old self).is_sound() {
-    @is_in_step() and @lists_choices() and @has_right_marks_until(id, first_new)
+    @is_in_step() and @lists_choices() and @has_right_marks_off_lines(id, lines)
   }
 
-  @read_lines_of(id, first_new, neighbors)
-  proof rereading_keeps_the_rest(placed, self)
-}
-
-// Reads each line that has a new passage, or one of the `neighbors`.
-fn Review.read_lines_of(
-  edit self,
-  id: DocumentId,
-  first_new: PassageId,
-  neighbors: Set<PassageId>,
-) {
-  proved require 0 <= Int(id) < @documents.size
-  claim @only_rereads(old self)
-  claim if (old self).has_right_marks_until(id, first_new) { @has_right_marks() }
-
-  var at = 0
-  while @documents[Int(id)].slots.get(at) is some(slot) {
-    invariant @only_rereads(old self) and @keeps_right_marks(old self)
-    invariant if (old self).has_right_marks_until(id, first_new) { @has_read(id, 0, at) }
-
-    is_stale = slot.passage >= first_new or neighbors.has(slot.passage)
-    at = if is_stale { @read_line(id, at).end_slot } else { at + 1 }
-  }
+  @refresh_lines(id, lines)
+  proof refreshing_keeps_the_rest(placed, self)
 }
 
 // A fixed replacement can hide a wording that the text came with, as the picked 套件 in 封套件
@@ -303,10 +256,10 @@ fn Review.forget_searches(edit self) {
 }
 
 fn Review.shelter(edit self, passages: [PassageId]) {
-  claim @only_rereads(old self) and @has_marks_of(old self)
+  claim @only_refreshes(old self) and @has_marks_of(old self)
 
   for id in passages {
-    invariant @only_rereads(old self) and @has_marks_of(old self)
+    invariant @only_refreshes(old self) and @has_marks_of(old self)
 
     @terms[@term_of(id)].shelter(id)
   }

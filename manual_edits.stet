@@ -2,8 +2,6 @@
 
 part of wording
 
-import /src/characters { is_at_line_edge }
-
 // Reports a change that the editor has made by hand. It never leads to a replacement. Every passage
 // that it overlaps counts as rewritten, so report just the text that the editor replaced. Report a
 // run of typing in one place as one edit, or a correction won't count as an answer.
@@ -51,7 +49,7 @@ export fn Review.report_edit(edit self, change: Replacement) fails ReviewError u
   corrected = if is_correction { some(overlapped[0].passage) } else { none }
 
   prove @only_adds_typed(spliced)
-  prove if (old self).is_sound() { @has_right_marks_except(change.document, reach) }
+  prove if (old self).is_sound() { @has_right_marks_outside(change.document, reach) }
   @release_absorbed(change.document, typed, reach, old_text, corrected)
   prove @only_adds_typed(spliced)
   @search_again(change.document, reach)
@@ -123,7 +121,7 @@ fn Review.accept_correction(
 
   claim result or identical(self, old self)
   claim @only_adds_typed(old self)
-  claim if (old self).has_right_marks_except(id, reach) { @has_right_marks_except(id, reach) }
+  claim if (old self).has_right_marks_outside(id, reach) { @has_right_marks_outside(id, reach) }
 
   span = Span { ..slot.span, end: slot.span.end + growth }
   edit term = @terms[@term_of(slot.passage)]
@@ -169,7 +167,7 @@ fn Review.release_absorbed(
 ) {
   proved require @has_seams_at(id, reach) and reach.contains(typed)
   claim @only_adds_typed(old self)
-  claim if (old self).has_right_marks_except(id, reach) { @has_right_marks_except(id, reach) }
+  claim if (old self).has_right_marks_outside(id, reach) { @has_right_marks_outside(id, reach) }
   claim @documents.get(Int(id)) is some(document) and every slot in document.slots {
     slot.span.overlaps(typed)
       or not is_in_typed_name(@glossary.names, document.text.bytes, typed, slot.span)
@@ -279,7 +277,7 @@ fn Typing.new_terms(self, glossary: Glossary, clear_of: [Span]) -> List<Span> {
 fn Review.search_again(edit self, id: DocumentId, reach: Span) {
   proved require @has_seams_at(id, reach)
   claim @only_adds_typed(old self)
-  claim if (old self).has_right_marks_except(id, reach) { @has_right_marks() }
+  claim if (old self).has_right_marks_outside(id, reach) { @has_right_marks() }
 
   stretch = @documents[Int(id)].stretch(reach)
   var decided = List<Slot>(), undecided = Map<Span, Slot>()
@@ -318,8 +316,8 @@ fn Review.search_again(edit self, id: DocumentId, reach: Span) {
   @documents[Int(id)].set_slots_in(stretch, slots)
   proof lost_passages_have_no_slot(old self, self, id, stretch, found_slots, undecided, lost)
   @release(lost)
-  prove if (old self).has_right_marks_except(id, reach) { @has_right_marks_except(id, reach) }
-  @read_stretch(id, @documents[Int(id)].stretch(reach))
+  prove if (old self).has_right_marks_outside(id, reach) { @has_right_marks_outside(id, reach) }
+  @refresh(id, @documents[Int(id)].stretch(reach))
 }
 
 // Returns a slot for each passage in the gap. One that's found again is taken out of `undecided`.
@@ -353,24 +351,4 @@ fn Review.search_gap(
   }
 
   slots
-}
-
-// The nearest passage on each side of an edit's reach may have a neighbor inside it.
-fn Review.regroup_beside(edit self, id: DocumentId, reach: Span) {
-  claim @only_rereads(old self) and @has_marks_of(old self)
-
-  document = @documents[Int(id)]
-  if is_at_line_edge(document.text, reach.start) and is_at_line_edge(document.text, reach.end) {
-    return
-  }
-
-  stretch = document.stretch(reach)
-  for at in [stretch.first_slot - 1, stretch.end_slot] {
-    invariant @only_rereads(old self) and @has_marks_of(old self)
-
-    slot = document.slots.get(at) else continue
-    context = @context(document, at)
-    is_protected = @tracked(slot.passage).is_protected
-    @terms[@term_of(slot.passage)].set_surroundings(slot.passage, context, is_protected)
-  }
 }

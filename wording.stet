@@ -7,6 +7,7 @@
 part additions
 part manual_edits
 part rules
+part surroundings
 part proofs/additions
 part proofs/edits
 part proofs/marks
@@ -17,7 +18,7 @@ part proofs/seams
 
 import unicode
 import ./src/context { Context }
-import ./src/document { Document, Stretch, Replacement, Slot, are_in_order }
+import ./src/document { Document, Stretch, Replacement, Slot, any_has_slot, are_in_order }
 import ./src/glossary {
   Entry, Glossary, GlossaryError, has_name, is_in_name, is_phrase, is_safe_spot,
 }
@@ -140,8 +141,8 @@ export fn Review.add_document(edit self, text: Str) -> DocumentId uses nothing {
 
   id = DocumentId(@documents.size)
   var slots = List<Slot>()
-  whole = Span { start: 0, end: text.size }
-  occurrences = @glossary.find_passages(text, whole, has_replacement: _ => false)
+  occurrences =
+    @glossary.find_passages(text, Span { start: 0, end: text.size }, has_replacement: _ => false)
   for at, found in occurrences {
     invariant @only_adds_to(old self) and @tracks(id, slots)
     invariant slots.size == at
@@ -154,7 +155,7 @@ export fn Review.add_document(edit self, text: Str) -> DocumentId uses nothing {
   }
 
   @documents.push(Document.new(id, text, slots))
-  @read_surroundings(id, @documents[Int(id)].lines_around(whole))
+  @refresh_lines(id, @documents[Int(id)].lines_with(_ => true))
   id
 }
 
@@ -368,9 +369,12 @@ fn Review.reword_document(
   claim if (old self).has_right_marks() { @has_right_marks() }
 
   replacements = @documents[Int(id)].reword(wordings)
+
+  // A new wording can spell a protected name together with the text beside it, or stop doing so.
+  lines = @documents[Int(id)].lines_with(slot => wordings.has(slot.passage))
   proof other_lines_are_kept((old @documents)[Int(id)], @documents[Int(id)], wordings, replacements)
-  prove if (old self).has_right_marks() { @has_right_marks_before(id, wordings, 0) }
-  @read_surroundings_of(id, wordings)
+  prove if (old self).has_right_marks() { @has_right_marks_off_lines(id, lines) }
+  @refresh_lines(id, lines)
   replacements
 }
 
@@ -393,27 +397,7 @@ fn Review.wordings_by_document(
   wordings
 }
 
-// A new wording can spell a protected name together with the text beside it, or stop doing so.
-fn Review.read_surroundings_of(edit self, id: DocumentId, reworded: Map<PassageId, Text>) {
-  claim @only_rereads(old self) and @keeps_right_marks(old self)
-  claim if (old self).has_right_marks_before(id, reworded, 0) { @has_right_marks_in(id) }
-
-  var at = 0
-  while @documents[Int(id)].slots.get(at) is some(slot) {
-    invariant if (old self).has_right_marks_before(id, reworded, 0) {
-      @has_right_marks_before(id, reworded, at)
-    }
-
-    if not reworded.has(slot.passage) {
-      at += 1
-      continue
-    }
-
-    at = @read_line(id, at).end_slot
-  }
-}
-
-// Starts to review a passage. `read_surroundings` gives it its context, once its neighbors are in
+// Starts to review a passage. `refresh` gives it its context, once its neighbors are in
 // place.
 fn Review.track(edit self, term: Size, document: DocumentId, take history: History) -> PassageId {
   proved require history.choices.is_empty()
@@ -432,68 +416,6 @@ fn Review.track(edit self, term: Size, document: DocumentId, take history: Histo
   })
 
   id
-}
-
-// Notes the neighbors of each passage on these lines, and whether it may be replaced.
-fn Review.read_surroundings(edit self, id: DocumentId, lines: Stretch) {
-  proved require @documents.get(Int(id)) is some(document) and lines.end_slot <= document.slots.size
-  claim @only_rereads(old self) and @keeps_right_marks(old self)
-  claim @has_read(id, lines.first_slot, lines.end_slot)
-
-  var at = lines.first_slot
-  while at < lines.end_slot { at = @read_line(id, at).end_slot }
-}
-
-// Does that for the line of the slot at this position, and returns the line.
-fn Review.read_line(edit self, id: DocumentId, slot_at: Size) -> Stretch {
-  claim @only_rereads(old self) and @keeps_right_marks(old self)
-  claim @has_read(id, result.first_slot, result.end_slot)
-  claim @documents.get(Int(id)) is some(document) and document.is_line_of(slot_at, result)
-
-  document = @documents[Int(id)]
-  line = document.lines_around(document.slots[slot_at].span)
-  @read_stretch(id, line)
-  line
-}
-
-// Does that for the text between two seams.
-fn Review.read_stretch(edit self, id: DocumentId, stretch: Stretch) {
-  proved require @documents.get(Int(id)) is some(document)
-    and document.has_stretch(stretch)
-    and @glossary.seams.bound(document.text.bytes, stretch.span)
-  claim @only_rereads(old self) and @keeps_right_marks(old self)
-  claim @has_read(id, stretch.first_slot, stretch.end_slot)
-
-  document = @documents[Int(id)]
-  protection = @glossary.protection(document.text_at(stretch.span))
-  for at in stretch.first_slot..stretch.end_slot {
-    slot = document.slots[at]
-    context = @context(document, at)
-    is_protected = not protection.allows(slot.span.moved(-stretch.span.start))
-    proof part_is_as_safe(@glossary, document.text, stretch.span, slot.span)
-    proof spot_is_as_safe(@glossary, document.text, slot.span)
-    @terms[@term_of(slot.passage)].set_surroundings(slot.passage, context, is_protected)
-  }
-}
-
-// A passage that's next to this one is read as its term, so that no replacement regroups anything.
-fn Review.context(self, document: Document, at: Size) -> Context {
-  span = document.slots[at].span
-  var left = document.text[..span.start], right = document.text[span.end..]
-  if document.slots.get(at - 1) is some(previous) and are_neighbors(document, previous.span, span) {
-    left = @terms[@term_of(previous.passage)].entry.term
-  }
-
-  if document.slots.get(at + 1) is some(next) and are_neighbors(document, span, next.span) {
-    right = @terms[@term_of(next.passage)].entry.term
-  }
-
-  Context.between(left, right)
-}
-
-// Whether there's nothing but spaces between two passages.
-fn are_neighbors(document: Document, first: Span, second: Span) -> Bool {
-  document.text.bytes[first.end..second.start].all(byte => byte == ' ')
 }
 
 fn Review.document(self, id: DocumentId) -> read Document fails ReviewError {

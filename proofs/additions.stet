@@ -52,7 +52,7 @@ spec fn line_of(document: Document, slot: Slot) -> [u8] {
 }
 
 // Whether the marks are right, apart from those on the lines that have one of these names.
-spec fn Review.has_right_marks_apart_from(self, names: [Text]) -> Bool {
+spec fn Review.has_right_marks_on_lines_without(self, names: [Text]) -> Bool {
   every document in @documents {
     every slot in document.slots {
       @has_right_mark(document, slot) or has_name(names, line_of(document, slot))
@@ -60,17 +60,8 @@ spec fn Review.has_right_marks_apart_from(self, names: [Text]) -> Bool {
   }
 }
 
-// Whether the marks are right, apart from those of this document's new passages.
-spec fn Review.has_right_marks_until(self, id: DocumentId, first_new: PassageId) -> Bool {
-  every document in @documents {
-    every slot in document.slots {
-      @has_right_mark(document, slot) or (document.id == id and slot.passage >= first_new)
-    }
-  }
-}
-
-proof fn rereading_keeps_the_rest(before: Review, after: Review) {
-  require after.only_rereads(before)
+proof fn refreshing_keeps_the_rest(before: Review, after: Review) {
+  require after.only_refreshes(before)
   claim if before.is_in_step() { after.is_in_step() }
   claim if before.lists_choices() { after.lists_choices() }
 }
@@ -78,7 +69,7 @@ proof fn rereading_keeps_the_rest(before: Review, after: Review) {
 proof fn other_lines_keep_their_marks(before: Review, after: Review, names: [Text]) {
   require identical(after.documents, before.documents) and after.has_marks_of(before)
   require after.glossary.has_names_of(before.glossary.names, names)
-  claim if before.has_right_marks() { after.has_right_marks_apart_from(names) }
+  claim if before.has_right_marks() { after.has_right_marks_on_lines_without(names) }
 
   prove every document in before.documents {
     every slot in document.slots {
@@ -103,9 +94,12 @@ proof fn absent_names_protect_nothing(whole: Glossary, known: [Text], new: [Text
   claim has_name(new, line) or is_safe_spot(whole.names, spot) == is_safe_spot(known, spot)
 }
 
-proof fn slots_share_their_line(document: Document, slot_at: Int, line: Stretch) {
-  require document.is_line_of(slot_at, line)
-  claim every at in line.first_slot..line.end_slot {
-    line_of(document, document.slots[at]) == document.text.bytes[line.span.start..line.span.end]
+proof fn slots_share_their_lines(document: Document) {
+  claim every line: Stretch {
+    if document.has_line(line) {
+      every at in line.first_slot..line.end_slot {
+        line_of(document, document.slots[at]) == document.text.bytes[line.span.start..line.span.end]
+      }
+    }
   }
 }

@@ -40,7 +40,7 @@ proof fn splicing_spares_the_rest(
   claim if before.is_sound() {
     after.is_in_step()
       and after.lists_choices()
-      and after.has_right_marks_except(change.document, reach)
+      and after.has_right_marks_outside(change.document, reach)
   }
 
   was = before.documents[at]

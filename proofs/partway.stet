@@ -11,7 +11,7 @@ spec fn Review.has_records_of(self, before: Review) -> Bool {
 }
 
 // Whether at most the passages' neighbors and their protection differ from those in `before`.
-spec fn Review.only_rereads(self, before: Review) -> Bool {
+spec fn Review.only_refreshes(self, before: Review) -> Bool {
   @has_records_of(before) and identical(@documents, before.documents)
 }
 
@@ -102,13 +102,13 @@ spec fn Review.spares_what_it_shows(self, before: Review, replacements: [Replace
   }
 }
 
-// ---- Reading lines again
+// ---- Refreshing
 
-// Whether the slots between these positions have the right marks.
-spec fn Review.has_read(self, id: DocumentId, first_slot: Int, end_slot: Int) -> Bool {
+// Whether the slots in these stretches of a document have the right marks.
+spec fn Review.has_right_marks_in(self, id: DocumentId, stretches: [Stretch]) -> Bool {
   document = @documents.get(Int(id)) else return false
   every at, slot in document.slots {
-    if first_slot <= at < end_slot { @has_right_mark(document, slot) }
+    if any_has_slot(stretches, at) { @has_right_mark(document, slot) }
   }
 }
 
@@ -120,13 +120,8 @@ spec fn Review.keeps_right_marks(self, before: Review) -> Bool {
   }
 }
 
-spec fn Review.has_right_marks_in(self, id: DocumentId) -> Bool {
-  document = @documents.get(Int(id)) else return false
-  every slot in document.slots { @has_right_mark(document, slot) }
-}
-
 // Whether the marks are right, apart from those within the reach of the editor's typing.
-spec fn Review.has_right_marks_except(self, id: DocumentId, reach: Span) -> Bool {
+spec fn Review.has_right_marks_outside(self, id: DocumentId, reach: Span) -> Bool {
   every document in @documents {
     every slot in document.slots {
       @has_right_mark(document, slot) or (document.id == id and slot.span.overlaps(reach))
@@ -134,20 +129,11 @@ spec fn Review.has_right_marks_except(self, id: DocumentId, reach: Span) -> Bool
   }
 }
 
-// Whether a document's marks are right, apart from those on the line of a reworded slot that's at
-// this position or later.
-spec fn Review.has_right_marks_before(
-  self,
-  id: DocumentId,
-  reworded: Map<PassageId, Text>,
-  first: Int,
-) -> Bool {
-  document = @documents.get(Int(id)) else return false
-  every slot in document.slots {
-    @has_right_mark(document, slot) or any at, other in document.slots {
-      at >= first
-        and reworded.has(other.passage)
-        and share_a_line(document.text.bytes, slot.span, other.span)
+// Whether the marks are right, apart from those on these lines of one document.
+spec fn Review.has_right_marks_off_lines(self, id: DocumentId, lines: [Stretch]) -> Bool {
+  every document in @documents {
+    every at, slot in document.slots {
+      @has_right_mark(document, slot) or (document.id == id and any_has_slot(lines, at))
     }
   }
 }

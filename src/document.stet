@@ -358,10 +358,39 @@ pub spec fn Document.has_stretch(self, stretch: Stretch) -> Bool {
     }
 }
 
-pub spec fn Document.is_line_of(self, slot_at: Int, line: Stretch) -> Bool {
-  @has_stretch(line)
-    and is_line(@text.bytes, line.span)
-    and line.first_slot <= slot_at < line.end_slot
+pub spec fn Document.has_line(self, line: Stretch) -> Bool {
+  @has_stretch(line) and is_line(@text.bytes, line.span)
+}
+
+// Whether the slot at this position is in one of the stretches.
+pub spec fn any_has_slot(stretches: [Stretch], at: Int) -> Bool {
+  any stretch in stretches { stretch.first_slot <= at < stretch.end_slot }
+}
+
+// Returns each line that has a wanted slot, in order.
+pub fn Document.lines_with(self, is_wanted: pure fn(Slot) -> Bool) -> List<Stretch> {
+  claim every line in result { @has_line(line) }
+  claim every at, slot in @slots {
+    if is_wanted(slot) { any_has_slot(result, at) }
+  }
+
+  var lines = List<Stretch>(), at = 0
+  while @slots.get(at) is some(slot) {
+    invariant every line in lines { @has_line(line) }
+    invariant every done, each in @slots {
+      if done < at and is_wanted(each) { any_has_slot(lines, done) }
+    }
+
+    if is_wanted(slot) {
+      line = @lines_around(slot.span)
+      lines.push(line)
+      at = line.end_slot
+    } else {
+      at += 1
+    }
+  }
+
+  lines
 }
 
 pub fn Document.lines_around(self, span: Span) -> Stretch {
