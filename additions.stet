@@ -3,7 +3,7 @@
 part of wording
 
 import /src/glossary { Occurrence }
-import /src/reading { Piece, Reading }
+import /src/reading { Hold, Piece, Reading }
 
 // Adds entries and protected names, and searches again each line that has one of them. An entry for
 // a known term adds its new wordings after the old ones. The replacements put the term back
@@ -40,7 +40,7 @@ export fn Review.add_to_glossary(
   }
 
   @forget_searches()
-  if @glossary.has_term_in_own_wording() { @shelter(@passages_in_hidden_wordings()) }
+  @shelter_passages()
   replacements
 }
 
@@ -77,29 +77,17 @@ fn Review.survey(self, document: Document, whole: Glossary, given: Glossary) -> 
   survey
 }
 
-// With `as_if_undone`, even a fixed passage is read as its term, unless its wording was typed.
-fn Review.reading(self, document: Document, line: Stretch, as_if_undone: Bool = false) -> Reading {
-  claim every piece in result.pieces { piece.is_fixed == @has_fixed_wording(piece.passage) }
+fn Review.reading(self, document: Document, line: Stretch) -> Reading {
+  claim every piece in result.pieces { piece.is_fixed() == @has_fixed_wording(piece.passage) }
 
   var text = "", pieces = List<Piece>(), copied = line.span.start
   for slot in document.slots_in(line) {
     wording = document.text_at(slot.span)
-    term = @term_of(slot.passage)
-    is_fixed = @is_fixed(slot.passage)
-    is_fixed_replacement = is_fixed and @is_replaced(slot.passage)
-    keeps_wording = is_fixed and not (as_if_undone and is_fixed_replacement)
-    read_as = if keeps_wording { wording } else { @terms[term].entry.term[..] }
+    hold = @hold(slot.passage)
+    read_as = if hold is :loose { @terms[@term_of(slot.passage)].entry.term[..] } else { wording }
     text.add(document.text[copied..slot.span.start])
     span = Span { start: text.size, end: text.size + read_as.size }
-    pieces.push(Piece {
-      passage: slot.passage,
-      term,
-      span,
-      is_fixed,
-      is_fixed_replacement,
-      growth: wording.size - read_as.size,
-    })
-
+    pieces.push(Piece { passage: slot.passage, span, hold, growth: wording.size - read_as.size })
     text.add(read_as)
     copied = slot.span.end
   }
@@ -108,10 +96,11 @@ fn Review.reading(self, document: Document, line: Stretch, as_if_undone: Bool = 
   Reading { text, pieces }
 }
 
-fn Review.is_fixed(self, id: PassageId) -> Bool {
-  claim result == @has_fixed_wording(id)
+fn Review.hold(self, id: PassageId) -> Hold {
+  claim (result is not :loose) == @has_fixed_wording(id)
 
-  @terms[@term_of(id)].is_fixed(@tracked(id))
+  if not @terms[@term_of(id)].is_fixed(@tracked(id)) { return :loose }
+  if @is_replaced(id) { :fixed_replacement } else { :fixed_typing }
 }
 
 // Gives these passages their terms again, if they have other wordings.
@@ -225,42 +214,8 @@ fn Review.add_passages(edit self, id: DocumentId, found: [Occurrence], neighbors
   proof refreshing_keeps_the_rest(placed, self)
 }
 
-// A fixed replacement can hide a wording that the text came with, as the picked 套件 in 封套件
-// hides 封包. An undo would bring that back, with a passage inside it.
-fn Review.passages_in_hidden_wordings(self) -> List<PassageId> {
-  var fixed = Set<PassageId>()
-  for term in @terms {
-    for id, passage in term.passages {
-      if term.is_fixed(passage) { fixed.add(id) }
-    }
-  }
-
-  var passages = List<PassageId>()
-  for document in @documents {
-    var at = 0
-    while document.slots[at..].first_where(slot => fixed.has(slot.passage)) is some(slot) {
-      line = document.lines_around(slot.span)
-      reading = @reading(document, line, as_if_undone: true)
-      passages.append(reading.passages_in_hidden_wordings(@glossary))
-      at = line.end_slot
-    }
-  }
-
-  passages
-}
-
 fn Review.forget_searches(edit self) {
   claim @keeps_texts_and_slots(old self)
 
   for edit document in @documents { document.forget_searches() }
-}
-
-fn Review.shelter(edit self, passages: [PassageId]) {
-  claim @only_refreshes(old self) and @has_marks_of(old self)
-
-  for id in passages {
-    invariant @only_refreshes(old self) and @has_marks_of(old self)
-
-    @terms[@term_of(id)].shelter(id)
-  }
 }

@@ -7,6 +7,7 @@
 part additions
 part manual_edits
 part rules
+part sheltering
 part surroundings
 part proofs/additions
 part proofs/edits

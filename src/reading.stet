@@ -4,16 +4,14 @@ import ./glossary { Glossary, Occurrence }
 import ./ids { PassageId }
 import ./span { Span, any_overlaps }
 
+// Whether an addition has to leave a passage's wording as it is, and if so, what wrote that. A
+// loose passage reads as its term, or has a guess that the addition may take back.
+pub type Hold = loose | fixed_typing | fixed_replacement
+
 // A passage, and where it is in the reading. Its wording is `growth` bytes longer than it is there.
-pub data Piece {
-  passage: PassageId,
-  term: Size,
-  span: Span,
-  is_fixed: Bool,
-  // Whether it's fixed, and has its wording from a replacement and not from typing.
-  is_fixed_replacement: Bool,
-  growth: Int,
-}
+pub data Piece { passage: PassageId, span: Span, hold: Hold, growth: Int }
+
+pub fn Piece.is_fixed(self) -> Bool { @hold is not :loose }
 
 // A line with each passage as its term, unless it's fixed.
 pub data Reading { text: Text, pieces: List<Piece> }
@@ -26,12 +24,12 @@ pub data Findings {
 }
 
 pub fn Reading.search(self, glossary: Glossary) -> Findings {
-  claim every piece in result.lost { @pieces.has(piece) and not piece.is_fixed }
+  claim every piece in result.lost { @pieces.has(piece) and not piece.is_fixed() }
 
   occurrences = @find_passages(glossary)
   var findings = Findings {}, next = 0, growth = 0
   for piece in @pieces {
-    var stays = piece.is_fixed
+    var stays = piece.is_fixed()
     while occurrences.get(next) is some(found) and found.span.start <= piece.span.start {
       if found.span == piece.span { stays = true } else { findings.found.push(found.moved(growth)) }
       next += 1
@@ -47,31 +45,12 @@ pub fn Reading.search(self, glossary: Glossary) -> Findings {
 // Each gap between fixed passages is searched alone.
 fn Reading.find_passages(self, glossary: Glossary) -> List<Occurrence> {
   var gaps = List<Span>(), start = 0
-  for piece in @pieces.filter(each => each.is_fixed) {
+  for piece in @pieces.filter(each => each.is_fixed()) {
     gaps.push(Span { start, end: piece.span.start })
     start = piece.span.end
   }
 
   gaps.push(Span { start, end: @text.size })
-  replaced = @fixed_replacements()
+  replaced = @pieces.filter(piece => piece.hold is :fixed_replacement).map(piece => piece.span)
   gaps.flat_map(gap => glossary.find_passages(@text, gap, span => any_overlaps(replaced, span)))
-}
-
-// Returns the passages that are inside one of their own wordings which a fixed replacement hides.
-// Those replacements have to be read as their terms.
-pub fn Reading.passages_in_hidden_wordings(self, glossary: Glossary) -> List<PassageId> {
-  replaced = @fixed_replacements()
-  @pieces.filter_map(piece => {
-    if piece.is_fixed and not piece.is_fixed_replacement { return none }
-    wordings = glossary.own_wordings_around(
-      @text,
-      Occurrence { term: piece.term, span: piece.span },
-      _ => false,
-    )
-    if wordings.any(wording => any_overlaps(replaced, wording)) { piece.passage } else { none }
-  })
-}
-
-fn Reading.fixed_replacements(self) -> List<Span> {
-  @pieces.filter(piece => piece.is_fixed_replacement).map(piece => piece.span)
 }
