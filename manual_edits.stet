@@ -32,7 +32,7 @@ export fn Review.report_edit(edit self, change: Replacement) fails ReviewError u
   old_reach = document.reach_of_edit(replaced, @glossary.seams)
   reach = Span { ..old_reach, end: old_reach.end + written.end - replaced.end }
   old_text = copy document.text_at(old_reach)
-  overlapped = document.splice(replaced, whole.new_text, old_reach)
+  overlapped = document.splice(replaced, whole.new_text)
   prove change.fits((old @documents)[Int(change.document)].text)
   spec spliced = self
   proof splicing_spares_the_rest(old self, self, whole, replaced, written, old_reach, reach)
@@ -314,6 +314,7 @@ fn Review.search_again(edit self, id: DocumentId, reach: Span) {
   lost = undecided.values()
   spec found_slots = slots
   @documents[Int(id)].set_slots_in(stretch, slots)
+  @documents[Int(id)].mark_searched(reach)
   proof lost_passages_have_no_slot(old self, self, id, stretch, found_slots, undecided, lost)
   @release(lost)
   prove if (old self).has_right_marks_outside(id, reach) { @has_right_marks_outside(id, reach) }

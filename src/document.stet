@@ -241,6 +241,12 @@ pub fn Document.reach_of_edit(self, span: Span, seams: Seams) -> Span {
   }
 }
 
+pub fn Document.mark_searched(edit self, span: Span) {
+  claim @id == old @id and @text == old @text and @slots == old @slots
+
+  @searched.add(span)
+}
+
 pub fn Document.forget_searches(edit self) {
   claim @id == old @id and @text == old @text and @slots == old @slots
 
@@ -248,8 +254,8 @@ pub fn Document.forget_searches(edit self) {
 }
 
 // Makes the editor's own change. The slots that it overlaps are taken out, and returned. What's
-// left of them counts as handwork, like the new text. The caller has to search the edit's `reach`.
-pub fn Document.splice(edit self, span: Span, new_text: Str, reach: Span) -> List<Slot> {
+// left of them counts as handwork, like the new text, which hasn't been searched yet.
+pub fn Document.splice(edit self, span: Span, new_text: Str) -> List<Slot> {
   claim @id == old @id and span.end <= old @text.size
   claim @text.bytes
     == (old @text).bytes[..span.start] + new_text.bytes + (old @text).bytes[span.end..]
@@ -262,8 +268,7 @@ pub fn Document.splice(edit self, span: Span, new_text: Str, reach: Span) -> Lis
     any was in old @slots { is_spared(was, slot, span, new_text.size) }
   }
 
-  first = @slots.partition_point(slot => slot.span.end <= span.start)
-  after = @slots.partition_point(slot => slot.span.start < span.end)
+  (first, after) = @range_overlapping(span)
   overlapped = copy @slots[first..after]
   @slots.remove_range(first, after)
 
@@ -277,7 +282,7 @@ pub fn Document.splice(edit self, span: Span, new_text: Str, reach: Span) -> Lis
   var rewritten = span
   for slot in overlapped { rewritten = rewritten.spanning(slot.span) }
   @handwork.add(rewritten, growth)
-  @searched.add(reach, growth)
+  @searched.remove(span, growth)
   overlapped
 }
 
@@ -425,8 +430,14 @@ pub fn Document.slots_in(self, stretch: Stretch) -> [Slot] {
 }
 
 pub fn Document.slots_overlapping(self, span: Span) -> [Slot] {
+  (first, after) = @range_overlapping(span)
+  @slots[first..after]
+}
+
+// Returns the position of the first slot that overlaps a span, and the one after the last.
+fn Document.range_overlapping(self, span: Span) -> (Size, Size) {
   first = @slots.partition_point(slot => slot.span.end <= span.start)
-  @slots[first..@slots.partition_point(slot => slot.span.start < span.end)]
+  (first, @slots.partition_point(slot => slot.span.start < span.end))
 }
 
 pub fn Document.set_slots_in(edit self, stretch: Stretch, take slots: List<Slot>) {

@@ -2,7 +2,7 @@
 
 import ./span { Span, any_overlaps }
 
-// No two spans touch. An empty one is where a deletion joined two sides.
+// No two spans overlap. An empty one is where a deletion joined two sides.
 //
 // They're split at the latest change, and those after it are measured from the end of the text. So
 // a change only moves the spans between it and the last one, and a Replace All isn't quadratic.
@@ -30,6 +30,21 @@ pub fn SpanSet.add(edit self, span: Span, growth: Int = 0) {
   }
 
   @from_start.push(Span { ..merged, end: merged.end + growth })
+  @text_size += growth
+}
+
+// Takes out a span that the editor has just rewritten, and that's now `growth` bytes longer.
+pub fn SpanSet.remove(edit self, span: Span, growth: Int) {
+  @split_at(span.start)
+  while @next() is some(next) and next.start <= span.end {
+    @from_end.pop()
+    if next.start < span.start { @from_start.push(Span { ..next, end: span.start }) }
+    if span.end < next.end {
+      @from_end.push(@mirrored(Span { ..next, start: span.end }))
+      break
+    }
+  }
+
   @text_size += growth
 }
 

@@ -41,3 +41,24 @@ test "the spans are where a flag for each byte says it is" (seed: u64) {
     }
   }
 }
+
+test "rewritten text can be taken out, and the spans around it stay" (seed: u64) {
+  var rng = random.new(seed), spans = SpanSet.new(30), is_in_set = List.filled(30, false)
+  for _ in 0..20 {
+    from = rng.below(is_in_set.size)
+    if rng.below(2) == 0 {
+      span = Span { start: from, end: min(from + 1 + rng.below(8), is_in_set.size) }
+      spans.add(span)
+      is_in_set[span.start..span.end].fill(true)
+    } else {
+      span = Span { start: from, end: min(from + rng.below(4), is_in_set.size - 1) }
+      new_size = rng.below(4)
+      spans.remove(span, growth: new_size - (span.end - span.start))
+      is_in_set.replace_range(span.start, span.end, List.filled(new_size, false))
+    }
+
+    for at in 0..=is_in_set.size {
+      expect spans.reaches(at) == (is_in_set.get(at - 1) == true or is_in_set.get(at) == true)
+    }
+  }
+}
