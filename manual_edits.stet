@@ -23,46 +23,73 @@ export fn Review.report_edit(edit self, change: Replacement) fails ReviewError u
 
   if change.old_text.is_empty() and change.new_text.is_empty() { return }
 
-  // `whole` leaves the same text as `change`, but takes in any passage that it completes.
-  whole = @completion(change) else change
-  replaced = Span { start: whole.start, end: whole.start + whole.old_text.size }
-  written = Span { start: whole.start, end: whole.start + whole.new_text.size }
-  typed = Span { start: change.start, end: change.start + change.new_text.size }
-  edit document = @documents[Int(change.document)]
-  old_reach = document.reach_of_edit(replaced, @glossary.seams)
-  reach = Span { ..old_reach, end: old_reach.end + written.end - replaced.end }
-  old_text = copy document.text_at(old_reach)
-  overlapped = document.splice(replaced, whole.new_text)
-  prove change.fits((old @documents)[Int(change.document)].text)
-  spec spliced = self
-  proof splicing_spares_the_rest(old self, self, whole, replaced, written, old_reach, reach)
+  made = @make_edit(@completion(change) else change)
+  spec edited = self
+  @release_absorbed(made, typed: change.new_span())
+  @search_again(change.document, made.reach)
+  @regroup_beside(change.document, made.reach)
+  prove @only_adds_typed(edited)
+  proof typed_passages_fit_in(edited, self)
+}
 
-  is_correction = overlapped is [slot]
-    and slot.span.contains(replaced)
-    and @accept_correction(
-      change.document,
-      slot,
-      proof_only(reach),
-      growth: written.end - replaced.end,
-    )
-  if not is_correction { @release(overlapped) }
-  corrected = if is_correction { some(overlapped[0].passage) } else { none }
+// An edit that's in the text, but whose effect on the passages beside it hasn't been worked out.
+data MadeEdit {
+  document: DocumentId,
+  // The text that has to be searched again, and what that read before.
+  reach: Span,
+  old_text: Text,
+  // The passage that it has left as one of its choices.
+  corrected: PassageId?,
+}
 
-  prove @only_adds_typed(spliced)
-  prove if (old self).is_sound() { @has_right_marks_outside(change.document, reach) }
-  @release_absorbed(change.document, typed, reach, old_text, corrected)
-  prove @only_adds_typed(spliced)
-  @search_again(change.document, reach)
-  @regroup_beside(change.document, reach)
-  proof typed_passages_fit_in(spliced, self)
-  prove every slot in @documents[Int(change.document)].slots {
-    if slot.span.overlaps(written) { @is_typed(slot.passage) }
+// Changes the text. The passages that the edit overlaps leave the review, unless it's a correction.
+fn Review.make_edit(edit self, change: Replacement) -> MadeEdit {
+  proved require @documents.get(Int(change.document)) is some(document)
+    and change.fits(document.text)
+  claim @texts() == (old self).texts_after(change) and @keeps_records(old self)
+  claim identical(@glossary, old @glossary) and @decisions == old @decisions
+  claim result.document == change.document and result.reach.contains(change.new_span())
+  claim @has_seams_at(change.document, result.reach)
+  claim @documents.get(Int(change.document)) is some(document) and every slot in document.slots {
+    if slot.span.overlaps(change.new_span()) { @is_typed(slot.passage) }
   }
+
+  claim if (old self).is_sound() {
+    @is_in_step() and @lists_choices() and @has_right_marks_outside(change.document, result.reach)
+  }
+
+  edit document = @documents[Int(change.document)]
+  old_reach = document.reach_of_edit(change.old_span(), @glossary.seams)
+  reach = old_reach.grown(change.growth())
+  old_text = copy document.text_at(old_reach)
+  overlapped = document.splice(change.old_span(), change.new_text)
+  spec spliced = self
+  proof splicing_spares_the_rest(old self, self, change, old_reach, reach)
+
+  var corrected: PassageId? = none
+  if overlapped is [slot] and @accept_correction(change, slot, proof_only(reach)) {
+    corrected = slot.passage
+  } else {
+    @release(overlapped)
+  }
+
+  prove @only_adds_typed(spliced)
+  proof typed_passages_fit_in(spliced, self)
+  MadeEdit { document: change.document, reach, old_text, corrected }
 }
 
 // An insertion at a passage's edge counts as an edit inside it, if the two together are one of its
 // choices. Returns the same edit as one of that whole passage, or of the earlier if there are two.
 fn Review.completion(self, change: Replacement) -> Replacement? {
+  proved require @documents.get(Int(change.document)) is some(document)
+    and change.fits(document.text)
+  claim if result is some(whole) {
+    whole.document == change.document
+      and whole.fits(@documents[Int(change.document)].text)
+      and whole.new_span().contains(change.new_span())
+      and @texts_after(whole) == @texts_after(change)
+  }
+
   claim if @documents.get(Int(change.document)) is some(document) {
     every slot in document.slots {
       if @completes_first(change, document, slot) {
@@ -100,34 +127,39 @@ fn Review.completion(self, change: Replacement) -> Replacement? {
 }
 
 // If an edit inside a passage has left it as one of its choices, that counts as the editor's
-// answer, and so can reopen a group. Returns whether it has.
+// answer, and so can reopen a group. Returns whether it has. `slot` is where the passage was.
 fn Review.accept_correction(
   edit self,
-  id: DocumentId,
+  change: Replacement,
   slot: Slot,
   reach: ProofOnly<Span>,
-  growth: Int,
 ) -> Bool {
-  proved require if slot.span.start < slot.span.end + growth {
-    reach.start < slot.span.end + growth and slot.span.start < reach.end
+  proved require if slot.span.contains(change.old_span())
+      and slot.span.start < slot.span.end + change.growth() {
+    reach.start < slot.span.end + change.growth() and slot.span.start < reach.end
   }
 
-  proved require @tracks(id, [slot])
-    and @documents.get(Int(id)) is some(document)
+  proved require @tracks(change.document, [slot])
+    and @documents.get(Int(change.document)) is some(document)
     and every other in document.slots {
       other.passage != slot.passage
-        and (other.span.end <= slot.span.start or slot.span.end + growth <= other.span.start)
+        and if slot.span.contains(change.old_span()) {
+          other.span.end <= slot.span.start or slot.span.end + change.growth() <= other.span.start
+        }
     }
 
   claim result or identical(self, old self)
   claim @only_adds_typed(old self)
-  claim if (old self).has_right_marks_outside(id, reach) { @has_right_marks_outside(id, reach) }
+  claim if (old self).has_right_marks_outside(change.document, reach) {
+    @has_right_marks_outside(change.document, reach)
+  }
 
-  span = Span { ..slot.span, end: slot.span.end + growth }
+  if not slot.span.contains(change.old_span()) { return false }
+  span = slot.span.grown(change.growth())
   edit term = @terms[@term_of(slot.passage)]
-  wording = term.find_choice(@documents[Int(id)].text_at(span)) else return false
+  wording = term.find_choice(@documents[Int(change.document)].text_at(span)) else return false
   term.retype(slot.passage, wording)
-  @documents[Int(id)].insert_slot(Slot { ..slot, span })
+  @documents[Int(change.document)].insert_slot(Slot { ..slot, span })
   true
 }
 
@@ -157,39 +189,35 @@ fn Review.release(edit self, slots: [Slot]) {
 // one of its own wordings. One that only replacements have done that to stays under review, so that
 // they can be undone. So does a correction whose own wording has the name, or that's inside one of
 // its wordings, since that's an answer.
-fn Review.release_absorbed(
-  edit self,
-  id: DocumentId,
-  typed: Span,
-  reach: Span,
-  old_text: Str,
-  corrected: PassageId?,
-) {
-  proved require @has_seams_at(id, reach) and reach.contains(typed)
+fn Review.release_absorbed(edit self, made: MadeEdit, typed: Span) {
+  proved require @has_seams_at(made.document, made.reach) and made.reach.contains(typed)
   claim @only_adds_typed(old self)
-  claim if (old self).has_right_marks_outside(id, reach) { @has_right_marks_outside(id, reach) }
-  claim @documents.get(Int(id)) is some(document) and every slot in document.slots {
+  claim if (old self).has_right_marks_outside(made.document, made.reach) {
+    @has_right_marks_outside(made.document, made.reach)
+  }
+
+  claim @documents.get(Int(made.document)) is some(document) and every slot in document.slots {
     slot.span.overlaps(typed)
       or not is_in_typed_name(@glossary.names, document.text.bytes, typed, slot.span)
   }
 
-  document = @documents[Int(id)]
-  stretch = document.stretch(reach)
+  document = @documents[Int(made.document)]
+  stretch = document.stretch(made.reach)
   typing = Typing {
-    before: old_text,
-    after: document.text_at(reach),
-    typed: typed.moved(-reach.start),
+    before: made.old_text,
+    after: document.text_at(made.reach),
+    typed: typed.moved(-made.reach.start),
   }
 
   new_names = @glossary.find_names(typing.after)
     .filter(name => name.overlaps(typing.typed) and not typing.typed.contains(name))
 
-  proof names_stay_between_seams(@glossary, document.text, reach)
+  proof names_stay_between_seams(@glossary, document.text, made.reach)
 
   nearby = document.slots_in(stretch)
   reworded = nearby
     .filter(slot => document.text_at(slot.span) != @terms[@term_of(slot.passage)].entry.term)
-    .map(slot => slot.span.moved(-reach.start))
+    .map(slot => slot.span.moved(-made.reach.start))
 
   // A passage that has another wording never gives way to a term, since undo has to restore it.
   new_terms = typing.new_terms(@glossary, clear_of: reworded)
@@ -204,17 +232,17 @@ fn Review.release_absorbed(
 
     invariant every each in absorbed { nearby[..at].has(each) and not kept.has(each) }
 
-    span = slot.span.moved(-reach.start)
+    span = slot.span.moved(-made.reach.start)
     is_absorbed = new_names.any(name => name.overlaps(span) and not span.contains(name))
       or new_terms.any(term => term.overlaps(span) and term != span)
       or typing.joins_at(span.start)
       or typing.joins_at(span.end)
-      or (slot.passage != corrected and @is_in_typed_wording(document, slot, typed))
+      or (slot.passage != made.corrected and @is_in_typed_wording(document, slot, typed))
     if is_absorbed { absorbed.push(slot) } else { kept.push(slot) }
   }
 
-  @documents[Int(id)].set_slots_in(stretch, kept)
-  @hand_over(id, absorbed)
+  @documents[Int(made.document)].set_slots_in(stretch, kept)
+  @hand_over(made.document, absorbed)
   @release(absorbed)
 }
 

@@ -8,16 +8,14 @@ proof fn splicing_spares_the_rest(
   before: Review,
   after: Review,
   change: Replacement,
-  replaced: Span,
-  typed: Span,
   old_reach: Span,
   reach: Span,
 ) {
   spec at = Int(change.document)
+  spec replaced = change.old_span()
+  spec typed = change.new_span()
 
   require 0 <= at < before.documents.size and replaced.end <= before.documents[at].text.size
-  require replaced.start == change.start and replaced.end == change.end()
-  require typed.start == change.start and typed.end == change.start + change.new_text.size
   require change.fits(before.documents[at].text)
   require before.glossary.seams.fence_in(before.documents[at].text.bytes, old_reach, replaced)
   require reach.start == old_reach.start and reach.end == old_reach.end + typed.end - replaced.end
@@ -72,7 +70,7 @@ proof fn lost_passages_have_no_slot(
   before: Review,
   after: Review,
   id: DocumentId,
-  lines: Stretch,
+  stretch: Stretch,
   found: [Slot],
   undecided: Map<Span, Slot>,
   lost: [Slot],
@@ -84,7 +82,7 @@ proof fn lost_passages_have_no_slot(
   spec was = before.documents[at].slots
 
   require every slot in lost {
-    undecided.has(slot.span) and lines.span.contains(slot.span) and was.has(slot)
+    undecided.has(slot.span) and stretch.span.contains(slot.span) and was.has(slot)
   }
 
   require every slot in found {
@@ -95,7 +93,7 @@ proof fn lost_passages_have_no_slot(
   require every other, document in after.documents {
     if other == at {
       every slot in document.slots {
-        found.has(slot) or (was.has(slot) and not lines.span.contains(slot.span))
+        found.has(slot) or (was.has(slot) and not stretch.span.contains(slot.span))
       }
     } else {
       identical(document, before.documents[other])

@@ -43,6 +43,14 @@ pub fn Document.new(id: DocumentId, take text: Text, take slots: List<Slot>) -> 
   Document { id, handwork: SpanSet.new(text.size), searched: SpanSet.new(text.size), text, slots }
 }
 
+// Where the old text is before the change.
+pub fn Replacement.old_span(self) -> Span { Span { start: @start, end: @start + @old_text.size } }
+
+// Where the new text is after it.
+pub fn Replacement.new_span(self) -> Span { Span { start: @start, end: @start + @new_text.size } }
+
+pub fn Replacement.growth(self) -> Int { @new_text.size - @old_text.size }
+
 pub spec fn Replacement.end(self) -> Int { @start + @old_text.size }
 
 // Whether a replacement's old text is at its place, and it starts and ends between code points.
@@ -204,11 +212,7 @@ pub fn Document.reword(edit self, wordings: Map<PassageId, Text>) -> List<Replac
   spec ascending = replacements
   replacements.reverse()
   prove replacements.reversed() == ascending
-  for each in replacements {
-    replaced = Span { start: each.start, end: each.start + each.old_text.size }
-    @handwork.follow(replaced, growth: each.new_text.size - each.old_text.size)
-  }
-
+  for each in replacements { @handwork.follow(each.old_span(), each.growth()) }
   replacements
 }
 

@@ -8,6 +8,8 @@ pub fn Span.contains(self, other: Span) -> Bool { @start <= other.start and othe
 
 pub fn Span.moved(self, by: Int) -> Span { Span { start: @start + by, end: @end + by } }
 
+pub fn Span.grown(self, by: Int) -> Span { Span { ..self, end: @end + by } }
+
 // The smallest span that contains both.
 pub fn Span.spanning(self, other: Span) -> Span {
   Span { start: min(@start, other.start), end: max(@end, other.end) }

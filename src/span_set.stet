@@ -29,7 +29,7 @@ pub fn SpanSet.add(edit self, span: Span, growth: Int = 0) {
     @from_end.pop()
   }
 
-  @from_start.push(Span { ..merged, end: merged.end + growth })
+  @from_start.push(merged.grown(growth))
   @text_size += growth
 }
 
