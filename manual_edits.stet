@@ -185,79 +185,6 @@ fn Review.release(edit self, slots: [Slot]) {
   }
 }
 
-// Typing beside a passage can make it part of a protected name, a larger character, another term or
-// one of its own wordings. One that only replacements have done that to stays under review, so that
-// they can be undone. So does a correction whose own wording has the name, or that's inside one of
-// its wordings, since that's an answer.
-fn Review.release_absorbed(edit self, made: MadeEdit, typed: Span) {
-  proved require @has_seams_at(made.document, made.reach) and made.reach.contains(typed)
-  claim @only_adds_typed(old self)
-  claim if (old self).has_right_marks_outside(made.document, made.reach) {
-    @has_right_marks_outside(made.document, made.reach)
-  }
-
-  claim @documents.get(Int(made.document)) is some(document) and every slot in document.slots {
-    slot.span.overlaps(typed)
-      or not is_in_typed_name(@glossary.names, document.text.bytes, typed, slot.span)
-  }
-
-  document = @documents[Int(made.document)]
-  stretch = document.stretch(made.reach)
-  typing = Typing {
-    before: made.old_text,
-    after: document.text_at(made.reach),
-    typed: typed.moved(-made.reach.start),
-  }
-
-  new_names = @glossary.find_names(typing.after)
-    .filter(name => name.overlaps(typing.typed) and not typing.typed.contains(name))
-
-  proof names_stay_between_seams(@glossary, document.text, made.reach)
-
-  nearby = document.slots_in(stretch)
-  reworded = nearby
-    .filter(slot => document.text_at(slot.span) != @terms[@term_of(slot.passage)].entry.term)
-    .map(slot => slot.span.moved(-made.reach.start))
-
-  // A passage that has another wording never gives way to a term, since undo has to restore it.
-  new_terms = typing.new_terms(@glossary, clear_of: reworded)
-
-  var kept = List<Slot>(), absorbed = List<Slot>()
-  for at, slot in nearby {
-    invariant every each in kept {
-      nearby[..at].has(each)
-        and (each.span.overlaps(typed)
-          or not is_in_typed_name(@glossary.names, document.text.bytes, typed, each.span))
-    }
-
-    invariant every each in absorbed { nearby[..at].has(each) and not kept.has(each) }
-
-    span = slot.span.moved(-made.reach.start)
-    is_absorbed = new_names.any(name => name.overlaps(span) and not span.contains(name))
-      or new_terms.any(term => term.overlaps(span) and term != span)
-      or typing.joins_at(span.start)
-      or typing.joins_at(span.end)
-      or (slot.passage != made.corrected and @is_in_typed_wording(document, slot, typed))
-    if is_absorbed { absorbed.push(slot) } else { kept.push(slot) }
-  }
-
-  @documents[Int(made.document)].set_slots_in(stretch, kept)
-  @hand_over(made.document, absorbed)
-  @release(absorbed)
-}
-
-fn Review.is_in_typed_wording(self, document: Document, slot: Slot, typed: Span) -> Bool {
-  found = Occurrence { term: @term_of(slot.passage), span: slot.span }
-  @glossary
-      .own_wordings_around(document.text, found, span => @has_replacement(document, span))
-      .any(wording => wording.overlaps(typed))
-    and not @is_reworded(slot.passage)
-}
-
-fn Review.has_replacement(self, document: Document, span: Span) -> Bool {
-  document.slots_overlapping(span).any(slot => @is_replaced(slot.passage))
-}
-
 // These passages are about to leave the review. If one was kept by hand, or has another wording, no
 // guess may change it as part of a term that's added later.
 fn Review.hand_over(edit self, id: DocumentId, slots: [Slot]) {
@@ -268,36 +195,6 @@ fn Review.hand_over(edit self, id: DocumentId, slots: [Slot]) {
       @documents[Int(id)].add_handwork(slot.span)
     }
   }
-}
-
-// The text within an edit's reach, and where the new text is in that.
-data Typing { before: Str, after: Str, typed: Span }
-
-// Whether a position is inside a character that the edit has a part in, or has formed.
-fn Typing.joins_at(self, at: Size) -> Bool {
-  start = unicode.grapheme_start(@after, at)
-  if start == at { return false }
-  if at < @typed.start { return unicode.grapheme_start(@after, @typed.start) == start }
-
-  // An edit can form a character further on, since the halves of flags pair up from the left.
-  old_at = at + @before.size - @after.size
-  start < @typed.end or unicode.grapheme_start(@before, old_at) == old_at
-}
-
-// Returns the terms that the edit has joined, lengthened or uncovered, as when 夹 is typed after
-// 文件. It looks only as far as the nearest of these spans on each side.
-fn Typing.new_terms(self, glossary: Glossary, clear_of: [Span]) -> List<Span> {
-  if clear_of.any(span => span.overlaps(@typed)) { return [] }
-  start = clear_of.last_where(span => span.end <= @typed.start)?.end else 0
-  end = clear_of.first_where(span => @typed.end <= span.start)?.start else @after.size
-  growth = @after.size - @before.size
-  old_terms =
-    Set.of(glossary.find_terms(@before[start..end - growth]).map(found => found.span.moved(start)))
-
-  glossary.find_terms(@after[start..end]).map(found => found.span.moved(start)).filter(term => {
-    if term.overlaps(@typed) { return not @typed.contains(term) }
-    not old_terms.has(if term.end <= @typed.start { term } else { term.moved(-growth) })
-  })
 }
 
 // Searches an edit's reach for terms. A passage that has a choice stays where it is. One that has

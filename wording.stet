@@ -4,6 +4,7 @@
 // given, in order, before its next call. It resumes a review by making the same calls again, so
 // every export says `uses nothing`: no result may depend on a clock, a file or a random number.
 
+part absorbing
 part additions
 part manual_edits
 part rules
@@ -435,6 +436,11 @@ fn Review.is_reworded(self, id: PassageId) -> Bool {
 // Whether a passage has a wording other than its term from a replacement, and not from typing.
 fn Review.is_replaced(self, id: PassageId) -> Bool {
   @is_reworded(id) and @tracked(id).history.current()?.decision is not none
+}
+
+// Whether a replacement wrote any of the text in a span.
+fn Review.has_replacement(self, document: Document, span: Span) -> Bool {
+  document.slots_overlapping(span).any(slot => @is_replaced(slot.passage))
 }
 
 fn Review.find_slots(self, passages: Set<PassageId>) -> Map<PassageId, Slot> {
