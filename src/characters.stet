@@ -3,6 +3,10 @@
 
 import unicode
 
+// The most bytes that a text can hold at run time. A proof's lists have no limit, so a spec
+// function has to state this one before it passes a list to ordinary code.
+pub const max_text_size = 1 << 48
+
 // Whether this byte is the first of a code point.
 pub fn is_lead(byte: u8) -> Bool { byte < 0x80 or byte >= 0xc0 }
 
@@ -67,7 +71,7 @@ pub fn is_at_line_edge(text: Str, at: Size) -> Bool {
 // Whether a position is at the start or end of a line, or at a firm joint.
 pub spec fn is_firm(text: [u8], at: Int) -> Bool {
   if at == 0 or at == text.size { return true }
-  0 < at < text.size <= 1 << 48
+  0 < at < text.size <= max_text_size
     and is_lead(text[at])
     and (is_line_edge(text, at)
       or (joint_of(text, at).utf8() is some(joint) and is_firm_joint(joint)))
@@ -92,7 +96,7 @@ spec fn is_last_firm(text: [u8], from: Int, at: Int) -> Bool {
 }
 
 spec fn is_edge_since(text: [u8], from: Int, at: Int) -> Bool {
-  0 <= from < at < text.size <= 1 << 48
+  0 <= from < at < text.size <= max_text_size
     and text[from..end_after(text, at)].utf8() is some(run)
     and unicode.grapheme_start(run, at - from) == at - from
 }
@@ -113,7 +117,7 @@ pub fn is_edge_at(text: Str, at: Size) -> Bool {
 
 // What's firm inside a part of a text doesn't depend on the rest.
 pub proof fn part_has_same_joints(text: [u8], start: Int, end: Int, at: Int) {
-  require 0 <= start < at < end <= text.size <= 1 << 48
+  require 0 <= start < at < end <= text.size <= max_text_size
   require (start == 0 or is_lead(text[start])) and (end == text.size or is_lead(text[end]))
 
   spec part = text[start..end]
@@ -124,7 +128,7 @@ pub proof fn part_has_same_joints(text: [u8], start: Int, end: Int, at: Int) {
 
 // Nor do the edges of its characters, if its own ends are firm.
 pub proof fn part_has_same_edges(text: [u8], start: Int, end: Int, at: Int) {
-  require 0 <= start <= at <= end <= text.size <= 1 << 48
+  require 0 <= start <= at <= end <= text.size <= max_text_size
   require is_firm(text, start) and is_firm(text, end)
 
   spec part = text[start..end]

@@ -1,7 +1,7 @@
 // Finds a glossary's terms in text, wherever it's safe to replace them.
 
 import extra/multi_search { Searcher }
-import ./characters { is_edge, is_edge_at }
+import ./characters { is_edge, is_edge_at, max_text_size }
 import ./lines { Spot }
 import ./seams { Seams }
 import ./span { Span }
@@ -132,7 +132,7 @@ pub spec fn has_name(names: [Text], text: [u8]) -> Bool {
 
 // Whether a span may be replaced: it's clear of every name, and is made of whole characters.
 pub spec fn is_safe(names: [Text], text: [u8], start: Int, end: Int) -> Bool {
-  0 <= start <= end <= text.size <= 1 << 48
+  0 <= start <= end <= text.size <= max_text_size
     and every at in start..end { not is_in_name(names, text, at) }
     and is_edge(text, start)
     and is_edge(text, end)
@@ -331,7 +331,7 @@ pub fn Glossary.appears_in(self, text: Str) -> Bool {
   @term_searcher.has_match(text.bytes) or @has_name_in(text)
 }
 
-// Says which parts of some whole lines of text may be replaced.
+// Says which parts of a text may be replaced. It knows nothing of what's before or after that text.
 pub type Protection {
   pub readonly names: ProofOnly<List<Text>>,
   pub readonly text: Str,

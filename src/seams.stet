@@ -2,7 +2,7 @@
 // no character, term, wording or name can reach across.
 
 import ./characters {
-  is_at_line_edge, is_firm, is_firm_at, is_lead, is_line_edge, joint_at, joint_of,
+  is_at_line_edge, is_firm, is_firm_at, is_lead, is_line_edge, joint_at, joint_of, max_text_size,
   part_has_same_joints,
 }
 import ./lines { is_line }
@@ -12,7 +12,7 @@ import ./span { Span }
 pub type Seams { joints: Set<u64> = Set() }
 
 pub spec fn Seams.knows(self, phrase: [u8]) -> Bool {
-  phrase.size <= 1 << 48 and every at in 1..phrase.size {
+  phrase.size <= max_text_size and every at in 1..phrase.size {
     if is_lead(phrase[at]) { @joints.has(packed(joint_of(phrase, at))) }
   }
 }

@@ -14,8 +14,8 @@ pub type Status =
   // It has an inferred wording that the answers no longer support, or is sheltered and has one.
   | reopened
   | by_hand
-  // Replacements have made it part of a protected name, or of a larger character. It can't be
-  // changed until one of them is undone.
+  // It touches a protected name, or is part of a larger character, so it refuses an answer. A
+  // replacement, an undo, a correction or a name that was added can each leave it so.
   | protected
 
 pub data Tracked {
