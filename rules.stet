@@ -2,6 +2,8 @@
 
 part of wording
 
+import /src/characters { has_unicode_edges, max_text_size }
+
 // ---- A passage
 
 // What the review knows of a passage, apart from its surroundings.
@@ -369,6 +371,20 @@ spec fn Review.is_safe_to_make(self, document: Document, replacement: Replacemen
     and any slot in document.slots {
       replacement.changes(slot, document.text)
         and is_safe_spot(@glossary.names, spot_of(text, slot.span))
+        and splits_no_character(spot_of(text, slot.span))
+    }
+}
+
+// Whether a span starts and ends between two characters, as `unicode.grapheme_start` judges its
+// whole line. `has_unicode_edges` is the one thing about that which is taken on trust.
+spec fn splits_no_character(spot: Spot) -> Bool {
+  opaque
+
+  bytes = spot.before + spot.inside + spot.after
+  (start, end) = (spot.before.size, spot.before.size + spot.inside.size)
+  bytes.size <= max_text_size
+    and if bytes.utf8() is some(line) and has_unicode_edges(line) {
+      unicode.grapheme_start(line, start) == start and unicode.grapheme_start(line, end) == end
     }
 }
 

@@ -7,6 +7,19 @@ import unicode
 // function has to state this one before it passes a list to ordinary code.
 pub const max_text_size = 1 << 48
 
+// What the proofs take on trust: in every line, `is_edge` finds the edges that
+// `unicode.grapheme_start` does when it's given that whole line.
+//
+// `grapheme_start` makes no claim about text outside ASCII, or that text far away doesn't matter,
+// so this can't be proved. Asking it about whole lines instead would make each edit read its line
+// again. So the exports' claims about characters have this as their condition, and characters.tests
+// tries it on each kind of code point.
+pub spec fn has_unicode_edges(line: Str) -> Bool {
+  every at in 0..=line.size {
+    is_edge(line.bytes, at) == (unicode.grapheme_start(line, at) == at)
+  }
+}
+
 // Whether this byte is the first of a code point.
 pub fn is_lead(byte: u8) -> Bool { byte < 0x80 or byte >= 0xc0 }
 
@@ -39,7 +52,33 @@ fn code_point_end(text: Str, at: Size) -> Size {
 
 // Whether a joint is between two characters whatever is around it. The text on one side of such a
 // joint has no say in where the characters are on the other.
+//
+// What's trusted rests on this definition, so it mustn't share a helper with `is_firm_joint`. A
+// slip in the running code then fails that function's claim.
+spec fn must_part(joint: Str) -> Bool {
+  (before, size) = joint.bytes.decode_char(0) else return false
+  (after, _) = joint.bytes.decode_char(size) else return false
+  (joins_nothing(before) and joins_nothing(after))
+    or (unicode.grapheme_start(joint, size) == size
+      and (joins_nothing(after) or links_nothing(before)))
+}
+
+spec fn joins_nothing(char: Char) -> Bool {
+  code = Int(char)
+  0x20 <= code <= 0x7e
+    or 0x3001 <= code <= 0x3011
+    or 0x4e00 <= code <= 0x9fff
+    or 0xff01 <= code <= 0xff5e
+}
+
+spec fn links_nothing(char: Char) -> Bool {
+  unicode.category(char) is not :nonspacing_mark | :spacing_mark | :enclosing_mark | :format
+    | :modifier_letter | :modifier_symbol
+}
+
 fn is_firm_joint(joint: Str) -> Bool {
+  claim result == must_part(joint)
+
   (before, size) = joint.bytes.decode_char(0) else return false
   (after, _) = joint.bytes.decode_char(size) else return false
   if is_plain(before) and is_plain(after) { return true }
@@ -73,8 +112,7 @@ pub spec fn is_firm(text: [u8], at: Int) -> Bool {
   if at == 0 or at == text.size { return true }
   0 < at < text.size <= max_text_size
     and is_lead(text[at])
-    and (is_line_edge(text, at)
-      or (joint_of(text, at).utf8() is some(joint) and is_firm_joint(joint)))
+    and (is_line_edge(text, at) or (joint_of(text, at).utf8() is some(joint) and must_part(joint)))
 }
 
 pub fn is_firm_at(text: Str, at: Size) -> Bool {

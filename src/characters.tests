@@ -1,10 +1,11 @@
 import random
 import /tests/drawing { some_piece, some_text }
 
-// A line is judged without its line feed, so a carriage return before that is a character.
+// This is `has_unicode_edges`, since `is_edge_at` is proved to give what `is_edge` does. A line is
+// judged without its line feed, so a carriage return before that is a character.
 fn check_edges(text: Str) {
   for at in 0..=text.size {
-    if text.is_boundary(at) and text.get(at) != '\n' {
+    if text.get(at) != '\n' {
       expect is_edge_at(text, at) == (unicode.grapheme_start(text, at) == at)
     }
   }
