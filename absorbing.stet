@@ -59,9 +59,11 @@ fn Review.is_in_typed_wording(self, made: MadeEdit, slot: Slot, typed: Span) -> 
 
   document = @documents[Int(made.document)]
   found = Occurrence { term: @term_of(slot.passage), span: slot.span }
-  wordings =
-    @glossary.own_wordings_around(document.text, found, span => @has_replacement(document, span))
-  wordings.any(wording => wording.overlaps(typed)) and not @is_reworded(slot.passage)
+  is_in_wording = @glossary.wordings_around(document.text, found).any(wording => {
+    wording.overlaps(typed) and not @has_replacement(document, wording)
+  })
+
+  is_in_wording and not @is_reworded(slot.passage)
 }
 
 // The text within an edit's reach, and where the new text is in that. From here on, positions count

@@ -16,11 +16,7 @@ export fn Review.report_edit(edit self, change: Replacement) fails ReviewError u
 
   claim if succeeds { @yields_to_completion(old self, change) }
 
-  text = @document(change.document).text
-  if not text.is_boundary(change.start) or not text[change.start..].starts_with(change.old_text) {
-    fail :out_of_step
-  }
-
+  if not @document(change.document).has_old_text_of(change) { fail :out_of_step }
   if change.old_text.is_empty() and change.new_text.is_empty() { return }
 
   made = @make_edit(@completion(change) else change)

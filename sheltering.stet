@@ -54,7 +54,7 @@ fn Review.passages_in_hidden_wordings(self, document: Document, line: Stretch) -
 
   text.add(document.text[copied..line.span.end])
   terms.filter_map(((passage, found)) => {
-    wordings = @glossary.own_wordings_around(text, found, has_replacement: _ => false)
+    wordings = @glossary.wordings_around(text, found)
     if wordings.any(wording => any_overlaps(hidden, wording)) { passage } else { none }
   })
 }

@@ -16,6 +16,11 @@ fn Review.refresh(edit self, id: DocumentId, stretch: Stretch) {
   document = @documents[Int(id)]
   protection = @glossary.protection(document.text_at(stretch.span))
   for at in stretch.first_slot..stretch.end_slot {
+    invariant @only_refreshes(old self) and @keeps_right_marks(old self)
+    invariant every done in stretch.first_slot..at {
+      @has_right_mark(document, document.slots[done])
+    }
+
     slot = document.slots[at]
     context = @context(document, at)
     is_protected = not protection.allows(slot.span.moved(-stretch.span.start))

@@ -60,6 +60,17 @@ pub spec fn Replacement.fits(self, text: Str) -> Bool {
     and text.bytes[@start..@end()] == @old_text.bytes
 }
 
+pub fn Document.has_old_text_of(self, change: Replacement) -> Bool {
+  claim result == change.fits(@text)
+
+  if not @text.is_boundary(change.start) or not @text[change.start..].starts_with(change.old_text) {
+    return false
+  }
+
+  proof utf8_match(@text.bytes, change.old_text.bytes, change.start)
+  true
+}
+
 pub spec fn Replacement.changes(self, slot: Slot, text: Str) -> Bool {
   slot.span.start == @start
     and slot.span.end == @end()

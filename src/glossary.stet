@@ -367,7 +367,7 @@ pub fn Protection.allows(self, span: Span) -> Bool {
 
 // Returns the passages in one gap of a text, in order, and placed in the whole text. A term that's
 // inside its own wording is no passage, but it still hides the terms that it overlaps.
-// `has_replacement` says whether a replacement wrote any of the text in a span.
+// A wording doesn't count if a replacement helps to spell it, which `has_replacement` says.
 pub fn Glossary.find_passages(
   self,
   text: Str,
@@ -380,15 +380,9 @@ pub fn Glossary.find_passages(
     every earlier in 0..later { result[earlier].span.end <= result[later].span.start }
   }
 
-  claim if every span: Span { not has_replacement(span) } {
-    every found in result {
-      not @entries[found.term].is_in_own_wording(text.bytes, found.span)
-    }
-  }
-
-  var terms = @find_terms(text[gap.start..gap.end]).map(found => found.moved(gap.start))
-  terms.retain(found => @own_wordings_around(text, found, has_replacement).is_empty())
-  terms
+  @find_terms(text[gap.start..gap.end])
+    .map(found => found.moved(gap.start))
+    .filter(found => @wordings_around(text, found).all(wording => has_replacement(wording)))
 }
 
 // Returns the terms that are clear of names and are whole characters, in order. Of two that
@@ -435,19 +429,11 @@ pub fn Glossary.find_terms(self, text: Str) -> List<Occurrence> {
 }
 
 // Returns each copy of one of a term's own longer wordings that it stands inside, as 算法 does in
-// 演算法. A copy doesn't count if a replacement helps to spell it.
-pub fn Glossary.own_wordings_around(
-  self,
-  text: Str,
-  found: Occurrence,
-  has_replacement: pure fn(Span) -> Bool,
-) -> List<Span> {
+// 演算法.
+pub fn Glossary.wordings_around(self, text: Str, found: Occurrence) -> List<Span> {
   require found.term < @entries.size
   claim @entries.get(found.term) is some(entry)
-    and if entry.is_in_own_wording(text.bytes, found.span)
-        and every span: Span { not has_replacement(span) } {
-          not result.is_empty()
-        }
+    and if entry.is_in_own_wording(text.bytes, found.span) { not result.is_empty() }
 
   prove @entries.get(found.term) is some(entry) and every wording in entry.wordings {
     every start in 0..=found.span.start {
@@ -462,8 +448,7 @@ pub fn Glossary.own_wordings_around(
   @nestings[found.term].filter_map(nesting => {
     start = try Size.of(found.span.start - nesting.offset)
     if not text.bytes[start..].starts_with(nesting.wording) { return none }
-    wording = Span { start, end: start + nesting.wording.size }
-    if has_replacement(wording) { none } else { wording }
+    Span { start, end: start + nesting.wording.size }
   })
 }
 

@@ -360,6 +360,14 @@ pub fn TermReview.extend(
 
   var chosen = List<PassageId>()
   for id, edit passage in @passages {
+    invariant every done, each in @passages {
+      if from is none and not _rest.has(done) and each.is_open_to_guesses() {
+        @evidence.suggestion(each.context) is not some(wording)
+          or @is_guessable.get(wording) == false
+          or @has_suggested_wording(each)
+      }
+    }
+
     if not passage.may_be_guessed() { continue }
     if from is some(answered) and not @evidence.is_closest(answered, passage.context) { continue }
     wording = @evidence.suggestion(passage.context) else continue
