@@ -69,7 +69,6 @@ fn Review.make_edit(edit self, change: Replacement) -> MadeEdit {
     @release(overlapped)
   }
 
-  prove @only_adds_typed(spliced)
   proof typed_passages_fit_in(spliced, self)
   MadeEdit { document: change.document, reach, old_text, corrected }
 }
@@ -267,6 +266,7 @@ fn Review.search_gap(
     invariant every span, slot in undecided { (old undecided).get(span) == slot }
 
     span = found.span
+    prove every earlier in slots { earlier.span.end <= span.start }  // It goes after the others.
     slot = undecided.swap_remove(span)
       else Slot { passage: @track(found.term, id, History.new(is_typed: true)), span }
     slots.push(slot)

@@ -36,13 +36,7 @@ fn Review.refresh_lines(edit self, id: DocumentId, lines: [Stretch]) {
   claim @only_refreshes(old self) and @keeps_right_marks(old self)
   claim @has_right_marks_in(id, lines)
 
-  for at, line in lines {
-    invariant @only_refreshes(old self) and @keeps_right_marks(old self)
-    invariant @has_right_marks_in(id, lines[..at])
-
-    proof line_ends_are_seams(@glossary.seams, @documents[Int(id)].text, line.span)
-    @refresh(id, line)
-  }
+  for line in lines { @refresh(id, line) }
 }
 
 // Marks the passages that the names of `given` protect, once they're in the glossary.

@@ -102,11 +102,6 @@ proof fn line_has_every_name(glossary: Glossary, text: [u8], span: Span) {
   prove every at in span.start..span.end { not is_in_name(glossary.names, line, at - first) }
 }
 
-proof fn safe_spot_splits_no_character(names: [Text], spot: Spot) {
-  require is_safe_spot(names, spot)
-  claim splits_no_character(spot)
-}
-
 // Replacing an unmarked passage is safe, and one whose record is left alone isn't replaced.
 proof fn unmarked_passages_are_safe(before: Review, after: Review, replacements: [Replacement]) {
   require every each in replacements { after.has_reason_for(before, each) }
@@ -128,6 +123,5 @@ proof fn unmarked_passages_are_safe(before: Review, after: Review, replacements:
     }
   } by {
     line_has_every_name(before.glossary, document.text.bytes, slot.span)
-    safe_spot_splits_no_character(before.glossary.names, spot_of(document.text.bytes, slot.span))
   }
 }
