@@ -71,3 +71,13 @@ test "text that an earlier review adapted can be adapted again" {
   desk.answer(0, "檔案")
   expect desk.texts == ["打开檔案。", "阅读檔案。"] and desk.agenda().is_empty()
 }
+
+test "a guess that I answer by hand keeps the typing beside it from being doubled" {
+  var desk = Desk.new(["恢复默认。恢复默认。"])
+  desk.answer(0, "預設")
+  desk.type_after("。恢复預設", "", "值后")
+  (is_answered, second) = each((false, "恢复預設值值后。"), (true, "恢复預設值后。"))
+  if is_answered { desk.answer(1, "預設", :only_here) }
+  desk.answer(0, "預設值")
+  expect desk.texts == ["恢复預設值。" + second]
+}

@@ -5,6 +5,11 @@ use replacements::apply;
 use std::{error::Error, mem, ops::Range};
 use stet_wording::{DecisionId, DocumentId, Entry, Outcome, PassageId, Replacement, Review, Scope};
 
+/// Has `cargo test` run README.md's example.
+#[cfg(doctest)]
+#[doc = include_str!("../../../README.md")]
+struct Readme;
+
 pub type Result<T> = std::result::Result<T, Box<dyn Error>>;
 
 const BYTE_ORDER_MARK: char = '\u{feff}';
