@@ -265,10 +265,13 @@ fn Review.search_gap(
     invariant are_in_order(slots, gap.start, gap.end)
     invariant every span, slot in undecided { (old undecided).get(span) == slot }
 
-    span = found.span
-    prove every earlier in slots { earlier.span.end <= span.start }  // It goes after the others.
-    slot = undecided.swap_remove(span)
-      else Slot { passage: @track(found.term, id, History.new(is_typed: true)), span }
+    slot = undecided.swap_remove(found.span)
+      else Slot { passage: @track(found.term, id, History.new(is_typed: true)), span: found.span }
+
+    // It goes after the others, and has a passage of its own.
+    prove gap.start <= slot.span.start < slot.span.end <= gap.end
+    prove every earlier in slots { earlier.span.end <= slot.span.start }
+    prove every earlier in slots { earlier.passage != slot.passage }
     slots.push(slot)
   }
 
