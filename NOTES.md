@@ -24,7 +24,7 @@ These are the ones that neither SPEC.md nor README.md gives.
 - A term that an undo spells, or that a replacement uncovers, isn't looked for until its line is next edited or an addition searches it again. If I type 夹 after 檔案 and then undo, 文件夹 is asked about as 文件 until then.
 
 ### Answers and questions
-- Only a passage's latest answer counts. Changing it corrects the passages that followed it.
+- Only a passage's latest answer counts. Changing it corrects the passages that followed it. A passage that leaves the review takes its answer with it.
 - A question is ranked by its best answer, and a spot check by the inferred passages that it stands for. Ties go to the passage that was found first. A list has one open or reopened question for each term and pair of neighbors, which is on the first such passage that's typed or sheltered, or else on the first.
 - `settles` doesn't count a passage that a replacement beside it would only put in a name.
 - For a spot check, a group's answers and inferred passages are listed in the order that they were found. The check is on the inferred passage that's the most places from its nearest answer in that list, or the later of two. One that two groups choose is checked once, for the larger. An answer for only here isn't in the list, and nor is a guess that follows closer answers than the group's.
@@ -36,7 +36,6 @@ These are the ones that neither SPEC.md nor README.md gives.
 - If an undo brings one back, it keeps its place in the order that I gave them.
 
 ### Typing
-- A passage that leaves the review takes its answer with it.
 - Typing just before or after a passage doesn't take it out of the review, unless that makes it part of a name, a larger character or another term.
 - A name that my typing makes wins over undo, if the glossary has it by then: a replaced passage in it counts as rewritten. One that only replacements spell doesn't, so those can be taken back. The same goes for a larger character that's formed in either way.
 - A correction isn't extended to other passages until `extend_answers`.
@@ -61,4 +60,4 @@ These are the ones that neither SPEC.md nor README.md gives.
 - It's no passage, but it hides the terms that it overlaps, so 演算法很快 has no passage of 法很.
 - A wording doesn't count if it reaches into a passage that a replacement has given another wording. A correction that I typed is no replacement, and nor is a passage that has left the review.
 - If my typing puts a passage that reads as its term inside such a wording, it leaves the review. But a correction or a completion is still an answer, and a passage with another wording stays.
-- If any fixed passage's replacement hides such a wording at an addition, the passage inside that is sheltered from then on, and any guess that it had is reopened. It stays under review when that replacement is undone, until a search of its line doesn't find it.
+- If any fixed passage's replacement hides such a wording at an addition, the passage inside that is sheltered from then on, and any guess that it had is reopened. It stays under review when that replacement is undone. If it then reads as its term, adding the entry again takes it out.
