@@ -368,11 +368,10 @@ pub fn TermReview.extend(
       }
     }
 
-    if not passage.may_be_guessed() { continue }
     if from is some(answered) and not @evidence.is_closest(answered, passage.context) { continue }
     wording = @evidence.suggestion(passage.context) else continue
     if not @is_guessable[wording] { continue }
-    if passage.history.infer(wording, decision) { chosen.push(id) }
+    if passage.may_be_guessed() and passage.history.infer(wording, decision) { chosen.push(id) }
   }
 
   if not chosen.is_empty() { @revision += 1 }
